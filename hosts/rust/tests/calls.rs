@@ -1,0 +1,32 @@
+//! Checks what a Rust caller sees of the library: its results, its refusals and its rejections.
+
+use stet_crewboat::{stet, Boat, Director, Farm, Place, Point, Problem};
+
+const HARBOR: Point = Point { east: 0, north: 0 };
+const AT_A: Point = Point { east: 11_112, north: 0 };
+
+fn farm(knots: i64) -> Farm {
+    Farm { harbor: HARBOR, turbines: [("A".into(), AT_A)].into(), boat: Boat::with_defaults(12, knots, 150) }
+}
+
+fn ana_aboard() -> Director {
+    let mut director = Director::new(&farm(6), &["Ana".into()]).unwrap();
+    director.report_transfer("Ana", &Place::Ashore, &Place::Aboard).unwrap();
+    director
+}
+
+#[test]
+fn a_refusal_says_what_is_on_record() {
+    let mut director = ana_aboard();
+    let Err(stet::Error::Failed(problem)) = director.report_transfer("Ana", &Place::Ashore, &Place::Aboard) else {
+        panic!("a repeated report was accepted");
+    };
+    assert_eq!(problem, Problem::RecordedElsewhere { technician: "Ana".into(), place: Place::Aboard });
+    assert_eq!(problem.to_string(), "Ana is recorded as aboard");
+    assert_eq!(director.whereabouts().unwrap()["Ana"], Place::Aboard);
+}
+
+#[test]
+fn a_number_outside_its_range_is_rejected() {
+    assert!(matches!(Director::new(&farm(0), &["Ana".into()]), Err(stet::Error::Call(_))));
+}
