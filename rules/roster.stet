@@ -56,3 +56,7 @@ pub fn Roster.transfer(edit self, technician: Str, from: Place, to: Place) fails
   if place != from { fail :recorded_elsewhere(technician, place) }
   @places[technician] = to
 }
+
+pub fn Roster.is_anyone_on(self, turbine: Str) -> Bool {
+  @places.any((_, place) => place is :on_turbine(name) and name == turbine)
+}

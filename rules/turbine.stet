@@ -1,0 +1,45 @@
+// A turbine's job, and the rule for when it may turn.
+
+must only panic explicitly
+
+import ./units { Minutes }
+
+pub type Rotor =
+  | running
+  | halted
+  // It was cleared to restart, so it may be turning even though that hasn't been reported.
+  | released
+
+pub data Job {
+  team: List<Text>,
+  minutes_left: Minutes,
+  // Someone has been on the turbine for this job, so it may be half taken apart.
+  is_started: Bool = false,
+}
+
+pub data Turbine { rotor: Rotor = :running, job: Job? = none }
+
+// What to do with a turbine.
+pub type Command =
+  | keep_running
+  // Halt it now, and report when it has stopped.
+  | halt
+  | stay_halted
+  // It's clear to restart. Report when it's running.
+  | restart
+
+pub spec fn forbids_turning(command: Command) -> Bool { command is :halt | :stay_halted }
+
+pub fn Turbine.command(self, is_manned: Bool) -> Command {
+  claim if is_manned { forbids_turning(result) }
+
+  is_needed_still = is_manned or (@job is some(job) and job.is_started)
+  command_for(@rotor, is_needed_still)
+}
+
+table command_for(rotor: Rotor, is_needed_still: Bool) -> Command {
+  :halted               | true  => :stay_halted
+  :running or :released | true  => :halt
+  :halted or :released  | false => :restart
+  :running              | false => :keep_running
+}
