@@ -1,11 +1,38 @@
 // Everything that the director knows.
 
-import ./farm { Farm }
+import ./farm { Farm, Point }
 import ./roster { Roster }
+import ./stop { Stop }
 import ./turbine { Turbine }
+import ./units { Minute }
+import ./weather { SeaState, window_end }
 
-pub data Day { farm: Farm, roster: Roster, turbines: Map<Text, Turbine> }
+pub data Day {
+  farm: Farm,
+  roster: Roster,
+  turbines: Map<Text, Turbine>,
+  now: Minute = 0,
+  forecast: List<SeaState> = [],
+  // The stop that the boat has begun and not yet ended.
+  under_way: Stop? = none,
+}
 
 pub fn Day.new(farm: Farm, take roster: Roster) -> Day {
   Day { farm, roster, turbines: Map.of(farm.turbines.keys(), name => (name, Turbine {})) }
+}
+
+pub fn Day.window_end(self) -> Minute { window_end(@forecast, @farm.boat.wave_limit, @now) }
+
+// Returns where and when the boat is next free to sail, if it's now at `position`.
+pub fn Day.departure(self, position: Point) -> (Point, Int) {
+  if @under_way is some(stop) { (stop.position, max(stop.end, @now)) } else { (position, @now) }
+}
+
+// Returns when the team on a turbine began to pack up, or else the soonest that it could.
+pub fn Day.packing_from(self, turbine: Str) -> Int {
+  if @turbines.get(turbine) is some(state) and state.pack_up_at is some(minute) {
+    return min(minute, @now)
+  }
+
+  @now
 }

@@ -17,7 +17,12 @@ pub data Job {
   is_started: Bool = false,
 }
 
-pub data Turbine { rotor: Rotor = :running, job: Job? = none }
+pub data Turbine {
+  rotor: Rotor = :running,
+  job: Job? = none,
+  // When the latest notice told its team to begin packing up.
+  pack_up_at: Int? = none,
+}
 
 // What to do with a turbine.
 pub type Command =

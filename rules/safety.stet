@@ -1,0 +1,117 @@
+// Decides whether a plan gets everyone back. The planner only proposes, so nothing here depends on
+// how it works. A plan is the stops that follow the one under way.
+
+import ./day { Day }
+import ./farm { Point }
+import ./stop { Stop }
+import ./weather { is_calm }
+
+// A boat that's now at `boat` can make these stops, and they collect everyone who's on a turbine or
+// will be, with the margin to spare.
+pub spec fn brings_everyone_back(plan: [Stop], day: Day, boat: Point) -> Bool {
+  (every at in 0..plan.size { is_reachable(plan, at, day, boat) })
+    and (every stop in plan { has_margin(stop, day) })
+    and (if day.under_way is some(stop) { has_margin(stop, day) and is_undone_by(stop, plan, day) })
+    and (every at in 0..plan.size { is_undone_by(plan[at], plan[at + 1..], day) })
+    and every _, place in day.roster.places {
+      if place is :on_turbine(turbine) { is_fetched(turbine, plan, day) }
+    }
+}
+
+// The sea is calm from now until this minute.
+pub spec fn stays_calm(day: Day, until: Int) -> Bool {
+  every minute in day.now..until { is_calm(day.forecast, day.farm.boat.wave_limit, minute) }
+}
+
+spec fn has_margin(stop: Stop, day: Day) -> Bool {
+  stays_calm(day, stop.end + day.farm.boat.margin_minutes)
+}
+
+spec fn is_reachable(plan: [Stop], at: Int, day: Day, boat: Point) -> Bool {
+  stop = plan.get(at) else return false
+  (from, free_at) = if plan.get(at - 1) is some(before) {
+    (before.position, before.end)
+  } else {
+    day.departure(boat)
+  }
+
+  stop.task.position(day.farm) == stop.position
+    and stop.start >= free_at + day.farm.boat.sailing_minutes(from, stop.position)
+    and stop.end >= stop.start + day.farm.boat.stop_minutes
+}
+
+// If the stop is a drop-off, one of the later stops collects that team.
+spec fn is_undone_by(stop: Stop, later: [Stop], day: Day) -> Bool {
+  if stop.task is :drop_off(turbine) { collects(later, turbine, stop.end, day) } else { true }
+}
+
+spec fn is_fetched(turbine: Text, plan: [Stop], day: Day) -> Bool {
+  (day.under_way is some(stop) and stop.task == :collect(turbine))
+    or collects(plan, turbine, day.packing_from(turbine), day)
+}
+
+spec fn collects(stops: [Stop], turbine: Text, packing_from: Int, day: Day) -> Bool {
+  any stop in stops {
+    stop.task == :collect(turbine) and stop.start >= packing_from + day.farm.boat.pack_up_minutes
+  }
+}
+
+pub fn is_safe(plan: [Stop], day: Day, boat: Point) -> Bool {
+  claim result == brings_everyone_back(plan, day, boat)
+
+  can_sail(plan, day, boat) and fits_window(plan, day) and leaves_nobody(plan, day)
+}
+
+fn can_sail(plan: [Stop], day: Day, boat: Point) -> Bool {
+  claim result == every at in 0..plan.size { is_reachable(plan, at, day, boat) }
+
+  for at, stop in plan {
+    invariant every done in 0..at { is_reachable(plan, done, day, boat) }
+
+    (from, free_at) = if at == 0 {
+      day.departure(boat)
+    } else {
+      (plan[at - 1].position, plan[at - 1].end)
+    }
+
+    if stop.task.position(day.farm) != stop.position { return false }
+    if stop.start - free_at < day.farm.boat.sailing_minutes(from, stop.position) { return false }
+    if stop.end - stop.start < day.farm.boat.stop_minutes { return false }
+  }
+
+  true
+}
+
+fn fits_window(plan: [Stop], day: Day) -> Bool {
+  claim result
+    == ((every stop in plan { has_margin(stop, day) })
+      and (if day.under_way is some(stop) { has_margin(stop, day) }))
+
+  deadline = day.window_end() - day.farm.boat.margin_minutes
+  if day.under_way is some(stop) and stop.end > deadline { return false }
+  plan.all(stop => stop.end <= deadline)
+}
+
+fn leaves_nobody(plan: [Stop], day: Day) -> Bool {
+  if day.under_way is some(stop) and strands_team(stop, plan, day) { return false }
+  for at, stop in plan {
+    if strands_team(stop, plan[at + 1..], day) { return false }
+  }
+
+  day.roster.places.all((_, place) => {
+    :on_turbine(turbine) = place else return true
+    day.under_way?.task == :collect(turbine)
+      or has_collection(plan, turbine, day.packing_from(turbine), day)
+  })
+}
+
+fn strands_team(stop: Stop, later: [Stop], day: Day) -> Bool {
+  stop.task is :drop_off(turbine) and not has_collection(later, turbine, stop.end, day)
+}
+
+fn has_collection(stops: [Stop], turbine: Text, packing_from: Int, day: Day) -> Bool {
+  claim result == collects(stops, turbine, packing_from, day)
+
+  ready_at = packing_from + day.farm.boat.pack_up_minutes
+  stops.any(stop => stop.task == :collect(turbine) and stop.start >= ready_at)
+}

@@ -1,0 +1,60 @@
+import /tests/fixtures { miles_out, small_farm }
+import ./roster { Roster }
+import ./stop { Task }
+import ./weather { SeaState }
+
+// The boat is at A, and Ana is on B. Everyone has to be aboard by minute 100.
+const at_a = Point { east: 6 * 1852, north: 0 }
+
+fn ana_on_b() -> Day {
+  var roster = Roster.new(["Ana", "Ben"])
+  roster.transfer("Ana", :ashore, :on_turbine("B"))
+  Day { ..Day.new(small_farm(), roster), forecast: [SeaState { from: 0, until: 130, waves: 100 }] }
+}
+
+fn stop(task: Task, start: Int) -> Stop {
+  position = task.position(small_farm()) else panic("the tests use known turbines")
+  Stop { task, position, start, end: start + 10 }
+}
+
+test "a plan may use every minute up to the margin, and no more" {
+  start = [stop(:drop_off("A"), 0), stop(:collect("B"), 20)]
+  expect is_safe(start + [stop(:collect("A"), 90)], ana_on_b(), at_a)
+  expect not is_safe(start + [stop(:collect("A"), 91)], ana_on_b(), at_a)
+}
+
+test "a plan that forgets anyone is unsafe" {
+  day = ana_on_b()
+  expect not is_safe([], day, at_a)
+  expect not is_safe([stop(:drop_off("A"), 0), stop(:collect("B"), 20)], day, at_a)
+  expect not is_safe(
+    [stop(:collect("B"), 20), stop(:collect("A"), 40), stop(:drop_off("A"), 50)],
+    day,
+    at_a,
+  )
+}
+
+test "a plan that can't be sailed is unsafe" {
+  day = ana_on_b()
+  collection = stop(:collect("B"), 20)
+  expect is_safe([collection], day, miles_out(5))
+  expect not is_safe([collection], day, miles_out(4))
+  expect not is_safe([Stop { ..collection, position: at_a }], day, at_a)
+  expect not is_safe([Stop { ..collection, end: 29 }], day, at_a)
+  expect not is_safe([collection, stop(:collect("A"), 39)], day, at_a)
+}
+
+test "a team needs time to pack up, unless it has begun" {
+  var day = Day { ..ana_on_b(), now: 30 }
+  expect not is_safe([stop(:collect("B"), 49)], day, at_a)
+  day.turbines["B"].pack_up_at = 29
+  expect is_safe([stop(:collect("B"), 49)], day, at_a)
+}
+
+test "the stop that's under way counts" {
+  expect is_safe([], Day { ..ana_on_b(), under_way: stop(:collect("B"), 0) }, at_a)
+
+  landing = Day { ..ana_on_b(), under_way: stop(:drop_off("A"), 0) }
+  expect not is_safe([stop(:collect("B"), 20)], landing, at_a)
+  expect is_safe([stop(:collect("B"), 20), stop(:collect("A"), 40)], landing, at_a)
+}
