@@ -60,3 +60,9 @@ pub fn Roster.transfer(edit self, technician: Str, from: Place, to: Place) fails
 pub fn Roster.is_anyone_on(self, turbine: Str) -> Bool {
   @places.any((_, place) => place is :on_turbine(name) and name == turbine)
 }
+
+pub fn Roster.people_on(self, turbine: Str) -> List<Text> {
+  @places.filter_map((technician, place) => {
+    if place is :on_turbine(name) and name == turbine { copy technician } else { none }
+  })
+}

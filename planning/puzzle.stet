@@ -1,0 +1,51 @@
+// Boils the day down to the numbers that the planner needs, as they'll be once the stop that's
+// under way has ended.
+
+import /rules/day { Day }
+import /rules/farm { Boat, Point }
+
+// A turbine that the boat may have to visit.
+pub data Site {
+  turbine: Text,
+  position: Point,
+  // Those who have to be collected from it.
+  people: List<Text>,
+  // The soonest that they can be packed up.
+  ready_at: Int,
+}
+
+// A place is numbered by its position in `sites`. After those come the harbor and the boat.
+pub data Puzzle {
+  sites: List<Site>,
+  // The minutes from each place to each other.
+  sailing: List<List<Int>>,
+  // When the boat can set off.
+  free_at: Int,
+  window_end: Int,
+  boat: Boat,
+}
+
+pub fn Puzzle.new(day: Day, boat_position: Point) -> Puzzle {
+  var sites = List<Site>()
+  for turbine, position in day.farm.turbines {
+    if site_for(day, turbine, position) is some(site) { sites.push(site) }
+  }
+
+  (start, free_at) = day.departure(boat_position)
+  places = sites.map(site => site.position) + [day.farm.harbor, start]
+  boat = day.farm.boat
+  sailing = places.map(from => places.map(to => boat.sailing_minutes(from, to)))
+  Puzzle { sites, sailing, free_at, window_end: day.window_end(), boat }
+}
+
+fn site_for(day: Day, turbine: Text, position: Point) -> Site? {
+  people = day.roster.people_on(turbine)
+  if people.is_empty() { return none }
+
+  ready_at = day.packing_from(turbine) + day.farm.boat.pack_up_minutes
+  Site { turbine, position, people, ready_at }
+}
+
+pub fn Puzzle.start(self) -> Size { @sites.size + 1 }
+
+pub fn Site.is_manned(self) -> Bool { not @people.is_empty() }

@@ -1,0 +1,76 @@
+import /rules/farm { Boat, Point }
+import ./puzzle { Site }
+
+type Coordinate = Int where 0 <= it <= 12
+type TeamSize = Int where 1 <= it <= 4
+data Team { east: Coordinate, north: Coordinate, size: TeamSize, ready_at: Coordinate }
+
+// The boat starts at the origin at minute 0, and takes ten minutes for each unit.
+fn puzzle_of(teams: [Team], window_end: Int) -> Puzzle {
+  boat = Boat { seats: 100, knots: 6, wave_limit: 150 }
+  sites = teams.map(team => Site {
+    turbine: "",
+    position: Point { east: team.east * 1852, north: team.north * 1852 },
+    people: List.filled(team.size, ""),
+    ready_at: team.ready_at * 10,
+  })
+
+  places = sites.map(site => site.position) + List.filled(2, Point { east: 0, north: 0 })
+  sailing = places.map(from => places.map(to => boat.sailing_minutes(from, to)))
+  Puzzle { sites, sailing, free_at: 0, window_end, boat }
+}
+
+fn team_at(east: Coordinate, north: Coordinate, size: TeamSize = 2) -> Team {
+  Team { east, north, size, ready_at: 0 }
+}
+
+fn orders_of(sites: [Size]) -> List<List<Size>> {
+  if sites.is_empty() { return [[]] }
+  sites.flat_map(first => {
+    orders_of(sites.filter(site => site != first)).map(rest => [first] + rest)
+  })
+}
+
+// Returns the people who are collected too late, and when the last stop ends.
+fn sail(puzzle: Puzzle, order: [Size]) -> (Int, Int) {
+  var position = Point { east: 0, north: 0 }, clock = 0, late = 0
+  for at in order {
+    site = puzzle.sites[at]
+    clock += puzzle.boat.sailing_minutes(position, site.position)
+    if clock < site.ready_at { clock = site.ready_at }
+    clock += 10
+    position = site.position
+    if clock > puzzle.window_end { late += site.people.size }
+  }
+
+  (late, clock)
+}
+
+test "no order saves more people, or collects them all sooner" (teams: List<Team>, window: u8) {
+  puzzle = puzzle_of(teams.first_items(6), Int(window) * 2)
+  sites = List<Size>.filled_by(puzzle.sites.size, at => at)
+  order = recall_order(puzzle, sites)
+  best = orders_of(sites).map(other => sail(puzzle, other)).min() else panic("there's an order")
+
+  expect order.sorted() == sites
+  expect sail(puzzle, order).0 == best.0
+  if best.0 == 0 { expect sail(puzzle, order) == best }
+}
+
+test "when only one team can be reached in time, it's the larger" {
+  expect recall_order(puzzle_of([team_at(2, 0, 1), team_at(0, 3, 4)], 45), [0, 1]) == [1, 0]
+}
+
+test "a tie keeps the previous order" {
+  puzzle = puzzle_of([team_at(2, 0), team_at(0, 2)], 500)
+  expect recall_order(puzzle, [0, 1]) == [0, 1]
+  expect recall_order(puzzle, [1, 0]) == [1, 0]
+}
+
+test "teams in a line are collected along it, on either side of the exact limit" {
+  count = each(12, 13)
+  puzzle = puzzle_of(List.filled_by(count, at => team_at(at * 5 % 13, 0)), 500)
+  order = recall_order(puzzle, List<Size>.filled_by(count, at => at))
+  expect order.size == count
+  expect order.map(at => puzzle.sites[at].position.east).is_sorted()
+}
