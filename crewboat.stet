@@ -1,15 +1,20 @@
 // Directs a boat that leaves technicians on offshore wind turbines and fetches them again.
 
+import ./planning/planner { choose_plan }
 import ./rules/day { Day }
-import ./rules/farm { Farm }
-import ./rules/orders { Orders, note_orders, protects_everyone, write_orders }
+import ./rules/farm { Farm, Point }
+import ./rules/orders {
+  Orders, accounts_for_everyone, note_orders, protects_everyone, write_orders,
+}
 import ./rules/problem { Problem }
 import ./rules/roster { Place, Roster, find_repeat }
+import ./rules/stop { Task }
 import ./rules/turbine { Job }
-import ./rules/units { Minutes }
+import ./rules/units { Minute, Minutes }
+import ./rules/weather { SeaState }
 
 // Directs one boat. Tell it what happens, and ask it for orders.
-pub type Director { day: Day }
+pub type Director { day: Day, planned: List<Task> = [] }
   // Nobody's place changes, and nobody is added or lost, except by a reported transfer.
   claim every method except [report_transfer] { identical(@day.roster, old @day.roster) }
 
@@ -33,7 +38,7 @@ export fn Director.whereabouts(self) -> Map<Text, Place> { @day.roster.places }
 
 // Records that a technician has moved, whether or not that was ordered. `from` has to be where
 // they're recorded now.
-export fn Director.report_transfer(edit self, technician: Str, from: Place, to: Place)
+export fn Director.report_transfer(edit self, now: Minute, technician: Str, from: Place, to: Place)
     fails Problem {
   spec before = (old self).whereabouts()
   spec is_known = if to is :on_turbine(name) { (old @day).turbines.has(name) } else { true }
@@ -44,52 +49,78 @@ export fn Director.report_transfer(edit self, technician: Str, from: Place, to: 
     other == technician or @whereabouts().get(other) == before.get(other)
   }
 
-  if to is :on_turbine(name) and not @day.turbines.has(name) { fail :unknown_turbine(name) }
-  @day.roster.transfer(technician, from, to)
-  if to is :on_turbine(name) and edit @day.turbines[name].job is some(job) { job.is_started = true }
+  if to is :on_turbine(name) { @day.check_turbine(name) }
+  var roster = copy @day.roster
+  roster.transfer(technician, from, to)
+  @day.pass_time(now)
+  @day.roster = roster
+  if to is :on_turbine(name) { @day.turbines[name].welcome() }
 }
 
 // Gives a turbine a job, which is `minutes` of work for `team`. If it already has one, this changes
 // that job's team and the work that's left.
-export fn Director.assign_job(edit self, turbine: Str, team: [Text], minutes: Minutes)
+export fn Director.assign_job(edit self, now: Minute, turbine: Str, team: [Text], minutes: Minutes)
     fails Problem {
+  @day.check_turbine(turbine)
   if team.is_empty() { fail :empty_team }
   if find_repeat(team) is some(name) { fail :named_twice(name) }
   if team.first_where(name => not @day.roster.places.has(name)) is some(name) {
     fail :unknown_technician(name)
   }
 
+  @day.pass_time(now)
   is_manned = @day.roster.is_anyone_on(turbine)
-  edit state = @day.turbines.get(turbine) else fail :unknown_turbine(turbine)
+  edit state = @day.turbines[turbine]
   var job = state.job else Job { team: [], minutes_left: 0, is_started: is_manned }
   (job.team, job.minutes_left) = (copy team, minutes)
   state.job = job
 }
 
+// Records a team's new estimate of the work that's left, not counting packing up.
+export fn Director.report_progress(edit self, now: Minute, turbine: Str, minutes_left: Minutes)
+    fails Problem {
+  @day.check_job(turbine)
+  @day.pass_time(now)
+  @day.job(turbine).minutes_left = minutes_left
+}
+
 // Records that a job is finished or called off, and that its turbine is fit to run.
 export fn Director.close_job(edit self, turbine: Str) fails Problem {
-  edit state = @day.turbines.get(turbine) else fail :unknown_turbine(turbine)
-  if state.job is none { fail :no_job(turbine) }
-  state.job = none
+  @day.check_job(turbine)
+  @day.turbines[turbine].job = none
 }
 
 // Records that a turbine has come to a stop.
 export fn Director.report_halted(edit self, turbine: Str) fails Problem {
-  edit state = @day.turbines.get(turbine) else fail :unknown_turbine(turbine)
-  state.rotor = :halted
+  @day.check_turbine(turbine)
+  @day.turbines[turbine].rotor = :halted
 }
 
 // Records that a turbine is turning. They all are at first.
 export fn Director.report_running(edit self, turbine: Str) fails Problem {
-  edit state = @day.turbines.get(turbine) else fail :unknown_turbine(turbine)
-  state.rotor = :running
+  @day.check_turbine(turbine)
+  @day.turbines[turbine].rotor = :running
 }
 
-// Returns what should happen next.
-export fn Director.orders(edit self) -> Orders {
-  claim protects_everyone(result.turbines, @day)
+// Replaces the forecast. Any time that it doesn't cover counts as too rough.
+export fn Director.set_forecast(edit self, forecast: [SeaState]) {
+  claim @day.forecast == forecast
 
-  orders = write_orders(@day)
-  note_orders(edit @day, orders)
+  @day.forecast = copy forecast
+}
+
+// Returns what should happen next, given where the boat is. Call it after each report, and every
+// minute or so. The director takes it that the notices and commands are passed on.
+export fn Director.orders(edit self, now: Minute, boat: Point) -> Orders {
+  claim @day.now == now
+  claim protects_everyone(result.turbines, @day)
+  claim accounts_for_everyone(result, @day)
+
+  // This works on a copy, so that the record of who is where survives a call that's aborted.
+  var day = copy @day
+  day.pass_time(now)
+  orders = write_orders(day, choose_plan(day, boat, @planned))
+  note_orders(edit day, orders)
+  self = Director { day, planned: orders.stops.map(stop => stop.task) }
   orders
 }

@@ -10,8 +10,19 @@ pub data Site {
   position: Point,
   // Those who have to be collected from it.
   people: List<Text>,
-  // The soonest that they can be packed up.
+  // This is none if there's nobody to collect.
+  shift: Shift?,
+  minutes_left: Int = 0,
+}
+
+// A team's stay on a turbine.
+pub data Shift {
+  // The soonest that it can be packed up.
   ready_at: Int,
+  // When it can work from, if it can.
+  works_from: Int? = none,
+  // It isn't working now, and is only asked to start if that's worthwhile.
+  is_idle: Bool = false,
 }
 
 // A place is numbered by its position in `sites`. After those come the harbor and the boat.
@@ -42,10 +53,19 @@ fn site_for(day: Day, turbine: Text, position: Point) -> Site? {
   people = day.roster.people_on(turbine)
   if people.is_empty() { return none }
 
-  ready_at = day.packing_from(turbine) + day.farm.boat.pack_up_minutes
-  Site { turbine, position, people, ready_at }
+  state = day.turbines[turbine]
+  shift = Shift {
+    ready_at: day.packing_from(turbine) + day.farm.boat.pack_up_minutes,
+    works_from: day.now,
+    is_idle: state.is_packing(day.now),
+  }
+
+  Site { turbine, position, people, shift, minutes_left: state.job?.minutes_left else 0 }
 }
 
 pub fn Puzzle.start(self) -> Size { @sites.size + 1 }
 
-pub fn Site.is_manned(self) -> Bool { not @people.is_empty() }
+// When the last collection should end.
+pub fn Puzzle.deadline(self) -> Int { @window_end - @boat.margin_minutes }
+
+pub fn Site.is_manned(self) -> Bool { @shift is not none }

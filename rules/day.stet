@@ -1,9 +1,10 @@
 // Everything that the director knows.
 
 import ./farm { Farm, Point }
+import ./problem { Problem }
 import ./roster { Roster }
 import ./stop { Stop }
-import ./turbine { Turbine }
+import ./turbine { Job, Turbine }
 import ./units { Minute }
 import ./weather { SeaState, window_end }
 
@@ -19,6 +20,29 @@ pub data Day {
 
 pub fn Day.new(farm: Farm, take roster: Roster) -> Day {
   Day { farm, roster, turbines: Map.of(farm.turbines.keys(), name => (name, Turbine {})) }
+}
+
+pub fn Day.check_turbine(self, turbine: Str) fails Problem {
+  if not @turbines.has(turbine) { fail :unknown_turbine(turbine) }
+}
+
+pub fn Day.check_job(self, turbine: Str) fails Problem {
+  @check_turbine(turbine)
+  if @turbines[turbine].job is none { fail :no_job(turbine) }
+}
+
+pub fn Day.job(self, turbine: Str) -> edit Job {
+  @turbines[turbine].job else panic("the caller has checked that there's a job")
+}
+
+// Brings the jobs up to date. A clock that has been set back is believed, since ignoring it would
+// let one wrong time far in the future spoil every later order.
+pub fn Day.pass_time(edit self, now: Minute) {
+  for name, edit turbine in @turbines {
+    if @roster.is_anyone_on(name) { turbine.count_work(@now, now) }
+  }
+
+  @now = now
 }
 
 pub fn Day.window_end(self) -> Minute { window_end(@forecast, @farm.boat.wave_limit, @now) }

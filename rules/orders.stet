@@ -1,12 +1,27 @@
 // What the director tells the boat, the teams and the control room.
 
 import ./day { Day }
+import ./safety { stays_calm }
+import ./stop { Plan, Stop }
 import ./turbine { Command, forbids_turning }
+import ./units { Minute }
 
+// Each set of orders replaces the one before.
 pub data Orders {
+  // The boat's next stops. When there are none, it goes to the harbor.
+  stops: List<Stop>,
   // A command for every turbine.
   turbines: Map<Text, Command>,
+  // A notice for each turbine that has a team waiting to be collected.
+  notices: Map<Text, Notice>,
+  // The first minute that isn't forecast to be calm enough for a transfer.
+  window_end: Minute,
+  // Those who won't be collected before the window ends. Raise the alarm if there are any.
+  at_risk: List<Text>,
 }
+
+// Pass this on to the team whenever it changes. They work until `pack_up_at`.
+pub data Notice { pack_up_at: Int, collect_at: Int }
 
 pub spec fn protects_everyone(commands: Map<Text, Command>, day: Day) -> Bool {
   every turbine, command in commands {
@@ -16,20 +31,72 @@ pub spec fn protects_everyone(commands: Map<Text, Command>, day: Day) -> Bool {
   }
 }
 
-pub fn write_orders(day: Day) -> Orders {
-  claim protects_everyone(result.turbines, day)
+// Everyone on a turbine is named as at risk, or has a collection that ends while it's still calm.
+pub spec fn accounts_for_everyone(orders: Orders, day: Day) -> Bool {
+  every technician, place in day.roster.places {
+    if place is :on_turbine(turbine) {
+      orders.at_risk.has(technician)
+        or any stop in orders.stops { stop.task == :collect(turbine) and stays_calm(day, stop.end) }
+    }
+  }
+}
 
-  var turbines = Map<Text, Command>()
+pub fn write_orders(day: Day, plan: Plan) -> Orders {
+  claim protects_everyone(result.turbines, day)
+  claim accounts_for_everyone(result, day)
+
+  Orders {
+    stops: plan.stops,
+    turbines: commands(day),
+    notices: notices(day, plan),
+    window_end: day.window_end(),
+    at_risk: at_risk(day, plan.stops),
+  }
+}
+
+fn commands(day: Day) -> Map<Text, Command> {
+  var by_turbine = Map<Text, Command>()
   for name, turbine in day.turbines {
-    turbines[name] = turbine.command(day.roster.is_anyone_on(name))
+    by_turbine[name] = turbine.command(day.roster.is_anyone_on(name))
   }
 
-  Orders { turbines }
+  by_turbine
+}
+
+fn notices(day: Day, plan: Plan) -> Map<Text, Notice> {
+  var by_turbine = Map<Text, Notice>()
+  for stop in plan.stops {
+    :collect(name) = stop.task else continue
+    stays_packed = day.turbines[name].is_packing(day.now) and not plan.working.has(name)
+    pack_up_at = if stays_packed {
+      day.packing_from(name)
+    } else {
+      stop.start - day.farm.boat.pack_up_minutes
+    }
+
+    by_turbine[name] = Notice { pack_up_at, collect_at: stop.start }
+  }
+
+  by_turbine
+}
+
+fn at_risk(day: Day, stops: [Stop]) -> List<Text> {
+  window_end = day.window_end()
+  var names = List<Text>()
+  for technician, place in day.roster.places {
+    :on_turbine(turbine) = place else continue
+    if not stops.any(stop => stop.task == :collect(turbine) and stop.end <= window_end) {
+      names.push(technician)
+    }
+  }
+
+  names
 }
 
 // Remembers what the orders have set in motion.
 pub fn note_orders(edit day: Day, orders: Orders) {
   for name, edit turbine in day.turbines {
     if orders.turbines.get(name) == :restart { turbine.rotor = :released }
+    if orders.notices.get(name) is some(notice) { turbine.pack_up_at = notice.pack_up_at }
   }
 }

@@ -24,3 +24,9 @@ pub fn Task.position(self, farm: Farm) -> Point? {
     :drop_off(turbine) | :collect(turbine) => farm.turbines.get(turbine)
   }
 }
+
+pub data Plan {
+  stops: List<Stop>,
+  // The turbines whose teams have time for more work.
+  working: List<Text>,
+}

@@ -2,7 +2,7 @@
 
 must only panic explicitly
 
-import ./units { Minutes }
+import ./units { Minute, Minutes }
 
 pub type Rotor =
   | running
@@ -22,6 +22,24 @@ pub data Turbine {
   job: Job? = none,
   // When the latest notice told its team to begin packing up.
   pack_up_at: Int? = none,
+}
+
+// Notes that someone has stepped on. They haven't heard any earlier notice.
+pub fn Turbine.welcome(edit self) {
+  @pack_up_at = none
+  if edit @job is some(job) { job.is_started = true }
+}
+
+pub fn Turbine.is_packing(self, now: Minute) -> Bool {
+  @pack_up_at is some(minute) and minute <= now
+}
+
+// Counts a team's time on the turbine against its job, up to when it was told to pack up.
+pub fn Turbine.count_work(edit self, from: Minute, until: Minute) {
+  stopped_at = min(@pack_up_at else until, until)
+  if stopped_at > from and edit @job is some(job) {
+    job.minutes_left = max(job.minutes_left - (stopped_at - from), 0)
+  }
 }
 
 // What to do with a turbine.

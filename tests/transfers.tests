@@ -9,15 +9,15 @@ test "everyone needs a name of their own and a seat" {
 
 test "a transfer moves one technician" {
   var director = all_aboard()
-  director.report_transfer("Ana", :aboard, :on_turbine("A"))
+  director.report_transfer(0, "Ana", :aboard, :on_turbine("A"))
   expect director.whereabouts().get("Ana") == :on_turbine("A")
   expect director.whereabouts().values().count(place => place == :aboard) == 5
 }
 
 test "a misheard name doesn't take someone off another turbine" {
   var director = all_aboard()
-  director.report_transfer("Ana", :aboard, :on_turbine("A"))
-  expect director.report_transfer("Ana", :on_turbine("B"), :aboard) fails :recorded_elsewhere(
+  director.report_transfer(0, "Ana", :aboard, :on_turbine("A"))
+  expect director.report_transfer(0, "Ana", :on_turbine("B"), :aboard) fails :recorded_elsewhere(
     "Ana",
     :on_turbine("A"),
   )
@@ -26,6 +26,6 @@ test "a misheard name doesn't take someone off another turbine" {
 
 test "unknown names are refused" {
   var director = all_aboard()
-  expect director.report_transfer("Gus", :aboard, :ashore) fails :unknown_technician("Gus")
-  expect director.report_transfer("Ana", :aboard, :on_turbine("Z")) fails :unknown_turbine("Z")
+  expect director.report_transfer(0, "Gus", :aboard, :ashore) fails :unknown_technician("Gus")
+  expect director.report_transfer(0, "Ana", :aboard, :on_turbine("Z")) fails :unknown_turbine("Z")
 }

@@ -1,19 +1,21 @@
 import /crewboat { Director }
 import /rules/turbine { Command }
-import ./fixtures { all_aboard }
+import ./fixtures { all_aboard, miles_out }
 
-fn command_for_a(edit director: Director) -> Command { director.orders().turbines["A"] }
+fn command_for_a(edit director: Director) -> Command {
+  director.orders(0, miles_out(0)).turbines["A"]
+}
 
 test "a turbine restarts only when its job is closed and the last technician is off" {
   var director = all_aboard()
-  director.assign_job("A", ["Ana", "Ben"], 60)
+  director.assign_job(0, "A", ["Ana", "Ben"], 60)
   director.report_halted("A")
-  for name in ["Ana", "Ben"] { director.report_transfer(name, :aboard, :on_turbine("A")) }
+  for name in ["Ana", "Ben"] { director.report_transfer(0, name, :aboard, :on_turbine("A")) }
   director.close_job("A")
-  director.report_transfer("Ana", :on_turbine("A"), :aboard)
+  director.report_transfer(0, "Ana", :on_turbine("A"), :aboard)
   expect command_for_a(edit director) == :stay_halted
 
-  director.report_transfer("Ben", :on_turbine("A"), :aboard)
+  director.report_transfer(0, "Ben", :on_turbine("A"), :aboard)
   expect command_for_a(edit director) == :restart
   expect command_for_a(edit director) == :restart
   director.report_running("A")
@@ -22,11 +24,11 @@ test "a turbine restarts only when its job is closed and the last technician is 
 
 test "a turbine whose job was cut short stays halted, even if the job is changed" {
   var director = all_aboard()
-  director.assign_job("A", ["Ana"], 60)
+  director.assign_job(0, "A", ["Ana"], 60)
   director.report_halted("A")
-  director.report_transfer("Ana", :aboard, :on_turbine("A"))
-  director.report_transfer("Ana", :on_turbine("A"), :aboard)
-  director.assign_job("A", ["Ben"], 30)
+  director.report_transfer(0, "Ana", :aboard, :on_turbine("A"))
+  director.report_transfer(0, "Ana", :on_turbine("A"), :aboard)
+  director.assign_job(0, "A", ["Ben"], 30)
   expect command_for_a(edit director) == :stay_halted
   director.close_job("A")
   expect command_for_a(edit director) == :restart
@@ -34,7 +36,7 @@ test "a turbine whose job was cut short stays halted, even if the job is changed
 
 test "a turbine is halted if someone turns up on it" {
   var director = all_aboard()
-  director.report_transfer("Ana", :aboard, :on_turbine("A"))
+  director.report_transfer(0, "Ana", :aboard, :on_turbine("A"))
   expect command_for_a(edit director) == :halt
 }
 
@@ -42,15 +44,15 @@ test "a turbine that was cleared to restart isn't trusted to be still" {
   var director = all_aboard()
   director.report_halted("A")
   expect command_for_a(edit director) == :restart
-  director.report_transfer("Ana", :aboard, :on_turbine("A"))
+  director.report_transfer(0, "Ana", :aboard, :on_turbine("A"))
   expect command_for_a(edit director) == :halt
 }
 
 test "a job needs a known turbine and a team of known technicians" {
   var director = all_aboard()
-  expect director.assign_job("Z", ["Ana"], 60) fails :unknown_turbine("Z")
-  expect director.assign_job("A", [], 60) fails :empty_team
-  expect director.assign_job("A", ["Ana", "Ana"], 60) fails :named_twice("Ana")
-  expect director.assign_job("A", ["Gus"], 60) fails :unknown_technician("Gus")
+  expect director.assign_job(0, "Z", ["Ana"], 60) fails :unknown_turbine("Z")
+  expect director.assign_job(0, "A", [], 60) fails :empty_team
+  expect director.assign_job(0, "A", ["Ana", "Ana"], 60) fails :named_twice("Ana")
+  expect director.assign_job(0, "A", ["Gus"], 60) fails :unknown_technician("Gus")
   expect director.close_job("A") fails :no_job("A")
 }

@@ -11,14 +11,14 @@ fn farm(knots: i64) -> Farm {
 
 fn ana_aboard() -> Director {
     let mut director = Director::new(&farm(6), &["Ana".into()]).unwrap();
-    director.report_transfer("Ana", &Place::Ashore, &Place::Aboard).unwrap();
+    director.report_transfer(0, "Ana", &Place::Ashore, &Place::Aboard).unwrap();
     director
 }
 
 #[test]
 fn a_refusal_says_what_is_on_record() {
     let mut director = ana_aboard();
-    let Err(stet::Error::Failed(problem)) = director.report_transfer("Ana", &Place::Ashore, &Place::Aboard) else {
+    let Err(stet::Error::Failed(problem)) = director.report_transfer(0, "Ana", &Place::Ashore, &Place::Aboard) else {
         panic!("a repeated report was accepted");
     };
     assert_eq!(problem, Problem::RecordedElsewhere { technician: "Ana".into(), place: Place::Aboard });
