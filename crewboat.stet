@@ -8,6 +8,7 @@ import ./rules/orders {
 }
 import ./rules/problem { Problem }
 import ./rules/roster { Place, Roster, find_repeat }
+import ./rules/safety { brings_everyone_back }
 import ./rules/stop { Task }
 import ./rules/turbine { Job }
 import ./rules/units { Minute, Minutes }
@@ -112,14 +113,16 @@ export fn Director.set_forecast(edit self, forecast: [SeaState]) {
 // Returns what should happen next, given where the boat is. Call it after each report, and every
 // minute or so. The director takes it that the notices and commands are passed on.
 export fn Director.orders(edit self, now: Minute, boat: Point) -> Orders {
-  claim @day.now == now
-  claim protects_everyone(result.turbines, @day)
-  claim accounts_for_everyone(result, @day)
+  spec known = (old @day).at(now)
+
+  claim protects_everyone(result.turbines, known)
+  claim accounts_for_everyone(result, known)
+  claim brings_everyone_back(result.stops, known, boat)
+    or every stop in result.stops { stop.task is :collect(_) }
 
   // This works on a copy, so that the record of who is where survives a call that's aborted.
-  var day = copy @day
-  day.pass_time(now)
-  orders = write_orders(day, choose_plan(day, boat, @planned))
+  var day = @day.at(now)
+  orders = write_orders(day, choose_plan(day, boat, @planned), @planned)
   note_orders(edit day, orders)
   self = Director { day, planned: orders.stops.map(stop => stop.task) }
   orders

@@ -2,21 +2,61 @@
 
 import /rules/day { Day }
 import /rules/farm { Point }
+import /rules/safety { brings_everyone_back, is_safe }
 import /rules/stop { Plan, Stop, Task }
 import ./puzzle { Puzzle }
 import ./recall { recall_order }
-import ./timetable { Step, Timetable, time_route }
+import ./search { add_work }
+import ./timetable { Action, Step, Timetable, time_route }
 
+// Returns a plan that passes the safety check, or else one that does nothing but collect people.
 // `previous` is the last plan's tasks, whose order is kept unless there's a better one.
 pub fn choose_plan(day: Day, boat: Point, previous: [Task]) -> Plan {
+  claim brings_everyone_back(result.stops, day, boat)
+    or every stop in result.stops { stop.task is :collect(_) }
+
   puzzle = Puzzle.new(day, boat)
-  order = recall_order(puzzle, carry_over(puzzle, previous).map(step => step.place))
-  plan_of(puzzle, time_route(puzzle, order.map(place => Step { action: :collect, place })))
+  route = carry_over(puzzle, previous)
+  first = match time_route(puzzle, route) {
+    some(timetable) if timetable.is_on_time => timetable
+    else => recall(puzzle, route)
+  }
+
+  if first.is_on_time {
+    plan = plan_of(puzzle, add_work(puzzle, first))
+    if is_safe(plan.stops, day, boat) { return plan }
+  }
+
+  // A recall has only collections. The filter saves the claim from depending on the planner.
+  var plan = plan_of(puzzle, recall(puzzle, route))
+  plan.stops.retain(stop => stop.task is :collect(_))
+  plan
+}
+
+// Times the best order in which to collect those who are out, with no other stops.
+fn recall(puzzle: Puzzle, previous: [Step]) -> Timetable {
+  manned = previous
+    .filter(step => step.action == :collect and puzzle.sites[step.place].is_manned())
+    .map(step => step.place)
+
+  route = recall_order(puzzle, manned).map(place => Step { action: :collect, place })
+  time_route(puzzle, route) else panic("those who are out can be collected in any order")
 }
 
 // Returns the steps of the previous plan that still apply, and then any collections that it lacks.
 fn carry_over(puzzle: Puzzle, previous: [Task]) -> List<Step> {
-  var route = previous.filter_map(task => step_for(puzzle, task))
+  var route = List<Step>()
+  for task in previous {
+    step = step_for(puzzle, task) else continue
+    is_manned = puzzle.sites[step.place].is_manned()
+    applies = match step.action {
+      :drop_off => not is_manned
+      :collect => is_manned or route.has(Step { ..step, action: :drop_off })
+    }
+
+    if applies { route.push(step) }
+  }
+
   for place, site in puzzle.sites {
     if site.is_manned() { route.push_unique(Step { action: :collect, place }) }
   }
@@ -25,17 +65,25 @@ fn carry_over(puzzle: Puzzle, previous: [Task]) -> List<Step> {
 }
 
 fn step_for(puzzle: Puzzle, task: Task) -> Step? {
-  :collect(turbine) = task else return none
-  Step { action: :collect, place: try puzzle.sites.find_where(site => site.turbine == turbine) }
+  (action, turbine) = match task {
+    :drop_off(name) => (Action.drop_off, name)
+    :collect(name) => (Action.collect, name)
+  }
+
+  Step { action, place: try puzzle.sites.find_where(site => site.turbine == turbine) }
 }
 
 fn plan_of(puzzle: Puzzle, timetable: Timetable) -> Plan {
   var stops = List<Stop>()
   for at, step in timetable.route {
     site = puzzle.sites[step.place]
+    task: Task = match step.action {
+      :drop_off => :drop_off(site.turbine)
+      :collect => :collect(site.turbine)
+    }
+
     start = timetable.starts[at]
-    end = start + puzzle.boat.stop_minutes
-    stops.push(Stop { task: :collect(site.turbine), position: site.position, start, end })
+    stops.push(Stop { task, position: site.position, start, end: start + puzzle.boat.stop_minutes })
   }
 
   Plan { stops, working: timetable.working.map(place => puzzle.sites[place].turbine) }

@@ -8,11 +8,13 @@ import /rules/farm { Boat, Point }
 pub data Site {
   turbine: Text,
   position: Point,
-  // Those who have to be collected from it.
+  // Those who are on it, or else the team that would be dropped off.
   people: List<Text>,
   // This is none if there's nobody to collect.
   shift: Shift?,
   minutes_left: Int = 0,
+  // The other sites that need some of the same people.
+  rivals: List<Size> = [],
 }
 
 // A team's stay on a turbine.
@@ -23,6 +25,8 @@ pub data Shift {
   works_from: Int? = none,
   // It isn't working now, and is only asked to start if that's worthwhile.
   is_idle: Bool = false,
+  // It takes a stop that's only planned, and which is wasted if no work follows.
+  is_planned: Bool = false,
 }
 
 // A place is numbered by its position in `sites`. After those come the harbor and the boat.
@@ -42,6 +46,9 @@ pub fn Puzzle.new(day: Day, boat_position: Point) -> Puzzle {
     if site_for(day, turbine, position) is some(site) { sites.push(site) }
   }
 
+  rivals = sites.map(site => rivals_of(site, sites))
+  for place, edit site in sites { site.rivals = rivals[place] }
+
   (start, free_at) = day.departure(boat_position)
   places = sites.map(site => site.position) + [day.farm.harbor, start]
   boat = day.farm.boat
@@ -51,9 +58,14 @@ pub fn Puzzle.new(day: Day, boat_position: Point) -> Puzzle {
 
 fn site_for(day: Day, turbine: Text, position: Point) -> Site? {
   people = day.roster.people_on(turbine)
-  if people.is_empty() { return none }
-
   state = day.turbines[turbine]
+  if people.is_empty() {
+    job = try state.job
+    is_team_ashore = job.team.any(name => day.roster.places[name] == :ashore)
+    if job.minutes_left == 0 or is_team_ashore { return none }
+    return Site { turbine, position, people: job.team, shift: none, minutes_left: job.minutes_left }
+  }
+
   shift = Shift {
     ready_at: day.packing_from(turbine) + day.farm.boat.pack_up_minutes,
     works_from: day.now,
@@ -61,6 +73,16 @@ fn site_for(day: Day, turbine: Text, position: Point) -> Site? {
   }
 
   Site { turbine, position, people, shift, minutes_left: state.job?.minutes_left else 0 }
+}
+
+fn rivals_of(site: Site, sites: [Site]) -> List<Size> {
+  var rivals = List<Size>()
+  for place, other in sites {
+    shares_people = other.people.any(name => site.people.has(name))
+    if shares_people and other.turbine != site.turbine { rivals.push(place) }
+  }
+
+  rivals
 }
 
 pub fn Puzzle.start(self) -> Size { @sites.size + 1 }

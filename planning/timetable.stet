@@ -3,34 +3,74 @@
 
 import ./puzzle { Puzzle, Shift }
 
-pub type Action = collect
+pub type Action = drop_off | collect
 
 pub data Step { action: Action, place: Size }
 
+// More is better, and the first field matters most.
+pub data Score {
+  jobs_finished: Int = 0,
+  minutes_worked: Int = 0,
+  // This falls with each minute that the boat sails or a team is still to be collected.
+  promptness: Int = 0,
+}
+
+pub Score is Ordered
+
 pub data Timetable {
-  route: List<Step>,
+  route: List<Step> = [],
   // When each step starts.
   starts: List<Int> = [],
   // The sites whose teams get some more work done.
   working: List<Size> = [],
+  // The last step ends by the deadline.
+  is_on_time: Bool = true,
+  score: Score = Score {},
 }
 
-pub fn time_route(puzzle: Puzzle, take route: List<Step>) -> Timetable {
+// Returns none if a step can't be taken where it stands, or isn't worth taking.
+pub fn time_route(puzzle: Puzzle, route: [Step]) -> Timetable? {
   latest = latest_starts(puzzle, route)
-  var timetable = Timetable { route: [] }
+  var timetable = Timetable { route: copy route }
+  var shifts = puzzle.sites.map(site => site.shift)
   var here = puzzle.start(), clock = puzzle.free_at
   for at, step in route {
     site = puzzle.sites[step.place]
-    arrival = clock + puzzle.sailing[here][step.place]
-    shift = site.shift else panic("only manned sites are collected")
-    (start, work) = end_shift(puzzle, shift, site.minutes_left, arrival, latest[at])
-    if work > 0 { timetable.working.push(step.place) }
+    sailing = puzzle.sailing[here][step.place]
+    var start = clock + sailing
+    match step.action {
+      :drop_off => {
+        if site.rivals.any(rival => shifts[rival] is not none) { return none }
+        shifts[step.place] = new_shift(puzzle, start + puzzle.boat.stop_minutes)
+      }
+      :collect => {
+        shift = try shifts[step.place].take()
+        (collects_at, work) = end_shift(puzzle, shift, site.minutes_left, start, latest[at])
+        if work == 0 and shift.is_planned { return none }
+        if work > 0 { timetable.count_work(step.place, work, site.minutes_left) }
+        timetable.score.promptness -= collects_at
+        start = collects_at
+      }
+    }
+
+    timetable.score.promptness -= sailing
     timetable.starts.push(start)
     (here, clock) = (step.place, start + puzzle.boat.stop_minutes)
   }
 
-  timetable.route = route
+  timetable.is_on_time = route.is_empty() or clock <= puzzle.deadline()
   timetable
+}
+
+fn Timetable.count_work(edit self, place: Size, work: Int, minutes_left: Int) {
+  @working.push(place)
+  @score.minutes_worked += work
+  if work == minutes_left { @score.jobs_finished += 1 }
+}
+
+fn new_shift(puzzle: Puzzle, from: Int) -> Shift {
+  ready_at = from + puzzle.boat.pack_up_minutes
+  Shift { ready_at, works_from: from, is_idle: true, is_planned: true }
 }
 
 // Returns the latest that each step can start, if the route is to end by the deadline.

@@ -45,6 +45,15 @@ pub fn Day.pass_time(edit self, now: Minute) {
   @now = now
 }
 
+// Returns a copy that's been brought up to `now`.
+pub fn Day.at(self, now: Minute) -> Day {
+  claim identical(result, Day { ..self, now, turbines: result.turbines })
+
+  var day = copy self
+  day.pass_time(now)
+  day
+}
+
 pub fn Day.window_end(self) -> Minute { window_end(@forecast, @farm.boat.wave_limit, @now) }
 
 // Returns where and when the boat is next free to sail, if it's now at `position`.

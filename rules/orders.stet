@@ -2,7 +2,7 @@
 
 import ./day { Day }
 import ./safety { stays_calm }
-import ./stop { Plan, Stop }
+import ./stop { Plan, Stop, Task }
 import ./turbine { Command, forbids_turning }
 import ./units { Minute }
 
@@ -14,6 +14,8 @@ pub data Orders {
   turbines: Map<Text, Command>,
   // A notice for each turbine that has a team waiting to be collected.
   notices: Map<Text, Notice>,
+  // The turbines whose drop-offs were in the last orders, and are now called off.
+  canceled_drop_offs: List<Text>,
   // The first minute that isn't forecast to be calm enough for a transfer.
   window_end: Minute,
   // Those who won't be collected before the window ends. Raise the alarm if there are any.
@@ -41,23 +43,27 @@ pub spec fn accounts_for_everyone(orders: Orders, day: Day) -> Bool {
   }
 }
 
-pub fn write_orders(day: Day, plan: Plan) -> Orders {
+pub fn write_orders(day: Day, plan: Plan, previous: [Task]) -> Orders {
+  claim result.stops == plan.stops
   claim protects_everyone(result.turbines, day)
   claim accounts_for_everyone(result, day)
 
   Orders {
     stops: plan.stops,
-    turbines: commands(day),
+    turbines: commands(day, plan.stops),
     notices: notices(day, plan),
+    canceled_drop_offs: canceled_drop_offs(day, plan.stops, previous),
     window_end: day.window_end(),
     at_risk: at_risk(day, plan.stops),
   }
 }
 
-fn commands(day: Day) -> Map<Text, Command> {
+fn commands(day: Day, stops: [Stop]) -> Map<Text, Command> {
   var by_turbine = Map<Text, Command>()
   for name, turbine in day.turbines {
-    by_turbine[name] = turbine.command(day.roster.is_anyone_on(name))
+    drop_off = stops.first_where(stop => stop.task == :drop_off(name))
+    halt_by = drop_off.map(stop => stop.start - day.farm.boat.halt_minutes)
+    by_turbine[name] = turbine.command(day.now, day.roster.is_anyone_on(name), halt_by)
   }
 
   by_turbine
@@ -67,6 +73,8 @@ fn notices(day: Day, plan: Plan) -> Map<Text, Notice> {
   var by_turbine = Map<Text, Notice>()
   for stop in plan.stops {
     :collect(name) = stop.task else continue
+    if not day.roster.is_anyone_on(name) { continue }
+
     stays_packed = day.turbines[name].is_packing(day.now) and not plan.working.has(name)
     pack_up_at = if stays_packed {
       day.packing_from(name)
@@ -78,6 +86,14 @@ fn notices(day: Day, plan: Plan) -> Map<Text, Notice> {
   }
 
   by_turbine
+}
+
+fn canceled_drop_offs(day: Day, stops: [Stop], previous: [Task]) -> List<Text> {
+  previous.filter_map(task => {
+    :drop_off(turbine) = task else return none
+    is_done = day.roster.is_anyone_on(turbine)
+    if is_done or stops.any(stop => stop.task == task) { none } else { copy turbine }
+  })
 }
 
 fn at_risk(day: Day, stops: [Stop]) -> List<Text> {

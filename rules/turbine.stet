@@ -45,6 +45,8 @@ pub fn Turbine.count_work(edit self, from: Minute, until: Minute) {
 // What to do with a turbine.
 pub type Command =
   | keep_running
+  // It may run until this minute, when it'll be told to halt for a drop-off.
+  | halt_at(Int)
   // Halt it now, and report when it has stopped.
   | halt
   | stay_halted
@@ -53,16 +55,16 @@ pub type Command =
 
 pub spec fn forbids_turning(command: Command) -> Bool { command is :halt | :stay_halted }
 
-pub fn Turbine.command(self, is_manned: Bool) -> Command {
+// `halt_by` is when it has to halt for a drop-off, if one is planned.
+pub fn Turbine.command(self, now: Minute, is_manned: Bool, halt_by: Int?) -> Command {
   claim if is_manned { forbids_turning(result) }
 
-  is_needed_still = is_manned or (@job is some(job) and job.is_started)
-  command_for(@rotor, is_needed_still)
-}
+  is_half_done = @job is some(job) and job.is_started
+  is_due = halt_by is some(minute) and (minute <= now or @rotor == :halted)
+  if is_manned or is_half_done or is_due {
+    return if @rotor == :halted { :stay_halted } else { :halt }
+  }
 
-table command_for(rotor: Rotor, is_needed_still: Bool) -> Command {
-  :halted               | true  => :stay_halted
-  :running or :released | true  => :halt
-  :halted or :released  | false => :restart
-  :running              | false => :keep_running
+  if halt_by is some(minute) { return :halt_at(minute) }
+  if @rotor == :running { :keep_running } else { :restart }
 }

@@ -66,7 +66,8 @@ test "a team that's packing goes back to work only if that's worthwhile" {
   director.set_forecast(calm_until(150))
   _ = director.orders(50, miles_out(6))
 
-  director.set_forecast(calm_until(184))
+  // Even if it were collected last, it would only get 29 minutes.
+  director.set_forecast(calm_until(164))
   expect director.orders(75, miles_out(6)).notices["A"] == Notice { pack_up_at: 70, collect_at: 90 }
 
   // The team stopped at 70, with 50 minutes to go.

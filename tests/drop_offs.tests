@@ -1,0 +1,60 @@
+import /crewboat { Director }
+import ./fixtures { all_aboard, calm_until, miles_out, put_to_work, schedule }
+
+fn two_jobs() -> Director {
+  var director = all_aboard()
+  director.set_forecast(calm_until(600))
+  director.assign_job(0, "A", ["Ana", "Ben"], 120)
+  director.assign_job(0, "C", ["Cai"], 240)
+  director
+}
+
+test "teams are dropped off on the way out, and each turbine halts just before" {
+  var director = two_jobs()
+  orders = director.orders(0, miles_out(0))
+  expect schedule(orders)
+    == ["60 drop off at A", "90 drop off at C", "210 collect from A", "360 collect from C"]
+
+  expect orders.turbines.values() == [:halt_at(50), :keep_running, :halt_at(80)]
+  expect orders.notices.is_empty()
+  expect director.orders(50, miles_out(5)).turbines["A"] == :halt
+}
+
+test "a worse forecast cancels a drop-off and frees its turbine" {
+  var director = two_jobs()
+  director.report_halted("C")
+  expect director.orders(0, miles_out(0)).turbines["C"] == :stay_halted
+
+  director.set_forecast(calm_until(170))
+  orders = director.orders(10, miles_out(1))
+  expect schedule(orders) == ["60 drop off at A", "130 collect from A"]
+  expect orders.canceled_drop_offs == ["C"] and orders.turbines["C"] == :restart
+  expect director.orders(10, miles_out(1)).canceled_drop_offs.is_empty()
+}
+
+test "a drop-off needs time for some useful work" {
+  var director = two_jobs()
+  director.set_forecast(calm_until(160))
+  expect schedule(director.orders(0, miles_out(0))) == ["60 drop off at A", "120 collect from A"]
+  director.set_forecast(calm_until(159))
+  expect director.orders(0, miles_out(0)).stops.is_empty()
+
+  // Less will do if it finishes the job.
+  director.report_progress(0, "A", 5)
+  expect schedule(director.orders(0, miles_out(0))) == ["60 drop off at A", "95 collect from A"]
+}
+
+test "a team with two jobs is collected from one before it goes to the other" {
+  var director = all_aboard()
+  director.set_forecast(calm_until(600))
+  put_to_work(edit director, "A", ["Ana", "Ben"], 60)
+  director.assign_job(0, "B", ["Ben", "Cai"], 60)
+  expect schedule(director.orders(0, miles_out(6)))
+    == ["80 collect from A", "100 drop off at B", "190 collect from B"]
+}
+
+test "a job waits while one of its team is ashore" {
+  var director = two_jobs()
+  director.report_transfer(0, "Ben", :aboard, :ashore)
+  expect schedule(director.orders(0, miles_out(0))) == ["80 drop off at C", "350 collect from C"]
+}
