@@ -8,9 +8,9 @@ import ./rules/orders {
 }
 import ./rules/problem { Problem }
 import ./rules/roster { Place, Roster, find_repeat }
-import ./rules/safety { brings_everyone_back }
-import ./rules/stop { Task }
-import ./rules/turbine { Job }
+import ./rules/safety { brings_everyone_back, is_safe }
+import ./rules/stop { Stop, Task }
+import ./rules/turbine { Job, Stock }
 import ./rules/units { Minute, Minutes }
 import ./rules/weather { SeaState }
 
@@ -85,6 +85,33 @@ export fn Director.report_progress(edit self, now: Minute, turbine: Str, minutes
   @day.job(turbine).minutes_left = minutes_left
 }
 
+// Records that a job can't go on without some parts, and where those are.
+export fn Director.request_parts(edit self, now: Minute, turbine: Str, stock: Stock) fails Problem {
+  @day.check_job(turbine)
+  @day.pass_time(now)
+  match stock {
+    :harbor => @day.job(turbine).has_parts_at_harbor = true
+    :boat => @day.job(turbine).has_parts_aboard = true
+  }
+}
+
+// Records that the boat has taken on all the parts that were waiting at the harbor for a job.
+export fn Director.report_parts_loaded(edit self, turbine: Str) fails Problem {
+  @day.check_job(turbine)
+  edit job = @day.job(turbine)
+  if not job.has_parts_at_harbor { fail :no_such_parts(turbine) }
+  (job.has_parts_at_harbor, job.has_parts_aboard) = (false, true)
+}
+
+// Records that a turbine has been given all of its job's parts that were aboard, whether at a
+// delivery or a drop-off.
+export fn Director.report_parts_delivered(edit self, now: Minute, turbine: Str) fails Problem {
+  @day.check_job(turbine)
+  if not @day.job(turbine).has_parts_aboard { fail :no_such_parts(turbine) }
+  @day.pass_time(now)
+  @day.job(turbine).has_parts_aboard = false
+}
+
 // Records that a job is finished or called off, and that its turbine is fit to run.
 export fn Director.close_job(edit self, turbine: Str) fails Problem {
   @day.check_job(turbine)
@@ -123,7 +150,66 @@ export fn Director.orders(edit self, now: Minute, boat: Point) -> Orders {
   // This works on a copy, so that the record of who is where survives a call that's aborted.
   var day = @day.at(now)
   orders = write_orders(day, choose_plan(day, boat, @planned), @planned)
-  note_orders(edit day, orders)
-  self = Director { day, planned: orders.stops.map(stop => stop.task) }
+  self = Director.after(day, orders)
   orders
+}
+
+// Asks leave to begin a stop, when the boat is there. Nobody should step off unless this succeeds.
+// It needn't be the stop that was ordered, and a collection is never refused for weather. Report
+// each transfer as it happens, and then call `end_stop`.
+export fn Director.begin_stop(edit self, now: Minute, task: Task) -> Orders fails Problem {
+  spec known = (old @day).at(now)
+
+  claim if fails { identical(self, old self) }
+  claim if succeeds {
+    result.under_way is some(stop)
+      and stop.task == task
+      and stop.start == now
+      and stop.end == now + known.farm.boat.stop_minutes
+      and stop.position == task.position(known.farm)
+  }
+
+  claim if succeeds and task is not :collect(_) and result.under_way is some(stop) {
+    brings_everyone_back(result.stops, Day { ..known, under_way: stop }, stop.position)
+  }
+
+  claim if succeeds and task is :drop_off(name) { (old @day).turbines.get(name)?.rotor == :halted }
+  claim if succeeds {
+    protects_everyone(result.turbines, Day { ..known, under_way: result.under_way })
+  }
+
+  claim if succeeds { accounts_for_everyone(result, known) }
+  claim if task is :collect(name) and known.turbines.has(name) and known.under_way is none {
+    succeeds
+  }
+
+  if @day.under_way is some(stop) { fail :stop_under_way(stop.task) }
+  match task {
+    :drop_off(name) => @day.check_drop_off(name)
+    :collect(name) => @day.check_turbine(name)
+    :deliver_parts(name) => @day.check_job(name)
+    :load_parts => {}
+  }
+
+  var day = @day.at(now)
+  position = task.position(day.farm) else panic("the turbine has been checked")
+  day.under_way = Stop { task, position, start: now, end: now + day.farm.boat.stop_minutes }
+  plan = choose_plan(day, position, @planned)
+  if task is not :collect(_) and not is_safe(plan.stops, day, position) { fail :no_time_to_collect }
+
+  orders = write_orders(day, plan, @planned)
+  self = Director.after(day, orders)
+  orders
+}
+
+// Records that the boat has backed off, and that all of the stop's transfers have been reported.
+export fn Director.end_stop(edit self, now: Minute) fails Problem {
+  if @day.under_way is none { fail :no_stop_under_way }
+  @day.pass_time(now)
+  @day.under_way = none
+}
+
+fn Director.after(take day: Day, orders: Orders) -> Director {
+  note_orders(edit day, orders)
+  Director { day, planned: orders.stops.map(stop => stop.task) }
 }

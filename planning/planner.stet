@@ -6,7 +6,7 @@ import /rules/safety { brings_everyone_back, is_safe }
 import /rules/stop { Plan, Stop, Task }
 import ./puzzle { Puzzle }
 import ./recall { recall_order }
-import ./search { add_work }
+import ./search { add_work, without_needless_load }
 import ./timetable { Action, Step, Timetable, time_route }
 
 // Returns a plan that passes the safety check, or else one that does nothing but collect people.
@@ -48,10 +48,13 @@ fn carry_over(puzzle: Puzzle, previous: [Task]) -> List<Step> {
   var route = List<Step>()
   for task in previous {
     step = step_for(puzzle, task) else continue
-    is_manned = puzzle.sites[step.place].is_manned()
     applies = match step.action {
-      :drop_off => not is_manned
-      :collect => is_manned or route.has(Step { ..step, action: :drop_off })
+      :load => true
+      :drop_off => not puzzle.sites[step.place].is_manned()
+      :deliver => puzzle.sites[step.place].needs_delivery()
+      :collect => {
+        puzzle.sites[step.place].is_manned() or route.has(Step { ..step, action: :drop_off })
+      }
     }
 
     if applies { route.push(step) }
@@ -61,13 +64,15 @@ fn carry_over(puzzle: Puzzle, previous: [Task]) -> List<Step> {
     if site.is_manned() { route.push_unique(Step { action: :collect, place }) }
   }
 
-  route
+  without_needless_load(puzzle, route)
 }
 
 fn step_for(puzzle: Puzzle, task: Task) -> Step? {
   (action, turbine) = match task {
     :drop_off(name) => (Action.drop_off, name)
     :collect(name) => (Action.collect, name)
+    :deliver_parts(name) => (Action.deliver, name)
+    :load_parts => return Step { action: :load, place: puzzle.harbor() }
   }
 
   Step { action, place: try puzzle.sites.find_where(site => site.turbine == turbine) }
@@ -76,14 +81,16 @@ fn step_for(puzzle: Puzzle, task: Task) -> Step? {
 fn plan_of(puzzle: Puzzle, timetable: Timetable) -> Plan {
   var stops = List<Stop>()
   for at, step in timetable.route {
-    site = puzzle.sites[step.place]
+    position = puzzle.positions[step.place]
     task: Task = match step.action {
-      :drop_off => :drop_off(site.turbine)
-      :collect => :collect(site.turbine)
+      :drop_off => :drop_off(puzzle.sites[step.place].turbine)
+      :collect => :collect(puzzle.sites[step.place].turbine)
+      :deliver => :deliver_parts(puzzle.sites[step.place].turbine)
+      :load => :load_parts
     }
 
     start = timetable.starts[at]
-    stops.push(Stop { task, position: site.position, start, end: start + puzzle.boat.stop_minutes })
+    stops.push(Stop { task, position, start, end: start + puzzle.boat.stop_minutes })
   }
 
   Plan { stops, working: timetable.working.map(place => puzzle.sites[place].turbine) }

@@ -13,6 +13,8 @@ pub data Site {
   // This is none if there's nobody to collect.
   shift: Shift?,
   minutes_left: Int = 0,
+  // The job's parts have to be fetched from the harbor.
+  needs_load: Bool = false,
   // The other sites that need some of the same people.
   rivals: List<Size> = [],
 }
@@ -21,7 +23,7 @@ pub data Site {
 pub data Shift {
   // The soonest that it can be packed up.
   ready_at: Int,
-  // When it can work from, if it can.
+  // When it can work from. This is none if it's waiting for parts, or has no job.
   works_from: Int? = none,
   // It isn't working now, and is only asked to start if that's worthwhile.
   is_idle: Bool = false,
@@ -32,6 +34,7 @@ pub data Shift {
 // A place is numbered by its position in `sites`. After those come the harbor and the boat.
 pub data Puzzle {
   sites: List<Site>,
+  positions: List<Point>,
   // The minutes from each place to each other.
   sailing: List<List<Int>>,
   // When the boat can set off.
@@ -50,29 +53,47 @@ pub fn Puzzle.new(day: Day, boat_position: Point) -> Puzzle {
   for place, edit site in sites { site.rivals = rivals[place] }
 
   (start, free_at) = day.departure(boat_position)
-  places = sites.map(site => site.position) + [day.farm.harbor, start]
+  positions = sites.map(site => site.position) + [day.farm.harbor, start]
   boat = day.farm.boat
-  sailing = places.map(from => places.map(to => boat.sailing_minutes(from, to)))
-  Puzzle { sites, sailing, free_at, window_end: day.window_end(), boat }
+  sailing = positions.map(from => positions.map(to => boat.sailing_minutes(from, to)))
+  Puzzle { sites, positions, sailing, free_at, window_end: day.window_end(), boat }
 }
 
 fn site_for(day: Day, turbine: Text, position: Point) -> Site? {
-  people = day.roster.people_on(turbine)
   state = day.turbines[turbine]
-  if people.is_empty() {
-    job = try state.job
-    is_team_ashore = job.team.any(name => day.roster.places[name] == :ashore)
-    if job.minutes_left == 0 or is_team_ashore { return none }
-    return Site { turbine, position, people: job.team, shift: none, minutes_left: job.minutes_left }
+  team = state.job?.team else []
+  var site = Site {
+    turbine,
+    position,
+    people: day.roster.people_on(turbine),
+    shift: none,
+    minutes_left: state.job?.minutes_left else 0,
+    needs_load: (state.job?.has_parts_at_harbor else false) and not day.is_doing(:load_parts),
   }
 
-  shift = Shift {
-    ready_at: day.packing_from(turbine) + day.farm.boat.pack_up_minutes,
-    works_from: day.now,
-    is_idle: state.is_packing(day.now),
+  works_from = resumes_at(day, turbine)
+  pack_up = day.farm.boat.pack_up_minutes
+  if day.under_way is some(stop) and stop.task == :drop_off(turbine) {
+    for name in team { site.people.push_unique(name) }
+    site.shift = Shift { ready_at: stop.end + pack_up, works_from }
+  } else if not site.people.is_empty() and not day.is_doing(:collect(turbine)) {
+    ready_at = day.packing_from(turbine) + pack_up
+    site.shift = Shift { ready_at, works_from, is_idle: state.is_packing(day.now) }
+  } else {
+    is_team_ashore = team.any(name => day.roster.places[name] == :ashore)
+    if site.minutes_left == 0 or is_team_ashore { return none }
+    site.people = team
   }
 
-  Site { turbine, position, people, shift, minutes_left: state.job?.minutes_left else 0 }
+  site
+}
+
+// Returns when a team on the turbine can get on with its job, unless it needs another delivery.
+fn resumes_at(day: Day, turbine: Text) -> Int? {
+  job = try day.turbines[turbine].job
+  if job.has_parts_at_harbor { return none }
+  if day.under_way is some(stop) and stop.task.is_at(turbine) { return stop.end }
+  if job.has_parts_aboard { none } else { day.now }
 }
 
 fn rivals_of(site: Site, sites: [Site]) -> List<Size> {
@@ -85,9 +106,15 @@ fn rivals_of(site: Site, sites: [Site]) -> List<Size> {
   rivals
 }
 
+pub fn Puzzle.harbor(self) -> Size { @sites.size }
+
 pub fn Puzzle.start(self) -> Size { @sites.size + 1 }
 
 // When the last collection should end.
 pub fn Puzzle.deadline(self) -> Int { @window_end - @boat.margin_minutes }
 
 pub fn Site.is_manned(self) -> Bool { @shift is not none }
+
+pub fn Site.needs_delivery(self) -> Bool {
+  @minutes_left > 0 and @shift is some(shift) and shift.works_from is none
+}

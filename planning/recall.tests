@@ -15,9 +15,9 @@ fn puzzle_of(teams: [Team], window_end: Int) -> Puzzle {
     shift: Shift { ready_at: team.ready_at * 10 },
   })
 
-  places = sites.map(site => site.position) + List.filled(2, Point { east: 0, north: 0 })
-  sailing = places.map(from => places.map(to => boat.sailing_minutes(from, to)))
-  Puzzle { sites, sailing, free_at: 0, window_end, boat }
+  positions = sites.map(site => site.position) + List.filled(2, Point { east: 0, north: 0 })
+  sailing = positions.map(from => positions.map(to => boat.sailing_minutes(from, to)))
+  Puzzle { sites, positions, sailing, free_at: 0, window_end, boat }
 }
 
 fn team_at(east: Coordinate, north: Coordinate, size: TeamSize = 2) -> Team {

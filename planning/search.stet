@@ -20,15 +20,33 @@ pub fn add_work(puzzle: Puzzle, take first: Timetable) -> Timetable {
 }
 
 fn replan_site(puzzle: Puzzle, place: Size, edit best: Timetable) {
-  others = best.route.filter(step => step.place != place)
-  if puzzle.sites[place].is_manned() {
+  site = puzzle.sites[place]
+  others = without_needless_load(puzzle, best.route.filter(step => step.place != place))
+  if site.is_manned() {
     for at in 0..=others.size {
       consider(puzzle, others[..at] + [Step { action: :collect, place }] + others[at..], edit best)
     }
+
+    if not site.needs_delivery() { return }
   } else {
     consider(puzzle, others, edit best)
-    try_visit(puzzle, others, [Step { action: :drop_off, place }], place, edit best)
   }
+
+  opener = Step { action: if site.is_manned() { :deliver } else { :drop_off }, place }
+  try_visit(puzzle, others, [opener], place, edit best)
+  if site.needs_load {
+    // One call at the harbor loads every job's parts, so this one replaces any other.
+    load = Step { action: :load, place: puzzle.harbor() }
+    try_visit(puzzle, others.filter(step => step != load), [load, opener], place, edit best)
+  }
+}
+
+pub fn without_needless_load(puzzle: Puzzle, route: [Step]) -> List<Step> {
+  is_needed = route.any(step => {
+    step.action is :drop_off | :deliver and puzzle.sites[step.place].needs_load
+  })
+
+  route.filter(step => is_needed or step.action != :load)
 }
 
 // Tries `opening` at each point in the route, with the site's collection at each later one.

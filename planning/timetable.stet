@@ -3,7 +3,7 @@
 
 import ./puzzle { Puzzle, Shift }
 
-pub type Action = drop_off | collect
+pub type Action = drop_off | collect | deliver | load
 
 pub data Step { action: Action, place: Size }
 
@@ -33,17 +33,20 @@ pub fn time_route(puzzle: Puzzle, route: [Step]) -> Timetable? {
   latest = latest_starts(puzzle, route)
   var timetable = Timetable { route: copy route }
   var shifts = puzzle.sites.map(site => site.shift)
-  var here = puzzle.start(), clock = puzzle.free_at
+  var here = puzzle.start(), clock = puzzle.free_at, is_loaded = false
   for at, step in route {
-    site = puzzle.sites[step.place]
     sailing = puzzle.sailing[here][step.place]
     var start = clock + sailing
     match step.action {
-      :drop_off => {
+      :load => is_loaded = true
+      :drop_off | :deliver => {
+        site = puzzle.sites[step.place]
+        if site.needs_load and not is_loaded { return none }
         if site.rivals.any(rival => shifts[rival] is not none) { return none }
         shifts[step.place] = new_shift(puzzle, start + puzzle.boat.stop_minutes)
       }
       :collect => {
+        site = puzzle.sites[step.place]
         shift = try shifts[step.place].take()
         (collects_at, work) = end_shift(puzzle, shift, site.minutes_left, start, latest[at])
         if work == 0 and shift.is_planned { return none }

@@ -3,7 +3,7 @@
 import ./farm { Farm, Point }
 import ./problem { Problem }
 import ./roster { Roster }
-import ./stop { Stop }
+import ./stop { Stop, Task }
 import ./turbine { Job, Turbine }
 import ./units { Minute }
 import ./weather { SeaState, window_end }
@@ -31,6 +31,16 @@ pub fn Day.check_job(self, turbine: Str) fails Problem {
   if @turbines[turbine].job is none { fail :no_job(turbine) }
 }
 
+// Checks all that a drop-off needs, apart from the weather.
+pub fn Day.check_drop_off(self, turbine: Str) fails Problem {
+  @check_job(turbine)
+  if @turbines[turbine].rotor != :halted { fail :not_halted(turbine) }
+  for name in @job(turbine).team {
+    place = @roster.places[name]
+    if place != :aboard and place != :on_turbine(turbine) { fail :recorded_elsewhere(name, place) }
+  }
+}
+
 pub fn Day.job(self, turbine: Str) -> edit Job {
   @turbines[turbine].job else panic("the caller has checked that there's a job")
 }
@@ -39,19 +49,38 @@ pub fn Day.job(self, turbine: Str) -> edit Job {
 // let one wrong time far in the future spoil every later order.
 pub fn Day.pass_time(edit self, now: Minute) {
   for name, edit turbine in @turbines {
-    if @roster.is_anyone_on(name) { turbine.count_work(@now, now) }
+    is_interrupted = @under_way is some(stop) and stop.task.is_at(name)
+    if @roster.is_anyone_on(name) and not is_interrupted { turbine.count_work(@now, now) }
   }
 
+  if edit @under_way is some(stop) { stop.end = max(stop.end, now) }
   @now = now
 }
 
 // Returns a copy that's been brought up to `now`.
 pub fn Day.at(self, now: Minute) -> Day {
-  claim identical(result, Day { ..self, now, turbines: result.turbines })
+  claim identical(result, Day {
+    ..self,
+    now,
+    turbines: result.turbines,
+    under_way: result.under_way,
+  })
+
+  claim result.under_way?.task == @under_way?.task
+  claim every name: Text {
+    result.turbines.get(name)?.rotor == @turbines.get(name)?.rotor
+  }
 
   var day = copy self
   day.pass_time(now)
   day
+}
+
+pub fn Day.is_doing(self, task: Task) -> Bool { @under_way is some(stop) and stop.task == task }
+
+// Someone is on the turbine, or could be on its ladder without that having been reported yet.
+pub fn Day.may_be_manned(self, turbine: Str) -> Bool {
+  @roster.is_anyone_on(turbine) or (@under_way is some(stop) and stop.task.is_at(turbine))
 }
 
 pub fn Day.window_end(self) -> Minute { window_end(@forecast, @farm.boat.wave_limit, @now) }

@@ -1,20 +1,23 @@
 // What the director tells the boat, the teams and the control room.
 
 import ./day { Day }
-import ./safety { stays_calm }
+import ./safety { is_safe, stays_calm }
 import ./stop { Plan, Stop, Task }
 import ./turbine { Command, forbids_turning }
 import ./units { Minute }
 
 // Each set of orders replaces the one before.
 pub data Orders {
+  // The stop that the boat has begun and not yet ended.
+  under_way: Stop?,
   // The boat's next stops. When there are none, it goes to the harbor.
   stops: List<Stop>,
   // A command for every turbine.
   turbines: Map<Text, Command>,
   // A notice for each turbine that has a team waiting to be collected.
   notices: Map<Text, Notice>,
-  // The turbines whose drop-offs were in the last orders, and are now called off.
+  // The turbines whose drop-offs were in the last orders, and are now called off. If one is
+  // under way, send nobody else up.
   canceled_drop_offs: List<Text>,
   // The first minute that isn't forecast to be calm enough for a transfer.
   window_end: Minute,
@@ -29,7 +32,7 @@ pub spec fn protects_everyone(commands: Map<Text, Command>, day: Day) -> Bool {
   every turbine, command in commands {
     every _, place in day.roster.places {
       if place == :on_turbine(turbine) { forbids_turning(command) }
-    }
+    } and if day.under_way is some(stop) and stop.task.is_at(turbine) { forbids_turning(command) }
   }
 }
 
@@ -38,17 +41,23 @@ pub spec fn accounts_for_everyone(orders: Orders, day: Day) -> Bool {
   every technician, place in day.roster.places {
     if place is :on_turbine(turbine) {
       orders.at_risk.has(technician)
-        or any stop in orders.stops { stop.task == :collect(turbine) and stays_calm(day, stop.end) }
+        or (orders.under_way is some(stop) and collects_in_calm(stop, turbine, day))
+        or any stop in orders.stops { collects_in_calm(stop, turbine, day) }
     }
   }
 }
 
+spec fn collects_in_calm(stop: Stop, turbine: Text, day: Day) -> Bool {
+  stop.task == :collect(turbine) and stays_calm(day, stop.end)
+}
+
 pub fn write_orders(day: Day, plan: Plan, previous: [Task]) -> Orders {
-  claim result.stops == plan.stops
+  claim result.stops == plan.stops and result.under_way == day.under_way
   claim protects_everyone(result.turbines, day)
   claim accounts_for_everyone(result, day)
 
   Orders {
+    under_way: day.under_way,
     stops: plan.stops,
     turbines: commands(day, plan.stops),
     notices: notices(day, plan),
@@ -63,7 +72,7 @@ fn commands(day: Day, stops: [Stop]) -> Map<Text, Command> {
   for name, turbine in day.turbines {
     drop_off = stops.first_where(stop => stop.task == :drop_off(name))
     halt_by = drop_off.map(stop => stop.start - day.farm.boat.halt_minutes)
-    by_turbine[name] = turbine.command(day.now, day.roster.is_anyone_on(name), halt_by)
+    by_turbine[name] = turbine.command(day.now, day.may_be_manned(name), halt_by)
   }
 
   by_turbine
@@ -73,7 +82,7 @@ fn notices(day: Day, plan: Plan) -> Map<Text, Notice> {
   var by_turbine = Map<Text, Notice>()
   for stop in plan.stops {
     :collect(name) = stop.task else continue
-    if not day.roster.is_anyone_on(name) { continue }
+    if not day.roster.is_anyone_on(name) or day.is_doing(stop.task) { continue }
 
     stays_packed = day.turbines[name].is_packing(day.now) and not plan.working.has(name)
     pack_up_at = if stays_packed {
@@ -89,11 +98,17 @@ fn notices(day: Day, plan: Plan) -> Map<Text, Notice> {
 }
 
 fn canceled_drop_offs(day: Day, stops: [Stop], previous: [Task]) -> List<Text> {
-  previous.filter_map(task => {
+  var canceled = previous.filter_map(task => {
     :drop_off(turbine) = task else return none
-    is_done = day.roster.is_anyone_on(turbine)
+    is_done = day.roster.is_anyone_on(turbine) or day.is_doing(task)
     if is_done or stops.any(stop => stop.task == task) { none } else { copy turbine }
   })
+
+  if day.under_way is some(stop) and stop.task is :drop_off(turbine) {
+    if not is_safe(stops, day, stop.position) { canceled.push(turbine) }
+  }
+
+  canceled
 }
 
 fn at_risk(day: Day, stops: [Stop]) -> List<Text> {
@@ -101,12 +116,17 @@ fn at_risk(day: Day, stops: [Stop]) -> List<Text> {
   var names = List<Text>()
   for technician, place in day.roster.places {
     :on_turbine(turbine) = place else continue
-    if not stops.any(stop => stop.task == :collect(turbine) and stop.end <= window_end) {
+    is_leaving = day.under_way is some(stop) and collects_by(stop, turbine, window_end)
+    if not is_leaving and not stops.any(stop => collects_by(stop, turbine, window_end)) {
       names.push(technician)
     }
   }
 
   names
+}
+
+fn collects_by(stop: Stop, turbine: Text, minute: Minute) -> Bool {
+  stop.task == :collect(turbine) and stop.end <= minute
 }
 
 // Remembers what the orders have set in motion.

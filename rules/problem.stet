@@ -1,4 +1,5 @@
 import ./roster { Place }
+import ./stop { Task }
 
 // Why a call was refused. A refused call changes nothing.
 pub type Problem =
@@ -8,7 +9,12 @@ pub type Problem =
   | unknown_turbine(Text)
   | empty_team
   | no_job(Text)
+  | no_such_parts(Text)
   | recorded_elsewhere(technician: Text, place: Place)
+  | not_halted(Text)
+  | no_time_to_collect
+  | stop_under_way(Task)
+  | no_stop_under_way
 
 Problem is Shown {
   fn text(self) -> Text {
@@ -19,7 +25,12 @@ Problem is Shown {
       :unknown_turbine(name) => "there's no turbine called {name}"
       :empty_team => "a job needs at least one technician"
       :no_job(turbine) => "{turbine} has no open job"
+      :no_such_parts(turbine) => "no parts for {turbine} were recorded there"
       :recorded_elsewhere(technician, place) => "{technician} is recorded as {place}"
+      :not_halted(turbine) => "{turbine} hasn't been reported halted"
+      :no_time_to_collect => "everyone couldn't then be collected inside the weather window"
+      :stop_under_way(task) => "the last stop hasn't ended: {task}"
+      :no_stop_under_way => "no stop is under way"
     }
   }
 }

@@ -23,8 +23,9 @@ pub spec fn stays_calm(day: Day, until: Int) -> Bool {
   every minute in day.now..until { is_calm(day.forecast, day.farm.boat.wave_limit, minute) }
 }
 
+// The harbor is sheltered, so a stop there can be made in any sea.
 spec fn has_margin(stop: Stop, day: Day) -> Bool {
-  stays_calm(day, stop.end + day.farm.boat.margin_minutes)
+  stop.task == :load_parts or stays_calm(day, stop.end + day.farm.boat.margin_minutes)
 }
 
 spec fn is_reachable(plan: [Stop], at: Int, day: Day, boat: Point) -> Bool {
@@ -88,9 +89,11 @@ fn fits_window(plan: [Stop], day: Day) -> Bool {
       and (if day.under_way is some(stop) { has_margin(stop, day) }))
 
   deadline = day.window_end() - day.farm.boat.margin_minutes
-  if day.under_way is some(stop) and stop.end > deadline { return false }
-  plan.all(stop => stop.end <= deadline)
+  if day.under_way is some(stop) and is_late(stop, deadline) { return false }
+  not plan.any(stop => is_late(stop, deadline))
 }
+
+fn is_late(stop: Stop, deadline: Int) -> Bool { stop.task != :load_parts and stop.end > deadline }
 
 fn leaves_nobody(plan: [Stop], day: Day) -> Bool {
   if day.under_way is some(stop) and strands_team(stop, plan, day) { return false }

@@ -2,15 +2,21 @@ import ./farm { Farm, Point }
 
 // What the boat does at a stop. The text is the turbine's name.
 pub type Task =
+  // Land the job's team, with any of its parts that are aboard.
   | drop_off(Text)
   // Take off everyone who's on the turbine.
   | collect(Text)
+  | deliver_parts(Text)
+  // Take on all the parts that are waiting at the harbor.
+  | load_parts
 
 Task is Shown {
   fn text(self) -> Text {
     match self {
       :drop_off(turbine) => "drop off at {turbine}"
       :collect(turbine) => "collect from {turbine}"
+      :deliver_parts(turbine) => "deliver parts to {turbine}"
+      :load_parts => "load parts"
     }
   }
 }
@@ -18,10 +24,18 @@ Task is Shown {
 // The boat should be at `position` by the minute `start`, and is free again at `end`.
 pub data Stop { task: Task, position: Point, start: Int, end: Int }
 
+pub fn Task.is_at(self, turbine: Str) -> Bool {
+  match self {
+    :drop_off(name) | :collect(name) | :deliver_parts(name) => name == turbine
+    :load_parts => false
+  }
+}
+
 // Returns none if the farm has no such turbine.
 pub fn Task.position(self, farm: Farm) -> Point? {
   match self {
-    :drop_off(turbine) | :collect(turbine) => farm.turbines.get(turbine)
+    :drop_off(turbine) | :collect(turbine) | :deliver_parts(turbine) => farm.turbines.get(turbine)
+    :load_parts => farm.harbor
   }
 }
 

@@ -15,7 +15,15 @@ pub data Job {
   minutes_left: Minutes,
   // Someone has been on the turbine for this job, so it may be half taken apart.
   is_started: Bool = false,
+  // The job can't go on while it has parts in either place.
+  has_parts_at_harbor: Bool = false,
+  has_parts_aboard: Bool = false,
 }
+
+// Where the parts that a team has asked for are now.
+pub type Stock = harbor | boat
+
+pub fn Job.needs_parts(self) -> Bool { @has_parts_at_harbor or @has_parts_aboard }
 
 pub data Turbine {
   rotor: Rotor = :running,
@@ -37,7 +45,7 @@ pub fn Turbine.is_packing(self, now: Minute) -> Bool {
 // Counts a team's time on the turbine against its job, up to when it was told to pack up.
 pub fn Turbine.count_work(edit self, from: Minute, until: Minute) {
   stopped_at = min(@pack_up_at else until, until)
-  if stopped_at > from and edit @job is some(job) {
+  if stopped_at > from and edit @job is some(job) and not job.needs_parts() {
     job.minutes_left = max(job.minutes_left - (stopped_at - from), 0)
   }
 }

@@ -1,0 +1,88 @@
+import /crewboat { Director }
+import ./fixtures { all_aboard, calm_until, miles_out, put_to_work, schedule }
+
+fn ready_at_a() -> Director {
+  var director = all_aboard()
+  director.set_forecast(calm_until(600))
+  director.assign_job(0, "A", ["Ana", "Ben"], 120)
+  director.report_halted("A")
+  director
+}
+
+test "a drop-off is cleared along with the plan to collect it" {
+  var director = ready_at_a()
+  expect schedule(director.begin_stop(60, :drop_off("A"))) == ["210 collect from A"]
+  for name in ["Ana", "Ben"] {
+    director.report_transfer(63, name, :aboard, :on_turbine("A"))
+  }
+
+  expect schedule(director.orders(65, miles_out(6))) == ["210 collect from A"]
+
+  // The stop overruns, and the work starts late.
+  director.end_stop(75)
+  expect schedule(director.orders(80, miles_out(6))) == ["215 collect from A"]
+}
+
+test "a drop-off is refused if another team would pay for it" {
+  var director = ready_at_a()
+  put_to_work(edit director, "C", ["Cai"], 500)
+
+  // After the drop-off each of the two collections takes another 30 minutes.
+  expect director.begin_stop(501, :drop_off("A")) fails :no_time_to_collect
+  expect schedule(director.begin_stop(500, :drop_off("A")))
+    == ["530 collect from C", "560 collect from A"]
+}
+
+test "a drop-off that was ordered is refused once the forecast has worsened" {
+  var director = ready_at_a()
+  expect schedule(director.orders(60, miles_out(6)))[0] == "60 drop off at A"
+  director.set_forecast(each([], calm_until(60), calm_until(129)))
+  expect director.begin_stop(60, :drop_off("A")) fails :no_time_to_collect
+}
+
+test "a drop-off needs a job, a halted turbine and the whole team" {
+  var director = ready_at_a()
+  expect director.begin_stop(60, :drop_off("Z")) fails :unknown_turbine("Z")
+  expect director.begin_stop(60, :drop_off("B")) fails :no_job("B")
+  director.report_transfer(60, "Ben", :aboard, :ashore)
+  expect director.begin_stop(60, :drop_off("A")) fails :recorded_elsewhere("Ben", :ashore)
+  director.report_running("A")
+  expect director.begin_stop(60, :drop_off("A")) fails :not_halted("A")
+}
+
+test "a turbine that was cleared to restart has to be reported halted again" {
+  var director = ready_at_a()
+  director.set_forecast([])
+  expect director.orders(60, miles_out(6)).turbines["A"] == :restart
+  director.set_forecast(calm_until(600))
+  expect director.begin_stop(61, :drop_off("A")) fails :not_halted("A")
+}
+
+test "a drop-off under way can be canceled, but someone may be on the ladder until it ends" {
+  var director = ready_at_a()
+  expect director.begin_stop(60, :drop_off("A")).canceled_drop_offs.is_empty()
+  director.set_forecast(calm_until(70))
+  director.close_job("A")
+  orders = director.orders(62, miles_out(6))
+  expect orders.canceled_drop_offs == ["A"] and orders.turbines["A"] == :stay_halted
+
+  director.end_stop(63)
+  after = director.orders(63, miles_out(6))
+  expect after.stops.is_empty() and after.turbines["A"] == :restart
+}
+
+test "the last collection raises no alarm while it's keeping to time" {
+  var director = all_aboard()
+  director.set_forecast(calm_until(100))
+  put_to_work(edit director, "A", ["Ana"], 500)
+  expect director.begin_stop(90, :collect("A")).at_risk.is_empty()
+  expect director.orders(99, miles_out(6)).at_risk.is_empty()
+}
+
+test "a collection may begin in any sea, but stops come one at a time" {
+  var director = all_aboard()
+  put_to_work(edit director, "A", ["Ana"], 500)
+  expect director.end_stop(0) fails :no_stop_under_way
+  expect director.begin_stop(0, :collect("A")).at_risk == ["Ana"]
+  expect director.begin_stop(1, :collect("B")) fails :stop_under_way(:collect("A"))
+}
