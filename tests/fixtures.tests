@@ -32,7 +32,7 @@ pub fn all_aboard() -> Director {
 pub fn calm_until(minute: Minute) -> List<SeaState> {
   [
     SeaState { from: 0, until: minute, waves: 100 },
-    SeaState { from: minute, until: 2000, waves: 200 },
+    SeaState { from: minute, until: minute + 1000, waves: 200 },
   ]
 }
 
