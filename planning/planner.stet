@@ -17,20 +17,32 @@ pub fn choose_plan(day: Day, boat: Point, previous: [Task]) -> Plan {
 
   puzzle = Puzzle.new(day, boat)
   route = carry_over(puzzle, previous)
-  first = match time_route(puzzle, route) {
-    some(timetable) if timetable.is_on_time => timetable
-    else => recall(puzzle, route)
-  }
-
-  if first.is_on_time {
-    plan = plan_of(puzzle, add_work(puzzle, first))
+  collections = recall(puzzle, route)
+  if best_with_work(puzzle, route, collections) is some(timetable) {
+    plan = plan_of(puzzle, timetable)
     if is_safe(plan.stops, day, boat) { return plan }
   }
 
   // A recall has only collections. The filter saves the claim from depending on the planner.
-  var plan = plan_of(puzzle, recall(puzzle, route))
+  var plan = plan_of(puzzle, collections)
   plan.stops.retain(stop => stop.task is :collect(_))
   plan
+}
+
+// Returns none if even the collections alone can't be made by the deadline.
+fn best_with_work(puzzle: Puzzle, previous: [Step], collections: Timetable) -> Timetable? {
+  fresh = if collections.is_on_time { add_work(puzzle, collections) } else { none }
+  carried = time_route(puzzle, previous) else return fresh
+  if not carried.is_on_time { return fresh }
+
+  // The search never takes one job out to make room for another, so a full plan can shut out a
+  // started job that has hit trouble. Only that is worth upsetting the whole day for.
+  kept = add_work(puzzle, carried)
+  if fresh is some(other) and other.score.started_jobs_finished > kept.score.started_jobs_finished {
+    return other
+  }
+
+  kept
 }
 
 // Times the best order in which to collect those who are out, with no other stops.

@@ -13,6 +13,7 @@ pub data Site {
   // This is none if there's nobody to collect.
   shift: Shift?,
   minutes_left: Int = 0,
+  is_started: Bool = false,
   // The job's parts have to be fetched from the harbor.
   needs_load: Bool = false,
   // The other sites that need some of the same people.
@@ -68,6 +69,7 @@ fn site_for(day: Day, turbine: Text, position: Point) -> Site? {
     people: day.roster.people_on(turbine),
     shift: none,
     minutes_left: state.job?.minutes_left else 0,
+    is_started: (state.job?.is_started else false) or day.is_doing(:drop_off(turbine)),
     needs_load: (state.job?.has_parts_at_harbor else false) and not day.is_doing(:load_parts),
   }
 

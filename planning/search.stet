@@ -6,10 +6,10 @@ import ./timetable { Step, Timetable, time_route }
 // Takes each site's steps out of the route and puts them back where they do most good, until that
 // stops helping. A tie changes nothing, so the boat isn't diverted without a reason.
 pub fn add_work(puzzle: Puzzle, take first: Timetable) -> Timetable {
-  // Short jobs go in first, since more of them can be finished.
+  // Started jobs go in first, and then short ones, since more of those can be finished.
   places = List<Size>
     .filled_by(puzzle.sites.size, place => place)
-    .sorted_by(place => puzzle.sites[place].minutes_left)
+    .sorted_by(place => (not puzzle.sites[place].is_started, puzzle.sites[place].minutes_left))
 
   var best = first
   loop {

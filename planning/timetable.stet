@@ -1,7 +1,7 @@
 // Puts times on a route. Each team works until its job is done, or for as long as the rest of the
 // route leaves it.
 
-import ./puzzle { Puzzle, Shift }
+import ./puzzle { Puzzle, Shift, Site }
 
 pub type Action = drop_off | collect | deliver | load
 
@@ -9,7 +9,9 @@ pub data Step { action: Action, place: Size }
 
 // More is better, and the first field matters most.
 pub data Score {
-  jobs_finished: Int = 0,
+  // A job that has been started keeps its turbine halted, so it isn't given up for new ones.
+  started_jobs_finished: Int = 0,
+  new_jobs_finished: Int = 0,
   minutes_worked: Int = 0,
   // This falls with each minute that the boat sails or a team is still to be collected.
   promptness: Int = 0,
@@ -50,7 +52,7 @@ pub fn time_route(puzzle: Puzzle, route: [Step]) -> Timetable? {
         shift = try shifts[step.place].take()
         (collects_at, work) = end_shift(puzzle, shift, site.minutes_left, start, latest[at])
         if work == 0 and shift.is_planned { return none }
-        if work > 0 { timetable.count_work(step.place, work, site.minutes_left) }
+        if work > 0 { timetable.count_work(step.place, site, work) }
         timetable.score.promptness -= collects_at
         start = collects_at
       }
@@ -65,10 +67,11 @@ pub fn time_route(puzzle: Puzzle, route: [Step]) -> Timetable? {
   timetable
 }
 
-fn Timetable.count_work(edit self, place: Size, work: Int, minutes_left: Int) {
+fn Timetable.count_work(edit self, place: Size, site: Site, work: Int) {
   @working.push(place)
   @score.minutes_worked += work
-  if work == minutes_left { @score.jobs_finished += 1 }
+  if work < site.minutes_left { return }
+  if site.is_started { @score.started_jobs_finished += 1 } else { @score.new_jobs_finished += 1 }
 }
 
 fn new_shift(puzzle: Puzzle, from: Int) -> Shift {

@@ -58,3 +58,12 @@ test "a job waits while one of its team is ashore" {
   director.report_transfer(0, "Ben", :aboard, :ashore)
   expect schedule(director.orders(0, miles_out(0))) == ["80 drop off at C", "350 collect from C"]
 }
+
+test "a job that has been started isn't given up for two new ones" {
+  var director = all_aboard()
+  director.set_forecast(calm_until(300))
+  put_to_work(edit director, "A", ["Ana"], 240)
+  director.assign_job(0, "B", ["Ana"], 30)
+  director.assign_job(0, "C", ["Ana"], 30)
+  expect schedule(director.orders(0, miles_out(6))) == ["260 collect from A"]
+}

@@ -71,3 +71,16 @@ test "a delivery from the boat's stock doesn't settle a request to the harbor" {
   expect director.report_parts_delivered(30, "A") fails :no_such_parts("A")
   expect schedule(director.orders(30, miles_out(6)))[0] == "90 load parts"
 }
+
+test "a planned drop-off gives way to parts for a job that has been started" {
+  var director = all_aboard()
+  director.set_forecast(calm_until(260))
+  put_to_work(edit director, "A", ["Ana"], 40)
+  director.assign_job(0, "C", ["Ben"], 170)
+  expect schedule(director.orders(0, miles_out(6)))[0] == "20 drop off at C"
+
+  director.request_parts(0, "A", :harbor)
+  orders = director.orders(0, miles_out(6))
+  expect schedule(orders) == ["60 load parts", "130 deliver parts to A", "200 collect from A"]
+  expect orders.canceled_drop_offs == ["C"]
+}

@@ -1,0 +1,99 @@
+//! Plays out many random days. `run` itself checks that no turbine turns with a team on it, and that every team
+//! gets its time to pack up.
+
+use operator::{run, Job, Scenario};
+use stet_crewboat::{Boat, Farm, Point, SeaState, Stock};
+
+struct Dice(u64);
+
+impl Dice {
+    fn below(&mut self, limit: i64) -> i64 {
+        self.0 = self.0.wrapping_mul(6364136223846793005).wrapping_add(1442695040888963407);
+        (self.0 >> 33) as i64 % limit
+    }
+}
+
+fn calm_until(minute: i64) -> Vec<SeaState> {
+    vec![SeaState { from: 0, until: minute, waves: 100 }]
+}
+
+fn random_day(dice: &mut Dice, teams: i64, jobs: i64, window_end: i64) -> Scenario {
+    let team = |number: i64| vec![format!("{number}a"), format!("{number}b")];
+    let mut scenario = Scenario {
+        farm: Farm {
+            harbor: Point { east: 0, north: 0 },
+            turbines: Default::default(),
+            boat: Boat::with_defaults(2 * teams as usize, 15 + dice.below(10), 150),
+        },
+        technicians: (0..teams).flat_map(team).collect(),
+        starts_at: 0,
+        jobs: Default::default(),
+        forecasts: [(0, calm_until(window_end))].into(),
+    };
+    for number in 0..jobs {
+        let position = Point { east: 15_000 + dice.below(10_000), north: dice.below(10_000) };
+        let job = Job {
+            team: team(number % teams),
+            estimate: 20 + dice.below(300),
+            overrun: (dice.below(200) - 100).max(0),
+            part: [Some(Stock::Harbor), Some(Stock::Boat), None, None][dice.below(4) as usize],
+        };
+        scenario.farm.turbines.insert(format!("T{number}"), position);
+        scenario.jobs.insert(format!("T{number}"), job);
+    }
+    scenario
+}
+
+#[test]
+fn if_the_forecast_holds_everyone_is_back_with_the_margin_to_spare() {
+    for seed in 0..150 {
+        let mut dice = Dice(seed);
+        let (teams, jobs, window_end) = (1 + dice.below(5), 1 + dice.below(8), 200 + dice.below(500));
+        let outcome = run(&random_day(&mut dice, teams, jobs, window_end)).unwrap();
+        let log = outcome.log.join("\n");
+        assert!(!outcome.collected_at.is_empty(), "seed {seed}: nobody went to work");
+        assert!(outcome.alarms.is_empty(), "seed {seed}\n{log}");
+        assert!(outcome.collected_at.values().all(|&minute| minute <= window_end - 30), "seed {seed}\n{log}");
+    }
+}
+
+#[test]
+fn if_the_forecast_worsens_the_alarm_comes_at_once_or_everyone_is_back_in_time() {
+    let mut days_with_alarms = 0;
+    for seed in 0..150 {
+        let mut dice = Dice(seed);
+        let (teams, jobs) = (1 + dice.below(5), 1 + dice.below(8));
+        let mut scenario = random_day(&mut dice, teams, jobs, 700);
+        let worsens_at = 30 + dice.below(300);
+        let window_end = worsens_at + dice.below(150);
+        scenario.forecasts.insert(worsens_at, calm_until(window_end));
+        let outcome = run(&scenario).unwrap();
+        let log = outcome.log.join("\n");
+        for (name, &minute) in &outcome.collected_at {
+            // Someone who was on the ladder when the forecast came is named when that stop ends.
+            let was_warned = outcome.alarms.get(name).is_some_and(|&alarm| alarm <= worsens_at + 10);
+            assert!(minute <= window_end || was_warned, "seed {seed}, {name}\n{log}");
+        }
+        days_with_alarms += i32::from(!outcome.alarms.is_empty());
+    }
+    assert!((20..130).contains(&days_with_alarms), "the days should be a mix, but {days_with_alarms} had alarms");
+}
+
+#[test]
+fn with_time_enough_every_job_is_finished() {
+    for seed in 0..30 {
+        let outcome = run(&random_day(&mut Dice(seed), 3, 6, 3000)).unwrap();
+        assert_eq!(outcome.jobs_finished, 6, "seed {seed}\n{}", outcome.log.join("\n"));
+    }
+}
+
+#[test]
+fn a_full_boat_works_through_a_long_backlog() {
+    let outcome = run(&random_day(&mut Dice(1), 12, 40, 720)).unwrap();
+    assert!(outcome.alarms.is_empty());
+    assert!(outcome.collected_at.values().all(|&minute| minute <= 690));
+
+    // One boat can't keep twelve teams busy, but it should finish most of what it starts.
+    let drop_offs = outcome.log.iter().filter(|line| line.contains("drop off at")).count();
+    assert!(drop_offs >= 10 && outcome.jobs_finished * 3 >= drop_offs * 2, "{}", outcome.log.join("\n"));
+}

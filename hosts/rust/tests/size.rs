@@ -1,0 +1,46 @@
+//! Times single calls on farms as large as any that's been built. Use `--nocapture` to see the times.
+
+use std::time::{Duration, Instant};
+use stet_crewboat::{Boat, Director, Farm, Place, Point, SeaState, Task};
+
+const HARBOR: Point = Point { east: -15_000, north: 0 };
+
+/// Every turbine has a job, and the first `teams_out` teams are at theirs.
+fn busy_farm(turbines: i64, teams: i64, teams_out: i64) -> Director {
+    let grid = (0..turbines).map(|n| (format!("T{n}"), Point { east: n * 7 % 20 * 900, north: n / 20 * 900 }));
+    let farm =
+        Farm { harbor: HARBOR, turbines: grid.collect(), boat: Boat::with_defaults(2 * teams as usize, 22, 150) };
+    let team = |n: i64| [format!("{}a", n % teams), format!("{}b", n % teams)];
+    let mut director = Director::new(&farm, &(0..teams).flat_map(team).collect::<Vec<_>>()).unwrap();
+    for n in 0..turbines {
+        director.assign_job(0, &format!("T{n}"), &team(n), 30 + n * 37 % 300).unwrap();
+    }
+    for n in 0..teams {
+        let place = if n < teams_out { Place::OnTurbine(format!("T{n}")) } else { Place::Aboard };
+        for name in team(n) {
+            director.report_transfer(0, &name, &Place::Ashore, &place).unwrap();
+        }
+    }
+    director
+}
+
+#[test]
+fn orders_come_promptly_on_a_large_farm() {
+    for (turbines, teams, teams_out, window) in [(300, 12, 0, 720), (300, 12, 12, 720), (300, 30, 30, 300)] {
+        let mut director = busy_farm(turbines, teams, teams_out);
+        let by_the_minute: Vec<_> = (0..window).map(|from| SeaState { from, until: from + 1, waves: 90 }).collect();
+        director.set_forecast(&by_the_minute).unwrap();
+
+        let started = Instant::now();
+        let orders = director.orders(0, &HARBOR).unwrap();
+        let took = started.elapsed();
+        println!("{turbines} jobs, {teams_out} of {teams} teams out: {} stops in {took:?}", orders.stops.len());
+
+        let count = |is_wanted: fn(&Task) -> bool| orders.stops.iter().filter(|stop| is_wanted(&stop.task)).count();
+        let drop_offs = count(|task| matches!(task, Task::DropOff(_)));
+        assert_eq!(count(|task| matches!(task, Task::Collect(_))), teams_out as usize + drop_offs);
+        assert_eq!(orders.at_risk.is_empty(), teams_out <= 12);
+        assert_eq!(drop_offs > 0, teams_out <= 12);
+        assert!(took < Duration::from_secs(30));
+    }
+}
