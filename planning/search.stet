@@ -63,6 +63,19 @@ fn try_visit(puzzle: Puzzle, others: [Step], opening: [Step], place: Size, edit 
 }
 
 fn consider(puzzle: Puzzle, route: [Step], edit best: Timetable) {
+  if is_too_long(puzzle, route) { return }
   timetable = time_route(puzzle, route) else return
   if timetable.is_on_time and timetable.score > best.score { best = timetable }
+}
+
+// On a full day most routes are late even with no waiting, which is much quicker to see.
+fn is_too_long(puzzle: Puzzle, route: [Step]) -> Bool {
+  var here = puzzle.start(), clock = puzzle.free_at
+  for step in route {
+    clock += puzzle.sailing[here][step.place] + puzzle.boat.stop_minutes
+    if clock > puzzle.deadline() { return true }
+    here = step.place
+  }
+
+  false
 }
