@@ -18,6 +18,9 @@ import ./rules/weather { SeaState }
 pub type Director { day: Day, planned: List<Task> = [] }
   // Nobody's place changes, and nobody is added or lost, except by a reported transfer.
   claim every method except [report_transfer] { identical(@day.roster, old @day.roster) }
+  // Plans are always judged by the farm and the forecast that the caller gave.
+  claim every method { identical(@day.farm, old @day.farm) }
+  claim every method except [set_forecast] { @day.forecast == old @day.forecast }
 
 // Starts with the technicians ashore. Each keeps a seat all day, so there's always room to fetch
 // them all.
@@ -28,6 +31,10 @@ export fn Director.new(farm: Farm, technicians: [Text]) -> Director fails Proble
 
   claim if succeeds {
     every name, _ in result.whereabouts() { technicians.has(name) }
+  }
+
+  claim if succeeds {
+    identical(result.day.farm, farm) and result.day.forecast.is_empty()
   }
 
   if technicians.size > farm.boat.seats { fail :too_few_seats }

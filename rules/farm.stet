@@ -34,15 +34,29 @@ const meters_per_nautical_mile = 1852
 
 // Returns the time to sail in a straight line, rounded up.
 pub fn Boat.sailing_minutes(self, from: Point, to: Point) -> Int {
+  spec reach = result * @knots * 1852  // Sixty times the meters that it covers in that time.
+  spec distance_squared = (to.east - from.east) * (to.east - from.east)
+    + (to.north - from.north) * (to.north - from.north)
+
   claim 0 <= result <= 10_000_000
+  claim reach * reach >= 60 * 60 * distance_squared
 
   east = to.east - from.east
   north = to.north - from.north
   meters = root_rounded_up(east * east + north * north)
-  (meters * 60).ceil_div(@knots * meters_per_nautical_mile)
+  minutes = (meters * 60).ceil_div(@knots * meters_per_nautical_mile)
+  proof squares_keep_order(meters * 60, minutes * @knots * 1852)
+  minutes
+}
+
+proof fn squares_keep_order(small: Int, large: Int) {
+  require 0 <= small <= large
+  claim small * small <= large * large
 }
 
 fn root_rounded_up(square: Int) -> Int {
+  claim result >= 0 and result * result >= square
+
   root = square.isqrt()
   if root * root < square { root + 1 } else { root }
 }

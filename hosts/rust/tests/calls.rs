@@ -30,3 +30,17 @@ fn a_refusal_says_what_is_on_record() {
 fn a_number_outside_its_range_is_rejected() {
     assert!(matches!(Director::new(&farm(0), &["Ana".into()]), Err(stet::Error::Call(_))));
 }
+
+#[test]
+fn the_record_survives_planning_that_runs_out_of_memory() {
+    let names: Vec<String> = (0..12).map(|number| number.to_string()).collect();
+    let farm = Farm { turbines: names.iter().map(|name| (name.clone(), AT_A)).collect(), ..farm(6) };
+    let mut director = Director::new(&farm, &names).unwrap();
+    for name in &names {
+        director.report_transfer(0, name, &Place::Ashore, &Place::OnTurbine(name.clone())).unwrap();
+    }
+
+    let error = stet::Limits::new().memory(200_000).run(|| director.orders(0, &HARBOR)).unwrap_err();
+    assert!(!error.handles_closed);
+    assert_eq!(director.orders(0, &HARBOR).unwrap().stops.len(), 12);
+}
