@@ -96,10 +96,14 @@ export fn Director.report_progress(edit self, now: Minute, turbine: Str, minutes
 export fn Director.request_parts(edit self, now: Minute, turbine: Str, stock: Stock) fails Problem {
   @day.check_job(turbine)
   @day.pass_time(now)
+  edit job = @day.job(turbine)
   match stock {
-    :harbor => @day.job(turbine).has_parts_at_harbor = true
-    :boat => @day.job(turbine).has_parts_aboard = true
+    :harbor => job.has_parts_at_harbor = true
+    :boat => job.has_parts_aboard = true
   }
+
+  // A job that needs parts isn't finished, even if its estimate has run out.
+  job.minutes_left = max(job.minutes_left, 1)
 }
 
 // Records that the boat has taken on all the parts that were waiting at the harbor for a job.
@@ -162,8 +166,8 @@ export fn Director.orders(edit self, now: Minute, boat: Point) -> Orders {
 }
 
 // Asks leave to begin a stop, when the boat is there. Nobody should step off unless this succeeds.
-// It needn't be the stop that was ordered, and a collection is never refused for weather. Report
-// each transfer as it happens, and then call `end_stop`.
+// It needn't be the stop that was ordered, and a collection is never refused for weather. Pass on
+// the new orders that this returns, report each transfer, and then call `end_stop`.
 export fn Director.begin_stop(edit self, now: Minute, task: Task) -> Orders fails Problem {
   spec known = (old @day).at(now)
 

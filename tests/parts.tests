@@ -84,3 +84,11 @@ test "a planned drop-off gives way to parts for a job that has been started" {
   expect schedule(orders) == ["60 load parts", "130 deliver parts to A", "200 collect from A"]
   expect orders.canceled_drop_offs == ["C"]
 }
+
+test "a job that has outlasted its estimate still gets its parts" {
+  var director = all_aboard()
+  director.set_forecast(calm_until(600))
+  put_to_work(edit director, "A", ["Ana"], 60)
+  director.request_parts(70, "A", :boat)
+  expect schedule(director.orders(70, miles_out(6)))[0] == "70 deliver parts to A"
+}
