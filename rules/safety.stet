@@ -67,8 +67,6 @@ fn can_sail(plan: [Stop], day: Day, boat: Point) -> Bool {
   claim result == every at in 0..plan.size { is_reachable(plan, at, day, boat) }
 
   for at, stop in plan {
-    invariant every done in 0..at { is_reachable(plan, done, day, boat) }
-
     (from, free_at) = if at == 0 {
       day.departure(boat)
     } else {

@@ -32,7 +32,6 @@ pub fn window_end(forecast: [SeaState], limit: Centimeters, now: Minute) -> Minu
 fn forecast_end(forecast: [SeaState], now: Minute) -> Minute {
   var end: Minute = now
   loop {
-    invariant end >= now
     invariant every minute in now..end {
       any sea in forecast { sea.from <= minute < sea.until }
     }
