@@ -17,3 +17,25 @@
    is named as at risk.
 5. Nobody is cleared to step onto a turbine that isn't known to be halted.
 6. A team gets its time to pack up before the boat is due to collect it.
+
+## Other rules
+- The window runs from now to the first minute that the forecast puts over the wave limit, or doesn't
+  cover. Where entries overlap, the rougher counts. A later calm spell isn't used until it begins.
+- Plans aim to end the margin before the window does. Inside the margin the boat only collects, and
+  the alarm is raised only for collections that would end after the window itself.
+- The boat sails in straight lines at one speed, every stop takes the same time, and each technician
+  keeps a seat all day.
+- A turbine has one job at a time. A technician may be on several jobs' teams. A job isn't planned
+  while any of its team is ashore, or if it has no minutes left.
+- Plans favor finishing started jobs, then finishing new ones, then minutes worked, and then
+  collecting early. So on a full day a team that has finished may wait hours for the boat.
+- A job that can't be finished in the window is still begun if there's time for
+  `least_work_minutes` of it. `begin_stop` doesn't ask whether a stop is worthwhile.
+- A team is taken to work from the end of its drop-off until its notice says to pack up, except while
+  it waits for parts or the boat is making a stop there. With no new estimate, it's told to pack up
+  once the old one has run out. A team that's packing is sent back to work only if that's worthwhile.
+- A team whose parts can't be fitted in is collected without waiting for them.
+- A halted turbine stays halted while a drop-off there is planned. Otherwise it's cleared to restart
+  once it's empty, with no stop under way and no started job, whoever halted it.
+- A transfer is recorded even if it wasn't ordered, and may be between any two places.
+- Each call's time is believed, even if it's earlier than the last. Work that was counted stays counted.

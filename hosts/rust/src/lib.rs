@@ -255,3 +255,7 @@ impl<'a> Day<'a> {
         Ok(self.outcome)
     }
 }
+
+#[cfg(doctest)]
+#[doc = include_str!("../../../README.md")]
+struct ReadmeExample;
