@@ -72,6 +72,8 @@ All of this is about what the director has been told.
 - That when time is short, the collections can be sailed, allow for packing up, and save as many
   people as any order would, and that nobody is named as at risk needlessly. Beyond 12 manned
   turbines it may miss the best order.
+- Looking up what the safety check starts from: where each stop is, when the boat is next free, and
+  when a team began to pack up.
 - The times in notices and halt commands, holding a turbine during a stop or for an unfinished job,
   and no longer trusting a halt once a restart has been cleared.
 - The Rust caller, which also plays out 330 random days. With 300 open jobs and 12 teams, a call for
