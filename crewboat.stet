@@ -16,6 +16,10 @@ import ./rules/weather { SeaState }
 
 // Directs one boat. Tell it what happens, and ask it for orders.
 pub type Director { day: Day, planned: List<Task> = [] }
+  // A refused call changes nothing.
+  claim every method {
+    if fails { identical(self, old self) }
+  }
   // Nobody's place changes, and nobody is added or lost, except by a reported transfer.
   claim every method except [report_transfer] { identical(@day.roster, old @day.roster) }
   // Plans are always judged by the farm and the forecast that the caller gave.
@@ -52,7 +56,7 @@ export fn Director.report_transfer(edit self, now: Minute, technician: Str, from
   spec is_known = if to is :on_turbine(name) { (old @day).turbines.has(name) } else { true }
 
   claim succeeds == (before.get(technician) == from and is_known)
-  claim if succeeds { @whereabouts().get(technician) == to } else { identical(self, old self) }
+  claim if succeeds { @whereabouts().get(technician) == to }
   claim every other: Text {
     other == technician or @whereabouts().get(other) == before.get(other)
   }
@@ -171,7 +175,6 @@ export fn Director.orders(edit self, now: Minute, boat: Point) -> Orders {
 export fn Director.begin_stop(edit self, now: Minute, task: Task) -> Orders fails Problem {
   spec known = (old @day).at(now)
 
-  claim if fails { identical(self, old self) }
   claim if succeeds {
     result.under_way is some(stop)
       and stop.task == task
