@@ -1,7 +1,7 @@
 // Directs a boat that leaves technicians on offshore wind turbines and fetches them again.
 
 import ./planning/planner { choose_plan }
-import ./rules/day { Day }
+import ./rules/day { Day, is_consistent }
 import ./rules/farm { Farm, Point }
 import ./rules/orders {
   Orders, accounts_for_everyone, note_orders, protects_everyone, write_orders,
@@ -16,6 +16,7 @@ import ./rules/weather { SeaState }
 
 // Directs one boat. Tell it what happens, and ask it for orders.
 pub type Director { day: Day, planned: List<Task> = [] }
+  claim is_consistent(@day)
   // A refused call changes nothing.
   claim every method {
     if fails { identical(self, old self) }
@@ -224,6 +225,8 @@ export fn Director.end_stop(edit self, now: Minute) fails Problem {
 }
 
 fn Director.after(take day: Day, orders: Orders) -> Director {
+  proved require is_consistent(day)
+
   note_orders(edit day, orders)
   Director { day, planned: orders.stops.map(stop => stop.task) }
 }

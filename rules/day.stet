@@ -3,7 +3,7 @@
 import ./farm { Farm, Point }
 import ./problem { Problem }
 import ./roster { Roster }
-import ./stop { Stop, Task }
+import ./stop { Stop, Task, visits }
 import ./turbine { Job, Turbine }
 import ./units { Minute }
 import ./weather { SeaState, window_end }
@@ -16,6 +16,27 @@ pub data Day {
   forecast: List<SeaState> = [],
   // The stop that the boat has begun and not yet ended.
   under_way: Stop? = none,
+}
+
+// The records are of the farm's turbines, and neither a technician nor the boat is at any other.
+pub spec fn is_consistent(day: Day) -> Bool {
+  (every name: Text { day.turbines.has(name) == day.farm.turbines.has(name) })
+    and every name: Text {
+      if is_occupied(day, name) { day.turbines.has(name) }
+    }
+}
+
+pub spec fn is_halted(day: Day, turbine: Text) -> Bool {
+  day.turbines.get(turbine)?.rotor == :halted
+}
+
+pub spec fn is_manned(day: Day, turbine: Text) -> Bool {
+  any _, place in day.roster.places { place == :on_turbine(turbine) }
+}
+
+// Someone is on the turbine, or the boat is at its ladder.
+pub spec fn is_occupied(day: Day, turbine: Text) -> Bool {
+  is_manned(day, turbine) or (day.under_way is some(stop) and visits(stop.task, turbine))
 }
 
 pub fn Day.new(farm: Farm, take roster: Roster) -> Day {

@@ -1,9 +1,9 @@
 // What the director tells the boat, the teams and the control room.
 
-import ./day { Day }
+import ./day { Day, is_consistent, is_halted, is_occupied }
 import ./safety { is_safe, stays_calm }
 import ./stop { Plan, Stop, Task }
-import ./turbine { Command, forbids_turning }
+import ./turbine { Command }
 import ./units { Minute }
 
 // Each set of orders replaces the one before.
@@ -28,12 +28,19 @@ pub data Orders {
 // Pass this on to the team whenever it changes. They work until `pack_up_at`.
 pub data Notice { pack_up_at: Int, collect_at: Int }
 
+// Every turbine that has anyone on it, or the boat at its ladder, has a command that holds it
+// still.
 pub spec fn protects_everyone(commands: Map<Text, Command>, day: Day) -> Bool {
-  every turbine, command in commands {
-    every _, place in day.roster.places {
-      if place == :on_turbine(turbine) { forbids_turning(command) }
-    } and if day.under_way is some(stop) and stop.task.is_at(turbine) { forbids_turning(command) }
+  every turbine: Text {
+    if is_occupied(day, turbine) {
+      commands.get(turbine) is some(command) and holds_still(command, day, turbine)
+    }
   }
+}
+
+// Staying halted asks nothing of the control room, so it only does for a turbine that is halted.
+spec fn holds_still(command: Command, day: Day, turbine: Text) -> Bool {
+  command == if is_halted(day, turbine) { :stay_halted } else { :halt }
 }
 
 // Everyone on a turbine is named as at risk, or has a collection that ends while it's still calm.
@@ -52,6 +59,8 @@ spec fn collects_in_calm(stop: Stop, turbine: Text, day: Day) -> Bool {
 }
 
 pub fn write_orders(day: Day, plan: Plan, previous: [Task]) -> Orders {
+  proved require is_consistent(day)
+
   claim result.stops == plan.stops and result.under_way == day.under_way
   claim protects_everyone(result.turbines, day)
   claim accounts_for_everyone(result, day)
@@ -68,8 +77,21 @@ pub fn write_orders(day: Day, plan: Plan, previous: [Task]) -> Orders {
 }
 
 fn commands(day: Day, stops: [Stop]) -> Map<Text, Command> {
+  proved require is_consistent(day)
+
+  claim protects_everyone(result, day)
+  claim every name: Text { result.has(name) == day.turbines.has(name) }
+
   var by_turbine = Map<Text, Command>()
   for name, turbine in day.turbines {
+    invariant every done: Text {
+      by_turbine.has(done) == (day.turbines.has(done) and not _rest.has(done))
+    }
+
+    invariant every done, command in by_turbine {
+      if is_occupied(day, done) { holds_still(command, day, done) }
+    }
+
     drop_off = stops.first_where(stop => stop.task == :drop_off(name))
     halt_by = drop_off.map(stop => stop.start - day.farm.boat.halt_minutes)
     by_turbine[name] = turbine.command(day.now, day.may_be_manned(name), halt_by)

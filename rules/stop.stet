@@ -24,6 +24,11 @@ Task is Shown {
 // The boat should be at `position` by the minute `start`, and is free again at `end`.
 pub data Stop { task: Task, position: Point, start: Int, end: Int }
 
+// The task takes the boat to this turbine's ladder.
+pub spec fn visits(task: Task, turbine: Text) -> Bool {
+  task == :drop_off(turbine) or task == :collect(turbine) or task == :deliver_parts(turbine)
+}
+
 pub fn Task.is_at(self, turbine: Str) -> Bool {
   match self {
     :drop_off(name) | :collect(name) | :deliver_parts(name) => name == turbine

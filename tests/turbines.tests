@@ -1,6 +1,6 @@
 import /crewboat { Director }
 import /rules/turbine { Command }
-import ./fixtures { all_aboard, miles_out }
+import ./fixtures { all_aboard, calm_until, miles_out }
 
 fn command_for_a(edit director: Director) -> Command {
   director.orders(0, miles_out(0)).turbines["A"]
@@ -55,4 +55,16 @@ test "a job needs a known turbine and a team of known technicians" {
   expect director.assign_job(0, "A", ["Ana", "Ana"], 60) fails :named_twice("Ana")
   expect director.assign_job(0, "A", ["Gus"], 60) fails :unknown_technician("Gus")
   expect director.close_job("A") fails :no_job("A")
+}
+
+test "a turbine stays halted until the boat has left its ladder, whatever the stop is for" {
+  var director = all_aboard()
+  director.set_forecast(calm_until(600))
+  director.assign_job(0, "A", ["Ana"], 60)
+  director.report_halted("A")
+  _ = director.begin_stop(0, each(:drop_off("A"), :collect("A"), :deliver_parts("A")))
+  director.close_job("A")
+  expect command_for_a(edit director) == :stay_halted
+  director.end_stop(0)
+  expect command_for_a(edit director) == :restart
 }
