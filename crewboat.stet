@@ -1,10 +1,11 @@
 // Directs a boat that leaves technicians on offshore wind turbines and fetches them again.
 
 import ./planning/planner { choose_plan }
-import ./rules/day { Day, is_consistent }
+import ./rules/day { Day, is_consistent, is_halted }
 import ./rules/farm { Farm, Point }
 import ./rules/orders {
-  Orders, accounts_for_everyone, note_orders, protects_everyone, write_orders,
+  Orders, accounts_for_everyone, note_orders, only_trusts_held_turbines, protects_everyone,
+  write_orders,
 }
 import ./rules/problem { Problem }
 import ./rules/roster { Place, Roster, find_repeat }
@@ -26,6 +27,12 @@ pub type Director { day: Day, planned: List<Task> = [] }
   // Plans are always judged by the farm and the forecast that the caller gave.
   claim every method { identical(@day.farm, old @day.farm) }
   claim every method except [set_forecast] { @day.forecast == old @day.forecast }
+  // Only a report makes a turbine count as halted.
+  claim every method except [report_halted] {
+    every name: Text {
+      if is_halted(@day, name) { is_halted(old @day, name) }
+    }
+  }
 
 // Starts with the technicians ashore. Each keeps a seat all day, so there's always room to fetch
 // them all.
@@ -40,6 +47,10 @@ export fn Director.new(farm: Farm, technicians: [Text]) -> Director fails Proble
 
   claim if succeeds {
     identical(result.day.farm, farm) and result.day.forecast.is_empty()
+  }
+
+  claim if succeeds {
+    every name: Text { not is_halted(result.day, name) }
   }
 
   if technicians.size > farm.boat.seats { fail :too_few_seats }
@@ -136,12 +147,24 @@ export fn Director.close_job(edit self, turbine: Str) fails Problem {
 
 // Records that a turbine has come to a stop.
 export fn Director.report_halted(edit self, turbine: Str) fails Problem {
+  claim succeeds == @day.farm.turbines.has(turbine)
+  claim if succeeds {
+    every name: Text {
+      is_halted(@day, name) == (name == turbine or is_halted(old @day, name))
+    }
+  }
+
   @day.check_turbine(turbine)
   @day.turbines[turbine].rotor = :halted
 }
 
 // Records that a turbine is turning. They all are at first.
 export fn Director.report_running(edit self, turbine: Str) fails Problem {
+  claim succeeds == @day.farm.turbines.has(turbine)
+  claim every name: Text {
+    if name == turbine { not is_halted(@day, name) }
+  }
+
   @day.check_turbine(turbine)
   @day.turbines[turbine].rotor = :running
 }
@@ -159,6 +182,7 @@ export fn Director.orders(edit self, now: Minute, boat: Point) -> Orders {
   spec known = (old @day).at(now)
 
   claim protects_everyone(result.turbines, known)
+  claim only_trusts_held_turbines(@day, result.turbines)
   claim accounts_for_everyone(result, known)
   claim brings_everyone_back(result.stops, known, boat)
     or every stop in result.stops { stop.task is :collect(_) }
@@ -188,11 +212,15 @@ export fn Director.begin_stop(edit self, now: Minute, task: Task) -> Orders fail
     brings_everyone_back(result.stops, Day { ..known, under_way: stop }, stop.position)
   }
 
-  claim if succeeds and task is :drop_off(name) { (old @day).turbines.get(name)?.rotor == :halted }
+  claim if succeeds and task is :drop_off(name) {
+    is_halted(old @day, name) and result.turbines.get(name) == :stay_halted
+  }
+
   claim if succeeds {
     protects_everyone(result.turbines, Day { ..known, under_way: result.under_way })
   }
 
+  claim if succeeds { only_trusts_held_turbines(@day, result.turbines) }
   claim if succeeds { accounts_for_everyone(result, known) }
   claim if task is :collect(name) and known.turbines.has(name) and known.under_way is none {
     succeeds

@@ -43,6 +43,18 @@ spec fn holds_still(command: Command, day: Day, turbine: Text) -> Bool {
   command == if is_halted(day, turbine) { :stay_halted } else { :halt }
 }
 
+// A turbine that has been told anything but to stay halted may be turning, reported or not.
+pub spec fn only_trusts_held_turbines(day: Day, commands: Map<Text, Command>) -> Bool {
+  every turbine: Text {
+    if is_halted(day, turbine) { commands.get(turbine) == :stay_halted }
+  }
+}
+
+// Any other command would let a halted turbine turn without that being noted.
+spec fn holds_or_restarts(command: Command?, day: Day, turbine: Text) -> Bool {
+  if is_halted(day, turbine) { command == :stay_halted or command == :restart } else { true }
+}
+
 // Everyone on a turbine is named as at risk, or has a collection that ends while it's still calm.
 pub spec fn accounts_for_everyone(orders: Orders, day: Day) -> Bool {
   every technician, place in day.roster.places {
@@ -63,6 +75,7 @@ pub fn write_orders(day: Day, plan: Plan, previous: [Task]) -> Orders {
 
   claim result.stops == plan.stops and result.under_way == day.under_way
   claim protects_everyone(result.turbines, day)
+  claim every name: Text { holds_or_restarts(result.turbines.get(name), day, name) }
   claim accounts_for_everyone(result, day)
 
   Orders {
@@ -80,6 +93,7 @@ fn commands(day: Day, stops: [Stop]) -> Map<Text, Command> {
   proved require is_consistent(day)
 
   claim protects_everyone(result, day)
+  claim every name: Text { holds_or_restarts(result.get(name), day, name) }
   claim every name: Text { result.has(name) == day.turbines.has(name) }
 
   var by_turbine = Map<Text, Command>()
@@ -91,6 +105,8 @@ fn commands(day: Day, stops: [Stop]) -> Map<Text, Command> {
     invariant every done, command in by_turbine {
       if is_occupied(day, done) { holds_still(command, day, done) }
     }
+
+    invariant every done, command in by_turbine { holds_or_restarts(command, day, done) }
 
     drop_off = stops.first_where(stop => stop.task == :drop_off(name))
     halt_by = drop_off.map(stop => stop.start - day.farm.boat.halt_minutes)
@@ -153,6 +169,12 @@ fn collects_by(stop: Stop, turbine: Text, minute: Minute) -> Bool {
 
 // Remembers what the orders have set in motion.
 pub fn note_orders(edit day: Day, orders: Orders) {
+  claim identical(day, Day { ..old day, turbines: day.turbines })
+  claim every name: Text { day.turbines.has(name) == (old day).turbines.has(name) }
+  claim every name: Text {
+    is_halted(day, name) == (is_halted(old day, name) and orders.turbines.get(name) != :restart)
+  }
+
   for name, edit turbine in day.turbines {
     if orders.turbines.get(name) == :restart { turbine.rotor = :released }
     if orders.notices.get(name) is some(notice) { turbine.pack_up_at = notice.pack_up_at }
