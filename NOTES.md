@@ -37,5 +37,7 @@
 - A team whose parts can't be fitted in is collected without waiting for them.
 - A halted turbine stays halted while a drop-off there is planned. Otherwise it's cleared to restart
   once it's empty, with no stop under way and no started job, whoever halted it.
+- A drop-off that's under way is listed as canceled for as long as there's no way back, or its
+  turbine isn't known to be halted.
 - A transfer is recorded even if it wasn't ordered, and may be between any two places.
 - Each call's time is believed, even if it's earlier than the last. Work that was counted stays counted.

@@ -5,7 +5,7 @@ import ./rules/day { Day, is_consistent, is_halted }
 import ./rules/farm { Farm, Point }
 import ./rules/orders {
   Orders, accounts_for_everyone, note_orders, only_trusts_held_turbines, protects_everyone,
-  write_orders,
+  stops_unsafe_landing, write_orders,
 }
 import ./rules/problem { Problem }
 import ./rules/roster { Place, Roster, find_repeat }
@@ -183,6 +183,7 @@ export fn Director.orders(edit self, now: Minute, boat: Point) -> Orders {
 
   claim protects_everyone(result.turbines, known)
   claim only_trusts_held_turbines(@day, result.turbines)
+  claim stops_unsafe_landing(result.canceled_drop_offs, result.stops, known)
   claim accounts_for_everyone(result, known)
   claim brings_everyone_back(result.stops, known, boat)
     or every stop in result.stops { stop.task is :collect(_) }

@@ -1,7 +1,7 @@
 // What the director tells the boat, the teams and the control room.
 
 import ./day { Day, is_consistent, is_halted, is_occupied }
-import ./safety { is_safe, stays_calm }
+import ./safety { brings_everyone_back, is_safe, stays_calm }
 import ./stop { Plan, Stop, Task }
 import ./turbine { Command }
 import ./units { Minute }
@@ -55,6 +55,14 @@ spec fn holds_or_restarts(command: Command?, day: Day, turbine: Text) -> Bool {
   if is_halted(day, turbine) { command == :stay_halted or command == :restart } else { true }
 }
 
+// A drop-off that's under way is called off unless its turbine is halted and there's a way back.
+pub spec fn stops_unsafe_landing(canceled: [Text], stops: [Stop], day: Day) -> Bool {
+  stop = day.under_way else return true
+  :drop_off(turbine) = stop.task else return true
+  may_go_on = is_halted(day, turbine) and brings_everyone_back(stops, day, stop.position)
+  canceled.has(turbine) == not may_go_on
+}
+
 // Everyone on a turbine is named as at risk, or has a collection that ends while it's still calm.
 pub spec fn accounts_for_everyone(orders: Orders, day: Day) -> Bool {
   every technician, place in day.roster.places {
@@ -76,6 +84,7 @@ pub fn write_orders(day: Day, plan: Plan, previous: [Task]) -> Orders {
   claim result.stops == plan.stops and result.under_way == day.under_way
   claim protects_everyone(result.turbines, day)
   claim every name: Text { holds_or_restarts(result.turbines.get(name), day, name) }
+  claim stops_unsafe_landing(result.canceled_drop_offs, result.stops, day)
   claim accounts_for_everyone(result, day)
 
   Orders {
@@ -136,6 +145,8 @@ fn notices(day: Day, plan: Plan) -> Map<Text, Notice> {
 }
 
 fn canceled_drop_offs(day: Day, stops: [Stop], previous: [Task]) -> List<Text> {
+  claim stops_unsafe_landing(result, stops, day)
+
   var canceled = previous.filter_map(task => {
     :drop_off(turbine) = task else return none
     is_done = day.roster.is_anyone_on(turbine) or day.is_doing(task)
@@ -143,7 +154,8 @@ fn canceled_drop_offs(day: Day, stops: [Stop], previous: [Task]) -> List<Text> {
   })
 
   if day.under_way is some(stop) and stop.task is :drop_off(turbine) {
-    if not is_safe(stops, day, stop.position) { canceled.push(turbine) }
+    is_still = day.turbines[turbine].rotor == :halted
+    if not is_still or not is_safe(stops, day, stop.position) { canceled.push(turbine) }
   }
 
   canceled

@@ -71,6 +71,18 @@ test "a drop-off under way can be canceled, but someone may be on the ladder unt
   expect after.stops.is_empty() and after.turbines["A"] == :restart
 }
 
+test "a drop-off under way is canceled while its turbine is reported running" {
+  var director = ready_at_a()
+  _ = director.begin_stop(60, :drop_off("A"))
+  director.report_transfer(61, "Ana", :aboard, :on_turbine("A"))
+  director.report_running("A")
+  orders = director.orders(62, miles_out(6))
+  expect orders.canceled_drop_offs == ["A"] and orders.turbines["A"] == :halt
+
+  director.report_halted("A")
+  expect director.orders(63, miles_out(6)).canceled_drop_offs.is_empty()
+}
+
 test "the last collection raises no alarm while it's keeping to time" {
   var director = all_aboard()
   director.set_forecast(calm_until(100))
