@@ -10,7 +10,7 @@ import ./rules/orders {
 import ./rules/problem { Problem }
 import ./rules/roster { Place, Roster, find_repeat }
 import ./rules/safety { brings_everyone_back, is_safe }
-import ./rules/stop { Stop, Task }
+import ./rules/stop { Stop, Task, is_same_stop }
 import ./rules/turbine { Job, Stock }
 import ./rules/units { Minute, Minutes }
 import ./rules/weather { SeaState }
@@ -27,6 +27,10 @@ pub type Director { day: Day, planned: List<Task> = [] }
   // Plans are always judged by the farm and the forecast that the caller gave.
   claim every method { identical(@day.farm, old @day.farm) }
   claim every method except [set_forecast] { @day.forecast == old @day.forecast }
+  // The boat is at a stop from when that's cleared until it's reported to have ended.
+  claim every method except [begin_stop, end_stop] {
+    is_same_stop(@day.under_way, old @day.under_way)
+  }
   // Only a report makes a turbine count as halted.
   claim every method except [report_halted] {
     every name: Text {
@@ -46,7 +50,9 @@ export fn Director.new(farm: Farm, technicians: [Text]) -> Director fails Proble
   }
 
   claim if succeeds {
-    identical(result.day.farm, farm) and result.day.forecast.is_empty()
+    identical(result.day.farm, farm)
+      and result.day.forecast.is_empty()
+      and result.day.under_way is none
   }
 
   claim if succeeds {
@@ -181,6 +187,7 @@ export fn Director.set_forecast(edit self, forecast: [SeaState]) {
 export fn Director.orders(edit self, now: Minute, boat: Point) -> Orders {
   spec known = (old @day).at(now)
 
+  claim result.under_way == known.under_way
   claim protects_everyone(result.turbines, known)
   claim only_trusts_held_turbines(@day, result.turbines)
   claim stops_unsafe_landing(result.canceled_drop_offs, result.stops, known)
@@ -200,6 +207,10 @@ export fn Director.orders(edit self, now: Minute, boat: Point) -> Orders {
 // the new orders that this returns, report each transfer, and then call `end_stop`.
 export fn Director.begin_stop(edit self, now: Minute, task: Task) -> Orders fails Problem {
   spec known = (old @day).at(now)
+
+  claim if succeeds {
+    known.under_way is none and @day.under_way == result.under_way
+  }
 
   claim if succeeds {
     result.under_way is some(stop)
@@ -223,7 +234,7 @@ export fn Director.begin_stop(edit self, now: Minute, task: Task) -> Orders fail
 
   claim if succeeds { only_trusts_held_turbines(@day, result.turbines) }
   claim if succeeds { accounts_for_everyone(result, known) }
-  claim if task is :collect(name) and known.turbines.has(name) and known.under_way is none {
+  claim if task is :collect(name) and @day.farm.turbines.has(name) and old @day.under_way is none {
     succeeds
   }
 
@@ -248,6 +259,9 @@ export fn Director.begin_stop(edit self, now: Minute, task: Task) -> Orders fail
 
 // Records that the boat has backed off, and that all of the stop's transfers have been reported.
 export fn Director.end_stop(edit self, now: Minute) fails Problem {
+  claim succeeds == (old @day.under_way is not none)
+  claim @day.under_way is none
+
   if @day.under_way is none { fail :no_stop_under_way }
   @day.pass_time(now)
   @day.under_way = none

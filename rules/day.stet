@@ -3,7 +3,7 @@
 import ./farm { Farm, Point }
 import ./problem { Problem }
 import ./roster { Roster }
-import ./stop { Stop, Task, visits }
+import ./stop { Stop, Task, is_same_stop, visits }
 import ./turbine { Job, Turbine }
 import ./units { Minute }
 import ./weather { SeaState, window_end }
@@ -74,7 +74,7 @@ pub fn Day.pass_time(edit self, now: Minute) {
     if @roster.is_anyone_on(name) and not is_interrupted { turbine.count_work(@now, now) }
   }
 
-  if edit @under_way is some(stop) { stop.end = max(stop.end, now) }
+  if edit @under_way is some(stop) { stop.end = max(stop.start + @farm.boat.stop_minutes, now) }
   @now = now
 }
 
@@ -87,7 +87,12 @@ pub fn Day.at(self, now: Minute) -> Day {
     under_way: result.under_way,
   })
 
-  claim result.under_way?.task == @under_way?.task
+  // The stop under way takes its usual time, or has overrun until now.
+  claim is_same_stop(result.under_way, @under_way)
+  claim if result.under_way is some(stop) {
+    stop.end == max(stop.start + @farm.boat.stop_minutes, now)
+  }
+
   claim every name: Text {
     result.turbines.get(name)?.rotor == @turbines.get(name)?.rotor
   }

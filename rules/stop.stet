@@ -24,6 +24,11 @@ Task is Shown {
 // The boat should be at `position` by the minute `start`, and is free again at `end`.
 pub data Stop { task: Task, position: Point, start: Int, end: Int }
 
+// They differ at most in when they end, or they're both none.
+pub spec fn is_same_stop(a: Stop?, b: Stop?) -> Bool {
+  a?.task == b?.task and a?.position == b?.position and a?.start == b?.start
+}
+
 // The task takes the boat to this turbine's ladder.
 pub spec fn visits(task: Task, turbine: Text) -> Bool {
   task == :drop_off(turbine) or task == :collect(turbine) or task == :deliver_parts(turbine)

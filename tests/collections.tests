@@ -89,3 +89,13 @@ test "one wrong time doesn't stop the director" {
   expect director.orders(10_000_000_000, miles_out(6)).at_risk.size == 3
   expect schedule(director.orders(50, miles_out(6))) == ["70 collect from A", "90 collect from B"]
 }
+
+test "one wrong time during a stop doesn't put off the other collections" {
+  var director = two_teams_out()
+  director.close_job("A")
+  _ = director.begin_stop(60, :collect("A"))
+  _ = director.orders(10_000_000_000, miles_out(6))
+  orders = director.orders(62, miles_out(6))
+  expect orders.under_way?.end == 70 and orders.at_risk.is_empty()
+  expect schedule(orders) == ["82 collect from B"]
+}
