@@ -1,16 +1,16 @@
 // Directs a boat that leaves technicians on offshore wind turbines and fetches them again.
 
 import ./planning/planner { choose_plan }
-import ./rules/day { Day, is_consistent, is_halted }
+import ./rules/day { Day, is_consistent, is_halted, told_to_pack_at }
 import ./rules/farm { Farm, Point }
 import ./rules/orders {
-  Orders, accounts_for_everyone, note_orders, only_trusts_held_turbines, protects_everyone,
-  stops_unsafe_landing, write_orders,
+  Orders, accounts_for_everyone, note_orders, remembers_notices, only_trusts_held_turbines,
+  protects_everyone, stops_unsafe_landing, write_orders,
 }
 import ./rules/problem { Problem }
 import ./rules/roster { Place, Roster, find_repeat }
 import ./rules/safety { brings_everyone_back, is_safe }
-import ./rules/stop { Stop, Task, is_same_stop }
+import ./rules/stop { Stop, Task, is_in_place, is_same_stop }
 import ./rules/turbine { Job, Stock }
 import ./rules/units { Minute, Minutes }
 import ./rules/weather { SeaState }
@@ -30,6 +30,12 @@ pub type Director { day: Day, planned: List<Task> = [] }
   // The boat is at a stop from when that's cleared until it's reported to have ended.
   claim every method except [begin_stop, end_stop] {
     is_same_stop(@day.under_way, old @day.under_way)
+  }
+  // A team is only taken to be packing up because of a notice.
+  claim every method except [orders, begin_stop, report_transfer] {
+    every name: Text {
+      told_to_pack_at(@day, name) == told_to_pack_at(old @day, name)
+    }
   }
   // Only a report makes a turbine count as halted.
   claim every method except [report_halted] {
@@ -56,7 +62,9 @@ export fn Director.new(farm: Farm, technicians: [Text]) -> Director fails Proble
   }
 
   claim if succeeds {
-    every name: Text { not is_halted(result.day, name) }
+    every name: Text {
+      not is_halted(result.day, name) and told_to_pack_at(result.day, name) is none
+    }
   }
 
   if technicians.size > farm.boat.seats { fail :too_few_seats }
@@ -77,6 +85,14 @@ export fn Director.report_transfer(edit self, now: Minute, technician: Str, from
   claim if succeeds { @whereabouts().get(technician) == to }
   claim every other: Text {
     other == technician or @whereabouts().get(other) == before.get(other)
+  }
+
+  // Someone who has just stepped on hasn't heard any notice.
+  claim if succeeds {
+    every name: Text {
+      told_to_pack_at(@day, name)
+        == if to == :on_turbine(name) { none } else { told_to_pack_at(old @day, name) }
+    }
   }
 
   if to is :on_turbine(name) { @day.check_turbine(name) }
@@ -190,6 +206,7 @@ export fn Director.orders(edit self, now: Minute, boat: Point) -> Orders {
   claim result.under_way == known.under_way
   claim protects_everyone(result.turbines, known)
   claim only_trusts_held_turbines(@day, result.turbines)
+  claim remembers_notices(@day, old @day, result.notices)
   claim stops_unsafe_landing(result.canceled_drop_offs, result.stops, known)
   claim accounts_for_everyone(result, known)
   claim brings_everyone_back(result.stops, known, boat)
@@ -217,7 +234,7 @@ export fn Director.begin_stop(edit self, now: Minute, task: Task) -> Orders fail
       and stop.task == task
       and stop.start == now
       and stop.end == now + known.farm.boat.stop_minutes
-      and stop.position == task.position(known.farm)
+      and is_in_place(stop, known.farm)
   }
 
   claim if succeeds and task is not :collect(_) and result.under_way is some(stop) {
@@ -233,6 +250,7 @@ export fn Director.begin_stop(edit self, now: Minute, task: Task) -> Orders fail
   }
 
   claim if succeeds { only_trusts_held_turbines(@day, result.turbines) }
+  claim if succeeds { remembers_notices(@day, old @day, result.notices) }
   claim if succeeds { accounts_for_everyone(result, known) }
   claim if task is :collect(name) and @day.farm.turbines.has(name) and old @day.under_way is none {
     succeeds

@@ -3,7 +3,7 @@
 import ./farm { Farm, Point }
 import ./problem { Problem }
 import ./roster { Roster }
-import ./stop { Stop, Task, is_same_stop, visits }
+import ./stop { Stop, Task, is_in_place, is_same_stop, visits }
 import ./turbine { Job, Turbine }
 import ./units { Minute }
 import ./weather { SeaState, window_end }
@@ -24,6 +24,7 @@ pub spec fn is_consistent(day: Day) -> Bool {
     and every name: Text {
       if is_occupied(day, name) { day.turbines.has(name) }
     }
+    and if day.under_way is some(stop) { is_in_place(stop, day.farm) }
 }
 
 pub spec fn is_halted(day: Day, turbine: Text) -> Bool {
@@ -37,6 +38,12 @@ pub spec fn is_manned(day: Day, turbine: Text) -> Bool {
 // Someone is on the turbine, or the boat is at its ladder.
 pub spec fn is_occupied(day: Day, turbine: Text) -> Bool {
   is_manned(day, turbine) or (day.under_way is some(stop) and visits(stop.task, turbine))
+}
+
+// When the turbine's team was last told to begin packing up, which may be still to come.
+pub spec fn told_to_pack_at(day: Day, turbine: Text) -> Int? {
+  state = try day.turbines.get(turbine)
+  state.pack_up_at
 }
 
 pub fn Day.new(farm: Farm, take roster: Roster) -> Day {
@@ -95,6 +102,7 @@ pub fn Day.at(self, now: Minute) -> Day {
 
   claim every name: Text {
     result.turbines.get(name)?.rotor == @turbines.get(name)?.rotor
+      and told_to_pack_at(result, name) == told_to_pack_at(self, name)
   }
 
   var day = copy self

@@ -1,6 +1,6 @@
 // What the director tells the boat, the teams and the control room.
 
-import ./day { Day, is_consistent, is_halted, is_occupied }
+import ./day { Day, is_consistent, is_halted, is_occupied, told_to_pack_at }
 import ./safety { brings_everyone_back, is_safe, stays_calm }
 import ./stop { Plan, Stop, Task }
 import ./turbine { Command }
@@ -61,6 +61,16 @@ pub spec fn stops_unsafe_landing(canceled: [Text], stops: [Stop], day: Day) -> B
   :drop_off(turbine) = stop.task else return true
   may_go_on = is_halted(day, turbine) and brings_everyone_back(stops, day, stop.position)
   canceled.has(turbine) == not may_go_on
+}
+
+// Each team is taken to pack up when its latest notice said.
+pub spec fn remembers_notices(after: Day, before: Day, notices: Map<Text, Notice>) -> Bool {
+  every turbine: Text {
+    if before.turbines.has(turbine) {
+      told_to_pack_at(after, turbine)
+        == (notices.get(turbine)?.pack_up_at else told_to_pack_at(before, turbine))
+    }
+  }
 }
 
 // Everyone on a turbine is named as at risk, or has a collection that ends while it's still calm.
@@ -186,6 +196,8 @@ pub fn note_orders(edit day: Day, orders: Orders) {
   claim every name: Text {
     is_halted(day, name) == (is_halted(old day, name) and orders.turbines.get(name) != :restart)
   }
+
+  claim remembers_notices(day, old day, orders.notices)
 
   for name, edit turbine in day.turbines {
     if orders.turbines.get(name) == :restart { turbine.rotor = :released }

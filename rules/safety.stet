@@ -1,9 +1,12 @@
 // Decides whether a plan gets everyone back. The planner only proposes, so nothing here depends on
 // how it works. A plan is the stops that follow the one under way.
+//
+// The spec functions look things up for themselves. If they called the same helpers as the check,
+// a slip in one would change both, and the proof would still pass.
 
-import ./day { Day }
+import ./day { Day, told_to_pack_at }
 import ./farm { Point }
-import ./stop { Stop }
+import ./stop { Stop, is_in_place }
 import ./weather { is_calm }
 
 // A boat that's now at `boat` can make these stops, and they collect everyone who's on a turbine or
@@ -32,11 +35,13 @@ spec fn is_reachable(plan: [Stop], at: Int, day: Day, boat: Point) -> Bool {
   stop = plan.get(at) else return false
   (from, free_at) = if plan.get(at - 1) is some(before) {
     (before.position, before.end)
+  } else if day.under_way is some(current) {
+    (current.position, max(current.end, day.now))
   } else {
-    day.departure(boat)
+    (boat, day.now)
   }
 
-  stop.task.position(day.farm) == stop.position
+  is_in_place(stop, day.farm)
     and stop.start >= free_at + day.farm.boat.sailing_minutes(from, stop.position)
     and stop.end >= stop.start + day.farm.boat.stop_minutes
 }
@@ -48,7 +53,12 @@ spec fn is_undone_by(stop: Stop, later: [Stop], day: Day) -> Bool {
 
 spec fn is_fetched(turbine: Text, plan: [Stop], day: Day) -> Bool {
   (day.under_way is some(stop) and stop.task == :collect(turbine))
-    or collects(plan, turbine, day.packing_from(turbine), day)
+    or collects(plan, turbine, can_pack_from(day, turbine), day)
+}
+
+// A team can begin to pack up now, and has only begun sooner if it was told to.
+spec fn can_pack_from(day: Day, turbine: Text) -> Int {
+  if told_to_pack_at(day, turbine) is some(minute) and minute < day.now { minute } else { day.now }
 }
 
 spec fn collects(stops: [Stop], turbine: Text, packing_from: Int, day: Day) -> Bool {

@@ -51,6 +51,12 @@ test "a team needs time to pack up, unless it has begun" {
   expect is_safe([stop(:collect("B"), 49)], day, at_a)
 }
 
+test "the boat sets off from the stop that's under way, once that has ended" {
+  day = Day { ..ana_on_b(), under_way: stop(:load_parts, 0) }
+  expect not is_safe([stop(:collect("B"), 79)], day, at_a)
+  expect is_safe([stop(:collect("B"), 80)], day, at_a)
+}
+
 test "the stop that's under way counts" {
   expect is_safe([], Day { ..ana_on_b(), under_way: stop(:collect("B"), 0) }, at_a)
 

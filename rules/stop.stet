@@ -34,6 +34,14 @@ pub spec fn visits(task: Task, turbine: Text) -> Bool {
   task == :drop_off(turbine) or task == :collect(turbine) or task == :deliver_parts(turbine)
 }
 
+pub spec fn is_in_place(stop: Stop, farm: Farm) -> Bool {
+  match stop.task {
+    :drop_off(turbine) | :collect(turbine) | :deliver_parts(turbine) =>
+      farm.turbines.get(turbine) == stop.position
+    :load_parts => farm.harbor == stop.position
+  }
+}
+
 pub fn Task.is_at(self, turbine: Str) -> Bool {
   match self {
     :drop_off(name) | :collect(name) | :deliver_parts(name) => name == turbine
