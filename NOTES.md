@@ -40,5 +40,6 @@
 - A drop-off that's under way is listed as canceled for as long as there's no way back, or its
   turbine isn't known to be halted.
 - A transfer is recorded even if it wasn't ordered, and may be between any two places.
-- A stop under way is expected to end after its usual time, or at once if it has overrun.
+- A stop under way is expected to end after its usual time, or at once if it has overrun. When there's
+  no window, everyone who's recorded on a turbine is at risk, even during their collection.
 - Each call's time is believed, even if it's earlier than the last. Work that was counted stays counted.

@@ -208,7 +208,7 @@ export fn Director.orders(edit self, now: Minute, boat: Point) -> Orders {
   claim only_trusts_held_turbines(@day, result.turbines)
   claim remembers_notices(@day, old @day, result.notices)
   claim stops_unsafe_landing(result.canceled_drop_offs, result.stops, known)
-  claim accounts_for_everyone(result, known)
+  claim accounts_for_everyone(result.at_risk, result.stops, known)
   claim brings_everyone_back(result.stops, known, boat)
     or every stop in result.stops { stop.task is :collect(_) }
 
@@ -251,7 +251,13 @@ export fn Director.begin_stop(edit self, now: Minute, task: Task) -> Orders fail
 
   claim if succeeds { only_trusts_held_turbines(@day, result.turbines) }
   claim if succeeds { remembers_notices(@day, old @day, result.notices) }
-  claim if succeeds { accounts_for_everyone(result, known) }
+  claim if succeeds {
+    accounts_for_everyone(result.at_risk, result.stops, Day {
+      ..known,
+      under_way: result.under_way,
+    })
+  }
+
   claim if task is :collect(name) and @day.farm.turbines.has(name) and old @day.under_way is none {
     succeeds
   }

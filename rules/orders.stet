@@ -73,15 +73,16 @@ pub spec fn remembers_notices(after: Day, before: Day, notices: Map<Text, Notice
   }
 }
 
-// Everyone on a turbine is named as at risk, or has a collection that ends while it's still calm.
-pub spec fn accounts_for_everyone(orders: Orders, day: Day) -> Bool {
-  every technician, place in day.roster.places {
-    if place is :on_turbine(turbine) {
-      orders.at_risk.has(technician)
-        or (orders.under_way is some(stop) and collects_in_calm(stop, turbine, day))
-        or any stop in orders.stops { collects_in_calm(stop, turbine, day) }
-    }
-  }
+// Those named as at risk are just those on a turbine with no collection that ends in calm seas.
+pub spec fn accounts_for_everyone(names: [Text], stops: [Stop], day: Day) -> Bool {
+  every technician: Text { names.has(technician) == is_at_risk(technician, stops, day) }
+}
+
+spec fn is_at_risk(technician: Text, stops: [Stop], day: Day) -> Bool {
+  place = day.roster.places.get(technician) else return false
+  :on_turbine(turbine) = place else return false
+  not (day.under_way is some(stop) and collects_in_calm(stop, turbine, day))
+    and not any stop in stops { collects_in_calm(stop, turbine, day) }
 }
 
 spec fn collects_in_calm(stop: Stop, turbine: Text, day: Day) -> Bool {
@@ -95,7 +96,7 @@ pub fn write_orders(day: Day, plan: Plan, previous: [Task]) -> Orders {
   claim protects_everyone(result.turbines, day)
   claim every name: Text { holds_or_restarts(result.turbines.get(name), day, name) }
   claim stops_unsafe_landing(result.canceled_drop_offs, result.stops, day)
-  claim accounts_for_everyone(result, day)
+  claim accounts_for_everyone(result.at_risk, result.stops, day)
 
   Orders {
     under_way: day.under_way,
@@ -172,14 +173,15 @@ fn canceled_drop_offs(day: Day, stops: [Stop], previous: [Task]) -> List<Text> {
 }
 
 fn at_risk(day: Day, stops: [Stop]) -> List<Text> {
+  claim accounts_for_everyone(result, stops, day)
+
   window_end = day.window_end()
   var names = List<Text>()
   for technician, place in day.roster.places {
     :on_turbine(turbine) = place else continue
     is_leaving = day.under_way is some(stop) and collects_by(stop, turbine, window_end)
-    if not is_leaving and not stops.any(stop => collects_by(stop, turbine, window_end)) {
-      names.push(technician)
-    }
+    is_due = is_leaving or stops.any(stop => collects_by(stop, turbine, window_end))
+    if window_end == day.now or not is_due { names.push(technician) }
   }
 
   names

@@ -7,6 +7,7 @@
 import ./day { Day, told_to_pack_at }
 import ./farm { Point }
 import ./stop { Stop, is_in_place }
+import ./units { Minute }
 import ./weather { is_calm }
 
 // A boat that's now at `boat` can make these stops, and they collect everyone who's on a turbine or
@@ -21,9 +22,11 @@ pub spec fn brings_everyone_back(plan: [Stop], day: Day, boat: Point) -> Bool {
     }
 }
 
-// The sea is calm from now until this minute.
+// The sea is calm now, and stays so until this minute. A stop that has overrun is always about to
+// end, so without the first part it would count as calm in any sea.
 pub spec fn stays_calm(day: Day, until: Int) -> Bool {
-  every minute in day.now..until { is_calm(day.forecast, day.farm.boat.wave_limit, minute) }
+  is_calm(day.forecast, day.farm.boat.wave_limit, day.now)
+    and every minute in day.now..until { is_calm(day.forecast, day.farm.boat.wave_limit, minute) }
 }
 
 // The harbor is sheltered, so a stop there can be made in any sea.
@@ -96,12 +99,15 @@ fn fits_window(plan: [Stop], day: Day) -> Bool {
     == ((every stop in plan { has_margin(stop, day) })
       and (if day.under_way is some(stop) { has_margin(stop, day) }))
 
-  deadline = day.window_end() - day.farm.boat.margin_minutes
-  if day.under_way is some(stop) and is_late(stop, deadline) { return false }
-  not plan.any(stop => is_late(stop, deadline))
+  window_end = day.window_end()
+  if day.under_way is some(stop) and is_late(stop, day, window_end) { return false }
+  not plan.any(stop => is_late(stop, day, window_end))
 }
 
-fn is_late(stop: Stop, deadline: Int) -> Bool { stop.task != :load_parts and stop.end > deadline }
+fn is_late(stop: Stop, day: Day, window_end: Minute) -> Bool {
+  deadline = window_end - day.farm.boat.margin_minutes
+  stop.task != :load_parts and (window_end == day.now or stop.end > deadline)
+}
 
 fn leaves_nobody(plan: [Stop], day: Day) -> Bool {
   if day.under_way is some(stop) and strands_team(stop, plan, day) { return false }

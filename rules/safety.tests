@@ -64,3 +64,10 @@ test "the stop that's under way counts" {
   expect not is_safe([stop(:collect("B"), 20)], landing, at_a)
   expect is_safe([stop(:collect("B"), 20), stop(:collect("A"), 40)], landing, at_a)
 }
+
+test "a stop that has overrun into rough seas is unsafe, even with no margin" {
+  var day = Day { ..ana_on_b(), under_way: stop(:collect("B"), 110) }
+  day.farm.boat.margin_minutes = 0
+  expect is_safe([], day.at(129), at_a)
+  expect not is_safe([], day.at(130), at_a)
+}

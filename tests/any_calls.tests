@@ -128,7 +128,7 @@ fn Trial.check(edit self, orders: Orders) {
 
     expect orders.turbines[turbine] == if @halted.has(turbine) { :stay_halted } else { :halt }
     collection = stops.first_where(stop => stop.task == :collect(turbine)) else panic("forgotten")
-    expect orders.at_risk.has(name) == (collection.end > max(@calm_until, @now))
+    expect orders.at_risk.has(name) == (collection.end > @calm_until or @now >= @calm_until)
     expect orders.notices.has(turbine) == (orders.under_way?.task != :collect(turbine))
   }
 }

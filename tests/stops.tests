@@ -91,6 +91,16 @@ test "the last collection raises no alarm while it's keeping to time" {
   expect director.orders(99, miles_out(6)).at_risk.is_empty()
 }
 
+test "a collection that overruns the window raises the alarm until the team is off" {
+  var director = all_aboard()
+  director.set_forecast(calm_until(100))
+  put_to_work(edit director, "A", ["Ana"], 500)
+  _ = director.begin_stop(each(80, 95), :collect("A"))
+  for now in [100, 105, 160] { expect director.orders(now, miles_out(6)).at_risk == ["Ana"] }
+  director.report_transfer(161, "Ana", :on_turbine("A"), :aboard)
+  expect director.orders(161, miles_out(6)).at_risk.is_empty()
+}
+
 test "a collection may begin in any sea, but stops come one at a time" {
   var director = all_aboard()
   put_to_work(edit director, "A", ["Ana"], 500)
