@@ -1,6 +1,7 @@
 // Directs a boat that leaves technicians on offshore wind turbines and fetches them again.
 
 import ./planning/planner { choose_plan }
+import ./rules/collections { loses_no_time }
 import ./rules/day { Day, is_consistent, is_halted, told_to_pack_at }
 import ./rules/farm { Farm, Point }
 import ./rules/orders {
@@ -9,7 +10,7 @@ import ./rules/orders {
 }
 import ./rules/problem { Problem }
 import ./rules/roster { Place, Roster, find_repeat }
-import ./rules/safety { brings_everyone_back, is_safe }
+import ./rules/safety { brings_everyone_back, fetches_everyone, is_safe }
 import ./rules/stop { Stop, Task, is_in_place, is_same_stop }
 import ./rules/turbine { Job, Stock }
 import ./rules/units { Minute, Minutes }
@@ -209,8 +210,8 @@ export fn Director.orders(edit self, now: Minute, boat: Point) -> Orders {
   claim remembers_notices(@day, old @day, result.notices)
   claim stops_unsafe_landing(result.canceled_drop_offs, result.stops, known)
   claim accounts_for_everyone(result.at_risk, result.stops, known)
-  claim brings_everyone_back(result.stops, known, boat)
-    or every stop in result.stops { stop.task is :collect(_) }
+  claim fetches_everyone(result.stops, known, boat)
+  claim brings_everyone_back(result.stops, known, boat) or loses_no_time(result.stops, known, boat)
 
   // This works on a copy, so that the record of who is where survives a call that's aborted.
   var day = @day.at(now)
@@ -224,40 +225,23 @@ export fn Director.orders(edit self, now: Minute, boat: Point) -> Orders {
 // the new orders that this returns, report each transfer, and then call `end_stop`.
 export fn Director.begin_stop(edit self, now: Minute, task: Task) -> Orders fails Problem {
   spec known = (old @day).at(now)
+  spec here = task.position(known.farm) else known.farm.harbor
+  spec begun = Stop { task, position: here, start: now, end: now + known.farm.boat.stop_minutes }
+  spec during = Day { ..known, under_way: begun }
 
-  claim if succeeds {
-    known.under_way is none and @day.under_way == result.under_way
-  }
-
-  claim if succeeds {
-    result.under_way is some(stop)
-      and stop.task == task
-      and stop.start == now
-      and stop.end == now + known.farm.boat.stop_minutes
-      and is_in_place(stop, known.farm)
-  }
-
-  claim if succeeds and task is not :collect(_) and result.under_way is some(stop) {
-    brings_everyone_back(result.stops, Day { ..known, under_way: stop }, stop.position)
-  }
-
-  claim if succeeds and task is :drop_off(name) {
-    is_halted(old @day, name) and result.turbines.get(name) == :stay_halted
-  }
-
-  claim if succeeds {
-    protects_everyone(result.turbines, Day { ..known, under_way: result.under_way })
-  }
-
+  claim if succeeds { known.under_way is none and is_in_place(begun, known.farm) }
+  claim if succeeds { result.under_way == begun and @day.under_way == begun }
+  claim if succeeds { protects_everyone(result.turbines, during) }
   claim if succeeds { only_trusts_held_turbines(@day, result.turbines) }
   claim if succeeds { remembers_notices(@day, old @day, result.notices) }
+  claim if succeeds { accounts_for_everyone(result.at_risk, result.stops, during) }
+  claim if succeeds { fetches_everyone(result.stops, during, here) }
   claim if succeeds {
-    accounts_for_everyone(result.at_risk, result.stops, Day {
-      ..known,
-      under_way: result.under_way,
-    })
+    brings_everyone_back(result.stops, during, here)
+      or (task is :collect(_) and loses_no_time(result.stops, during, here))
   }
 
+  claim if succeeds and task is :drop_off(name) { is_halted(old @day, name) }
   claim if task is :collect(name) and @day.farm.turbines.has(name) and old @day.under_way is none {
     succeeds
   }

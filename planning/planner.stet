@@ -1,8 +1,9 @@
 // Chooses the boat's stops.
 
-import /rules/day { Day }
+import /rules/collections { collect_in_order, loses_no_time }
+import /rules/day { Day, is_consistent }
 import /rules/farm { Point }
-import /rules/safety { brings_everyone_back, is_safe }
+import /rules/safety { brings_everyone_back, fetches_everyone, is_safe }
 import /rules/stop { Plan, Stop, Task }
 import ./puzzle { Puzzle }
 import ./recall { recall_order }
@@ -12,8 +13,10 @@ import ./timetable { Action, Step, Timetable, time_route }
 // Returns a plan that passes the safety check, or else one that does nothing but collect people.
 // `previous` is the last plan's tasks, whose order is kept unless there's a better one.
 pub fn choose_plan(day: Day, boat: Point, previous: [Task]) -> Plan {
-  claim brings_everyone_back(result.stops, day, boat)
-    or every stop in result.stops { stop.task is :collect(_) }
+  proved require is_consistent(day)
+
+  claim fetches_everyone(result.stops, day, boat)
+  claim brings_everyone_back(result.stops, day, boat) or loses_no_time(result.stops, day, boat)
 
   puzzle = Puzzle.new(day, boat)
   route = carry_over(puzzle, previous)
@@ -23,10 +26,9 @@ pub fn choose_plan(day: Day, boat: Point, previous: [Task]) -> Plan {
     if is_safe(plan.stops, day, boat) { return plan }
   }
 
-  // A recall has only collections. The filter saves the claim from depending on the planner.
-  var plan = plan_of(puzzle, collections)
-  plan.stops.retain(stop => stop.task is :collect(_))
-  plan
+  // The stops are timed again by proved code, so the claims don't depend on the planner.
+  order = collections.route.map(step => puzzle.sites[step.place].turbine)
+  Plan { ..plan_of(puzzle, collections), stops: collect_in_order(order, day, boat) }
 }
 
 // Returns none if even the collections alone can't be made by the deadline.

@@ -44,6 +44,19 @@ test "the safety check never has to overrule the search" (
   expect is_safe(plan_of(puzzle, add_work(puzzle, first)).stops, day, miles_out(boat))
 }
 
+// Otherwise the search would choose the order, and who may go on working, by the wrong times.
+test "when time is short, the collections keep the times that the search gave them" (
+  works: [Work; 3],
+  window: Tens,
+  boat: Miles,
+) {
+  day = day_of(works, window / 4 + 1)
+  puzzle = Puzzle.new(day, miles_out(boat))
+  collections = recall(puzzle, carry_over(puzzle, []))
+  if collections.is_on_time { return }
+  expect choose_plan(day, miles_out(boat), []) == plan_of(puzzle, collections)
+}
+
 test "asking again gives the same plan" (works: [Work; 3], window: Tens, boat: Miles) {
   day = day_of(works, window)
   plan = choose_plan(day, miles_out(boat), [])

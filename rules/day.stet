@@ -61,6 +61,10 @@ pub fn Day.check_job(self, turbine: Str) fails Problem {
 
 // Checks all that a drop-off needs, apart from the weather.
 pub fn Day.check_drop_off(self, turbine: Str) fails Problem {
+  claim every name: Text {
+    if succeeds and name == turbine { is_halted(self, name) }
+  }
+
   @check_job(turbine)
   if @turbines[turbine].rotor != :halted { fail :not_halted(turbine) }
   for name in @job(turbine).team {

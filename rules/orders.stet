@@ -1,6 +1,7 @@
 // What the director tells the boat, the teams and the control room.
 
 import ./day { Day, is_consistent, is_halted, is_occupied, told_to_pack_at }
+import ./farm { Point }
 import ./safety { brings_everyone_back, is_safe, stays_calm }
 import ./stop { Plan, Stop, Task }
 import ./turbine { Command }
@@ -87,6 +88,17 @@ spec fn is_at_risk(technician: Text, stops: [Stop], day: Day) -> Bool {
 
 spec fn collects_in_calm(stop: Stop, turbine: Text, day: Day) -> Bool {
   stop.task == :collect(turbine) and stays_calm(day, stop.end)
+}
+
+// So the alarm is only ever raised along with collections that lose no time.
+pub proof fn a_way_back_raises_no_alarm(names: [Text], stops: [Stop], day: Day, boat: Point) {
+  require accounts_for_everyone(names, stops, day), brings_everyone_back(stops, day, boat)
+
+  claim names.is_empty()
+
+  prove every technician: Text { not is_at_risk(technician, stops, day) }
+
+  if names.size > 0 { prove names.has(names[0]) }
 }
 
 pub fn write_orders(day: Day, plan: Plan, previous: [Task]) -> Orders {

@@ -10,12 +10,18 @@ import ./stop { Stop, is_in_place }
 import ./units { Minute }
 import ./weather { is_calm }
 
-// A boat that's now at `boat` can make these stops, and they collect everyone who's on a turbine or
-// will be, with the margin to spare.
+// The plan fetches everyone, with the margin to spare.
 pub spec fn brings_everyone_back(plan: [Stop], day: Day, boat: Point) -> Bool {
-  (every at in 0..plan.size { is_reachable(plan, at, day, boat) })
+  fetches_everyone(plan, day, boat)
     and (every stop in plan { has_margin(stop, day) })
-    and (if day.under_way is some(stop) { has_margin(stop, day) and is_undone_by(stop, plan, day) })
+    and (if day.under_way is some(stop) { has_margin(stop, day) })
+}
+
+// A boat that's now at `boat` can make these stops, and they collect everyone who's on a turbine or
+// will be, once they've packed up. This says nothing about the weather.
+pub spec fn fetches_everyone(plan: [Stop], day: Day, boat: Point) -> Bool {
+  (every at in 0..plan.size { is_reachable(plan, at, day, boat) })
+    and (if day.under_way is some(stop) { is_undone_by(stop, plan, day) })
     and (every at in 0..plan.size { is_undone_by(plan[at], plan[at + 1..], day) })
     and every _, place in day.roster.places {
       if place is :on_turbine(turbine) { is_fetched(turbine, plan, day) }
@@ -36,17 +42,20 @@ spec fn has_margin(stop: Stop, day: Day) -> Bool {
 
 spec fn is_reachable(plan: [Stop], at: Int, day: Day, boat: Point) -> Bool {
   stop = plan.get(at) else return false
-  (from, free_at) = if plan.get(at - 1) is some(before) {
-    (before.position, before.end)
-  } else if day.under_way is some(current) {
-    (current.position, max(current.end, day.now))
-  } else {
-    (boat, day.now)
-  }
-
   is_in_place(stop, day.farm)
-    and stop.start >= free_at + day.farm.boat.sailing_minutes(from, stop.position)
+    and stop.start >= soonest_arrival(stop.position, plan.get(at - 1), day, boat)
     and stop.end >= stop.start + day.farm.boat.stop_minutes
+}
+
+// `before` is the plan's previous stop, if it has one.
+pub spec fn soonest_arrival(to: Point, before: Stop?, day: Day, boat: Point) -> Int {
+  if before is some(stop) {
+    stop.end + day.farm.boat.sailing_minutes(stop.position, to)
+  } else if day.under_way is some(stop) {
+    max(stop.end, day.now) + day.farm.boat.sailing_minutes(stop.position, to)
+  } else {
+    day.now + day.farm.boat.sailing_minutes(boat, to)
+  }
 }
 
 // If the stop is a drop-off, one of the later stops collects that team.
@@ -60,7 +69,7 @@ spec fn is_fetched(turbine: Text, plan: [Stop], day: Day) -> Bool {
 }
 
 // A team can begin to pack up now, and has only begun sooner if it was told to.
-spec fn can_pack_from(day: Day, turbine: Text) -> Int {
+pub spec fn can_pack_from(day: Day, turbine: Text) -> Int {
   if told_to_pack_at(day, turbine) is some(minute) and minute < day.now { minute } else { day.now }
 }
 

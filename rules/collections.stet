@@ -1,0 +1,94 @@
+// Times the collections when there's no time to lose. The planner only chooses their order.
+
+import ./day { Day, is_consistent, is_manned }
+import ./farm { Point }
+import ./safety { can_pack_from, fetches_everyone, soonest_arrival }
+import ./stop { Stop, is_in_place }
+
+// The boat does nothing but collect those who are out, once each, and only waits for packing up.
+pub spec fn loses_no_time(plan: [Stop], day: Day, boat: Point) -> Bool {
+  (every at in 0..plan.size { is_prompt(plan[at], plan.get(at - 1), day, boat) })
+    and every at in 0..plan.size, earlier in 0..at { plan[earlier].task != plan[at].task }
+}
+
+spec fn is_prompt(stop: Stop, before: Stop?, day: Day, boat: Point) -> Bool {
+  :collect(turbine) = stop.task else return false
+  is_waiting(day, turbine)
+    and is_in_place(stop, day.farm)
+    and stop.start
+      == max(soonest_arrival(stop.position, before, day, boat), packed_at(day, turbine))
+    and stop.end == stop.start + day.farm.boat.stop_minutes
+}
+
+// A team will be on the turbine once the stop that's under way has ended.
+spec fn is_waiting(day: Day, turbine: Text) -> Bool {
+  day.under_way?.task == :drop_off(turbine)
+    or (is_manned(day, turbine) and day.under_way?.task != :collect(turbine))
+}
+
+spec fn packed_at(day: Day, turbine: Text) -> Int {
+  if day.under_way is some(stop) and stop.task == :drop_off(turbine) {
+    max(stop.end, day.now) + day.farm.boat.pack_up_minutes
+  } else {
+    can_pack_from(day, turbine) + day.farm.boat.pack_up_minutes
+  }
+}
+
+// Collects each team as soon as it can, in the given order. Any team that the order lacks comes
+// after those.
+pub fn collect_in_order(order: [Text], day: Day, boat: Point) -> List<Stop> {
+  proved require is_consistent(day)
+
+  claim loses_no_time(result, day, boat)
+  claim fetches_everyone(result, day, boat)
+
+  var stops = List<Stop>()
+  for turbine in order {
+    invariant loses_no_time(stops, day, boat)
+
+    add_collection(edit stops, turbine, day, boat)
+  }
+
+  for turbine, _ in day.farm.turbines {
+    invariant loses_no_time(stops, day, boat)
+    invariant every done, _ in day.farm.turbines {
+      if is_waiting(day, done) and not _rest.has(done) { is_listed(stops, done) }
+    }
+
+    add_collection(edit stops, turbine, day, boat)
+  }
+
+  stops
+}
+
+spec fn is_listed(stops: [Stop], turbine: Text) -> Bool {
+  any stop in stops { stop.task == :collect(turbine) }
+}
+
+// Adds nothing if the turbine has no team waiting, or already has its collection.
+fn add_collection(edit stops: List<Stop>, turbine: Text, day: Day, boat: Point) {
+  proved require loses_no_time(stops, day, boat)
+
+  claim loses_no_time(stops, day, boat)
+  claim if is_waiting(day, turbine) { is_listed(stops, turbine) }
+  claim every other: Text {
+    if is_listed(old stops, other) { is_listed(stops, other) }
+  }
+
+  is_landing = day.is_doing(:drop_off(turbine))
+  is_out = day.roster.is_anyone_on(turbine) and not day.is_doing(:collect(turbine))
+  if not (is_landing or is_out) or stops.any(stop => stop.task == :collect(turbine)) { return }
+
+  departure = day.departure(boat)
+  (from, free_at) = stops.last().map(stop => (stop.position, stop.end)) else departure
+  position = day.farm.turbines[turbine]
+  arrival = free_at + day.farm.boat.sailing_minutes(from, position)
+  packing_from = if is_landing { departure.1 } else { day.packing_from(turbine) }
+  start = max(arrival, packing_from + day.farm.boat.pack_up_minutes)
+  stops.push(Stop {
+    task: :collect(turbine),
+    position,
+    start,
+    end: start + day.farm.boat.stop_minutes,
+  })
+}
