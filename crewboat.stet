@@ -5,8 +5,8 @@ import ./rules/collections { loses_no_time }
 import ./rules/day { Day, is_consistent, is_halted, told_to_pack_at }
 import ./rules/farm { Farm, Point }
 import ./rules/orders {
-  Orders, accounts_for_everyone, note_orders, remembers_notices, only_trusts_held_turbines,
-  protects_everyone, stops_unsafe_landing, write_orders,
+  Orders, accounts_for_everyone, gives_time_to_pack, note_orders, remembers_notices,
+  only_trusts_held_turbines, protects_everyone, stops_unsafe_landing, write_orders,
 }
 import ./rules/problem { Problem }
 import ./rules/roster { Place, Roster, find_repeat }
@@ -207,6 +207,7 @@ export fn Director.orders(edit self, now: Minute, boat: Point) -> Orders {
   claim result.under_way == known.under_way
   claim protects_everyone(result.turbines, known)
   claim only_trusts_held_turbines(@day, result.turbines)
+  claim gives_time_to_pack(result.notices, result.stops, known)
   claim remembers_notices(@day, old @day, result.notices)
   claim stops_unsafe_landing(result.canceled_drop_offs, result.stops, known)
   claim accounts_for_everyone(result.at_risk, result.stops, known)
@@ -233,6 +234,7 @@ export fn Director.begin_stop(edit self, now: Minute, task: Task) -> Orders fail
   claim if succeeds { result.under_way == begun and @day.under_way == begun }
   claim if succeeds { protects_everyone(result.turbines, during) }
   claim if succeeds { only_trusts_held_turbines(@day, result.turbines) }
+  claim if succeeds { gives_time_to_pack(result.notices, result.stops, during) }
   claim if succeeds { remembers_notices(@day, old @day, result.notices) }
   claim if succeeds { accounts_for_everyone(result.at_risk, result.stops, during) }
   claim if succeeds { fetches_everyone(result.stops, during, here) }

@@ -1,8 +1,8 @@
 // What the director tells the boat, the teams and the control room.
 
-import ./day { Day, is_consistent, is_halted, is_occupied, told_to_pack_at }
+import ./day { Day, is_consistent, is_halted, is_manned, is_occupied, told_to_pack_at }
 import ./farm { Point }
-import ./safety { brings_everyone_back, is_safe, stays_calm }
+import ./safety { brings_everyone_back, can_pack_from, fetches_those_out, is_safe, stays_calm }
 import ./stop { Plan, Stop, Task }
 import ./turbine { Command }
 import ./units { Minute }
@@ -64,6 +64,24 @@ pub spec fn stops_unsafe_landing(canceled: [Text], stops: [Stop], day: Day) -> B
   canceled.has(turbine) == not may_go_on
 }
 
+// Each team that's waiting to be collected has a notice, and no other turbine has one.
+pub spec fn gives_time_to_pack(notices: Map<Text, Notice>, stops: [Stop], day: Day) -> Bool {
+  (every turbine: Text { notices.has(turbine) == needs_notice(day, turbine) })
+    and every turbine, notice in notices { is_fair(notice, turbine, stops, day) }
+}
+
+spec fn needs_notice(day: Day, turbine: Text) -> Bool {
+  is_manned(day, turbine) and day.under_way?.task != :collect(turbine)
+}
+
+// The notice gives the time of the team's next collection, and all its time to pack up before that.
+// It doesn't count on any packing that the team hasn't been told to do.
+spec fn is_fair(notice: Notice, turbine: Text, stops: [Stop], day: Day) -> Bool {
+  stops.first_where(stop => stop.task == :collect(turbine))?.start == notice.collect_at
+    and notice.pack_up_at + day.farm.boat.pack_up_minutes <= notice.collect_at
+    and notice.pack_up_at >= can_pack_from(day, turbine)
+}
+
 // Each team is taken to pack up when its latest notice said.
 pub spec fn remembers_notices(after: Day, before: Day, notices: Map<Text, Notice>) -> Bool {
   every turbine: Text {
@@ -102,13 +120,14 @@ pub proof fn a_way_back_raises_no_alarm(names: [Text], stops: [Stop], day: Day, 
 }
 
 pub fn write_orders(day: Day, plan: Plan, previous: [Task]) -> Orders {
-  proved require is_consistent(day)
+  proved require is_consistent(day), fetches_those_out(plan.stops, day)
 
   claim result.stops == plan.stops and result.under_way == day.under_way
   claim protects_everyone(result.turbines, day)
   claim every name: Text { holds_or_restarts(result.turbines.get(name), day, name) }
   claim stops_unsafe_landing(result.canceled_drop_offs, result.stops, day)
   claim accounts_for_everyone(result.at_risk, result.stops, day)
+  claim gives_time_to_pack(result.notices, result.stops, day)
 
   Orders {
     under_way: day.under_way,
@@ -149,10 +168,22 @@ fn commands(day: Day, stops: [Stop]) -> Map<Text, Command> {
 }
 
 fn notices(day: Day, plan: Plan) -> Map<Text, Notice> {
+  proved require fetches_those_out(plan.stops, day)
+
+  claim gives_time_to_pack(result, plan.stops, day)
+
   var by_turbine = Map<Text, Notice>()
-  for stop in plan.stops {
+  for at, stop in plan.stops {
+    invariant every name: Text {
+      by_turbine.has(name)
+        == (needs_notice(day, name) and any i in 0..at { plan.stops[i].task == :collect(name) })
+    }
+
+    invariant every name, notice in by_turbine { is_fair(notice, name, plan.stops, day) }
+
     :collect(name) = stop.task else continue
-    if not day.roster.is_anyone_on(name) or day.is_doing(stop.task) { continue }
+    is_waiting = day.roster.is_anyone_on(name) and not day.is_doing(stop.task)
+    if not is_waiting or by_turbine.has(name) { continue }
 
     stays_packed = day.turbines[name].is_packing(day.now) and not plan.working.has(name)
     pack_up_at = if stays_packed {

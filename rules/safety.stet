@@ -21,11 +21,19 @@ pub spec fn brings_everyone_back(plan: [Stop], day: Day, boat: Point) -> Bool {
 // will be, once they've packed up. This says nothing about the weather.
 pub spec fn fetches_everyone(plan: [Stop], day: Day, boat: Point) -> Bool {
   (every at in 0..plan.size { is_reachable(plan, at, day, boat) })
-    and (if day.under_way is some(stop) { is_undone_by(stop, plan, day) })
-    and (every at in 0..plan.size { is_undone_by(plan[at], plan[at + 1..], day) })
-    and every _, place in day.roster.places {
-      if place is :on_turbine(turbine) { is_fetched(turbine, plan, day) }
-    }
+    and undoes_drop_offs(plan, day)
+    and fetches_those_out(plan, day)
+}
+
+spec fn undoes_drop_offs(plan: [Stop], day: Day) -> Bool {
+  (if day.under_way is some(stop) { is_undone_by(stop, plan, day) })
+    and every at in 0..plan.size { is_undone_by(plan[at], plan[at + 1..], day) }
+}
+
+pub spec fn fetches_those_out(plan: [Stop], day: Day) -> Bool {
+  every _, place in day.roster.places {
+    if place is :on_turbine(turbine) { is_fetched(turbine, plan, day) }
+  }
 }
 
 // The sea is calm now, and stays so until this minute. A stop that has overrun is always about to
@@ -73,9 +81,11 @@ pub spec fn can_pack_from(day: Day, turbine: Text) -> Int {
   if told_to_pack_at(day, turbine) is some(minute) and minute < day.now { minute } else { day.now }
 }
 
+// The turbine has a collection, and none that comes before its team has packed up.
 spec fn collects(stops: [Stop], turbine: Text, packing_from: Int, day: Day) -> Bool {
-  any stop in stops {
-    stop.task == :collect(turbine) and stop.start >= packing_from + day.farm.boat.pack_up_minutes
+  ready_at = packing_from + day.farm.boat.pack_up_minutes
+  (any stop in stops { stop.task == :collect(turbine) }) and every stop in stops {
+    if stop.task == :collect(turbine) { stop.start >= ready_at }
   }
 }
 
@@ -119,6 +129,8 @@ fn is_late(stop: Stop, day: Day, window_end: Minute) -> Bool {
 }
 
 fn leaves_nobody(plan: [Stop], day: Day) -> Bool {
+  claim result == (undoes_drop_offs(plan, day) and fetches_those_out(plan, day))
+
   if day.under_way is some(stop) and strands_team(stop, plan, day) { return false }
   for at, stop in plan {
     if strands_team(stop, plan[at + 1..], day) { return false }
@@ -132,6 +144,8 @@ fn leaves_nobody(plan: [Stop], day: Day) -> Bool {
 }
 
 fn strands_team(stop: Stop, later: [Stop], day: Day) -> Bool {
+  claim result == not is_undone_by(stop, later, day)
+
   stop.task is :drop_off(turbine) and not has_collection(later, turbine, stop.end, day)
 }
 
@@ -139,5 +153,6 @@ fn has_collection(stops: [Stop], turbine: Text, packing_from: Int, day: Day) -> 
   claim result == collects(stops, turbine, packing_from, day)
 
   ready_at = packing_from + day.farm.boat.pack_up_minutes
-  stops.any(stop => stop.task == :collect(turbine) and stop.start >= ready_at)
+  stops.any(stop => stop.task == :collect(turbine))
+    and not stops.any(stop => stop.task == :collect(turbine) and stop.start < ready_at)
 }

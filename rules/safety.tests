@@ -51,6 +51,10 @@ test "a team needs time to pack up, unless it has begun" {
   expect is_safe([stop(:collect("B"), 49)], day, at_a)
 }
 
+test "a later collection doesn't make up for one that comes too soon" {
+  expect not is_safe([stop(:collect("B"), 19), stop(:collect("B"), 40)], ana_on_b(), at_a)
+}
+
 test "the boat sets off from the stop that's under way, once that has ended" {
   day = Day { ..ana_on_b(), under_way: stop(:load_parts, 0) }
   expect not is_safe([stop(:collect("B"), 79)], day, at_a)

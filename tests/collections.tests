@@ -76,6 +76,15 @@ test "a team that's packing goes back to work only if that's worthwhile" {
     == Notice { pack_up_at: 125, collect_at: 145 }
 }
 
+test "someone who steps on late gets their own time to pack up" {
+  var director = two_teams_out()
+  _ = director.orders(50, miles_out(6))
+  director.report_transfer(135, "Dee", :aboard, :on_turbine("A"))
+  director.set_forecast([])
+  orders = director.orders(135, miles_out(6))
+  expect orders.notices["A"] == Notice { pack_up_at: 135, collect_at: 155 }
+}
+
 test "someone who was left behind is collected" {
   var director = two_teams_out()
   _ = director.orders(50, miles_out(6))
