@@ -2,11 +2,14 @@
 
 import ./planning/planner { choose_plan }
 import ./rules/collections { loses_no_time }
-import ./rules/day { Day, is_consistent, is_halted, told_to_pack_at }
+import ./rules/day {
+  Day, is_consistent, is_half_done, is_halted, is_manned, is_started, told_to_pack_at,
+}
 import ./rules/farm { Farm, Point }
 import ./rules/orders {
-  Orders, accounts_for_everyone, gives_time_to_pack, note_orders, remembers_notices,
-  only_trusts_held_turbines, protects_everyone, stops_unsafe_landing, write_orders,
+  Orders, accounts_for_everyone, gives_time_to_pack, halts_just_as_needed, note_orders,
+  remembers_notices, only_trusts_held_turbines, protects_everyone, stops_unsafe_landing,
+  write_orders,
 }
 import ./rules/problem { Problem }
 import ./rules/roster { Place, Roster, find_repeat }
@@ -19,6 +22,15 @@ import ./rules/weather { SeaState }
 // Directs one boat. Tell it what happens, and ask it for orders.
 pub type Director { day: Day, planned: List<Task> = [] }
   claim is_consistent(@day)
+  // A job counts as started from when anyone is on its turbine until it's closed.
+  claim every name: Text {
+    if is_manned(@day, name) { is_started(@day, name) != false }
+  }
+  claim every method except [close_job] {
+    every name: Text {
+      if is_half_done(old @day, name) { is_half_done(@day, name) }
+    }
+  }
   // A refused call changes nothing.
   claim every method {
     if fails { identical(self, old self) }
@@ -164,6 +176,12 @@ export fn Director.report_parts_delivered(edit self, now: Minute, turbine: Str) 
 
 // Records that a job is finished or called off, and that its turbine is fit to run.
 export fn Director.close_job(edit self, turbine: Str) fails Problem {
+  claim if succeeds {
+    every name: Text {
+      is_started(@day, name) == if name == turbine { none } else { is_started(old @day, name) }
+    }
+  }
+
   @day.check_job(turbine)
   @day.turbines[turbine].job = none
 }
@@ -206,6 +224,7 @@ export fn Director.orders(edit self, now: Minute, boat: Point) -> Orders {
 
   claim result.under_way == known.under_way
   claim protects_everyone(result.turbines, known)
+  claim halts_just_as_needed(result.turbines, result.stops, known)
   claim only_trusts_held_turbines(@day, result.turbines)
   claim gives_time_to_pack(result.notices, result.stops, known)
   claim remembers_notices(@day, old @day, result.notices)
@@ -233,6 +252,7 @@ export fn Director.begin_stop(edit self, now: Minute, task: Task) -> Orders fail
   claim if succeeds { known.under_way is none and is_in_place(begun, known.farm) }
   claim if succeeds { result.under_way == begun and @day.under_way == begun }
   claim if succeeds { protects_everyone(result.turbines, during) }
+  claim if succeeds { halts_just_as_needed(result.turbines, result.stops, during) }
   claim if succeeds { only_trusts_held_turbines(@day, result.turbines) }
   claim if succeeds { gives_time_to_pack(result.notices, result.stops, during) }
   claim if succeeds { remembers_notices(@day, old @day, result.notices) }
@@ -279,6 +299,9 @@ export fn Director.end_stop(edit self, now: Minute) fails Problem {
 
 fn Director.after(take day: Day, orders: Orders) -> Director {
   proved require is_consistent(day)
+  proved require every name: Text {
+    if is_manned(day, name) { is_started(day, name) != false }
+  }
 
   note_orders(edit day, orders)
   Director { day, planned: orders.stops.map(stop => stop.task) }

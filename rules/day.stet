@@ -40,6 +40,15 @@ pub spec fn is_occupied(day: Day, turbine: Text) -> Bool {
   is_manned(day, turbine) or (day.under_way is some(stop) and visits(stop.task, turbine))
 }
 
+// The turbine has an open job that someone has been up for.
+pub spec fn is_half_done(day: Day, turbine: Text) -> Bool { is_started(day, turbine) == true }
+
+// This is none if the turbine has no job.
+pub spec fn is_started(day: Day, turbine: Text) -> Bool? {
+  state = try day.turbines.get(turbine)
+  state.job?.is_started
+}
+
 // When the turbine's team was last told to begin packing up, which may be still to come.
 pub spec fn told_to_pack_at(day: Day, turbine: Text) -> Int? {
   state = try day.turbines.get(turbine)
@@ -77,9 +86,26 @@ pub fn Day.job(self, turbine: Str) -> edit Job {
   @turbines[turbine].job else panic("the caller has checked that there's a job")
 }
 
+// Nothing that safety rests on has changed, but the time and the end of the stop under way. That
+// stop takes its usual time, or has overrun until now.
+spec fn only_time_has_passed(after: Day, before: Day, now: Minute) -> Bool {
+  identical(after, Day { ..before, now, turbines: after.turbines, under_way: after.under_way })
+    and is_same_stop(after.under_way, before.under_way)
+    and (if after.under_way is some(stop) {
+      stop.end == max(stop.start + before.farm.boat.stop_minutes, now)
+    })
+    and every name: Text {
+      after.turbines.get(name)?.rotor == before.turbines.get(name)?.rotor
+        and told_to_pack_at(after, name) == told_to_pack_at(before, name)
+        and is_started(after, name) == is_started(before, name)
+    }
+}
+
 // Brings the jobs up to date. A clock that has been set back is believed, since ignoring it would
 // let one wrong time far in the future spoil every later order.
 pub fn Day.pass_time(edit self, now: Minute) {
+  claim only_time_has_passed(self, old self, now)
+
   for name, edit turbine in @turbines {
     is_interrupted = @under_way is some(stop) and stop.task.is_at(name)
     if @roster.is_anyone_on(name) and not is_interrupted { turbine.count_work(@now, now) }
@@ -91,23 +117,7 @@ pub fn Day.pass_time(edit self, now: Minute) {
 
 // Returns a copy that's been brought up to `now`.
 pub fn Day.at(self, now: Minute) -> Day {
-  claim identical(result, Day {
-    ..self,
-    now,
-    turbines: result.turbines,
-    under_way: result.under_way,
-  })
-
-  // The stop under way takes its usual time, or has overrun until now.
-  claim is_same_stop(result.under_way, @under_way)
-  claim if result.under_way is some(stop) {
-    stop.end == max(stop.start + @farm.boat.stop_minutes, now)
-  }
-
-  claim every name: Text {
-    result.turbines.get(name)?.rotor == @turbines.get(name)?.rotor
-      and told_to_pack_at(result, name) == told_to_pack_at(self, name)
-  }
+  claim only_time_has_passed(result, self, now)
 
   var day = copy self
   day.pass_time(now)

@@ -1,6 +1,8 @@
 // What the director tells the boat, the teams and the control room.
 
-import ./day { Day, is_consistent, is_halted, is_manned, is_occupied, told_to_pack_at }
+import ./day {
+  Day, is_consistent, is_half_done, is_halted, is_manned, is_occupied, is_started, told_to_pack_at,
+}
 import ./farm { Point }
 import ./safety { brings_everyone_back, can_pack_from, fetches_those_out, is_safe, stays_calm }
 import ./stop { Plan, Stop, Task }
@@ -36,6 +38,27 @@ pub spec fn protects_everyone(commands: Map<Text, Command>, day: Day) -> Bool {
     if is_occupied(day, turbine) {
       commands.get(turbine) is some(command) and holds_still(command, day, turbine)
     }
+  }
+}
+
+// A turbine that may be half taken apart is held still too. One that nothing needs is left to run.
+pub spec fn halts_just_as_needed(commands: Map<Text, Command>, stops: [Stop], day: Day) -> Bool {
+  (every turbine: Text { commands.has(turbine) == day.farm.turbines.has(turbine) })
+    and every turbine, command in commands { is_called_for(command, turbine, stops, day) }
+}
+
+spec fn is_called_for(command: Command, turbine: Text, stops: [Stop], day: Day) -> Bool {
+  if is_occupied(day, turbine) or is_half_done(day, turbine) {
+    holds_still(command, day, turbine)
+  } else if stops.first_where(stop => stop.task == :drop_off(turbine)) is some(stop) {
+    halt_by = stop.start - day.farm.boat.halt_minutes
+    if day.now < halt_by and not is_halted(day, turbine) {
+      command is :halt_at(minute) and minute == halt_by
+    } else {
+      holds_still(command, day, turbine)
+    }
+  } else {
+    command == if day.turbines.get(turbine)?.rotor == :running { :keep_running } else { :restart }
   }
 }
 
@@ -124,6 +147,7 @@ pub fn write_orders(day: Day, plan: Plan, previous: [Task]) -> Orders {
 
   claim result.stops == plan.stops and result.under_way == day.under_way
   claim protects_everyone(result.turbines, day)
+  claim halts_just_as_needed(result.turbines, result.stops, day)
   claim every name: Text { holds_or_restarts(result.turbines.get(name), day, name) }
   claim stops_unsafe_landing(result.canceled_drop_offs, result.stops, day)
   claim accounts_for_everyone(result.at_risk, result.stops, day)
@@ -145,7 +169,7 @@ fn commands(day: Day, stops: [Stop]) -> Map<Text, Command> {
 
   claim protects_everyone(result, day)
   claim every name: Text { holds_or_restarts(result.get(name), day, name) }
-  claim every name: Text { result.has(name) == day.turbines.has(name) }
+  claim halts_just_as_needed(result, stops, day)
 
   var by_turbine = Map<Text, Command>()
   for name, turbine in day.turbines {
@@ -153,9 +177,7 @@ fn commands(day: Day, stops: [Stop]) -> Map<Text, Command> {
       by_turbine.has(done) == (day.turbines.has(done) and not _rest.has(done))
     }
 
-    invariant every done, command in by_turbine {
-      if is_occupied(day, done) { holds_still(command, day, done) }
-    }
+    invariant every done, command in by_turbine { is_called_for(command, done, stops, day) }
 
     invariant every done, command in by_turbine { holds_or_restarts(command, day, done) }
 
@@ -242,6 +264,7 @@ pub fn note_orders(edit day: Day, orders: Orders) {
     is_halted(day, name) == (is_halted(old day, name) and orders.turbines.get(name) != :restart)
   }
 
+  claim every name: Text { is_started(day, name) == is_started(old day, name) }
   claim remembers_notices(day, old day, orders.notices)
 
   for name, edit turbine in day.turbines {

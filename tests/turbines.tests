@@ -34,6 +34,15 @@ test "a turbine whose job was cut short stays halted, even if the job is changed
   expect command_for_a(edit director) == :restart
 }
 
+test "a job that's assigned while someone is on its turbine counts as started" {
+  var director = all_aboard()
+  director.report_halted("A")
+  director.report_transfer(0, "Ana", :aboard, :on_turbine("A"))
+  director.assign_job(0, "A", ["Ana"], 60)
+  director.report_transfer(0, "Ana", :on_turbine("A"), :aboard)
+  expect command_for_a(edit director) == :stay_halted
+}
+
 test "a turbine is halted if someone turns up on it" {
   var director = all_aboard()
   director.report_transfer(0, "Ana", :aboard, :on_turbine("A"))
