@@ -12,7 +12,7 @@ import ./rules/orders {
   write_orders,
 }
 import ./rules/problem { Problem }
-import ./rules/roster { Place, Roster, find_repeat }
+import ./rules/roster { Place, Roster, find_repeat, has_repeat }
 import ./rules/safety { brings_everyone_back, fetches_everyone, is_safe }
 import ./rules/stop { Stop, Task, is_in_place, is_same_stop }
 import ./rules/turbine { Job, Stock }
@@ -60,6 +60,7 @@ pub type Director { day: Day, planned: List<Task> = [] }
 // Starts with the technicians ashore. Each keeps a seat all day, so there's always room to fetch
 // them all.
 export fn Director.new(farm: Farm, technicians: [Text]) -> Director fails Problem {
+  claim succeeds == (technicians.size <= farm.boat.seats and not has_repeat(technicians))
   claim if succeeds {
     every name in technicians { result.whereabouts().get(name) == :ashore }
   }
@@ -85,7 +86,11 @@ export fn Director.new(farm: Farm, technicians: [Text]) -> Director fails Proble
 }
 
 // Returns where each technician is.
-export fn Director.whereabouts(self) -> Map<Text, Place> { @day.roster.places }
+export fn Director.whereabouts(self) -> Map<Text, Place> {
+  claim identical(result, @day.roster.places)
+
+  @day.roster.places
+}
 
 // Records that a technician has moved, whether or not that was ordered. `from` has to be where
 // they're recorded now.

@@ -21,6 +21,7 @@ pub type Roster { pub readonly places: Map<Text, Place> }
 
 // Everyone starts ashore.
 pub fn Roster.new(technicians: [Text]) -> Roster fails Problem {
+  claim fails == has_repeat(technicians)
   claim if succeeds {
     every name in technicians { result.places.get(name) == :ashore }
   }
@@ -33,9 +34,17 @@ pub fn Roster.new(technicians: [Text]) -> Roster fails Problem {
   Roster { places: Map.of(technicians, name => (name, Place.ashore)) }
 }
 
+pub spec fn has_repeat(names: [Text]) -> Bool {
+  any at in 0..names.size { names[..at].has(names[at]) }
+}
+
 pub fn find_repeat(names: [Text]) -> Text? {
+  claim (result is not none) == has_repeat(names)
+
   var seen = Set<Text>()
-  for name in names {
+  for at, name in names {
+    invariant every other: Text { seen.has(other) == names[..at].has(other) }
+
     if seen.has(name) { return name }
     seen.add(name)
   }
