@@ -3,7 +3,7 @@
 import /crewboat { Director }
 import /rules/orders { Orders }
 import /rules/roster { Place }
-import /rules/stop { Task }
+import /rules/stop { Stop, Task }
 import /rules/turbine { Stock }
 import ./fixtures { all_aboard, calm_until, everyone, miles_out }
 
@@ -15,6 +15,7 @@ type Pause = Int where 0 <= it <= 25
 
 type Call =
   | wait(Pause)
+  | set_clock_back(Pause)
   | sail(Miles)
   | forecast(Span)
   | assign(Tower, Person, Person, Span)
@@ -33,6 +34,8 @@ type Call =
   | begin_delivery(Tower)
   | begin_loading
   | end
+  // Carries out the next part of the last orders, which gets further into a day than chance does.
+  | obey
 
 fn Tower.label(self) -> Text { @name.upper_ascii() }
 
@@ -47,10 +50,39 @@ type Trial {
   halted: Set<Text> = Set(),
   // When the last notice told each team to pack up.
   notices: Map<Text, Int> = Map(),
+  teams: Map<Text, List<Text>> = Map(),
+  // The turbines that someone has been up since their jobs were assigned.
+  half_done: Set<Text> = Set(),
+  // The stop under way, and when it began.
+  task: Task? = none,
+  began_at: Int = 0,
+  next_stop: Stop? = none,
 }
 
-fn Trial.transfer(edit self, person: Person, from: Place, to: Place) {
-  name = everyone[person]
+fn turbine_of(task: Task?) -> Text? {
+  match try task {
+    :drop_off(turbine) | :collect(turbine) | :deliver_parts(turbine) => copy turbine
+    :load_parts => none
+  }
+}
+
+// The harbor is none.
+fn miles_to(turbine: Text?) -> Int {
+  name = turbine else return 0
+  6 + Int(name[0] - 'A')
+}
+
+fn Trial.people_on(self, turbine: Text) -> List<Text> {
+  everyone.filter(name => @places[name] == :on_turbine(turbine))
+}
+
+// Returns how far out the boat is when it's next free, and when that is.
+fn Trial.departure(self) -> (Int, Int) {
+  if @task is none { return (@miles, @now) }
+  (miles_to(turbine_of(@task)), max(@began_at + 10, @now))
+}
+
+fn Trial.transfer(edit self, name: Text, from: Place, to: Place) {
   is_true = @places[name] == from
   @director.report_transfer(@now, name, from, to) catch _ {
     expect not is_true
@@ -59,11 +91,15 @@ fn Trial.transfer(edit self, person: Person, from: Place, to: Place) {
 
   expect is_true
   @places[name] = to
-  if to is :on_turbine(turbine) { _ = @notices.swap_remove(turbine) }
+  :on_turbine(turbine) = to else return
+  _ = @notices.swap_remove(turbine)
+  if @teams.has(turbine) { @half_done.add(turbine) }
 }
 
 fn Trial.begin(edit self, task: Task) {
   orders = @director.begin_stop(@now, task)
+  expect @task is none
+  (@task, @began_at) = (task, @now)
   if task is :drop_off(turbine) {
     expect @halted.has(turbine)
     expect orders.stops.any(stop => stop.task == :collect(turbine))
@@ -73,9 +109,36 @@ fn Trial.begin(edit self, task: Task) {
   @check(orders)
 }
 
+fn Trial.end(edit self) {
+  @director.end_stop(@now)
+  @task = none
+}
+
+fn Trial.obey(edit self) {
+  if copy @task is some(task) {
+    (@miles, @now) = @departure()
+    match task {
+      :drop_off(turbine) => for name in copy (@teams.get(turbine) else []) {
+        @transfer(name, :aboard, :on_turbine(turbine))
+      }
+      :collect(turbine) => for name in @people_on(turbine) {
+        @transfer(name, :on_turbine(turbine), :aboard)
+      }
+      :deliver_parts(_) | :load_parts => {}
+    }
+
+    return @end()
+  }
+
+  stop = @next_stop else return
+  (@miles, @now) = (miles_to(turbine_of(stop.task)), max(stop.start, @now))
+  @begin(stop.task)
+}
+
 fn Trial.make(edit self, call: Call) {
   match call {
     :wait(minutes) => @now += minutes
+    :set_clock_back(minutes) => @now = max(@now - minutes, 0)
     :sail(miles) => @miles = miles
     :forecast(minutes) => {
       @calm_until = @now + minutes + 1
@@ -84,9 +147,15 @@ fn Trial.make(edit self, call: Call) {
     :assign(tower, first, second, minutes) => {
       team = Set.of([everyone[first], everyone[second]]).keys()
       @director.assign_job(@now, tower.label(), team, minutes)
+      @teams[tower.label()] = team
+      if not @people_on(tower.label()).is_empty() { @half_done.add(tower.label()) }
     }
     :progress(tower, minutes) => @director.report_progress(@now, tower.label(), minutes)
-    :close(tower) => @director.close_job(tower.label())
+    :close(tower) => {
+      @director.close_job(tower.label())
+      _ = @teams.swap_remove(tower.label())
+      _ = @half_done.swap_remove(tower.label())
+    }
     :halted(tower) => {
       @director.report_halted(tower.label())
       @halted.add(tower.label())
@@ -98,24 +167,23 @@ fn Trial.make(edit self, call: Call) {
     :request(tower, stock) => @director.request_parts(@now, tower.label(), stock)
     :loaded(tower) => @director.report_parts_loaded(tower.label())
     :delivered(tower) => @director.report_parts_delivered(@now, tower.label())
-    :step_on(person, tower) => @transfer(person, :aboard, :on_turbine(tower.label()))
-    :step_aboard(person, tower) => @transfer(person, :on_turbine(tower.label()), :aboard)
-    :step_ashore(person) => @transfer(person, :aboard, :ashore)
+    :step_on(person, tower) => @transfer(everyone[person], :aboard, :on_turbine(tower.label()))
+    :step_aboard(person, tower) => @transfer(everyone[person], :on_turbine(tower.label()), :aboard)
+    :step_ashore(person) => @transfer(everyone[person], :aboard, :ashore)
     :begin_drop_off(tower) => @begin(:drop_off(tower.label()))
     :begin_collection(tower) => @begin(:collect(tower.label()))
     :begin_delivery(tower) => @begin(:deliver_parts(tower.label()))
     :begin_loading => @begin(:load_parts)
-    :end => @director.end_stop(@now)
+    :end => @end()
+    :obey => @obey()
   }
 }
 
 fn Trial.check(edit self, orders: Orders) {
   expect @director.whereabouts() == @places
-  expect orders.turbines.keys() == ["A", "B", "C"]
-  for turbine, command in orders.turbines {
-    if command is not :halt | :stay_halted { _ = @halted.swap_remove(turbine) }
-  }
-
+  expect orders.under_way?.task == @task
+  @next_stop = orders.stops.first()
+  @check_commands(orders)
   @check_sailing(orders)
   @check_notices(orders)
   var stops = copy orders.stops
@@ -126,21 +194,41 @@ fn Trial.check(edit self, orders: Orders) {
       continue
     }
 
-    expect orders.turbines[turbine] == if @halted.has(turbine) { :stay_halted } else { :halt }
     collection = stops.first_where(stop => stop.task == :collect(turbine)) else panic("forgotten")
     expect orders.at_risk.has(name) == (collection.end > @calm_until or @now >= @calm_until)
     expect orders.notices.has(turbine) == (orders.under_way?.task != :collect(turbine))
   }
 }
 
+fn Trial.check_commands(edit self, orders: Orders) {
+  expect orders.turbines.keys() == ["A", "B", "C"]
+  for turbine, command in orders.turbines {
+    is_occupied = not @people_on(turbine).is_empty() or turbine_of(@task) == turbine
+    if is_occupied or @half_done.has(turbine) {
+      expect command == if @halted.has(turbine) { :stay_halted } else { :halt }
+    } else if not orders.stops.any(stop => stop.task == :drop_off(turbine)) {
+      expect command is :keep_running | :restart
+    }
+
+    if command is not :halt | :stay_halted { _ = @halted.swap_remove(turbine) }
+    if @task == :drop_off(turbine) and not @halted.has(turbine) {
+      expect orders.canceled_drop_offs.has(turbine)
+    }
+  }
+}
+
 fn Trial.check_sailing(self, orders: Orders) {
-  var east = orders.under_way?.position.east else miles_out(@miles).east
-  var clock = orders.under_way?.end else @now
-  expect clock >= @now
+  var (miles, clock) = @departure()
+  if orders.under_way is some(stop) {
+    expect stop.position == miles_out(miles) and stop.end == clock
+  }
+
   for stop in orders.stops {
-    expect stop.start >= clock + (stop.position.east - east).abs() / 1852 * 10
+    to = miles_to(turbine_of(stop.task))
+    expect stop.position == miles_out(to)
+    expect stop.start >= clock + (to - miles).abs() * 10
     expect stop.end == stop.start + 10
-    (east, clock) = (stop.position.east, stop.end)
+    (miles, clock) = (to, stop.end)
   }
 }
 
@@ -154,23 +242,53 @@ fn Trial.check_notices(edit self, orders: Orders) {
   }
 }
 
-test "the rules hold whatever is reported" (calls: List<Call>, starts_busy: Bool) {
+// Starts with everyone aboard. If it's busy, each turbine is halted and has a job.
+fn Trial.new(is_busy: Bool) -> Trial {
   var trial = Trial {
     director: all_aboard(),
     places: Map.of(everyone, name => (name, Place.aboard)),
   }
 
   trial.director.set_forecast(calm_until(trial.calm_until))
-  if starts_busy {
+  if is_busy {
     for person, tower in Tower.all {
       trial.make(:assign(tower, person, person, 100))
       trial.make(:halted(tower))
     }
   }
 
+  trial
+}
+
+fn Trial.attempt(edit self, call: Call) {
+  before = copy @director
+  @make(call) catch _ { expect @director == before }
+}
+
+fn Trial.ask(edit self) { @check(@director.orders(@now, miles_out(@miles))) }
+
+test "the rules hold whatever is reported" (calls: List<Call>, starts_busy: Bool) {
+  var trial = Trial.new(starts_busy)
   for call in calls {
-    before = copy trial.director
-    trial.make(call) catch _ { expect trial.director == before }
-    trial.check(trial.director.orders(trial.now, miles_out(trial.miles)))
+    trial.attempt(call)
+    trial.ask()
+  }
+}
+
+test "the rules hold when several reports come between orders" (batches: List<[Call; 4]>) {
+  var trial = Trial.new(true)
+  for batch in batches {
+    for call in batch { trial.attempt(call) }
+    trial.ask()
+  }
+}
+
+test "the rules hold when a working day is upset" (upsets: List<(Call, Call)>) {
+  var trial = Trial.new(true)
+  for (first, second) in upsets {
+    for call in [Call.obey, :obey, first, :obey, second] {
+      trial.attempt(call)
+      trial.ask()
+    }
   }
 }
