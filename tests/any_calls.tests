@@ -82,6 +82,42 @@ fn Trial.departure(self) -> (Int, Int) {
   (miles_to(turbine_of(@task)), max(@began_at + 10, @now))
 }
 
+data Team { miles: Int, size: Int, ready_at: Int }
+
+// Returns the teams that will be out once the stop under way has ended. One that's being dropped
+// off counts as at least one person, since someone may be on the ladder.
+fn Trial.waiting_teams(self) -> List<Team> {
+  Tower.all.filter_map(tower => {
+    turbine = tower.label()
+    (miles, people) = (miles_to(turbine), @people_on(turbine))
+    if @task == :drop_off(turbine) {
+      size = Set.of(people + (@teams.get(turbine) else [])).size
+      return Team { miles, size: max(size, 1), ready_at: @departure().1 + 20 }
+    }
+
+    if people.is_empty() or @task == :collect(turbine) { return none }
+    Team { miles, size: people.size, ready_at: min(@notices.get(turbine) else @now, @now) + 20 }
+  })
+}
+
+// Tries every order of collection, and returns the fewest people that any leaves past the deadline.
+fn fewest_late(teams: [Team], miles: Int, clock: Int, deadline: Int) -> Int {
+  late_by_first_team = teams.map(first => {
+    ends_at = max(clock + (first.miles - miles).abs() * 10, first.ready_at) + 10
+    rest = fewest_late(teams.filter(team => team != first), first.miles, ends_at, deadline)
+    if ends_at > deadline { rest + first.size } else { rest }
+  })
+
+  late_by_first_team.min() else 0
+}
+
+fn Trial.has_way_back(self) -> Bool {
+  (miles, clock) = @departure()
+  deadline = @calm_until - 30
+  is_stop_in_time = turbine_of(@task) is none or clock <= deadline
+  is_stop_in_time and fewest_late(@waiting_teams(), miles, clock, deadline) == 0
+}
+
 fn Trial.transfer(edit self, name: Text, from: Place, to: Place) {
   is_true = @places[name] == from
   @director.report_transfer(@now, name, from, to) catch _ {
@@ -97,7 +133,13 @@ fn Trial.transfer(edit self, name: Text, from: Place, to: Place) {
 }
 
 fn Trial.begin(edit self, task: Task) {
-  orders = @director.begin_stop(@now, task)
+  has_way_back = Trial { ..self, task, began_at: @now }.has_way_back()
+  orders = @director.begin_stop(@now, task) catch problem {
+    if problem == :no_time_to_collect { expect not has_way_back }
+    fail problem
+  }
+
+  expect has_way_back or task is :collect(_)
   expect @task is none
   (@task, @began_at) = (task, @now)
   if task is :drop_off(turbine) {
@@ -185,6 +227,7 @@ fn Trial.check(edit self, orders: Orders) {
   @next_stop = orders.stops.first()
   @check_commands(orders)
   @check_sailing(orders)
+  @check_rescue(orders)
   @check_notices(orders)
   var stops = copy orders.stops
   if orders.under_way is some(stop) { stops.insert(0, stop) }
@@ -211,8 +254,9 @@ fn Trial.check_commands(edit self, orders: Orders) {
     }
 
     if command is not :halt | :stay_halted { _ = @halted.swap_remove(turbine) }
-    if @task == :drop_off(turbine) and not @halted.has(turbine) {
-      expect orders.canceled_drop_offs.has(turbine)
+    if @task == :drop_off(turbine) {
+      may_go_on = @halted.has(turbine) and @has_way_back()
+      expect orders.canceled_drop_offs.has(turbine) == not may_go_on
     }
   }
 }
@@ -230,6 +274,24 @@ fn Trial.check_sailing(self, orders: Orders) {
     expect stop.end == stop.start + 10
     (miles, clock) = (to, stop.end)
   }
+}
+
+// No order of collection would have kept the margin when this one doesn't, or saved more people.
+fn Trial.check_rescue(self, orders: Orders) {
+  if @has_way_back() {
+    expect orders.stops.all(stop => stop.end + 30 <= @calm_until)
+  } else {
+    expect orders.stops.all(stop => stop.task is :collect(_))
+  }
+
+  (miles, clock) = @departure()
+  fewest = fewest_late(@waiting_teams(), miles, clock, @calm_until)
+  left_late = orders.at_risk.count(name => {
+    not (@task is some(:collect(turbine)) and @places[name] == :on_turbine(turbine))
+  })
+
+  // Those who are still to step off the boat aren't named.
+  if @task is some(:drop_off(_)) { expect left_late <= fewest } else { expect left_late == fewest }
 }
 
 fn Trial.check_notices(edit self, orders: Orders) {
@@ -290,5 +352,19 @@ test "the rules hold when a working day is upset" (upsets: List<(Call, Call)>) {
       trial.attempt(call)
       trial.ask()
     }
+  }
+}
+
+test "the rules hold when the window closes in on teams that are out" (
+  towers: [Tower; 4],
+  window: Span,
+  upsets: List<Call>,
+) {
+  var trial = Trial.new(true)
+  for person, tower in towers { trial.make(:step_on(person, tower)) }
+  trial.ask()
+  for call in [Call.forecast(window / 2)] + upsets {
+    trial.attempt(call)
+    trial.ask()
   }
 }
