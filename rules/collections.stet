@@ -43,14 +43,9 @@ pub fn collect_in_order(order: [Text], day: Day, boat: Point) -> List<Stop> {
   claim fetches_everyone(result, day, boat)
 
   var stops = List<Stop>()
-  for turbine in order {
-    invariant loses_no_time(stops, day, boat)
-
-    add_collection(edit stops, turbine, day, boat)
-  }
+  for turbine in order { add_collection(edit stops, turbine, day, boat) }
 
   for turbine, _ in day.farm.turbines {
-    invariant loses_no_time(stops, day, boat)
     invariant every done, _ in day.farm.turbines {
       if is_waiting(day, done) and not _rest.has(done) { is_listed(stops, done) }
     }

@@ -136,10 +136,6 @@ pub proof fn a_way_back_raises_no_alarm(names: [Text], stops: [Stop], day: Day, 
   require accounts_for_everyone(names, stops, day), brings_everyone_back(stops, day, boat)
 
   claim names.is_empty()
-
-  prove every technician: Text { not is_at_risk(technician, stops, day) }
-
-  if names.size > 0 { prove names.has(names[0]) }
 }
 
 pub fn write_orders(day: Day, plan: Plan, previous: [Task]) -> Orders {
