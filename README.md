@@ -53,28 +53,48 @@ at once**: the director only protects people where it has recorded them. It save
 same calls always give the same answers, so a log of them will rebuild it after a crash.
 
 ## What's proved
-All of this is about what the director has been told.
 - **A drop-off comes with a way back.** A drop-off or a parts run is ordered or cleared only along
-  with stops that the boat can sail, that allow for packing up, and that collect everyone while the
-  forecast stays calm, with the margin to spare. The planner's answer is checked for this on every
-  call, and the check is proved to accept just such plans.
-- **A turbine with anyone on it is only ever told to halt or stay halted.**
+  with stops that collect everyone while the forecast stays calm, with the margin to spare. The
+  planner's answer is checked for this on every call, and the check is proved to accept just such
+  plans. A drop-off that's under way is canceled when the orders no longer hold such a plan.
+- **All orders can be carried out, even when time is short.** Each stop is where the farm says it
+  is, the boat can get there from the last one in time, and everyone who's out has a collection.
+- **A turbine is told to halt while anyone is on it,** the boat is at its ladder, or it has an open
+  job that someone has been up for. It's told to stay halted instead only if it's known to be halted.
+  It's also told to halt `halt_minutes` before a planned drop-off. With none of those, it's left
+  running or cleared to restart.
+- **Nobody is cleared to step onto a turbine that isn't known to be halted.** Only `report_halted`
+  makes that known, and it's forgotten on `report_running`, or once the turbine is told anything but
+  to stay halted. A drop-off that's under way is then canceled in the next orders.
 - **Each technician is recorded in exactly one place,** which changes only when a transfer from that
-  place is reported for them.
-- **Nobody is left out silently.** Everyone on a turbine is named as at risk, or has a collection
-  listed that ends inside the window.
-- A drop-off is cleared only if the turbine is recorded as halted. A collection from a known turbine
-  is never refused unless another stop is under way.
+  place is reported for them. There's a seat for each of them.
+- **Nobody is left out silently.** Those named as at risk are exactly those on a turbine whose
+  collection doesn't end inside the window. While anyone is, the boat only collects, and only waits
+  for a team to pack up.
+- **A team gets its time to pack up.** Each team that's waiting has a notice, which gives its next
+  collection and leaves all of `pack_up_minutes` before it. Packing only counts from when the team's
+  latest notice said, and starts afresh when someone steps on.
+- **A refused call changes nothing.** A collection from a known turbine is never refused unless
+  another stop is under way.
+
+### Where the proofs stop
+- They're about what the director has been told. They take each report, time and forecast to be
+  true, and each notice and command to be passed on.
+- They're about calls that return, and don't rule out a panic.
+- They don't say that any work gets done, or that the collections are in the best order. So they
+  would allow a needless refusal of a drop-off, or an alarm that another order would have avoided.
+- Sailing times are proved to be long enough, but not to be no longer than needed.
 
 ## What's only tested
-- That the planner finds work to do, cancels drop-offs, brings collections forward and fetches
-  parts. It's a local search, so its plan may not be the best one.
-- That when time is short, the collections can be sailed, allow for packing up, and save as many
-  people as any order would, and that nobody is named as at risk needlessly. Beyond 12 manned
-  turbines it may miss the best order.
-- Looking up what the safety check starts from: where each stop is, when the boat is next free, and
-  when a team began to pack up.
-- The times in notices and halt commands, holding a turbine during a stop or for an unfinished job,
-  and no longer trusting a halt once a restart has been cleared.
+- That a drop-off or a parts run is refused for weather only if no order of collection leaves a way
+  back, and that no order would leave fewer people at risk. Generated days on three turbines, and
+  collections from up to six, are compared with trying every order. Beyond 12 manned turbines the
+  planner may miss the best one.
+- That the planner finds work to do, lets teams work as long as they can, and fetches parts. It's a
+  local search, so its plan may not be the best one.
+- Counting the work that's done, keeping track of parts, checking that a drop-off's whole team is
+  there, and listing the planned drop-offs that have been called off.
+- That sailing times are close to the exact ones, and that calls don't panic, on generated farms,
+  boats and times.
 - The Rust caller, which also plays out 330 random days. With 300 open jobs and 12 teams, a call for
-  orders took under a second.
+  orders took up to about two seconds.
