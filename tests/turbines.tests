@@ -77,3 +77,19 @@ test "a turbine stays halted until the boat has left its ladder, whatever the st
   director.end_stop(0)
   expect command_for_a(edit director) == :restart
 }
+
+test "a halt report doesn't undo a clearance to restart" {
+  var director = all_aboard()
+  director.assign_job(0, "A", ["Ana"], 60)
+  director.report_halted("A")
+  expect command_for_a(edit director) == :restart
+
+  // The control room hasn't got to it yet, so the turbine still shows as halted.
+  director.report_halted("A")
+  director.set_forecast(calm_until(600))
+  expect director.begin_stop(0, :drop_off("A")) fails :not_halted("A")
+
+  expect director.orders(0, miles_out(6)).turbines["A"] == :halt
+  director.report_halted("A")
+  expect director.begin_stop(0, :drop_off("A")).turbines["A"] == :stay_halted
+}
