@@ -3,13 +3,13 @@
 import ./planning/planner { choose_plan }
 import ./rules/collections { loses_no_time }
 import ./rules/day {
-  Day, is_consistent, is_half_done, is_halted, is_manned, is_started, told_to_pack_at,
+  Day, is_consistent, is_half_done, is_halted, is_manned, is_started, may_restart, told_to_pack_at,
 }
 import ./rules/farm { Farm, Point }
 import ./rules/orders {
   Orders, accounts_for_everyone, gives_time_to_pack, halts_just_as_needed, note_orders,
-  remembers_notices, only_trusts_held_turbines, protects_everyone, stops_unsafe_landing,
-  write_orders,
+  remembers_notices, remembers_restarts, only_trusts_held_turbines, protects_everyone,
+  stops_unsafe_landing, write_orders,
 }
 import ./rules/problem { Problem }
 import ./rules/roster { Place, Roster, find_repeat, has_repeat }
@@ -55,6 +55,10 @@ pub type Director { day: Day, planned: List<Task> = [] }
     every name: Text {
       if is_halted(@day, name) { is_halted(old @day, name) }
     }
+  }
+  // Leave to restart stands until it's used, or is taken back by the orders.
+  claim every method except [orders, begin_stop, report_running] {
+    every name: Text { may_restart(@day, name) == may_restart(old @day, name) }
   }
 
 // Starts with the technicians ashore. Each keeps a seat all day, so there's always room to fetch
@@ -211,6 +215,10 @@ export fn Director.report_running(edit self, turbine: Str) fails Problem {
     if name == turbine { not is_halted(@day, name) }
   }
 
+  claim every name: Text {
+    may_restart(@day, name) == (name != turbine and may_restart(old @day, name))
+  }
+
   @day.check_turbine(turbine)
   @day.turbines[turbine].rotor = :running
 }
@@ -231,6 +239,7 @@ export fn Director.orders(edit self, now: Minute, boat: Point) -> Orders {
   claim protects_everyone(result.turbines, known)
   claim halts_just_as_needed(result.turbines, result.stops, known)
   claim only_trusts_held_turbines(@day, result.turbines)
+  claim remembers_restarts(@day, old @day, result.turbines)
   claim gives_time_to_pack(result.notices, result.stops, known)
   claim remembers_notices(@day, old @day, result.notices)
   claim stops_unsafe_landing(result.canceled_drop_offs, result.stops, known)
@@ -259,6 +268,7 @@ export fn Director.begin_stop(edit self, now: Minute, task: Task) -> Orders fail
   claim if succeeds { protects_everyone(result.turbines, during) }
   claim if succeeds { halts_just_as_needed(result.turbines, result.stops, during) }
   claim if succeeds { only_trusts_held_turbines(@day, result.turbines) }
+  claim if succeeds { remembers_restarts(@day, old @day, result.turbines) }
   claim if succeeds { gives_time_to_pack(result.notices, result.stops, during) }
   claim if succeeds { remembers_notices(@day, old @day, result.notices) }
   claim if succeeds { accounts_for_everyone(result.at_risk, result.stops, during) }

@@ -31,6 +31,12 @@ pub spec fn is_halted(day: Day, turbine: Text) -> Bool {
   day.turbines.get(turbine)?.rotor == :halted
 }
 
+// The control room has leave to restart the turbine, so it may begin to turn at any moment. Such a
+// turbine never counts as halted.
+pub spec fn may_restart(day: Day, turbine: Text) -> Bool {
+  day.turbines.get(turbine)?.rotor == :released
+}
+
 pub spec fn is_manned(day: Day, turbine: Text) -> Bool {
   any _, place in day.roster.places { place == :on_turbine(turbine) }
 }

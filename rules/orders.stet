@@ -1,7 +1,8 @@
 // What the director tells the boat, the teams and the control room.
 
 import ./day {
-  Day, is_consistent, is_half_done, is_halted, is_manned, is_occupied, is_started, told_to_pack_at,
+  Day, is_consistent, is_half_done, is_halted, is_manned, is_occupied, is_started, may_restart,
+  told_to_pack_at,
 }
 import ./farm { Point }
 import ./safety { brings_everyone_back, can_pack_from, fetches_those_out, is_safe, stays_calm }
@@ -71,6 +72,17 @@ spec fn holds_still(command: Command, day: Day, turbine: Text) -> Bool {
 pub spec fn only_trusts_held_turbines(day: Day, commands: Map<Text, Command>) -> Bool {
   every turbine: Text {
     if is_halted(day, turbine) { commands.get(turbine) == :stay_halted }
+  }
+}
+
+// Leave to restart stands until an order to halt takes it back.
+pub spec fn remembers_restarts(after: Day, before: Day, commands: Map<Text, Command>) -> Bool {
+  every turbine: Text {
+    if before.turbines.has(turbine) {
+      may_restart(after, turbine)
+        == (commands.get(turbine) == :restart
+          or (may_restart(before, turbine) and commands.get(turbine) != :halt))
+    }
   }
 }
 
@@ -261,6 +273,7 @@ pub fn note_orders(edit day: Day, orders: Orders) {
   }
 
   claim every name: Text { is_started(day, name) == is_started(old day, name) }
+  claim remembers_restarts(day, old day, orders.turbines)
   claim remembers_notices(day, old day, orders.notices)
 
   for name, edit turbine in day.turbines {

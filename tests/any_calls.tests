@@ -48,6 +48,8 @@ type Trial {
   calm_until: Int = 400,
   // The turbines that were reported halted, and haven't been cleared to run since.
   halted: Set<Text> = Set(),
+  // The turbines that the control room has leave to restart.
+  may_restart: Set<Text> = Set(),
   // When the last notice told each team to pack up.
   notices: Map<Text, Int> = Map(),
   teams: Map<Text, List<Text>> = Map(),
@@ -200,11 +202,12 @@ fn Trial.make(edit self, call: Call) {
     }
     :halted(tower) => {
       @director.report_halted(tower.label())
-      @halted.add(tower.label())
+      if not @may_restart.has(tower.label()) { @halted.add(tower.label()) }
     }
     :running(tower) => {
       @director.report_running(tower.label())
       _ = @halted.swap_remove(tower.label())
+      _ = @may_restart.swap_remove(tower.label())
     }
     :request(tower, stock) => @director.request_parts(@now, tower.label(), stock)
     :loaded(tower) => @director.report_parts_loaded(tower.label())
@@ -254,6 +257,9 @@ fn Trial.check_commands(edit self, orders: Orders) {
     }
 
     if command is not :halt | :stay_halted { _ = @halted.swap_remove(turbine) }
+    if command == :restart { @may_restart.add(turbine) }
+    if command == :halt { _ = @may_restart.swap_remove(turbine) }
+    expect not (is_occupied and @may_restart.has(turbine))
     if @task == :drop_off(turbine) {
       may_go_on = @halted.has(turbine) and @has_way_back()
       expect orders.canceled_drop_offs.has(turbine) == not may_go_on
