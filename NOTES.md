@@ -40,7 +40,8 @@
 - A drop-off that's under way is listed as canceled for as long as there's no way back, or its
   turbine isn't known to be halted.
 - A collection is cleared even if it's early, and the team hasn't had its time to pack up.
-- A report that a turbine has halted is believed, even just after it was cleared to restart.
+- Once a turbine is cleared to restart, a report that it has halted is accepted but doesn't count,
+  until it has been reported running or told to halt again.
 - A transfer is recorded even if it wasn't ordered, and may be between any two places.
 - A stop under way is expected to end after its usual time, or at once if it has overrun. When there's
   no window, everyone who's recorded on a turbine is at risk, even during their collection.

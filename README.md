@@ -65,7 +65,8 @@ same calls always give the same answers, so a log of them will rebuild it after 
   running or cleared to restart.
 - **Nobody is cleared to step onto a turbine that isn't known to be halted.** Only `report_halted`
   makes that known, and it's forgotten on `report_running`, or once the turbine is told anything but
-  to stay halted. A drop-off that's under way is then canceled in the next orders.
+  to stay halted. A drop-off that's under way is then canceled in the next orders. After a clearance
+  to restart, no report of a halt counts until the turbine is reported running or is told to halt.
 - **Each technician is recorded in exactly one place,** which changes only when a transfer from that
   place is reported for them. There's a seat for each of them.
 - **Nobody is left out silently.** Those named as at risk are exactly those on a turbine whose

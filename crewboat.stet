@@ -195,17 +195,20 @@ export fn Director.close_job(edit self, turbine: Str) fails Problem {
   @day.turbines[turbine].job = none
 }
 
-// Records that a turbine has come to a stop.
+// Records that a turbine has come to a stop. One that was cleared to restart may be about to turn,
+// so this doesn't count until it has been reported running or told to halt again.
 export fn Director.report_halted(edit self, turbine: Str) fails Problem {
   claim succeeds == @day.farm.turbines.has(turbine)
   claim if succeeds {
     every name: Text {
-      is_halted(@day, name) == (name == turbine or is_halted(old @day, name))
+      is_halted(@day, name)
+        == if name == turbine { not may_restart(old @day, name) } else { is_halted(old @day, name) }
     }
   }
 
   @day.check_turbine(turbine)
-  @day.turbines[turbine].rotor = :halted
+  edit state = @day.turbines[turbine]
+  if state.rotor != :released { state.rotor = :halted }
 }
 
 // Records that a turbine is turning. They all are at first.

@@ -7,7 +7,7 @@ import ./day {
 import ./farm { Point }
 import ./safety { brings_everyone_back, can_pack_from, fetches_those_out, is_safe, stays_calm }
 import ./stop { Plan, Stop, Task }
-import ./turbine { Command }
+import ./turbine { Command, Turbine }
 import ./units { Minute }
 
 // Each set of orders replaces the one before.
@@ -277,7 +277,22 @@ pub fn note_orders(edit day: Day, orders: Orders) {
   claim remembers_notices(day, old day, orders.notices)
 
   for name, edit turbine in day.turbines {
-    if orders.turbines.get(name) == :restart { turbine.rotor = :released }
-    if orders.notices.get(name) is some(notice) { turbine.pack_up_at = notice.pack_up_at }
+    invariant every other: Text {
+      identical(
+        day.turbines.get(other),
+        (old day).turbines.get(other)
+          .map(was => if _rest.has(other) { was } else { noted(was, other, orders) }),
+      )
+    }
+
+    turbine = noted(turbine, name, orders)
   }
+}
+
+fn noted(take turbine: Turbine, name: Text, orders: Orders) -> Turbine {
+  command = orders.turbines.get(name)
+  if command == :restart { turbine.rotor = :released }
+  if command == :halt and turbine.rotor == :released { turbine.rotor = :recalled }
+  if orders.notices.get(name) is some(notice) { turbine.pack_up_at = notice.pack_up_at }
+  turbine
 }

@@ -27,7 +27,7 @@ Problem is Shown {
       :no_job(turbine) => "{turbine} has no open job"
       :no_such_parts(turbine) => "no parts for {turbine} were recorded there"
       :recorded_elsewhere(technician, place) => "{technician} is recorded as {place}"
-      :not_halted(turbine) => "{turbine} hasn't been reported halted"
+      :not_halted(turbine) => "{turbine} isn't known to be halted"
       :no_time_to_collect => "everyone couldn't then be collected inside the weather window"
       :stop_under_way(task) => "the last stop hasn't ended: {task}"
       :no_stop_under_way => "no stop is under way"

@@ -9,6 +9,8 @@ pub type Rotor =
   | halted
   // It was cleared to restart, so it may be turning even though that hasn't been reported.
   | released
+  // It was released, and has since been told to halt. It's not yet known to have done so.
+  | recalled
 
 pub data Job {
   team: List<Text>,

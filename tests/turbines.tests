@@ -78,6 +78,16 @@ test "a turbine stays halted until the boat has left its ladder, whatever the st
   expect command_for_a(edit director) == :restart
 }
 
+test "a clearance to restart that was taken back is given again once the turbine isn't needed" {
+  var director = all_aboard()
+  director.report_halted("A")
+  expect command_for_a(edit director) == :restart
+  director.report_transfer(0, "Ana", :aboard, :on_turbine("A"))
+  expect command_for_a(edit director) == :halt
+  director.report_transfer(0, "Ana", :on_turbine("A"), :aboard)
+  expect command_for_a(edit director) == :restart
+}
+
 test "a halt report doesn't undo a clearance to restart" {
   var director = all_aboard()
   director.assign_job(0, "A", ["Ana"], 60)
