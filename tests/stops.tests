@@ -1,4 +1,5 @@
 import /crewboat { Director }
+import /rules/orders { Notice }
 import ./fixtures { all_aboard, calm_until, miles_out, put_to_work, schedule }
 
 fn ready_at_a() -> Director {
@@ -107,4 +108,23 @@ test "a collection may begin in any sea, but stops come one at a time" {
   expect director.end_stop(0) fails :no_stop_under_way
   expect director.begin_stop(0, :collect("A")).at_risk == ["Ana"]
   expect director.begin_stop(1, :collect("B")) fails :stop_under_way(:collect("A"))
+}
+
+test "a collection that begins early tells the team to pack up, and allows for that" {
+  var director = all_aboard()
+  director.set_forecast(calm_until(600))
+  put_to_work(edit director, "A", ["Ana"], 500)
+  put_to_work(edit director, "B", ["Ben"], 500)
+  _ = director.orders(0, miles_out(6))
+
+  director.set_forecast(calm_until(100))
+  orders = director.begin_stop(75, :collect("A"))
+  expect orders.at_risk == ["Ana", "Ben"]
+  expect orders.under_way?.end == 105 and schedule(orders) == ["115 collect from B"]
+  for now in [75, 94] {
+    expect director.orders(now, miles_out(6)).notices.get("A")
+      == Notice { pack_up_at: 75, collect_at: 95 }
+  }
+
+  expect not director.orders(95, miles_out(6)).notices.has("A")
 }
