@@ -264,10 +264,13 @@ export fn Director.begin_stop(edit self, now: Minute, task: Task) -> Orders fail
   spec known = (old @day).at(now)
   spec here = task.position(known.farm) else known.farm.harbor
   spec begun = Stop { task, position: here, start: now, end: now + known.farm.boat.stop_minutes }
-  spec during = Day { ..known, under_way: begun }
+  spec during = Day { ..known, under_way: begun }.at(now)
 
   claim if succeeds { known.under_way is none and is_in_place(begun, known.farm) }
-  claim if succeeds { result.under_way == begun and @day.under_way == begun }
+  claim if succeeds {
+    result.under_way == during.under_way and @day.under_way == during.under_way
+  }
+
   claim if succeeds { protects_everyone(result.turbines, during) }
   claim if succeeds { halts_just_as_needed(result.turbines, result.stops, during) }
   claim if succeeds { only_trusts_held_turbines(@day, result.turbines) }

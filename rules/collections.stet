@@ -1,8 +1,8 @@
 // Times the collections when there's no time to lose. The planner only chooses their order.
 
-import ./day { Day, is_consistent, is_manned }
+import ./day { Day, can_pack_from, is_consistent, is_manned }
 import ./farm { Point }
-import ./safety { can_pack_from, fetches_everyone, soonest_arrival }
+import ./safety { fetches_everyone, soonest_arrival }
 import ./stop { Stop, is_in_place }
 
 // The boat does nothing but collect those who are out, once each, and only waits for packing up.

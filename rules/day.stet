@@ -61,6 +61,23 @@ pub spec fn told_to_pack_at(day: Day, turbine: Text) -> Int? {
   state.pack_up_at
 }
 
+// A team can begin to pack up now, and has only begun sooner if it was told to.
+pub spec fn can_pack_from(day: Day, turbine: Text) -> Int {
+  if told_to_pack_at(day, turbine) is some(minute) and minute < day.now { minute } else { day.now }
+}
+
+// A stop takes its usual time, or has overrun until now. A collection first waits for whoever is on
+// the turbine to pack up.
+spec fn due_to_end_at(stop: Stop, day: Day) -> Int {
+  ready_at = if stop.task is :collect(turbine) and is_manned(day, turbine) {
+    max(stop.start, can_pack_from(day, turbine) + day.farm.boat.pack_up_minutes)
+  } else {
+    stop.start
+  }
+
+  max(ready_at + day.farm.boat.stop_minutes, day.now)
+}
+
 pub fn Day.new(farm: Farm, take roster: Roster) -> Day {
   Day { farm, roster, turbines: Map.of(farm.turbines.keys(), name => (name, Turbine {})) }
 }
@@ -92,14 +109,11 @@ pub fn Day.job(self, turbine: Str) -> edit Job {
   @turbines[turbine].job else panic("the caller has checked that there's a job")
 }
 
-// Nothing that safety rests on has changed, but the time and the end of the stop under way. That
-// stop takes its usual time, or has overrun until now.
+// Nothing that safety rests on has changed, but the time and the end of the stop under way.
 spec fn only_time_has_passed(after: Day, before: Day, now: Minute) -> Bool {
   identical(after, Day { ..before, now, turbines: after.turbines, under_way: after.under_way })
     and is_same_stop(after.under_way, before.under_way)
-    and (if after.under_way is some(stop) {
-      stop.end == max(stop.start + before.farm.boat.stop_minutes, now)
-    })
+    and (if after.under_way is some(stop) { stop.end == due_to_end_at(stop, after) })
     and every name: Text {
       after.turbines.get(name)?.rotor == before.turbines.get(name)?.rotor
         and told_to_pack_at(after, name) == told_to_pack_at(before, name)

@@ -1,11 +1,11 @@
 // What the director tells the boat, the teams and the control room.
 
 import ./day {
-  Day, is_consistent, is_half_done, is_halted, is_manned, is_occupied, is_started, may_restart,
-  told_to_pack_at,
+  Day, can_pack_from, is_consistent, is_half_done, is_halted, is_manned, is_occupied, is_started,
+  may_restart, told_to_pack_at,
 }
 import ./farm { Point }
-import ./safety { brings_everyone_back, can_pack_from, fetches_those_out, is_safe, stays_calm }
+import ./safety { brings_everyone_back, fetches_those_out, is_safe, stays_calm }
 import ./stop { Plan, Stop, Task }
 import ./turbine { Command, Turbine }
 import ./units { Minute }
@@ -105,14 +105,22 @@ pub spec fn gives_time_to_pack(notices: Map<Text, Notice>, stops: [Stop], day: D
     and every turbine, notice in notices { is_fair(notice, turbine, stops, day) }
 }
 
+// A team is waiting until the boat has come for it and it has had its time to pack up.
 spec fn needs_notice(day: Day, turbine: Text) -> Bool {
-  is_manned(day, turbine) and day.under_way?.task != :collect(turbine)
+  has_packed = can_pack_from(day, turbine) + day.farm.boat.pack_up_minutes <= day.now
+  is_manned(day, turbine) and not (has_packed and day.under_way?.task == :collect(turbine))
 }
 
 // The notice gives the time of the team's next collection, and all its time to pack up before that.
 // It doesn't count on any packing that the team hasn't been told to do.
 spec fn is_fair(notice: Notice, turbine: Text, stops: [Stop], day: Day) -> Bool {
-  stops.first_where(stop => stop.task == :collect(turbine))?.start == notice.collect_at
+  is_next = if day.under_way?.task == :collect(turbine) {
+    notice.collect_at == can_pack_from(day, turbine) + day.farm.boat.pack_up_minutes
+  } else {
+    stops.first_where(stop => stop.task == :collect(turbine))?.start == notice.collect_at
+  }
+
+  is_next
     and notice.pack_up_at + day.farm.boat.pack_up_minutes <= notice.collect_at
     and notice.pack_up_at >= can_pack_from(day, turbine)
 }

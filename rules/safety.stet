@@ -4,7 +4,7 @@
 // The spec functions look things up for themselves. If they called the same helpers as the check,
 // a slip in one would change both, and the proof would still pass.
 
-import ./day { Day, told_to_pack_at }
+import ./day { Day, can_pack_from }
 import ./farm { Point }
 import ./stop { Stop, is_in_place }
 import ./units { Minute }
@@ -74,11 +74,6 @@ spec fn is_undone_by(stop: Stop, later: [Stop], day: Day) -> Bool {
 spec fn is_fetched(turbine: Text, plan: [Stop], day: Day) -> Bool {
   (day.under_way is some(stop) and stop.task == :collect(turbine))
     or collects(plan, turbine, can_pack_from(day, turbine), day)
-}
-
-// A team can begin to pack up now, and has only begun sooner if it was told to.
-pub spec fn can_pack_from(day: Day, turbine: Text) -> Int {
-  if told_to_pack_at(day, turbine) is some(minute) and minute < day.now { minute } else { day.now }
 }
 
 // The turbine has a collection, and none that comes before its team has packed up.

@@ -78,10 +78,17 @@ fn Trial.people_on(self, turbine: Text) -> List<Text> {
   everyone.filter(name => @places[name] == :on_turbine(turbine))
 }
 
+fn Trial.packed_at(self, turbine: Text) -> Int { min(@notices.get(turbine) else @now, @now) + 20 }
+
 // Returns how far out the boat is when it's next free, and when that is.
 fn Trial.departure(self) -> (Int, Int) {
   if @task is none { return (@miles, @now) }
-  (miles_to(turbine_of(@task)), max(@began_at + 10, @now))
+  var ready_at = @began_at
+  if @task is some(:collect(turbine)) and not @people_on(turbine).is_empty() {
+    ready_at = max(ready_at, @packed_at(turbine))
+  }
+
+  (miles_to(turbine_of(@task)), max(ready_at + 10, @now))
 }
 
 data Team { miles: Int, size: Int, ready_at: Int }
@@ -98,7 +105,7 @@ fn Trial.waiting_teams(self) -> List<Team> {
     }
 
     if people.is_empty() or @task == :collect(turbine) { return none }
-    Team { miles, size: people.size, ready_at: min(@notices.get(turbine) else @now, @now) + 20 }
+    Team { miles, size: people.size, ready_at: @packed_at(turbine) }
   })
 }
 
@@ -242,7 +249,9 @@ fn Trial.check(edit self, orders: Orders) {
 
     collection = stops.first_where(stop => stop.task == :collect(turbine)) else panic("forgotten")
     expect orders.at_risk.has(name) == (collection.end > @calm_until or @now >= @calm_until)
-    expect orders.notices.has(turbine) == (orders.under_way?.task != :collect(turbine))
+    expect collection.end >= @packed_at(turbine) + 10
+    is_leaving = @task == :collect(turbine) and @packed_at(turbine) <= @now
+    expect orders.notices.has(turbine) == not is_leaving
   }
 }
 
@@ -304,8 +313,9 @@ fn Trial.check_notices(edit self, orders: Orders) {
   for turbine, notice in orders.notices {
     expect notice.collect_at - notice.pack_up_at >= 20
     expect notice.pack_up_at >= @now or @notices.get(turbine) == notice.pack_up_at
-    expect orders.stops.first_where(stop => stop.task == :collect(turbine))?.start
-      == notice.collect_at
+    planned = orders.stops.first_where(stop => stop.task == :collect(turbine))?.start
+    expect notice.collect_at
+      == if @task == :collect(turbine) { @packed_at(turbine) } else { planned }
     @notices[turbine] = notice.pack_up_at
   }
 }
