@@ -39,7 +39,8 @@
   once it's empty, with no stop under way and no started job, whoever halted it.
 - A drop-off that's under way is listed as canceled for as long as there's no way back, or its
   turbine isn't known to be halted.
-- A collection is cleared even if it's early, and the team hasn't had its time to pack up.
+- A collection is cleared even if it's early. Its team is told to pack up at once, and the stop's
+  usual time only begins when they've done so, or have all been reported off.
 - Once a turbine is cleared to restart, a report that it has halted is accepted but doesn't count,
   until it has been reported running or told to halt again.
 - A transfer is recorded even if it wasn't ordered, and may be between any two places.

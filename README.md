@@ -74,7 +74,8 @@ same calls always give the same answers, so a log of them will rebuild it after 
   for a team to pack up.
 - **A team gets its time to pack up.** Each team that's waiting has a notice, which gives its next
   collection and leaves all of `pack_up_minutes` before it. Packing only counts from when the team's
-  latest notice said, and starts afresh when someone steps on.
+  latest notice said, and starts afresh when someone steps on. If the boat comes early, the team is
+  told to pack up then, and the stop's end allows for that.
 - **A refused call changes nothing.** A collection from a known turbine is never refused unless
   another stop is under way.
 

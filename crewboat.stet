@@ -258,8 +258,9 @@ export fn Director.orders(edit self, now: Minute, boat: Point) -> Orders {
 }
 
 // Asks leave to begin a stop, when the boat is there. Nobody should step off unless this succeeds.
-// It needn't be the stop that was ordered, and a collection is never refused for weather. Pass on
-// the new orders that this returns, report each transfer, and then call `end_stop`.
+// It needn't be the stop that was ordered, and a collection is never refused for weather. One
+// that's early lasts until its team has packed up. Pass on the new orders that this returns, report
+// each transfer, and then call `end_stop`.
 export fn Director.begin_stop(edit self, now: Minute, task: Task) -> Orders fails Problem {
   spec known = (old @day).at(now)
   spec here = task.position(known.farm) else known.farm.harbor
@@ -297,9 +298,9 @@ export fn Director.begin_stop(edit self, now: Minute, task: Task) -> Orders fail
     :load_parts => {}
   }
 
-  var day = @day.at(now)
-  position = task.position(day.farm) else panic("the turbine has been checked")
-  day.under_way = Stop { task, position, start: now, end: now + day.farm.boat.stop_minutes }
+  position = task.position(@day.farm) else panic("the turbine has been checked")
+  stop = Stop { task, position, start: now, end: now + @day.farm.boat.stop_minutes }
+  var day = Day { ..@day.at(now), under_way: stop }.at(now)
   plan = choose_plan(day, position, @planned)
   if task is not :collect(_) and not is_safe(plan.stops, day, position) { fail :no_time_to_collect }
 

@@ -131,8 +131,12 @@ pub fn Day.pass_time(edit self, now: Minute) {
     if @roster.is_anyone_on(name) and not is_interrupted { turbine.count_work(@now, now) }
   }
 
-  if edit @under_way is some(stop) { stop.end = max(stop.start + @farm.boat.stop_minutes, now) }
   @now = now
+  packed_at = @being_collected().map(turbine => @packing_from(turbine) + @farm.boat.pack_up_minutes)
+  if edit @under_way is some(stop) {
+    ready_at = max(stop.start, packed_at else stop.start)
+    stop.end = max(ready_at + @farm.boat.stop_minutes, now)
+  }
 }
 
 // Returns a copy that's been brought up to `now`.
@@ -145,6 +149,12 @@ pub fn Day.at(self, now: Minute) -> Day {
 }
 
 pub fn Day.is_doing(self, task: Task) -> Bool { @under_way is some(stop) and stop.task == task }
+
+// Returns the turbine that the boat is collecting from, if anyone is still on it.
+pub fn Day.being_collected(self) -> Text? {
+  :collect(turbine) = try @under_way?.task else return none
+  if @roster.is_anyone_on(turbine) { copy turbine } else { none }
+}
 
 // Someone is on the turbine, or could be on its ladder without that having been reported yet.
 pub fn Day.may_be_manned(self, turbine: Str) -> Bool {

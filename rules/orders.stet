@@ -18,7 +18,7 @@ pub data Orders {
   stops: List<Stop>,
   // A command for every turbine.
   turbines: Map<Text, Command>,
-  // A notice for each turbine that has a team waiting to be collected.
+  // A notice for each turbine that has a team waiting to be collected, or still packing up.
   notices: Map<Text, Notice>,
   // The turbines whose drop-offs were in the last orders, and are now called off. If one is
   // under way, send nobody else up.
@@ -211,10 +211,17 @@ fn notices(day: Day, plan: Plan) -> Map<Text, Notice> {
   claim gives_time_to_pack(result, plan.stops, day)
 
   var by_turbine = Map<Text, Notice>()
+  if day.being_collected() is some(name) {
+    pack_up_at = day.packing_from(name)
+    collect_at = pack_up_at + day.farm.boat.pack_up_minutes
+    if collect_at > day.now { by_turbine[name] = Notice { pack_up_at, collect_at } }
+  }
+
   for at, stop in plan.stops {
     invariant every name: Text {
-      by_turbine.has(name)
-        == (needs_notice(day, name) and any i in 0..at { plan.stops[i].task == :collect(name) })
+      is_seen = day.under_way?.task == :collect(name)
+        or any i in 0..at { plan.stops[i].task == :collect(name) }
+      by_turbine.has(name) == (needs_notice(day, name) and is_seen)
     }
 
     invariant every name, notice in by_turbine { is_fair(notice, name, plan.stops, day) }

@@ -71,6 +71,7 @@ test "the stop that's under way counts" {
 
 test "a stop that has overrun into rough seas is unsafe, even with no margin" {
   var day = Day { ..ana_on_b(), under_way: stop(:collect("B"), 110) }
+  day.turbines["B"].pack_up_at = 90
   day.farm.boat.margin_minutes = 0
   expect is_safe([], day.at(129), at_a)
   expect not is_safe([], day.at(130), at_a)

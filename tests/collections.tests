@@ -102,6 +102,7 @@ test "one wrong time doesn't stop the director" {
 test "one wrong time during a stop doesn't put off the other collections" {
   var director = two_teams_out()
   director.close_job("A")
+  _ = director.orders(40, miles_out(6))
   _ = director.begin_stop(60, :collect("A"))
   _ = director.orders(10_000_000_000, miles_out(6))
   orders = director.orders(62, miles_out(6))

@@ -88,6 +88,7 @@ test "the last collection raises no alarm while it's keeping to time" {
   var director = all_aboard()
   director.set_forecast(calm_until(100))
   put_to_work(edit director, "A", ["Ana"], 500)
+  expect director.orders(70, miles_out(6)).notices["A"].collect_at == 90
   expect director.begin_stop(90, :collect("A")).at_risk.is_empty()
   expect director.orders(99, miles_out(6)).at_risk.is_empty()
 }
@@ -96,6 +97,7 @@ test "a collection that overruns the window raises the alarm until the team is o
   var director = all_aboard()
   director.set_forecast(calm_until(100))
   put_to_work(edit director, "A", ["Ana"], 500)
+  _ = director.orders(0, miles_out(6))
   _ = director.begin_stop(each(80, 95), :collect("A"))
   for now in [100, 105, 160] { expect director.orders(now, miles_out(6)).at_risk == ["Ana"] }
   director.report_transfer(161, "Ana", :on_turbine("A"), :aboard)
