@@ -109,3 +109,13 @@ test "one wrong time during a stop doesn't put off the other collections" {
   expect orders.under_way?.end == 70 and orders.at_risk.is_empty()
   expect schedule(orders) == ["82 collect from B"]
 }
+
+test "a wrong time for the start of a stop doesn't put off the other collections" {
+  var director = two_teams_out()
+  director.close_job("A")
+  _ = director.orders(40, miles_out(6))
+  _ = director.begin_stop(10_000_000_000, :collect("A"))
+  orders = director.orders(62, miles_out(6))
+  expect orders.under_way?.end == 72 and orders.at_risk.is_empty()
+  expect schedule(orders) == ["82 collect from B"]
+}
