@@ -126,6 +126,11 @@ spec fn only_time_has_passed(after: Day, before: Day, now: Minute) -> Bool {
 pub fn Day.pass_time(edit self, now: Minute) {
   claim only_time_has_passed(self, old self, now)
 
+  // No earlier time, right or wrong, holds the boat for longer than a whole stop could take.
+  claim if @under_way is some(stop) {
+    stop.end <= now + @farm.boat.pack_up_minutes + @farm.boat.stop_minutes
+  }
+
   for name, edit turbine in @turbines {
     is_interrupted = @under_way is some(stop) and stop.task.is_at(name)
     if @roster.is_anyone_on(name) and not is_interrupted { turbine.count_work(@now, now) }

@@ -16,6 +16,8 @@ type Pause = Int where 0 <= it <= 25
 type Call =
   | wait(Pause)
   | set_clock_back(Pause)
+  // Begins a collection with a time that's far ahead, and then goes back to the right one.
+  | mistime_collection(Tower)
   | sail(Miles)
   | forecast(Span)
   | assign(Tower, Person, Person, Span)
@@ -83,7 +85,7 @@ fn Trial.packed_at(self, turbine: Text) -> Int { min(@notices.get(turbine) else 
 // Returns how far out the boat is when it's next free, and when that is.
 fn Trial.departure(self) -> (Int, Int) {
   if @task is none { return (@miles, @now) }
-  var ready_at = @began_at
+  var ready_at = min(@began_at, @now)
   if @task is some(:collect(turbine)) and not @people_on(turbine).is_empty() {
     ready_at = max(ready_at, @packed_at(turbine))
   }
@@ -190,6 +192,12 @@ fn Trial.make(edit self, call: Call) {
   match call {
     :wait(minutes) => @now += minutes
     :set_clock_back(minutes) => @now = max(@now - minutes, 0)
+    :mistime_collection(tower) => {
+      if @task is not none { return }
+      @now += 1_000_000
+      @begin(:collect(tower.label()))
+      @now -= 1_000_000
+    }
     :sail(miles) => @miles = miles
     :forecast(minutes) => {
       @calm_until = @now + minutes + 1
