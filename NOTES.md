@@ -44,6 +44,8 @@
 - Once a turbine is cleared to restart, a report that it has halted is accepted but doesn't count,
   until it has been reported running or told to halt again.
 - A transfer is recorded even if it wasn't ordered, and may be between any two places.
-- A stop under way is expected to end after its usual time, or at once if it has overrun. When there's
-  no window, everyone who's recorded on a turbine is at risk, even during their collection.
+- A stop under way is expected to end after its usual time, or at once if it has overrun. While its
+  start is later than the time of the call, it's taken to have only just begun.
+- When there's no window, everyone who's recorded on a turbine is at risk, even during their
+  collection.
 - Each call's time is believed, even if it's earlier than the last. Work that was counted stays counted.

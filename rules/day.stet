@@ -67,12 +67,13 @@ pub spec fn can_pack_from(day: Day, turbine: Text) -> Int {
 }
 
 // A stop takes its usual time, or has overrun until now. A collection first waits for whoever is on
-// the turbine to pack up.
+// the turbine to pack up. A stop that's under way has begun by now, whatever its start says.
 spec fn due_to_end_at(stop: Stop, day: Day) -> Int {
+  began_at = min(stop.start, day.now)
   ready_at = if stop.task is :collect(turbine) and is_manned(day, turbine) {
-    max(stop.start, can_pack_from(day, turbine) + day.farm.boat.pack_up_minutes)
+    max(began_at, can_pack_from(day, turbine) + day.farm.boat.pack_up_minutes)
   } else {
-    stop.start
+    began_at
   }
 
   max(ready_at + day.farm.boat.stop_minutes, day.now)
@@ -139,7 +140,8 @@ pub fn Day.pass_time(edit self, now: Minute) {
   @now = now
   packed_at = @being_collected().map(turbine => @packing_from(turbine) + @farm.boat.pack_up_minutes)
   if edit @under_way is some(stop) {
-    ready_at = max(stop.start, packed_at else stop.start)
+    began_at = min(stop.start, now)
+    ready_at = max(began_at, packed_at else began_at)
     stop.end = max(ready_at + @farm.boat.stop_minutes, now)
   }
 }
