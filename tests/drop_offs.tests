@@ -67,3 +67,16 @@ test "a job that has been started isn't given up for two new ones" {
   director.assign_job(0, "C", ["Ana"], 30)
   expect schedule(director.orders(0, miles_out(6))) == ["260 collect from A"]
 }
+
+test "a job isn't done by whoever was on its turbine for the last one" {
+  var director = all_aboard()
+  director.set_forecast(calm_until(600))
+  put_to_work(edit director, "A", ["Ana"], 10)
+  director.close_job("A")
+  director.assign_job(10, "A", ["Cai"], 200)
+  expect schedule(director.orders(10, miles_out(6))) == ["30 collect from A"]
+
+  // However late Ana is fetched, all of Cai's work is still to do.
+  director.report_transfer(240, "Ana", :on_turbine("A"), :aboard)
+  expect schedule(director.orders(240, miles_out(6))) == ["240 drop off at A", "470 collect from A"]
+}
