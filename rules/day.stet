@@ -55,6 +55,19 @@ pub spec fn is_started(day: Day, turbine: Text) -> Bool? {
   state.job?.is_started
 }
 
+// This is none if the turbine has no job.
+spec fn work_left(day: Day, turbine: Text) -> Int? {
+  state = try day.turbines.get(turbine)
+  state.job?.minutes_left
+}
+
+// Someone from the job's own team is on the turbine.
+spec fn is_staffed(day: Day, turbine: Text) -> Bool {
+  state = day.turbines.get(turbine) else return false
+  job = state.job else return false
+  any name in job.team { day.roster.places.get(name) == :on_turbine(turbine) }
+}
+
 // When the turbine's team was last told to begin packing up, which may be still to come.
 pub spec fn told_to_pack_at(day: Day, turbine: Text) -> Int? {
   state = try day.turbines.get(turbine)
@@ -126,6 +139,11 @@ spec fn only_time_has_passed(after: Day, before: Day, now: Minute) -> Bool {
 // let one wrong time far in the future spoil every later order.
 pub fn Day.pass_time(edit self, now: Minute) {
   claim only_time_has_passed(self, old self, now)
+
+  // Only a job's own team gets any of it done.
+  claim every name: Text {
+    is_staffed(old self, name) or work_left(self, name) == work_left(old self, name)
+  }
 
   // No earlier time, right or wrong, holds the boat for longer than a whole stop could take.
   claim if @under_way is some(stop) {

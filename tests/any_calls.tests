@@ -245,6 +245,7 @@ fn Trial.check(edit self, orders: Orders) {
   @next_stop = orders.stops.first()
   @check_commands(orders)
   @check_sailing(orders)
+  @check_waiting(orders)
   @check_rescue(orders)
   @check_notices(orders)
   var stops = copy orders.stops
@@ -297,6 +298,26 @@ fn Trial.check_sailing(self, orders: Orders) {
     expect stop.end == stop.start + 10
     (miles, clock) = (to, stop.end)
   }
+}
+
+// Those who have no job on their turbine get no parts, and aren't kept there for any work.
+fn Trial.check_waiting(self, orders: Orders) {
+  var (miles, clock) = @departure()
+  for stop in orders.stops {
+    to = miles_to(turbine_of(stop.task))
+    if turbine_of(stop.task) is some(turbine) and @has_only_idlers(turbine) {
+      expect stop.task == :collect(turbine)
+      expect stop.start == max(clock + (to - miles).abs() * 10, @packed_at(turbine))
+    }
+
+    (miles, clock) = (to, stop.end)
+  }
+}
+
+fn Trial.has_only_idlers(self, turbine: Text) -> Bool {
+  if @task == :drop_off(turbine) or @task == :collect(turbine) { return false }
+  (people, team) = (@people_on(turbine), @teams.get(turbine) else [])
+  not people.is_empty() and not people.any(name => team.has(name))
 }
 
 // No order of collection would have kept the margin when this one doesn't, or saved more people.
