@@ -34,6 +34,8 @@
 - A team is taken to work from the end of its drop-off until its notice says to pack up, except while
   it waits for parts or the boat is making a stop there. With no new estimate, it's told to pack up
   once the old one has run out. A team that's packing is sent back to work only if that's worthwhile.
+- A job goes on while any of its team is on the turbine. If only other people are, they're collected
+  without doing any of it, and its drop-off is planned once their collection has begun.
 - A team whose parts can't be fitted in is collected without waiting for them.
 - A halted turbine stays halted while a drop-off there is planned. Otherwise it's cleared to restart
   once it's empty, with no stop under way and no started job, whoever halted it.

@@ -81,6 +81,9 @@ fn site_for(day: Day, turbine: Text, position: Point) -> Site? {
   } else if not site.people.is_empty() and not day.is_doing(:collect(turbine)) {
     ready_at = day.packing_from(turbine) + pack_up
     site.shift = Shift { ready_at, works_from, is_idle: state.is_packing(day.now) }
+
+    // The job can't be planned until those who aren't on its team have been fetched.
+    if not day.roster.has_any_on(turbine, team) { site.minutes_left = 0 }
   } else {
     is_team_ashore = team.any(name => day.roster.places[name] == :ashore)
     if site.minutes_left == 0 or is_team_ashore { return none }

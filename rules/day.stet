@@ -152,7 +152,8 @@ pub fn Day.pass_time(edit self, now: Minute) {
 
   for name, edit turbine in @turbines {
     is_interrupted = @under_way is some(stop) and stop.task.is_at(name)
-    if @roster.is_anyone_on(name) and not is_interrupted { turbine.count_work(@now, now) }
+    has_team = @roster.has_any_on(name, turbine.job?.team else [])
+    if has_team and not is_interrupted { turbine.count_work(@now, now) }
   }
 
   @now = now

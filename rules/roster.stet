@@ -70,6 +70,10 @@ pub fn Roster.is_anyone_on(self, turbine: Str) -> Bool {
   @places.any((_, place) => place is :on_turbine(name) and name == turbine)
 }
 
+pub fn Roster.has_any_on(self, turbine: Text, team: [Text]) -> Bool {
+  team.any(name => @places.get(name) == :on_turbine(turbine))
+}
+
 pub fn Roster.people_on(self, turbine: Str) -> List<Text> {
   @places.filter_map((technician, place) => {
     if place is :on_turbine(name) and name == turbine { copy technician } else { none }
