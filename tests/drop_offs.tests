@@ -80,3 +80,22 @@ test "a job isn't done by whoever was on its turbine for the last one" {
   director.report_transfer(240, "Ana", :on_turbine("A"), :aboard)
   expect schedule(director.orders(240, miles_out(6))) == ["240 drop off at A", "470 collect from A"]
 }
+
+test "a drop-off that was to follow a collection there is listed when it's called off" {
+  var director = all_aboard()
+  director.set_forecast(calm_until(600))
+  put_to_work(edit director, "A", ["Ana"], 200)
+  expect schedule(director.begin_stop(10, :collect("A")))[0] == "40 drop off at A"
+
+  director.set_forecast(calm_until(80))
+  orders = director.orders(11, miles_out(6))
+  expect orders.stops.is_empty() and orders.canceled_drop_offs == ["A"]
+}
+
+test "a drop-off doesn't count as made until its whole team is there" {
+  var director = two_jobs()
+  expect schedule(director.orders(0, miles_out(6))).has("0 drop off at A")
+  people = each(["Dee"][..], ["Ana"][..], ["Ana", "Ben"][..])
+  for name in people { director.report_transfer(0, name, :aboard, :on_turbine("A")) }
+  expect director.orders(0, miles_out(6)).canceled_drop_offs.has("A") == (people.size == 1)
+}
