@@ -9,7 +9,7 @@ import ./rules/farm { Farm, Point }
 import ./rules/orders {
   Orders, accounts_for_everyone, gives_time_to_pack, halts_just_as_needed, note_orders,
   remembers_notices, remembers_restarts, only_trusts_held_turbines, protects_everyone,
-  stops_unsafe_landing, write_orders,
+  reports_lost_drop_offs, stops_unsafe_landing, write_orders,
 }
 import ./rules/problem { Problem }
 import ./rules/roster { Place, Roster, find_repeat, has_repeat }
@@ -50,6 +50,8 @@ pub type Director { day: Day, planned: List<Task> = [] }
       told_to_pack_at(@day, name) == told_to_pack_at(old @day, name)
     }
   }
+  // What's canceled is judged against the last orders that were given.
+  claim every method except [orders, begin_stop] { @planned == old @planned }
   // Only a report makes a turbine count as halted.
   claim every method except [report_halted] {
     every name: Text {
@@ -246,6 +248,8 @@ export fn Director.orders(edit self, now: Minute, boat: Point) -> Orders {
   claim gives_time_to_pack(result.notices, result.stops, known)
   claim remembers_notices(@day, old @day, result.notices)
   claim stops_unsafe_landing(result.canceled_drop_offs, result.stops, known)
+  claim reports_lost_drop_offs(result.canceled_drop_offs, old @planned, result.stops, known)
+  claim @planned == result.stops.map(stop => stop.task)
   claim accounts_for_everyone(result.at_risk, result.stops, known)
   claim fetches_everyone(result.stops, known, boat)
   claim brings_everyone_back(result.stops, known, boat) or loses_no_time(result.stops, known, boat)
@@ -278,6 +282,15 @@ export fn Director.begin_stop(edit self, now: Minute, task: Task) -> Orders fail
   claim if succeeds { remembers_restarts(@day, old @day, result.turbines) }
   claim if succeeds { gives_time_to_pack(result.notices, result.stops, during) }
   claim if succeeds { remembers_notices(@day, old @day, result.notices) }
+  claim if succeeds {
+    stops_unsafe_landing(result.canceled_drop_offs, result.stops, during)
+  }
+
+  claim if succeeds {
+    reports_lost_drop_offs(result.canceled_drop_offs, old @planned, result.stops, during)
+  }
+
+  claim if succeeds { @planned == result.stops.map(stop => stop.task) }
   claim if succeeds { accounts_for_everyone(result.at_risk, result.stops, during) }
   claim if succeeds { fetches_everyone(result.stops, during, here) }
   claim if succeeds {

@@ -99,6 +99,31 @@ pub spec fn stops_unsafe_landing(canceled: [Text], stops: [Stop], day: Day) -> B
   canceled.has(turbine) == not may_go_on
 }
 
+// Any other drop-off is listed as canceled just if it was in the last orders, and now is neither
+// planned nor made.
+pub spec fn reports_lost_drop_offs(
+  canceled: [Text],
+  previous: [Task],
+  stops: [Stop],
+  day: Day,
+) -> Bool {
+  every turbine: Text {
+    if day.under_way?.task != :drop_off(turbine) {
+      is_planned = any stop in stops { stop.task == :drop_off(turbine) }
+      canceled.has(turbine)
+        == (previous.has(:drop_off(turbine)) and not is_planned and not has_landed(day, turbine))
+    }
+  }
+}
+
+// The job's whole team is on the turbine, and isn't being taken off.
+spec fn has_landed(day: Day, turbine: Text) -> Bool {
+  state = day.turbines.get(turbine) else return false
+  job = state.job else return false
+  day.under_way?.task != :collect(turbine)
+    and every name in job.team { day.roster.places.get(name) == :on_turbine(turbine) }
+}
+
 // Each team that's waiting to be collected has a notice, and no other turbine has one.
 pub spec fn gives_time_to_pack(notices: Map<Text, Notice>, stops: [Stop], day: Day) -> Bool {
   (every turbine: Text { notices.has(turbine) == needs_notice(day, turbine) })
@@ -166,6 +191,7 @@ pub fn write_orders(day: Day, plan: Plan, previous: [Task]) -> Orders {
   claim halts_just_as_needed(result.turbines, result.stops, day)
   claim every name: Text { holds_or_restarts(result.turbines.get(name), day, name) }
   claim stops_unsafe_landing(result.canceled_drop_offs, result.stops, day)
+  claim reports_lost_drop_offs(result.canceled_drop_offs, previous, result.stops, day)
   claim accounts_for_everyone(result.at_risk, result.stops, day)
   claim gives_time_to_pack(result.notices, result.stops, day)
 
@@ -245,6 +271,7 @@ fn notices(day: Day, plan: Plan) -> Map<Text, Notice> {
 
 fn canceled_drop_offs(day: Day, stops: [Stop], previous: [Task]) -> List<Text> {
   claim stops_unsafe_landing(result, stops, day)
+  claim reports_lost_drop_offs(result, previous, stops, day)
 
   var canceled = previous.filter_map(task => {
     :drop_off(turbine) = task else return none
