@@ -57,6 +57,8 @@ same calls always give the same answers, so a log of them will rebuild it after 
   with stops that collect everyone while the forecast stays calm, with the margin to spare. The
   planner's answer is checked for this on every call, and the check is proved to accept just such
   plans. A drop-off that's under way is canceled when the orders no longer hold such a plan.
+- **No drop-off is called off silently.** One that was in the last orders is listed as canceled just
+  when it's no longer planned or under way, unless its whole team is up there to stay.
 - **All orders can be carried out, even when time is short.** Each stop is where the farm says it
   is, the boat can get there from the last one in time, and everyone who's out has a collection.
 - **A turbine is told to halt while anyone is on it,** the boat is at its ladder, or it has an open
@@ -94,8 +96,8 @@ same calls always give the same answers, so a log of them will rebuild it after 
   planner may miss the best one.
 - That the planner finds work to do, lets teams work as long as they can, and fetches parts. It's a
   local search, so its plan may not be the best one.
-- Counting the work that's done, keeping track of parts, checking that a drop-off's whole team is
-  there, and listing the planned drop-offs that have been called off.
+- Counting the work that's done, keeping track of parts, and checking that a drop-off's whole team
+  is there. It's only proved that time doesn't count against a job while none of its team is up.
 - That sailing times are close to the exact ones, and that calls don't panic, on generated farms,
   boats and times.
 - The Rust caller, which also plays out 330 random days. With 300 open jobs and 12 teams, a call for

@@ -275,7 +275,7 @@ fn canceled_drop_offs(day: Day, stops: [Stop], previous: [Task]) -> List<Text> {
 
   var canceled = previous.filter_map(task => {
     :drop_off(turbine) = task else return none
-    is_done = day.roster.is_anyone_on(turbine) or day.is_doing(task)
+    is_done = day.is_doing(task) or is_team_up(day, turbine)
     if is_done or stops.any(stop => stop.task == task) { none } else { copy turbine }
   })
 
@@ -285,6 +285,12 @@ fn canceled_drop_offs(day: Day, stops: [Stop], previous: [Task]) -> List<Text> {
   }
 
   canceled
+}
+
+fn is_team_up(day: Day, turbine: Text) -> Bool {
+  if day.is_doing(:collect(turbine)) { return false }
+  job = day.turbines.get(turbine)?.job else return false
+  job.team.all(name => day.roster.places.get(name) == :on_turbine(turbine))
 }
 
 fn at_risk(day: Day, stops: [Stop]) -> List<Text> {
