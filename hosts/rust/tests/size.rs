@@ -26,7 +26,8 @@ fn busy_farm(turbines: i64, teams: i64, teams_out: i64) -> Director {
 
 #[test]
 fn orders_come_promptly_on_a_large_farm() {
-    for (turbines, teams, teams_out, window) in [(300, 12, 0, 720), (300, 12, 12, 720), (300, 30, 30, 300)] {
+    let cases = [(300, 12, 0, 720), (300, 12, 12, 720), (300, 30, 30, 300), (300, 12, 0, 3 * 24 * 60)];
+    for (turbines, teams, teams_out, window) in cases {
         let mut director = busy_farm(turbines, teams, teams_out);
         let by_the_minute: Vec<_> = (0..window).map(|from| SeaState { from, until: from + 1, waves: 90 }).collect();
         director.set_forecast(&by_the_minute).unwrap();
