@@ -1,5 +1,7 @@
 //! Times single calls on farms as large as any that's been built. Use `--nocapture` to see the times.
 
+use std::sync::mpsc;
+use std::thread;
 use std::time::{Duration, Instant};
 use stet_crewboat::{Boat, Director, Farm, Place, Point, SeaState, Task};
 
@@ -43,5 +45,27 @@ fn orders_come_promptly_on_a_large_farm() {
         assert_eq!(orders.at_risk.is_empty(), teams_out <= 12);
         assert_eq!(drop_offs > 0, teams_out <= 12);
         assert!(took < Duration::from_secs(30));
+    }
+}
+
+#[test]
+fn orders_come_promptly_however_far_the_forecast_reaches() {
+    for hours in [6, 24, 48, 7 * 24, 30 * 24, 365 * 24] {
+        for (turbines, teams, teams_out) in [(300, 1, 0), (300, 4, 4), (100, 12, 6), (300, 12, 0)] {
+            let case = format!("{turbines} jobs, {teams_out} of {teams} teams out, calm for {hours} hours");
+
+            // The call has a thread of its own, so that one that would take hours fails the test in time.
+            let (sender, receiver) = mpsc::channel();
+            thread::spawn(move || {
+                let mut director = busy_farm(turbines, teams, teams_out);
+                director.set_forecast(&[SeaState { from: 0, until: hours * 60, waves: 90 }]).unwrap();
+                sender.send(director.orders(0, &HARBOR).unwrap()).unwrap();
+            });
+
+            let started = Instant::now();
+            let orders = receiver.recv_timeout(Duration::from_secs(30)).expect(&case);
+            println!("{case}: {} stops in {:?}", orders.stops.len(), started.elapsed());
+            assert!(orders.stops.iter().any(|stop| matches!(stop.task, Task::DropOff(_))), "{case}");
+        }
     }
 }
