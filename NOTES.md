@@ -29,6 +29,8 @@
   while any of its team is ashore, or if it has no minutes left.
 - Plans favor finishing started jobs, then finishing new ones, then minutes worked, and then
   collecting early. So on a full day a team that has finished may wait hours for the boat.
+- Once a plan has 24 drop-offs, a job is only added if none of its team is in any of them. The rest
+  are planned as those are made, so a long calm spell isn't planned to its end.
 - A job that can't be finished in the window is still begun if there's time for
   `least_work_minutes` of it. `begin_stop` doesn't ask whether a stop is worthwhile.
 - A team is taken to work from the end of its drop-off until its notice says to pack up, except while

@@ -100,5 +100,5 @@ same calls always give the same answers, so a log of them will rebuild it after 
   is there. It's only proved that time doesn't count against a job while none of its team is up.
 - That sailing times are close to the exact ones, and that calls don't panic, on generated farms,
   boats and times.
-- The Rust caller, which also plays out 330 random days. With 300 open jobs and 12 teams, a call for
-  orders took up to about two seconds.
+- The Rust caller, which also plays out 330 random days. With 300 open jobs, up to 12 teams and up
+  to a year of calm seas, a call for orders mostly took under a second, and up to about four.

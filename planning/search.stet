@@ -1,7 +1,11 @@
 // Fits as much work as it can around the collections that have to be made.
 
-import ./puzzle { Puzzle }
+import ./puzzle { Puzzle, Site }
 import ./timetable { Step, Timetable, time_route }
+
+// The search costs about the cube of a route's length, so it doesn't fill a long calm spell. This
+// many drop-offs are a full day's work for one boat, and more are planned as they're made.
+const enough_drop_offs = 24
 
 // Takes each site's steps out of the route and puts them back where they do most good, until that
 // stops helping. A tie changes nothing, so the boat isn't diverted without a reason.
@@ -21,6 +25,8 @@ pub fn add_work(puzzle: Puzzle, take first: Timetable) -> Timetable {
 
 fn replan_site(puzzle: Puzzle, place: Size, edit best: Timetable) {
   site = puzzle.sites[place]
+  if not site.is_manned() and can_wait(site, place, best.route) { return }
+
   others = without_needless_load(puzzle, best.route.filter(step => step.place != place))
   if site.is_manned() {
     for at in 0..=others.size {
@@ -39,6 +45,14 @@ fn replan_site(puzzle: Puzzle, place: Size, edit best: Timetable) {
     load = Step { action: :load, place: puzzle.harbor() }
     try_visit(puzzle, others.filter(step => step != load), [load, opener], place, edit best)
   }
+}
+
+// A job is left for a later plan if this one is long enough, and has another for some of its team.
+fn can_wait(site: Site, place: Size, route: [Step]) -> Bool {
+  planned = route.filter(step => step.action == :drop_off).map(step => step.place)
+  planned.size >= enough_drop_offs
+    and not planned.has(place)
+    and planned.any(other => site.rivals.has(other))
 }
 
 pub fn without_needless_load(puzzle: Puzzle, route: [Step]) -> List<Step> {

@@ -1,5 +1,6 @@
 import /crewboat { Director }
-import ./fixtures { all_aboard, calm_until, miles_out, put_to_work, schedule }
+import /rules/farm { Farm }
+import ./fixtures { all_aboard, calm_until, miles_out, put_to_work, schedule, small_farm }
 
 fn two_jobs() -> Director {
   var director = all_aboard()
@@ -98,4 +99,22 @@ test "a drop-off doesn't count as made until its whole team is there" {
   people = each(["Dee"][..], ["Ana"][..], ["Ana", "Ben"][..])
   for name in people { director.report_transfer(0, name, :aboard, :on_turbine("A")) }
   expect director.orders(0, miles_out(6)).canceled_drop_offs.has("A") == (people.size == 1)
+}
+
+test "a long backlog is planned a day's work at a time, and doesn't leave another team idle" {
+  turbines = Map.of(List.filled_by(27, at => "T{at}"), name => (name, miles_out(6)))
+  var director = Director.new(Farm { ..small_farm(), turbines }, ["Ana", "Ben"])
+  director.set_forecast(calm_until(100_000))
+  for name in ["Ana", "Ben"] { director.report_transfer(0, name, :ashore, :aboard) }
+  for at in 0..26 { director.assign_job(0, "T{at}", ["Ana"], 30 + at) }
+  director.assign_job(0, "T26", ["Ben"], 300)
+
+  first = director.orders(0, miles_out(6))
+  expect turbines.keys().filter(name => first.turbines[name] == :keep_running) == ["T24", "T25"]
+
+  // That leaves 24 jobs, counting Ben's.
+  closed: List<Text> = ["T0", "T1", "T2"]
+  for name in closed { director.close_job(name) }
+  next = director.orders(0, miles_out(6))
+  expect turbines.keys().filter(name => next.turbines[name] == :keep_running) == closed
 }

@@ -50,7 +50,7 @@ fn orders_come_promptly_on_a_large_farm() {
 
 #[test]
 fn orders_come_promptly_however_far_the_forecast_reaches() {
-    for hours in [6, 24, 48, 7 * 24, 30 * 24, 365 * 24] {
+    for hours in [6, 24, 36, 48, 7 * 24, 30 * 24, 365 * 24] {
         for (turbines, teams, teams_out) in [(300, 1, 0), (300, 4, 4), (100, 12, 6), (300, 12, 0)] {
             let case = format!("{turbines} jobs, {teams_out} of {teams} teams out, calm for {hours} hours");
 
