@@ -61,6 +61,7 @@ same calls always give the same answers, so a log of them will rebuild it after 
   when it's no longer planned or under way, unless its whole team is up there to stay.
 - **All orders can be carried out, even when time is short.** Each stop is where the farm says it
   is, the boat can get there from the last one in time, and everyone who's out has a collection.
+  Sailing times are only rounded up by a meter and a minute.
 - **A turbine is told to halt while anyone is on it,** the boat is at its ladder, or it has an open
   job that someone has been up for. It's told to stay halted instead only if it's known to be halted.
   It's also told to halt `halt_minutes` before a planned drop-off. With none of those, it's left
@@ -69,11 +70,12 @@ same calls always give the same answers, so a log of them will rebuild it after 
   makes that known, and it's forgotten on `report_running`, or once the turbine is told anything but
   to stay halted. A drop-off that's under way is then canceled in the next orders. After a clearance
   to restart, no report of a halt counts until the turbine is reported running or is told to halt.
+- **A drop-off is only cleared with its whole team** aboard or already on that turbine.
 - **Each technician is recorded in exactly one place,** which changes only when a transfer from that
   place is reported for them. There's a seat for each of them.
 - **Nobody is left out silently.** Those named as at risk are exactly those on a turbine whose
-  collection doesn't end inside the window. While anyone is, the boat only collects, and only waits
-  for a team to pack up.
+  collection doesn't end inside the window, whose end the orders give exactly. While anyone is, the
+  boat only collects, and only waits for a team to pack up.
 - **A team gets its time to pack up.** Each team that's waiting has a notice, which gives its next
   collection and leaves all of `pack_up_minutes` before it. Packing only counts from when the team's
   latest notice said, and starts afresh when someone steps on. If the boat comes early, the team is
@@ -87,7 +89,6 @@ same calls always give the same answers, so a log of them will rebuild it after 
 - They're about calls that return, and don't rule out a panic.
 - They don't say that any work gets done, or that the collections are in the best order. So they
   would allow a needless refusal of a drop-off, or an alarm that another order would have avoided.
-- Sailing times are proved to be long enough, but not to be no longer than needed.
 
 ## What's only tested
 - That a drop-off or a parts run is refused for weather only if no order of collection leaves a way
@@ -96,9 +97,8 @@ same calls always give the same answers, so a log of them will rebuild it after 
   planner may miss the best one.
 - That the planner finds work to do, lets teams work as long as they can, and fetches parts. It's a
   local search, so its plan may not be the best one.
-- Counting the work that's done, keeping track of parts, and checking that a drop-off's whole team
-  is there. It's only proved that time doesn't count against a job while none of its team is up.
-- That sailing times are close to the exact ones, and that calls don't panic, on generated farms,
-  boats and times.
+- Counting the work that's done, keeping track of parts, and that a planned drop-off's team will be
+  back aboard for it. It's only proved that time doesn't count against a job with none of its team up.
+- That calls don't panic, on generated farms, boats and times.
 - The Rust caller, which also plays out 330 random days. With 300 open jobs, up to 12 teams and up
   to a year of calm seas, a call for orders mostly took under a second, and up to about four.

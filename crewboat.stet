@@ -3,12 +3,13 @@
 import ./planning/planner { choose_plan }
 import ./rules/collections { loses_no_time }
 import ./rules/day {
-  Day, is_consistent, is_half_done, is_halted, is_manned, is_started, may_restart, told_to_pack_at,
+  Day, is_consistent, is_half_done, is_halted, is_manned, is_started, is_team_at_hand, may_restart,
+  told_to_pack_at,
 }
 import ./rules/farm { Farm, Point }
 import ./rules/orders {
-  Orders, accounts_for_everyone, gives_time_to_pack, halts_just_as_needed, note_orders,
-  remembers_notices, remembers_restarts, only_trusts_held_turbines, protects_everyone,
+  Orders, accounts_for_everyone, gives_time_to_pack, halts_just_as_needed, is_window_end,
+  note_orders, remembers_notices, remembers_restarts, only_trusts_held_turbines, protects_everyone,
   reports_lost_drop_offs, stops_unsafe_landing, write_orders,
 }
 import ./rules/problem { Problem }
@@ -29,6 +30,12 @@ pub type Director { day: Day, planned: List<Task> = [] }
   claim every method except [close_job] {
     every name: Text {
       if is_half_done(old @day, name) { is_half_done(@day, name) }
+    }
+  }
+  // It never counts as started otherwise, which would keep its turbine halted for nothing.
+  claim every method {
+    every name: Text {
+      if is_half_done(@day, name) { is_half_done(old @day, name) or is_manned(@day, name) }
     }
   }
   // A refused call changes nothing.
@@ -241,6 +248,7 @@ export fn Director.orders(edit self, now: Minute, boat: Point) -> Orders {
   spec known = (old @day).at(now)
 
   claim result.under_way == known.under_way
+  claim is_window_end(result.window_end, known)
   claim protects_everyone(result.turbines, known)
   claim halts_just_as_needed(result.turbines, result.stops, known)
   claim only_trusts_held_turbines(@day, result.turbines)
@@ -276,6 +284,7 @@ export fn Director.begin_stop(edit self, now: Minute, task: Task) -> Orders fail
     result.under_way == during.under_way and @day.under_way == during.under_way
   }
 
+  claim if succeeds { is_window_end(result.window_end, during) }
   claim if succeeds { protects_everyone(result.turbines, during) }
   claim if succeeds { halts_just_as_needed(result.turbines, result.stops, during) }
   claim if succeeds { only_trusts_held_turbines(@day, result.turbines) }
@@ -298,7 +307,10 @@ export fn Director.begin_stop(edit self, now: Minute, task: Task) -> Orders fail
       or (task is :collect(_) and loses_no_time(result.stops, during, here))
   }
 
-  claim if succeeds and task is :drop_off(name) { is_halted(old @day, name) }
+  claim if succeeds and task is :drop_off(name) {
+    is_halted(old @day, name) and is_team_at_hand(old @day, name)
+  }
+
   claim if task is :collect(name) and @day.farm.turbines.has(name) and old @day.under_way is none {
     succeeds
   }

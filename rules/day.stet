@@ -68,6 +68,15 @@ spec fn is_staffed(day: Day, turbine: Text) -> Bool {
   any name in job.team { day.roster.places.get(name) == :on_turbine(turbine) }
 }
 
+// The turbine has a job, and each of its team is aboard or already up there.
+pub spec fn is_team_at_hand(day: Day, turbine: Text) -> Bool {
+  state = day.turbines.get(turbine) else return false
+  job = state.job else return false
+  every name in job.team {
+    day.roster.places.get(name) == :aboard or day.roster.places.get(name) == :on_turbine(turbine)
+  }
+}
+
 // When the turbine's team was last told to begin packing up, which may be still to come.
 pub spec fn told_to_pack_at(day: Day, turbine: Text) -> Int? {
   state = try day.turbines.get(turbine)
@@ -108,7 +117,7 @@ pub fn Day.check_job(self, turbine: Str) fails Problem {
 // Checks all that a drop-off needs, apart from the weather.
 pub fn Day.check_drop_off(self, turbine: Str) fails Problem {
   claim every name: Text {
-    if succeeds and name == turbine { is_halted(self, name) }
+    if succeeds and name == turbine { is_halted(self, name) and is_team_at_hand(self, name) }
   }
 
   @check_job(turbine)

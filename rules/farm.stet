@@ -37,15 +37,21 @@ pub fn Boat.sailing_minutes(self, from: Point, to: Point) -> Int {
   spec reach = result * @knots * 1852  // Sixty times the meters that it covers in that time.
   spec distance_squared = (to.east - from.east) * (to.east - from.east)
     + (to.north - from.north) * (to.north - from.north)
+  spec short_reach = reach - @knots * 1852 - 60  // The same for a minute and a meter less.
 
   claim 0 <= result <= 10_000_000
   claim reach * reach >= 60 * 60 * distance_squared
+  claim short_reach < 0 or short_reach * short_reach <= 60 * 60 * distance_squared
 
   east = to.east - from.east
   north = to.north - from.north
   meters = root_rounded_up(east * east + north * north)
   minutes = (meters * 60).ceil_div(@knots * meters_per_nautical_mile)
   proof squares_keep_order(meters * 60, minutes * @knots * 1852)
+  proof if minutes * @knots * 1852 - @knots * 1852 - 60 >= 0 {
+    squares_keep_order(minutes * @knots * 1852 - @knots * 1852 - 60, (meters - 1) * 60)
+  }
+
   minutes
 }
 
@@ -56,6 +62,7 @@ proof fn squares_keep_order(small: Int, large: Int) {
 
 fn root_rounded_up(square: Int) -> Int {
   claim result >= 0 and result * result >= square
+  claim result == 0 or (result - 1) * (result - 1) < square
 
   root = square.isqrt()
   if root * root < square { root + 1 } else { root }

@@ -9,6 +9,7 @@ import ./safety { brings_everyone_back, fetches_those_out, is_safe, stays_calm }
 import ./stop { Plan, Stop, Task }
 import ./turbine { Command, Turbine }
 import ./units { Minute }
+import ./weather { is_calm }
 
 // Each set of orders replaces the one before.
 pub data Orders {
@@ -160,6 +161,12 @@ pub spec fn remembers_notices(after: Day, before: Day, notices: Map<Text, Notice
   }
 }
 
+// The sea is calm from now up to this minute, and isn't known to be calm in it.
+pub spec fn is_window_end(end: Int, day: Day) -> Bool {
+  (end == day.now or (end > day.now and stays_calm(day, end)))
+    and not is_calm(day.forecast, day.farm.boat.wave_limit, end)
+}
+
 // Those named as at risk are just those on a turbine with no collection that ends in calm seas.
 pub spec fn accounts_for_everyone(names: [Text], stops: [Stop], day: Day) -> Bool {
   every technician: Text { names.has(technician) == is_at_risk(technician, stops, day) }
@@ -187,6 +194,7 @@ pub fn write_orders(day: Day, plan: Plan, previous: [Task]) -> Orders {
   proved require is_consistent(day), fetches_those_out(plan.stops, day)
 
   claim result.stops == plan.stops and result.under_way == day.under_way
+  claim is_window_end(result.window_end, day)
   claim protects_everyone(result.turbines, day)
   claim halts_just_as_needed(result.turbines, result.stops, day)
   claim every name: Text { holds_or_restarts(result.turbines.get(name), day, name) }
