@@ -8,6 +8,22 @@
   the window limits transfers at turbines, and not sailing.
 - **May a turbine restart when its job was cut short?** It may be half taken apart, so it stays
   halted until the operator closes the job.
+- **Should the operator confirm that nobody went up?** If a drop-off is ended with no transfer
+  reported, the turbine counts as empty and may be cleared to restart. A lost or refused report would
+  then leave someone on it. It could instead stay halted until a head count is given.
+- **Should a time that goes backward be refused?** It's believed. So after one wrong time in the past,
+  a team counts as having packed up since then, which can hide an alarm, and the same minutes of work
+  are counted twice. Refusing would let one wrong time in the future block every later call.
+- **Should every team pack up at once when anyone is at risk?** Each works until just before its own
+  collection, so the boat can't make use of time that it gains, as when a drop-off is canceled.
+- **May the library restart a turbine that someone else halted?** It clears any empty one with no
+  started job, even if it was stopped for a fault. It could clear only those that it told to halt.
+- **Can a report of a halt be out of date?** Reports don't say which command they answer, so one that
+  was sent before the latest command to halt is believed. They could carry the command's number.
+- **Should plans wait for a turbine to halt?** A drop-off may be ordered for this minute at one that's
+  still turning, and slips until it's reported halted. It could be put `halt_minutes` later.
+- **Is there a limit to a team's time on a turbine?** There's none but the weather, so a team may
+  wait hours after it has finished, or work through the night in a long calm spell.
 
 ## Rules that must always hold
 1. A team is dropped off only if a plan exists to collect everyone within the current weather window.
@@ -42,7 +58,8 @@
 - A halted turbine stays halted while a drop-off there is planned. Otherwise it's cleared to restart
   once it's empty, with no stop under way and no started job, whoever halted it.
 - A drop-off that's under way is listed as canceled for as long as there's no way back, or its
-  turbine isn't known to be halted.
+  turbine isn't known to be halted. Closing its job doesn't cancel it. Its team is only named as at
+  risk once they're reported on the turbine.
 - A collection is cleared even if it's early. Its team is told to pack up at once, and the stop's
   usual time only begins when they've done so, or have all been reported off.
 - Once a turbine is cleared to restart, a report that it has halted is accepted but doesn't count,

@@ -59,13 +59,13 @@ same calls always give the same answers, so a log of them will rebuild it after 
   plans. A drop-off that's under way is canceled when the orders no longer hold such a plan.
 - **No drop-off is called off silently.** One that was in the last orders is listed as canceled just
   when it's no longer planned or under way, unless its whole team is up there to stay.
-- **All orders can be carried out, even when time is short.** Each stop is where the farm says it
+- **All orders can be sailed, even when time is short.** Each stop is where the farm says it
   is, the boat can get there from the last one in time, and everyone who's out has a collection.
-  Sailing times are only rounded up by a meter and a minute.
+  Sailing times are rounded up by at most a meter and a minute.
 - **A turbine is told to halt while anyone is on it,** the boat is at its ladder, or it has an open
   job that someone has been up for. It's told to stay halted instead only if it's known to be halted.
-  It's also told to halt `halt_minutes` before a planned drop-off. With none of those, it's left
-  running or cleared to restart.
+  It's also told to halt once a planned drop-off is `halt_minutes` away or less. With none of those,
+  it's left running or cleared to restart.
 - **Nobody is cleared to step onto a turbine that isn't known to be halted.** Only `report_halted`
   makes that known, and it's forgotten on `report_running`, or once the turbine is told anything but
   to stay halted. A drop-off that's under way is then canceled in the next orders. After a clearance
@@ -86,6 +86,7 @@ same calls always give the same answers, so a log of them will rebuild it after 
 ### Where the proofs stop
 - They're about what the director has been told. They take each report, time and forecast to be
   true, and each notice and command to be passed on.
+- A drop-off may be planned for sooner than its turbine can halt. `begin_stop` refuses it until then.
 - They're about calls that return, and don't rule out a panic.
 - They don't say that any work gets done, or that the collections are in the best order. So they
   would allow a needless refusal of a drop-off, or an alarm that another order would have avoided.
@@ -93,8 +94,8 @@ same calls always give the same answers, so a log of them will rebuild it after 
 ## What's only tested
 - That a drop-off or a parts run is refused for weather only if no order of collection leaves a way
   back, and that no order would leave fewer people at risk. Generated days on three turbines, and
-  collections from up to six, are compared with trying every order. Beyond 12 manned turbines the
-  planner may miss the best one.
+  collections from up to six, are compared with trying every order. A team that's being dropped off
+  counts as already up. Beyond 12 manned turbines the planner may miss the best one.
 - That the planner finds work to do, lets teams work as long as they can, and fetches parts. It's a
   local search, so its plan may not be the best one.
 - Counting the work that's done, keeping track of parts, and that a planned drop-off's team will be

@@ -325,6 +325,8 @@ export fn Director.begin_stop(edit self, now: Minute, task: Task) -> Orders fail
 
   position = task.position(@day.farm) else panic("the turbine has been checked")
   stop = Stop { task, position, start: now, end: now + @day.farm.boat.stop_minutes }
+
+  // The work is counted up to the stop, and then the stop's end is put back for any packing up.
   var day = Day { ..@day.at(now), under_way: stop }.at(now)
   plan = choose_plan(day, position, @planned)
   if task is not :collect(_) and not is_safe(plan.stops, day, position) { fail :no_time_to_collect }

@@ -20,7 +20,7 @@ pub data Boat {
   stop_minutes: Int where 1 <= it <= 1_000_000 = 10,
   // How long a team needs to pack up and climb down.
   pack_up_minutes: Minutes = 20,
-  // How long before a drop-off its turbine is told to halt.
+  // How long before a drop-off its turbine is told to halt, if it's planned that far ahead.
   halt_minutes: Minutes = 10,
   // How long before the window closes everyone should be aboard.
   margin_minutes: Minutes = 30,

@@ -295,6 +295,7 @@ fn canceled_drop_offs(day: Day, stops: [Stop], previous: [Task]) -> List<Text> {
   canceled
 }
 
+// The job's whole team is on the turbine to stay, so a drop-off there has nothing left to do.
 fn is_team_up(day: Day, turbine: Text) -> Bool {
   if day.is_doing(:collect(turbine)) { return false }
   job = day.turbines.get(turbine)?.job else return false
