@@ -1,13 +1,6 @@
 # Notes
 
 ## Open questions
-- **What should the boat do when not everyone can be collected in time?** The spec doesn't say. The
-  library names those at risk, fetches as many people as it can inside the window, and still lists
-  the other collections. It never refuses a collection for weather, and leaves that to the skipper.
-- **Does the trip home have to fit in the weather window?** The spec only speaks of collecting, so
-  the window limits transfers at turbines, and not sailing.
-- **May a turbine restart when its job was cut short?** It may be half taken apart, so it stays
-  halted until the operator closes the job.
 - **Should the operator confirm that nobody went up?** If a drop-off is ended with no transfer
   reported, the turbine counts as empty and may be cleared to restart. A lost or refused report would
   then leave someone on it. It could instead stay halted until a head count is given.
@@ -18,12 +11,6 @@
   collection, so the boat can't make use of time that it gains, as when a drop-off is canceled.
 - **May the library restart a turbine that someone else halted?** It clears any empty one with no
   started job, even if it was stopped for a fault. It could clear only those that it told to halt.
-- **Can a report of a halt be out of date?** Reports don't say which command they answer, so one that
-  was sent before the latest command to halt is believed. They could carry the command's number.
-- **Should plans wait for a turbine to halt?** A drop-off may be ordered for this minute at one that's
-  still turning, and slips until it's reported halted. It could be put `halt_minutes` later.
-- **Is there a limit to a team's time on a turbine?** There's none but the weather, so a team may
-  wait hours after it has finished, or work through the night in a long calm spell.
 
 ## Rules that must always hold
 1. A team is dropped off only if a plan exists to collect everyone within the current weather window.
@@ -37,6 +24,9 @@
 ## Other rules
 - The window runs from now to the first minute that the forecast puts over the wave limit, or doesn't
   cover. Where entries overlap, the rougher counts. A later calm spell isn't used until it begins.
+- The window limits transfers at turbines, and not sailing, so the trip home needn't fit in it.
+- When not everyone can be collected in time, the boat fetches as many people as it can inside the
+  window, and the other collections are still listed. A collection is never refused for weather.
 - Plans aim to end the margin before the window does. Inside the margin the boat only collects, and
   the alarm is raised only for collections that would end after the window itself.
 - The boat sails in straight lines at one speed, every stop takes the same time, and each technician
@@ -54,6 +44,8 @@
   once the old one has run out. A team that's packing is sent back to work only if that's worthwhile.
 - A job goes on while any of its team is on the turbine. If only other people are, they're collected
   without doing any of it, and its drop-off is planned once their collection has begun.
+- Only the weather limits a team's time on a turbine, so it may work through the night.
+- A job that was cut short keeps its turbine halted until the operator closes it.
 - A team whose parts can't be fitted in is collected without waiting for them.
 - A halted turbine stays halted while a drop-off there is planned. Otherwise it's cleared to restart
   once it's empty, with no stop under way and no started job, whoever halted it.
@@ -64,6 +56,10 @@
   usual time only begins when they've done so, or have all been reported off.
 - Once a turbine is cleared to restart, a report that it has halted is accepted but doesn't count,
   until it has been reported running or told to halt again.
+- A report of a halt doesn't name the command that it answers, so one that was sent before the latest
+  command to halt is believed.
+- Plans don't wait for a turbine to halt. A drop-off may be ordered for this minute at one that's
+  still turning, and slips until it's reported halted.
 - A transfer is recorded even if it wasn't ordered, and may be between any two places.
 - A stop under way is expected to end after its usual time, or at once if it has overrun. While its
   start is later than the time of the call, it's taken to have only just begun.
