@@ -48,3 +48,27 @@ pub fn put_to_work(edit director: Director, turbine: Str, team: [Text], minutes:
 pub fn schedule(orders: Orders) -> List<Text> {
   orders.stops.map(stop => "{stop.start} {stop.task}")
 }
+
+// README.md's farm, whose one turbine is 30 minutes from the harbor.
+pub const harbor = Point { east: 0, north: 0 }
+pub const at_a1 = Point { east: 18_520, north: 0 }
+
+// It's calm until 600, and Ana, Ben and Cai are aboard.
+pub fn bound_for_a1() -> Director {
+  boat = Boat { seats: 12, knots: 20, wave_limit: 150 }
+  farm = Farm { harbor, turbines: Map.of_pairs([("A1", at_a1)]), boat }
+  var director = Director.new(farm, everyone[..3])
+  director.set_forecast(calm_until(600))
+  for name in everyone[..3] { director.report_transfer(0, name, :ashore, :aboard) }
+  director
+}
+
+// Ana and Ben have 200 minutes of work on A1, and their drop-off was cleared at 30.
+pub fn landing_at_a1() -> Director {
+  var director = bound_for_a1()
+  director.assign_job(0, "A1", ["Ana", "Ben"], 200)
+  expect director.orders(20, at_a1).turbines["A1"] == :halt
+  director.report_halted("A1")
+  _ = director.begin_stop(30, :drop_off("A1"))
+  director
+}
