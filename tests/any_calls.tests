@@ -57,6 +57,10 @@ type Trial {
   teams: Map<Text, List<Text>> = Map(),
   // The turbines that someone has been up since their jobs were assigned.
   half_done: Set<Text> = Set(),
+  // The turbines that may have someone on them who isn't recorded there.
+  uncounted: Set<Text> = Set(),
+  // The team that the latest drop-off was cleared for.
+  cleared: List<Text> = [],
   // The stop under way, and when it began.
   task: Task? = none,
   began_at: Int = 0,
@@ -154,6 +158,7 @@ fn Trial.begin(edit self, task: Task) {
   expect @task is none
   (@task, @began_at) = (task, @now)
   if task is :drop_off(turbine) {
+    @cleared = @teams[turbine]
     expect @halted.has(turbine)
     expect orders.stops.any(stop => stop.task == :collect(turbine))
     expect orders.at_risk.is_empty() and orders.stops.all(stop => stop.end + 30 <= @calm_until)
@@ -164,6 +169,11 @@ fn Trial.begin(edit self, task: Task) {
 
 fn Trial.end(edit self) {
   @director.end_stop(@now)
+  if @task is some(:drop_off(turbine))
+      and not Set.of(@people_on(turbine)).has_all(Set.of(@cleared)) {
+    @uncounted.add(turbine)
+  }
+
   @task = none
 }
 
@@ -268,7 +278,7 @@ fn Trial.check_commands(edit self, orders: Orders) {
   expect orders.turbines.keys() == ["A", "B", "C"]
   for turbine, command in orders.turbines {
     is_occupied = not @people_on(turbine).is_empty() or turbine_of(@task) == turbine
-    if is_occupied or @half_done.has(turbine) {
+    if is_occupied or @half_done.has(turbine) or @uncounted.has(turbine) {
       expect command == if @halted.has(turbine) { :stay_halted } else { :halt }
     } else if not orders.stops.any(stop => stop.task == :drop_off(turbine)) {
       expect command is :keep_running | :restart
@@ -409,6 +419,23 @@ test "the rules hold when the window closes in on teams that are out" (
   for person, tower in towers { trial.make(:step_on(person, tower)) }
   trial.ask()
   for call in [Call.forecast(window / 2)] + upsets {
+    trial.attempt(call)
+    trial.ask()
+  }
+}
+
+test "the rules hold when a drop-off's transfers go astray" (
+  tower: Tower,
+  team: [Person; 2],
+  reported: List<Person>,
+  during: [Call; 2],
+  after: List<Call>,
+) {
+  var trial = Trial.new(true)
+  trial.make(:assign(tower, team[0], team[1], 100))
+  trial.make(:begin_drop_off(tower))
+  transfers = reported.first_items(2).map(person => Call.step_on(person, tower))
+  for call in transfers + during[..] + [Call.end, :close(tower)] + after {
     trial.attempt(call)
     trial.ask()
   }
