@@ -1,9 +1,6 @@
 # Notes
 
 ## Open questions
-- **Should the operator confirm that nobody went up?** If a drop-off is ended with no transfer
-  reported, the turbine counts as empty and may be cleared to restart. A lost or refused report would
-  then leave someone on it. It could instead stay halted until a head count is given.
 - **Should a time that goes backward be refused?** It's believed. So after one wrong time in the past,
   a team counts as having packed up since then, which can hide an alarm, and the same minutes of work
   are counted twice. Refusing would let one wrong time in the future block every later call.
@@ -14,7 +11,7 @@
 
 ## Rules that must always hold
 1. A team is dropped off only if a plan exists to collect everyone within the current weather window.
-2. A turbine is never cleared to restart with anyone on it.
+2. A turbine is never cleared to restart while anyone is on it or it needs a head count.
 3. Each technician is always recorded in exactly one place.
 4. Nobody is left out silently: everyone on a turbine is due to be collected within the window, or
    is named as at risk.
@@ -48,7 +45,10 @@
 - A job that was cut short keeps its turbine halted until the operator closes it.
 - A team whose parts can't be fitted in is collected without waiting for them.
 - A halted turbine stays halted while a drop-off there is planned. Otherwise it's cleared to restart
-  once it's empty, with no stop under way and no started job, whoever halted it.
+  once it's empty, with no stop under way, no started job and no head count needed, whoever halted it.
+- A turbine needs a head count once a drop-off there ends, even a canceled one, without all of the team
+  that it was cleared for recorded on it. Only a later count that matches the record ends the need. A
+  count may be given at any time, and the need for one changes no plan and refuses no stop.
 - A drop-off that's under way is listed as canceled for as long as there's no way back, or its
   turbine isn't known to be halted. Closing its job doesn't cancel it. Its team is only named as at
   risk once they're reported on the turbine.

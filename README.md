@@ -47,10 +47,14 @@ fn main() -> Result<(), Box<dyn std::error::Error>> {
 }
 ```
 The other calls are `report_progress`, `close_job`, `request_parts`, `report_parts_loaded`,
-`report_parts_delivered`, `report_running` and `whereabouts`. crewboat.stet describes them all, and
-rules/farm.stet has the settings. A refused call changes nothing, so **correct a refused transfer
-at once**: the director only protects people where it has recorded them. It saves nothing, but the
-same calls always give the same answers, so a log of them will rebuild it after a crash.
+`report_parts_delivered`, `report_running`, `report_head_count` and `whereabouts`. crewboat.stet
+describes them all, and rules/farm.stet has the settings. The director saves nothing, but the same
+calls always give the same answers, so a log of them will rebuild it after a crash.
+
+A refused call changes nothing, so **correct a refused transfer at once**: the director only plans to
+collect people where it has recorded them. If a drop-off ends without its whole team recorded on the
+turbine, the orders list that turbine in `head_counts` and hold it halted. Find out who is there,
+report any missing transfers, and then give the number to `report_head_count`.
 
 ## What's proved
 - **A drop-off comes with a way back.** A drop-off or a parts run is ordered or cleared only along
@@ -62,10 +66,13 @@ same calls always give the same answers, so a log of them will rebuild it after 
 - **All orders can be sailed, even when time is short.** Each stop is where the farm says it
   is, the boat can get there from the last one in time, and everyone who's out has a collection.
   Sailing times are rounded up by at most a meter and a minute.
-- **A turbine is told to halt while anyone is on it,** the boat is at its ladder, or it has an open
-  job that someone has been up for. It's told to stay halted instead only if it's known to be halted.
-  It's also told to halt once a planned drop-off is `halt_minutes` away or less. With none of those,
-  it's left running or cleared to restart.
+- **A turbine is told to halt while anyone is on it,** the boat is at its ladder, it needs a head
+  count, or it has an open job that someone has been up for. It's told to stay halted instead only if
+  it's known to be halted. It's also told to halt once a planned drop-off is `halt_minutes` away or
+  less. With none of those, it's left running or cleared to restart.
+- **A drop-off that leaves anyone unaccounted for calls for a head count.** If it ends without all of
+  the team that it was cleared for recorded on the turbine, the orders list that turbine until a count
+  is accepted. A count is accepted just if it's the number recorded there.
 - **Nobody is cleared to step onto a turbine that isn't known to be halted.** Only `report_halted`
   makes that known, and it's forgotten on `report_running`, or once the turbine is told anything but
   to stay halted. A drop-off that's under way is then canceled in the next orders. After a clearance

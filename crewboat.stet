@@ -3,14 +3,14 @@
 import ./planning/planner { choose_plan }
 import ./rules/collections { loses_no_time }
 import ./rules/day {
-  Day, is_consistent, is_half_done, is_halted, is_manned, is_started, is_team_at_hand, may_restart,
-  told_to_pack_at,
+  Day, is_consistent, is_half_done, is_halted, is_landing_short, is_manned, is_started,
+  is_team_at_hand, may_restart, needs_head_count, team_of, told_to_pack_at,
 }
 import ./rules/farm { Farm, Point }
 import ./rules/orders {
   Orders, accounts_for_everyone, gives_time_to_pack, halts_just_as_needed, is_window_end,
-  note_orders, remembers_notices, remembers_restarts, only_trusts_held_turbines, protects_everyone,
-  reports_lost_drop_offs, stops_unsafe_landing, write_orders,
+  lists_head_counts, note_orders, remembers_notices, remembers_restarts, only_trusts_held_turbines,
+  protects_everyone, reports_lost_drop_offs, stops_unsafe_landing, write_orders,
 }
 import ./rules/problem { Problem }
 import ./rules/roster { Place, Roster, find_repeat, has_repeat }
@@ -49,7 +49,13 @@ pub type Director { day: Day, planned: List<Task> = [] }
   claim every method except [set_forecast] { @day.forecast == old @day.forecast }
   // The boat is at a stop from when that's cleared until it's reported to have ended.
   claim every method except [begin_stop, end_stop] {
-    is_same_stop(@day.under_way, old @day.under_way)
+    is_same_stop(@day.under_way, old @day.under_way) and @day.landing_team == old @day.landing_team
+  }
+  // Only the end of a drop-off calls for a head count, and only a count settles it.
+  claim every method except [end_stop, report_head_count] {
+    every name: Text {
+      needs_head_count(@day, name) == needs_head_count(old @day, name)
+    }
   }
   // A team is only taken to be packing up because of a notice.
   claim every method except [orders, begin_stop, report_transfer] {
@@ -132,6 +138,24 @@ export fn Director.report_transfer(edit self, now: Minute, technician: Str, from
   @day.pass_time(now)
   @day.roster = roster
   if to is :on_turbine(name) { @day.turbines[name].welcome() }
+}
+
+// Reports how many people are on a turbine, which ends any need for a head count there. It's
+// refused unless that's the number recorded, so report any missing transfers and then count again.
+export fn Director.report_head_count(edit self, turbine: Str, people: Size) fails Problem {
+  spec recorded = (old self).whereabouts().values().count(place => place == :on_turbine(turbine))
+
+  claim succeeds == (@day.farm.turbines.has(turbine) and people == recorded)
+  claim if succeeds {
+    every name: Text {
+      needs_head_count(@day, name) == (name != turbine and needs_head_count(old @day, name))
+    }
+  }
+
+  @day.check_turbine(turbine)
+  on_record = @day.roster.people_on(turbine).size
+  if people != on_record { fail :wrong_head_count(turbine, on_record) }
+  @day.turbines[turbine].needs_head_count = false
 }
 
 // Gives a turbine a job, which is `minutes` of work for `team`. If it already has one, this changes
@@ -250,6 +274,7 @@ export fn Director.orders(edit self, now: Minute, boat: Point) -> Orders {
   claim result.under_way == known.under_way
   claim is_window_end(result.window_end, known)
   claim protects_everyone(result.turbines, known)
+  claim lists_head_counts(result.head_counts, known)
   claim halts_just_as_needed(result.turbines, result.stops, known)
   claim only_trusts_held_turbines(@day, result.turbines)
   claim remembers_restarts(@day, old @day, result.turbines)
@@ -286,6 +311,7 @@ export fn Director.begin_stop(edit self, now: Minute, task: Task) -> Orders fail
 
   claim if succeeds { is_window_end(result.window_end, during) }
   claim if succeeds { protects_everyone(result.turbines, during) }
+  claim if succeeds { lists_head_counts(result.head_counts, during) }
   claim if succeeds { halts_just_as_needed(result.turbines, result.stops, during) }
   claim if succeeds { only_trusts_held_turbines(@day, result.turbines) }
   claim if succeeds { remembers_restarts(@day, old @day, result.turbines) }
@@ -311,6 +337,8 @@ export fn Director.begin_stop(edit self, now: Minute, task: Task) -> Orders fail
     is_halted(old @day, name) and is_team_at_hand(old @day, name)
   }
 
+  claim if succeeds and task is :drop_off(name) { team_of(old @day, name) == @day.landing_team }
+
   claim if task is :collect(name) and @day.farm.turbines.has(name) and old @day.under_way is none {
     succeeds
   }
@@ -332,18 +360,28 @@ export fn Director.begin_stop(edit self, now: Minute, task: Task) -> Orders fail
   if task is not :collect(_) and not is_safe(plan.stops, day, position) { fail :no_time_to_collect }
 
   orders = write_orders(day, plan, @planned)
+  day.landing_team = if task is :drop_off(name) { @day.job(name).team } else { [] }
   self = Director.after(day, orders)
   orders
 }
 
-// Records that the boat has backed off, and that all of the stop's transfers have been reported.
+// Records that the boat has backed off, and that all of the stop's transfers have been reported. If
+// a drop-off's team isn't then all recorded on its turbine, the orders ask for a head count there.
 export fn Director.end_stop(edit self, now: Minute) fails Problem {
   claim succeeds == (old @day.under_way is not none)
   claim @day.under_way is none
+  claim every name: Text {
+    needs_head_count(@day, name)
+      == (needs_head_count(old @day, name) or is_landing_short(old @day, name))
+  }
 
-  if @day.under_way is none { fail :no_stop_under_way }
+  task = @day.under_way?.task else fail :no_stop_under_way
   @day.pass_time(now)
-  @day.under_way = none
+  if task is :drop_off(name) and not @day.roster.has_all_on(name, @day.landing_team) {
+    @day.turbines[name].needs_head_count = true
+  }
+
+  (@day.under_way, @day.landing_team) = (none, [])
 }
 
 fn Director.after(take day: Day, orders: Orders) -> Director {

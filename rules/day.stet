@@ -16,6 +16,8 @@ pub data Day {
   forecast: List<SeaState> = [],
   // The stop that the boat has begun and not yet ended.
   under_way: Stop? = none,
+  // The team that it was cleared for, if it's a drop-off. The job's team may have changed since.
+  landing_team: List<Text> = [],
 }
 
 // The records are of the farm's turbines, and neither a technician nor the boat is at any other.
@@ -41,6 +43,16 @@ pub spec fn is_manned(day: Day, turbine: Text) -> Bool {
   any _, place in day.roster.places { place == :on_turbine(turbine) }
 }
 
+pub spec fn needs_head_count(day: Day, turbine: Text) -> Bool {
+  day.turbines.get(turbine)?.needs_head_count == true
+}
+
+// A drop-off is under way at the turbine, and not all of its team are recorded there.
+pub spec fn is_landing_short(day: Day, turbine: Text) -> Bool {
+  day.under_way?.task == :drop_off(turbine)
+    and any name in day.landing_team { day.roster.places.get(name) != :on_turbine(turbine) }
+}
+
 // Someone is on the turbine, or the boat is at its ladder.
 pub spec fn is_occupied(day: Day, turbine: Text) -> Bool {
   is_manned(day, turbine) or (day.under_way is some(stop) and visits(stop.task, turbine))
@@ -59,6 +71,12 @@ pub spec fn is_started(day: Day, turbine: Text) -> Bool? {
 spec fn work_left(day: Day, turbine: Text) -> Int? {
   state = try day.turbines.get(turbine)
   state.job?.minutes_left
+}
+
+// This is none if the turbine has no job.
+pub spec fn team_of(day: Day, turbine: Text) -> [Text]? {
+  state = try day.turbines.get(turbine)
+  state.job?.team
 }
 
 // Someone from the job's own team is on the turbine.
@@ -141,6 +159,7 @@ spec fn only_time_has_passed(after: Day, before: Day, now: Minute) -> Bool {
       after.turbines.get(name)?.rotor == before.turbines.get(name)?.rotor
         and told_to_pack_at(after, name) == told_to_pack_at(before, name)
         and is_started(after, name) == is_started(before, name)
+        and needs_head_count(after, name) == needs_head_count(before, name)
     }
 }
 

@@ -2,7 +2,7 @@
 
 import ./day {
   Day, can_pack_from, is_consistent, is_half_done, is_halted, is_manned, is_occupied, is_started,
-  may_restart, told_to_pack_at,
+  may_restart, needs_head_count, told_to_pack_at,
 }
 import ./farm { Point }
 import ./safety { brings_everyone_back, fetches_those_out, is_safe, stays_calm }
@@ -19,6 +19,9 @@ pub data Orders {
   stops: List<Stop>,
   // A command for every turbine.
   turbines: Map<Text, Command>,
+  // The turbines that may have someone on them who isn't recorded there. Each is held halted until
+  // `report_head_count` succeeds for it.
+  head_counts: List<Text>,
   // A notice for each turbine that has a team waiting to be collected, or still packing up.
   notices: Map<Text, Notice>,
   // The turbines whose drop-offs were in the last orders, and are now called off. If one is
@@ -33,14 +36,18 @@ pub data Orders {
 // Pass this on to the team whenever it changes. They work until `pack_up_at`.
 pub data Notice { pack_up_at: Int, collect_at: Int }
 
-// Every turbine that has anyone on it, or the boat at its ladder, has a command that holds it
-// still.
+// Every turbine that has anyone on it, has the boat at its ladder or needs a head count has a
+// command that holds it still.
 pub spec fn protects_everyone(commands: Map<Text, Command>, day: Day) -> Bool {
   every turbine: Text {
-    if is_occupied(day, turbine) {
+    if is_occupied(day, turbine) or needs_head_count(day, turbine) {
       commands.get(turbine) is some(command) and holds_still(command, day, turbine)
     }
   }
+}
+
+pub spec fn lists_head_counts(listed: [Text], day: Day) -> Bool {
+  every turbine: Text { listed.has(turbine) == needs_head_count(day, turbine) }
 }
 
 // A turbine that may be half taken apart is held still too. One that nothing needs is left to run.
@@ -50,7 +57,7 @@ pub spec fn halts_just_as_needed(commands: Map<Text, Command>, stops: [Stop], da
 }
 
 spec fn is_called_for(command: Command, turbine: Text, stops: [Stop], day: Day) -> Bool {
-  if is_occupied(day, turbine) or is_half_done(day, turbine) {
+  if is_occupied(day, turbine) or needs_head_count(day, turbine) or is_half_done(day, turbine) {
     holds_still(command, day, turbine)
   } else if stops.first_where(stop => stop.task == :drop_off(turbine)) is some(stop) {
     halt_by = stop.start - day.farm.boat.halt_minutes
@@ -196,6 +203,7 @@ pub fn write_orders(day: Day, plan: Plan, previous: [Task]) -> Orders {
   claim result.stops == plan.stops and result.under_way == day.under_way
   claim is_window_end(result.window_end, day)
   claim protects_everyone(result.turbines, day)
+  claim lists_head_counts(result.head_counts, day)
   claim halts_just_as_needed(result.turbines, result.stops, day)
   claim every name: Text { holds_or_restarts(result.turbines.get(name), day, name) }
   claim stops_unsafe_landing(result.canceled_drop_offs, result.stops, day)
@@ -207,6 +215,7 @@ pub fn write_orders(day: Day, plan: Plan, previous: [Task]) -> Orders {
     under_way: day.under_way,
     stops: plan.stops,
     turbines: commands(day, plan.stops),
+    head_counts: head_counts(day),
     notices: notices(day, plan),
     canceled_drop_offs: canceled_drop_offs(day, plan.stops, previous),
     window_end: day.window_end(),
@@ -237,6 +246,12 @@ fn commands(day: Day, stops: [Stop]) -> Map<Text, Command> {
   }
 
   by_turbine
+}
+
+fn head_counts(day: Day) -> List<Text> {
+  claim lists_head_counts(result, day)
+
+  day.turbines.keys().filter(name => day.turbines[name].needs_head_count)
 }
 
 fn notices(day: Day, plan: Plan) -> Map<Text, Notice> {
@@ -299,7 +314,7 @@ fn canceled_drop_offs(day: Day, stops: [Stop], previous: [Task]) -> List<Text> {
 fn is_team_up(day: Day, turbine: Text) -> Bool {
   if day.is_doing(:collect(turbine)) { return false }
   job = day.turbines.get(turbine)?.job else return false
-  job.team.all(name => day.roster.places.get(name) == :on_turbine(turbine))
+  day.roster.has_all_on(turbine, job.team)
 }
 
 fn at_risk(day: Day, stops: [Stop]) -> List<Text> {
@@ -330,6 +345,10 @@ pub fn note_orders(edit day: Day, orders: Orders) {
   }
 
   claim every name: Text { is_started(day, name) == is_started(old day, name) }
+  claim every name: Text {
+    needs_head_count(day, name) == needs_head_count(old day, name)
+  }
+
   claim remembers_restarts(day, old day, orders.turbines)
   claim remembers_notices(day, old day, orders.notices)
 

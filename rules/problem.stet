@@ -15,6 +15,7 @@ pub type Problem =
   | no_time_to_collect
   | stop_under_way(Task)
   | no_stop_under_way
+  | wrong_head_count(turbine: Text, recorded: Size)
 
 Problem is Shown {
   fn text(self) -> Text {
@@ -31,6 +32,7 @@ Problem is Shown {
       :no_time_to_collect => "everyone couldn't then be collected inside the weather window"
       :stop_under_way(task) => "the last stop hasn't ended: {task}"
       :no_stop_under_way => "no stop is under way"
+      :wrong_head_count(turbine, recorded) => "the number recorded on {turbine} is {recorded}"
     }
   }
 }

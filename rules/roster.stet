@@ -74,6 +74,10 @@ pub fn Roster.has_any_on(self, turbine: Text, team: [Text]) -> Bool {
   team.any(name => @places.get(name) == :on_turbine(turbine))
 }
 
+pub fn Roster.has_all_on(self, turbine: Text, team: [Text]) -> Bool {
+  team.all(name => @places.get(name) == :on_turbine(turbine))
+}
+
 pub fn Roster.people_on(self, turbine: Str) -> List<Text> {
   @places.filter_map((technician, place) => {
     if place is :on_turbine(name) and name == turbine { copy technician } else { none }

@@ -32,6 +32,8 @@ pub data Turbine {
   job: Job? = none,
   // When the latest notice told its team to begin packing up.
   pack_up_at: Int? = none,
+  // A drop-off ended without its whole team recorded here, so the record may be missing someone.
+  needs_head_count: Bool = false,
 }
 
 // Notes that someone has stepped on. They haven't heard any earlier notice.
@@ -67,11 +69,11 @@ pub spec fn forbids_turning(command: Command) -> Bool { command is :halt | :stay
 
 // `halt_by` is when it has to halt for a drop-off, if one is planned.
 pub fn Turbine.command(self, now: Minute, is_manned: Bool, halt_by: Int?) -> Command {
-  claim if is_manned { forbids_turning(result) }
+  claim if is_manned or @needs_head_count { forbids_turning(result) }
 
   is_half_done = @job is some(job) and job.is_started
   is_due = halt_by is some(minute) and (minute <= now or @rotor == :halted)
-  if is_manned or is_half_done or is_due {
+  if is_manned or @needs_head_count or is_half_done or is_due {
     return if @rotor == :halted { :stay_halted } else { :halt }
   }
 

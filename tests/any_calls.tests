@@ -31,6 +31,7 @@ type Call =
   | step_on(Person, Tower)
   | step_aboard(Person, Tower)
   | step_ashore(Person)
+  | count(Tower, Person)
   | begin_drop_off(Tower)
   | begin_collection(Tower)
   | begin_delivery(Tower)
@@ -147,6 +148,17 @@ fn Trial.transfer(edit self, name: Text, from: Place, to: Place) {
   if @teams.has(turbine) { @half_done.add(turbine) }
 }
 
+fn Trial.count(edit self, turbine: Text, people: Size) {
+  is_true = people == @people_on(turbine).size
+  @director.report_head_count(turbine, people) catch problem {
+    expect not is_true
+    fail problem
+  }
+
+  expect is_true
+  _ = @uncounted.swap_remove(turbine)
+}
+
 fn Trial.begin(edit self, task: Task) {
   has_way_back = Trial { ..self, task, began_at: @now }.has_way_back()
   orders = @director.begin_stop(@now, task) catch problem {
@@ -240,6 +252,7 @@ fn Trial.make(edit self, call: Call) {
     :step_on(person, tower) => @transfer(everyone[person], :aboard, :on_turbine(tower.label()))
     :step_aboard(person, tower) => @transfer(everyone[person], :on_turbine(tower.label()), :aboard)
     :step_ashore(person) => @transfer(everyone[person], :aboard, :ashore)
+    :count(tower, people) => @count(tower.label(), people)
     :begin_drop_off(tower) => @begin(:drop_off(tower.label()))
     :begin_collection(tower) => @begin(:collect(tower.label()))
     :begin_delivery(tower) => @begin(:deliver_parts(tower.label()))
@@ -276,6 +289,7 @@ fn Trial.check(edit self, orders: Orders) {
 
 fn Trial.check_commands(edit self, orders: Orders) {
   expect orders.turbines.keys() == ["A", "B", "C"]
+  expect orders.head_counts == @uncounted.keys().sorted()
   for turbine, command in orders.turbines {
     is_occupied = not @people_on(turbine).is_empty() or turbine_of(@task) == turbine
     if is_occupied or @half_done.has(turbine) or @uncounted.has(turbine) {

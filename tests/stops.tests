@@ -68,6 +68,7 @@ test "a drop-off under way can be canceled, but someone may be on the ladder unt
   expect orders.canceled_drop_offs == ["A"] and orders.turbines["A"] == :stay_halted
 
   director.end_stop(63)
+  director.report_head_count("A", 0)
   after = director.orders(63, miles_out(6))
   expect after.stops.is_empty() and after.turbines["A"] == :restart
 }

@@ -75,6 +75,7 @@ test "a turbine stays halted until the boat has left its ladder, whatever the st
   director.close_job("A")
   expect command_for_a(edit director) == :stay_halted
   director.end_stop(0)
+  director.report_head_count("A", 0)
   expect command_for_a(edit director) == :restart
 }
 

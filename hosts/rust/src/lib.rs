@@ -152,6 +152,7 @@ impl<'a> Day<'a> {
 
     /// Gives the control room its commands, and raises any alarm.
     fn pass_on(&mut self, orders: &Orders) -> Result<()> {
+        assert!(orders.head_counts.is_empty(), "every transfer was reported, so no head count is needed");
         for turbine in &orders.canceled_drop_offs {
             self.log(format!("the drop-off at {turbine} is canceled"));
         }

@@ -1,6 +1,6 @@
 //! Checks what a Rust caller sees of the library: its results, its refusals and its rejections.
 
-use stet_crewboat::{stet, Boat, Director, Farm, Place, Point, Problem};
+use stet_crewboat::{stet, Boat, Director, Farm, Place, Point, Problem, SeaState, Task};
 
 const HARBOR: Point = Point { east: 0, north: 0 };
 const AT_A: Point = Point { east: 11_112, north: 0 };
@@ -24,6 +24,25 @@ fn a_refusal_says_what_is_on_record() {
     assert_eq!(problem, Problem::RecordedElsewhere { technician: "Ana".into(), place: Place::Aboard });
     assert_eq!(problem.to_string(), "Ana is recorded as aboard");
     assert_eq!(director.whereabouts().unwrap()["Ana"], Place::Aboard);
+}
+
+#[test]
+fn a_head_count_has_to_match_the_record() {
+    let mut director = ana_aboard();
+    director.set_forecast(&[SeaState { from: 0, until: 600, waves: 100 }]).unwrap();
+    director.assign_job(0, "A", &["Ana".into()], 60).unwrap();
+    director.report_halted("A").unwrap();
+    director.begin_stop(60, &Task::DropOff("A".into())).unwrap();
+    director.end_stop(70).unwrap();
+    assert_eq!(director.orders(70, &AT_A).unwrap().head_counts, ["A"]);
+
+    let Err(stet::Error::Failed(problem)) = director.report_head_count("A", 1) else {
+        panic!("a count of someone who isn't recorded was accepted");
+    };
+    assert_eq!(problem.to_string(), "the number recorded on A is 0");
+    director.report_transfer(71, "Ana", &Place::Aboard, &Place::OnTurbine("A".into())).unwrap();
+    director.report_head_count("A", 1).unwrap();
+    assert!(director.orders(71, &AT_A).unwrap().head_counts.is_empty());
 }
 
 #[test]
