@@ -72,3 +72,16 @@ pub fn landing_at_a1() -> Director {
   _ = director.begin_stop(30, :drop_off("A1"))
   director
 }
+
+// Both went up, and at 100 they were told to pack up at 240.
+pub fn both_on_a1() -> Director {
+  var director = landing_at_a1()
+  for name in ["Ana", "Ben"] {
+    director.report_transfer(35, name, :aboard, :on_turbine("A1"))
+  }
+
+  director.end_stop(40)
+  orders = director.orders(100, at_a1)
+  expect orders.notices["A1"].pack_up_at == 240 and orders.head_counts.is_empty()
+  director
+}
