@@ -3,8 +3,8 @@
 import ./planning/planner { choose_plan }
 import ./rules/collections { loses_no_time }
 import ./rules/day {
-  Day, is_consistent, is_half_done, is_halted, is_landing_short, is_manned, is_started,
-  is_team_at_hand, may_restart, needs_head_count, team_of, told_to_pack_at,
+  Day, hastens_no_packing, is_consistent, is_half_done, is_halted, is_landing_short, is_manned,
+  is_started, is_team_at_hand, may_restart, needs_head_count, team_of, told_to_pack_at,
 }
 import ./rules/farm { Farm, Point }
 import ./rules/orders {
@@ -62,6 +62,12 @@ pub type Director { day: Day, planned: List<Task> = [] }
     every name: Text {
       told_to_pack_at(@day, name) == told_to_pack_at(old @day, name)
     }
+  }
+  // No report or assignment sets the clock back.
+  claim every method except [orders, begin_stop] { @day.now >= old @day.now }
+  // A time in the past never shortens a team's time to pack up.
+  claim every method {
+    if @day.now < old @day.now { hastens_no_packing(@day, old @day) }
   }
   // What's canceled is judged against the last orders that were given.
   claim every method except [orders, begin_stop] { @planned == old @planned }

@@ -106,6 +106,15 @@ pub spec fn can_pack_from(day: Day, turbine: Text) -> Int {
   if told_to_pack_at(day, turbine) is some(minute) and minute < day.now { minute } else { day.now }
 }
 
+// No team counts as packing up from a sooner minute than it did, or if it didn't at all.
+pub spec fn hastens_no_packing(after: Day, before: Day) -> Bool {
+  every turbine: Text {
+    if told_to_pack_at(after, turbine) is some(minute) {
+      told_to_pack_at(before, turbine) is some(was) and was <= minute
+    }
+  }
+}
+
 // A stop takes its usual time, or has overrun until now. A collection first waits for whoever is on
 // the turbine to pack up. A stop that's under way has begun by now, whatever its start says.
 spec fn due_to_end_at(stop: Stop, day: Day) -> Int {

@@ -45,7 +45,9 @@ fn Tower.label(self) -> Text { @name.upper_ascii() }
 type Trial {
   director: Director,
   places: Map<Text, Place>,
+  // The time that calls are made with, and the one that the director's clock should show.
   now: Int = 0,
+  clock: Int = 0,
   // Where the boat is, in miles from the harbor.
   miles: Int = 6,
   calm_until: Int = 400,
@@ -53,7 +55,7 @@ type Trial {
   halted: Set<Text> = Set(),
   // The turbines that the control room has leave to restart.
   may_restart: Set<Text> = Set(),
-  // When the last notice told each team to pack up.
+  // When each team counts as packing up from.
   notices: Map<Text, Int> = Map(),
   teams: Map<Text, List<Text>> = Map(),
   // The turbines that someone has been up since their jobs were assigned.
@@ -134,6 +136,8 @@ fn Trial.has_way_back(self) -> Bool {
   is_stop_in_time and fewest_late(@waiting_teams(), miles, clock, deadline) == 0
 }
 
+fn Trial.note_report(edit self) { @clock = max(@clock, @now) }
+
 fn Trial.transfer(edit self, name: Text, from: Place, to: Place) {
   is_true = @places[name] == from
   @director.report_transfer(@now, name, from, to) catch _ {
@@ -142,6 +146,7 @@ fn Trial.transfer(edit self, name: Text, from: Place, to: Place) {
   }
 
   expect is_true
+  @note_report()
   @places[name] = to
   :on_turbine(turbine) = to else return
   _ = @notices.swap_remove(turbine)
@@ -181,6 +186,7 @@ fn Trial.begin(edit self, task: Task) {
 
 fn Trial.end(edit self) {
   @director.end_stop(@now)
+  @note_report()
   if @task is some(:drop_off(turbine))
       and not Set.of(@people_on(turbine)).has_all(Set.of(@cleared)) {
     @uncounted.add(turbine)
@@ -260,6 +266,8 @@ fn Trial.make(edit self, call: Call) {
     :end => @end()
     :obey => @obey()
   }
+
+  if call is :assign(..) | :progress(..) | :request(..) | :delivered(_) { @note_report() }
 }
 
 fn Trial.check(edit self, orders: Orders) {
@@ -369,8 +377,11 @@ fn Trial.check_notices(edit self, orders: Orders) {
     planned = orders.stops.first_where(stop => stop.task == :collect(turbine))?.start
     expect notice.collect_at
       == if @task == :collect(turbine) { @packed_at(turbine) } else { planned }
-    @notices[turbine] = notice.pack_up_at
+    is_later = @notices.get(turbine) is some(minute) and minute < notice.pack_up_at
+    if is_later or @now >= @clock { @notices[turbine] = notice.pack_up_at }
   }
+
+  @clock = @now
 }
 
 // Starts with everyone aboard. If it's busy, each turbine is halted and has a job.

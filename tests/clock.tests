@@ -1,3 +1,4 @@
+import /crewboat { Director }
 import /rules/orders { Notice }
 import ./fixtures { at_a1, both_on_a1, calm_until }
 
@@ -15,4 +16,69 @@ test "orders that are asked for at a time in the past don't hide an alarm" {
   orders = director.orders(100, at_a1)
   expect orders.notices["A1"] == Notice { pack_up_at: 100, collect_at: 120 }
   expect orders.at_risk == ["Ana", "Ben"]
+}
+
+type Past = Int where 0 <= it < 100
+type Span = Int where 0 <= it <= 300
+
+// The calls that take a time, apart from those that return orders.
+type Report = transfer | assignment | progress | request | delivery | end_of_stop
+
+fn report(edit director: Director, what: Report, now: Int) {
+  match what {
+    :transfer => director.report_transfer(now, "Cai", :aboard, :on_turbine("A1"))
+    :assignment => director.assign_job(now, "A1", ["Ana"], 90)
+    :progress => director.report_progress(now, "A1", 70)
+    :request => director.request_parts(now, "A1", :boat)
+    :delivery => director.report_parts_delivered(now, "A1")
+    :end_of_stop => director.end_stop(now)
+  }
+}
+
+test "any report with a time in the past is taken as made at the clock's time" (
+  reports: List<(Report, Past)>,
+  is_at_stop: Bool,
+) {
+  var late = both_on_a1()
+  if is_at_stop { _ = late.begin_stop(100, :deliver_parts("A1")) }
+  var prompt = copy late
+  for (what, time) in reports {
+    report(edit late, what, time) catch _ {}
+    report(edit prompt, what, 100) catch _ {}
+    expect late == prompt
+  }
+}
+
+test "one wrong time for orders or a stop takes nothing off a team's work or its packing" (
+  wrong: Past,
+  is_stop: Bool,
+  report_at: Span?,
+  window: Span,
+  pause: Span,
+) {
+  var director = both_on_a1()
+  director.set_forecast(calm_until(window + 1))
+  if is_stop {
+    _ = director.begin_stop(wrong, :collect("A1"))
+    director.end_stop(wrong)
+  } else {
+    _ = director.orders(wrong, at_a1)
+  }
+
+  now = 100 + pause / 3
+  if report_at is some(time) {
+    director.report_transfer(min(time, now), "Cai", :aboard, :ashore)
+  }
+
+  // They aren't known to have begun packing, and they had 140 minutes of work left at 100.
+  var in_a_storm = copy director
+  in_a_storm.set_forecast([])
+  expect in_a_storm.orders(now, at_a1).notices["A1"]
+    == Notice { pack_up_at: now, collect_at: now + 20 }
+
+  director.set_forecast(calm_until(600))
+  expect director.orders(now, at_a1).notices["A1"].pack_up_at == now + 140
+
+  // From then on their work counts again.
+  expect director.orders(now + 30, at_a1).notices["A1"].pack_up_at == now + 140
 }
