@@ -1,9 +1,6 @@
 # Notes
 
 ## Open questions
-- **Should a time that goes backward be refused?** It's believed. So after one wrong time in the past,
-  a team counts as having packed up since then, which can hide an alarm, and the same minutes of work
-  are counted twice. Refusing would let one wrong time in the future block every later call.
 - **Should every team pack up at once when anyone is at risk?** Each works until just before its own
   collection, so the boat can't make use of time that it gains, as when a drop-off is canceled.
 - **May the library restart a turbine that someone else halted?** It clears any empty one with no
@@ -17,6 +14,7 @@
    is named as at risk.
 5. Nobody is cleared to step onto a turbine that isn't known to be halted.
 6. A team gets its time to pack up before the boat is due to collect it.
+7. One wrong time in the past never shortens a team's time to pack up.
 
 ## Other rules
 - The window runs from now to the first minute that the forecast puts over the wave limit, or doesn't
@@ -65,4 +63,8 @@
   start is later than the time of the call, it's taken to have only just begun.
 - When there's no window, everyone who's recorded on a turbine is at risk, even during their
   collection.
-- Each call's time is believed, even if it's earlier than the last. Work that was counted stays counted.
+- A report or an assignment with a time before the director's clock, including the end of a stop, is
+  taken as made at the clock's time.
+- Only `orders` and `begin_stop` may set the clock back. When one does, no work is counted until the
+  next of those calls, and its notices never make a team count as packing sooner than it did. So a team
+  that had no notice still counts as having none. Work that was counted stays counted.

@@ -56,6 +56,11 @@ collect people where it has recorded them. If a drop-off ends without its whole 
 turbine, the orders list that turbine in `head_counts` and hold it halted. Find out who is there,
 report any missing transfers, and then give the number to `report_head_count`.
 
+A report that's keyed in late is taken as made at the director's clock, and only `orders` and
+`begin_stop` can set that back. One that does is answered for the time it gives, but no work is counted
+until the next of those calls. **Several wrong times in a row can still mislead the director,** and so
+can one that's too early but no earlier than its clock, so ask for orders often.
+
 ## What's proved
 - **A drop-off comes with a way back.** A drop-off or a parts run is ordered or cleared only along
   with stops that collect everyone while the forecast stays calm, with the margin to spare. The
@@ -84,15 +89,18 @@ report any missing transfers, and then give the number to `report_head_count`.
   collection doesn't end inside the window, whose end the orders give exactly. While anyone is, the
   boat only collects, and only waits for a team to pack up.
 - **A team gets its time to pack up.** Each team that's waiting has a notice, which gives its next
-  collection and leaves all of `pack_up_minutes` before it. Packing only counts from when the team's
-  latest notice said, and starts afresh when someone steps on. If the boat comes early, the team is
-  told to pack up then, and the stop's end allows for that.
+  collection and leaves all of `pack_up_minutes` before it. Packing never counts from before the
+  team's latest notice said, and starts afresh when someone steps on. If the boat comes early, the team
+  is told to pack up then, and the stop's end allows for that.
+- **A time before the director's clock never makes a team count as packing sooner.** No report or
+  assignment sets the clock back. When `orders` or `begin_stop` does, no work is counted up to the next
+  of those calls.
 - **A refused call changes nothing.** A collection from a known turbine is never refused unless
   another stop is under way.
 
 ### Where the proofs stop
-- They're about what the director has been told. They take each report, time and forecast to be
-  true, and each notice and command to be passed on.
+- They're about what the director has been told. They take each report and forecast to be true,
+  and each notice and command to be passed on. Each set of orders takes its own time to be right.
 - A drop-off may be planned for sooner than its turbine can halt. `begin_stop` refuses it until then.
 - They're about calls that return, and don't rule out a panic.
 - They don't say that any work gets done, or that the collections are in the best order. So they
@@ -106,7 +114,8 @@ report any missing transfers, and then give the number to `report_head_count`.
 - That the planner finds work to do, lets teams work as long as they can, and fetches parts. It's a
   local search, so its plan may not be the best one.
 - Counting the work that's done, keeping track of parts, and that a planned drop-off's team will be
-  back aboard for it. It's only proved that time doesn't count against a job with none of its team up.
+  back aboard for it. It's only proved that time doesn't count against a job with none of its team up,
+  or just after the clock was set back.
 - That calls don't panic, on generated farms, boats and times.
 - The Rust caller, which also plays out 330 random days. With 300 open jobs, up to 12 teams and up
   to a year of calm seas, a call for orders mostly took under a second, and up to about four.

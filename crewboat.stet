@@ -3,8 +3,9 @@
 import ./planning/planner { choose_plan }
 import ./rules/collections { loses_no_time }
 import ./rules/day {
-  Day, hastens_no_packing, is_consistent, is_half_done, is_halted, is_landing_short, is_manned,
-  is_started, is_team_at_hand, may_restart, needs_head_count, team_of, told_to_pack_at,
+  Day, counts_no_work_twice, hastens_no_packing, is_consistent, is_half_done, is_halted,
+  is_landing_short, is_manned, is_started, is_team_at_hand, may_restart, needs_head_count, team_of,
+  told_to_pack_at,
 }
 import ./rules/farm { Farm, Point }
 import ./rules/orders {
@@ -20,7 +21,8 @@ import ./rules/turbine { Job, Stock }
 import ./rules/units { Minute, Minutes }
 import ./rules/weather { SeaState }
 
-// Directs one boat. Tell it what happens, and ask it for orders.
+// Directs one boat. Tell it what happens, and ask it for orders. Only `orders` and `begin_stop` can
+// set its clock back. Any other call with an earlier time is taken as made at the clock's time.
 pub type Director { day: Day, planned: List<Task> = [] }
   claim is_consistent(@day)
   // A job counts as started from when anyone is on its turbine until it's closed.
@@ -64,10 +66,17 @@ pub type Director { day: Day, planned: List<Task> = [] }
     }
   }
   // No report or assignment sets the clock back.
-  claim every method except [orders, begin_stop] { @day.now >= old @day.now }
+  claim every method except [orders, begin_stop] {
+    @day.now >= old @day.now and @day.is_set_back == old @day.is_set_back
+  }
   // A time in the past never shortens a team's time to pack up.
   claim every method {
     if @day.now < old @day.now { hastens_no_packing(@day, old @day) }
+  }
+  // Nor does it cost a job any work. The calls that are left out give a job a new estimate, or end
+  // it.
+  claim every method except [assign_job, report_progress, request_parts, close_job] {
+    every name: Text { counts_no_work_twice(@day, old @day, name) }
   }
   // What's canceled is judged against the last orders that were given.
   claim every method except [orders, begin_stop] { @planned == old @planned }
@@ -168,6 +177,10 @@ export fn Director.report_head_count(edit self, turbine: Str, people: Size) fail
 // that job's team and the work that's left.
 export fn Director.assign_job(edit self, now: Minute, turbine: Str, team: [Text], minutes: Minutes)
     fails Problem {
+  claim every name: Text {
+    name == turbine or counts_no_work_twice(@day, old @day, name)
+  }
+
   @day.check_turbine(turbine)
   if team.is_empty() { fail :empty_team }
   if find_repeat(team) is some(name) { fail :named_twice(name) }
@@ -186,6 +199,10 @@ export fn Director.assign_job(edit self, now: Minute, turbine: Str, team: [Text]
 // Records a team's new estimate of the work that's left, not counting packing up.
 export fn Director.report_progress(edit self, now: Minute, turbine: Str, minutes_left: Minutes)
     fails Problem {
+  claim every name: Text {
+    name == turbine or counts_no_work_twice(@day, old @day, name)
+  }
+
   @day.check_job(turbine)
   @day.pass_time(now)
   @day.job(turbine).minutes_left = minutes_left
@@ -193,6 +210,10 @@ export fn Director.report_progress(edit self, now: Minute, turbine: Str, minutes
 
 // Records that a job can't go on without some parts, and where those are.
 export fn Director.request_parts(edit self, now: Minute, turbine: Str, stock: Stock) fails Problem {
+  claim every name: Text {
+    name == turbine or counts_no_work_twice(@day, old @day, name)
+  }
+
   @day.check_job(turbine)
   @day.pass_time(now)
   edit job = @day.job(turbine)
@@ -273,10 +294,13 @@ export fn Director.set_forecast(edit self, forecast: [SeaState]) {
 }
 
 // Returns what should happen next, given where the boat is. Call it after each report, and every
-// minute or so. The director takes it that the notices and commands are passed on.
+// minute or so. The director takes it that the notices and commands are passed on. If this sets
+// the clock back, no work is counted until the next call for orders or for a stop, and no team
+// counts as packing up any sooner for its notice.
 export fn Director.orders(edit self, now: Minute, boat: Point) -> Orders {
   spec known = (old @day).at(now)
 
+  claim @day.now == now and @day.is_set_back == (now < old @day.now)
   claim result.under_way == known.under_way
   claim is_window_end(result.window_end, known)
   claim protects_everyone(result.turbines, known)
@@ -308,8 +332,9 @@ export fn Director.begin_stop(edit self, now: Minute, task: Task) -> Orders fail
   spec known = (old @day).at(now)
   spec here = task.position(known.farm) else known.farm.harbor
   spec begun = Stop { task, position: here, start: now, end: now + known.farm.boat.stop_minutes }
-  spec during = Day { ..known, under_way: begun }.at(now)
+  spec during = known.during(begun)
 
+  claim if succeeds { @day.now == now and @day.is_set_back == (now < old @day.now) }
   claim if succeeds { known.under_way is none and is_in_place(begun, known.farm) }
   claim if succeeds {
     result.under_way == during.under_way and @day.under_way == during.under_way
@@ -359,9 +384,7 @@ export fn Director.begin_stop(edit self, now: Minute, task: Task) -> Orders fail
 
   position = task.position(@day.farm) else panic("the turbine has been checked")
   stop = Stop { task, position, start: now, end: now + @day.farm.boat.stop_minutes }
-
-  // The work is counted up to the stop, and then the stop's end is put back for any packing up.
-  var day = Day { ..@day.at(now), under_way: stop }.at(now)
+  var day = @day.at(now).during(stop)
   plan = choose_plan(day, position, @planned)
   if task is not :collect(_) and not is_safe(plan.stops, day, position) { fail :no_time_to_collect }
 

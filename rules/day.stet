@@ -13,6 +13,9 @@ pub data Day {
   roster: Roster,
   turbines: Map<Text, Turbine>,
   now: Minute = 0,
+  // The latest call for orders or for a stop set the clock back. Either its time or the one before
+  // was wrong, and there's no telling which.
+  is_set_back: Bool = false,
   forecast: List<SeaState> = [],
   // The stop that the boat has begun and not yet ended.
   under_way: Stop? = none,
@@ -68,7 +71,7 @@ pub spec fn is_started(day: Day, turbine: Text) -> Bool? {
 }
 
 // This is none if the turbine has no job.
-spec fn work_left(day: Day, turbine: Text) -> Int? {
+pub spec fn work_left(day: Day, turbine: Text) -> Int? {
   state = try day.turbines.get(turbine)
   state.job?.minutes_left
 }
@@ -159,9 +162,15 @@ pub fn Day.job(self, turbine: Str) -> edit Job {
   @turbines[turbine].job else panic("the caller has checked that there's a job")
 }
 
-// Nothing that safety rests on has changed, but the time and the end of the stop under way.
-spec fn only_time_has_passed(after: Day, before: Day, now: Minute) -> Bool {
-  identical(after, Day { ..before, now, turbines: after.turbines, under_way: after.under_way })
+// Nothing that safety rests on has changed, but the clock and the end of the stop under way.
+spec fn only_time_has_passed(after: Day, before: Day) -> Bool {
+  identical(after, Day {
+    ..before,
+    now: after.now,
+    is_set_back: after.is_set_back,
+    turbines: after.turbines,
+    under_way: after.under_way,
+  })
     and is_same_stop(after.under_way, before.under_way)
     and (if after.under_way is some(stop) { stop.end == due_to_end_at(stop, after) })
     and every name: Text {
@@ -172,10 +181,21 @@ spec fn only_time_has_passed(after: Day, before: Day, now: Minute) -> Bool {
     }
 }
 
-// Brings the jobs up to date. A clock that has been set back is believed, since ignoring it would
-// let one wrong time far in the future spoil every later order.
-pub fn Day.pass_time(edit self, now: Minute) {
-  claim only_time_has_passed(self, old self, now)
+// No work is counted unless the clock moves on from a time that can be trusted.
+pub spec fn counts_no_work_twice(after: Day, before: Day, turbine: Text) -> Bool {
+  if before.is_set_back or after.now <= before.now {
+    work_left(after, turbine) == work_left(before, turbine)
+  } else {
+    true
+  }
+}
+
+// Brings the jobs up to date. Reports are often keyed in late, so a time before the clock's is
+// taken as the clock's.
+pub fn Day.pass_time(edit self, time: Minute) {
+  claim only_time_has_passed(self, old self)
+  claim @now == max(time, old @now) and @is_set_back == old @is_set_back
+  claim every name: Text { counts_no_work_twice(self, old self, name) }
 
   // Only a job's own team gets any of it done.
   claim every name: Text {
@@ -184,13 +204,14 @@ pub fn Day.pass_time(edit self, now: Minute) {
 
   // No earlier time, right or wrong, holds the boat for longer than a whole stop could take.
   claim if @under_way is some(stop) {
-    stop.end <= now + @farm.boat.pack_up_minutes + @farm.boat.stop_minutes
+    stop.end <= @now + @farm.boat.pack_up_minutes + @farm.boat.stop_minutes
   }
 
+  now = max(time, @now)
   for name, edit turbine in @turbines {
     is_interrupted = @under_way is some(stop) and stop.task.is_at(name)
     has_team = @roster.has_any_on(name, turbine.job?.team else [])
-    if has_team and not is_interrupted { turbine.count_work(@now, now) }
+    if has_team and not is_interrupted and not @is_set_back { turbine.count_work(@now, now) }
   }
 
   @now = now
@@ -202,12 +223,27 @@ pub fn Day.pass_time(edit self, now: Minute) {
   }
 }
 
-// Returns a copy that's been brought up to `now`.
+// Returns a copy whose clock shows `now`, to write orders from. This may set the clock back, or
+// else one wrong time far in the future would spoil every later order.
 pub fn Day.at(self, now: Minute) -> Day {
-  claim only_time_has_passed(result, self, now)
+  claim only_time_has_passed(result, self)
+  claim result.now == now and result.is_set_back == (now < @now)
+  claim every name: Text { counts_no_work_twice(result, self, name) }
 
-  var day = copy self
+  var day = Day { ..self, now: min(now, @now) }
   day.pass_time(now)
+  day.is_set_back = now < @now
+  day
+}
+
+// Returns a copy with `stop` under way, and its end put back for any packing up.
+pub fn Day.during(self, stop: Stop) -> Day {
+  claim only_time_has_passed(result, Day { ..self, under_way: stop })
+  claim result.now == @now and result.is_set_back == @is_set_back
+  claim every name: Text { counts_no_work_twice(result, self, name) }
+
+  var day = Day { ..self, under_way: stop }
+  day.pass_time(@now)
   day
 }
 

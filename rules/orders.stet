@@ -2,7 +2,7 @@
 
 import ./day {
   Day, can_pack_from, is_consistent, is_half_done, is_halted, is_manned, is_occupied, is_started,
-  may_restart, needs_head_count, told_to_pack_at,
+  may_restart, needs_head_count, told_to_pack_at, work_left,
 }
 import ./farm { Point }
 import ./safety { brings_everyone_back, fetches_those_out, is_safe, stays_calm }
@@ -158,12 +158,16 @@ spec fn is_fair(notice: Notice, turbine: Text, stops: [Stop], day: Day) -> Bool 
     and notice.pack_up_at >= can_pack_from(day, turbine)
 }
 
-// Each team is taken to pack up when its latest notice said.
+// Each team is taken to pack up when its latest notice said. Orders that set the clock back may
+// have been given later than they say, so they can only put that off.
 pub spec fn remembers_notices(after: Day, before: Day, notices: Map<Text, Notice>) -> Bool {
   every turbine: Text {
     if before.turbines.has(turbine) {
+      was = told_to_pack_at(before, turbine)
+      told = notices.get(turbine)?.pack_up_at
+      is_later = was is some(old_minute) and told is some(minute) and minute > old_minute
       told_to_pack_at(after, turbine)
-        == (notices.get(turbine)?.pack_up_at else told_to_pack_at(before, turbine))
+        == if is_later or not after.is_set_back { told else was } else { was }
     }
   }
 }
@@ -349,6 +353,7 @@ pub fn note_orders(edit day: Day, orders: Orders) {
     needs_head_count(day, name) == needs_head_count(old day, name)
   }
 
+  claim every name: Text { work_left(day, name) == work_left(old day, name) }
   claim remembers_restarts(day, old day, orders.turbines)
   claim remembers_notices(day, old day, orders.notices)
 
@@ -356,19 +361,26 @@ pub fn note_orders(edit day: Day, orders: Orders) {
     invariant every other: Text {
       identical(
         day.turbines.get(other),
-        (old day).turbines.get(other)
-          .map(was => if _rest.has(other) { was } else { noted(was, other, orders) }),
+        (old day).turbines.get(other).map(was => if _rest.has(other) {
+          was
+        } else {
+          noted(was, other, orders, day.is_set_back)
+        }),
       )
     }
 
-    turbine = noted(turbine, name, orders)
+    turbine = noted(turbine, name, orders, day.is_set_back)
   }
 }
 
-fn noted(take turbine: Turbine, name: Text, orders: Orders) -> Turbine {
+fn noted(take turbine: Turbine, name: Text, orders: Orders, is_set_back: Bool) -> Turbine {
   command = orders.turbines.get(name)
   if command == :restart { turbine.rotor = :released }
   if command == :halt and turbine.rotor == :released { turbine.rotor = :recalled }
-  if orders.notices.get(name) is some(notice) { turbine.pack_up_at = notice.pack_up_at }
+  if orders.notices.get(name) is some(notice) {
+    puts_off = turbine.pack_up_at is some(minute) and minute < notice.pack_up_at
+    if puts_off or not is_set_back { turbine.pack_up_at = notice.pack_up_at }
+  }
+
   turbine
 }

@@ -82,3 +82,39 @@ test "one wrong time for orders or a stop takes nothing off a team's work or its
   // From then on their work counts again.
   expect director.orders(now + 30, at_a1).notices["A1"].pack_up_at == now + 140
 }
+
+test "a team that had no notice doesn't count as packing from a time in the past" {
+  var director = both_on_a1()
+  director.report_transfer(100, "Cai", :aboard, :on_turbine("A1"))
+  director.set_forecast([])
+  _ = if each(false, true) {
+    director.orders(10, at_a1)
+  } else {
+    director.begin_stop(10, :collect("A1"))
+  }
+
+  expect director.orders(110, at_a1).notices["A1"] == Notice { pack_up_at: 110, collect_at: 130 }
+}
+
+test "orders that set the clock back can still send a team back to work" {
+  var director = both_on_a1()
+  director.set_forecast([])
+  _ = director.orders(100, at_a1)
+  director.set_forecast(calm_until(600))
+  expect director.orders(10, at_a1).notices["A1"].pack_up_at == 150
+
+  director.set_forecast([])
+  expect director.orders(120, at_a1).notices["A1"] == Notice { pack_up_at: 120, collect_at: 140 }
+}
+
+test "a report with a time far in the future blocks nothing" {
+  var director = both_on_a1()
+  director.report_transfer(1_000_000, "Cai", :aboard, :ashore)
+  orders = director.orders(101, at_a1)
+  expect orders.at_risk.is_empty() and orders.window_end == 600
+
+  director.report_progress(102, "A1", 138)
+  for now in [102, 130] {
+    expect director.orders(now, at_a1).notices["A1"].pack_up_at == 240
+  }
+}
