@@ -1,6 +1,6 @@
 import /crewboat { Director }
 import /rules/turbine { Command }
-import ./fixtures { all_aboard, calm_until, miles_out }
+import ./fixtures { all_aboard, bound_for_a1, calm_until, harbor, miles_out, schedule }
 
 fn command_for_a(edit director: Director) -> Command {
   director.orders(0, miles_out(0)).turbines["A"]
@@ -103,4 +103,22 @@ test "a halt report doesn't undo a clearance to restart" {
   expect director.orders(0, miles_out(6)).turbines["A"] == :halt
   director.report_halted("A")
   expect director.begin_stop(0, :drop_off("A")).turbines["A"] == :stay_halted
+}
+
+test "a turbine that someone else halted isn't cleared to restart until a job on it is closed" {
+  var director = bound_for_a1()
+  director.report_halted("A1")
+  expect director.orders(0, harbor).turbines["A1"] != :restart
+
+  director.assign_job(0, "A1", ["Ana"], 200)
+  planned = director.orders(0, harbor)
+  expect schedule(planned)[0] == "30 drop off at A1" and planned.turbines["A1"] == :halt
+
+  director.report_halted("A1")
+  director.set_forecast(calm_until(60))
+  canceled = director.orders(5, harbor)
+  expect canceled.canceled_drop_offs == ["A1"] and canceled.turbines["A1"] != :restart
+
+  director.close_job("A1")
+  expect director.orders(5, harbor).turbines["A1"] == :restart
 }
