@@ -55,6 +55,10 @@ type Trial {
   halted: Set<Text> = Set(),
   // The turbines that the control room has leave to restart.
   may_restart: Set<Text> = Set(),
+  // The turbines whose latest command since they last ran was anything but to keep running.
+  commanded: Set<Text> = Set(),
+  // The turbines that someone else halted, and which nobody has since shown to be fit to run.
+  faulty: Set<Text> = Set(),
   // When each team counts as packing up from.
   notices: Map<Text, Int> = Map(),
   teams: Map<Text, List<Text>> = Map(),
@@ -242,15 +246,19 @@ fn Trial.make(edit self, call: Call) {
       @director.close_job(tower.label())
       _ = @teams.swap_remove(tower.label())
       _ = @half_done.swap_remove(tower.label())
+      _ = @faulty.swap_remove(tower.label())
     }
     :halted(tower) => {
       @director.report_halted(tower.label())
       if not @may_restart.has(tower.label()) { @halted.add(tower.label()) }
+      if not @commanded.has(tower.label()) { @faulty.add(tower.label()) }
     }
     :running(tower) => {
       @director.report_running(tower.label())
       _ = @halted.swap_remove(tower.label())
       _ = @may_restart.swap_remove(tower.label())
+      _ = @commanded.swap_remove(tower.label())
+      _ = @faulty.swap_remove(tower.label())
     }
     :request(tower, stock) => @director.request_parts(@now, tower.label(), stock)
     :loaded(tower) => @director.report_parts_loaded(tower.label())
@@ -304,6 +312,13 @@ fn Trial.check_commands(edit self, orders: Orders) {
       expect command == if @halted.has(turbine) { :stay_halted } else { :halt }
     } else if not orders.stops.any(stop => stop.task == :drop_off(turbine)) {
       expect command is :keep_running | :restart
+    }
+
+    if @faulty.has(turbine) { expect command is not :keep_running | :halt_at(_) | :restart }
+    if command == :keep_running {
+      _ = @commanded.swap_remove(turbine)
+    } else {
+      @commanded.add(turbine)
     }
 
     if command is not :halt | :stay_halted { _ = @halted.swap_remove(turbine) }
@@ -463,5 +478,30 @@ test "the rules hold when a drop-off's transfers go astray" (
   for call in transfers + during[..] + [Call.end, :close(tower)] + after {
     trial.attempt(call)
     trial.ask()
+  }
+}
+
+// What can befall one turbine, so that a short list of them goes through its commands in any order.
+const turbine_events: List<Call> = [
+  :halted(:a),
+  :running(:a),
+  :assign(:a, 0, 0, 60),
+  :close(:a),
+  :forecast(0),
+  :forecast(300),
+  :sail(0),
+  :sail(6),
+  :begin_drop_off(:a),
+  :end,
+  :count(:a, 0),
+]
+
+type Event = Int where 0 <= it <= 10
+
+test "the rules hold whoever halts and starts a turbine" (events: List<(Event, Bool)>) {
+  var trial = Trial.new(false)
+  for (event, asks) in events {
+    trial.attempt(turbine_events[event])
+    if asks { trial.ask() }
   }
 }
