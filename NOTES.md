@@ -3,16 +3,19 @@
 ## Open questions
 - **Should every team pack up at once when anyone is at risk?** Each works until just before its own
   collection, so the boat can't make use of time that it gains, as when a drop-off is canceled.
-- **May the library restart a turbine that someone else halted?** It clears any empty one with no
-  started job, even if it was stopped for a fault. It could clear only those that it told to halt.
+- **Whose is a halt that comes after "may run until" or "restart"?** The ticket only makes it someone
+  else's after "keep running" or no command. So a turbine that trips while it waits for its drop-off, or
+  after a restart that was never reported as running, may still be cleared to restart.
 
 ## Rules that must always hold
 1. A team is dropped off only if a plan exists to collect everyone within the current weather window.
-2. A turbine is never cleared to restart while anyone is on it or it needs a head count.
+2. No turbine is cleared to restart, or left to the control room, while anyone is on it or it needs a
+   head count.
 3. Each technician is always recorded in exactly one place.
 4. Nobody is left out silently: everyone on a turbine is due to be collected within the window, or
    is named as at risk.
-5. Nobody is cleared to step onto a turbine that isn't known to be halted.
+5. Nobody is cleared to step onto a turbine that isn't known to be halted, or that the control room
+   is free to start.
 6. A team gets its time to pack up before the boat is due to collect it.
 7. One wrong time in the past never shortens a team's time to pack up.
 
@@ -43,7 +46,7 @@
 - A job that was cut short keeps its turbine halted until the operator closes it.
 - A team whose parts can't be fitted in is collected without waiting for them.
 - A halted turbine stays halted while a drop-off there is planned. Otherwise it's cleared to restart
-  once it's empty, with no stop under way, no started job and no head count needed, whoever halted it.
+  once it's empty, with no stop under way, no started job and no head count needed.
 - A turbine needs a head count once a drop-off there ends, even a canceled one, without all of the team
   that it was cleared for recorded on it. Only a later count that matches the record ends the need. A
   count may be given at any time, and the need for one changes no plan and refuses no stop.
@@ -52,8 +55,12 @@
   risk once they're reported on the turbine.
 - A collection is cleared even if it's early. Its team is told to pack up at once, and the stop's
   usual time only begins when they've done so, or have all been reported off.
-- Once a turbine is cleared to restart, a report that it has halted is accepted but doesn't count,
-  until it has been reported running or told to halt again.
+- A halt is someone else's if it's reported when the turbine's latest command was to keep running, or
+  when it has had none since it was last reported running. It stays so until the turbine is reported
+  running or a job on it is closed. Until then it's told "not needed" wherever it would have been
+  cleared to restart, and it's held halted as soon as a drop-off is planned there.
+- After "restart" or "not needed" the control room is free to start the turbine. A report that it has
+  halted is then accepted but doesn't count, until it has been reported running or told to halt again.
 - A report of a halt doesn't name the command that it answers, so one that was sent before the latest
   command to halt is believed.
 - Plans don't wait for a turbine to halt. A drop-off may be ordered for this minute at one that's

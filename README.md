@@ -74,14 +74,18 @@ can one that's too early but no earlier than its clock, so ask for orders often.
 - **A turbine is told to halt while anyone is on it,** the boat is at its ladder, it needs a head
   count, or it has an open job that someone has been up for. It's told to stay halted instead only if
   it's known to be halted. It's also told to halt once a planned drop-off is `halt_minutes` away or
-  less. With none of those, it's left running or cleared to restart.
+  less. With none of those, it's left running, cleared to restart or left to the control room.
+- **A turbine that someone else halted is never told that it may run,** until it's reported running or
+  a job on it is closed. It's held halted for any planned drop-off, and when nothing holds it, the
+  command is `NotNeeded`, which leaves the choice to the control room. A halt is someone else's just if
+  it's reported after a command to keep running, or with no command since the turbine last ran.
 - **A drop-off that leaves anyone unaccounted for calls for a head count.** If it ends without all of
   the team that it was cleared for recorded on the turbine, the orders list that turbine until a count
   is accepted. A count is accepted just if it's the number recorded there.
 - **Nobody is cleared to step onto a turbine that isn't known to be halted.** Only `report_halted`
   makes that known, and it's forgotten on `report_running`, or once the turbine is told anything but
-  to stay halted. A drop-off that's under way is then canceled in the next orders. After a clearance
-  to restart, no report of a halt counts until the turbine is reported running or is told to halt.
+  to stay halted. A drop-off that's under way is then canceled in the next orders. After `Restart`
+  or `NotNeeded`, no report of a halt counts until the turbine is reported running or is told to halt.
 - **A drop-off is only cleared with its whole team** aboard or already on that turbine.
 - **Each technician is recorded in exactly one place,** which changes only when a transfer from that
   place is reported for them. There's a seat for each of them.

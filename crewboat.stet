@@ -4,20 +4,20 @@ import ./planning/planner { choose_plan }
 import ./rules/collections { loses_no_time }
 import ./rules/day {
   Day, counts_no_work_twice, hastens_no_packing, is_consistent, is_half_done, is_halted,
-  is_landing_short, is_manned, is_started, is_team_at_hand, may_restart, needs_head_count, team_of,
-  told_to_pack_at,
+  is_halted_by_others, is_landing_short, is_manned, is_started, is_team_at_hand, last_command,
+  may_restart, needs_head_count, team_of, told_to_pack_at,
 }
 import ./rules/farm { Farm, Point }
 import ./rules/orders {
   Orders, accounts_for_everyone, gives_time_to_pack, halts_just_as_needed, is_window_end,
-  lists_head_counts, note_orders, remembers_notices, remembers_restarts, only_trusts_held_turbines,
+  lists_head_counts, note_orders, remembers_notices, remembers_commands, only_trusts_held_turbines,
   protects_everyone, reports_lost_drop_offs, stops_unsafe_landing, write_orders,
 }
 import ./rules/problem { Problem }
 import ./rules/roster { Place, Roster, find_repeat, has_repeat }
 import ./rules/safety { brings_everyone_back, fetches_everyone, is_safe }
 import ./rules/stop { Stop, Task, is_in_place, is_same_stop }
-import ./rules/turbine { Job, Stock }
+import ./rules/turbine { Job, Stock, frees_to_start }
 import ./rules/units { Minute, Minutes }
 import ./rules/weather { SeaState }
 
@@ -88,7 +88,20 @@ pub type Director { day: Day, planned: List<Task> = [] }
   }
   // Leave to restart stands until it's used, or is taken back by the orders.
   claim every method except [orders, begin_stop, report_running] {
-    every name: Text { may_restart(@day, name) == may_restart(old @day, name) }
+    every name: Text {
+      may_restart(@day, name) == may_restart(old @day, name)
+        and last_command(@day, name) == last_command(old @day, name)
+    }
+  }
+  // A turbine that the control room was last told it may start never counts as halted.
+  claim every name: Text {
+    if frees_to_start(last_command(@day, name)) { may_restart(@day, name) }
+  }
+  // No order changes whose halt it is.
+  claim every method except [report_halted, report_running, close_job] {
+    every name: Text {
+      is_halted_by_others(@day, name) == is_halted_by_others(old @day, name)
+    }
   }
 
 // Starts with the technicians ashore. Each keeps a seat all day, so there's always room to fetch
@@ -111,7 +124,11 @@ export fn Director.new(farm: Farm, technicians: [Text]) -> Director fails Proble
 
   claim if succeeds {
     every name: Text {
-      not is_halted(result.day, name) and told_to_pack_at(result.day, name) is none
+      not is_halted(result.day, name)
+        and last_command(result.day, name) is none
+        and not is_halted_by_others(result.day, name)
+        and not needs_head_count(result.day, name)
+        and told_to_pack_at(result.day, name) is none
     }
   }
 
@@ -251,12 +268,22 @@ export fn Director.close_job(edit self, turbine: Str) fails Problem {
     }
   }
 
+  claim if succeeds {
+    every name: Text {
+      is_halted_by_others(@day, name) == (name != turbine and is_halted_by_others(old @day, name))
+    }
+  }
+
   @day.check_job(turbine)
-  @day.turbines[turbine].job = none
+  edit state = @day.turbines[turbine]
+  (state.job, state.is_halted_by_others) = (none, false)
 }
 
-// Records that a turbine has come to a stop. One that was cleared to restart may be about to turn,
-// so this doesn't count until it has been reported running or told to halt again.
+// Records that a turbine has come to a stop. One that was cleared to restart or left to the control
+// room may be about to turn, so this doesn't count until it has been reported running or told to
+// halt again. If it was last told to keep running, or has had no command since it last ran, the
+// halt is someone else's. It isn't then cleared to restart until it's reported running or a job on
+// it is closed.
 export fn Director.report_halted(edit self, turbine: Str) fails Problem {
   claim succeeds == @day.farm.turbines.has(turbine)
   claim if succeeds {
@@ -266,9 +293,19 @@ export fn Director.report_halted(edit self, turbine: Str) fails Problem {
     }
   }
 
+  claim if succeeds {
+    every name: Text {
+      is_unasked =
+        last_command(old @day, name) is none or last_command(old @day, name) == :keep_running
+      is_halted_by_others(@day, name)
+        == (is_halted_by_others(old @day, name) or (name == turbine and is_unasked))
+    }
+  }
+
   @day.check_turbine(turbine)
   edit state = @day.turbines[turbine]
   if state.rotor != :released { state.rotor = :halted }
+  if state.last_command is none | some(:keep_running) { state.is_halted_by_others = true }
 }
 
 // Records that a turbine is turning. They all are at first.
@@ -282,8 +319,15 @@ export fn Director.report_running(edit self, turbine: Str) fails Problem {
     may_restart(@day, name) == (name != turbine and may_restart(old @day, name))
   }
 
+  claim every name: Text {
+    is_halted_by_others(@day, name) == (name != turbine and is_halted_by_others(old @day, name))
+      and last_command(@day, name)
+        == if name == turbine { none } else { last_command(old @day, name) }
+  }
+
   @day.check_turbine(turbine)
-  @day.turbines[turbine].rotor = :running
+  edit state = @day.turbines[turbine]
+  (state.rotor, state.last_command, state.is_halted_by_others) = (:running, none, false)
 }
 
 // Replaces the forecast. Any time that it doesn't cover counts as too rough.
@@ -307,7 +351,7 @@ export fn Director.orders(edit self, now: Minute, boat: Point) -> Orders {
   claim lists_head_counts(result.head_counts, known)
   claim halts_just_as_needed(result.turbines, result.stops, known)
   claim only_trusts_held_turbines(@day, result.turbines)
-  claim remembers_restarts(@day, old @day, result.turbines)
+  claim remembers_commands(@day, old @day, result.turbines)
   claim gives_time_to_pack(result.notices, result.stops, known)
   claim remembers_notices(@day, old @day, result.notices)
   claim stops_unsafe_landing(result.canceled_drop_offs, result.stops, known)
@@ -345,7 +389,7 @@ export fn Director.begin_stop(edit self, now: Minute, task: Task) -> Orders fail
   claim if succeeds { lists_head_counts(result.head_counts, during) }
   claim if succeeds { halts_just_as_needed(result.turbines, result.stops, during) }
   claim if succeeds { only_trusts_held_turbines(@day, result.turbines) }
-  claim if succeeds { remembers_restarts(@day, old @day, result.turbines) }
+  claim if succeeds { remembers_commands(@day, old @day, result.turbines) }
   claim if succeeds { gives_time_to_pack(result.notices, result.stops, during) }
   claim if succeeds { remembers_notices(@day, old @day, result.notices) }
   claim if succeeds {

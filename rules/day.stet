@@ -4,7 +4,7 @@ import ./farm { Farm, Point }
 import ./problem { Problem }
 import ./roster { Roster }
 import ./stop { Stop, Task, is_in_place, is_same_stop, visits }
-import ./turbine { Job, Turbine }
+import ./turbine { Command, Job, Turbine }
 import ./units { Minute }
 import ./weather { SeaState, window_end }
 
@@ -40,6 +40,16 @@ pub spec fn is_halted(day: Day, turbine: Text) -> Bool {
 // turbine never counts as halted.
 pub spec fn may_restart(day: Day, turbine: Text) -> Bool {
   day.turbines.get(turbine)?.rotor == :released
+}
+
+pub spec fn is_halted_by_others(day: Day, turbine: Text) -> Bool {
+  day.turbines.get(turbine)?.is_halted_by_others == true
+}
+
+// This is none if the turbine has had no command since it was last reported running.
+pub spec fn last_command(day: Day, turbine: Text) -> Command? {
+  state = try day.turbines.get(turbine)
+  state.last_command
 }
 
 pub spec fn is_manned(day: Day, turbine: Text) -> Bool {
@@ -175,6 +185,8 @@ spec fn only_time_has_passed(after: Day, before: Day) -> Bool {
     and (if after.under_way is some(stop) { stop.end == due_to_end_at(stop, after) })
     and every name: Text {
       after.turbines.get(name)?.rotor == before.turbines.get(name)?.rotor
+        and last_command(after, name) == last_command(before, name)
+        and is_halted_by_others(after, name) == is_halted_by_others(before, name)
         and told_to_pack_at(after, name) == told_to_pack_at(before, name)
         and is_started(after, name) == is_started(before, name)
         and needs_head_count(after, name) == needs_head_count(before, name)
@@ -209,6 +221,8 @@ pub fn Day.pass_time(edit self, time: Minute) {
 
   now = max(time, @now)
   for name, edit turbine in @turbines {
+    invariant every other: Text { is_started(self, other) == is_started(old self, other) }
+
     is_interrupted = @under_way is some(stop) and stop.task.is_at(name)
     has_team = @roster.has_any_on(name, turbine.job?.team else [])
     if has_team and not is_interrupted and not @is_set_back { turbine.count_work(@now, now) }

@@ -1,13 +1,13 @@
 // What the director tells the boat, the teams and the control room.
 
 import ./day {
-  Day, can_pack_from, is_consistent, is_half_done, is_halted, is_manned, is_occupied, is_started,
-  may_restart, needs_head_count, told_to_pack_at, work_left,
+  Day, can_pack_from, is_consistent, is_half_done, is_halted, is_halted_by_others, is_manned,
+  is_occupied, is_started, last_command, may_restart, needs_head_count, told_to_pack_at, work_left,
 }
 import ./farm { Point }
 import ./safety { brings_everyone_back, fetches_those_out, is_safe, stays_calm }
 import ./stop { Plan, Stop, Task }
-import ./turbine { Command, Turbine }
+import ./turbine { Command, Turbine, frees_to_start }
 import ./units { Minute }
 import ./weather { is_calm }
 
@@ -50,7 +50,8 @@ pub spec fn lists_head_counts(listed: [Text], day: Day) -> Bool {
   every turbine: Text { listed.has(turbine) == needs_head_count(day, turbine) }
 }
 
-// A turbine that may be half taken apart is held still too. One that nothing needs is left to run.
+// A turbine that may be half taken apart is held still too. One that nothing needs is left to run,
+// or to the control room if someone else halted it.
 pub spec fn halts_just_as_needed(commands: Map<Text, Command>, stops: [Stop], day: Day) -> Bool {
   (every turbine: Text { commands.has(turbine) == day.farm.turbines.has(turbine) })
     and every turbine, command in commands { is_called_for(command, turbine, stops, day) }
@@ -61,11 +62,13 @@ spec fn is_called_for(command: Command, turbine: Text, stops: [Stop], day: Day) 
     holds_still(command, day, turbine)
   } else if stops.first_where(stop => stop.task == :drop_off(turbine)) is some(stop) {
     halt_by = stop.start - day.farm.boat.halt_minutes
-    if day.now < halt_by and not is_halted(day, turbine) {
+    if day.now < halt_by and not is_halted(day, turbine) and not is_halted_by_others(day, turbine) {
       command is :halt_at(minute) and minute == halt_by
     } else {
       holds_still(command, day, turbine)
     }
+  } else if is_halted_by_others(day, turbine) {
+    command == :not_needed
   } else {
     command == if day.turbines.get(turbine)?.rotor == :running { :keep_running } else { :restart }
   }
@@ -83,20 +86,21 @@ pub spec fn only_trusts_held_turbines(day: Day, commands: Map<Text, Command>) ->
   }
 }
 
-// Leave to restart stands until an order to halt takes it back.
-pub spec fn remembers_restarts(after: Day, before: Day, commands: Map<Text, Command>) -> Bool {
+// Each command is remembered, and leave to restart stands until an order to halt takes it back.
+pub spec fn remembers_commands(after: Day, before: Day, commands: Map<Text, Command>) -> Bool {
   every turbine: Text {
     if before.turbines.has(turbine) {
-      may_restart(after, turbine)
-        == (commands.get(turbine) == :restart
-          or (may_restart(before, turbine) and commands.get(turbine) != :halt))
+      command = commands.get(turbine)
+      last_command(after, turbine) == command
+        and may_restart(after, turbine)
+          == (frees_to_start(command) or (may_restart(before, turbine) and command != :halt))
     }
   }
 }
 
 // Any other command would let a halted turbine turn without that being noted.
 spec fn holds_or_restarts(command: Command?, day: Day, turbine: Text) -> Bool {
-  if is_halted(day, turbine) { command == :stay_halted or command == :restart } else { true }
+  if is_halted(day, turbine) { command == :stay_halted or frees_to_start(command) } else { true }
 }
 
 // A drop-off that's under way is called off unless its turbine is halted and there's a way back.
@@ -345,7 +349,8 @@ pub fn note_orders(edit day: Day, orders: Orders) {
   claim identical(day, Day { ..old day, turbines: day.turbines })
   claim every name: Text { day.turbines.has(name) == (old day).turbines.has(name) }
   claim every name: Text {
-    is_halted(day, name) == (is_halted(old day, name) and orders.turbines.get(name) != :restart)
+    is_halted(day, name)
+      == (is_halted(old day, name) and not frees_to_start(orders.turbines.get(name)))
   }
 
   claim every name: Text { is_started(day, name) == is_started(old day, name) }
@@ -354,7 +359,11 @@ pub fn note_orders(edit day: Day, orders: Orders) {
   }
 
   claim every name: Text { work_left(day, name) == work_left(old day, name) }
-  claim remembers_restarts(day, old day, orders.turbines)
+  claim every name: Text {
+    is_halted_by_others(day, name) == is_halted_by_others(old day, name)
+  }
+
+  claim remembers_commands(day, old day, orders.turbines)
   claim remembers_notices(day, old day, orders.notices)
 
   for name, edit turbine in day.turbines {
@@ -375,7 +384,8 @@ pub fn note_orders(edit day: Day, orders: Orders) {
 
 fn noted(take turbine: Turbine, name: Text, orders: Orders, is_set_back: Bool) -> Turbine {
   command = orders.turbines.get(name)
-  if command == :restart { turbine.rotor = :released }
+  turbine.last_command = command
+  if command == :restart or command == :not_needed { turbine.rotor = :released }
   if command == :halt and turbine.rotor == :released { turbine.rotor = :recalled }
   if orders.notices.get(name) is some(notice) {
     puts_off = turbine.pack_up_at is some(minute) and minute < notice.pack_up_at

@@ -7,7 +7,8 @@ import ./units { Minute, Minutes }
 pub type Rotor =
   | running
   | halted
-  // It was cleared to restart, so it may be turning even though that hasn't been reported.
+  // It was cleared to restart or left to the control room, so it may be turning even though that
+  // hasn't been reported.
   | released
   // It was released, and has since been told to halt. It's not yet known to have done so.
   | recalled
@@ -29,6 +30,10 @@ pub fn Job.needs_parts(self) -> Bool { @has_parts_at_harbor or @has_parts_aboard
 
 pub data Turbine {
   rotor: Rotor = :running,
+  // Its latest command since it was last reported running.
+  last_command: Command? = none,
+  // The director didn't ask for its halt, so it may have a fault.
+  is_halted_by_others: Bool = false,
   job: Job? = none,
   // When the latest notice told its team to begin packing up.
   pack_up_at: Int? = none,
@@ -64,19 +69,28 @@ pub type Command =
   | stay_halted
   // It's clear to restart. Report when it's running.
   | restart
+  // The director has no need of its halt, but can't say that it's fit to run, since someone else
+  // halted it. The control room decides. Report if it's started.
+  | not_needed
 
 pub spec fn forbids_turning(command: Command) -> Bool { command is :halt | :stay_halted }
+
+pub spec fn frees_to_start(command: Command?) -> Bool {
+  command == :restart or command == :not_needed
+}
 
 // `halt_by` is when it has to halt for a drop-off, if one is planned.
 pub fn Turbine.command(self, now: Minute, is_manned: Bool, halt_by: Int?) -> Command {
   claim if is_manned or @needs_head_count { forbids_turning(result) }
+  claim if @is_halted_by_others { forbids_turning(result) or result == :not_needed }
 
   is_half_done = @job is some(job) and job.is_started
-  is_due = halt_by is some(minute) and (minute <= now or @rotor == :halted)
+  is_due = halt_by is some(minute) and (minute <= now or @rotor == :halted or @is_halted_by_others)
   if is_manned or @needs_head_count or is_half_done or is_due {
     return if @rotor == :halted { :stay_halted } else { :halt }
   }
 
   if halt_by is some(minute) { return :halt_at(minute) }
+  if @is_halted_by_others { return :not_needed }
   if @rotor == :running { :keep_running } else { :restart }
 }

@@ -311,7 +311,13 @@ fn Trial.check_commands(edit self, orders: Orders) {
     if is_occupied or @half_done.has(turbine) or @uncounted.has(turbine) {
       expect command == if @halted.has(turbine) { :stay_halted } else { :halt }
     } else if not orders.stops.any(stop => stop.task == :drop_off(turbine)) {
-      expect command is :keep_running | :restart
+      expect if @faulty.has(turbine) {
+        command == :not_needed
+      } else {
+        command is :keep_running | :restart
+      }
+    } else {
+      expect command is :halt_at(_) | :halt | :stay_halted
     }
 
     if @faulty.has(turbine) { expect command is not :keep_running | :halt_at(_) | :restart }
@@ -322,7 +328,7 @@ fn Trial.check_commands(edit self, orders: Orders) {
     }
 
     if command is not :halt | :stay_halted { _ = @halted.swap_remove(turbine) }
-    if command == :restart { @may_restart.add(turbine) }
+    if command is :restart | :not_needed { @may_restart.add(turbine) }
     if command == :halt { _ = @may_restart.swap_remove(turbine) }
     expect not (is_occupied and @may_restart.has(turbine))
     if @task == :drop_off(turbine) {

@@ -23,6 +23,7 @@ test "teams are dropped off on the way out, and each turbine halts just before" 
 
 test "a worse forecast cancels a drop-off and frees its turbine" {
   var director = two_jobs()
+  expect director.orders(0, miles_out(0)).turbines["C"] == :halt_at(80)
   director.report_halted("C")
   expect director.orders(0, miles_out(0)).turbines["C"] == :stay_halted
 

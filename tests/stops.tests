@@ -6,6 +6,7 @@ fn ready_at_a() -> Director {
   var director = all_aboard()
   director.set_forecast(calm_until(600))
   director.assign_job(0, "A", ["Ana", "Ben"], 120)
+  expect director.orders(0, miles_out(6)).turbines["A"] == :halt
   director.report_halted("A")
   director
 }

@@ -6,6 +6,18 @@ fn command_for_a(edit director: Director) -> Command {
   director.orders(0, miles_out(0)).turbines["A"]
 }
 
+// Halts A on the director's orders, or else unasked, and returns the command that will free it.
+fn halt_a(edit director: Director, is_ordered: Bool) -> Command {
+  if is_ordered {
+    director.report_transfer(0, "Fay", :aboard, :on_turbine("A"))
+    expect command_for_a(edit director) == :halt
+    director.report_transfer(0, "Fay", :on_turbine("A"), :aboard)
+  }
+
+  director.report_halted("A")
+  if is_ordered { :restart } else { :not_needed }
+}
+
 test "a turbine restarts only when its job is closed and the last technician is off" {
   var director = all_aboard()
   director.assign_job(0, "A", ["Ana", "Ben"], 60)
@@ -51,8 +63,8 @@ test "a turbine is halted if someone turns up on it" {
 
 test "a turbine that was cleared to restart isn't trusted to be still" {
   var director = all_aboard()
-  director.report_halted("A")
-  expect command_for_a(edit director) == :restart
+  release = halt_a(edit director, each(true, false))
+  expect command_for_a(edit director) == release
   director.report_transfer(0, "Ana", :aboard, :on_turbine("A"))
   expect command_for_a(edit director) == :halt
 }
@@ -81,19 +93,19 @@ test "a turbine stays halted until the boat has left its ladder, whatever the st
 
 test "a clearance to restart that was taken back is given again once the turbine isn't needed" {
   var director = all_aboard()
-  director.report_halted("A")
-  expect command_for_a(edit director) == :restart
+  release = halt_a(edit director, each(true, false))
+  expect command_for_a(edit director) == release
   director.report_transfer(0, "Ana", :aboard, :on_turbine("A"))
   expect command_for_a(edit director) == :halt
   director.report_transfer(0, "Ana", :on_turbine("A"), :aboard)
-  expect command_for_a(edit director) == :restart
+  expect command_for_a(edit director) == release
 }
 
 test "a halt report doesn't undo a clearance to restart" {
   var director = all_aboard()
+  release = halt_a(edit director, each(true, false))
   director.assign_job(0, "A", ["Ana"], 60)
-  director.report_halted("A")
-  expect command_for_a(edit director) == :restart
+  expect command_for_a(edit director) == release
 
   // The control room hasn't got to it yet, so the turbine still shows as halted.
   director.report_halted("A")
@@ -108,7 +120,7 @@ test "a halt report doesn't undo a clearance to restart" {
 test "a turbine that someone else halted isn't cleared to restart until a job on it is closed" {
   var director = bound_for_a1()
   director.report_halted("A1")
-  expect director.orders(0, harbor).turbines["A1"] != :restart
+  expect director.orders(0, harbor).turbines["A1"] == :not_needed
 
   director.assign_job(0, "A1", ["Ana"], 200)
   planned = director.orders(0, harbor)
@@ -117,8 +129,35 @@ test "a turbine that someone else halted isn't cleared to restart until a job on
   director.report_halted("A1")
   director.set_forecast(calm_until(60))
   canceled = director.orders(5, harbor)
-  expect canceled.canceled_drop_offs == ["A1"] and canceled.turbines["A1"] != :restart
+  expect canceled.canceled_drop_offs == ["A1"] and canceled.turbines["A1"] == :not_needed
 
   director.close_job("A1")
+  expect director.orders(5, harbor).turbines["A1"] == :restart
+}
+
+test "a halt after a command to keep running is someone else's until the turbine runs again" {
+  var director = all_aboard()
+  expect command_for_a(edit director) == :keep_running
+  director.report_halted("A")
+  for _ in 0..2 { expect command_for_a(edit director) == :not_needed }
+  director.report_running("A")
+  expect command_for_a(edit director) == :keep_running
+}
+
+test "a command from before a turbine last ran doesn't account for a later halt" {
+  var director = all_aboard()
+  _ = halt_a(edit director, true)
+  expect command_for_a(edit director) == :restart
+  director.report_running("A")
+  director.report_halted("A")
+  expect command_for_a(edit director) == :not_needed
+}
+
+test "a turbine that halts ahead of its drop-off was halted for the director" {
+  var director = bound_for_a1()
+  director.assign_job(0, "A1", ["Ana"], 200)
+  expect director.orders(0, harbor).turbines["A1"] == :halt_at(20)
+  director.report_halted("A1")
+  director.set_forecast([])
   expect director.orders(5, harbor).turbines["A1"] == :restart
 }

@@ -176,6 +176,7 @@ impl<'a> Day<'a> {
                     self.director.report_running(turbine)?;
                     self.log(format!("restart {turbine}"));
                 }
+                Command::NotNeeded => panic!("{turbine} was only halted on the director's orders"),
                 Command::KeepRunning | Command::HaltAt(_) | Command::StayHalted => {}
             }
         }
