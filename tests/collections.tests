@@ -1,6 +1,8 @@
 import /crewboat { Director }
 import /rules/orders { Notice }
-import ./fixtures { all_aboard, calm_until, miles_out, put_to_work, schedule }
+import ./fixtures {
+  all_aboard, at_a1, both_on_a1, calm_until, harbor, miles_out, put_to_work, schedule,
+}
 
 fn two_teams_out() -> Director {
   var director = all_aboard()
@@ -118,4 +120,25 @@ test "a wrong time for the start of a stop doesn't put off the other collections
   orders = director.orders(62, miles_out(6))
   expect orders.under_way?.end == 72 and orders.at_risk.is_empty()
   expect schedule(orders) == ["82 collect from B"]
+}
+
+test "a team packs up at once in an alarm, so the boat can use any time that it gains" {
+  var director = both_on_a1()
+  director.set_forecast(calm_until(130))
+  alarm = director.orders(100, harbor)
+  expect alarm.at_risk == ["Ana", "Ben"]
+  expect alarm.notices["A1"] == Notice { pack_up_at: 100, collect_at: 130 }
+
+  early = director.orders(120, at_a1)
+  expect schedule(early) == ["120 collect from A1"] and early.at_risk.is_empty()
+}
+
+test "an alarm is for every team, and one that has begun packing keeps its time" {
+  var director = two_teams_out()
+  _ = director.orders(50, miles_out(6))
+  director.set_forecast(calm_until(160))
+  orders = director.orders(130, miles_out(4))
+  expect orders.at_risk == ["Cai"]
+  expect orders.notices["A"] == Notice { pack_up_at: 120, collect_at: 150 }
+  expect orders.notices["B"] == Notice { pack_up_at: 130, collect_at: 170 }
 }
