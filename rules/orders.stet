@@ -162,6 +162,12 @@ spec fn is_fair(notice: Notice, turbine: Text, stops: [Stop], day: Day) -> Bool 
     and notice.pack_up_at >= can_pack_from(day, turbine)
 }
 
+// While anyone is at risk, no notice leaves a team at work, or has it begin its packing again.
+pub spec fn packs_up_in_alarm(notices: Map<Text, Notice>, at_risk: [Text], day: Day) -> Bool {
+  at_risk.is_empty()
+    or every turbine, notice in notices { notice.pack_up_at == can_pack_from(day, turbine) }
+}
+
 // Each team is taken to pack up when its latest notice said. Orders that set the clock back may
 // have been given later than they say, so they can only put that off.
 pub spec fn remembers_notices(after: Day, before: Day, notices: Map<Text, Notice>) -> Bool {
@@ -218,6 +224,7 @@ pub fn write_orders(day: Day, plan: Plan, previous: [Task]) -> Orders {
   claim reports_lost_drop_offs(result.canceled_drop_offs, previous, result.stops, day)
   claim accounts_for_everyone(result.at_risk, result.stops, day)
   claim gives_time_to_pack(result.notices, result.stops, day)
+  claim packs_up_in_alarm(result.notices, result.at_risk, day)
 
   Orders {
     under_way: day.under_way,

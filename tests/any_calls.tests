@@ -395,6 +395,7 @@ fn Trial.check_notices(edit self, orders: Orders) {
   for turbine, notice in orders.notices {
     expect notice.collect_at - notice.pack_up_at >= 20
     expect notice.pack_up_at >= @now or @notices.get(turbine) == notice.pack_up_at
+    if not orders.at_risk.is_empty() { expect notice.pack_up_at + 20 == @packed_at(turbine) }
     planned = orders.stops.first_where(stop => stop.task == :collect(turbine))?.start
     expect notice.collect_at
       == if @task == :collect(turbine) { @packed_at(turbine) } else { planned }
