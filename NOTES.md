@@ -1,8 +1,6 @@
 # Notes
 
 ## Open questions
-- **Should every team pack up at once when anyone is at risk?** Each works until just before its own
-  collection, so the boat can't make use of time that it gains, as when a drop-off is canceled.
 - **Whose is a halt that comes after "may run until" or "restart"?** The ticket only makes it someone
   else's after "keep running" or no command. So a turbine that trips while it waits for its drop-off, or
   after a restart that was never reported as running, may still be cleared to restart.
@@ -27,6 +25,8 @@
   window, and the other collections are still listed. A collection is never refused for weather.
 - Plans aim to end the margin before the window does. Inside the margin the boat only collects, and
   the alarm is raised only for collections that would end after the window itself.
+- While anyone is at risk, every team that has a notice is told to pack up at once. One that has
+  already begun keeps its earlier time.
 - The boat sails in straight lines at one speed, every stop takes the same time, and each technician
   keeps a seat all day.
 - A turbine has one job at a time. A technician may be on several jobs' teams. A job isn't planned

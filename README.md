@@ -91,7 +91,8 @@ can one that's too early but no earlier than its clock, so ask for orders often.
   place is reported for them. There's a seat for each of them.
 - **Nobody is left out silently.** Those named as at risk are exactly those on a turbine whose
   collection doesn't end inside the window, whose end the orders give exactly. While anyone is, the
-  boat only collects, and only waits for a team to pack up.
+  boat only collects, and only waits for a team to pack up. Every notice then says to pack up at once,
+  or keeps the time of a team that has begun.
 - **A team gets its time to pack up.** Each team that's waiting has a notice, which gives its next
   collection and leaves all of `pack_up_minutes` before it. Packing never counts from before the
   team's latest notice said, and starts afresh when someone steps on. If the boat comes early, the team

@@ -29,7 +29,8 @@ pub data Orders {
   canceled_drop_offs: List<Text>,
   // The first minute that isn't forecast to be calm enough for a transfer.
   window_end: Minute,
-  // Those who won't be collected before the window ends. Raise the alarm if there are any.
+  // Those who won't be collected before the window ends. Raise the alarm if there are any. Every
+  // notice then says to pack up at once.
   at_risk: List<Text>,
 }
 
@@ -226,15 +227,16 @@ pub fn write_orders(day: Day, plan: Plan, previous: [Task]) -> Orders {
   claim gives_time_to_pack(result.notices, result.stops, day)
   claim packs_up_in_alarm(result.notices, result.at_risk, day)
 
+  in_danger = at_risk(day, plan.stops)
   Orders {
     under_way: day.under_way,
     stops: plan.stops,
     turbines: commands(day, plan.stops),
     head_counts: head_counts(day),
-    notices: notices(day, plan),
+    notices: notices(day, plan, is_alarm: not in_danger.is_empty()),
     canceled_drop_offs: canceled_drop_offs(day, plan.stops, previous),
     window_end: day.window_end(),
-    at_risk: at_risk(day, plan.stops),
+    at_risk: in_danger,
   }
 }
 
@@ -269,10 +271,13 @@ fn head_counts(day: Day) -> List<Text> {
   day.turbines.keys().filter(name => day.turbines[name].needs_head_count)
 }
 
-fn notices(day: Day, plan: Plan) -> Map<Text, Notice> {
+fn notices(day: Day, plan: Plan, is_alarm: Bool) -> Map<Text, Notice> {
   proved require fetches_those_out(plan.stops, day)
 
   claim gives_time_to_pack(result, plan.stops, day)
+  claim if is_alarm {
+    every name, notice in result { notice.pack_up_at == can_pack_from(day, name) }
+  }
 
   var by_turbine = Map<Text, Notice>()
   if day.being_collected() is some(name) {
@@ -295,7 +300,7 @@ fn notices(day: Day, plan: Plan) -> Map<Text, Notice> {
     if not is_waiting or by_turbine.has(name) { continue }
 
     stays_packed = day.turbines[name].is_packing(day.now) and not plan.working.has(name)
-    pack_up_at = if stays_packed {
+    pack_up_at = if is_alarm or stays_packed {
       day.packing_from(name)
     } else {
       stop.start - day.farm.boat.pack_up_minutes
