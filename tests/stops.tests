@@ -1,6 +1,6 @@
 import /crewboat { Director }
 import /rules/orders { Notice }
-import ./fixtures { all_aboard, calm_until, miles_out, put_to_work, schedule }
+import ./fixtures { all_aboard, at_a1, calm_until, landing_at_a1, miles_out, put_to_work, schedule }
 
 fn ready_at_a() -> Director {
   var director = all_aboard()
@@ -84,6 +84,17 @@ test "a drop-off under way is canceled while its turbine is reported running" {
 
   director.report_halted("A")
   expect director.orders(63, miles_out(6)).canceled_drop_offs.is_empty()
+}
+
+test "a drop-off under way is canceled while its turbine has no job, and is still collected" {
+  var director = landing_at_a1()
+  director.close_job("A1")
+  orders = director.orders(32, at_a1)
+  expect orders.canceled_drop_offs == ["A1"] and orders.turbines["A1"] == :stay_halted
+  expect schedule(orders) == ["60 collect from A1"]
+
+  director.assign_job(33, "A1", ["Ana", "Ben"], 60)
+  expect director.orders(33, at_a1).canceled_drop_offs.is_empty()
 }
 
 test "the last collection raises no alarm while it's keeping to time" {
