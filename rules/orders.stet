@@ -2,7 +2,8 @@
 
 import ./day {
   Day, can_pack_from, is_consistent, is_half_done, is_halted, is_halted_by_others, is_manned,
-  is_occupied, is_started, last_command, may_restart, needs_head_count, told_to_pack_at, work_left,
+  is_occupied, is_started, last_command, may_restart, needs_head_count, team_of, told_to_pack_at,
+  work_left,
 }
 import ./farm { Point }
 import ./safety { brings_everyone_back, fetches_those_out, is_safe, stays_calm }
@@ -104,11 +105,14 @@ spec fn holds_or_restarts(command: Command?, day: Day, turbine: Text) -> Bool {
   if is_halted(day, turbine) { command == :stay_halted or frees_to_start(command) } else { true }
 }
 
-// A drop-off that's under way is called off unless its turbine is halted and there's a way back.
+// A drop-off that's under way is called off unless it has an open job, a halted turbine and a way
+// back.
 pub spec fn stops_unsafe_landing(canceled: [Text], stops: [Stop], day: Day) -> Bool {
   stop = day.under_way else return true
   :drop_off(turbine) = stop.task else return true
-  may_go_on = is_halted(day, turbine) and brings_everyone_back(stops, day, stop.position)
+  may_go_on = team_of(day, turbine) is not none
+    and is_halted(day, turbine)
+    and brings_everyone_back(stops, day, stop.position)
   canceled.has(turbine) == not may_go_on
 }
 

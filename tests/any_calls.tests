@@ -332,7 +332,7 @@ fn Trial.check_commands(edit self, orders: Orders) {
     if command == :halt { _ = @may_restart.swap_remove(turbine) }
     expect not (is_occupied and @may_restart.has(turbine))
     if @task == :drop_off(turbine) {
-      may_go_on = @halted.has(turbine) and @has_way_back()
+      may_go_on = @teams.has(turbine) and @halted.has(turbine) and @has_way_back()
       expect orders.canceled_drop_offs.has(turbine) == not may_go_on
     }
   }
