@@ -51,8 +51,8 @@
   that it was cleared for recorded on it. Only a later count that matches the record ends the need. A
   count may be given at any time, and the need for one changes no plan and refuses no stop.
 - A drop-off that's under way is listed as canceled for as long as there's no way back, or its
-  turbine isn't known to be halted. Closing its job doesn't cancel it. Its team is only named as at
-  risk once they're reported on the turbine.
+  turbine has no open job or isn't known to be halted. Its collection is still planned. Its team is
+  only named as at risk once they're reported on the turbine.
 - A collection is cleared even if it's early. Its team is told to pack up at once, and the stop's
   usual time only begins when they've done so, or have all been reported off.
 - A halt is someone else's if it's reported when the turbine's latest command was to keep running, or

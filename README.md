@@ -65,7 +65,8 @@ can one that's too early but no earlier than its clock, so ask for orders often.
 - **A drop-off comes with a way back.** A drop-off or a parts run is ordered or cleared only along
   with stops that collect everyone while the forecast stays calm, with the margin to spare. The
   planner's answer is checked for this on every call, and the check is proved to accept just such
-  plans. A drop-off that's under way is canceled when the orders no longer hold such a plan.
+  plans. A drop-off that's under way is canceled when the orders no longer hold such a plan,
+  or its turbine has no open job. Its collection is still planned.
 - **No drop-off is called off silently.** One that was in the last orders is listed as canceled just
   when it's no longer planned or under way, unless its whole team is up there to stay.
 - **All orders can be sailed, even when time is short.** Each stop is where the farm says it

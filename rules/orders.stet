@@ -327,8 +327,9 @@ fn canceled_drop_offs(day: Day, stops: [Stop], previous: [Task]) -> List<Text> {
   })
 
   if day.under_way is some(stop) and stop.task is :drop_off(turbine) {
-    is_still = day.turbines[turbine].rotor == :halted
-    if not is_still or not is_safe(stops, day, stop.position) { canceled.push(turbine) }
+    state = day.turbines[turbine]
+    is_ready = state.job is not none and state.rotor == :halted
+    if not is_ready or not is_safe(stops, day, stop.position) { canceled.push(turbine) }
   }
 
   canceled

@@ -64,6 +64,7 @@ test "a drop-off under way can be canceled, but someone may be on the ladder unt
   var director = ready_at_a()
   expect director.begin_stop(60, :drop_off("A")).canceled_drop_offs.is_empty()
   director.set_forecast(calm_until(70))
+  expect director.orders(61, miles_out(6)).canceled_drop_offs == ["A"]
   director.close_job("A")
   orders = director.orders(62, miles_out(6))
   expect orders.canceled_drop_offs == ["A"] and orders.turbines["A"] == :stay_halted
