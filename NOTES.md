@@ -1,14 +1,18 @@
 # Notes
 
 ## Open questions
-- **Whose is a halt that comes after "may run until" or "restart"?** The ticket only makes it someone
-  else's after "keep running" or no command. So a turbine that trips while it waits for its drop-off, or
-  after a restart that was never reported as running, may still be cleared to restart.
+- **Whose is a halt that comes after "may run until" or "restart"?** The ticket only makes it
+  someone else's after "keep running" or no command. So a turbine that trips while it waits for its
+  drop-off, or after a restart that was never reported as running, may still be cleared to restart.
+- **Should a stop that sets the clock back be trusted?** It's cleared by the weather at the time
+  that it gives, and is taken to have begun then. The next orders cancel a drop-off that has no way
+  back, but expect the stop to end up to `stop_minutes` too soon, which can delay an alarm by that
+  long.
 
 ## Rules that must always hold
 1. A team is dropped off only if a plan exists to collect everyone within the current weather window.
-2. No turbine is cleared to restart, or left to the control room, while anyone is on it or it needs a
-   head count.
+2. No turbine is cleared to restart, or left to the control room, while anyone is on it or it needs
+   a head count.
 3. Each technician is always recorded in exactly one place.
 4. Nobody is left out silently: everyone on a turbine is due to be collected within the window, or
    is named as at risk.
@@ -45,24 +49,26 @@
 - Only the weather limits a team's time on a turbine, so it may work through the night.
 - A job that was cut short keeps its turbine halted until the operator closes it.
 - A team whose parts can't be fitted in is collected without waiting for them.
-- A halted turbine stays halted while a drop-off there is planned. Otherwise it's cleared to restart
-  once it's empty, with no stop under way, no started job and no head count needed.
-- A turbine needs a head count once a drop-off there ends, even a canceled one, without all of the team
-  that it was cleared for recorded on it. Only a later count that matches the record ends the need. A
-  count may be given at any time, and the need for one changes no plan and refuses no stop.
+- A halted turbine stays halted while a drop-off there is planned. Otherwise, unless someone else
+  halted it, it's cleared to restart once it's empty, with no stop under way, no started job and no
+  head count needed.
+- A turbine needs a head count once a drop-off there ends, even a canceled one, without all of the
+  team that it was cleared for recorded on it. Only a later count that matches the record ends the
+  need. A count may be given at any time, and the need for one changes no plan and refuses no stop.
 - A drop-off that's under way is listed as canceled for as long as there's no way back, or its
   turbine has no open job or isn't known to be halted. Its collection is still planned. Its team is
   only named as at risk once they're reported on the turbine.
 - A collection is cleared even if it's early. Its team is told to pack up at once, and the stop's
   usual time only begins when they've done so, or have all been reported off.
-- A halt is someone else's if it's reported when the turbine's latest command was to keep running, or
-  when it has had none since it was last reported running. It stays so until the turbine is reported
-  running or a job on it is closed. Until then it's told "not needed" wherever it would have been
-  cleared to restart, and it's held halted as soon as a drop-off is planned there.
-- After "restart" or "not needed" the control room is free to start the turbine. A report that it has
-  halted is then accepted but doesn't count, until it has been reported running or told to halt again.
-- A report of a halt doesn't name the command that it answers, so one that was sent before the latest
-  command to halt is believed.
+- A halt is someone else's if it's reported when the turbine's latest command was to keep running,
+  or when it has had none since it was last reported running. It stays so until the turbine is
+  reported running or a job on it is closed. Until then it's told "not needed" wherever it would
+  have been cleared to restart, and it's held halted as soon as a drop-off is planned there.
+- After "restart" or "not needed" the control room is free to start the turbine. A report that it
+  has halted is then accepted but doesn't count, until it has been reported running or told to halt
+  again.
+- A report of a halt doesn't name the command that it answers, so one that was sent before the
+  latest command to halt is believed.
 - Plans don't wait for a turbine to halt. A drop-off may be ordered for this minute at one that's
   still turning, and slips until it's reported halted.
 - A transfer is recorded even if it wasn't ordered, and may be between any two places.
@@ -73,5 +79,5 @@
 - A report or an assignment with a time before the director's clock, including the end of a stop, is
   taken as made at the clock's time.
 - Only `orders` and `begin_stop` may set the clock back. When one does, no work is counted until the
-  next of those calls, and its notices never make a team count as packing sooner than it did. So a team
-  that had no notice still counts as having none. Work that was counted stays counted.
+  next of those calls, and its notices never make a team count as packing sooner than it did. So a
+  team that had no notice still counts as having none. Work that was counted stays counted.

@@ -51,15 +51,16 @@ The other calls are `report_progress`, `close_job`, `request_parts`, `report_par
 describes them all, and rules/farm.stet has the settings. The director saves nothing, but the same
 calls always give the same answers, so a log of them will rebuild it after a crash.
 
-A refused call changes nothing, so **correct a refused transfer at once**: the director only plans to
-collect people where it has recorded them. If a drop-off ends without its whole team recorded on the
-turbine, the orders list that turbine in `head_counts` and hold it halted. Find out who is there,
-report any missing transfers, and then give the number to `report_head_count`.
+A refused call changes nothing, so **correct a refused transfer at once**: the director only plans
+to collect people where it has recorded them. If a drop-off ends without its whole team recorded on
+the turbine, the orders list that turbine in `head_counts` and hold it halted. Find out who is
+there, report any missing transfers, and then give the number to `report_head_count`.
 
 A report that's keyed in late is taken as made at the director's clock, and only `orders` and
-`begin_stop` can set that back. One that does is answered for the time it gives, but no work is counted
-until the next of those calls. **Several wrong times in a row can still mislead the director,** and so
-can one that's too early but no earlier than its clock, so ask for orders often.
+`begin_stop` can set that back. One that does is answered for the time it gives, but no work is
+counted until the next of those calls. **Several wrong times in a row can still mislead the
+director,** and so can one that's too early but no earlier than its clock. Ask for orders often, to
+keep the clock close.
 
 ## What's proved
 - **A drop-off comes with a way back.** A drop-off or a parts run is ordered or cleared only along
@@ -73,34 +74,36 @@ can one that's too early but no earlier than its clock, so ask for orders often.
   is, the boat can get there from the last one in time, and everyone who's out has a collection.
   Sailing times are rounded up by at most a meter and a minute.
 - **A turbine is told to halt while anyone is on it,** the boat is at its ladder, it needs a head
-  count, or it has an open job that someone has been up for. It's told to stay halted instead only if
-  it's known to be halted. It's also told to halt once a planned drop-off is `halt_minutes` away or
-  less. With none of those, it's left running, cleared to restart or left to the control room.
-- **A turbine that someone else halted is never told that it may run,** until it's reported running or
-  a job on it is closed. It's held halted for any planned drop-off, and when nothing holds it, the
-  command is `NotNeeded`, which leaves the choice to the control room. A halt is someone else's just if
-  it's reported after a command to keep running, or with no command since the turbine last ran.
-- **A drop-off that leaves anyone unaccounted for calls for a head count.** If it ends without all of
-  the team that it was cleared for recorded on the turbine, the orders list that turbine until a count
-  is accepted. A count is accepted just if it's the number recorded there.
+  count, or it has an open job that someone has been up for. It's told to stay halted instead only
+  if it's known to be halted. It's also told to halt once a planned drop-off is `halt_minutes` away
+  or less. With none of those, it's left running, cleared to restart or left to the control room.
+- **A turbine that someone else halted is never told that it may run,** until it's reported running
+  or a job on it is closed. It's held halted for any planned drop-off, and when nothing holds it,
+  the command is `NotNeeded`, which leaves the choice to the control room. A halt is someone else's
+  just if it's reported after a command to keep running, or with no command since the turbine last
+  ran.
+- **A drop-off that leaves anyone unaccounted for calls for a head count.** If it ends without all
+  of the team that it was cleared for recorded on the turbine, the orders list that turbine until a
+  count is accepted. A count is accepted just if it's the number recorded there.
 - **Nobody is cleared to step onto a turbine that isn't known to be halted.** Only `report_halted`
   makes that known, and it's forgotten on `report_running`, or once the turbine is told anything but
   to stay halted. A drop-off that's under way is then canceled in the next orders. After `Restart`
-  or `NotNeeded`, no report of a halt counts until the turbine is reported running or is told to halt.
+  or `NotNeeded`, no report of a halt counts until the turbine is reported running or is told to
+  halt.
 - **A drop-off is only cleared with its whole team** aboard or already on that turbine.
 - **Each technician is recorded in exactly one place,** which changes only when a transfer from that
   place is reported for them. There's a seat for each of them.
 - **Nobody is left out silently.** Those named as at risk are exactly those on a turbine whose
   collection doesn't end inside the window, whose end the orders give exactly. While anyone is, the
-  boat only collects, and only waits for a team to pack up. Every notice then says to pack up at once,
-  or keeps the time of a team that has begun.
+  boat only collects, and only waits for a team to pack up. Every notice then says to pack up at
+  once, or keeps the time of a team that has begun.
 - **A team gets its time to pack up.** Each team that's waiting has a notice, which gives its next
   collection and leaves all of `pack_up_minutes` before it. Packing never counts from before the
-  team's latest notice said, and starts afresh when someone steps on. If the boat comes early, the team
-  is told to pack up then, and the stop's end allows for that.
+  team's latest notice said, and starts afresh when someone steps on. If the boat comes early, the
+  team is told to pack up then, and the stop's end allows for that.
 - **A time before the director's clock never makes a team count as packing sooner.** No report or
-  assignment sets the clock back. When `orders` or `begin_stop` does, no work is counted up to the next
-  of those calls.
+  assignment sets the clock back. When `orders` or `begin_stop` does, no work is counted up to the
+  next of those calls.
 - **A refused call changes nothing.** A collection from a known turbine is never refused unless
   another stop is under way.
 
@@ -120,8 +123,8 @@ can one that's too early but no earlier than its clock, so ask for orders often.
 - That the planner finds work to do, lets teams work as long as they can, and fetches parts. It's a
   local search, so its plan may not be the best one.
 - Counting the work that's done, keeping track of parts, and that a planned drop-off's team will be
-  back aboard for it. It's only proved that time doesn't count against a job with none of its team up,
-  or just after the clock was set back.
+  back aboard for it. It's only proved that time doesn't count against a job with none of its team
+  up, or just after the clock was set back.
 - That calls don't panic, on generated farms, boats and times.
 - The Rust caller, which also plays out 330 random days. With 300 open jobs, up to 12 teams and up
   to a year of calm seas, a call for orders mostly took under a second, and up to about four.
