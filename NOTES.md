@@ -1,16 +1,11 @@
 # Notes
 
 ## Open questions
-- **Whose is a halt that comes after "may run until" or "restart"?** The ticket only makes it
-  someone else's after "keep running" or no command. So a turbine that trips while it waits for its
-  drop-off, or after a restart that was never reported as running, may still be cleared to restart.
-- **Should a stop that sets the clock back be trusted?** It's cleared by the weather at the time
-  that it gives, and is taken to have begun then. The next orders cancel a drop-off that has no way
-  back, but expect the stop to end up to `stop_minutes` too soon, which can delay an alarm by that
-  long.
+None.
 
 ## Rules that must always hold
-1. A team is dropped off only if a plan exists to collect everyone within the current weather window.
+1. A team is dropped off only if a plan exists to collect everyone within the current weather window
+   and get them home by their shift ends.
 2. No turbine is cleared to restart, or left to the control room, while anyone is on it or it needs
    a head count.
 3. Each technician is always recorded in exactly one place.
@@ -20,6 +15,8 @@
    is free to start.
 6. A team gets its time to pack up before the boat is due to collect it.
 7. One wrong time in the past never shortens a team's time to pack up.
+8. Everyone who isn't ashore is either due home by the end of their shift, or named as over hours.
+9. A shift never puts anyone at risk from the weather, or causes a collection to be refused.
 
 ## Other rules
 - The window runs from now to the first minute that the forecast puts over the wave limit, or doesn't
@@ -29,8 +26,21 @@
   window, and the other collections are still listed. A collection is never refused for weather.
 - Plans aim to end the margin before the window does. Inside the margin the boat only collects, and
   the alarm is raised only for collections that would end after the window itself.
-- While anyone is at risk, every team that has a notice is told to pack up at once. One that has
-  already begun keeps its earlier time.
+- A technician has no shift end until one is set. Any minute will do, even a past one, and it stands
+  until it's changed or cleared, even if they go ashore and come back.
+- The boat is due home at the earliest shift end of anyone who isn't ashore, whether or not they
+  have a job. It's home when it has sailed straight to the harbor from its last stop, planned or
+  under way, or else from where it is. Anyone who isn't ashore and whose shift ends before then is
+  over hours. The very minute is in time, and the margin is for weather only.
+- The boat comes home once, with everybody. It plans no run to land someone early, and doesn't count
+  on anyone going ashore when it loads parts.
+- A drop-off or a stop for parts is only ordered or cleared along with stops that keep the margin and
+  get the boat home when due. If the weather alone would refuse it, that's the reason given.
+- If no order of collection keeps the margin, shifts change no stop. Otherwise only those that keep
+  it are considered, and if none of them is home when due, the boat takes one that's home soonest.
+- While anyone is at risk or over hours, the boat only collects, and only waits for packing up. Every
+  team that has a notice is told to pack up at once. One that has already begun keeps its earlier
+  time.
 - The boat sails in straight lines at one speed, every stop takes the same time, and each technician
   keeps a seat all day.
 - A turbine has one job at a time. A technician may be on several jobs' teams. A job isn't planned
@@ -39,14 +49,14 @@
   collecting early. So on a full day a team that has finished may wait hours for the boat.
 - Once a plan has 24 drop-offs, a job is only added if none of its team is in any of them. The rest
   are planned as those are made, so a long calm spell isn't planned to its end.
-- A job that can't be finished in the window is still begun if there's time for
+- A job that the window or a shift leaves no time to finish is still begun if there's time for
   `least_work_minutes` of it. `begin_stop` doesn't ask whether a stop is worthwhile.
 - A team is taken to work from the end of its drop-off until its notice says to pack up, except while
   it waits for parts or the boat is making a stop there. With no new estimate, it's told to pack up
   once the old one has run out. A team that's packing is sent back to work only if that's worthwhile.
 - A job goes on while any of its team is on the turbine. If only other people are, they're collected
   without doing any of it, and its drop-off is planned once their collection has begun.
-- Only the weather limits a team's time on a turbine, so it may work through the night.
+- With no shift ends, only the weather limits a team's time on a turbine, so it may work all night.
 - A job that was cut short keeps its turbine halted until the operator closes it.
 - A team whose parts can't be fitted in is collected without waiting for them.
 - A halted turbine stays halted while a drop-off there is planned. Otherwise, unless someone else
@@ -55,18 +65,19 @@
 - A turbine needs a head count once a drop-off there ends, even a canceled one, without all of the
   team that it was cleared for recorded on it. Only a later count that matches the record ends the
   need. A count may be given at any time, and the need for one changes no plan and refuses no stop.
-- A drop-off that's under way is listed as canceled for as long as there's no way back, or its
-  turbine has no open job or isn't known to be halted. Its collection is still planned. Its team is
-  only named as at risk once they're reported on the turbine.
+- A drop-off that's under way is listed as canceled for as long as no order of collection both
+  keeps the margin and is home when due, or its turbine has no open job or isn't known to be halted.
+  Its collection is still planned. Its team is only named as at risk once they're reported on the
+  turbine.
 - A collection is cleared even if it's early. Its team is told to pack up at once, and the stop's
   usual time only begins when they've done so, or have all been reported off.
-- A halt is someone else's if it's reported when the turbine's latest command was to keep running,
-  or when it has had none since it was last reported running. It stays so until the turbine is
+- A halt is someone else's unless the turbine's latest command since it was last reported running
+  was to halt or to stay halted. "May run until" is neither. It stays so until the turbine is
   reported running or a job on it is closed. Until then it's told "not needed" wherever it would
   have been cleared to restart, and it's held halted as soon as a drop-off is planned there.
 - After "restart" or "not needed" the control room is free to start the turbine. A report that it
-  has halted is then accepted but doesn't count, until it has been reported running or told to halt
-  again.
+  has halted is then taken as someone else's halt, but doesn't make it known to be halted, until it
+  has been reported running or told to halt again.
 - A report of a halt doesn't name the command that it answers, so one that was sent before the
   latest command to halt is believed.
 - Plans don't wait for a turbine to halt. A drop-off may be ordered for this minute at one that's
@@ -78,6 +89,9 @@
   collection.
 - A report or an assignment with a time before the director's clock, including the end of a stop, is
   taken as made at the clock's time.
-- Only `orders` and `begin_stop` may set the clock back. When one does, no work is counted until the
-  next of those calls, and its notices never make a team count as packing sooner than it did. So a
-  team that had no notice still counts as having none. Work that was counted stays counted.
+- Any stop but a collection is refused if its time is before the director's clock, and the reason
+  gives the clock's time. Every other reason comes first, apart from the weather and the shift.
+- Only `orders` and the start of a collection may set the clock back. When one does, no work is
+  counted until the next call for orders or for a stop, and its notices never make a team count as
+  packing sooner than it did. So a team that had no notice still counts as having none. Work that
+  was counted stays counted.
