@@ -80,8 +80,7 @@ keep the clock close.
 - **A turbine that someone else halted is never told that it may run,** until it's reported running
   or a job on it is closed. It's held halted for any planned drop-off, and when nothing holds it,
   the command is `NotNeeded`, which leaves the choice to the control room. A halt is someone else's
-  just if it's reported after a command to keep running, or with no command since the turbine last
-  ran.
+  unless the turbine's latest command since it last ran was to halt or to stay halted.
 - **A drop-off that leaves anyone unaccounted for calls for a head count.** If it ends without all
   of the team that it was cleared for recorded on the turbine, the orders list that turbine until a
   count is accepted. A count is accepted just if it's the number recorded there.

@@ -280,10 +280,9 @@ export fn Director.close_job(edit self, turbine: Str) fails Problem {
 }
 
 // Records that a turbine has come to a stop. One that was cleared to restart or left to the control
-// room may be about to turn, so this doesn't count until it has been reported running or told to
-// halt again. If it was last told to keep running, or has had no command since it last ran, the
-// halt is someone else's. It isn't then cleared to restart until it's reported running or a job on
-// it is closed.
+// room may be about to turn, so it doesn't count as halted until it has been reported running or
+// told to halt again. Unless its latest command was to halt or to stay halted, the halt is someone
+// else's. It isn't then cleared to restart until it's reported running or a job on it is closed.
 export fn Director.report_halted(edit self, turbine: Str) fails Problem {
   claim succeeds == @day.farm.turbines.has(turbine)
   claim if succeeds {
@@ -295,17 +294,17 @@ export fn Director.report_halted(edit self, turbine: Str) fails Problem {
 
   claim if succeeds {
     every name: Text {
-      is_unasked =
-        last_command(old @day, name) is none or last_command(old @day, name) == :keep_running
+      is_asked =
+        last_command(old @day, name) == :halt or last_command(old @day, name) == :stay_halted
       is_halted_by_others(@day, name)
-        == (is_halted_by_others(old @day, name) or (name == turbine and is_unasked))
+        == (is_halted_by_others(old @day, name) or (name == turbine and not is_asked))
     }
   }
 
   @day.check_turbine(turbine)
   edit state = @day.turbines[turbine]
   if state.rotor != :released { state.rotor = :halted }
-  if state.last_command is none | some(:keep_running) { state.is_halted_by_others = true }
+  if state.last_command is not some(:halt | :stay_halted) { state.is_halted_by_others = true }
 }
 
 // Records that a turbine is turning. They all are at first.

@@ -55,8 +55,8 @@ type Trial {
   halted: Set<Text> = Set(),
   // The turbines that the control room has leave to restart.
   may_restart: Set<Text> = Set(),
-  // The turbines whose latest command since they last ran was anything but to keep running.
-  commanded: Set<Text> = Set(),
+  // The turbines whose latest command since they last ran was to halt or to stay halted.
+  told_to_halt: Set<Text> = Set(),
   // The turbines that someone else halted, and which nobody has since shown to be fit to run.
   faulty: Set<Text> = Set(),
   // When each team counts as packing up from.
@@ -251,13 +251,13 @@ fn Trial.make(edit self, call: Call) {
     :halted(tower) => {
       @director.report_halted(tower.label())
       if not @may_restart.has(tower.label()) { @halted.add(tower.label()) }
-      if not @commanded.has(tower.label()) { @faulty.add(tower.label()) }
+      if not @told_to_halt.has(tower.label()) { @faulty.add(tower.label()) }
     }
     :running(tower) => {
       @director.report_running(tower.label())
       _ = @halted.swap_remove(tower.label())
       _ = @may_restart.swap_remove(tower.label())
-      _ = @commanded.swap_remove(tower.label())
+      _ = @told_to_halt.swap_remove(tower.label())
       _ = @faulty.swap_remove(tower.label())
     }
     :request(tower, stock) => @director.request_parts(@now, tower.label(), stock)
@@ -321,13 +321,13 @@ fn Trial.check_commands(edit self, orders: Orders) {
     }
 
     if @faulty.has(turbine) { expect command is not :keep_running | :halt_at(_) | :restart }
-    if command == :keep_running {
-      _ = @commanded.swap_remove(turbine)
+    if command is :halt | :stay_halted {
+      @told_to_halt.add(turbine)
     } else {
-      @commanded.add(turbine)
+      _ = @told_to_halt.swap_remove(turbine)
+      _ = @halted.swap_remove(turbine)
     }
 
-    if command is not :halt | :stay_halted { _ = @halted.swap_remove(turbine) }
     if command is :restart | :not_needed { @may_restart.add(turbine) }
     if command == :halt { _ = @may_restart.swap_remove(turbine) }
     expect not (is_occupied and @may_restart.has(turbine))

@@ -30,7 +30,7 @@ test "a worse forecast cancels a drop-off and frees its turbine" {
   director.set_forecast(calm_until(170))
   orders = director.orders(10, miles_out(1))
   expect schedule(orders) == ["60 drop off at A", "130 collect from A"]
-  expect orders.canceled_drop_offs == ["C"] and orders.turbines["C"] == :restart
+  expect orders.canceled_drop_offs == ["C"] and orders.turbines["C"] == :not_needed
   expect director.orders(10, miles_out(1)).canceled_drop_offs.is_empty()
 }
 

@@ -153,11 +153,29 @@ test "a command from before a turbine last ran doesn't account for a later halt"
   expect command_for_a(edit director) == :not_needed
 }
 
-test "a turbine that halts ahead of its drop-off was halted for the director" {
+test "a turbine that trips while it waits for its drop-off isn't cleared to restart" {
   var director = bound_for_a1()
   director.assign_job(0, "A1", ["Ana"], 200)
   expect director.orders(0, harbor).turbines["A1"] == :halt_at(20)
   director.report_halted("A1")
-  director.set_forecast([])
-  expect director.orders(5, harbor).turbines["A1"] == :restart
+  director.set_forecast(calm_until(60))
+  expect director.orders(5, harbor).turbines["A1"] == :not_needed
+}
+
+test "a halt after a clearance to restart is someone else's" {
+  var director = all_aboard()
+  _ = halt_a(edit director, true)
+  expect command_for_a(edit director) == :restart
+  director.report_halted("A")
+  expect command_for_a(edit director) == :not_needed
+}
+
+test "a halt that's reported again while the turbine is held is still the director's" {
+  var director = all_aboard()
+  _ = halt_a(edit director, true)
+  director.report_transfer(0, "Ana", :aboard, :on_turbine("A"))
+  expect command_for_a(edit director) == :stay_halted
+  director.report_halted("A")
+  director.report_transfer(0, "Ana", :on_turbine("A"), :aboard)
+  expect command_for_a(edit director) == :restart
 }
