@@ -56,9 +56,10 @@ to collect people where it has recorded them. If a drop-off ends without its who
 the turbine, the orders list that turbine in `head_counts` and hold it halted. Find out who is
 there, report any missing transfers, and then give the number to `report_head_count`.
 
-A report that's keyed in late is taken as made at the director's clock, and only `orders` and
-`begin_stop` can set that back. One that does is answered for the time it gives, but no work is
-counted until the next of those calls. **Several wrong times in a row can still mislead the
+A report that's keyed in late is taken as made at the director's clock, and any stop but a
+collection is refused if its time is before that. Only `orders` and the start of a collection can
+set the clock back. One that does is answered for the time it gives, but no work is counted until
+the next call for orders or for a stop. **Several wrong times in a row can still mislead the
 director,** and so can one that's too early but no earlier than its clock. Ask for orders often, to
 keep the clock close.
 
@@ -101,8 +102,8 @@ keep the clock close.
   team's latest notice said, and starts afresh when someone steps on. If the boat comes early, the
   team is told to pack up then, and the stop's end allows for that.
 - **A time before the director's clock never makes a team count as packing sooner.** No report or
-  assignment sets the clock back. When `orders` or `begin_stop` does, no work is counted up to the
-  next of those calls.
+  assignment sets the clock back, and no stop but a collection is cleared for such a time. When
+  `orders` or a collection sets it back, no work is counted up to the next orders or stop.
 - **A refused call changes nothing.** A collection from a known turbine is never refused unless
   another stop is under way.
 

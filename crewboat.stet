@@ -21,8 +21,9 @@ import ./rules/turbine { Job, Stock, frees_to_start }
 import ./rules/units { Minute, Minutes }
 import ./rules/weather { SeaState }
 
-// Directs one boat. Tell it what happens, and ask it for orders. Only `orders` and `begin_stop` can
-// set its clock back. Any other call with an earlier time is taken as made at the clock's time.
+// Directs one boat. Tell it what happens, and ask it for orders. Only `orders` and the start of a
+// collection can set its clock back. Any other stop with an earlier time is refused, and a report
+// or an assignment is taken as made at the clock's time.
 pub type Director { day: Day, planned: List<Task> = [] }
   claim is_consistent(@day)
   // A job counts as started from when anyone is on its turbine until it's closed.
@@ -371,7 +372,8 @@ export fn Director.orders(edit self, now: Minute, boat: Point) -> Orders {
 // Asks leave to begin a stop, when the boat is there. Nobody should step off unless this succeeds.
 // It needn't be the stop that was ordered, and a collection is never refused for weather. One
 // that's early lasts until its team has packed up. Pass on the new orders that this returns, report
-// each transfer, and then call `end_stop`.
+// each transfer, and then call `end_stop`. Any stop but a collection is refused if `now` is before
+// the director's clock. If it's the clock that's wrong, ask for orders first.
 export fn Director.begin_stop(edit self, now: Minute, task: Task) -> Orders fails Problem {
   spec known = (old @day).at(now)
   spec here = task.position(known.farm) else known.farm.harbor
@@ -379,6 +381,7 @@ export fn Director.begin_stop(edit self, now: Minute, task: Task) -> Orders fail
   spec during = known.during(begun)
 
   claim if succeeds { @day.now == now and @day.is_set_back == (now < old @day.now) }
+  claim if succeeds and task is not :collect(_) { now >= old @day.now }
   claim if succeeds { known.under_way is none and is_in_place(begun, known.farm) }
   claim if succeeds {
     result.under_way == during.under_way and @day.under_way == during.under_way
@@ -426,6 +429,8 @@ export fn Director.begin_stop(edit self, now: Minute, task: Task) -> Orders fail
     :deliver_parts(name) => @day.check_job(name)
     :load_parts => {}
   }
+
+  if task is not :collect(_) and now < @day.now { fail :before_clock(@day.now) }
 
   position = task.position(@day.farm) else panic("the turbine has been checked")
   stop = Stop { task, position, start: now, end: now + @day.farm.boat.stop_minutes }

@@ -1,5 +1,6 @@
 import ./roster { Place }
 import ./stop { Task }
+import ./units { Minute }
 
 // Why a call was refused. A refused call changes nothing.
 pub type Problem =
@@ -16,6 +17,8 @@ pub type Problem =
   | stop_under_way(Task)
   | no_stop_under_way
   | wrong_head_count(turbine: Text, recorded: Size)
+  // The stop's time is before this one, which the director's clock shows.
+  | before_clock(Minute)
 
 Problem is Shown {
   fn text(self) -> Text {
@@ -33,6 +36,7 @@ Problem is Shown {
       :stop_under_way(task) => "the last stop hasn't ended: {task}"
       :no_stop_under_way => "no stop is under way"
       :wrong_head_count(turbine, recorded) => "the number recorded on {turbine} is {recorded}"
+      :before_clock(clock) => "that's before the director's clock, which shows {clock}"
     }
   }
 }

@@ -171,11 +171,12 @@ fn Trial.count(edit self, turbine: Text, people: Size) {
 fn Trial.begin(edit self, task: Task) {
   has_way_back = Trial { ..self, task, began_at: @now }.has_way_back()
   orders = @director.begin_stop(@now, task) catch problem {
-    if problem == :no_time_to_collect { expect not has_way_back }
+    if problem is :before_clock(clock) { expect @now < @clock and clock == @clock }
+    if problem == :no_time_to_collect { expect @now >= @clock and not has_way_back }
     fail problem
   }
 
-  expect has_way_back or task is :collect(_)
+  expect (@now >= @clock and has_way_back) or task is :collect(_)
   expect @task is none
   (@task, @began_at) = (task, @now)
   if task is :drop_off(turbine) {

@@ -1,6 +1,7 @@
 import /crewboat { Director }
 import /rules/orders { Notice }
-import ./fixtures { at_a1, both_on_a1, calm_until }
+import /rules/stop { Task }
+import ./fixtures { at_a1, both_on_a1, bound_for_a1, calm_until }
 
 test "a report that's keyed in late is recorded, and no work is counted twice" {
   var director = both_on_a1()
@@ -117,4 +118,51 @@ test "a report with a time far in the future blocks nothing" {
   for now in [102, 130] {
     expect director.orders(now, at_a1).notices["A1"].pack_up_at == 240
   }
+}
+
+// Ana has a job on A1, which is halted, and orders were last asked for at `clock`.
+fn waiting_at_a1(clock: Int) -> Director {
+  var director = bound_for_a1()
+  director.assign_job(0, "A1", ["Ana"], 600)
+  expect director.orders(0, at_a1).turbines["A1"] == :halt
+  director.report_halted("A1")
+  _ = director.orders(clock, at_a1)
+  director
+}
+
+test "any stop but a collection is refused before the clock, and cleared on it" {
+  var director = waiting_at_a1(30)
+  task = each(Task.drop_off("A1"), :deliver_parts("A1"), :load_parts)
+  expect director.begin_stop(29, task) fails :before_clock(30)
+  expect director.begin_stop(30, task).under_way?.start == 30
+}
+
+test "a mistyped time doesn't get a drop-off past the weather" {
+  var director = waiting_at_a1(30)
+  director.report_progress(590, "A1", 600)
+  expect director.begin_stop(590, :drop_off("A1")) fails :no_time_to_collect
+  expect director.begin_stop(59, :drop_off("A1")) fails :before_clock(590)
+}
+
+test "the clock is given as the reason after any other but the weather" {
+  var director = waiting_at_a1(30)
+  director.set_forecast([])
+  expect director.begin_stop(29, :drop_off("A1")) fails :before_clock(30)
+  expect director.begin_stop(29, :drop_off("Z")) fails :unknown_turbine("Z")
+  director.report_transfer(30, "Ana", :aboard, :ashore)
+  expect director.begin_stop(29, :drop_off("A1")) fails :recorded_elsewhere("Ana", :ashore)
+  director.report_running("A1")
+  expect director.begin_stop(29, :drop_off("A1")) fails :not_halted("A1")
+  director.close_job("A1")
+  expect director.begin_stop(29, :deliver_parts("A1")) fails :no_job("A1")
+  _ = director.begin_stop(30, :collect("A1"))
+  expect director.begin_stop(29, :load_parts) fails :stop_under_way(:collect("A1"))
+}
+
+test "a clock that ran ahead only holds up a drop-off until orders are asked for" {
+  var director = waiting_at_a1(30)
+  director.report_transfer(1_000_000, "Cai", :aboard, :ashore)
+  expect director.begin_stop(31, :drop_off("A1")) fails :before_clock(1_000_000)
+  _ = director.orders(31, at_a1)
+  expect director.begin_stop(31, :drop_off("A1")).under_way?.start == 31
 }
