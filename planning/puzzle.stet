@@ -11,7 +11,7 @@ pub data Site {
   // Those who are on it, or else the team that would be dropped off.
   people: List<Text>,
   // This is none if there's nobody to collect.
-  shift: Shift?,
+  stay: Stay?,
   minutes_left: Int = 0,
   is_started: Bool = false,
   // The job's parts have to be fetched from the harbor.
@@ -21,7 +21,7 @@ pub data Site {
 }
 
 // A team's stay on a turbine.
-pub data Shift {
+pub data Stay {
   // The soonest that it can be packed up.
   ready_at: Int,
   // When it can work from. This is none if it's waiting for parts, or has no job.
@@ -67,7 +67,7 @@ fn site_for(day: Day, turbine: Text, position: Point) -> Site? {
     turbine,
     position,
     people: day.roster.people_on(turbine),
-    shift: none,
+    stay: none,
     minutes_left: state.job?.minutes_left else 0,
     is_started: (state.job?.is_started else false) or day.is_doing(:drop_off(turbine)),
     needs_load: (state.job?.has_parts_at_harbor else false) and not day.is_doing(:load_parts),
@@ -77,10 +77,10 @@ fn site_for(day: Day, turbine: Text, position: Point) -> Site? {
   pack_up = day.farm.boat.pack_up_minutes
   if day.under_way is some(stop) and stop.task == :drop_off(turbine) {
     for name in team { site.people.push_unique(name) }
-    site.shift = Shift { ready_at: stop.end + pack_up, works_from }
+    site.stay = Stay { ready_at: stop.end + pack_up, works_from }
   } else if not site.people.is_empty() and not day.is_doing(:collect(turbine)) {
     ready_at = day.packing_from(turbine) + pack_up
-    site.shift = Shift { ready_at, works_from, is_idle: state.is_packing(day.now) }
+    site.stay = Stay { ready_at, works_from, is_idle: state.is_packing(day.now) }
 
     // The job can't be planned until those who aren't on its team have been fetched.
     if not day.roster.has_any_on(turbine, team) { site.minutes_left = 0 }
@@ -118,8 +118,8 @@ pub fn Puzzle.start(self) -> Size { @sites.size + 1 }
 // When the last collection should end.
 pub fn Puzzle.deadline(self) -> Int { @window_end - @boat.margin_minutes }
 
-pub fn Site.is_manned(self) -> Bool { @shift is not none }
+pub fn Site.is_manned(self) -> Bool { @stay is not none }
 
 pub fn Site.needs_delivery(self) -> Bool {
-  @minutes_left > 0 and @shift is some(shift) and shift.works_from is none
+  @minutes_left > 0 and @stay is some(stay) and stay.works_from is none
 }

@@ -22,8 +22,8 @@ pub fn recall_order(puzzle: Puzzle, previous: [Size]) -> List<Size> {
 // Returns when a collection ends, if the boat leaves the place `from` at `leaves_at`.
 fn collected_at(puzzle: Puzzle, from: Size, leaves_at: Int, site: Size) -> Int {
   arrival = leaves_at + puzzle.sailing[from][site]
-  shift = puzzle.sites[site].shift else panic("only manned sites are collected")
-  max(arrival, shift.ready_at) + puzzle.boat.stop_minutes
+  stay = puzzle.sites[site].stay else panic("only manned sites are collected")
+  max(arrival, stay.ready_at) + puzzle.boat.stop_minutes
 }
 
 fn cost(puzzle: Puzzle, order: [Size]) -> Cost {

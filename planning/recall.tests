@@ -1,5 +1,5 @@
 import /rules/farm { Boat, Point }
-import ./puzzle { Shift, Site }
+import ./puzzle { Stay, Site }
 
 type Coordinate = Int where 0 <= it <= 12
 type TeamSize = Int where 1 <= it <= 4
@@ -12,7 +12,7 @@ fn puzzle_of(teams: [Team], window_end: Int) -> Puzzle {
     turbine: "",
     position: Point { east: team.east * 1852, north: team.north * 1852 },
     people: List.filled(team.size, ""),
-    shift: Shift { ready_at: team.ready_at * 10 },
+    stay: Stay { ready_at: team.ready_at * 10 },
   })
 
   positions = sites.map(site => site.position) + List.filled(2, Point { east: 0, north: 0 })
@@ -37,7 +37,7 @@ fn sail(puzzle: Puzzle, order: [Size]) -> (Int, Int) {
   for at in order {
     site = puzzle.sites[at]
     clock += puzzle.boat.sailing_minutes(position, site.position)
-    if site.shift is some(shift) and clock < shift.ready_at { clock = shift.ready_at }
+    if site.stay is some(stay) and clock < stay.ready_at { clock = stay.ready_at }
     clock += 10
     position = site.position
     if clock > puzzle.window_end { late += site.people.size }

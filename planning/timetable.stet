@@ -1,7 +1,7 @@
 // Puts times on a route. Each team works until its job is done, or for as long as the rest of the
 // route leaves it.
 
-import ./puzzle { Puzzle, Shift, Site }
+import ./puzzle { Puzzle, Stay, Site }
 
 pub type Action = drop_off | collect | deliver | load
 
@@ -34,7 +34,7 @@ pub data Timetable {
 pub fn time_route(puzzle: Puzzle, route: [Step]) -> Timetable? {
   latest = latest_starts(puzzle, route)
   var timetable = Timetable { route: copy route }
-  var shifts = puzzle.sites.map(site => site.shift)
+  var stays = puzzle.sites.map(site => site.stay)
   var here = puzzle.start(), clock = puzzle.free_at, is_loaded = false
   for at, step in route {
     sailing = puzzle.sailing[here][step.place]
@@ -44,14 +44,14 @@ pub fn time_route(puzzle: Puzzle, route: [Step]) -> Timetable? {
       :drop_off | :deliver => {
         site = puzzle.sites[step.place]
         if site.needs_load and not is_loaded { return none }
-        if site.rivals.any(rival => shifts[rival] is not none) { return none }
-        shifts[step.place] = new_shift(puzzle, start + puzzle.boat.stop_minutes)
+        if site.rivals.any(rival => stays[rival] is not none) { return none }
+        stays[step.place] = new_stay(puzzle, start + puzzle.boat.stop_minutes)
       }
       :collect => {
         site = puzzle.sites[step.place]
-        shift = try shifts[step.place].take()
-        (collects_at, work) = end_shift(puzzle, shift, site.minutes_left, start, latest[at])
-        if work == 0 and shift.is_planned { return none }
+        stay = try stays[step.place].take()
+        (collects_at, work) = end_stay(puzzle, stay, site.minutes_left, start, latest[at])
+        if work == 0 and stay.is_planned { return none }
         if work > 0 { timetable.count_work(step.place, site, work) }
         timetable.score.promptness -= collects_at
         start = collects_at
@@ -74,9 +74,9 @@ fn Timetable.count_work(edit self, place: Size, site: Site, work: Int) {
   if site.is_started { @score.started_jobs_finished += 1 } else { @score.new_jobs_finished += 1 }
 }
 
-fn new_shift(puzzle: Puzzle, from: Int) -> Shift {
+fn new_stay(puzzle: Puzzle, from: Int) -> Stay {
   ready_at = from + puzzle.boat.pack_up_minutes
-  Shift { ready_at, works_from: from, is_idle: true, is_planned: true }
+  Stay { ready_at, works_from: from, is_idle: true, is_planned: true }
 }
 
 // Returns the latest that each step can start, if the route is to end by the deadline.
@@ -93,19 +93,19 @@ fn latest_starts(puzzle: Puzzle, route: [Step]) -> List<Int> {
 }
 
 // Returns when a team's collection starts, and the minutes of work that it does before then.
-fn end_shift(
+fn end_stay(
   puzzle: Puzzle,
-  shift: Shift,
+  stay: Stay,
   minutes_left: Int,
   arrival: Int,
   latest: Int,
 ) -> (Int, Int) {
-  soonest = max(arrival, shift.ready_at)
-  works_from = shift.works_from else return (soonest, 0)
+  soonest = max(arrival, stay.ready_at)
+  works_from = stay.works_from else return (soonest, 0)
   pack_up = puzzle.boat.pack_up_minutes
   start = max(soonest, min(works_from + minutes_left + pack_up, latest))
   work = (start - pack_up - works_from).clamp(0, minutes_left)
-  if work == 0 or (shift.is_idle and not is_worthwhile(puzzle, work, minutes_left)) {
+  if work == 0 or (stay.is_idle and not is_worthwhile(puzzle, work, minutes_left)) {
     return (soonest, 0)
   }
 
