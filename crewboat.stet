@@ -9,9 +9,10 @@ import ./rules/day {
 }
 import ./rules/farm { Farm, Point }
 import ./rules/orders {
-  Orders, accounts_for_everyone, gives_time_to_pack, halts_just_as_needed, is_window_end,
-  lists_head_counts, note_orders, remembers_notices, remembers_commands, only_trusts_held_turbines,
-  packs_up_in_alarm, protects_everyone, reports_lost_drop_offs, stops_unsafe_landing, write_orders,
+  Orders, accounts_for_everyone, accounts_for_shifts, gives_time_to_pack, halts_just_as_needed,
+  is_window_end, lists_head_counts, note_orders, remembers_notices, remembers_commands,
+  only_trusts_held_turbines, packs_up_in_alarm, protects_everyone, reports_lost_drop_offs,
+  stops_unsafe_landing, write_orders,
 }
 import ./rules/problem { Problem }
 import ./rules/roster { Place, Roster, find_repeat, has_repeat }
@@ -47,9 +48,10 @@ pub type Director { day: Day, planned: List<Task> = [] }
   }
   // Nobody's place changes, and nobody is added or lost, except by a reported transfer.
   claim every method except [report_transfer] { identical(@day.roster, old @day.roster) }
-  // Plans are always judged by the farm and the forecast that the caller gave.
+  // Plans are always judged by the farm, the forecast and the shift ends that the caller gave.
   claim every method { identical(@day.farm, old @day.farm) }
   claim every method except [set_forecast] { @day.forecast == old @day.forecast }
+  claim every method except [set_shift_end] { identical(@day.shift_ends, old @day.shift_ends) }
   // The boat is at a stop from when that's cleared until it's reported to have ended.
   claim every method except [begin_stop, end_stop] {
     is_same_stop(@day.under_way, old @day.under_way) and @day.landing_team == old @day.landing_team
@@ -120,6 +122,7 @@ export fn Director.new(farm: Farm, technicians: [Text]) -> Director fails Proble
   claim if succeeds {
     identical(result.day.farm, farm)
       and result.day.forecast.is_empty()
+      and result.day.shift_ends.is_empty()
       and result.day.under_way is none
   }
 
@@ -337,6 +340,25 @@ export fn Director.set_forecast(edit self, forecast: [SeaState]) {
   @day.forecast = copy forecast
 }
 
+// Sets the minute when a technician's shift ends, or clears it. Any minute will do, even a past
+// one, and it stands until it's changed. It only counts while they aren't ashore.
+export fn Director.set_shift_end(edit self, technician: Str, end: Minute?) fails Problem {
+  claim succeeds == @whereabouts().has(technician)
+  claim if succeeds {
+    every name: Text {
+      @day.shift_ends.get(name)
+        == if name == technician { end } else { (old @day.shift_ends).get(name) }
+    }
+  }
+
+  if not @day.roster.places.has(technician) { fail :unknown_technician(technician) }
+  if end is some(minute) {
+    @day.shift_ends[technician] = minute
+  } else {
+    _ = @day.shift_ends.swap_remove(technician)
+  }
+}
+
 // Returns what should happen next, given where the boat is. Call it after each report, and every
 // minute or so. The director takes it that the notices and commands are passed on. If this sets
 // the clock back, no work is counted until the next call for orders or for a stop, and no team
@@ -359,12 +381,13 @@ export fn Director.orders(edit self, now: Minute, boat: Point) -> Orders {
   claim reports_lost_drop_offs(result.canceled_drop_offs, old @planned, result.stops, known)
   claim @planned == result.stops.map(stop => stop.task)
   claim accounts_for_everyone(result.at_risk, result.stops, known)
+  claim accounts_for_shifts(result, known, boat)
   claim fetches_everyone(result.stops, known, boat)
   claim brings_everyone_back(result.stops, known, boat) or loses_no_time(result.stops, known, boat)
 
   // This works on a copy, so that the record of who is where survives a call that's aborted.
   var day = @day.at(now)
-  orders = write_orders(day, choose_plan(day, boat, @planned), @planned)
+  orders = write_orders(day, boat, choose_plan(day, boat, @planned), @planned)
   self = Director.after(day, orders)
   orders
 }
@@ -406,6 +429,7 @@ export fn Director.begin_stop(edit self, now: Minute, task: Task) -> Orders fail
 
   claim if succeeds { @planned == result.stops.map(stop => stop.task) }
   claim if succeeds { accounts_for_everyone(result.at_risk, result.stops, during) }
+  claim if succeeds { accounts_for_shifts(result, during, here) }
   claim if succeeds { fetches_everyone(result.stops, during, here) }
   claim if succeeds {
     brings_everyone_back(result.stops, during, here)
@@ -438,7 +462,7 @@ export fn Director.begin_stop(edit self, now: Minute, task: Task) -> Orders fail
   plan = choose_plan(day, position, @planned)
   if task is not :collect(_) and not is_safe(plan.stops, day, position) { fail :no_time_to_collect }
 
-  orders = write_orders(day, plan, @planned)
+  orders = write_orders(day, position, plan, @planned)
   day.landing_team = if task is :drop_off(name) { @day.job(name).team } else { [] }
   self = Director.after(day, orders)
   orders

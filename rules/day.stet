@@ -17,6 +17,8 @@ pub data Day {
   // was wrong, and there's no telling which.
   is_set_back: Bool = false,
   forecast: List<SeaState> = [],
+  // When each technician's shift ends, for those who have one.
+  shift_ends: Map<Text, Minute> = Map(),
   // The stop that the boat has begun and not yet ended.
   under_way: Stop? = none,
   // The team that it was cleared for, if it's a drop-off. The job's team may have changed since.

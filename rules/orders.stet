@@ -7,6 +7,9 @@ import ./day {
 }
 import ./farm { Point }
 import ./safety { brings_everyone_back, fetches_those_out, is_safe, stays_calm }
+import ./shifts {
+  due_home, home_at, is_due_home, names_those_over_hours, over_hours, reaches_harbor_at,
+}
 import ./stop { Plan, Stop, Task }
 import ./turbine { Command, Turbine, frees_to_start }
 import ./units { Minute }
@@ -33,6 +36,13 @@ pub data Orders {
   // Those who won't be collected before the window ends. Raise the alarm if there are any. Every
   // notice then says to pack up at once.
   at_risk: List<Text>,
+  // The earliest shift end of anyone who isn't ashore.
+  due_home: Minute?,
+  // When the boat would reach the harbor, sailing straight from its last stop, or from where it is
+  // if it has none.
+  home_at: Int,
+  // Those who aren't ashore, and whose shifts end before `home_at`.
+  over_hours: List<Text>,
 }
 
 // Pass this on to the team whenever it changes. They work until `pack_up_at`.
@@ -209,6 +219,13 @@ spec fn collects_in_calm(stop: Stop, turbine: Text, day: Day) -> Bool {
   stop.task == :collect(turbine) and stays_calm(day, stop.end)
 }
 
+// The orders say when the boat is due home, when it'll be there, and for whom that's too late.
+pub spec fn accounts_for_shifts(orders: Orders, day: Day, boat: Point) -> Bool {
+  is_due_home(orders.due_home, day)
+    and orders.home_at == reaches_harbor_at(orders.stops, day, boat)
+    and names_those_over_hours(orders.over_hours, orders.stops, day, boat)
+}
+
 // So the alarm is only ever raised along with collections that lose no time.
 pub proof fn a_way_back_raises_no_alarm(names: [Text], stops: [Stop], day: Day, boat: Point) {
   require accounts_for_everyone(names, stops, day), brings_everyone_back(stops, day, boat)
@@ -216,7 +233,7 @@ pub proof fn a_way_back_raises_no_alarm(names: [Text], stops: [Stop], day: Day, 
   claim names.is_empty()
 }
 
-pub fn write_orders(day: Day, plan: Plan, previous: [Task]) -> Orders {
+pub fn write_orders(day: Day, boat: Point, plan: Plan, previous: [Task]) -> Orders {
   proved require is_consistent(day), fetches_those_out(plan.stops, day)
 
   claim result.stops == plan.stops and result.under_way == day.under_way
@@ -228,6 +245,7 @@ pub fn write_orders(day: Day, plan: Plan, previous: [Task]) -> Orders {
   claim stops_unsafe_landing(result.canceled_drop_offs, result.stops, day)
   claim reports_lost_drop_offs(result.canceled_drop_offs, previous, result.stops, day)
   claim accounts_for_everyone(result.at_risk, result.stops, day)
+  claim accounts_for_shifts(result, day, boat)
   claim gives_time_to_pack(result.notices, result.stops, day)
   claim packs_up_in_alarm(result.notices, result.at_risk, day)
 
@@ -241,6 +259,9 @@ pub fn write_orders(day: Day, plan: Plan, previous: [Task]) -> Orders {
     canceled_drop_offs: canceled_drop_offs(day, plan.stops, previous),
     window_end: day.window_end(),
     at_risk: in_danger,
+    due_home: due_home(day),
+    home_at: home_at(plan.stops, day, boat),
+    over_hours: over_hours(plan.stops, day, boat),
   }
 }
 

@@ -20,6 +20,9 @@ type Call =
   | mistime_collection(Tower)
   | sail(Miles)
   | forecast(Span)
+  // Sets a shift to end this long after 20 minutes ago.
+  | set_shift(Person, Span)
+  | clear_shift(Person)
   | assign(Tower, Person, Person, Span)
   | progress(Tower, Span)
   | close(Tower)
@@ -51,6 +54,7 @@ type Trial {
   // Where the boat is, in miles from the harbor.
   miles: Int = 6,
   calm_until: Int = 400,
+  shift_ends: Map<Text, Int> = Map(),
   // The turbines that were reported halted, and haven't been cleared to run since.
   halted: Set<Text> = Set(),
   // The turbines that the control room has leave to restart.
@@ -139,6 +143,15 @@ fn Trial.has_way_back(self) -> Bool {
   is_stop_in_time = turbine_of(@task) is none or clock <= deadline
   is_stop_in_time and fewest_late(@waiting_teams(), miles, clock, deadline) == 0
 }
+
+// Returns the shift end of each technician who has one and isn't ashore.
+fn Trial.open_shifts(self) -> List<(Text, Int)> {
+  everyone.filter_map(name => {
+    if @places[name] == :ashore { none } else { (copy name, try @shift_ends.get(name)) }
+  })
+}
+
+fn Trial.due_home(self) -> Int? { @open_shifts().map(((_, end)) => end).min() }
 
 fn Trial.note_report(edit self) { @clock = max(@clock, @now) }
 
@@ -235,6 +248,15 @@ fn Trial.make(edit self, call: Call) {
     :forecast(minutes) => {
       @calm_until = @now + minutes + 1
       @director.set_forecast(calm_until(@calm_until))
+    }
+    :set_shift(person, minutes) => {
+      end = max(@now - 20, 0) + minutes
+      @director.set_shift_end(everyone[person], end)
+      @shift_ends[everyone[person]] = end
+    }
+    :clear_shift(person) => {
+      @director.set_shift_end(everyone[person], none)
+      _ = @shift_ends.swap_remove(everyone[person])
     }
     :assign(tower, first, second, minutes) => {
       team = Set.of([everyone[first], everyone[second]]).keys()
@@ -352,6 +374,10 @@ fn Trial.check_sailing(self, orders: Orders) {
     expect stop.end == stop.start + 10
     (miles, clock) = (to, stop.end)
   }
+
+  expect orders.home_at == clock + miles * 10 and orders.due_home == @due_home()
+  expect orders.over_hours
+    == @open_shifts().filter(((_, end)) => end < orders.home_at).map(((name, _)) => name)
 }
 
 // Those who have no job on their turbine get no parts, and aren't kept there for any work.
