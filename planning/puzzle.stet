@@ -3,6 +3,7 @@
 
 import /rules/day { Day }
 import /rules/farm { Boat, Point }
+import /rules/shifts { due_home }
 
 // A turbine that the boat may have to visit.
 pub data Site {
@@ -41,6 +42,7 @@ pub data Puzzle {
   // When the boat can set off.
   free_at: Int,
   window_end: Int,
+  due_home: Int?,
   boat: Boat,
 }
 
@@ -57,7 +59,8 @@ pub fn Puzzle.new(day: Day, boat_position: Point) -> Puzzle {
   positions = sites.map(site => site.position) + [day.farm.harbor, start]
   boat = day.farm.boat
   sailing = positions.map(from => positions.map(to => boat.sailing_minutes(from, to)))
-  Puzzle { sites, positions, sailing, free_at, window_end: day.window_end(), boat }
+  window_end = day.window_end()
+  Puzzle { sites, positions, sailing, free_at, window_end, due_home: due_home(day), boat }
 }
 
 fn site_for(day: Day, turbine: Text, position: Point) -> Site? {
@@ -115,8 +118,14 @@ pub fn Puzzle.harbor(self) -> Size { @sites.size }
 
 pub fn Puzzle.start(self) -> Size { @sites.size + 1 }
 
-// When the last collection should end.
-pub fn Puzzle.deadline(self) -> Int { @window_end - @boat.margin_minutes }
+// When the last collection should end, to keep the weather margin.
+pub fn Puzzle.weather_deadline(self) -> Int { @window_end - @boat.margin_minutes }
+
+// When a stop at `place` has to end, to keep the margin and still get home when due.
+pub fn Puzzle.deadline(self, place: Size) -> Int {
+  due = @due_home else return @weather_deadline()
+  min(@weather_deadline(), due - @sailing[place][@harbor()])
+}
 
 pub fn Site.is_manned(self) -> Bool { @stay is not none }
 

@@ -87,7 +87,7 @@ fn is_too_long(puzzle: Puzzle, route: [Step]) -> Bool {
   var here = puzzle.start(), clock = puzzle.free_at
   for step in route {
     clock += puzzle.sailing[here][step.place] + puzzle.boat.stop_minutes
-    if clock > puzzle.deadline() { return true }
+    if clock > puzzle.deadline(step.place) { return true }
     here = step.place
   }
 

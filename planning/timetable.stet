@@ -25,7 +25,7 @@ pub data Timetable {
   starts: List<Int> = [],
   // The sites whose teams get some more work done.
   working: List<Size> = [],
-  // The last step ends by the deadline.
+  // The last step keeps the weather margin, and leaves time to get home when due.
   is_on_time: Bool = true,
   score: Score = Score {},
 }
@@ -63,7 +63,7 @@ pub fn time_route(puzzle: Puzzle, route: [Step]) -> Timetable? {
     (here, clock) = (step.place, start + puzzle.boat.stop_minutes)
   }
 
-  timetable.is_on_time = route.is_empty() or clock <= puzzle.deadline()
+  timetable.is_on_time = route.is_empty() or clock <= puzzle.deadline(here)
   timetable
 }
 
@@ -81,7 +81,8 @@ fn new_stay(puzzle: Puzzle, from: Int) -> Stay {
 
 // Returns the latest that each step can start, if the route is to end by the deadline.
 fn latest_starts(puzzle: Puzzle, route: [Step]) -> List<Int> {
-  var latest = List.filled(route.size, 0), ends_by = puzzle.deadline()
+  last = route.last() else return []
+  var latest = List.filled(route.size, 0), ends_by = puzzle.deadline(last.place)
   for at, step in reverse route {
     latest[at] = ends_by - puzzle.boat.stop_minutes
     if at > 0 {

@@ -1,6 +1,7 @@
 import /crewboat { Director }
 import /rules/farm { Boat, Farm, Point }
-import ./fixtures { at_a1, calm_until, everyone, harbor }
+import /rules/orders { Notice }
+import ./fixtures { at_a1, calm_until, everyone, harbor, schedule }
 
 // It's 30 minutes from the harbor to A1, and 30 more to A2. Ana, Ben and Cai are aboard, and Ana
 // has a long job on A1.
@@ -15,20 +16,45 @@ fn calm_day() -> Director {
   director
 }
 
-test "the boat is due home at the earliest shift end of anyone who isn't ashore" {
+// A1 has been told to halt, and has done so.
+fn ready_at_a1() -> Director {
   var director = calm_day()
-  expect director.orders(0, harbor).due_home is none
+  expect director.orders(20, at_a1).turbines["A1"] == :halt
+  director.report_halted("A1")
+  director
+}
+
+// Her drop-off ended at 40, and the boat is still at A1.
+fn ana_up() -> Director {
+  var director = ready_at_a1()
+  _ = director.begin_stop(30, :drop_off("A1"))
+  director.report_transfer(35, "Ana", :aboard, :on_turbine("A1"))
+  director.end_stop(40)
+  director
+}
+
+// Checks the orders at minute 0, from the harbor.
+fn expect_day(edit director: Director, collect_at: Int, due_home: Int?, home_at: Int) {
+  orders = director.orders(0, harbor)
+  expect schedule(orders) == ["30 drop off at A1", "{collect_at} collect from A1"]
+  expect orders.due_home == due_home and orders.home_at == home_at and orders.over_hours.is_empty()
+}
+
+test "the boat is home by the earliest shift end of anyone who isn't ashore" {
+  var director = calm_day()
+  expect_day(edit director, collect_at: 660, due_home: none, home_at: 700)
   director.set_shift_end("Ana", 400)
+  expect_day(edit director, collect_at: 360, due_home: 400, home_at: 400)
   director.set_shift_end("Cai", 300)
-  expect director.orders(0, harbor).due_home == 300
+  expect_day(edit director, collect_at: 260, due_home: 300, home_at: 300)
   director.report_transfer(0, "Cai", :aboard, :ashore)
-  expect director.orders(0, harbor).due_home == 400
+  expect_day(edit director, collect_at: 360, due_home: 400, home_at: 400)
   director.set_shift_end("Ana", none)
-  expect director.orders(0, harbor).due_home is none
+  expect_day(edit director, collect_at: 660, due_home: none, home_at: 700)
 
   // Cai's still stands.
   director.report_transfer(0, "Cai", :ashore, :aboard)
-  expect director.orders(0, harbor).due_home == 300
+  expect_day(edit director, collect_at: 260, due_home: 300, home_at: 300)
 }
 
 test "only a known technician has a shift" {
@@ -49,4 +75,40 @@ test "the boat sails home from a stop that's under way, once that has ended" {
   director.close_job("A1")
   expect director.begin_stop(100, :collect("A2")).home_at == 170
   expect director.orders(115, harbor).home_at == 175
+}
+
+test "a drop-off needs time in the shift for some useful work" {
+  var director = calm_day()
+  director.set_shift_end("Ana", 130)
+  expect_day(edit director, collect_at: 90, due_home: 130, home_at: 130)
+
+  director.set_shift_end("Ana", 129)
+  orders = director.orders(0, harbor)
+  expect orders.stops.is_empty() and orders.canceled_drop_offs == ["A1"] and orders.home_at == 0
+
+  // Less will do if it finishes the job.
+  director.report_progress(0, "A1", 29)
+  expect_day(edit director, collect_at: 89, due_home: 129, home_at: 129)
+}
+
+test "a team works until it has to pack up for the trip home, or for the weather if that's sooner" {
+  var director = ana_up()
+  director.set_shift_end("Ana", 400)
+  expect director.orders(100, at_a1).notices["A1"] == Notice { pack_up_at: 340, collect_at: 360 }
+  director.set_forecast(calm_until(399))
+  expect director.orders(100, at_a1).notices["A1"] == Notice { pack_up_at: 339, collect_at: 359 }
+}
+
+test "parts are only fetched if the shift leaves time to use them" {
+  var director = ana_up()
+  director.set_shift_end("Ana", 270)
+  director.request_parts(100, "A1", :harbor)
+  fetched = director.orders(100, at_a1)
+  expect schedule(fetched) == ["130 load parts", "170 deliver parts to A1", "230 collect from A1"]
+  expect fetched.home_at == 270
+
+  director.set_shift_end("Ana", 269)
+  orders = director.orders(100, at_a1)
+  expect schedule(orders) == ["120 collect from A1"]
+  expect orders.home_at == 160 and orders.over_hours.is_empty()
 }
