@@ -7,12 +7,19 @@ import ./puzzle { Puzzle }
 const exact_limit = 12
 
 // The first field matters most.
-data Cost { people_at_risk: Int, ends_at: Int }
+data Cost {
+  people_at_risk: Int,
+  misses_margin: Bool,
+  // This is 0 if the margin is missed, so that a shift has no say among such orders.
+  minutes_overdue: Int,
+  ends_at: Int,
+}
 
 Cost is Ordered
 
 // Returns the manned sites in the order that collects the most people inside the window, and as
-// soon as possible. It keeps to `previous`, which has the same sites, unless it finds a better one.
+// soon as possible. If some orders keep the margin, it takes one of those that's least late home.
+// It keeps to `previous`, which has the same sites, unless it finds a better one.
 pub fn recall_order(puzzle: Puzzle, previous: [Size]) -> List<Size> {
   var fresh = if previous.size <= exact_limit { most_in_window(puzzle, previous) } else { [] }
   add_soonest_first(edit fresh, puzzle, previous)
@@ -33,25 +40,44 @@ fn cost(puzzle: Puzzle, order: [Size]) -> Cost {
     if clock > puzzle.window_end { people_at_risk += puzzle.sites[site].people.size }
   }
 
-  Cost { people_at_risk, ends_at: clock }
+  misses_margin = clock > puzzle.weather_deadline()
+  minutes_overdue = if misses_margin { 0 } else { overdue_by(puzzle, here, clock) }
+  Cost { people_at_risk, misses_margin, minutes_overdue, ends_at: clock }
+}
+
+// Returns how late the boat gets home, if it leaves the place `from` at `leaves_at`.
+fn overdue_by(puzzle: Puzzle, from: Size, leaves_at: Int) -> Int {
+  due = puzzle.due_home else return 0
+  max(leaves_at + puzzle.sailing[from][puzzle.harbor()] - due, 0)
 }
 
 // The quickest way to collect some set of sites, ending at a certain one. It's kept in a table at
 // `set * sites.size + last`, where bit i of `set` stands for `sites[i]`.
 data Path { ends_at: Int, people: Int, last: Size, before: Size? }
 
-// Returns the quickest of the orders that fit the most people into the window. It leaves out the
-// sites that don't fit.
+// Returns the best of the orders that fit the most people into the window. It leaves out the sites
+// that don't fit.
 fn most_in_window(puzzle: Puzzle, sites: [Size]) -> List<Size> {
   paths = quickest_paths(puzzle, sites)
   var order = List<Size>()
-  var next = paths.filter_map(path => path).min_by(path => (-path.people, path.ends_at))
+  var next = best_for_home(puzzle, paths.last_items(sites.size))
+    else paths.filter_map(path => path).min_by(path => (-path.people, path.ends_at))
   while next is some(path) {
     order.push(path.last)
     next = if path.before is some(entry) { paths[entry] } else { none }
   }
 
   order.reversed()
+}
+
+// `complete` has the quickest way to collect everyone, for each site that could come last. Returns
+// none if no shift limits the day, or none of those keeps the margin.
+fn best_for_home(puzzle: Puzzle, complete: [Path?]) -> Path? {
+  if puzzle.due_home is none { return none }
+  complete
+    .filter_map(path => path)
+    .filter(path => path.ends_at <= puzzle.weather_deadline())
+    .min_by(path => (overdue_by(puzzle, path.last, path.ends_at), path.ends_at))
 }
 
 // This is the Held-Karp algorithm, cut off at the end of the window.

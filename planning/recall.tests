@@ -57,6 +57,46 @@ test "no order saves more people, or collects them all sooner" (teams: List<Team
   if best.0 == 0 { expect sail(puzzle, order) == best }
 }
 
+// The harbor is where the boat starts.
+fn home_at(puzzle: Puzzle, order: [Size]) -> Int {
+  last = order.last() else return 0
+  harbor = Point { east: 0, north: 0 }
+  sail(puzzle, order).1 + puzzle.boat.sailing_minutes(puzzle.sites[last].position, harbor)
+}
+
+test "no order that keeps the margin is less late home" (teams: List<Team>, window: u8, due: u8) {
+  (window_end, due_home) = (Int(window) * 3, Int(due) * 2)
+  no_shifts = puzzle_of(teams.first_items(6), window_end)
+  puzzle = Puzzle { ..no_shifts, due_home }
+  sites = List<Size>.filled_by(puzzle.sites.size, at => at)
+  order = recall_order(puzzle, sites)
+  with_margin = orders_of(sites).filter(other => sail(puzzle, other).1 + 30 <= window_end)
+
+  if with_margin.map(other => home_at(puzzle, other)).min() is some(soonest) {
+    expect with_margin.has(order) and home_at(puzzle, order) <= max(soonest, due_home)
+  } else {
+    expect order == recall_order(no_shifts, sites)
+  }
+}
+
+test "beyond the exact limit a shift still only changes an order that keeps the margin" (
+  teams: [Team; 14],
+  window: u8,
+  due: u8,
+) {
+  (window_end, due_home) = (Int(window) * 4, Int(due) * 3)
+  puzzle = puzzle_of(teams, window_end)
+  sites = List<Size>.filled_by(teams.size, at => at)
+  for_weather = recall_order(puzzle, sites)
+  order = recall_order(Puzzle { ..puzzle, due_home }, sites)
+
+  if sail(puzzle, for_weather).1 + 30 <= window_end {
+    expect order.sorted() == sites and sail(puzzle, order).1 + 30 <= window_end
+  } else {
+    expect order == for_weather
+  }
+}
+
 test "when only one team can be reached in time, it's the larger" {
   expect recall_order(puzzle_of([team_at(2, 0, 1), team_at(0, 3, 4)], 45), [0, 1]) == [1, 0]
 }

@@ -33,6 +33,14 @@ fn ana_up() -> Director {
   director
 }
 
+// Ben is on A2 as well, with a long job.
+fn ana_and_ben_up() -> Director {
+  var director = ana_up()
+  director.assign_job(40, "A2", ["Ben"], 600)
+  director.report_transfer(40, "Ben", :aboard, :on_turbine("A2"))
+  director
+}
+
 // Checks the orders at minute 0, from the harbor.
 fn expect_day(edit director: Director, collect_at: Int, due_home: Int?, home_at: Int) {
   orders = director.orders(0, harbor)
@@ -111,4 +119,33 @@ test "parts are only fetched if the shift leaves time to use them" {
   orders = director.orders(100, at_a1)
   expect schedule(orders) == ["120 collect from A1"]
   expect orders.home_at == 160 and orders.over_hours.is_empty()
+}
+
+test "the far team is collected first if that gets the boat home sooner" {
+  var director = ana_and_ben_up()
+  director.set_shift_end("Ana", 210)
+  orders = director.orders(100, at_a1)
+  expect schedule(orders) == ["130 collect from A2", "170 collect from A1"]
+  expect orders.home_at == 210 and orders.over_hours.is_empty()
+  expect orders.notices["A2"].pack_up_at == 110 and orders.notices["A1"].pack_up_at == 150
+
+  director.set_shift_end("Ana", 200)
+  late = director.orders(100, at_a1)
+  expect late.stops == orders.stops and late.over_hours == ["Ana"]
+}
+
+test "the weather margin comes before a shift" {
+  var director = ana_and_ben_up()
+  director.set_shift_end("Ana", 210)
+  director.set_forecast(calm_until(205))
+  orders = director.orders(100, at_a1)
+  expect schedule(orders) == ["120 collect from A1", "160 collect from A2"]
+  expect orders.home_at == 230 and orders.over_hours == ["Ana"] and orders.at_risk.is_empty()
+}
+
+test "a shift changes no stop if no order keeps the margin, even when both fit the window" {
+  var director = ana_and_ben_up()
+  director.set_shift_end("Ana", 210)
+  director.set_forecast(calm_until(199))
+  expect schedule(director.orders(100, at_a1)) == ["120 collect from A1", "160 collect from A2"]
 }
