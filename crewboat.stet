@@ -16,7 +16,8 @@ import ./rules/orders {
 }
 import ./rules/problem { Problem }
 import ./rules/roster { Place, Roster, find_repeat, has_repeat }
-import ./rules/safety { brings_everyone_back, fetches_everyone, is_safe }
+import ./rules/safety { fetches_everyone, is_safe }
+import ./rules/shifts { brings_everyone_home, is_home_when_due }
 import ./rules/stop { Stop, Task, is_in_place, is_same_stop }
 import ./rules/turbine { Job, Stock, frees_to_start }
 import ./rules/units { Minute, Minutes }
@@ -383,7 +384,7 @@ export fn Director.orders(edit self, now: Minute, boat: Point) -> Orders {
   claim accounts_for_everyone(result.at_risk, result.stops, known)
   claim accounts_for_shifts(result, known, boat)
   claim fetches_everyone(result.stops, known, boat)
-  claim brings_everyone_back(result.stops, known, boat) or loses_no_time(result.stops, known, boat)
+  claim brings_everyone_home(result.stops, known, boat) or loses_no_time(result.stops, known, boat)
 
   // This works on a copy, so that the record of who is where survives a call that's aborted.
   var day = @day.at(now)
@@ -393,10 +394,10 @@ export fn Director.orders(edit self, now: Minute, boat: Point) -> Orders {
 }
 
 // Asks leave to begin a stop, when the boat is there. Nobody should step off unless this succeeds.
-// It needn't be the stop that was ordered, and a collection is never refused for weather. One
-// that's early lasts until its team has packed up. Pass on the new orders that this returns, report
-// each transfer, and then call `end_stop`. Any stop but a collection is refused if `now` is before
-// the director's clock. If it's the clock that's wrong, ask for orders first.
+// It needn't be the stop that was ordered, and a collection is never refused for weather or a
+// shift. One that's early lasts until its team has packed up. Pass on the new orders that this
+// returns, report each transfer, and then call `end_stop`. Any stop but a collection is refused if
+// `now` is before the director's clock. If it's the clock that's wrong, ask for orders first.
 export fn Director.begin_stop(edit self, now: Minute, task: Task) -> Orders fails Problem {
   spec known = (old @day).at(now)
   spec here = task.position(known.farm) else known.farm.harbor
@@ -432,7 +433,7 @@ export fn Director.begin_stop(edit self, now: Minute, task: Task) -> Orders fail
   claim if succeeds { accounts_for_shifts(result, during, here) }
   claim if succeeds { fetches_everyone(result.stops, during, here) }
   claim if succeeds {
-    brings_everyone_back(result.stops, during, here)
+    brings_everyone_home(result.stops, during, here)
       or (task is :collect(_) and loses_no_time(result.stops, during, here))
   }
 
@@ -460,7 +461,10 @@ export fn Director.begin_stop(edit self, now: Minute, task: Task) -> Orders fail
   stop = Stop { task, position, start: now, end: now + @day.farm.boat.stop_minutes }
   var day = @day.at(now).during(stop)
   plan = choose_plan(day, position, @planned)
-  if task is not :collect(_) and not is_safe(plan.stops, day, position) { fail :no_time_to_collect }
+  if task is not :collect(_) {
+    if not is_safe(plan.stops, day, position) { fail :no_time_to_collect }
+    if not is_home_when_due(plan.stops, day, position) { fail :no_time_in_shift }
+  }
 
   orders = write_orders(day, position, plan, @planned)
   day.landing_team = if task is :drop_off(name) { @day.job(name).team } else { [] }

@@ -3,27 +3,29 @@
 import /rules/collections { collect_in_order, loses_no_time }
 import /rules/day { Day, is_consistent }
 import /rules/farm { Point }
-import /rules/safety { brings_everyone_back, fetches_everyone, is_safe }
+import /rules/safety { fetches_everyone, is_safe }
+import /rules/shifts { brings_everyone_home, is_home_when_due }
 import /rules/stop { Plan, Stop, Task }
 import ./puzzle { Puzzle }
 import ./recall { recall_order }
 import ./search { add_work, without_needless_load }
 import ./timetable { Action, Step, Timetable, time_route }
 
-// Returns a plan that passes the safety check, or else one that does nothing but collect people.
-// `previous` is the last plan's tasks, whose order is kept unless there's a better one.
+// Returns a plan that passes the safety check and is home when due, or else one that does nothing
+// but collect people. `previous` is the last plan's tasks, whose order is kept unless there's a
+// better one.
 pub fn choose_plan(day: Day, boat: Point, previous: [Task]) -> Plan {
   proved require is_consistent(day)
 
   claim fetches_everyone(result.stops, day, boat)
-  claim brings_everyone_back(result.stops, day, boat) or loses_no_time(result.stops, day, boat)
+  claim brings_everyone_home(result.stops, day, boat) or loses_no_time(result.stops, day, boat)
 
   puzzle = Puzzle.new(day, boat)
   route = carry_over(puzzle, previous)
   collections = recall(puzzle, route)
   if best_with_work(puzzle, route, collections) is some(timetable) {
     plan = plan_of(puzzle, timetable)
-    if is_safe(plan.stops, day, boat) { return plan }
+    if is_safe(plan.stops, day, boat) and is_home_when_due(plan.stops, day, boat) { return plan }
   }
 
   // The stops are timed again by proved code, so the claims don't depend on the planner.

@@ -8,9 +8,10 @@ type Tens = Int where 1 <= it <= 50
 
 data Work { person: Person, tens: Tens, is_out: Bool, at_harbor: Bool, aboard: Bool }
 
-fn day_of(works: [Work], window: Tens) -> Day {
+fn day_of(works: [Work], window: Tens, shift: Tens? = none) -> Day {
   var day = Day { ..Day.new(small_farm(), Roster.new(everyone)), forecast: calm_until(window * 10) }
   for name in everyone { day.roster.transfer(name, :ashore, :aboard) }
+  if shift is some(tens) { day.shift_ends["Fay"] = tens * 10 }
   for at, turbine in day.farm.turbines.keys() {
     work = works[at]
     name = everyone[work.person]
@@ -35,13 +36,16 @@ fn day_of(works: [Work], window: Tens) -> Day {
 test "the safety check never has to overrule the search" (
   works: [Work; 3],
   window: Tens,
+  shift: Tens?,
   boat: Miles,
 ) {
-  day = day_of(works, window)
+  day = day_of(works, window, shift)
   puzzle = Puzzle.new(day, miles_out(boat))
   first = recall(puzzle, carry_over(puzzle, []))
   if not first.is_on_time { return }
-  expect is_safe(plan_of(puzzle, add_work(puzzle, first)).stops, day, miles_out(boat))
+  stops = plan_of(puzzle, add_work(puzzle, first)).stops
+  expect is_safe(stops, day, miles_out(boat))
+  expect stops.is_empty() or is_home_when_due(stops, day, miles_out(boat))
 }
 
 // Otherwise the search would choose the order, and who may go on working, by the wrong times.
@@ -57,8 +61,13 @@ test "when time is short, the collections keep the times that the search gave th
   expect choose_plan(day, miles_out(boat), []) == plan_of(puzzle, collections)
 }
 
-test "asking again gives the same plan" (works: [Work; 3], window: Tens, boat: Miles) {
-  day = day_of(works, window)
+test "asking again gives the same plan" (
+  works: [Work; 3],
+  window: Tens,
+  shift: Tens?,
+  boat: Miles,
+) {
+  day = day_of(works, window, shift)
   plan = choose_plan(day, miles_out(boat), [])
   expect choose_plan(day, miles_out(boat), plan.stops.map(stop => stop.task)) == plan
 }

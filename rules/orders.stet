@@ -8,7 +8,8 @@ import ./day {
 import ./farm { Point }
 import ./safety { brings_everyone_back, fetches_those_out, is_safe, stays_calm }
 import ./shifts {
-  due_home, home_at, is_due_home, names_those_over_hours, over_hours, reaches_harbor_at,
+  brings_everyone_home, due_home, home_at, is_due_home, is_home_when_due, names_those_over_hours,
+  over_hours, reaches_harbor_at,
 }
 import ./stop { Plan, Stop, Task }
 import ./turbine { Command, Turbine, frees_to_start }
@@ -116,13 +117,13 @@ spec fn holds_or_restarts(command: Command?, day: Day, turbine: Text) -> Bool {
 }
 
 // A drop-off that's under way is called off unless it has an open job, a halted turbine and a way
-// back.
+// home.
 pub spec fn stops_unsafe_landing(canceled: [Text], stops: [Stop], day: Day) -> Bool {
   stop = day.under_way else return true
   :drop_off(turbine) = stop.task else return true
   may_go_on = team_of(day, turbine) is not none
     and is_halted(day, turbine)
-    and brings_everyone_back(stops, day, stop.position)
+    and brings_everyone_home(stops, day, stop.position)
   canceled.has(turbine) == not may_go_on
 }
 
@@ -350,7 +351,9 @@ fn canceled_drop_offs(day: Day, stops: [Stop], previous: [Task]) -> List<Text> {
   if day.under_way is some(stop) and stop.task is :drop_off(turbine) {
     state = day.turbines[turbine]
     is_ready = state.job is not none and state.rotor == :halted
-    if not is_ready or not is_safe(stops, day, stop.position) { canceled.push(turbine) }
+    has_way_home =
+      is_safe(stops, day, stop.position) and is_home_when_due(stops, day, stop.position)
+    if not is_ready or not has_way_home { canceled.push(turbine) }
   }
 
   canceled

@@ -14,6 +14,8 @@ pub type Problem =
   | recorded_elsewhere(technician: Text, place: Place)
   | not_halted(Text)
   | no_time_to_collect
+  // The weather leaves time for the stop, but someone's shift doesn't.
+  | no_time_in_shift
   | stop_under_way(Task)
   | no_stop_under_way
   | wrong_head_count(turbine: Text, recorded: Size)
@@ -33,6 +35,7 @@ Problem is Shown {
       :recorded_elsewhere(technician, place) => "{technician} is recorded as {place}"
       :not_halted(turbine) => "{turbine} isn't known to be halted"
       :no_time_to_collect => "everyone couldn't then be collected inside the weather window"
+      :no_time_in_shift => "the boat couldn't then be home by the end of everyone's shift"
       :stop_under_way(task) => "the last stop hasn't ended: {task}"
       :no_stop_under_way => "no stop is under way"
       :wrong_head_count(turbine, recorded) => "the number recorded on {turbine} is {recorded}"

@@ -3,7 +3,7 @@
 
 import ./day { Day }
 import ./farm { Point }
-import ./safety { soonest_arrival }
+import ./safety { brings_everyone_back, soonest_arrival }
 import ./stop { Stop }
 import ./units { Minute }
 
@@ -33,6 +33,22 @@ pub spec fn names_those_over_hours(names: [Text], plan: [Stop], day: Day, boat: 
   every technician: Text {
     names.has(technician) == is_over_hours(technician, plan, day, boat)
   }
+}
+
+spec fn keeps_every_shift(plan: [Stop], day: Day, boat: Point) -> Bool {
+  every technician: Text { not is_over_hours(technician, plan, day, boat) }
+}
+
+// The plan fetches everyone with the margin to spare, and gets them home by their shift ends.
+pub spec fn brings_everyone_home(plan: [Stop], day: Day, boat: Point) -> Bool {
+  brings_everyone_back(plan, day, boat) and keeps_every_shift(plan, day, boat)
+}
+
+pub fn is_home_when_due(plan: [Stop], day: Day, boat: Point) -> Bool {
+  claim result == keeps_every_shift(plan, day, boat)
+
+  due = due_home(day) else return true
+  home_at(plan, day, boat) <= due
 }
 
 pub fn due_home(day: Day) -> Minute? {

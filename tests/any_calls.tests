@@ -144,6 +144,30 @@ fn Trial.has_way_back(self) -> Bool {
   is_stop_in_time and fewest_late(@waiting_teams(), miles, clock, deadline) == 0
 }
 
+// Tries every order of collection, and returns the soonest that any which meets the deadline is
+// home.
+fn soonest_home(teams: [Team], miles: Int, clock: Int, deadline: Int) -> Int? {
+  if teams.is_empty() { return clock + miles * 10 }
+  home_by_first_team = teams.filter_map(first => {
+    ends_at = max(clock + (first.miles - miles).abs() * 10, first.ready_at) + 10
+    if ends_at > deadline { return none }
+    soonest_home(teams.filter(team => team != first), first.miles, ends_at, deadline)
+  })
+
+  home_by_first_team.min()
+}
+
+// Returns none if no order of collection keeps the margin.
+fn Trial.soonest_home(self) -> Int? {
+  if not @has_way_back() { return none }
+  (miles, clock) = @departure()
+  soonest_home(@waiting_teams(), miles, clock, @calm_until - 30)
+}
+
+fn Trial.has_way_home(self) -> Bool {
+  @soonest_home() is some(soonest) and @open_shifts().all(((_, end)) => soonest <= end)
+}
+
 // Returns the shift end of each technician who has one and isn't ashore.
 fn Trial.open_shifts(self) -> List<(Text, Int)> {
   everyone.filter_map(name => {
@@ -182,14 +206,16 @@ fn Trial.count(edit self, turbine: Text, people: Size) {
 }
 
 fn Trial.begin(edit self, task: Task) {
-  has_way_back = Trial { ..self, task, began_at: @now }.has_way_back()
+  begun = Trial { ..self, task, began_at: @now }
+  (has_way_back, has_way_home) = (begun.has_way_back(), begun.has_way_home())
   orders = @director.begin_stop(@now, task) catch problem {
     if problem is :before_clock(clock) { expect @now < @clock and clock == @clock }
     if problem == :no_time_to_collect { expect @now >= @clock and not has_way_back }
+    if problem == :no_time_in_shift { expect @now >= @clock and has_way_back and not has_way_home }
     fail problem
   }
 
-  expect (@now >= @clock and has_way_back) or task is :collect(_)
+  expect (@now >= @clock and has_way_home) or task is :collect(_)
   expect @task is none
   (@task, @began_at) = (task, @now)
   if task is :drop_off(turbine) {
@@ -309,6 +335,7 @@ fn Trial.check(edit self, orders: Orders) {
   @check_sailing(orders)
   @check_waiting(orders)
   @check_rescue(orders)
+  @check_shifts(orders)
   @check_notices(orders)
   var stops = copy orders.stops
   if orders.under_way is some(stop) { stops.insert(0, stop) }
@@ -355,7 +382,7 @@ fn Trial.check_commands(edit self, orders: Orders) {
     if command == :halt { _ = @may_restart.swap_remove(turbine) }
     expect not (is_occupied and @may_restart.has(turbine))
     if @task == :drop_off(turbine) {
-      may_go_on = @teams.has(turbine) and @halted.has(turbine) and @has_way_back()
+      may_go_on = @teams.has(turbine) and @halted.has(turbine) and @has_way_home()
       expect orders.canceled_drop_offs.has(turbine) == not may_go_on
     }
   }
@@ -416,6 +443,16 @@ fn Trial.check_rescue(self, orders: Orders) {
 
   // Those who are still to step off the boat aren't named.
   if @task is some(:drop_off(_)) { expect left_late <= fewest } else { expect left_late == fewest }
+}
+
+// Nobody is over hours if an order that keeps the margin would avoid it, or for longer than need
+// be.
+fn Trial.check_shifts(self, orders: Orders) {
+  if @has_way_home() {
+    expect orders.over_hours.is_empty()
+  } else if @soonest_home() is some(soonest) {
+    expect orders.home_at == soonest and orders.stops.all(stop => stop.task is :collect(_))
+  }
 }
 
 fn Trial.check_notices(edit self, orders: Orders) {
@@ -493,6 +530,25 @@ test "the rules hold when the window closes in on teams that are out" (
   for person, tower in towers { trial.make(:step_on(person, tower)) }
   trial.ask()
   for call in [Call.forecast(window / 2)] + upsets {
+    trial.attempt(call)
+    trial.ask()
+  }
+}
+
+test "the rules hold when a shift and the window both close in" (
+  towers: [Tower; 2],
+  miles: Miles,
+  window: Span,
+  shift: Span,
+  next: Tower,
+  upsets: List<Call>,
+) {
+  var trial = Trial.new(true)
+  for at, tower in towers { trial.make(:step_on(at + 2, tower)) }
+  trial.make(:sail(miles))
+  trial.ask()
+  squeeze = [Call.forecast(window / 2 + 60), :set_shift(0, shift / 2 + 100), :begin_drop_off(next)]
+  for call in squeeze + upsets {
     trial.attempt(call)
     trial.ask()
   }

@@ -44,11 +44,13 @@ test "the first stop that's ordered is cleared, and the rest still fetch everyon
   now: Minute,
   forecast: List<SeaState>,
   stays_calm: Bool,
+  shift_end: Minute?,
   another_time: Minute,
 ) {
   var director = director_for(boat, harbor, sites, now)
   calm = [SeaState { from: 0, until: 10_000_000_000, waves: 0 }]
   director.set_forecast(if stays_calm { calm } else { forecast })
+  director.set_shift_end("A", shift_end)
   orders = director.orders(now, harbor)
   check_collections(director, orders)
 

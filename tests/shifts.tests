@@ -1,6 +1,7 @@
 import /crewboat { Director }
 import /rules/farm { Boat, Farm, Point }
 import /rules/orders { Notice }
+import /rules/stop { Task }
 import ./fixtures { at_a1, calm_until, everyone, harbor, schedule }
 
 // It's 30 minutes from the harbor to A1, and 30 more to A2. Ana, Ben and Cai are aboard, and Ana
@@ -148,4 +149,40 @@ test "a shift changes no stop if no order keeps the margin, even when both fit t
   director.set_shift_end("Ana", 210)
   director.set_forecast(calm_until(199))
   expect schedule(director.orders(100, at_a1)) == ["120 collect from A1", "160 collect from A2"]
+}
+
+test "a drop-off is refused for the shift, unless the clock or the weather would refuse it" {
+  var director = ready_at_a1()
+  director.set_shift_end("Ana", 99)
+  expect director.begin_stop(30, :drop_off("A1")) fails :no_time_in_shift
+  expect director.begin_stop(19, :drop_off("A1")) fails :before_clock(20)
+  director.set_forecast(calm_until(99))
+  expect director.begin_stop(30, :drop_off("A1")) fails :no_time_to_collect
+}
+
+test "a drop-off under way is canceled for as long as the boat can't be home when due" {
+  var director = ready_at_a1()
+  director.set_shift_end("Ana", 100)
+  cleared = director.begin_stop(30, :drop_off("A1"))
+  expect schedule(cleared) == ["60 collect from A1"] and cleared.home_at == 100
+  expect cleared.canceled_drop_offs.is_empty()
+
+  director.set_shift_end("Ana", 99)
+  for now in [32, 33] {
+    orders = director.orders(now, at_a1)
+    expect orders.canceled_drop_offs == ["A1"] and orders.over_hours == ["Ana"]
+    expect schedule(orders) == ["60 collect from A1"]
+  }
+
+  director.set_shift_end("Ana", 100)
+  expect director.orders(34, at_a1).canceled_drop_offs.is_empty()
+}
+
+test "a stop for parts is refused if the boat couldn't then be home when due" {
+  var director = ana_up()
+  (task, home_at) = each((Task.deliver_parts("A1"), 160), (Task.load_parts, 180))
+  director.set_shift_end("Cai", home_at - 1)
+  expect director.begin_stop(100, task) fails :no_time_in_shift
+  director.set_shift_end("Cai", home_at)
+  expect director.begin_stop(100, task).home_at == home_at
 }
