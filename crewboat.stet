@@ -11,7 +11,7 @@ import ./rules/farm { Farm, Point }
 import ./rules/orders {
   Orders, accounts_for_everyone, accounts_for_shifts, gives_time_to_pack, halts_just_as_needed,
   is_window_end, lists_head_counts, note_orders, remembers_notices, remembers_commands,
-  only_trusts_held_turbines, packs_up_in_alarm, protects_everyone, reports_lost_drop_offs,
+  only_trusts_held_turbines, packs_up_when_late, protects_everyone, reports_lost_drop_offs,
   stops_unsafe_landing, write_orders,
 }
 import ./rules/problem { Problem }
@@ -376,7 +376,7 @@ export fn Director.orders(edit self, now: Minute, boat: Point) -> Orders {
   claim only_trusts_held_turbines(@day, result.turbines)
   claim remembers_commands(@day, old @day, result.turbines)
   claim gives_time_to_pack(result.notices, result.stops, known)
-  claim packs_up_in_alarm(result.notices, result.at_risk, known)
+  claim packs_up_when_late(result, known)
   claim remembers_notices(@day, old @day, result.notices)
   claim stops_unsafe_landing(result.canceled_drop_offs, result.stops, known)
   claim reports_lost_drop_offs(result.canceled_drop_offs, old @planned, result.stops, known)
@@ -418,7 +418,7 @@ export fn Director.begin_stop(edit self, now: Minute, task: Task) -> Orders fail
   claim if succeeds { only_trusts_held_turbines(@day, result.turbines) }
   claim if succeeds { remembers_commands(@day, old @day, result.turbines) }
   claim if succeeds { gives_time_to_pack(result.notices, result.stops, during) }
-  claim if succeeds { packs_up_in_alarm(result.notices, result.at_risk, during) }
+  claim if succeeds { packs_up_when_late(result, during) }
   claim if succeeds { remembers_notices(@day, old @day, result.notices) }
   claim if succeeds {
     stops_unsafe_landing(result.canceled_drop_offs, result.stops, during)

@@ -42,7 +42,8 @@ pub data Orders {
   // When the boat would reach the harbor, sailing straight from its last stop, or from where it is
   // if it has none.
   home_at: Int,
-  // Those who aren't ashore, and whose shifts end before `home_at`.
+  // Those who aren't ashore, and whose shifts end before `home_at`. If there are any, every
+  // notice says to pack up at once.
   over_hours: List<Text>,
 }
 
@@ -178,10 +179,11 @@ spec fn is_fair(notice: Notice, turbine: Text, stops: [Stop], day: Day) -> Bool 
     and notice.pack_up_at >= can_pack_from(day, turbine)
 }
 
-// While anyone is at risk, no notice leaves a team at work, or has it begin its packing again.
-pub spec fn packs_up_in_alarm(notices: Map<Text, Notice>, at_risk: [Text], day: Day) -> Bool {
-  at_risk.is_empty()
-    or every turbine, notice in notices { notice.pack_up_at == can_pack_from(day, turbine) }
+// While anyone is at risk or over hours, no notice leaves a team at work, or has it begin its
+// packing again.
+pub spec fn packs_up_when_late(orders: Orders, day: Day) -> Bool {
+  (orders.at_risk.is_empty() and orders.over_hours.is_empty())
+    or every turbine, notice in orders.notices { notice.pack_up_at == can_pack_from(day, turbine) }
 }
 
 // Each team is taken to pack up when its latest notice said. Orders that set the clock back may
@@ -248,21 +250,22 @@ pub fn write_orders(day: Day, boat: Point, plan: Plan, previous: [Task]) -> Orde
   claim accounts_for_everyone(result.at_risk, result.stops, day)
   claim accounts_for_shifts(result, day, boat)
   claim gives_time_to_pack(result.notices, result.stops, day)
-  claim packs_up_in_alarm(result.notices, result.at_risk, day)
+  claim packs_up_when_late(result, day)
 
   in_danger = at_risk(day, plan.stops)
+  overdue = over_hours(plan.stops, day, boat)
   Orders {
     under_way: day.under_way,
     stops: plan.stops,
     turbines: commands(day, plan.stops),
     head_counts: head_counts(day),
-    notices: notices(day, plan, is_alarm: not in_danger.is_empty()),
+    notices: notices(day, plan, is_late: not in_danger.is_empty() or not overdue.is_empty()),
     canceled_drop_offs: canceled_drop_offs(day, plan.stops, previous),
     window_end: day.window_end(),
     at_risk: in_danger,
     due_home: due_home(day),
     home_at: home_at(plan.stops, day, boat),
-    over_hours: over_hours(plan.stops, day, boat),
+    over_hours: overdue,
   }
 }
 
@@ -297,11 +300,11 @@ fn head_counts(day: Day) -> List<Text> {
   day.turbines.keys().filter(name => day.turbines[name].needs_head_count)
 }
 
-fn notices(day: Day, plan: Plan, is_alarm: Bool) -> Map<Text, Notice> {
+fn notices(day: Day, plan: Plan, is_late: Bool) -> Map<Text, Notice> {
   proved require fetches_those_out(plan.stops, day)
 
   claim gives_time_to_pack(result, plan.stops, day)
-  claim if is_alarm {
+  claim if is_late {
     every name, notice in result { notice.pack_up_at == can_pack_from(day, name) }
   }
 
@@ -326,7 +329,7 @@ fn notices(day: Day, plan: Plan, is_alarm: Bool) -> Map<Text, Notice> {
     if not is_waiting or by_turbine.has(name) { continue }
 
     stays_packed = day.turbines[name].is_packing(day.now) and not plan.working.has(name)
-    pack_up_at = if is_alarm or stays_packed {
+    pack_up_at = if is_late or stays_packed {
       day.packing_from(name)
     } else {
       stop.start - day.farm.boat.pack_up_minutes

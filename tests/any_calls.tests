@@ -456,10 +456,11 @@ fn Trial.check_shifts(self, orders: Orders) {
 }
 
 fn Trial.check_notices(edit self, orders: Orders) {
+  is_late = not orders.at_risk.is_empty() or not orders.over_hours.is_empty()
   for turbine, notice in orders.notices {
     expect notice.collect_at - notice.pack_up_at >= 20
     expect notice.pack_up_at >= @now or @notices.get(turbine) == notice.pack_up_at
-    if not orders.at_risk.is_empty() { expect notice.pack_up_at + 20 == @packed_at(turbine) }
+    if is_late { expect notice.pack_up_at + 20 == @packed_at(turbine) }
     planned = orders.stops.first_where(stop => stop.task == :collect(turbine))?.start
     expect notice.collect_at
       == if @task == :collect(turbine) { @packed_at(turbine) } else { planned }

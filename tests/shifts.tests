@@ -133,6 +133,7 @@ test "the far team is collected first if that gets the boat home sooner" {
   director.set_shift_end("Ana", 200)
   late = director.orders(100, at_a1)
   expect late.stops == orders.stops and late.over_hours == ["Ana"]
+  expect late.notices.values().map(notice => notice.pack_up_at) == [100, 100]
 }
 
 test "the weather margin comes before a shift" {
@@ -142,6 +143,7 @@ test "the weather margin comes before a shift" {
   orders = director.orders(100, at_a1)
   expect schedule(orders) == ["120 collect from A1", "160 collect from A2"]
   expect orders.home_at == 230 and orders.over_hours == ["Ana"] and orders.at_risk.is_empty()
+  expect orders.notices.values().map(notice => notice.pack_up_at) == [100, 100]
 }
 
 test "a shift changes no stop if no order keeps the margin, even when both fit the window" {
@@ -185,4 +187,40 @@ test "a stop for parts is refused if the boat couldn't then be home when due" {
   expect director.begin_stop(100, task) fails :no_time_in_shift
   director.set_shift_end("Cai", home_at)
   expect director.begin_stop(100, task).home_at == home_at
+}
+
+test "someone who can't be home in time is named, and is still collected" {
+  var director = ana_up()
+  director.set_shift_end("Ana", 400)
+  expect director.orders(100, at_a1).notices["A1"] == Notice { pack_up_at: 340, collect_at: 360 }
+
+  director.set_shift_end("Ana", 150)
+  director.set_shift_end("Cai", 160)
+  orders = director.orders(100, at_a1)
+  expect orders.notices["A1"] == Notice { pack_up_at: 100, collect_at: 120 }
+  expect orders.due_home == 150 and orders.home_at == 160
+  expect orders.over_hours == ["Ana"] and orders.at_risk.is_empty()
+  expect director.begin_stop(120, :collect("A1")).under_way?.end == 130
+}
+
+test "every team packs up while anyone is over hours, and one that has begun keeps its time" {
+  var director = ana_and_ben_up()
+  director.set_shift_end("Cai", 210)
+  _ = director.orders(100, at_a1)
+
+  // The boat hasn't set off.
+  orders = director.orders(115, at_a1)
+  expect orders.over_hours == ["Cai"]
+  expect orders.notices["A2"] == Notice { pack_up_at: 110, collect_at: 145 }
+  expect orders.notices["A1"] == Notice { pack_up_at: 115, collect_at: 185 }
+}
+
+test "a team that's packing for a shift goes back to work only if that's worthwhile" {
+  var director = ana_up()
+  director.set_shift_end("Ana", 0)
+  _ = director.orders(100, at_a1)
+  director.set_shift_end("Ana", 194)
+  expect director.orders(105, at_a1).notices["A1"] == Notice { pack_up_at: 100, collect_at: 120 }
+  director.set_shift_end("Ana", 195)
+  expect director.orders(105, at_a1).notices["A1"] == Notice { pack_up_at: 135, collect_at: 155 }
 }
