@@ -1,6 +1,6 @@
 // Directs a boat that leaves technicians on offshore wind turbines and fetches them again.
 
-import ./planning/planner { choose_plan }
+import ./planning/planner { choose_plan, puts_weather_first }
 import ./rules/collections { loses_no_time }
 import ./rules/day {
   Day, counts_no_work_twice, hastens_no_packing, is_consistent, is_half_done, is_halted,
@@ -385,6 +385,7 @@ export fn Director.orders(edit self, now: Minute, boat: Point) -> Orders {
   claim accounts_for_shifts(result, known, boat)
   claim fetches_everyone(result.stops, known, boat)
   claim brings_everyone_home(result.stops, known, boat) or loses_no_time(result.stops, known, boat)
+  claim puts_weather_first(result.stops, known, boat, old @planned)
 
   // This works on a copy, so that the record of who is where survives a call that's aborted.
   var day = @day.at(now)
@@ -436,6 +437,8 @@ export fn Director.begin_stop(edit self, now: Minute, task: Task) -> Orders fail
     brings_everyone_home(result.stops, during, here)
       or (task is :collect(_) and loses_no_time(result.stops, during, here))
   }
+
+  claim if succeeds { puts_weather_first(result.stops, during, here, old @planned) }
 
   claim if succeeds and task is :drop_off(name) {
     is_halted(old @day, name) and is_team_at_hand(old @day, name)

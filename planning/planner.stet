@@ -3,13 +3,20 @@
 import /rules/collections { collect_in_order, loses_no_time }
 import /rules/day { Day, is_consistent }
 import /rules/farm { Point }
-import /rules/safety { fetches_everyone, is_safe }
+import /rules/safety { brings_everyone_back, fetches_everyone, is_safe }
 import /rules/shifts { brings_everyone_home, is_home_when_due }
 import /rules/stop { Plan, Stop, Task }
 import ./puzzle { Puzzle }
 import ./recall { recall_order }
 import ./search { add_work, without_needless_load }
 import ./timetable { Action, Step, Timetable, time_route }
+
+// The stops keep the margin, so nobody is at risk, or else shifts had no say in their order.
+pub spec fn puts_weather_first(stops: [Stop], day: Day, boat: Point, previous: [Task]) -> Bool {
+  brings_everyone_back(stops, day, boat)
+    or day.shift_ends.is_empty()
+    or (is_consistent(day) and stops == recall_for_weather(day, boat, previous).stops)
+}
 
 // Returns a plan that passes the safety check and is home when due, or else one that does nothing
 // but collect people. `previous` is the last plan's tasks, whose order is kept unless there's a
@@ -19,6 +26,7 @@ pub fn choose_plan(day: Day, boat: Point, previous: [Task]) -> Plan {
 
   claim fetches_everyone(result.stops, day, boat)
   claim brings_everyone_home(result.stops, day, boat) or loses_no_time(result.stops, day, boat)
+  claim puts_weather_first(result.stops, day, boat, previous)
 
   puzzle = Puzzle.new(day, boat)
   route = carry_over(puzzle, previous)
@@ -28,7 +36,24 @@ pub fn choose_plan(day: Day, boat: Point, previous: [Task]) -> Plan {
     if is_safe(plan.stops, day, boat) and is_home_when_due(plan.stops, day, boat) { return plan }
   }
 
-  // The stops are timed again by proved code, so the claims don't depend on the planner.
+  // An order that a shift has had a say in is only used if it passes the safety check.
+  plan = only_collect(puzzle, collections, day, boat)
+  if day.shift_ends.is_empty() or is_safe(plan.stops, day, boat) { return plan }
+  recall_for_weather(day, boat, previous)
+}
+
+// Collects everyone in the order that would be chosen if nobody had a shift end.
+fn recall_for_weather(day: Day, boat: Point, previous: [Task]) -> Plan {
+  proved require is_consistent(day)
+
+  puzzle = Puzzle.new(Day { ..day, shift_ends: Map() }, boat)
+  only_collect(puzzle, recall(puzzle, carry_over(puzzle, previous)), day, boat)
+}
+
+// The stops are timed again by proved code, so the claims don't depend on the planner.
+fn only_collect(puzzle: Puzzle, collections: Timetable, day: Day, boat: Point) -> Plan {
+  proved require is_consistent(day)
+
   order = collections.route.map(step => puzzle.sites[step.place].turbine)
   Plan { ..plan_of(puzzle, collections), stops: collect_in_order(order, day, boat) }
 }

@@ -56,6 +56,12 @@ pub fn due_home(day: Day) -> Minute? {
 
   var due: Minute? = none
   for technician, place in day.roster.places {
+    invariant every done: Text {
+      if not _rest.has(done) and wanted_home_by(done, day) is some(end) {
+        due is some(minute) and minute <= end
+      }
+    }
+
     end = day.shift_ends.get(technician) else continue
     if place != :ashore { due = min(due else end, end) }
   }

@@ -494,7 +494,19 @@ fn Trial.attempt(edit self, call: Call) {
   @make(call) catch _ { expect @director == before }
 }
 
-fn Trial.ask(edit self) { @check(@director.orders(@now, miles_out(@miles))) }
+// Also asks a copy with no shift ends, to see that they do no harm.
+fn Trial.ask(edit self) {
+  var no_shifts = copy @director
+  orders = @director.orders(@now, miles_out(@miles))
+  if not @shift_ends.is_empty() {
+    for name in everyone { no_shifts.set_shift_end(name, none) }
+    for_weather = no_shifts.orders(@now, miles_out(@miles))
+    expect orders.at_risk == for_weather.at_risk
+    if not @has_way_back() { expect orders.stops == for_weather.stops }
+  }
+
+  @check(orders)
+}
 
 test "the rules hold whatever is reported" (calls: List<Call>, starts_busy: Bool) {
   var trial = Trial.new(starts_busy)
