@@ -23,6 +23,8 @@ pub struct Scenario {
     pub jobs: BTreeMap<String, Job>,
     /// Each forecast, by the minute when it arrives.
     pub forecasts: BTreeMap<i64, Vec<SeaState>>,
+    /// Technicians and the ends of their shifts, by the minute when the director is told.
+    pub shift_ends: BTreeMap<i64, Vec<(String, i64)>>,
 }
 
 #[derive(Default)]
@@ -33,6 +35,10 @@ pub struct Outcome {
     pub collected_at: BTreeMap<String, i64>,
     /// When each technician was first named as at risk.
     pub alarms: BTreeMap<String, i64>,
+    /// When each technician was first named as over hours.
+    pub over_hours: BTreeMap<String, i64>,
+    /// When everyone went ashore.
+    pub home_at: i64,
 }
 
 /// What's really going on at a turbine with a job.
@@ -53,6 +59,7 @@ struct Day<'a> {
     now: i64,
     boat: (f64, f64),
     stop: Option<Stop>,
+    due_home: Option<i64>,
     sites: BTreeMap<String, Site>,
     outcome: Outcome,
 }
@@ -98,7 +105,7 @@ impl<'a> Day<'a> {
             sites.insert(turbine.clone(), Site { job: job.clone(), ..Site::default() });
         }
         let boat = (scenario.farm.harbor.east as f64, scenario.farm.harbor.north as f64);
-        Ok(Day { scenario, director, now, boat, stop: None, sites, outcome: Outcome::default() })
+        Ok(Day { scenario, director, now, boat, stop: None, due_home: None, sites, outcome: Outcome::default() })
     }
 
     fn log(&mut self, line: String) {
@@ -121,6 +128,9 @@ impl<'a> Day<'a> {
         if let Some(forecast) = self.scenario.forecasts.get(&self.now) {
             self.director.set_forecast(forecast)?;
             self.log("new forecast".into());
+        }
+        for (name, end) in self.scenario.shift_ends.get(&self.now).into_iter().flatten() {
+            self.director.set_shift_end(name, Some(*end))?;
         }
         if let Some(stop) = self.stop.take_if(|stop| stop.end <= self.now) {
             self.finish(&stop.task)?;
@@ -153,6 +163,10 @@ impl<'a> Day<'a> {
     /// Gives the control room its commands, and raises any alarm.
     fn pass_on(&mut self, orders: &Orders) -> Result<()> {
         assert!(orders.head_counts.is_empty(), "every transfer was reported, so no head count is needed");
+        if orders.due_home != self.due_home {
+            self.due_home = orders.due_home;
+            self.log(format!("due home at {}", orders.due_home.map_or("any time".into(), clock)));
+        }
         for turbine in &orders.canceled_drop_offs {
             self.log(format!("the drop-off at {turbine} is canceled"));
         }
@@ -160,6 +174,12 @@ impl<'a> Day<'a> {
             if !self.outcome.alarms.contains_key(name) {
                 self.outcome.alarms.insert(name.clone(), self.now);
                 self.log(format!("ALARM: {name} can't be collected by {}", clock(orders.window_end)));
+            }
+        }
+        for name in &orders.over_hours {
+            if !self.outcome.over_hours.contains_key(name) {
+                self.outcome.over_hours.insert(name.clone(), self.now);
+                self.log(format!("{name} is over hours, and will be home at {}", clock(orders.home_at)));
             }
         }
         for (turbine, command) in &orders.turbines {
@@ -254,6 +274,7 @@ impl<'a> Day<'a> {
             self.director.report_transfer(self.now, name, &Place::Aboard, &Place::Ashore)?;
         }
         self.log("everyone is ashore".into());
+        self.outcome.home_at = self.now;
         Ok(self.outcome)
     }
 }

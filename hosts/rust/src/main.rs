@@ -1,4 +1,5 @@
-//! Prints a day on which one job overruns, another needs a part, and the weather closes in early.
+//! Prints a day on which one job overruns, another needs a part, the weather closes in early, and a shift is
+//! cut short.
 
 use operator::{run, Job, Result, Scenario};
 use stet_crewboat::{Boat, Farm, Point, SeaState, Stock};
@@ -19,16 +20,19 @@ fn main() -> Result<()> {
         ("B1", Job { team: names(&["Eli", "Fay"]), estimate: 420, ..Job::default() }),
         ("C4", Job { team: names(&["Ana", "Ben"]), estimate: 200, ..Job::default() }),
     ];
+    let technicians = names(&["Ana", "Ben", "Cai", "Dee", "Eli", "Fay"]);
+    let day_shift = technicians.iter().map(|name| (name.clone(), 19 * 60)).collect();
     let outcome = run(&Scenario {
         farm: Farm {
             harbor: Point { east: 0, north: 0 },
             turbines: turbines.map(|(name, east, north)| (name.into(), Point { east, north })).into(),
             boat: Boat::with_defaults(12, 20, 150),
         },
-        technicians: names(&["Ana", "Ben", "Cai", "Dee", "Eli", "Fay"]),
+        technicians,
         starts_at: 7 * 60,
         jobs: jobs.map(|(turbine, job)| (turbine.into(), job)).into(),
         forecasts: [(7 * 60, calm_until(18 * 60)), (11 * 60, calm_until(13 * 60 + 30))].into(),
+        shift_ends: [(7 * 60, day_shift), (12 * 60, vec![("Cai".into(), 13 * 60 + 30)])].into(),
     })?;
     println!("{}", outcome.log.join("\n"));
     Ok(())

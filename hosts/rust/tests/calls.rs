@@ -46,6 +46,23 @@ fn a_head_count_has_to_match_the_record() {
 }
 
 #[test]
+fn a_stop_is_refused_for_a_shift_or_for_the_clock() {
+    let mut director = ana_aboard();
+    director.set_shift_end("Ana", Some(50)).unwrap();
+    let orders = director.orders(30, &AT_A).unwrap();
+    assert_eq!((orders.due_home, orders.home_at, orders.over_hours), (Some(50), 90, vec!["Ana".to_string()]));
+
+    let mut reason_at = |now| match director.begin_stop(now, &Task::LoadParts) {
+        Err(stet::Error::Failed(problem)) => problem.to_string(),
+        _ => panic!("the stop at {now} wasn't refused"),
+    };
+    assert_eq!(reason_at(29), "that's before the director's clock, which shows 30");
+    assert_eq!(reason_at(90), "the boat couldn't then be home by the end of everyone's shift");
+    director.set_shift_end("Ana", None).unwrap();
+    assert_eq!(director.begin_stop(90, &Task::LoadParts).unwrap().due_home, None);
+}
+
+#[test]
 fn a_number_outside_its_range_is_rejected() {
     assert!(matches!(Director::new(&farm(0), &["Ana".into()]), Err(stet::Error::Call(_))));
 }

@@ -29,6 +29,7 @@ fn random_day(dice: &mut Dice, teams: i64, jobs: i64, window_end: i64) -> Scenar
         starts_at: 0,
         jobs: Default::default(),
         forecasts: [(0, calm_until(window_end))].into(),
+        shift_ends: Default::default(),
     };
     for number in 0..jobs {
         let position = Point { east: 15_000 + dice.below(10_000), north: dice.below(10_000) };
@@ -77,6 +78,43 @@ fn if_the_forecast_worsens_the_alarm_comes_at_once_or_everyone_is_back_in_time()
         days_with_alarms += i32::from(!outcome.alarms.is_empty());
     }
     assert!((20..130).contains(&days_with_alarms), "the days should be a mix, but {days_with_alarms} had alarms");
+}
+
+#[test]
+fn if_nothing_changes_everyone_is_home_by_the_end_of_their_shift() {
+    for seed in 0..150 {
+        let mut dice = Dice(seed);
+        let (teams, jobs, window_end) = (1 + dice.below(5), 1 + dice.below(8), 300 + dice.below(900));
+        let mut scenario = random_day(&mut dice, teams, jobs, window_end);
+        let ends: Vec<_> = scenario.technicians.iter().map(|name| (name.clone(), 240 + dice.below(600))).collect();
+        scenario.shift_ends.insert(0, ends.clone());
+        let outcome = run(&scenario).unwrap();
+        let log = outcome.log.join("\n");
+        assert!(!outcome.collected_at.is_empty(), "seed {seed}: nobody went to work");
+        assert!(outcome.alarms.is_empty() && outcome.over_hours.is_empty(), "seed {seed}\n{log}");
+        assert!(ends.iter().all(|&(_, end)| outcome.home_at <= end), "seed {seed}\n{log}");
+        assert!(outcome.collected_at.values().all(|&minute| minute <= window_end - 30), "seed {seed}\n{log}");
+    }
+}
+
+#[test]
+fn if_a_shift_is_cut_its_technician_is_named_at_once_or_is_home_in_time() {
+    let mut days_over_hours = 0;
+    for seed in 0..150 {
+        let mut dice = Dice(seed);
+        let (teams, jobs, window_end) = (1 + dice.below(5), 1 + dice.below(8), 300 + dice.below(400));
+        let mut scenario = random_day(&mut dice, teams, jobs, window_end);
+        let cut_at = 30 + dice.below(270);
+        let end = cut_at + dice.below(200);
+        scenario.shift_ends.insert(cut_at, vec![("0a".into(), end)]);
+        let outcome = run(&scenario).unwrap();
+        let log = outcome.log.join("\n");
+        assert_eq!(outcome.over_hours.get("0a"), (outcome.home_at > end).then_some(&cut_at), "seed {seed}\n{log}");
+        assert!(outcome.alarms.is_empty(), "seed {seed}\n{log}");
+        assert!(outcome.collected_at.values().all(|&minute| minute <= window_end - 30), "seed {seed}\n{log}");
+        days_over_hours += outcome.over_hours.len();
+    }
+    assert!((20..130).contains(&days_over_hours), "the days should be a mix, but {days_over_hours} ran over");
 }
 
 #[test]

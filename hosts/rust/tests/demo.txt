@@ -1,4 +1,5 @@
 07:00 new forecast
+07:00 due home at 19:00
 07:26 halt A1
 07:36 drop off at A1
 07:39 halt A2
@@ -16,9 +17,10 @@
 11:35 A2 is finished
 11:44 A2 packs up for 12:04
 11:51 collect from A1
+12:00 due home at 13:30
 12:01 restart A1
 12:04 collect from A2
 12:14 restart A2
-12:30 B1 packs up for 12:50
-12:50 collect from B1
-13:40 everyone is ashore
+12:20 B1 packs up for 12:40
+12:40 collect from B1
+13:30 everyone is ashore
