@@ -69,3 +69,25 @@ fn orders_come_promptly_however_far_the_forecast_reaches() {
         }
     }
 }
+
+#[test]
+fn orders_come_promptly_whenever_a_shift_ends() {
+    for end in [0, 300, 720, 24 * 60] {
+        for (teams, teams_out) in [(12, 0), (12, 12), (30, 30)] {
+            let case = format!("300 jobs, {teams_out} of {teams} teams out, due home at {end}");
+            let mut director = busy_farm(300, teams, teams_out);
+            director.set_forecast(&[SeaState { from: 0, until: 365 * 24 * 60, waves: 90 }]).unwrap();
+            director.set_shift_end("0a", Some(end)).unwrap();
+
+            let started = Instant::now();
+            let orders = director.orders(0, &HARBOR).unwrap();
+            let took = started.elapsed();
+            println!("{case}: {} stops in {took:?}", orders.stops.len());
+
+            // Each collection takes ten minutes, without any sailing.
+            let is_too_soon = teams_out > 0 && end <= teams_out * 10;
+            assert_eq!(orders.home_at > end, is_too_soon, "{case}");
+            assert!(orders.at_risk.is_empty() && took < Duration::from_secs(30), "{case}");
+        }
+    }
+}
