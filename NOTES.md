@@ -1,7 +1,10 @@
 # Notes
 
 ## Open questions
-None.
+- **Should a boat that's late only by rounding count as over hours?** Plans may get home on the very
+  minute, and sailing times are rounded up to a whole meter and then a whole minute. So on rare days
+  (4 of some 3,000 random ones) a boat that's on time names someone as over hours by one minute for
+  part of the trip home. The ticket gives shifts no margin, so none is allowed.
 
 ## Rules that must always hold
 1. A team is dropped off only if a plan exists to collect everyone within the current weather window

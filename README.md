@@ -2,7 +2,8 @@
 Tells a service boat which wind turbine to visit next, as jobs overrun and the waves build. It's a
 library for a Rust program, which keeps the radio, the clock and the forecasts. That program reports
 what happens, and gets back the boat's next stops, a command for each turbine, notices for teams to
-pack up, and an alarm if anyone can't be fetched in time.
+pack up, and an alarm if anyone can't be fetched in time. It plans to get everyone home by the end
+of their shift, and names anyone who won't be.
 
 ## Using it
 Build the crate, and run the sample caller in hosts/rust, which plays out a day:
@@ -22,6 +23,7 @@ fn main() -> Result<(), Box<dyn std::error::Error>> {
     let mut director = Director::new(&Farm { harbor, turbines: [("A1".into(), a1)].into(), boat }, &team)?;
     director.set_forecast(&[SeaState { from: 0, until: 600, waves: 110 }])?;
     director.assign_job(0, "A1", &team, 240)?;
+    director.set_shift_end("Ana", Some(300))?;
     for name in &team {
         director.report_transfer(0, name, &Place::Ashore, &Place::Aboard)?;
     }
@@ -29,6 +31,8 @@ fn main() -> Result<(), Box<dyn std::error::Error>> {
     // Ask for orders after each report, and every minute or so.
     let orders = director.orders(0, &harbor)?;
     assert_eq!((&orders.stops[0].task, orders.stops[0].start), (&Task::DropOff("A1".into()), 30));
+    assert_eq!((orders.due_home, orders.home_at), (Some(300), 300));
+    assert!(orders.over_hours.is_empty());
 
     // At the turbine, nobody steps off unless begin_stop succeeds.
     director.report_halted("A1")?;
@@ -56,6 +60,11 @@ to collect people where it has recorded them. If a drop-off ends without its who
 the turbine, the orders list that turbine in `head_counts` and hold it halted. Find out who is
 there, report any missing transfers, and then give the number to `report_head_count`.
 
+The boat is due home at the earliest shift end of anyone who isn't ashore, and comes home once, with
+everybody. The weather comes first, and the margin is for weather only. So **a plan may get home on
+the very minute that it's due**, and then any delay names someone in `over_hours`. On rare days,
+rounding the boat's position and sailing time does too. For some slack, set an earlier shift end.
+
 A report that's keyed in late is taken as made at the director's clock, and any stop but a
 collection is refused if its time is before that. Only `orders` and the start of a collection can
 set the clock back. One that does is answered for the time it gives, but no work is counted until
@@ -64,11 +73,12 @@ director,** and so can one that's too early but no earlier than its clock. Ask f
 keep the clock close.
 
 ## What's proved
-- **A drop-off comes with a way back.** A drop-off or a parts run is ordered or cleared only along
-  with stops that collect everyone while the forecast stays calm, with the margin to spare. The
-  planner's answer is checked for this on every call, and the check is proved to accept just such
-  plans. A drop-off that's under way is canceled when the orders no longer hold such a plan,
-  or its turbine has no open job. Its collection is still planned.
+- **A drop-off comes with a way home.** A drop-off or a parts run is ordered or cleared only along
+  with stops that collect everyone while the forecast stays calm, with the margin to spare, and get
+  the boat home by the shift end of everyone who isn't ashore. The planner's answer is checked for
+  this on every call, and the check is proved to accept just such plans. A drop-off that's under way
+  is canceled when the orders no longer hold such a plan, or its turbine has no open job. Its
+  collection is still planned.
 - **No drop-off is called off silently.** One that was in the last orders is listed as canceled just
   when it's no longer planned or under way, unless its whole team is up there to stay.
 - **All orders can be sailed, even when time is short.** Each stop is where the farm says it
@@ -97,6 +107,13 @@ keep the clock close.
   collection doesn't end inside the window, whose end the orders give exactly. While anyone is, the
   boat only collects, and only waits for a team to pack up. Every notice then says to pack up at
   once, or keeps the time of a team that has begun.
+- **Nobody is kept past their shift silently.** The orders give exactly when the boat is due home
+  and when its stops get it there. Those named as over hours are exactly those who aren't ashore and
+  whose shifts end before then. While anyone is, the boat and the notices are as for someone at
+  risk. A shift end only changes when it's set or cleared.
+- **The weather comes before a shift.** Either the stops keep the margin, so that nobody is at risk,
+  or they're the collections in the order that the planner chooses with no shift ends. This is
+  checked on every call.
 - **A team gets its time to pack up.** Each team that's waiting has a notice, which gives its next
   collection and leaves all of `pack_up_minutes` before it. Packing never counts from before the
   team's latest notice said, and starts afresh when someone steps on. If the boat comes early, the
@@ -113,18 +130,24 @@ keep the clock close.
 - A drop-off may be planned for sooner than its turbine can halt. `begin_stop` refuses it until then.
 - They're about calls that return, and don't rule out a panic.
 - They don't say that any work gets done, or that the collections are in the best order. So they
-  would allow a needless refusal of a drop-off, or an alarm that another order would have avoided.
+  would allow a needless refusal of a drop-off, or an alarm or a late return that another order
+  would have avoided.
 
 ## What's only tested
 - That a drop-off or a parts run is refused for weather only if no order of collection leaves a way
   back, and that no order would leave fewer people at risk. Generated days on three turbines, and
   collections from up to six, are compared with trying every order. A team that's being dropped off
   counts as already up. Beyond 12 manned turbines the planner may miss the best one.
+- That such a stop is refused for a shift only if the weather allows it and no order that keeps the
+  margin is home when due, and that a late boat is home as soon as any such order allows. These are
+  compared with trying every order too. Which reason a refusal gives is only tested.
+- That clearing every shift end would leave the same people at risk, and the same stops if no order
+  keeps the margin.
 - That the planner finds work to do, lets teams work as long as they can, and fetches parts. It's a
   local search, so its plan may not be the best one.
 - Counting the work that's done, keeping track of parts, and that a planned drop-off's team will be
   back aboard for it. It's only proved that time doesn't count against a job with none of its team
   up, or just after the clock was set back.
 - That calls don't panic, on generated farms, boats and times.
-- The Rust caller, which also plays out 330 random days. With 300 open jobs, up to 12 teams and up
+- The Rust caller, which also plays out 630 random days. With 300 open jobs, up to 12 teams and up
   to a year of calm seas, a call for orders mostly took under a second, and up to about four.
