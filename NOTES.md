@@ -1,10 +1,9 @@
 # Notes
 
 ## Open questions
-- **Should a boat that's late only by rounding count as over hours?** Plans may get home on the very
-  minute, and sailing times are rounded up to a whole meter and then a whole minute. So on rare days
-  (4 of some 3,000 random ones) a boat that's on time names someone as over hours by one minute for
-  part of the trip home. The ticket gives shifts no margin, so none is allowed.
+- **Should a mark that's given while a team is still up survive more work?** The ticket lets only
+  three things end a mark, so it does: if the team is sent back to work, or asks for parts, its
+  turbine is still cleared to restart once they're off. The operator has to clear the mark.
 
 ## Rules that must always hold
 1. A team is dropped off only if a plan exists to collect everyone within the current weather window
@@ -20,6 +19,8 @@
 7. One wrong time in the past never shortens a team's time to pack up.
 8. Everyone who isn't ashore is either due home by the end of their shift, or named as over hours.
 9. A shift never puts anyone at risk from the weather, or causes a collection to be refused.
+10. Marking a job as fit to run changes no stop and no notice, and loses nothing of the job.
+11. A mark never outlasts the next time that someone steps onto its turbine.
 
 ## Other rules
 - The window runs from now to the first minute that the forecast puts over the wave limit, or doesn't
@@ -60,11 +61,19 @@
 - A job goes on while any of its team is on the turbine. If only other people are, they're collected
   without doing any of it, and its drop-off is planned once their collection has begun.
 - With no shift ends, only the weather limits a team's time on a turbine, so it may work all night.
-- A job that was cut short keeps its turbine halted until the operator closes it.
+- A job that was cut short keeps its turbine halted until the operator closes it, or marks it as fit
+  to run. A marked job's turbine is commanded as if nobody had begun the job, but plans still count
+  it as started.
+- Any open job may be marked, even one that isn't started or whose team is still up. The mark speaks
+  only for the job's own work. So it frees no turbine that has someone on it, a stop under way or
+  need of a head count, and someone else's halt stays theirs.
+- A mark ends when it's cleared, when its job is closed, or when anyone is next reported onto its
+  turbine, whatever time that report gives. Nothing else ends it, not even a new team or a drop-off
+  at which nobody is recorded as going up.
 - A team whose parts can't be fitted in is collected without waiting for them.
 - A halted turbine stays halted while a drop-off there is planned. Otherwise, unless someone else
-  halted it, it's cleared to restart once it's empty, with no stop under way, no started job and no
-  head count needed.
+  halted it, it's cleared to restart once it's empty, with no stop under way, no started job that's
+  unmarked and no head count needed.
 - A turbine needs a head count once a drop-off there ends, even a canceled one, without all of the
   team that it was cleared for recorded on it. Only a later count that matches the record ends the
   need. A count may be given at any time, and the need for one changes no plan and refuses no stop.
