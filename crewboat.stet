@@ -265,6 +265,14 @@ export fn Director.report_parts_delivered(edit self, now: Minute, turbine: Str) 
   @day.job(turbine).has_parts_aboard = false
 }
 
+// Marks a turbine's open job as fit to run, or clears the mark. A marked job stays open, but only
+// has its turbine halted for a drop-off, like one that nobody has begun. Someone else's halt stays
+// theirs. The mark also ends when the job is closed, or anyone is next reported onto the turbine.
+export fn Director.set_fit_to_run(edit self, turbine: Str, is_fit: Bool) fails Problem {
+  @day.check_job(turbine)
+  @day.job(turbine).is_fit_to_run = is_fit
+}
+
 // Records that a job is finished or called off, and that its turbine is fit to run.
 export fn Director.close_job(edit self, turbine: Str) fails Problem {
   claim if succeeds {

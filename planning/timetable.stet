@@ -9,7 +9,7 @@ pub data Step { action: Action, place: Size }
 
 // More is better, and the first field matters most.
 pub data Score {
-  // A job that has been started keeps its turbine halted, so it isn't given up for new ones.
+  // A job that has been started may keep its turbine halted, so it isn't given up for new ones.
   started_jobs_finished: Int = 0,
   new_jobs_finished: Int = 0,
   minutes_worked: Int = 0,

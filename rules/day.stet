@@ -76,6 +76,12 @@ pub spec fn is_occupied(day: Day, turbine: Text) -> Bool {
 // The turbine has an open job that someone has been up for.
 pub spec fn is_half_done(day: Day, turbine: Text) -> Bool { is_started(day, turbine) == true }
 
+// The turbine has an open job that's marked as fit to run.
+pub spec fn is_marked(day: Day, turbine: Text) -> Bool {
+  state = day.turbines.get(turbine) else return false
+  state.job?.is_fit_to_run == true
+}
+
 // This is none if the turbine has no job.
 pub spec fn is_started(day: Day, turbine: Text) -> Bool? {
   state = try day.turbines.get(turbine)

@@ -2,8 +2,8 @@
 
 import ./day {
   Day, can_pack_from, is_consistent, is_half_done, is_halted, is_halted_by_others, is_manned,
-  is_occupied, is_started, last_command, may_restart, needs_head_count, team_of, told_to_pack_at,
-  work_left,
+  is_marked, is_occupied, is_started, last_command, may_restart, needs_head_count, team_of,
+  told_to_pack_at, work_left,
 }
 import ./farm { Point }
 import ./safety { brings_everyone_back, fetches_those_out, is_safe, stays_calm }
@@ -64,15 +64,16 @@ pub spec fn lists_head_counts(listed: [Text], day: Day) -> Bool {
   every turbine: Text { listed.has(turbine) == needs_head_count(day, turbine) }
 }
 
-// A turbine that may be half taken apart is held still too. One that nothing needs is left to run,
-// or to the control room if someone else halted it.
+// A turbine that may be half taken apart is held still too, unless its job is marked as fit to run.
+// One that nothing needs is left to run, or to the control room if someone else halted it.
 pub spec fn halts_just_as_needed(commands: Map<Text, Command>, stops: [Stop], day: Day) -> Bool {
   (every turbine: Text { commands.has(turbine) == day.farm.turbines.has(turbine) })
     and every turbine, command in commands { is_called_for(command, turbine, stops, day) }
 }
 
 spec fn is_called_for(command: Command, turbine: Text, stops: [Stop], day: Day) -> Bool {
-  if is_occupied(day, turbine) or needs_head_count(day, turbine) or is_half_done(day, turbine) {
+  may_be_apart = is_half_done(day, turbine) and not is_marked(day, turbine)
+  if is_occupied(day, turbine) or needs_head_count(day, turbine) or may_be_apart {
     holds_still(command, day, turbine)
   } else if stops.first_where(stop => stop.task == :drop_off(turbine)) is some(stop) {
     halt_by = stop.start - day.farm.boat.halt_minutes

@@ -18,6 +18,8 @@ pub data Job {
   minutes_left: Minutes,
   // Someone has been on the turbine for this job, so it may be half taken apart.
   is_started: Bool = false,
+  // The operator has marked its work as no bar to running, and nobody has stepped on since.
+  is_fit_to_run: Bool = false,
   // The job can't go on while it has parts in either place.
   has_parts_at_harbor: Bool = false,
   has_parts_aboard: Bool = false,
@@ -41,10 +43,11 @@ pub data Turbine {
   needs_head_count: Bool = false,
 }
 
-// Notes that someone has stepped on. They haven't heard any earlier notice.
+// Notes that someone has stepped on. They haven't heard any earlier notice, and no earlier mark
+// speaks for what they'll do.
 pub fn Turbine.welcome(edit self) {
   @pack_up_at = none
-  if edit @job is some(job) { job.is_started = true }
+  if edit @job is some(job) { (job.is_started, job.is_fit_to_run) = (true, false) }
 }
 
 pub fn Turbine.is_packing(self, now: Minute) -> Bool {
@@ -84,9 +87,9 @@ pub fn Turbine.command(self, now: Minute, is_manned: Bool, halt_by: Int?) -> Com
   claim if is_manned or @needs_head_count { forbids_turning(result) }
   claim if @is_halted_by_others { forbids_turning(result) or result == :not_needed }
 
-  is_half_done = @job is some(job) and job.is_started
+  is_unfit = @job is some(job) and job.is_started and not job.is_fit_to_run
   is_due = halt_by is some(minute) and (minute <= now or @rotor == :halted or @is_halted_by_others)
-  if is_manned or @needs_head_count or is_half_done or is_due {
+  if is_manned or @needs_head_count or is_unfit or is_due {
     return if @rotor == :halted { :stay_halted } else { :halt }
   }
 
