@@ -26,6 +26,7 @@ type Call =
   | assign(Tower, Person, Person, Span)
   | progress(Tower, Span)
   | close(Tower)
+  | mark(Tower, Bool)
   | halted(Tower)
   | running(Tower)
   | request(Tower, Stock)
@@ -68,6 +69,8 @@ type Trial {
   teams: Map<Text, List<Text>> = Map(),
   // The turbines that someone has been up since their jobs were assigned.
   half_done: Set<Text> = Set(),
+  // The turbines whose jobs have been marked as fit to run since anyone last stepped on.
+  marked: Set<Text> = Set(),
   // The turbines that may have someone on them who isn't recorded there.
   uncounted: Set<Text> = Set(),
   // The team that the latest drop-off was cleared for.
@@ -191,6 +194,7 @@ fn Trial.transfer(edit self, name: Text, from: Place, to: Place) {
   @places[name] = to
   :on_turbine(turbine) = to else return
   _ = @notices.swap_remove(turbine)
+  _ = @marked.swap_remove(turbine)
   if @teams.has(turbine) { @half_done.add(turbine) }
 }
 
@@ -205,16 +209,41 @@ fn Trial.count(edit self, turbine: Text, people: Size) {
   _ = @uncounted.swap_remove(turbine)
 }
 
+fn Trial.mark(edit self, turbine: Text, is_fit: Bool) {
+  @director.set_fit_to_run(turbine, is_fit) catch problem {
+    expect problem == :no_job(turbine) and not @teams.has(turbine)
+    fail problem
+  }
+
+  expect @teams.has(turbine)
+  if is_fit { @marked.add(turbine) } else { _ = @marked.swap_remove(turbine) }
+}
+
+// Returns a copy of the director in which just the open jobs that aren't marked here are.
+fn Trial.with_marks_reversed(self) -> Director {
+  var director = copy @director
+  for turbine, _ in @teams { director.set_fit_to_run(turbine, not @marked.has(turbine)) }
+  director
+}
+
+fn differ_only_in_commands(a: Orders, b: Orders) -> Bool {
+  a == Orders { ..b, turbines: a.turbines }
+}
+
 fn Trial.begin(edit self, task: Task) {
+  var reversed = @with_marks_reversed()
   begun = Trial { ..self, task, began_at: @now }
   (has_way_back, has_way_home) = (begun.has_way_back(), begun.has_way_home())
   orders = @director.begin_stop(@now, task) catch problem {
     if problem is :before_clock(clock) { expect @now < @clock and clock == @clock }
     if problem == :no_time_to_collect { expect @now >= @clock and not has_way_back }
     if problem == :no_time_in_shift { expect @now >= @clock and has_way_back and not has_way_home }
+    expect reversed.begin_stop(@now, task) fails problem
     fail problem
   }
 
+  if_reversed = reversed.begin_stop(@now, task) catch problem { panic("a mark caused: {problem}") }
+  expect differ_only_in_commands(orders, if_reversed)
   expect (@now >= @clock and has_way_home) or task is :collect(_)
   expect @task is none
   (@task, @began_at) = (task, @now)
@@ -295,8 +324,10 @@ fn Trial.make(edit self, call: Call) {
       @director.close_job(tower.label())
       _ = @teams.swap_remove(tower.label())
       _ = @half_done.swap_remove(tower.label())
+      _ = @marked.swap_remove(tower.label())
       _ = @faulty.swap_remove(tower.label())
     }
+    :mark(tower, is_fit) => @mark(tower.label(), is_fit)
     :halted(tower) => {
       @director.report_halted(tower.label())
       if not @may_restart.has(tower.label()) { @halted.add(tower.label()) }
@@ -358,16 +389,24 @@ fn Trial.check_commands(edit self, orders: Orders) {
   expect orders.head_counts == @uncounted.keys().sorted()
   for turbine, command in orders.turbines {
     is_occupied = not @people_on(turbine).is_empty() or turbine_of(@task) == turbine
-    if is_occupied or @half_done.has(turbine) or @uncounted.has(turbine) {
+    may_be_apart = @half_done.has(turbine) and not @marked.has(turbine)
+    if is_occupied or may_be_apart or @uncounted.has(turbine) {
       expect command == if @halted.has(turbine) { :stay_halted } else { :halt }
-    } else if not orders.stops.any(stop => stop.task == :drop_off(turbine)) {
+    } else if orders.stops.first_where(stop => stop.task == :drop_off(turbine)) is some(stop) {
+      expect command
+        == if @halted.has(turbine) {
+          :stay_halted
+        } else if @faulty.has(turbine) or stop.start - 10 <= @now {
+          :halt
+        } else {
+          :halt_at(stop.start - 10)
+        }
+    } else {
       expect if @faulty.has(turbine) {
         command == :not_needed
       } else {
         command is :keep_running | :restart
       }
-    } else {
-      expect command is :halt_at(_) | :halt | :stay_halted
     }
 
     if @faulty.has(turbine) { expect command is not :keep_running | :halt_at(_) | :restart }
@@ -494,10 +533,11 @@ fn Trial.attempt(edit self, call: Call) {
   @make(call) catch _ { expect @director == before }
 }
 
-// Also asks a copy with no shift ends, to see that they do no harm.
+// Also asks a copy with no shift ends, and one with other marks, to see that neither does any harm.
 fn Trial.ask(edit self) {
-  var no_shifts = copy @director
+  var no_shifts = copy @director, reversed = @with_marks_reversed()
   orders = @director.orders(@now, miles_out(@miles))
+  expect differ_only_in_commands(orders, reversed.orders(@now, miles_out(@miles)))
   if not @shift_ends.is_empty() {
     for name in everyone { no_shifts.set_shift_end(name, none) }
     for_weather = no_shifts.orders(@now, miles_out(@miles))
@@ -597,12 +637,30 @@ const turbine_events: List<Call> = [
   :begin_drop_off(:a),
   :end,
   :count(:a, 0),
+  :mark(:a, true),
+  :mark(:a, false),
+  :step_on(0, :a),
+  :step_aboard(0, :a),
 ]
 
-type Event = Int where 0 <= it <= 10
+type Event = Int where 0 <= it <= 14
 
 test "the rules hold whoever halts and starts a turbine" (events: List<(Event, Bool)>) {
   var trial = Trial.new(false)
+  for (event, asks) in events {
+    trial.attempt(turbine_events[event])
+    if asks { trial.ask() }
+  }
+}
+
+test "the rules hold for a job that was cut short and marked" (events: List<(Event, Bool)>) {
+  var trial = Trial.new(false)
+  for call in [Call.assign(:a, 0, 0, 60), :step_on(0, :a), :halted(:a), :step_aboard(0, :a)] {
+    trial.make(call)
+    trial.ask()
+  }
+
+  trial.make(:mark(:a, true))
   for (event, asks) in events {
     trial.attempt(turbine_events[event])
     if asks { trial.ask() }
