@@ -3,9 +3,9 @@
 import ./planning/planner { choose_plan, puts_weather_first }
 import ./rules/collections { loses_no_time }
 import ./rules/day {
-  Day, counts_no_work_twice, hastens_no_packing, is_consistent, is_half_done, is_halted,
-  is_halted_by_others, is_landing_short, is_manned, is_started, is_team_at_hand, last_command,
-  may_restart, needs_head_count, team_of, told_to_pack_at,
+  Day, counts_no_work_twice, differs_only_in_marks, hastens_no_packing, is_consistent, is_half_done,
+  is_halted, is_halted_by_others, is_landing_short, is_manned, is_marked, is_started,
+  is_team_at_hand, last_command, may_restart, needs_head_count, team_of, told_to_pack_at,
 }
 import ./rules/farm { Farm, Point }
 import ./rules/orders {
@@ -42,6 +42,11 @@ pub type Director { day: Day, planned: List<Task> = [] }
     every name: Text {
       if is_half_done(@day, name) { is_half_done(old @day, name) or is_manned(@day, name) }
     }
+  }
+  // Only the operator marks a job as fit to run, and the calls that are left out say what ends
+  // that.
+  claim every method except [set_fit_to_run, close_job, report_transfer] {
+    every name: Text { is_marked(@day, name) == is_marked(old @day, name) }
   }
   // A refused call changes nothing.
   claim every method {
@@ -133,6 +138,7 @@ export fn Director.new(farm: Farm, technicians: [Text]) -> Director fails Proble
         and last_command(result.day, name) is none
         and not is_halted_by_others(result.day, name)
         and not needs_head_count(result.day, name)
+        and not is_marked(result.day, name)
         and told_to_pack_at(result.day, name) is none
     }
   }
@@ -166,6 +172,13 @@ export fn Director.report_transfer(edit self, now: Minute, technician: Str, from
     every name: Text {
       told_to_pack_at(@day, name)
         == if to == :on_turbine(name) { none } else { told_to_pack_at(old @day, name) }
+    }
+  }
+
+  // A mark never outlasts someone stepping on, and no other transfer ends it.
+  claim if succeeds {
+    every name: Text {
+      is_marked(@day, name) == (to != :on_turbine(name) and is_marked(old @day, name))
     }
   }
 
@@ -269,6 +282,16 @@ export fn Director.report_parts_delivered(edit self, now: Minute, turbine: Str) 
 // has its turbine halted for a drop-off, like one that nobody has begun. Someone else's halt stays
 // theirs. The mark also ends when the job is closed, or anyone is next reported onto the turbine.
 export fn Director.set_fit_to_run(edit self, turbine: Str, is_fit: Bool) fails Problem {
+  claim succeeds == any name: Text { name == turbine and team_of(old @day, name) is not none }
+  claim if succeeds {
+    every name: Text {
+      is_marked(@day, name) == if name == turbine { is_fit } else { is_marked(old @day, name) }
+    }
+  }
+
+  // Nothing else changes, so the job loses nothing.
+  claim differs_only_in_marks(@day, old @day)
+
   @day.check_job(turbine)
   @day.job(turbine).is_fit_to_run = is_fit
 }
@@ -284,6 +307,7 @@ export fn Director.close_job(edit self, turbine: Str) fails Problem {
   claim if succeeds {
     every name: Text {
       is_halted_by_others(@day, name) == (name != turbine and is_halted_by_others(old @day, name))
+        and is_marked(@day, name) == (name != turbine and is_marked(old @day, name))
     }
   }
 

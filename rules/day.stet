@@ -82,6 +82,16 @@ pub spec fn is_marked(day: Day, turbine: Text) -> Bool {
   state.job?.is_fit_to_run == true
 }
 
+pub spec fn differs_only_in_marks(after: Day, before: Day) -> Bool {
+  identical(after, Day { ..before, turbines: after.turbines })
+    and every name: Text { identical(unmarked(after, name), unmarked(before, name)) }
+}
+
+spec fn unmarked(day: Day, turbine: Text) -> Turbine? {
+  state = try day.turbines.get(turbine)
+  Turbine { ..state, job: state.job.map(job => Job { ..job, is_fit_to_run: false }) }
+}
+
 // This is none if the turbine has no job.
 pub spec fn is_started(day: Day, turbine: Text) -> Bool? {
   state = try day.turbines.get(turbine)
@@ -197,6 +207,7 @@ spec fn only_time_has_passed(after: Day, before: Day) -> Bool {
         and is_halted_by_others(after, name) == is_halted_by_others(before, name)
         and told_to_pack_at(after, name) == told_to_pack_at(before, name)
         and is_started(after, name) == is_started(before, name)
+        and is_marked(after, name) == is_marked(before, name)
         and needs_head_count(after, name) == needs_head_count(before, name)
     }
 }

@@ -399,6 +399,7 @@ pub fn note_orders(edit day: Day, orders: Orders) {
   }
 
   claim every name: Text { is_started(day, name) == is_started(old day, name) }
+  claim every name: Text { is_marked(day, name) == is_marked(old day, name) }
   claim every name: Text {
     needs_head_count(day, name) == needs_head_count(old day, name)
   }
