@@ -14,6 +14,8 @@ pub struct Job {
     pub overrun: i64,
     /// Where the part is that the team finds it needs at the same time.
     pub part: Option<Stock>,
+    /// If the job is cut short, its team leaves the turbine fit to run.
+    pub can_run_unfinished: bool,
 }
 
 pub struct Scenario {
@@ -134,6 +136,9 @@ impl<'a> Day<'a> {
         }
         if let Some(stop) = self.stop.take_if(|stop| stop.end <= self.now) {
             self.finish(&stop.task)?;
+            if let Task::Collect(turbine) = &stop.task {
+                self.mark_if_fit(turbine)?;
+            }
             self.director.end_stop(self.now)?;
         }
         let mut lines = vec![];
@@ -192,6 +197,8 @@ impl<'a> Day<'a> {
                 }
                 Command::Restart => {
                     assert!(!site.is_manned, "{turbine} was restarted with a team on it");
+                    let is_fit = site.worked == 0 || site.is_finished || site.job.can_run_unfinished;
+                    assert!(is_fit, "{turbine} was restarted while it was half taken apart");
                     site.is_halted = false;
                     self.director.report_running(turbine)?;
                     self.log(format!("restart {turbine}"));
@@ -249,6 +256,16 @@ impl<'a> Day<'a> {
                 self.director.report_parts_delivered(self.now, turbine)?;
                 site.awaited_part = None;
             }
+        }
+        Ok(())
+    }
+
+    /// Lets a turbine run until its team comes back, if they've left their unfinished job fit for that.
+    fn mark_if_fit(&mut self, turbine: &str) -> Result<()> {
+        let site = &self.sites[turbine];
+        if !site.is_finished && site.job.can_run_unfinished {
+            self.director.set_fit_to_run(turbine, true)?;
+            self.log(format!("{turbine} is unfinished, but fit to run"));
         }
         Ok(())
     }

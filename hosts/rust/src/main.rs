@@ -1,5 +1,5 @@
 //! Prints a day on which one job overruns, another needs a part, the weather closes in early, and a shift is
-//! cut short.
+//! cut short. The job that's left unfinished is marked as fit to run.
 
 use operator::{run, Job, Result, Scenario};
 use stet_crewboat::{Boat, Farm, Point, SeaState, Stock};
@@ -15,9 +15,9 @@ fn calm_until(minute: i64) -> Vec<SeaState> {
 fn main() -> Result<()> {
     let turbines = [("A1", 22_000, 0), ("A2", 23_200, 900), ("B1", 24_000, -2_500), ("C4", 28_000, 3_000)];
     let jobs = [
-        ("A1", Job { team: names(&["Ana", "Ben"]), estimate: 180, overrun: 45, part: None }),
-        ("A2", Job { team: names(&["Cai", "Dee"]), estimate: 120, overrun: 0, part: Some(Stock::Harbor) }),
-        ("B1", Job { team: names(&["Eli", "Fay"]), estimate: 420, ..Job::default() }),
+        ("A1", Job { team: names(&["Ana", "Ben"]), estimate: 180, overrun: 45, ..Job::default() }),
+        ("A2", Job { team: names(&["Cai", "Dee"]), estimate: 120, part: Some(Stock::Harbor), ..Job::default() }),
+        ("B1", Job { team: names(&["Eli", "Fay"]), estimate: 420, can_run_unfinished: true, ..Job::default() }),
         ("C4", Job { team: names(&["Ana", "Ben"]), estimate: 200, ..Job::default() }),
     ];
     let technicians = names(&["Ana", "Ben", "Cai", "Dee", "Eli", "Fay"]);

@@ -38,6 +38,7 @@ fn random_day(dice: &mut Dice, teams: i64, jobs: i64, window_end: i64) -> Scenar
             estimate: 20 + dice.below(300),
             overrun: (dice.below(200) - 100).max(0),
             part: [Some(Stock::Harbor), Some(Stock::Boat), None, None][dice.below(4) as usize],
+            can_run_unfinished: false,
         };
         scenario.farm.turbines.insert(format!("T{number}"), position);
         scenario.jobs.insert(format!("T{number}"), job);
@@ -115,6 +116,30 @@ fn if_a_shift_is_cut_its_technician_is_named_at_once_or_is_home_in_time() {
         days_over_hours += outcome.over_hours.len();
     }
     assert!((20..130).contains(&days_over_hours), "the days should be a mix, but {days_over_hours} ran over");
+}
+
+#[test]
+fn marks_let_every_turbine_run_overnight_and_change_nothing_else() {
+    let mut days_with_returns = 0;
+    for seed in 0..150 {
+        // The window may widen again, so that a team goes back to a job that was marked.
+        let mut dice = Dice(seed);
+        let (teams, jobs, window_end) = (1 + dice.below(5), 1 + dice.below(8), 200 + dice.below(300));
+        let mut scenario = random_day(&mut dice, teams, jobs, window_end);
+        scenario.forecasts.insert(window_end - dice.below(40), calm_until(window_end + dice.below(300)));
+        let unmarked = run(&scenario).unwrap().log;
+        scenario.jobs.values_mut().for_each(|job| job.can_run_unfinished = true);
+        let marked = run(&scenario).unwrap().log;
+
+        let is_about_turning = |line: &&String| ["halt", "restart", "fit to run"].iter().any(|s| line.contains(s));
+        let the_rest = |log: &[String]| log.iter().filter(|line| !is_about_turning(line)).cloned().collect::<Vec<_>>();
+        assert_eq!(the_rest(&marked), the_rest(&unmarked), "seed {seed}");
+
+        let count = |log: &[String], word| log.iter().filter(|line| line.contains(word)).count();
+        assert_eq!(count(&marked, "restart"), count(&marked, "halt"), "seed {seed}\n{}", marked.join("\n"));
+        days_with_returns += i32::from(count(&marked, "halt") > count(&unmarked, "halt"));
+    }
+    assert!((20..130).contains(&days_with_returns), "the days should be a mix, but {days_with_returns} had returns");
 }
 
 #[test]

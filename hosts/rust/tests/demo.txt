@@ -23,4 +23,6 @@
 12:14 restart A2
 12:20 B1 packs up for 12:40
 12:40 collect from B1
+12:50 B1 is unfinished, but fit to run
+12:50 restart B1
 13:30 everyone is ashore
