@@ -3,7 +3,7 @@
 use std::sync::mpsc;
 use std::thread;
 use std::time::{Duration, Instant};
-use stet_crewboat::{Boat, Director, Farm, Place, Point, SeaState, Task};
+use stet_crewboat::{Boat, Command, Director, Farm, Place, Point, SeaState, Task};
 
 const HARBOR: Point = Point { east: -15_000, north: 0 };
 
@@ -90,4 +90,24 @@ fn orders_come_promptly_whenever_a_shift_ends() {
             assert!(orders.at_risk.is_empty() && took < Duration::from_secs(30), "{case}");
         }
     }
+}
+
+#[test]
+fn orders_come_promptly_when_every_job_was_cut_short_and_marked() {
+    let mut director = busy_farm(300, 12, 0);
+    for turbine in (0..300).map(|n| format!("T{n}")) {
+        let up = Place::OnTurbine(turbine.clone());
+        director.report_transfer(0, "0a", &Place::Aboard, &up).unwrap();
+        director.report_transfer(0, "0a", &up, &Place::Aboard).unwrap();
+        director.set_fit_to_run(&turbine, true).unwrap();
+    }
+    director.set_forecast(&[SeaState { from: 0, until: 365 * 24 * 60, waves: 90 }]).unwrap();
+
+    let started = Instant::now();
+    let orders = director.orders(0, &HARBOR).unwrap();
+    let took = started.elapsed();
+    println!("300 marked jobs: {} stops in {took:?}", orders.stops.len());
+
+    assert!(!orders.stops.is_empty() && took < Duration::from_secs(30));
+    assert!(orders.turbines.values().all(|command| matches!(command, Command::KeepRunning | Command::HaltAt(_))));
 }
