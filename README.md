@@ -50,15 +50,23 @@ fn main() -> Result<(), Box<dyn std::error::Error>> {
     Ok(())
 }
 ```
-The other calls are `report_progress`, `close_job`, `request_parts`, `report_parts_loaded`,
-`report_parts_delivered`, `report_running`, `report_head_count` and `whereabouts`. crewboat.stet
-describes them all, and rules/farm.stet has the settings. The director saves nothing, but the same
-calls always give the same answers, so a log of them will rebuild it after a crash.
+The other calls are `report_progress`, `set_fit_to_run`, `close_job`, `request_parts`,
+`report_parts_loaded`, `report_parts_delivered`, `report_running`, `report_head_count` and
+`whereabouts`. crewboat.stet describes them all, and rules/farm.stet has the settings. The director
+saves nothing, but the same calls always give the same answers, so a log of them will rebuild it
+after a crash.
 
 A refused call changes nothing, so **correct a refused transfer at once**: the director only plans
 to collect people where it has recorded them. If a drop-off ends without its whole team recorded on
 the turbine, the orders list that turbine in `head_counts` and hold it halted. Find out who is
 there, report any missing transfers, and then give the number to `report_head_count`.
+
+A job that's cut short holds its turbine halted. If the team has left it fit to run, mark it with
+`set_fit_to_run("A1", true)`. The job stays open, with its team, its work left, its parts and its
+place ahead of new jobs, and the turbine may run until it has to halt for the next drop-off. The
+mark ends when you clear it with `false`, close the job or report anyone onto the turbine, so mark
+it again after each visit. **Nothing else ends it,** so if you mark a job while its team is still up
+and they then open the turbine up again, clear the mark.
 
 The boat is due home at the earliest shift end of anyone who isn't ashore, and comes home once, with
 everybody. The weather comes first, and the margin is for weather only. So **a plan may get home on
@@ -85,9 +93,14 @@ keep the clock close.
   is, the boat can get there from the last one in time, and everyone who's out has a collection.
   Sailing times are rounded up by at most a meter and a minute.
 - **A turbine is told to halt while anyone is on it,** the boat is at its ladder, it needs a head
-  count, or it has an open job that someone has been up for. It's told to stay halted instead only
-  if it's known to be halted. It's also told to halt once a planned drop-off is `halt_minutes` away
-  or less. With none of those, it's left running, cleared to restart or left to the control room.
+  count, or it has an open job that someone has been up for and that isn't marked as fit to run.
+  It's told to stay halted instead only if it's known to be halted. It's also told to halt once a
+  planned drop-off is `halt_minutes` away or less, and one that's halted stays so while a drop-off
+  is planned. With none of those, it's left running, cleared to restart or left to the control room.
+- **A mark never outlasts the next report that someone has stepped onto its turbine.** Only
+  `set_fit_to_run` marks a job, and the only other things that end a mark are clearing it and
+  closing the job. That call is refused just if the turbine has no open job, and changes nothing but
+  the mark. So the job keeps its team, its work left and its parts, and stays recorded as started.
 - **A turbine that someone else halted is never told that it may run,** until it's reported running
   or a job on it is closed. It's held halted for any planned drop-off, and when nothing holds it,
   the command is `NotNeeded`, which leaves the choice to the control room. A halt is someone else's
@@ -143,11 +156,14 @@ keep the clock close.
   compared with trying every order too. Which reason a refusal gives is only tested.
 - That clearing every shift end would leave the same people at risk, and the same stops if no order
   keeps the margin.
+- That a mark changes no stop and no notice, so a marked job keeps its place ahead of new ones. The
+  orders on generated days are compared with those for the opposite marks, and random days are
+  played out with and without marks.
 - That the planner finds work to do, lets teams work as long as they can, and fetches parts. It's a
   local search, so its plan may not be the best one.
 - Counting the work that's done, keeping track of parts, and that a planned drop-off's team will be
   back aboard for it. It's only proved that time doesn't count against a job with none of its team
   up, or just after the clock was set back.
 - That calls don't panic, on generated farms, boats and times.
-- The Rust caller, which also plays out 630 random days. With 300 open jobs, up to 12 teams and up
+- The Rust caller, which also plays out 780 random days. With 300 open jobs, up to 12 teams and up
   to a year of calm seas, a call for orders mostly took under a second, and up to about four.
