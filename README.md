@@ -81,65 +81,74 @@ director,** and so can one that's too early but no earlier than its clock. Ask f
 keep the clock close.
 
 ## What's proved
-- **A drop-off comes with a way home.** A drop-off or a parts run is ordered or cleared only along
-  with stops that collect everyone while the forecast stays calm, with the margin to spare, and get
-  the boat home by the shift end of everyone who isn't ashore. The planner's answer is checked for
-  this on every call, and the check is proved to accept just such plans. A drop-off that's under way
-  is canceled when the orders no longer hold such a plan, or its turbine has no open job. Its
-  collection is still planned.
-- **No drop-off is called off silently.** One that was in the last orders is listed as canceled just
-  when it's no longer planned or under way, unless its whole team is up there to stay.
+The *window* runs from now until the forecast is no longer calm enough for a transfer. A plan *keeps
+the margin* if its stops at turbines all end `margin_minutes` or more before the window does.
+
+- **A drop-off comes with a way home.** A drop-off or a parts run is only ordered or cleared as part
+  of a plan that collects everyone, keeps the margin, and gets the boat home by the shift end of
+  everyone who isn't ashore. The planner's answer is checked for this on every call, and the check
+  is proved to accept just such plans. A drop-off that's under way is canceled when the orders no
+  longer hold such a plan, or its turbine has no open job. Its collection is still planned.
+- **No drop-off is called off silently.** One that was in the last orders is listed as canceled if
+  it's no longer planned or under way, unless its whole team is already up and isn't being fetched.
 - **All orders can be sailed, even when time is short.** Each stop is where the farm says it
   is, the boat can get there from the last one in time, and everyone who's out has a collection.
   Sailing times are rounded up by at most a meter and a minute.
-- **A turbine is told to halt while anyone is on it,** the boat is at its ladder, it needs a head
-  count, or it has an open job that someone has been up for and that isn't marked as fit to run.
-  It's told to stay halted instead only if it's known to be halted. It's also told to halt once a
-  planned drop-off is `halt_minutes` away or less, and one that's halted stays so while a drop-off
-  is planned. With none of those, it's left running, cleared to restart or left to the control room.
-- **A mark never outlasts the next report that someone has stepped onto its turbine.** Only
-  `set_fit_to_run` marks a job, and the only other things that end a mark are clearing it and
-  closing the job. That call is refused just if the turbine has no open job, and changes nothing but
-  the mark. So the job keeps its team, its work left and its parts, and stays recorded as started.
+- **A turbine is told to halt while anyone is on it.** The same goes while the boat is at its
+  ladder, while it needs a head count, and while it has a started job that isn't marked as fit to
+  run. A job is started once someone has been up for it. A turbine is also told to halt
+  `halt_minutes` before a planned drop-off, or to stay halted for one if it has already stopped.
+  Otherwise it's left running, cleared to restart or left to the control room.
+- **A mark never outlasts the next report that someone has stepped onto its turbine.** Clearing it
+  or closing the job also ends it, and nothing else does. Only `set_fit_to_run` marks a job. It
+  works on any open job and changes nothing but the mark, so the job keeps its team, its work left
+  and its parts, and stays recorded as started.
 - **A turbine that someone else halted is never told that it may run,** until it's reported running
   or a job on it is closed. It's held halted for any planned drop-off, and when nothing holds it,
   the command is `NotNeeded`, which leaves the choice to the control room. A halt is someone else's
   unless the turbine's latest command since it last ran was to halt or to stay halted.
 - **A drop-off that leaves anyone unaccounted for calls for a head count.** If it ends without all
-  of the team that it was cleared for recorded on the turbine, the orders list that turbine until a
-  count is accepted. A count is accepted just if it's the number recorded there.
-- **Nobody is cleared to step onto a turbine that isn't known to be halted.** Only `report_halted`
-  makes that known, and it's forgotten on `report_running`, or once the turbine is told anything but
-  to stay halted. A drop-off that's under way is then canceled in the next orders. After `Restart`
-  or `NotNeeded`, no report of a halt counts until the turbine is reported running or is told to
-  halt.
+  of the team that it was cleared for recorded on the turbine, the orders list that turbine until
+  a count is reported that matches the record.
+- **A drop-off is only cleared at a turbine that's known to be halted.** Only `report_halted` makes
+  that known, and only such a turbine is told to *stay* halted. Any other command, or
+  `report_running`, undoes it, and a drop-off under way is then canceled in the next orders. After
+  `Restart` or `NotNeeded`, no report of a halt counts until the turbine is reported running or is
+  told to halt. A collection or a delivery of parts may be cleared while the turbine is turning.
 - **A drop-off is only cleared with its whole team** aboard or already on that turbine.
 - **Each technician is recorded in exactly one place,** which changes only when a transfer from that
   place is reported for them. There's a seat for each of them.
-- **Nobody is left out silently.** Those named as at risk are exactly those on a turbine whose
-  collection doesn't end inside the window, whose end the orders give exactly. While anyone is, the
-  boat only collects, and only waits for a team to pack up. Every notice then says to pack up at
-  once, or keeps the time of a team that has begun.
+- **Nobody who's recorded on a turbine is left out silently.** They're named as at risk exactly when
+  their collection doesn't end inside the window, and the orders give the window's exact end. While
+  anyone is at risk, the boat only collects, and only waits for a team to pack up. Every team that
+  hasn't begun to pack up is told to at once.
 - **Nobody is kept past their shift silently.** The orders give exactly when the boat is due home
-  and when its stops get it there. Those named as over hours are exactly those who aren't ashore and
-  whose shifts end before then. While anyone is, the boat and the notices are as for someone at
-  risk. A shift end only changes when it's set or cleared.
+  and when its stops get it there. Anyone who isn't ashore is named as over hours exactly when their
+  shift ends before it gets there. The boat and the teams are then hurried as for someone at risk. A
+  shift end only changes when it's set or cleared.
 - **The weather comes before a shift.** Either the stops keep the margin, so that nobody is at risk,
   or they're the collections in the order that the planner chooses with no shift ends. This is
   checked on every call.
 - **A team gets its time to pack up.** Each team that's waiting has a notice, which gives its next
   collection and leaves all of `pack_up_minutes` before it. Packing never counts from before the
   team's latest notice said, and starts afresh when someone steps on. If the boat comes early, the
-  team is told to pack up then, and the stop's end allows for that.
+  team is told to pack up then, and the stop's end allows for that while any of them is still up.
 - **A time before the director's clock never makes a team count as packing sooner.** No report or
   assignment sets the clock back, and no stop but a collection is cleared for such a time. When
-  `orders` or a collection sets it back, no work is counted up to the next orders or stop.
+  `orders` or a collection sets it back, no work is counted until the next call for orders or for a
+  stop.
 - **A refused call changes nothing.** A collection from a known turbine is never refused unless
   another stop is under way.
 
 ### Where the proofs stop
 - They're about what the director has been told. They take each report and forecast to be true,
-  and each notice and command to be passed on. Each set of orders takes its own time to be right.
+  and each notice and command to be passed on. **Someone whose step onto a turbine wasn't reported
+  is neither fetched nor named as at risk,** even while that turbine needs a head count.
+- Each call's time is taken to be right. One that's too late counts work that wasn't done, and can
+  get a drop-off cleared against a later forecast.
+- Alarms and the time home count from when the stop under way is expected to end, which is at once
+  if it has overrun. Once an early collection's team is reported aboard, that stop is expected to
+  end too soon, so **an alarm can stop for a few minutes and come back.** REVIEWS.md has this bug.
 - A drop-off may be planned for sooner than its turbine can halt. `begin_stop` refuses it until then.
 - They're about calls that return, and don't rule out a panic.
 - They don't say that any work gets done, or that the collections are in the best order. So they
@@ -164,6 +173,8 @@ keep the clock close.
 - Counting the work that's done, keeping track of parts, and that a planned drop-off's team will be
   back aboard for it. It's only proved that time doesn't count against a job with none of its team
   up, or just after the clock was set back.
+- That a job has the team that `assign_job` last gave it. The proved rules about a whole team are
+  about the team on record.
 - That calls don't panic, on generated farms, boats and times.
 - The Rust caller, which also plays out 780 random days. With 300 open jobs, up to 12 teams and up
   to a year of calm seas, a call for orders mostly took under a second, and up to about four.
