@@ -68,3 +68,58 @@ README.md or NOTES.md allows each of these. I saw each one, and the worst come f
 8. **A started job that can't be finished may shut out a new one that can.** Ana has 599 minutes
    left on A1, and a new 290-minute job on A2. With a calm from 1440 until 1850, the plan spends the
    day on A1 and finishes nothing, though NOTES.md puts finishing a new job before minutes worked.
+
+## 2027-01-09, a second look, at 0c510df
+I found no new bug, and seven more gaps. The code hasn't changed since the review above, so its bug
+and gaps stand.
+
+### What I tried
+I called a release build from Rust, and looked mostly at the planner and the counting of work.
+- 20,000 runs by a careless operator, with stops that nobody ordered, lost transfers, teams changed
+  in mid-job and unusual boat settings. Work left and parts matched a model written from NOTES.md.
+  No planned drop-off lacked its team or its parts, and nothing panicked. Counting minutes from
+  1970 changed no stop. Once, asking again swapped two collections, with no harm done.
+- 12,000 days through the sample caller, half of them with unusual settings. Every collection kept
+  the margin, and everyone was home by the end of their shift.
+- 60,000 plans for two to four jobs, compared with trying every route. In 7% another route finished
+  more jobs, or more started ones. Those that I read were like gap 8 above, or gap 5 below.
+- 160 backlogs with parts at the harbor, started jobs and shared technicians (slowest call 5
+  seconds), and calm spells of five days played out. A 12-hour day with 300 jobs takes 26 seconds to
+  replay. Eight threads with small stacks gave the same day, and a year of calls leaked no memory.
+
+### More gaps, for the owner to decide
+README.md or NOTES.md allows each of these. I saw each one, and the worst come first. The boat, A1
+and A2 are as above, Ana and Ben are aboard, and nobody has a shift end. "Ana goes up" means that
+her drop-off on A1 is cleared at 30, she's recorded there at 35, and the stop ends at 40.
+1. **A collection is ordered in the worst of a squall, just before a long calm.** Ana goes up. At 60
+   the forecast changes to waves of 400 cm until 90, and 50 cm from then until 600. She's named as at
+   risk, and her collection is ordered and cleared for 80, in waves far over the boat's limit of
+   150. Should the orders wait ten minutes, or say when the next window opens?
+2. **A late copy of a halt report gets a drop-off cleared at a turbine that's turning.** A1 is told
+   to halt at 20 and reported halted. A worse forecast has it restarted at 22, and it's reported
+   running. A better one has it told to halt at 25. The first report then arrives again, and Ana's
+   drop-off is cleared at 30. NOTES.md says so, but README.md doesn't tell the caller to drop such
+   reports.
+3. **A turbine that won't halt holds the boat all day, and other teams with it.** The sea is calm
+   until 600. Ana goes up for a 60-minute job, and at 40 Ben is given a 300-minute one on A2, which
+   is never reported halted. Ana is due to be fetched at 120. The boat waits at A2 from 55 until
+   501, and she's fetched at 521. Nothing in the orders says that a halt is overdue.
+4. **A team that has finished may wait for days, and not just hours.** The sea is calm until 7000.
+   Ben is dropped off on A2 at 15 for 120 minutes. At 25 Ana is given 60 jobs of 20 minutes, on
+   turbines 600 meters apart and about 30 km north of A1. His collection is planned for 1593, and is
+   put off as more of her jobs are planned, until 3796. That's 61 hours after he finished, with no
+   alarm. Should there be a longest stay for those with no shift end?
+5. **The boat doesn't fetch parts for a team's next job while that team is at work.** The sea is calm
+   until 420. Ana goes up for a 200-minute job, and at 40 is given a 60-minute one on A2, with parts
+   at the harbor. The boat lies at A1 until 260 and then goes home, and A2 is never planned. If the
+   skipper goes to the harbor unasked, loading is cleared at 70, and A2 is then planned to be
+   finished and collected at 375.
+6. **A started job's "place ahead of new jobs" doesn't mean that it goes first.** Ana has 200 minutes
+   left on A1, which is held halted, and a new 120-minute job on A2. With a calm from 1440 until 2100,
+   A2 goes first. At 1580 the calm is cut to end at 1800, so A1 can't be finished, though going first
+   would have had her collected at 1700. In a five-day calm, a started job went after all of 60 new
+   ones, and its turbine was held halted for four days.
+7. **Half a team is left to work alone.** Ana and Ben have a 300-minute job on A1. Ana goes up, and
+   Ben stays aboard. Once a head count of 1 is given, the orders ask for nothing but her collection
+   at 360. No drop-off is planned for Ben, and her time alone uses up the whole job's minutes, so it
+   isn't planned again.
