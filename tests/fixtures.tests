@@ -85,3 +85,30 @@ pub fn both_on_a1() -> Director {
   expect orders.notices["A1"].pack_up_at == 240 and orders.head_counts.is_empty()
   director
 }
+
+pub const at_a2 = Point { east: 9260, north: 0 }
+
+// The same farm has A2 halfway to A1. It's calm until 600, and Ana and Ben are aboard.
+pub fn job_on_a1(team: [Text] = ["Ana"], minutes: Int = 400) -> Director {
+  boat = Boat { seats: 12, knots: 20, wave_limit: 150 }
+  farm = Farm { harbor, turbines: Map.of_pairs([("A1", at_a1), ("A2", at_a2)]), boat }
+  var director = Director.new(farm, everyone[..2])
+  director.set_forecast(calm_until(600))
+  for name in everyone[..2] { director.report_transfer(0, name, :ashore, :aboard) }
+  director.assign_job(0, "A1", team, minutes)
+  director
+}
+
+// Halts A1 and makes a drop-off there from 30 to 40, at which `recorded` are reported as going up.
+pub fn drop_off_at_a1(edit director: Director, recorded: [Text]) {
+  if director.orders(20, Point { east: 12_347, north: 0 }).turbines["A1"] == :halt {
+    director.report_halted("A1")
+  }
+
+  _ = director.begin_stop(30, :drop_off("A1"))
+  for name in recorded {
+    director.report_transfer(35, name, :aboard, :on_turbine("A1"))
+  }
+
+  director.end_stop(40)
+}

@@ -1,0 +1,65 @@
+// Those who were cleared for a drop-off, and weren't recorded on the turbine when it ended.
+
+import /crewboat { Director }
+import /rules/orders { Notice }
+import ./fixtures { at_a1, calm_until, drop_off_at_a1, job_on_a1, schedule }
+
+// Ana's drop-off on A1 ended at 40 with no transfer, and orders were then asked for.
+fn report_lost() -> Director {
+  var director = job_on_a1()
+  drop_off_at_a1(edit director, [])
+  orders = director.orders(40, at_a1)
+  expect orders.head_counts == ["A1"] and schedule(orders) == ["60 collect from A1"]
+  expect orders.notices["A1"] == Notice { pack_up_at: 40, collect_at: 60 }
+  director
+}
+
+test "someone whose report was lost is fetched or named as at risk, until a count is accepted" {
+  var director = report_lost()
+  expect director.whereabouts().get("Ana") == :aboard
+  director.set_forecast(calm_until(65))
+  alarm = director.orders(41, at_a1)
+  expect schedule(alarm) == ["60 collect from A1"] and alarm.at_risk == ["Ana"]
+
+  director.report_head_count("A1", 0)
+  after = director.orders(42, at_a1)
+  expect after.stops.is_empty() and after.at_risk.is_empty() and after.turbines["A1"] == :restart
+}
+
+test "a late report puts them to work, and the count is still needed" {
+  var director = report_lost()
+  director.report_transfer(45, "Ana", :aboard, :on_turbine("A1"))
+  orders = director.orders(45, at_a1)
+  expect orders.notices["A1"] == Notice { pack_up_at: 445, collect_at: 465 }
+  expect orders.head_counts == ["A1"]
+}
+
+test "the boat only goes back once, and the count is still needed" {
+  var director = report_lost()
+  _ = director.begin_stop(60, :collect("A1"))
+  director.end_stop(70)
+  director.set_forecast(calm_until(100))
+  orders = director.orders(70, at_a1)
+  expect orders.stops.is_empty() and orders.at_risk.is_empty()
+  expect orders.head_counts == ["A1"] and orders.turbines["A1"] == :stay_halted
+}
+
+test "another drop-off has to leave time to go back for them" {
+  var director = report_lost()
+  director.assign_job(40, "A2", ["Ben"], 60)
+  director.report_halted("A2")
+  director.set_forecast(calm_until(144))
+  expect director.begin_stop(55, :drop_off("A2")) fails :no_time_to_collect
+  director.set_forecast(calm_until(145))
+  expect schedule(director.begin_stop(55, :drop_off("A2")))
+    == ["80 collect from A1", "105 collect from A2"]
+}
+
+test "the rest of their team works on, and they're named along with it" {
+  var director = job_on_a1(["Ana", "Ben"])
+  drop_off_at_a1(edit director, ["Ana"])
+  expect director.orders(40, at_a1).notices["A1"] == Notice { pack_up_at: 440, collect_at: 460 }
+  director.set_forecast(calm_until(65))
+  alarm = director.orders(40, at_a1)
+  expect schedule(alarm) == ["60 collect from A1"] and alarm.at_risk == ["Ana", "Ben"]
+}
