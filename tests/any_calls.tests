@@ -73,6 +73,8 @@ type Trial {
   marked: Set<Text> = Set(),
   // The turbines that may have someone on them who isn't recorded there.
   uncounted: Set<Text> = Set(),
+  // Each technician who is unaccounted for, with the turbine that they may be on.
+  missing: Set<(Text, Text)> = Set(),
   // The team that the latest drop-off was cleared for.
   cleared: List<Text> = [],
   // The stop under way, and when it began.
@@ -98,13 +100,17 @@ fn Trial.people_on(self, turbine: Text) -> List<Text> {
   everyone.filter(name => @places[name] == :on_turbine(turbine))
 }
 
+fn Trial.people_to_fetch(self, turbine: Text) -> List<Text> {
+  everyone.filter(name => @places[name] == :on_turbine(turbine) or @missing.has((name, turbine)))
+}
+
 fn Trial.packed_at(self, turbine: Text) -> Int { min(@notices.get(turbine) else @now, @now) + 20 }
 
 // Returns how far out the boat is when it's next free, and when that is.
 fn Trial.departure(self) -> (Int, Int) {
   if @task is none { return (@miles, @now) }
   var ready_at = min(@began_at, @now)
-  if @task is some(:collect(turbine)) and not @people_on(turbine).is_empty() {
+  if @task is some(:collect(turbine)) and not @people_to_fetch(turbine).is_empty() {
     ready_at = max(ready_at, @packed_at(turbine))
   }
 
@@ -118,7 +124,7 @@ data Team { miles: Int, size: Int, ready_at: Int }
 fn Trial.waiting_teams(self) -> List<Team> {
   Tower.all.filter_map(tower => {
     turbine = tower.label()
-    (miles, people) = (miles_to(turbine), @people_on(turbine))
+    (miles, people) = (miles_to(turbine), @people_to_fetch(turbine))
     if @task == :drop_off(turbine) {
       size = Set.of(people + (@teams.get(turbine) else [])).size
       return Team { miles, size: max(size, 1), ready_at: @departure().1 + 20 }
@@ -192,6 +198,7 @@ fn Trial.transfer(edit self, name: Text, from: Place, to: Place) {
   expect is_true
   @note_report()
   @places[name] = to
+  @missing.retain(((who, _)) => who != name)
   :on_turbine(turbine) = to else return
   _ = @notices.swap_remove(turbine)
   _ = @marked.swap_remove(turbine)
@@ -207,6 +214,7 @@ fn Trial.count(edit self, turbine: Text, people: Size) {
 
   expect is_true
   _ = @uncounted.swap_remove(turbine)
+  @missing.retain(((_, at)) => at != turbine)
 }
 
 fn Trial.mark(edit self, turbine: Text, is_fit: Bool) {
@@ -260,11 +268,15 @@ fn Trial.begin(edit self, task: Task) {
 fn Trial.end(edit self) {
   @director.end_stop(@now)
   @note_report()
-  if @task is some(:drop_off(turbine))
-      and not Set.of(@people_on(turbine)).has_all(Set.of(@cleared)) {
-    @uncounted.add(turbine)
+  if @task is some(:drop_off(turbine)) {
+    for name in @cleared.filter(name => @places[name] != :on_turbine(turbine)) {
+      @uncounted.add(turbine)
+      @missing.add((name, turbine))
+      _ = @notices.swap_remove(turbine)
+    }
   }
 
+  if @task is some(:collect(turbine)) { @missing.retain(((_, at)) => at != turbine) }
   @task = none
 }
 
@@ -368,20 +380,25 @@ fn Trial.check(edit self, orders: Orders) {
   @check_rescue(orders)
   @check_shifts(orders)
   @check_notices(orders)
-  var stops = copy orders.stops
+  @check_collections(orders)
+}
+
+// Everyone who may be on a turbine is fetched in calm seas, or else is named as at risk.
+fn Trial.check_collections(self, orders: Orders) {
+  var stops = copy orders.stops, at_risk = Set<Text>()
   if orders.under_way is some(stop) { stops.insert(0, stop) }
-  for name, place in @places {
-    :on_turbine(turbine) = place else {
-      expect not orders.at_risk.has(name)
-      continue
-    }
+  for turbine in Tower.all.map(tower => tower.label()) {
+    people = @people_to_fetch(turbine)
+    is_leaving = @task == :collect(turbine) and @packed_at(turbine) <= @now
+    expect orders.notices.has(turbine) == not (people.is_empty() or is_leaving)
+    if people.is_empty() { continue }
 
     collection = stops.first_where(stop => stop.task == :collect(turbine)) else panic("forgotten")
-    expect orders.at_risk.has(name) == (collection.end > @calm_until or @now >= @calm_until)
     expect collection.end >= @packed_at(turbine) + 10
-    is_leaving = @task == :collect(turbine) and @packed_at(turbine) <= @now
-    expect orders.notices.has(turbine) == not is_leaving
+    if collection.end > @calm_until or @now >= @calm_until { at_risk.extend(people) }
   }
+
+  expect orders.at_risk == everyone.filter(name => at_risk.has(name))
 }
 
 fn Trial.check_commands(edit self, orders: Orders) {
@@ -462,8 +479,8 @@ fn Trial.check_waiting(self, orders: Orders) {
 
 fn Trial.has_only_idlers(self, turbine: Text) -> Bool {
   if @task == :drop_off(turbine) or @task == :collect(turbine) { return false }
-  (people, team) = (@people_on(turbine), @teams.get(turbine) else [])
-  not people.is_empty() and not people.any(name => team.has(name))
+  team = @teams.get(turbine) else []
+  not @people_to_fetch(turbine).is_empty() and not @people_on(turbine).any(name => team.has(name))
 }
 
 // No order of collection would have kept the margin when this one doesn't, or saved more people.
@@ -476,8 +493,9 @@ fn Trial.check_rescue(self, orders: Orders) {
 
   (miles, clock) = @departure()
   fewest = fewest_late(@waiting_teams(), miles, clock, @calm_until)
-  left_late = orders.at_risk.count(name => {
-    not (@task is some(:collect(turbine)) and @places[name] == :on_turbine(turbine))
+  left_late = orders.stops.sum(stop => {
+    :collect(turbine) = stop.task else return 0
+    if stop.end > @calm_until { @people_to_fetch(turbine).size } else { 0 }
   })
 
   // Those who are still to step off the boat aren't named.
@@ -619,6 +637,23 @@ test "the rules hold when a drop-off's transfers go astray" (
   trial.make(:begin_drop_off(tower))
   transfers = reported.first_items(2).map(person => Call.step_on(person, tower))
   for call in transfers + during[..] + [Call.end, :close(tower)] + after {
+    trial.attempt(call)
+    trial.ask()
+  }
+}
+
+// Nobody's transfer is reported at either drop-off, so one person may be on either of two turbines.
+test "the rules hold when the window closes in on those who are unaccounted for" (
+  landings: [(Tower, Person, Person); 2],
+  window: Span,
+  upsets: List<Call>,
+) {
+  var trial = Trial.new(true)
+  lost = landings.flat_map(((tower, first, second)) => {
+    [Call.assign(tower, first, second, 100), :begin_drop_off(tower), :wait(10), :end]
+  })
+
+  for call in lost + [Call.forecast(window / 3)] + upsets {
     trial.attempt(call)
     trial.ask()
   }
