@@ -11,8 +11,8 @@
 2. No turbine is cleared to restart, or left to the control room, while anyone is on it or it needs
    a head count.
 3. Each technician is always recorded in exactly one place.
-4. Nobody is left out silently: everyone on a turbine is due to be collected within the window, or
-   is named as at risk.
+4. Nobody is left out silently: everyone who's on a turbine, or unaccounted for at one, is due to be
+   collected within the window or is named as at risk.
 5. Nobody is cleared to step onto a turbine that isn't known to be halted, or that the control room
    is free to start.
 6. A team gets its time to pack up before the boat is due to collect it.
@@ -76,11 +76,18 @@
   unmarked and no head count needed.
 - A turbine needs a head count once a drop-off there ends, even a canceled one, without all of the
   team that it was cleared for recorded on it. Only a later count that matches the record ends the
-  need. A count may be given at any time, and the need for one changes no plan and refuses no stop.
+  need. A count may be given at any time.
+- Those of that team who aren't then recorded on the turbine are unaccounted for there, until a
+  count there is accepted, any transfer of theirs is recorded, or a collection there ends. For
+  collections, notices, alarms and the way home, the turbine holds one more person for each, who
+  isn't on its job's team. Its time to pack up starts afresh, as when someone steps on.
+- Someone who's unaccounted for keeps their recorded place. So they do none of the job's work, don't
+  start it and don't end or prevent a mark. They may still be planned and cleared for a drop-off
+  elsewhere, and may then be unaccounted for at both turbines.
 - A drop-off that's under way is listed as canceled for as long as no order of collection both
   keeps the margin and is home when due, or its turbine has no open job or isn't known to be halted.
   Its collection is still planned. Its team is only named as at risk once they're reported on the
-  turbine.
+  turbine, or are unaccounted for there.
 - A collection is cleared even if it's early. Its team is told to pack up at once, and the stop's
   usual time only begins when they've done so, or have all been reported off.
 - A halt is someone else's unless the turbine's latest command since it was last reported running
@@ -97,8 +104,8 @@
 - A transfer is recorded even if it wasn't ordered, and may be between any two places.
 - A stop under way is expected to end after its usual time, or at once if it has overrun. While its
   start is later than the time of the call, it's taken to have only just begun.
-- When there's no window, everyone who's recorded on a turbine is at risk, even during their
-  collection.
+- When there's no window, everyone who's recorded on a turbine or unaccounted for at one is at risk,
+  even during their collection.
 - A report or an assignment with a time before the director's clock, including the end of a stop, is
   taken as made at the clock's time.
 - Any stop but a collection is refused if its time is before the director's clock, and the reason

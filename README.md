@@ -56,10 +56,11 @@ The other calls are `report_progress`, `set_fit_to_run`, `close_job`, `request_p
 saves nothing, but the same calls always give the same answers, so a log of them will rebuild it
 after a crash.
 
-A refused call changes nothing, so **correct a refused transfer at once**: the director only plans
-to collect people where it has recorded them. If a drop-off ends without its whole team recorded on
-the turbine, the orders list that turbine in `head_counts` and hold it halted. Find out who is
-there, report any missing transfers, and then give the number to `report_head_count`.
+A refused call changes nothing, so **correct a refused transfer at once**. If a drop-off ends
+without its whole team recorded on the turbine, the orders list that turbine in `head_counts` and
+hold it halted. The rest of the team are *unaccounted for* there, so the boat goes back for them,
+and they're named as at risk if it can't in time. Find out who is there, report any missing
+transfers, and then give the number to `report_head_count`.
 
 A job that's cut short holds its turbine halted. If the team has left it fit to run, mark it with
 `set_fit_to_run("A1", true)`. The job stays open, with its team, its work left, its parts and its
@@ -109,7 +110,9 @@ the margin* if its stops at turbines all end `margin_minutes` or more before the
   unless the turbine's latest command since it last ran was to halt or to stay halted.
 - **A drop-off that leaves anyone unaccounted for calls for a head count.** If it ends without all
   of the team that it was cleared for recorded on the turbine, the orders list that turbine until
-  a count is reported that matches the record.
+  a count is reported that matches the record. Each of the rest is unaccounted for there until just
+  such a count, a transfer of theirs or the end of a collection there. Meanwhile the rules about
+  collections, notices and a way home cover them as if they were on it.
 - **A drop-off is only cleared at a turbine that's known to be halted.** Only `report_halted` makes
   that known, and only such a turbine is told to *stay* halted. Any other command, or
   `report_running`, undoes it, and a drop-off under way is then canceled in the next orders. After
@@ -118,10 +121,10 @@ the margin* if its stops at turbines all end `margin_minutes` or more before the
 - **A drop-off is only cleared with its whole team** aboard or already on that turbine.
 - **Each technician is recorded in exactly one place,** which changes only when a transfer from that
   place is reported for them. There's a seat for each of them.
-- **Nobody who's recorded on a turbine is left out silently.** They're named as at risk exactly when
-  their collection doesn't end inside the window, and the orders give the window's exact end. While
-  anyone is at risk, the boat only collects, and only waits for a team to pack up. Every team that
-  hasn't begun to pack up is told to at once.
+- **Nobody who's recorded on a turbine, or unaccounted for at one, is left out silently.** They're
+  named as at risk exactly when a collection that they need doesn't end inside the window, and the
+  orders give the window's exact end. While anyone is at risk, the boat only collects, and only
+  waits for a team to pack up. Every team that hasn't begun to pack up is told to at once.
 - **Nobody is kept past their shift silently.** The orders give exactly when the boat is due home
   and when its stops get it there. Anyone who isn't ashore is named as over hours exactly when their
   shift ends before it gets there. The boat and the teams are then hurried as for someone at risk. A
@@ -131,8 +134,9 @@ the margin* if its stops at turbines all end `margin_minutes` or more before the
   checked on every call.
 - **A team gets its time to pack up.** Each team that's waiting has a notice, which gives its next
   collection and leaves all of `pack_up_minutes` before it. Packing never counts from before the
-  team's latest notice said, and starts afresh when someone steps on. If the boat comes early, the
-  team is told to pack up then, and the stop's end allows for that while any of them is still up.
+  team's latest notice said, and starts afresh when someone steps on or becomes unaccounted for. If
+  the boat comes early, the team is told to pack up then, and the stop's end allows for that while
+  any of them is still up.
 - **A time before the director's clock never makes a team count as packing sooner.** No report or
   assignment sets the clock back, and no stop but a collection is cleared for such a time. When
   `orders` or a collection sets it back, no work is counted until the next call for orders or for a
@@ -143,7 +147,8 @@ the margin* if its stops at turbines all end `margin_minutes` or more before the
 ### Where the proofs stop
 - They're about what the director has been told. They take each report and forecast to be true,
   and each notice and command to be passed on. **Someone whose step onto a turbine wasn't reported
-  is neither fetched nor named as at risk,** even while that turbine needs a head count.
+  is neither fetched nor named as at risk,** unless they were cleared for a drop-off there. Even
+  then the boat only goes back once: the end of a collection is taken to mean that they're off.
 - Each call's time is taken to be right. One that's too late counts work that wasn't done, and can
   get a drop-off cleared against a later forecast.
 - Alarms and the time home count from when the stop under way is expected to end, which is at once

@@ -3,9 +3,10 @@
 import ./planning/planner { choose_plan, puts_weather_first }
 import ./rules/collections { loses_no_time }
 import ./rules/day {
-  Day, counts_no_work_twice, differs_only_in_marks, hastens_no_packing, is_consistent, is_half_done,
-  is_halted, is_halted_by_others, is_landing_short, is_manned, is_marked, is_started,
-  is_team_at_hand, last_command, may_restart, needs_head_count, team_of, told_to_pack_at,
+  Day, Unaccounted, counts_no_work_twice, differs_only_in_marks, hastens_no_packing, is_consistent,
+  is_half_done, is_halted, is_halted_by_others, is_landing_short, is_manned, is_marked, is_started,
+  is_team_at_hand, is_unaccounted_for, is_yet_to_land, last_command, may_restart, needs_head_count,
+  team_of, told_to_pack_at,
 }
 import ./rules/farm { Farm, Point }
 import ./rules/orders {
@@ -68,8 +69,12 @@ pub type Director { day: Day, planned: List<Task> = [] }
       needs_head_count(@day, name) == needs_head_count(old @day, name)
     }
   }
+  // The calls that are left out say who becomes unaccounted for, and what ends that.
+  claim every method except [end_stop, report_head_count, report_transfer] {
+    @day.unaccounted == old @day.unaccounted
+  }
   // A team is only taken to be packing up because of a notice.
-  claim every method except [orders, begin_stop, report_transfer] {
+  claim every method except [orders, begin_stop, report_transfer, end_stop] {
     every name: Text {
       told_to_pack_at(@day, name) == told_to_pack_at(old @day, name)
     }
@@ -130,6 +135,7 @@ export fn Director.new(farm: Farm, technicians: [Text]) -> Director fails Proble
       and result.day.forecast.is_empty()
       and result.day.shift_ends.is_empty()
       and result.day.under_way is none
+      and result.day.unaccounted.is_empty()
   }
 
   claim if succeeds {
@@ -155,7 +161,7 @@ export fn Director.whereabouts(self) -> Map<Text, Place> {
 }
 
 // Records that a technician has moved, whether or not that was ordered. `from` has to be where
-// they're recorded now.
+// they're recorded now. They're then no longer unaccounted for anywhere.
 export fn Director.report_transfer(edit self, now: Minute, technician: Str, from: Place, to: Place)
     fails Problem {
   spec before = (old self).whereabouts()
@@ -182,16 +188,25 @@ export fn Director.report_transfer(edit self, now: Minute, technician: Str, from
     }
   }
 
+  claim if succeeds {
+    every who: Text, name: Text {
+      is_unaccounted_for(@day, who, name)
+        == (who != technician and is_unaccounted_for(old @day, who, name))
+    }
+  }
+
   if to is :on_turbine(name) { @day.check_turbine(name) }
   var roster = copy @day.roster
   roster.transfer(technician, from, to)
   @day.pass_time(now)
   @day.roster = roster
+  @day.unaccounted.retain(lost => lost.technician != technician)
   if to is :on_turbine(name) { @day.turbines[name].welcome() }
 }
 
-// Reports how many people are on a turbine, which ends any need for a head count there. It's
-// refused unless that's the number recorded, so report any missing transfers and then count again.
+// Reports how many people are on a turbine, which ends any need for a head count there, and leaves
+// nobody unaccounted for there. It's refused unless that's the number recorded, so report any
+// missing transfers and then count again.
 export fn Director.report_head_count(edit self, turbine: Str, people: Size) fails Problem {
   spec recorded = (old self).whereabouts().values().count(place => place == :on_turbine(turbine))
 
@@ -202,10 +217,18 @@ export fn Director.report_head_count(edit self, turbine: Str, people: Size) fail
     }
   }
 
+  claim if succeeds {
+    every who: Text, name: Text {
+      is_unaccounted_for(@day, who, name)
+        == (name != turbine and is_unaccounted_for(old @day, who, name))
+    }
+  }
+
   @day.check_turbine(turbine)
   on_record = @day.roster.people_on(turbine).size
   if people != on_record { fail :wrong_head_count(turbine, on_record) }
   @day.turbines[turbine].needs_head_count = false
+  @day.unaccounted.retain(lost => lost.turbine != turbine)
 }
 
 // Gives a turbine a job, which is `minutes` of work for `team`. If it already has one, this changes
@@ -509,6 +532,8 @@ export fn Director.begin_stop(edit self, now: Minute, task: Task) -> Orders fail
 
 // Records that the boat has backed off, and that all of the stop's transfers have been reported. If
 // a drop-off's team isn't then all recorded on its turbine, the orders ask for a head count there.
+// The rest are unaccounted for, and are fetched as if they were there, until that count is
+// accepted, a transfer of theirs is recorded or a collection there ends.
 export fn Director.end_stop(edit self, now: Minute) fails Problem {
   claim succeeds == (old @day.under_way is not none)
   claim @day.under_way is none
@@ -517,10 +542,30 @@ export fn Director.end_stop(edit self, now: Minute) fails Problem {
       == (needs_head_count(old @day, name) or is_landing_short(old @day, name))
   }
 
+  claim every who: Text, name: Text {
+    is_still_lost =
+      is_unaccounted_for(old @day, who, name) and (old @day).under_way?.task != :collect(name)
+    is_unaccounted_for(@day, who, name) == (is_still_lost or is_yet_to_land(old @day, who, name))
+  }
+
+  // Someone who may have just stepped on hasn't heard any notice.
+  claim every name: Text {
+    told_to_pack_at(@day, name)
+      == if is_landing_short(old @day, name) { none } else { told_to_pack_at(old @day, name) }
+  }
+
   task = @day.under_way?.task else fail :no_stop_under_way
   @day.pass_time(now)
+  if task is :collect(name) { @day.unaccounted.retain(lost => lost.turbine != name) }
   if task is :drop_off(name) and not @day.roster.has_all_on(name, @day.landing_team) {
-    @day.turbines[name].needs_head_count = true
+    edit state = @day.turbines[name]
+    (state.needs_head_count, state.pack_up_at) = (true, none)
+    newly_lost = @day.landing_team
+      .filter(technician => @day.roster.places[technician] != :on_turbine(name))
+      .map(technician => Unaccounted { technician, turbine: name })
+      .filter(lost => not @day.unaccounted.has(lost))
+
+    @day.unaccounted.append(newly_lost)
   }
 
   (@day.under_way, @day.landing_team) = (none, [])

@@ -9,8 +9,11 @@ import /rules/shifts { due_home }
 pub data Site {
   turbine: Text,
   position: Point,
-  // Those who are on it, or else the team that would be dropped off.
+  // Those who are recorded on it, or else the team that would be dropped off.
   people: List<Text>,
+  // How many others may be on it. They're still free for other jobs, since their places are as
+  // recorded.
+  unaccounted: Size = 0,
   // This is none if there's nobody to collect.
   stay: Stay?,
   minutes_left: Int = 0,
@@ -81,7 +84,7 @@ fn site_for(day: Day, turbine: Text, position: Point) -> Site? {
   if day.under_way is some(stop) and stop.task == :drop_off(turbine) {
     for name in team { site.people.push_unique(name) }
     site.stay = Stay { ready_at: stop.end + pack_up, works_from }
-  } else if not site.people.is_empty() and not day.is_doing(:collect(turbine)) {
+  } else if day.has_anyone_to_fetch(turbine) and not day.is_doing(:collect(turbine)) {
     ready_at = day.packing_from(turbine) + pack_up
     site.stay = Stay { ready_at, works_from, is_idle: state.is_packing(day.now) }
 
@@ -93,6 +96,8 @@ fn site_for(day: Day, turbine: Text, position: Point) -> Site? {
     site.people = team
   }
 
+  site.unaccounted =
+    day.unaccounted.count(lost => lost.turbine == turbine and not site.people.has(lost.technician))
   site
 }
 
@@ -128,6 +133,8 @@ pub fn Puzzle.deadline(self, place: Size) -> Int {
 }
 
 pub fn Site.is_manned(self) -> Bool { @stay is not none }
+
+pub fn Site.people_to_fetch(self) -> Int { @people.size + @unaccounted }
 
 pub fn Site.needs_delivery(self) -> Bool {
   @minutes_left > 0 and @stay is some(stay) and stay.works_from is none

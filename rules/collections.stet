@@ -1,6 +1,6 @@
 // Times the collections when there's no time to lose. The planner only chooses their order.
 
-import ./day { Day, can_pack_from, is_consistent, is_manned }
+import ./day { Day, can_pack_from, is_consistent, may_hold_anyone }
 import ./farm { Point }
 import ./safety { fetches_everyone, soonest_arrival }
 import ./stop { Stop, is_in_place }
@@ -20,10 +20,10 @@ spec fn is_prompt(stop: Stop, before: Stop?, day: Day, boat: Point) -> Bool {
     and stop.end == stop.start + day.farm.boat.stop_minutes
 }
 
-// A team will be on the turbine once the stop that's under way has ended.
+// Someone may be on the turbine once the stop that's under way has ended.
 spec fn is_waiting(day: Day, turbine: Text) -> Bool {
   day.under_way?.task == :drop_off(turbine)
-    or (is_manned(day, turbine) and day.under_way?.task != :collect(turbine))
+    or (may_hold_anyone(day, turbine) and day.under_way?.task != :collect(turbine))
 }
 
 spec fn packed_at(day: Day, turbine: Text) -> Int {
@@ -71,7 +71,7 @@ fn add_collection(edit stops: List<Stop>, turbine: Text, day: Day, boat: Point) 
   }
 
   is_landing = day.is_doing(:drop_off(turbine))
-  is_out = day.roster.is_anyone_on(turbine) and not day.is_doing(:collect(turbine))
+  is_out = day.has_anyone_to_fetch(turbine) and not day.is_doing(:collect(turbine))
   if not (is_landing or is_out) or stops.any(stop => stop.task == :collect(turbine)) { return }
 
   departure = day.departure(boat)

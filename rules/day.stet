@@ -23,15 +23,25 @@ pub data Day {
   under_way: Stop? = none,
   // The team that it was cleared for, if it's a drop-off. The job's team may have changed since.
   landing_team: List<Text> = [],
+  unaccounted: List<Unaccounted> = [],
 }
 
+// Someone who was cleared for a drop-off, and wasn't recorded on the turbine when it ended. They
+// may be there, wherever they're recorded, and they may be unaccounted for at other turbines too.
+pub data Unaccounted { technician: Text, turbine: Text }
+
 // The records are of the farm's turbines, and neither a technician nor the boat is at any other.
+// Only known technicians are landed or lost, and each turbine that they may be on needs a count.
 pub spec fn is_consistent(day: Day) -> Bool {
   (every name: Text { day.turbines.has(name) == day.farm.turbines.has(name) })
     and every name: Text {
       if is_occupied(day, name) { day.turbines.has(name) }
     }
-    and if day.under_way is some(stop) { is_in_place(stop, day.farm) }
+    and (if day.under_way is some(stop) { is_in_place(stop, day.farm) })
+    and (every name in day.landing_team { day.roster.places.has(name) })
+    and every lost in day.unaccounted {
+      day.roster.places.has(lost.technician) and needs_head_count(day, lost.turbine)
+    }
 }
 
 pub spec fn is_halted(day: Day, turbine: Text) -> Bool {
@@ -58,14 +68,29 @@ pub spec fn is_manned(day: Day, turbine: Text) -> Bool {
   any _, place in day.roster.places { place == :on_turbine(turbine) }
 }
 
+pub spec fn is_unaccounted_for(day: Day, technician: Text, turbine: Text) -> Bool {
+  any lost in day.unaccounted { lost.technician == technician and lost.turbine == turbine }
+}
+
+// Someone is recorded on the turbine, or is unaccounted for there.
+pub spec fn may_hold_anyone(day: Day, turbine: Text) -> Bool {
+  is_manned(day, turbine) or any lost in day.unaccounted { lost.turbine == turbine }
+}
+
 pub spec fn needs_head_count(day: Day, turbine: Text) -> Bool {
   day.turbines.get(turbine)?.needs_head_count == true
 }
 
-// A drop-off is under way at the turbine, and not all of its team are recorded there.
-pub spec fn is_landing_short(day: Day, turbine: Text) -> Bool {
+// The technician was cleared for a drop-off that's under way at the turbine, and isn't recorded
+// there.
+pub spec fn is_yet_to_land(day: Day, technician: Text, turbine: Text) -> Bool {
   day.under_way?.task == :drop_off(turbine)
-    and any name in day.landing_team { day.roster.places.get(name) != :on_turbine(turbine) }
+    and day.landing_team.has(technician)
+    and day.roster.places.get(technician) != :on_turbine(turbine)
+}
+
+pub spec fn is_landing_short(day: Day, turbine: Text) -> Bool {
+  any name in day.landing_team { is_yet_to_land(day, name, turbine) }
 }
 
 // Someone is on the turbine, or the boat is at its ladder.
@@ -146,11 +171,11 @@ pub spec fn hastens_no_packing(after: Day, before: Day) -> Bool {
   }
 }
 
-// A stop takes its usual time, or has overrun until now. A collection first waits for whoever is on
-// the turbine to pack up. A stop that's under way has begun by now, whatever its start says.
+// A stop takes its usual time, or has overrun until now. A collection first waits for whoever may
+// be on the turbine to pack up. A stop that's under way has begun by now, whatever its start says.
 spec fn due_to_end_at(stop: Stop, day: Day) -> Int {
   began_at = min(stop.start, day.now)
-  ready_at = if stop.task is :collect(turbine) and is_manned(day, turbine) {
+  ready_at = if stop.task is :collect(turbine) and may_hold_anyone(day, turbine) {
     max(began_at, can_pack_from(day, turbine) + day.farm.boat.pack_up_minutes)
   } else {
     began_at
@@ -282,10 +307,14 @@ pub fn Day.during(self, stop: Stop) -> Day {
 
 pub fn Day.is_doing(self, task: Task) -> Bool { @under_way is some(stop) and stop.task == task }
 
-// Returns the turbine that the boat is collecting from, if anyone is still on it.
+pub fn Day.has_anyone_to_fetch(self, turbine: Str) -> Bool {
+  @roster.is_anyone_on(turbine) or @unaccounted.any(lost => lost.turbine == turbine)
+}
+
+// Returns the turbine that the boat is collecting from, if anyone may still be on it.
 pub fn Day.being_collected(self) -> Text? {
   :collect(turbine) = try @under_way?.task else return none
-  if @roster.is_anyone_on(turbine) { copy turbine } else { none }
+  if @has_anyone_to_fetch(turbine) { copy turbine } else { none }
 }
 
 // Someone is on the turbine, or could be on its ladder without that having been reported yet.

@@ -1,8 +1,8 @@
 // What the director tells the boat, the teams and the control room.
 
 import ./day {
-  Day, can_pack_from, is_consistent, is_half_done, is_halted, is_halted_by_others, is_manned,
-  is_marked, is_occupied, is_started, last_command, may_restart, needs_head_count, team_of,
+  Day, can_pack_from, is_consistent, is_half_done, is_halted, is_halted_by_others, is_marked,
+  is_occupied, is_started, last_command, may_hold_anyone, may_restart, needs_head_count, team_of,
   told_to_pack_at, work_left,
 }
 import ./farm { Point }
@@ -34,8 +34,8 @@ pub data Orders {
   canceled_drop_offs: List<Text>,
   // The first minute that isn't forecast to be calm enough for a transfer.
   window_end: Minute,
-  // Those who won't be collected before the window ends. Raise the alarm if there are any. Every
-  // notice then says to pack up at once.
+  // Those who are on a turbine or unaccounted for at one, and won't be collected before the window
+  // ends. Raise the alarm if there are any. Every notice then says to pack up at once.
   at_risk: List<Text>,
   // The earliest shift end of anyone who isn't ashore.
   due_home: Minute?,
@@ -163,7 +163,7 @@ pub spec fn gives_time_to_pack(notices: Map<Text, Notice>, stops: [Stop], day: D
 // A team is waiting until the boat has come for it and it has had its time to pack up.
 spec fn needs_notice(day: Day, turbine: Text) -> Bool {
   has_packed = can_pack_from(day, turbine) + day.farm.boat.pack_up_minutes <= day.now
-  is_manned(day, turbine) and not (has_packed and day.under_way?.task == :collect(turbine))
+  may_hold_anyone(day, turbine) and not (has_packed and day.under_way?.task == :collect(turbine))
 }
 
 // The notice gives the time of the team's next collection, and all its time to pack up before that.
@@ -207,14 +207,21 @@ pub spec fn is_window_end(end: Int, day: Day) -> Bool {
     and not is_calm(day.forecast, day.farm.boat.wave_limit, end)
 }
 
-// Those named as at risk are just those on a turbine with no collection that ends in calm seas.
+// Those named as at risk are just those who are on a turbine, or unaccounted for at one, that has
+// no collection that ends in calm seas.
 pub spec fn accounts_for_everyone(names: [Text], stops: [Stop], day: Day) -> Bool {
   every technician: Text { names.has(technician) == is_at_risk(technician, stops, day) }
 }
 
 spec fn is_at_risk(technician: Text, stops: [Stop], day: Day) -> Bool {
-  place = day.roster.places.get(technician) else return false
-  :on_turbine(turbine) = place else return false
+  (day.roster.places.get(technician) is some(:on_turbine(turbine))
+      and is_cut_off(turbine, stops, day))
+    or any lost in day.unaccounted {
+      lost.technician == technician and is_cut_off(lost.turbine, stops, day)
+    }
+}
+
+spec fn is_cut_off(turbine: Text, stops: [Stop], day: Day) -> Bool {
   not (day.under_way is some(stop) and collects_in_calm(stop, turbine, day))
     and not any stop in stops { collects_in_calm(stop, turbine, day) }
 }
@@ -326,7 +333,7 @@ fn notices(day: Day, plan: Plan, is_late: Bool) -> Map<Text, Notice> {
     invariant every name, notice in by_turbine { is_fair(notice, name, plan.stops, day) }
 
     :collect(name) = stop.task else continue
-    is_waiting = day.roster.is_anyone_on(name) and not day.is_doing(stop.task)
+    is_waiting = day.has_anyone_to_fetch(name) and not day.is_doing(stop.task)
     if not is_waiting or by_turbine.has(name) { continue }
 
     stays_packed = day.turbines[name].is_packing(day.now) and not plan.working.has(name)
@@ -371,18 +378,28 @@ fn is_team_up(day: Day, turbine: Text) -> Bool {
 }
 
 fn at_risk(day: Day, stops: [Stop]) -> List<Text> {
+  proved require is_consistent(day)
+
   claim accounts_for_everyone(result, stops, day)
 
   window_end = day.window_end()
   var names = List<Text>()
   for technician, place in day.roster.places {
-    :on_turbine(turbine) = place else continue
-    is_leaving = day.under_way is some(stop) and collects_by(stop, turbine, window_end)
-    is_due = is_leaving or stops.any(stop => collects_by(stop, turbine, window_end))
-    if window_end == day.now or not is_due { names.push(technician) }
+    is_stranded = place is :on_turbine(turbine) and misses_window(turbine, stops, day, window_end)
+    may_be_stranded = day.unaccounted.any(lost => {
+      lost.technician == technician and misses_window(lost.turbine, stops, day, window_end)
+    })
+
+    if is_stranded or may_be_stranded { names.push(technician) }
   }
 
   names
+}
+
+fn misses_window(turbine: Text, stops: [Stop], day: Day, window_end: Minute) -> Bool {
+  is_leaving = day.under_way is some(stop) and collects_by(stop, turbine, window_end)
+  is_due = is_leaving or stops.any(stop => collects_by(stop, turbine, window_end))
+  window_end == day.now or not is_due
 }
 
 fn collects_by(stop: Stop, turbine: Text, minute: Minute) -> Bool {

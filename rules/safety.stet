@@ -17,8 +17,8 @@ pub spec fn brings_everyone_back(plan: [Stop], day: Day, boat: Point) -> Bool {
     and (if day.under_way is some(stop) { has_margin(stop, day) })
 }
 
-// A boat that's now at `boat` can make these stops, and they collect everyone who's on a turbine or
-// will be, once they've packed up. This says nothing about the weather.
+// A boat that's now at `boat` can make these stops, and they collect everyone who may be on a
+// turbine or will be, once they've packed up. This says nothing about the weather.
 pub spec fn fetches_everyone(plan: [Stop], day: Day, boat: Point) -> Bool {
   (every at in 0..plan.size { is_reachable(plan, at, day, boat) })
     and undoes_drop_offs(plan, day)
@@ -31,9 +31,10 @@ spec fn undoes_drop_offs(plan: [Stop], day: Day) -> Bool {
 }
 
 pub spec fn fetches_those_out(plan: [Stop], day: Day) -> Bool {
-  every _, place in day.roster.places {
-    if place is :on_turbine(turbine) { is_fetched(turbine, plan, day) }
-  }
+  (every lost in day.unaccounted { is_fetched(lost.turbine, plan, day) })
+    and every _, place in day.roster.places {
+      if place is :on_turbine(turbine) { is_fetched(turbine, plan, day) }
+    }
 }
 
 // The sea is calm now, and stays so until this minute. A stop that has overrun is always about to
@@ -131,11 +132,16 @@ fn leaves_nobody(plan: [Stop], day: Day) -> Bool {
     if strands_team(stop, plan[at + 1..], day) { return false }
   }
 
-  day.roster.places.all((_, place) => {
-    :on_turbine(turbine) = place else return true
-    day.under_way?.task == :collect(turbine)
-      or has_collection(plan, turbine, day.packing_from(turbine), day)
-  })
+  day.unaccounted.all(lost => fetches_from(lost.turbine, plan, day))
+    and day.roster.places.all((_, place) => {
+      :on_turbine(turbine) = place else return true
+      fetches_from(turbine, plan, day)
+    })
+}
+
+fn fetches_from(turbine: Text, plan: [Stop], day: Day) -> Bool {
+  day.under_way?.task == :collect(turbine)
+    or has_collection(plan, turbine, day.packing_from(turbine), day)
 }
 
 fn strands_team(stop: Stop, later: [Stop], day: Day) -> Bool {

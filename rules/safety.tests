@@ -1,4 +1,5 @@
 import /tests/fixtures { miles_out, small_farm }
+import ./day { Unaccounted }
 import ./roster { Roster }
 import ./stop { Task }
 import ./weather { SeaState }
@@ -75,4 +76,10 @@ test "a stop that has overrun into rough seas is unsafe, even with no margin" {
   day.farm.boat.margin_minutes = 0
   expect is_safe([], day.at(129), at_a)
   expect not is_safe([], day.at(130), at_a)
+}
+
+test "a plan has to go back for someone who is unaccounted for" {
+  day = Day { ..ana_on_b(), unaccounted: [Unaccounted { technician: "Ben", turbine: "A" }] }
+  expect not is_safe([stop(:collect("B"), 20)], day, at_a)
+  expect is_safe([stop(:collect("B"), 20), stop(:collect("A"), 40)], day, at_a)
 }

@@ -4,7 +4,7 @@ import ./farm { Farm, Point }
 pub type Task =
   // Land the job's team, with any of its parts that are aboard.
   | drop_off(Text)
-  // Take off everyone who's on the turbine.
+  // Take off everyone who's on the turbine, whether or not they're recorded there.
   | collect(Text)
   | deliver_parts(Text)
   // Take on all the parts that are waiting at the harbor.

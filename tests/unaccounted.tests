@@ -2,7 +2,7 @@
 
 import /crewboat { Director }
 import /rules/orders { Notice }
-import ./fixtures { at_a1, calm_until, drop_off_at_a1, job_on_a1, schedule }
+import ./fixtures { at_a1, at_a2, calm_until, drop_off_at_a1, job_on_a1, schedule }
 
 // Ana's drop-off on A1 ended at 40 with no transfer, and orders were then asked for.
 fn report_lost() -> Director {
@@ -62,4 +62,37 @@ test "the rest of their team works on, and they're named along with it" {
   director.set_forecast(calm_until(65))
   alarm = director.orders(40, at_a1)
   expect schedule(alarm) == ["60 collect from A1"] and alarm.at_risk == ["Ana", "Ben"]
+}
+
+test "they do none of the job's work, and don't start it" {
+  var director = report_lost()
+  _ = director.orders(100, at_a1)
+  director.report_head_count("A1", 0)
+  expect schedule(director.orders(100, at_a1)) == ["100 drop off at A1", "530 collect from A1"]
+  director.set_forecast([])
+  expect director.orders(100, at_a1).turbines["A1"] == :restart
+}
+
+test "they get their own time to pack up, whatever an earlier visit's notice said" {
+  var director = report_lost()
+  director.report_head_count("A1", 0)
+  _ = director.begin_stop(100, :drop_off("A1"))
+  director.end_stop(110)
+  expect director.orders(110, at_a1).notices["A1"] == Notice { pack_up_at: 110, collect_at: 130 }
+}
+
+test "someone may be unaccounted for at two turbines, and any transfer of theirs settles both" {
+  var director = report_lost()
+  director.assign_job(40, "A2", ["Ana"], 60)
+  director.report_halted("A2")
+  _ = director.begin_stop(55, :drop_off("A2"))
+  director.end_stop(65)
+  director.set_forecast([])
+  alarm = director.orders(65, at_a2)
+  expect schedule(alarm) == ["80 collect from A1", "105 collect from A2"]
+  expect alarm.at_risk == ["Ana"]
+
+  director.report_transfer(66, "Ana", :aboard, :ashore)
+  after = director.orders(66, at_a2)
+  expect after.stops.is_empty() and after.at_risk.is_empty() and after.head_counts == ["A1", "A2"]
 }
