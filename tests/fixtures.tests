@@ -112,3 +112,17 @@ pub fn drop_off_at_a1(edit director: Director, recorded: [Text]) {
 
   director.end_stop(40)
 }
+
+// Ana's drop-off on A1 ended at 40, with her recorded there.
+pub fn ana_up(minutes: Int = 400) -> Director {
+  var director = job_on_a1(["Ana"], minutes)
+  drop_off_at_a1(edit director, ["Ana"])
+  director
+}
+
+// Collects Ana from A1 in ten minutes, and records her aboard halfway through.
+pub fn collect_ana(edit director: Director, start: Int) {
+  _ = director.begin_stop(start, :collect("A1"))
+  director.report_transfer(start + 5, "Ana", :on_turbine("A1"), :aboard)
+  director.end_stop(start + 10)
+}

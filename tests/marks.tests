@@ -4,7 +4,7 @@ import /crewboat { Director }
 import /rules/farm { Boat, Farm, Point }
 import /rules/turbine { Command }
 import /rules/weather { SeaState }
-import ./fixtures { at_a1, calm_until, harbor, schedule }
+import ./fixtures { ana_up, at_a1, calm_until, collect_ana, harbor, schedule }
 
 // A1 is 30 minutes from the harbor, and A2 is halfway there. Ana is aboard, and has a long job on
 // A1. It's calm until 400.
@@ -31,12 +31,6 @@ fn halt_a1(edit director: Director) {
 fn drop_off_ana(edit director: Director, start: Int) {
   _ = director.begin_stop(start, :drop_off("A1"))
   director.report_transfer(start + 5, "Ana", :aboard, :on_turbine("A1"))
-  director.end_stop(start + 10)
-}
-
-fn collect_ana(edit director: Director, start: Int) {
-  _ = director.begin_stop(start, :collect("A1"))
-  director.report_transfer(start + 5, "Ana", :on_turbine("A1"), :aboard)
   director.end_stop(start + 10)
 }
 
@@ -207,4 +201,18 @@ test "a mark outlasts a change to its job, but isn't passed on to the next job" 
   director.assign_job(375, "A1", ["Ana"], 90)
   director.report_transfer(380, "Ana", :on_turbine("A1"), :aboard)
   expect command_at(edit director, 380) == :halt
+}
+
+test "a job can't be marked while its team is up and may do more" {
+  var director = ana_up()
+  director.set_forecast(calm_until(400))
+  expect director.set_fit_to_run("A1", true) fails _
+  director.set_fit_to_run("A1", false)
+  _ = director.orders(40, at_a1)
+  director.request_parts(330, "A1", :harbor)
+  expect schedule(director.orders(330, at_a1)) == ["350 collect from A1"]
+  collect_ana(edit director, 350)
+  expect command_at(edit director, 360) == :stay_halted
+  director.set_fit_to_run("A1", true)
+  expect command_at(edit director, 360) == :restart
 }
