@@ -49,6 +49,8 @@ pub type Director { day: Day, planned: List<Task> = [] }
   claim every method except [set_fit_to_run, close_job, report_transfer] {
     every name: Text { is_marked(@day, name) == is_marked(old @day, name) }
   }
+  // A mark speaks for all of the work that's been done, so nobody is up there to do more.
+  claim every name: Text { not (is_marked(@day, name) and is_manned(@day, name)) }
   // A refused call changes nothing.
   claim every method {
     if fails { identical(self, old self) }
@@ -576,6 +578,8 @@ fn Director.after(take day: Day, orders: Orders) -> Director {
   proved require every name: Text {
     if is_manned(day, name) { is_started(day, name) != false }
   }
+
+  proved require every name: Text { not (is_marked(day, name) and is_manned(day, name)) }
 
   note_orders(edit day, orders)
   Director { day, planned: orders.stops.map(stop => stop.task) }
