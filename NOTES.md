@@ -1,9 +1,7 @@
 # Notes
 
 ## Open questions
-- **Should a mark that's given while a team is still up survive more work?** The ticket lets only
-  three things end a mark, so it does: if the team is sent back to work, or asks for parts, its
-  turbine is still cleared to restart once they're off. The operator has to clear the mark.
+None.
 
 ## Rules that must always hold
 1. A team is dropped off only if a plan exists to collect everyone within the current weather window
@@ -21,6 +19,7 @@
 9. A shift never puts anyone at risk from the weather, or causes a collection to be refused.
 10. Marking a job as fit to run changes no stop and no notice, and loses nothing of the job.
 11. A mark never outlasts the next time that someone steps onto its turbine.
+12. No job is marked as fit to run while anyone is recorded on its turbine.
 
 ## Other rules
 - The window runs from now to the first minute that the forecast puts over the wave limit, or doesn't
@@ -64,9 +63,10 @@
 - A job that was cut short keeps its turbine halted until the operator closes it, or marks it as fit
   to run. A marked job's turbine is commanded as if nobody had begun the job, but plans still count
   it as started.
-- Any open job may be marked, even one that isn't started or whose team is still up. The mark speaks
-  only for the job's own work. So it frees no turbine that has someone on it, a stop under way or
-  need of a head count, and someone else's halt stays theirs.
+- Any open job may be marked, even one that isn't started, unless someone is recorded on its
+  turbine. That reason comes after the others, and a mark may be cleared whoever is there. The mark
+  speaks only for the job's own work. So it frees no turbine that has a stop under way or need of a
+  head count, and someone else's halt stays theirs.
 - A mark ends when it's cleared, when its job is closed, or when anyone is next reported onto its
   turbine, whatever time that report gives. Nothing else ends it, not even a new team or a drop-off
   at which nobody is recorded as going up.

@@ -63,11 +63,10 @@ and they're named as at risk if it can't in time. Find out who is there, report 
 transfers, and then give the number to `report_head_count`.
 
 A job that's cut short holds its turbine halted. If the team has left it fit to run, mark it with
-`set_fit_to_run("A1", true)`. The job stays open, with its team, its work left, its parts and its
-place ahead of new jobs, and the turbine may run until it has to halt for the next drop-off. The
-mark ends when you clear it with `false`, close the job or report anyone onto the turbine, so mark
-it again after each visit. **Nothing else ends it,** so if you mark a job while its team is still up
-and they then open the turbine up again, clear the mark.
+`set_fit_to_run("A1", true)`, which is refused with `StillManned` until they're all reported off.
+The job stays open, with its team, its work left, its parts and its place ahead of new jobs, and the
+turbine may run until it has to halt for the next drop-off. The mark ends when you clear it with
+`false`, close the job or report anyone onto the turbine, so mark it again after each visit.
 
 The boat is due home at the earliest shift end of anyone who isn't ashore, and comes home once, with
 everybody. The weather comes first, and the margin is for weather only. So **a plan may get home on
@@ -100,10 +99,11 @@ the margin* if its stops at turbines all end `margin_minutes` or more before the
   run. A job is started once someone has been up for it. A turbine is also told to halt
   `halt_minutes` before a planned drop-off, or to stay halted for one if it has already stopped.
   Otherwise it's left running, cleared to restart or left to the control room.
-- **A mark never outlasts the next report that someone has stepped onto its turbine.** Clearing it
-  or closing the job also ends it, and nothing else does. Only `set_fit_to_run` marks a job. It
-  works on any open job and changes nothing but the mark, so the job keeps its team, its work left
-  and its parts, and stays recorded as started.
+- **No job is marked as fit to run while anyone is recorded on its turbine.** A mark ends with the
+  next report that someone has stepped on. Clearing it or closing the job also ends it, and nothing
+  else does. Only `set_fit_to_run` marks a job. It works on any open job with nobody on its turbine,
+  and changes nothing but the mark, so the job keeps its team, its work left and its parts, and
+  stays recorded as started.
 - **A turbine that someone else halted is never told that it may run,** until it's reported running
   or a job on it is closed. It's held halted for any planned drop-off, and when nothing holds it,
   the command is `NotNeeded`, which leaves the choice to the control room. A halt is someone else's

@@ -305,9 +305,15 @@ export fn Director.report_parts_delivered(edit self, now: Minute, turbine: Str) 
 
 // Marks a turbine's open job as fit to run, or clears the mark. A marked job stays open, but only
 // has its turbine halted for a drop-off, like one that nobody has begun. Someone else's halt stays
-// theirs. The mark also ends when the job is closed, or anyone is next reported onto the turbine.
+// theirs. Marking is refused while anyone is recorded on the turbine. The mark also ends when the
+// job is closed, or anyone is next reported onto the turbine.
 export fn Director.set_fit_to_run(edit self, turbine: Str, is_fit: Bool) fails Problem {
-  claim succeeds == any name: Text { name == turbine and team_of(old @day, name) is not none }
+  claim succeeds == any name: Text {
+    name == turbine
+      and team_of(old @day, name) is not none
+      and not (is_fit and is_manned(old @day, name))
+  }
+
   claim if succeeds {
     every name: Text {
       is_marked(@day, name) == if name == turbine { is_fit } else { is_marked(old @day, name) }
@@ -318,6 +324,7 @@ export fn Director.set_fit_to_run(edit self, turbine: Str, is_fit: Bool) fails P
   claim differs_only_in_marks(@day, old @day)
 
   @day.check_job(turbine)
+  if is_fit and @day.roster.is_anyone_on(turbine) { fail :still_manned(turbine) }
   @day.job(turbine).is_fit_to_run = is_fit
 }
 

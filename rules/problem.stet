@@ -21,6 +21,8 @@ pub type Problem =
   | wrong_head_count(turbine: Text, recorded: Size)
   // The stop's time is before this one, which the director's clock shows.
   | before_clock(Minute)
+  // Someone is recorded on this turbine, so its job can't be marked as fit to run.
+  | still_manned(Text)
 
 Problem is Shown {
   fn text(self) -> Text {
@@ -40,6 +42,7 @@ Problem is Shown {
       :no_stop_under_way => "no stop is under way"
       :wrong_head_count(turbine, recorded) => "the number recorded on {turbine} is {recorded}"
       :before_clock(clock) => "that's before the director's clock, which shows {clock}"
+      :still_manned(turbine) => "someone is still recorded on {turbine}"
     }
   }
 }

@@ -218,19 +218,28 @@ fn Trial.count(edit self, turbine: Text, people: Size) {
 }
 
 fn Trial.mark(edit self, turbine: Text, is_fit: Bool) {
+  is_too_soon = is_fit and not @people_on(turbine).is_empty()
   @director.set_fit_to_run(turbine, is_fit) catch problem {
-    expect problem == :no_job(turbine) and not @teams.has(turbine)
+    expect if @teams.has(turbine) {
+      is_too_soon and problem == :still_manned(turbine)
+    } else {
+      problem == :no_job(turbine)
+    }
+
     fail problem
   }
 
-  expect @teams.has(turbine)
+  expect @teams.has(turbine) and not is_too_soon
   if is_fit { @marked.add(turbine) } else { _ = @marked.swap_remove(turbine) }
 }
 
-// Returns a copy of the director in which just the open jobs that aren't marked here are.
+// Returns a copy of the director in which each job that may be marked is, unless it's marked here.
 fn Trial.with_marks_reversed(self) -> Director {
   var director = copy @director
-  for turbine, _ in @teams { director.set_fit_to_run(turbine, not @marked.has(turbine)) }
+  for turbine, _ in @teams {
+    director.set_fit_to_run(turbine, not @marked.has(turbine) and @people_on(turbine).is_empty())
+  }
+
   director
 }
 

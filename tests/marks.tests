@@ -135,8 +135,12 @@ test "a marked job keeps its parts, and its place ahead of new jobs" {
   expect orders.turbines["A1"] == :halt_at(1470)
 }
 
-test "a mark needs a known turbine with an open job" {
+test "a mark needs a known turbine with an open job, whoever is on it" {
   var director = first_morning()
+  if each(true, false) {
+    director.report_transfer(0, "Ana", :aboard, :on_turbine("A2"))
+  }
+
   is_fit = each(true, false)
   expect director.set_fit_to_run("A9", is_fit) fails :unknown_turbine("A9")
   expect director.set_fit_to_run("A2", is_fit) fails :no_job("A2")
@@ -157,14 +161,14 @@ test "marking twice, or clearing when there's no mark, changes nothing" {
   expect director == before
 }
 
-test "a mark that's given while the team is up waits for them and the boat to leave" {
+test "a mark that's given as soon as the team is off waits for the boat to leave" {
   var director = first_morning()
   halt_a1(edit director)
   drop_off_ana(edit director, 30)
-  director.set_fit_to_run("A1", true)
   expect command_at(edit director, 40) == :stay_halted
   _ = director.begin_stop(360, :collect("A1"))
   director.report_transfer(365, "Ana", :on_turbine("A1"), :aboard)
+  director.set_fit_to_run("A1", true)
   expect command_at(edit director, 365) == :stay_halted
   director.end_stop(370)
   expect command_at(edit director, 370) == :restart
@@ -195,18 +199,17 @@ test "a mark outlasts a change to its job, but isn't passed on to the next job" 
   director.request_parts(375, "A1", :boat)
   expect command_at(edit director, 375) == :keep_running
 
-  director.report_transfer(375, "Ana", :aboard, :on_turbine("A1"))
-  director.set_fit_to_run("A1", true)
   director.close_job("A1")
   director.assign_job(375, "A1", ["Ana"], 90)
-  director.report_transfer(380, "Ana", :on_turbine("A1"), :aboard)
-  expect command_at(edit director, 380) == :halt
+  var cleared = copy director
+  cleared.set_fit_to_run("A1", false)
+  expect director == cleared
 }
 
 test "a job can't be marked while its team is up and may do more" {
   var director = ana_up()
   director.set_forecast(calm_until(400))
-  expect director.set_fit_to_run("A1", true) fails _
+  expect director.set_fit_to_run("A1", true) fails :still_manned("A1")
   director.set_fit_to_run("A1", false)
   _ = director.orders(40, at_a1)
   director.request_parts(330, "A1", :harbor)
