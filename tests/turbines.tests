@@ -1,6 +1,9 @@
 import /crewboat { Director }
 import /rules/turbine { Command }
-import ./fixtures { all_aboard, bound_for_a1, calm_until, harbor, miles_out, schedule }
+import ./fixtures {
+  all_aboard, ana_up, at_a1, bound_for_a1, calm_until, collect_ana, drop_off_at_a1, harbor,
+  job_on_a1, miles_out, schedule,
+}
 
 fn command_for_a(edit director: Director) -> Command {
   director.orders(0, miles_out(0)).turbines["A"]
@@ -178,4 +181,57 @@ test "a halt that's reported again while the turbine is held is still the direct
   director.report_halted("A")
   director.report_transfer(0, "Ana", :on_turbine("A"), :aboard)
   expect command_for_a(edit director) == :restart
+}
+
+test "calling a job off doesn't restart a turbine that tripped" {
+  var director = job_on_a1()
+  director.report_halted("A1")
+  expect director.orders(0, harbor).turbines["A1"] == :stay_halted
+  director.close_job("A1")
+  expect director.orders(1, harbor).turbines["A1"] == :not_needed
+  director.report_running("A1")
+  expect director.orders(2, harbor).turbines["A1"] == :keep_running
+}
+
+test "closing a job restarts a turbine that tripped once someone has been up" {
+  var director = job_on_a1()
+  director.report_halted("A1")
+  drop_off_at_a1(edit director, ["Ana"])
+  expect director.orders(40, at_a1).turbines["A1"] == :stay_halted
+  collect_ana(edit director, 460)
+
+  // Hearing of the same halt again doesn't call for another visit.
+  if each(false, true) {
+    director.set_fit_to_run("A1", true)
+    expect director.orders(470, at_a1).turbines["A1"] == :not_needed
+    director.report_halted("A1")
+  }
+
+  director.close_job("A1")
+  expect director.orders(470, at_a1).turbines["A1"] == :restart
+}
+
+test "a visit from before a turbine tripped doesn't show that it's fit to run" {
+  var director = ana_up()
+  director.set_forecast(calm_until(400))
+  _ = director.orders(40, at_a1)
+  director.request_parts(330, "A1", :harbor)
+  _ = director.orders(330, at_a1)
+  collect_ana(edit director, 350)
+  director.set_fit_to_run("A1", true)
+  expect director.orders(360, at_a1).turbines["A1"] == :restart
+
+  director.report_running("A1")
+  director.report_halted("A1")
+  director.close_job("A1")
+  expect director.orders(365, at_a1).turbines["A1"] == :not_needed
+}
+
+test "someone who's on a turbine when it trips has been on it since" {
+  var director = job_on_a1()
+  director.report_transfer(0, "Ana", :aboard, :on_turbine("A1"))
+  director.report_halted("A1")
+  director.report_transfer(0, "Ana", :on_turbine("A1"), :aboard)
+  director.close_job("A1")
+  expect director.orders(0, at_a1).turbines["A1"] == :restart
 }
