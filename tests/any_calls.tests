@@ -64,6 +64,8 @@ type Trial {
   told_to_halt: Set<Text> = Set(),
   // The turbines that someone else halted, and which nobody has since shown to be fit to run.
   faulty: Set<Text> = Set(),
+  // The turbines that someone has been recorded on since they were last found to be faulty.
+  inspected: Set<Text> = Set(),
   // When each team counts as packing up from.
   notices: Map<Text, Int> = Map(),
   teams: Map<Text, List<Text>> = Map(),
@@ -202,6 +204,7 @@ fn Trial.transfer(edit self, name: Text, from: Place, to: Place) {
   :on_turbine(turbine) = to else return
   _ = @notices.swap_remove(turbine)
   _ = @marked.swap_remove(turbine)
+  @inspected.add(turbine)
   if @teams.has(turbine) { @half_done.add(turbine) }
 }
 
@@ -346,13 +349,15 @@ fn Trial.make(edit self, call: Call) {
       _ = @teams.swap_remove(tower.label())
       _ = @half_done.swap_remove(tower.label())
       _ = @marked.swap_remove(tower.label())
-      _ = @faulty.swap_remove(tower.label())
+      if @inspected.has(tower.label()) { _ = @faulty.swap_remove(tower.label()) }
     }
     :mark(tower, is_fit) => @mark(tower.label(), is_fit)
     :halted(tower) => {
       @director.report_halted(tower.label())
       if not @may_restart.has(tower.label()) { @halted.add(tower.label()) }
-      if not @told_to_halt.has(tower.label()) { @faulty.add(tower.label()) }
+      if @told_to_halt.has(tower.label()) or @faulty.has(tower.label()) { return }
+      @faulty.add(tower.label())
+      if @people_on(tower.label()).is_empty() { _ = @inspected.swap_remove(tower.label()) }
     }
     :running(tower) => {
       @director.report_running(tower.label())
