@@ -20,6 +20,8 @@ None.
 10. Marking a job as fit to run changes no stop and no notice, and loses nothing of the job.
 11. A mark never outlasts the next time that someone steps onto its turbine.
 12. No job is marked as fit to run while anyone is recorded on its turbine.
+13. A turbine that someone else halted is never cleared to restart unless someone has been on it
+    since, or it has been reported running.
 
 ## Other rules
 - The window runs from now to the first minute that the forecast puts over the wave limit, or doesn't
@@ -92,8 +94,12 @@ None.
   usual time only begins when they've done so, or have all been reported off.
 - A halt is someone else's unless the turbine's latest command since it was last reported running
   was to halt or to stay halted. "May run until" is neither. It stays so until the turbine is
-  reported running or a job on it is closed. Until then it's told "not needed" wherever it would
-  have been cleared to restart, and it's held halted as soon as a drop-off is planned there.
+  reported running, or a job on it is closed after a visit. Until then it's told "not needed"
+  wherever it would have been cleared to restart, and it's held halted as soon as a drop-off is
+  planned there.
+- A visit means that anyone was recorded on the turbine at some time since the halt became someone
+  else's, even if they were there already. Being unaccounted for there isn't one. Another report of
+  a halt that's already theirs doesn't call for a new visit.
 - After "restart" or "not needed" the control room is free to start the turbine. A report that it
   has halted is then taken as someone else's halt, but doesn't make it known to be halted, until it
   has been reported running or told to halt again.

@@ -105,9 +105,11 @@ the margin* if its stops at turbines all end `margin_minutes` or more before the
   and changes nothing but the mark, so the job keeps its team, its work left and its parts, and
   stays recorded as started.
 - **A turbine that someone else halted is never told that it may run,** until it's reported running
-  or a job on it is closed. It's held halted for any planned drop-off, and when nothing holds it,
-  the command is `NotNeeded`, which leaves the choice to the control room. A halt is someone else's
-  unless the turbine's latest command since it last ran was to halt or to stay halted.
+  or a job on it is closed. Closing one only counts if someone has been recorded on the turbine
+  since the halt became someone else's. It's held halted for any planned drop-off, and when nothing
+  holds it, the command is `NotNeeded`, which leaves the choice to the control room. A halt is
+  someone else's unless the turbine's latest command since it last ran was to halt or to stay
+  halted.
 - **A drop-off that leaves anyone unaccounted for calls for a head count.** If it ends without all
   of the team that it was cleared for recorded on the turbine, the orders list that turbine until
   a count is reported that matches the record. Each of the rest is unaccounted for there until just

@@ -3,10 +3,10 @@
 import ./planning/planner { choose_plan, puts_weather_first }
 import ./rules/collections { loses_no_time }
 import ./rules/day {
-  Day, Unaccounted, counts_no_work_twice, differs_only_in_marks, hastens_no_packing, is_consistent,
-  is_half_done, is_halted, is_halted_by_others, is_landing_short, is_manned, is_marked, is_started,
-  is_team_at_hand, is_unaccounted_for, is_yet_to_land, last_command, may_restart, needs_head_count,
-  team_of, told_to_pack_at,
+  Day, Unaccounted, awaits_visit, counts_no_work_twice, differs_only_in_marks, hastens_no_packing,
+  is_consistent, is_half_done, is_halted, is_halted_by_others, is_landing_short, is_manned,
+  is_marked, is_started, is_team_at_hand, is_unaccounted_for, is_yet_to_land, last_command,
+  may_restart, needs_head_count, team_of, told_to_pack_at,
 }
 import ./rules/farm { Farm, Point }
 import ./rules/orders {
@@ -117,6 +117,20 @@ pub type Director { day: Day, planned: List<Task> = [] }
   claim every method except [report_halted, report_running, close_job] {
     every name: Text {
       is_halted_by_others(@day, name) == is_halted_by_others(old @day, name)
+    }
+  }
+  // Someone else's halt awaits a visit from when it becomes theirs until anyone is on the turbine,
+  // or it's reported running. It stays theirs for all that time, so it's never cleared to restart.
+  claim every method except [report_running] {
+    every name: Text {
+      is_new = is_halted_by_others(@day, name) and not is_halted_by_others(old @day, name)
+      awaits_visit(@day, name)
+        == ((is_new or awaits_visit(old @day, name)) and not is_manned(@day, name))
+    }
+  }
+  claim every name: Text {
+    if awaits_visit(@day, name) {
+      is_halted_by_others(@day, name) and not is_manned(@day, name)
     }
   }
 
@@ -328,7 +342,8 @@ export fn Director.set_fit_to_run(edit self, turbine: Str, is_fit: Bool) fails P
   @day.job(turbine).is_fit_to_run = is_fit
 }
 
-// Records that a job is finished or called off, and that its turbine is fit to run.
+// Records that a job is finished or called off, and that its turbine is fit to run. Someone else's
+// halt stays theirs, unless anyone has been recorded on the turbine since it became theirs.
 export fn Director.close_job(edit self, turbine: Str) fails Problem {
   claim if succeeds {
     every name: Text {
@@ -338,20 +353,23 @@ export fn Director.close_job(edit self, turbine: Str) fails Problem {
 
   claim if succeeds {
     every name: Text {
-      is_halted_by_others(@day, name) == (name != turbine and is_halted_by_others(old @day, name))
+      is_ended = name == turbine and not awaits_visit(old @day, name)
+      is_halted_by_others(@day, name) == (is_halted_by_others(old @day, name) and not is_ended)
         and is_marked(@day, name) == (name != turbine and is_marked(old @day, name))
     }
   }
 
   @day.check_job(turbine)
   edit state = @day.turbines[turbine]
-  (state.job, state.is_halted_by_others) = (none, false)
+  state.job = none
+  if not state.awaits_visit { state.is_halted_by_others = false }
 }
 
 // Records that a turbine has come to a stop. One that was cleared to restart or left to the control
 // room may be about to turn, so it doesn't count as halted until it has been reported running or
 // told to halt again. Unless its latest command was to halt or to stay halted, the halt is someone
-// else's. It isn't then cleared to restart until it's reported running or a job on it is closed.
+// else's. It isn't then cleared to restart until it's reported running, or someone has been on it
+// and a job there is closed.
 export fn Director.report_halted(edit self, turbine: Str) fails Problem {
   claim succeeds == @day.farm.turbines.has(turbine)
   claim if succeeds {
@@ -371,9 +389,12 @@ export fn Director.report_halted(edit self, turbine: Str) fails Problem {
   }
 
   @day.check_turbine(turbine)
+  is_manned = @day.roster.is_anyone_on(turbine)
   edit state = @day.turbines[turbine]
   if state.rotor != :released { state.rotor = :halted }
-  if state.last_command is not some(:halt | :stay_halted) { state.is_halted_by_others = true }
+  if state.last_command is not some(:halt | :stay_halted) and not state.is_halted_by_others {
+    (state.is_halted_by_others, state.awaits_visit) = (true, not is_manned)
+  }
 }
 
 // Records that a turbine is turning. They all are at first.
@@ -389,13 +410,15 @@ export fn Director.report_running(edit self, turbine: Str) fails Problem {
 
   claim every name: Text {
     is_halted_by_others(@day, name) == (name != turbine and is_halted_by_others(old @day, name))
+      and awaits_visit(@day, name) == (name != turbine and awaits_visit(old @day, name))
       and last_command(@day, name)
         == if name == turbine { none } else { last_command(old @day, name) }
   }
 
   @day.check_turbine(turbine)
   edit state = @day.turbines[turbine]
-  (state.rotor, state.last_command, state.is_halted_by_others) = (:running, none, false)
+  (state.rotor, state.last_command) = (:running, none)
+  (state.is_halted_by_others, state.awaits_visit) = (false, false)
 }
 
 // Replaces the forecast. Any time that it doesn't cover counts as too rough.
@@ -587,6 +610,9 @@ fn Director.after(take day: Day, orders: Orders) -> Director {
   }
 
   proved require every name: Text { not (is_marked(day, name) and is_manned(day, name)) }
+  proved require every name: Text {
+    if awaits_visit(day, name) { is_halted_by_others(day, name) and not is_manned(day, name) }
+  }
 
   note_orders(edit day, orders)
   Director { day, planned: orders.stops.map(stop => stop.task) }

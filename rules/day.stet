@@ -58,6 +58,10 @@ pub spec fn is_halted_by_others(day: Day, turbine: Text) -> Bool {
   day.turbines.get(turbine)?.is_halted_by_others == true
 }
 
+pub spec fn awaits_visit(day: Day, turbine: Text) -> Bool {
+  day.turbines.get(turbine)?.awaits_visit == true
+}
+
 // This is none if the turbine has had no command since it was last reported running.
 pub spec fn last_command(day: Day, turbine: Text) -> Command? {
   state = try day.turbines.get(turbine)
@@ -230,6 +234,7 @@ spec fn only_time_has_passed(after: Day, before: Day) -> Bool {
       after.turbines.get(name)?.rotor == before.turbines.get(name)?.rotor
         and last_command(after, name) == last_command(before, name)
         and is_halted_by_others(after, name) == is_halted_by_others(before, name)
+        and awaits_visit(after, name) == awaits_visit(before, name)
         and told_to_pack_at(after, name) == told_to_pack_at(before, name)
         and is_started(after, name) == is_started(before, name)
         and is_marked(after, name) == is_marked(before, name)

@@ -1,9 +1,9 @@
 // What the director tells the boat, the teams and the control room.
 
 import ./day {
-  Day, can_pack_from, is_consistent, is_half_done, is_halted, is_halted_by_others, is_marked,
-  is_occupied, is_started, last_command, may_hold_anyone, may_restart, needs_head_count, team_of,
-  told_to_pack_at, work_left,
+  Day, awaits_visit, can_pack_from, is_consistent, is_half_done, is_halted, is_halted_by_others,
+  is_marked, is_occupied, is_started, last_command, may_hold_anyone, may_restart, needs_head_count,
+  team_of, told_to_pack_at, work_left,
 }
 import ./farm { Point }
 import ./safety { brings_everyone_back, fetches_those_out, is_safe, stays_calm }
@@ -424,6 +424,7 @@ pub fn note_orders(edit day: Day, orders: Orders) {
   claim every name: Text { work_left(day, name) == work_left(old day, name) }
   claim every name: Text {
     is_halted_by_others(day, name) == is_halted_by_others(old day, name)
+      and awaits_visit(day, name) == awaits_visit(old day, name)
   }
 
   claim remembers_commands(day, old day, orders.turbines)

@@ -36,6 +36,8 @@ pub data Turbine {
   last_command: Command? = none,
   // The director didn't ask for its halt, so it may have a fault.
   is_halted_by_others: Bool = false,
+  // Nobody has been recorded on it since its halt became someone else's.
+  awaits_visit: Bool = false,
   job: Job? = none,
   // When the latest notice told its team to begin packing up.
   pack_up_at: Int? = none,
@@ -46,7 +48,7 @@ pub data Turbine {
 // Notes that someone has stepped on. They haven't heard any earlier notice, and no earlier mark
 // speaks for what they'll do.
 pub fn Turbine.welcome(edit self) {
-  @pack_up_at = none
+  (@pack_up_at, @awaits_visit) = (none, false)
   if edit @job is some(job) { (job.is_started, job.is_fit_to_run) = (true, false) }
 }
 

@@ -91,7 +91,7 @@ test "a turbine stays halted until the boat has left its ladder, whatever the st
   expect command_for_a(edit director) == :stay_halted
   director.end_stop(0)
   director.report_head_count("A", 0)
-  expect command_for_a(edit director) == :restart
+  expect command_for_a(edit director) == :not_needed
 }
 
 test "a clearance to restart that was taken back is given again once the turbine isn't needed" {
@@ -120,7 +120,7 @@ test "a halt report doesn't undo a clearance to restart" {
   expect director.begin_stop(0, :drop_off("A")).turbines["A"] == :stay_halted
 }
 
-test "a turbine that someone else halted isn't cleared to restart until a job on it is closed" {
+test "a turbine that someone else halted isn't restarted until it's visited and a job is closed" {
   var director = bound_for_a1()
   director.report_halted("A1")
   expect director.orders(0, harbor).turbines["A1"] == :not_needed
@@ -134,6 +134,13 @@ test "a turbine that someone else halted isn't cleared to restart until a job on
   canceled = director.orders(5, harbor)
   expect canceled.canceled_drop_offs == ["A1"] and canceled.turbines["A1"] == :not_needed
 
+  director.close_job("A1")
+  expect director.orders(5, harbor).turbines["A1"] == :not_needed
+
+  director.report_transfer(5, "Ben", :aboard, :on_turbine("A1"))
+  director.report_transfer(5, "Ben", :on_turbine("A1"), :aboard)
+  expect director.orders(5, harbor).turbines["A1"] == :not_needed
+  director.assign_job(5, "A1", ["Ana"], 200)
   director.close_job("A1")
   expect director.orders(5, harbor).turbines["A1"] == :restart
 }
