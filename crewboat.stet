@@ -3,10 +3,10 @@
 import ./planning/planner { choose_plan, puts_weather_first }
 import ./rules/collections { loses_no_time }
 import ./rules/day {
-  Day, Unaccounted, awaits_visit, counts_no_work_twice, differs_only_in_marks, hastens_no_packing,
-  is_consistent, is_half_done, is_halted, is_halted_by_others, is_landing_short, is_manned,
-  is_marked, is_started, is_team_at_hand, is_unaccounted_for, is_yet_to_land, last_command,
-  may_restart, needs_head_count, team_of, told_to_pack_at,
+  Day, awaits_visit, counts_no_work_twice, differs_only_in_marks, hastens_no_packing, is_consistent,
+  is_half_done, is_halted, is_halted_by_others, is_landing_short, is_manned, is_marked, is_started,
+  is_team_at_hand, is_unaccounted_for, is_yet_to_land, last_command, may_restart, needs_head_count,
+  team_of, told_to_pack_at,
 }
 import ./rules/farm { Farm, Point }
 import ./rules/orders {
@@ -592,12 +592,7 @@ export fn Director.end_stop(edit self, now: Minute) fails Problem {
   if task is :drop_off(name) and not @day.roster.has_all_on(name, @day.landing_team) {
     edit state = @day.turbines[name]
     (state.needs_head_count, state.pack_up_at) = (true, none)
-    newly_lost = @day.landing_team
-      .filter(technician => @day.roster.places[technician] != :on_turbine(name))
-      .map(technician => Unaccounted { technician, turbine: name })
-      .filter(lost => not @day.unaccounted.has(lost))
-
-    @day.unaccounted.append(newly_lost)
+    @day.unaccounted = @day.unaccounted_after_landing(name)
   }
 
   (@day.under_way, @day.landing_team) = (none, [])

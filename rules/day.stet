@@ -73,7 +73,7 @@ pub spec fn is_manned(day: Day, turbine: Text) -> Bool {
 }
 
 pub spec fn is_unaccounted_for(day: Day, technician: Text, turbine: Text) -> Bool {
-  any lost in day.unaccounted { lost.technician == technician and lost.turbine == turbine }
+  day.unaccounted.has(Unaccounted { technician, turbine })
 }
 
 // Someone is recorded on the turbine, or is unaccounted for there.
@@ -311,6 +311,25 @@ pub fn Day.during(self, stop: Stop) -> Day {
 }
 
 pub fn Day.is_doing(self, task: Task) -> Bool { @under_way is some(stop) and stop.task == task }
+
+// Returns who is unaccounted for if the drop-off that's under way at the turbine ends now.
+pub fn Day.unaccounted_after_landing(self, turbine: Text) -> List<Unaccounted> {
+  claim every lost: Unaccounted {
+    is_new = lost.turbine == turbine
+      and @landing_team.has(lost.technician)
+      and @roster.places.get(lost.technician) != :on_turbine(turbine)
+    result.has(lost) == (is_new or @unaccounted.has(lost))
+  }
+
+  var everyone = copy @unaccounted
+  for technician in @landing_team {
+    if @roster.places.get(technician) != :on_turbine(turbine) {
+      everyone.push_unique(Unaccounted { technician, turbine })
+    }
+  }
+
+  everyone
+}
 
 pub fn Day.has_anyone_to_fetch(self, turbine: Str) -> Bool {
   @roster.is_anyone_on(turbine) or @unaccounted.any(lost => lost.turbine == turbine)
