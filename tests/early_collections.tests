@@ -1,0 +1,47 @@
+// Collections that begin before their team has packed up.
+
+import /crewboat { Director }
+import /rules/orders { Orders }
+import ./fixtures { ana_up, at_a1, calm_until, schedule }
+
+// Ana is on A1 and Ben is on A2. Both have hours of work left, and neither is packing.
+fn both_at_work() -> Director {
+  var director = ana_up()
+  director.assign_job(40, "A2", ["Ben"], 400)
+  director.report_transfer(40, "Ben", :aboard, :on_turbine("A2"))
+  director.report_halted("A2")
+  _ = director.orders(50, at_a1)
+  director
+}
+
+fn report_ana_aboard(edit director: Director, now: Int) -> Orders {
+  director.report_transfer(now, "Ana", :on_turbine("A1"), :aboard)
+  director.orders(now, at_a1)
+}
+
+test "an alarm doesn't stop when an early collection's team is reported aboard" {
+  var director = both_at_work()
+  director.set_forecast(calm_until(150))
+  for orders in [director.begin_stop(100, :collect("A1")), report_ana_aboard(edit director, 121)] {
+    expect orders.under_way?.end == 130 and schedule(orders)[0] == "145 collect from A2"
+    expect orders.at_risk == ["Ben"]
+  }
+}
+
+test "nor does the warning that someone is over hours" {
+  var director = both_at_work()
+  director.set_shift_end("Ben", 165)
+  for orders in [director.begin_stop(100, :collect("A1")), report_ana_aboard(edit director, 121)] {
+    expect orders.home_at == 170 and orders.over_hours == ["Ben"]
+  }
+}
+
+test "the usual time begins when the team is off, if that's before it was due to have packed up" {
+  var director = both_at_work()
+  director.set_forecast(calm_until(150))
+  _ = director.begin_stop(100, :collect("A1"))
+  for orders in [report_ana_aboard(edit director, 105), director.orders(112, at_a1)] {
+    expect orders.under_way?.end == 115 and schedule(orders) == ["130 collect from A2"]
+    expect orders.at_risk.is_empty()
+  }
+}
