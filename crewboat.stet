@@ -6,7 +6,7 @@ import ./rules/day {
   Day, awaits_visit, counts_no_work_twice, differs_only_in_marks, hastens_no_packing, is_consistent,
   is_half_done, is_halted, is_halted_by_others, is_landing_short, is_manned, is_marked, is_started,
   is_team_at_hand, is_unaccounted_for, is_yet_to_land, last_command, may_restart, needs_head_count,
-  team_of, told_to_pack_at,
+  skips_no_stop_time, team_of, told_to_pack_at,
 }
 import ./rules/farm { Farm, Point }
 import ./rules/orders {
@@ -65,6 +65,8 @@ pub type Director { day: Day, planned: List<Task> = [] }
   claim every method except [begin_stop, end_stop] {
     is_same_stop(@day.under_way, old @day.under_way) and @day.landing_team == old @day.landing_team
   }
+  // No report or assignment cuts into the usual time of that stop.
+  claim every method except [orders, begin_stop] { skips_no_stop_time(@day, old @day) }
   // Only the end of a drop-off calls for a head count, and only a count settles it.
   claim every method except [end_stop, report_head_count] {
     every name: Text {

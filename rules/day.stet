@@ -188,6 +188,15 @@ spec fn due_to_end_at(stop: Stop, day: Day) -> Int {
   max(ready_at + day.farm.boat.stop_minutes, day.now)
 }
 
+// The stop under way isn't expected to end any sooner than it was, unless all of its usual time is
+// still to come. Otherwise an alarm could stop while nothing has got better.
+pub spec fn skips_no_stop_time(after: Day, before: Day) -> Bool {
+  was = before.under_way else return true
+  stop = after.under_way else return true
+  due_to_end_at(stop, after)
+    >= min(due_to_end_at(was, before), after.now + after.farm.boat.stop_minutes)
+}
+
 pub fn Day.new(farm: Farm, take roster: Roster) -> Day {
   Day { farm, roster, turbines: Map.of(farm.turbines.keys(), name => (name, Turbine {})) }
 }

@@ -82,6 +82,8 @@ type Trial {
   // The stop under way, and when it began.
   task: Task? = none,
   began_at: Int = 0,
+  // When the last person was found to be off the turbine that it's collecting from.
+  emptied_at: Int? = none,
   next_stop: Stop? = none,
 }
 
@@ -108,12 +110,20 @@ fn Trial.people_to_fetch(self, turbine: Text) -> List<Text> {
 
 fn Trial.packed_at(self, turbine: Text) -> Int { min(@notices.get(turbine) else @now, @now) + 20 }
 
+fn Trial.is_taking_people_off(self) -> Bool {
+  @task is some(:collect(turbine)) and not @people_to_fetch(turbine).is_empty()
+}
+
 // Returns how far out the boat is when it's next free, and when that is.
 fn Trial.departure(self) -> (Int, Int) {
   if @task is none { return (@miles, @now) }
   var ready_at = min(@began_at, @now)
-  if @task is some(:collect(turbine)) and not @people_to_fetch(turbine).is_empty() {
-    ready_at = max(ready_at, @packed_at(turbine))
+  if @task is some(:collect(turbine)) {
+    if @is_taking_people_off() {
+      ready_at = max(ready_at, @packed_at(turbine))
+    } else if @emptied_at is some(minute) {
+      ready_at = max(ready_at, min(@packed_at(turbine), min(minute, @now)))
+    }
   }
 
   (miles_to(turbine_of(@task)), max(ready_at + 10, @now))
@@ -199,8 +209,10 @@ fn Trial.transfer(edit self, name: Text, from: Place, to: Place) {
 
   expect is_true
   @note_report()
+  was_waiting = @is_taking_people_off()
   @places[name] = to
   @missing.retain(((who, _)) => who != name)
+  if was_waiting and not @is_taking_people_off() { @emptied_at = @clock }
   :on_turbine(turbine) = to else return
   _ = @notices.swap_remove(turbine)
   _ = @marked.swap_remove(turbine)
@@ -216,8 +228,10 @@ fn Trial.count(edit self, turbine: Text, people: Size) {
   }
 
   expect is_true
+  was_waiting = @is_taking_people_off()
   _ = @uncounted.swap_remove(turbine)
   @missing.retain(((_, at)) => at != turbine)
+  if was_waiting and not @is_taking_people_off() { @emptied_at = @clock }
 }
 
 fn Trial.mark(edit self, turbine: Text, is_fit: Bool) {
@@ -289,7 +303,7 @@ fn Trial.end(edit self) {
   }
 
   if @task is some(:collect(turbine)) { @missing.retain(((_, at)) => at != turbine) }
-  @task = none
+  (@task, @emptied_at) = (none, none)
 }
 
 fn Trial.obey(edit self) {
@@ -670,6 +684,40 @@ test "the rules hold when the window closes in on those who are unaccounted for"
   for call in lost + [Call.forecast(window / 3)] + upsets {
     trial.attempt(call)
     trial.ask()
+  }
+}
+
+// What can happen during a collection from A.
+const collection_events: List<Call> = [
+  :step_aboard(0, :a),
+  :step_aboard(1, :a),
+  :step_on(0, :a),
+  :step_ashore(0),
+  :count(:a, 0),
+  :set_clock_back(10),
+]
+
+type CollectionEvent = Int where 0 <= it <= 5
+
+test "the rules hold however an early collection's team comes off" (
+  recorded: [Bool; 2],
+  window: Span,
+  events: List<(Pause, CollectionEvent, Bool)>,
+) {
+  var trial = Trial.new(true)
+  for call in [Call.step_on(2, :c), :assign(:a, 0, 1, 100), :begin_drop_off(:a)] {
+    trial.make(call)
+  }
+
+  for person, is_recorded in recorded {
+    if is_recorded { trial.make(:step_on(person, :a)) }
+  }
+
+  for call in [Call.end, :forecast(window / 3), :begin_collection(:a)] { trial.make(call) }
+  for (pause, event, asks) in events {
+    trial.make(:wait(pause))
+    trial.attempt(collection_events[event])
+    if asks { trial.ask() }
   }
 }
 
