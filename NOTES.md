@@ -91,7 +91,8 @@ None.
   Its collection is still planned. Its team is only named as at risk once they're reported on the
   turbine, or are unaccounted for there.
 - A collection is cleared even if it's early. Its team is told to pack up at once, and the stop's
-  usual time only begins when they've done so, or have all been reported off.
+  usual time only begins when they've done so or have all been reported off, whichever is sooner. A
+  count that accounts for the last of them does the same, at the time on the director's clock.
 - A halt is someone else's unless the turbine's latest command since it was last reported running
   was to halt or to stay halted. "May run until" is neither. It stays so until the turbine is
   reported running, or a job on it is closed after a visit. Until then it's told "not needed"
@@ -109,7 +110,8 @@ None.
   still turning, and slips until it's reported halted.
 - A transfer is recorded even if it wasn't ordered, and may be between any two places.
 - A stop under way is expected to end after its usual time, or at once if it has overrun. While its
-  start is later than the time of the call, it's taken to have only just begun.
+  start is later than the time of the call, it's taken to have only just begun. The same goes for
+  the time when a collection's team was reported off.
 - When there's no window, everyone who's recorded on a turbine or unaccounted for at one is at risk,
   even during their collection.
 - A report or an assignment with a time before the director's clock, including the end of a stop, is

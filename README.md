@@ -137,8 +137,9 @@ the margin* if its stops at turbines all end `margin_minutes` or more before the
 - **A team gets its time to pack up.** Each team that's waiting has a notice, which gives its next
   collection and leaves all of `pack_up_minutes` before it. Packing never counts from before the
   team's latest notice said, and starts afresh when someone steps on or becomes unaccounted for. If
-  the boat comes early, the team is told to pack up then, and the stop's end allows for that while
-  any of them is still up.
+  the boat comes early, the team is told to pack up then, and the stop's usual time only begins
+  once they've done so or are all reported off. No report brings a stop's end forward to less than
+  that usual time away.
 - **A time before the director's clock never makes a team count as packing sooner.** No report or
   assignment sets the clock back, and no stop but a collection is cleared for such a time. When
   `orders` or a collection sets it back, no work is counted until the next call for orders or for a
@@ -154,8 +155,7 @@ the margin* if its stops at turbines all end `margin_minutes` or more before the
 - Each call's time is taken to be right. One that's too late counts work that wasn't done, and can
   get a drop-off cleared against a later forecast.
 - Alarms and the time home count from when the stop under way is expected to end, which is at once
-  if it has overrun. Once an early collection's team is reported aboard, that stop is expected to
-  end too soon, so **an alarm can stop for a few minutes and come back.** REVIEWS.md has this bug.
+  if it has overrun.
 - A drop-off may be planned for sooner than its turbine can halt. `begin_stop` refuses it until then.
 - They're about calls that return, and don't rule out a panic.
 - They don't say that any work gets done, or that the collections are in the best order. So they

@@ -5,8 +5,8 @@ import ./rules/collections { loses_no_time }
 import ./rules/day {
   Day, awaits_visit, counts_no_work_twice, differs_only_in_marks, hastens_no_packing, is_consistent,
   is_half_done, is_halted, is_halted_by_others, is_landing_short, is_manned, is_marked, is_started,
-  is_team_at_hand, is_unaccounted_for, is_yet_to_land, last_command, may_restart, needs_head_count,
-  skips_no_stop_time, team_of, told_to_pack_at,
+  is_taking_anyone_off, is_team_at_hand, is_unaccounted_for, is_yet_to_land, last_command,
+  may_restart, needs_head_count, skips_no_stop_time, team_of, told_to_pack_at,
 }
 import ./rules/farm { Farm, Point }
 import ./rules/orders {
@@ -67,6 +67,12 @@ pub type Director { day: Day, planned: List<Task> = [] }
   }
   // No report or assignment cuts into the usual time of that stop.
   claim every method except [orders, begin_stop] { skips_no_stop_time(@day, old @day) }
+  // A collection remembers when the last person was found to be off, until it ends.
+  claim every method except [end_stop] {
+    is_taking_anyone_off(@day)
+      or @day.waited_until
+        == if is_taking_anyone_off(old @day) { @day.now } else { old @day.waited_until }
+  }
   // Only the end of a drop-off calls for a head count, and only a count settles it.
   claim every method except [end_stop, report_head_count] {
     every name: Text {
@@ -217,6 +223,7 @@ export fn Director.report_transfer(edit self, now: Minute, technician: Str, from
   var roster = copy @day.roster
   roster.transfer(technician, from, to)
   @day.pass_time(now)
+  @day.note_waiting()
   @day.roster = roster
   @day.unaccounted.retain(lost => lost.technician != technician)
   if to is :on_turbine(name) { @day.turbines[name].welcome() }
@@ -245,6 +252,7 @@ export fn Director.report_head_count(edit self, turbine: Str, people: Size) fail
   @day.check_turbine(turbine)
   on_record = @day.roster.people_on(turbine).size
   if people != on_record { fail :wrong_head_count(turbine, on_record) }
+  @day.note_waiting()
   @day.turbines[turbine].needs_head_count = false
   @day.unaccounted.retain(lost => lost.turbine != turbine)
 }
@@ -485,9 +493,10 @@ export fn Director.orders(edit self, now: Minute, boat: Point) -> Orders {
 
 // Asks leave to begin a stop, when the boat is there. Nobody should step off unless this succeeds.
 // It needn't be the stop that was ordered, and a collection is never refused for weather or a
-// shift. One that's early lasts until its team has packed up. Pass on the new orders that this
-// returns, report each transfer, and then call `end_stop`. Any stop but a collection is refused if
-// `now` is before the director's clock. If it's the clock that's wrong, ask for orders first.
+// shift. One that's early first waits until its team has packed up or is off. Pass on the new
+// orders that this returns, report each transfer, and then call `end_stop`. Any stop but a
+// collection is refused if `now` is before the director's clock. If it's the clock that's wrong,
+// ask for orders first.
 export fn Director.begin_stop(edit self, now: Minute, task: Task) -> Orders fails Problem {
   spec known = (old @day).at(now)
   spec here = task.position(known.farm) else known.farm.harbor
@@ -597,7 +606,7 @@ export fn Director.end_stop(edit self, now: Minute) fails Problem {
     @day.unaccounted = @day.unaccounted_after_landing(name)
   }
 
-  (@day.under_way, @day.landing_team) = (none, [])
+  (@day.under_way, @day.landing_team, @day.waited_until) = (none, [], none)
 }
 
 fn Director.after(take day: Day, orders: Orders) -> Director {

@@ -23,6 +23,8 @@ pub data Day {
   under_way: Stop? = none,
   // The team that it was cleared for, if it's a drop-off. The job's team may have changed since.
   landing_team: List<Text> = [],
+  // If it's a collection that has taken everyone off, this is when the last of them was reported.
+  waited_until: Minute? = none,
   unaccounted: List<Unaccounted> = [],
 }
 
@@ -38,6 +40,7 @@ pub spec fn is_consistent(day: Day) -> Bool {
       if is_occupied(day, name) { day.turbines.has(name) }
     }
     and (if day.under_way is some(stop) { is_in_place(stop, day.farm) })
+    and (day.under_way is not none or day.waited_until is none)
     and (every name in day.landing_team { day.roster.places.has(name) })
     and every lost in day.unaccounted {
       day.roster.places.has(lost.technician) and needs_head_count(day, lost.turbine)
@@ -95,6 +98,11 @@ pub spec fn is_yet_to_land(day: Day, technician: Text, turbine: Text) -> Bool {
 
 pub spec fn is_landing_short(day: Day, turbine: Text) -> Bool {
   any name in day.landing_team { is_yet_to_land(day, name, turbine) }
+}
+
+// A collection is under way, and someone may still be on its turbine.
+pub spec fn is_taking_anyone_off(day: Day) -> Bool {
+  day.under_way?.task is some(:collect(turbine)) and may_hold_anyone(day, turbine)
 }
 
 // Someone is on the turbine, or the boat is at its ladder.
@@ -176,11 +184,14 @@ pub spec fn hastens_no_packing(after: Day, before: Day) -> Bool {
 }
 
 // A stop takes its usual time, or has overrun until now. A collection first waits for whoever may
-// be on the turbine to pack up. A stop that's under way has begun by now, whatever its start says.
+// be on the turbine to pack up, or to be reported off if that's sooner. A stop that's under way has
+// begun by now, whatever its start says.
 spec fn due_to_end_at(stop: Stop, day: Day) -> Int {
   began_at = min(stop.start, day.now)
-  ready_at = if stop.task is :collect(turbine) and may_hold_anyone(day, turbine) {
-    max(began_at, can_pack_from(day, turbine) + day.farm.boat.pack_up_minutes)
+  ready_at = if stop.task is :collect(turbine) {
+    packed_at = can_pack_from(day, turbine) + day.farm.boat.pack_up_minutes
+    off_at = min(day.waited_until else began_at, day.now)
+    max(began_at, if may_hold_anyone(day, turbine) { packed_at } else { min(packed_at, off_at) })
   } else {
     began_at
   }
@@ -287,12 +298,27 @@ pub fn Day.pass_time(edit self, time: Minute) {
   }
 
   @now = now
-  packed_at = @being_collected().map(turbine => @packing_from(turbine) + @farm.boat.pack_up_minutes)
+  waits_until = @collection_waits_until()
   if edit @under_way is some(stop) {
     began_at = min(stop.start, now)
-    ready_at = max(began_at, packed_at else began_at)
+    ready_at = max(began_at, waits_until else began_at)
     stop.end = max(ready_at + @farm.boat.stop_minutes, now)
   }
+}
+
+// Returns when the collection under way stops waiting for its team, if it has had one to wait for.
+fn Day.collection_waits_until(self) -> Int? {
+  :collect(turbine) = try @under_way?.task else return none
+  packed_at = @packing_from(turbine) + @farm.boat.pack_up_minutes
+  if @has_anyone_to_fetch(turbine) { return packed_at }
+
+  // They're off by now, even if the clock has since been set back.
+  min(packed_at, min(try @waited_until, @now))
+}
+
+// Call this before recording anything that could show the last person to be off a turbine.
+pub fn Day.note_waiting(edit self) {
+  if @being_collected() is not none { @waited_until = @now }
 }
 
 // Returns a copy whose clock shows `now`, to write orders from. This may set the clock back, or

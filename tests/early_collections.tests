@@ -2,7 +2,7 @@
 
 import /crewboat { Director }
 import /rules/orders { Orders }
-import ./fixtures { ana_up, at_a1, calm_until, schedule }
+import ./fixtures { ana_up, at_a1, calm_until, drop_off_at_a1, job_on_a1, schedule }
 
 // Ana is on A1 and Ben is on A2. Both have hours of work left, and neither is packing.
 fn both_at_work() -> Director {
@@ -44,4 +44,27 @@ test "the usual time begins when the team is off, if that's before it was due to
     expect orders.under_way?.end == 115 and schedule(orders) == ["130 collect from A2"]
     expect orders.at_risk.is_empty()
   }
+}
+
+test "a count or a transfer that accounts for the last person starts the usual time too" {
+  var director = job_on_a1()
+  drop_off_at_a1(edit director, [])
+  expect director.begin_stop(40, :collect("A1")).under_way?.end == 70
+  _ = director.orders(47, at_a1)
+  if each(true, false) {
+    director.report_head_count("A1", 0)
+  } else {
+    director.report_transfer(47, "Ana", :aboard, :ashore)
+  }
+
+  expect director.orders(50, at_a1).under_way?.end == 57
+}
+
+test "a collection from an empty turbine owes nothing to the one before" {
+  var director = both_at_work()
+  _ = director.begin_stop(100, :collect("A1"))
+  _ = report_ana_aboard(edit director, 115)
+  director.end_stop(115)
+  _ = director.begin_stop(101, :collect("A1"))
+  expect director.orders(110, at_a1).under_way?.end == 111
 }
