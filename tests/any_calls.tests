@@ -62,6 +62,8 @@ type Trial {
   may_restart: Set<Text> = Set(),
   // The turbines whose latest command since they last ran was to halt or to stay halted.
   told_to_halt: Set<Text> = Set(),
+  // When each turbine was first given a command to halt that it has yet to answer.
+  halting_since: Map<Text, Int> = Map(),
   // The turbines that someone else halted, and which nobody has since shown to be fit to run.
   faulty: Set<Text> = Set(),
   // The turbines that someone has been recorded on since they were last found to be faulty.
@@ -368,6 +370,7 @@ fn Trial.make(edit self, call: Call) {
     :mark(tower, is_fit) => @mark(tower.label(), is_fit)
     :halted(tower) => {
       @director.report_halted(tower.label())
+      _ = @halting_since.swap_remove(tower.label())
       if not @may_restart.has(tower.label()) { @halted.add(tower.label()) }
       if @told_to_halt.has(tower.label()) or @faulty.has(tower.label()) { return }
       @faulty.add(tower.label())
@@ -435,7 +438,13 @@ fn Trial.check_commands(edit self, orders: Orders) {
   for turbine, command in orders.turbines {
     is_occupied = not @people_on(turbine).is_empty() or turbine_of(@task) == turbine
     may_be_apart = @half_done.has(turbine) and not @marked.has(turbine)
-    if is_occupied or may_be_apart or @uncounted.has(turbine) {
+    is_overdue = @halting_since.get(turbine) is some(minute) and minute + 30 <= @now
+    if is_overdue {
+      expect not orders.stops.any(stop => stop.task == :drop_off(turbine))
+    }
+
+    is_still_wanted = is_overdue and @teams.has(turbine)
+    if is_occupied or may_be_apart or @uncounted.has(turbine) or is_still_wanted {
       expect command == if @halted.has(turbine) { :stay_halted } else { :halt }
     } else if orders.stops.first_where(stop => stop.task == :drop_off(turbine)) is some(stop) {
       expect command
@@ -463,7 +472,14 @@ fn Trial.check_commands(edit self, orders: Orders) {
     }
 
     if command is :restart | :not_needed { @may_restart.add(turbine) }
-    if command == :halt { _ = @may_restart.swap_remove(turbine) }
+    if command == :halt {
+      _ = @may_restart.swap_remove(turbine)
+      edit since = @halting_since.get_or_insert(turbine, @now)
+      if @now >= @clock { since = min(since, @now) }
+    } else {
+      _ = @halting_since.swap_remove(turbine)
+    }
+
     expect not (is_occupied and @may_restart.has(turbine))
     if @task == :drop_off(turbine) {
       may_go_on = @teams.has(turbine) and @halted.has(turbine) and @has_way_home()
@@ -738,9 +754,10 @@ const turbine_events: List<Call> = [
   :mark(:a, false),
   :step_on(0, :a),
   :step_aboard(0, :a),
+  :wait(15),
 ]
 
-type Event = Int where 0 <= it <= 14
+type Event = Int where 0 <= it <= 15
 
 test "the rules hold whoever halts and starts a turbine" (events: List<(Event, Bool)>) {
   var trial = Trial.new(false)
@@ -761,5 +778,21 @@ test "the rules hold for a job that was cut short and marked" (events: List<(Eve
   for (event, asks) in events {
     trial.attempt(turbine_events[event])
     if asks { trial.ask() }
+  }
+}
+
+test "the rules hold while the boat waits for a turbine to halt" (
+  is_team_out: Bool,
+  upsets: List<(Pause, Event, Call)>,
+) {
+  var trial = Trial.new(true)
+  if is_team_out { trial.make(:step_on(2, :c)) }
+  trial.make(:running(:a))
+  trial.ask()
+  for (pause, event, upset) in upsets {
+    for call in [Call.wait(pause), :wait(10), turbine_events[event], upset] {
+      trial.attempt(call)
+      trial.ask()
+    }
   }
 }
