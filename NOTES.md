@@ -1,7 +1,10 @@
 # Notes
 
 ## Open questions
-None.
+- **Does rule 10 cover what follows from a mark's commands?** It's taken to be about the orders that
+  come next, and no mark ends a halt that's already overdue. But a mark can end a command to halt
+  before it's overdue, and so keep a drop-off that would later have been canceled. Ruling that out
+  would mean planning drop-offs at turbines whose halts are overdue.
 
 ## Rules that must always hold
 1. A team is dropped off only if a plan exists to collect everyone within the current weather window
@@ -75,7 +78,7 @@ None.
 - A team whose parts can't be fitted in is collected without waiting for them.
 - A halted turbine stays halted while a drop-off there is planned. Otherwise, unless someone else
   halted it, it's cleared to restart once it's empty, with no stop under way, no started job that's
-  unmarked and no head count needed.
+  unmarked, no open job whose halt is overdue and no head count needed.
 - A turbine needs a head count once a drop-off there ends, even a canceled one, without all of the
   team that it was cleared for recorded on it. Only a later count that matches the record ends the
   need. A count may be given at any time.
@@ -107,7 +110,14 @@ None.
 - A report of a halt doesn't name the command that it answers, so one that was sent before the
   latest command to halt is believed.
 - Plans don't wait for a turbine to halt. A drop-off may be ordered for this minute at one that's
-  still turning, and slips until it's reported halted.
+  still turning, and slips until it's reported halted or its halt is overdue.
+- A halt is overdue once `halt_minutes` and 20 more have passed since the orders first told the
+  turbine to halt, for whatever reason. A report that it has halted, or any other command, ends that,
+  and the next command to halt counts afresh. A report that it's running doesn't. No drop-off is
+  planned there meanwhile, and it's told to halt for as long as it has an open job, even a marked
+  one. Collections and deliveries of parts there go on.
+- If the first command to halt turns out to have had a time in the future, the halt is timed from
+  the next orders that don't set the clock back.
 - A transfer is recorded even if it wasn't ordered, and may be between any two places.
 - A stop under way is expected to end after its usual time, or at once if it has overrun. While its
   start is later than the time of the call, it's taken to have only just begun. The same goes for

@@ -68,6 +68,11 @@ The job stays open, with its team, its work left, its parts and its place ahead 
 turbine may run until it has to halt for the next drop-off. The mark ends when you clear it with
 `false`, close the job or report anyone onto the turbine, so mark it again after each visit.
 
+A turbine that hasn't been reported halted 20 minutes after it usually would be is listed in
+`overdue_halts`. The boat stops waiting for it, so its drop-off is canceled, but it's still told to
+halt while its job is open. The job is planned again once you call `report_halted`. A halt that was
+ordered because someone is on the turbine is listed too, and their collection goes ahead.
+
 The boat is due home at the earliest shift end of anyone who isn't ashore, and comes home once, with
 everybody. The weather comes first, and the margin is for weather only. So **a plan may get home on
 the very minute that it's due**, and then any delay names someone in `over_hours`. On rare days,
@@ -98,7 +103,11 @@ the margin* if its stops at turbines all end `margin_minutes` or more before the
   ladder, while it needs a head count, and while it has a started job that isn't marked as fit to
   run. A job is started once someone has been up for it. A turbine is also told to halt
   `halt_minutes` before a planned drop-off, or to stay halted for one if it has already stopped.
-  Otherwise it's left running, cleared to restart or left to the control room.
+  Otherwise, unless it has an open job and its halt is overdue, it's left running, cleared to
+  restart or left to the control room.
+- **No drop-off is planned at a turbine whose halt is overdue.** The planner's answer is checked for
+  this on every call. The orders list a turbine exactly when `halt_minutes` and 20 more have passed
+  since they first told it to halt, with no other command and no report of a halt since.
 - **No job is marked as fit to run while anyone is recorded on its turbine.** A mark ends with the
   next report that someone has stepped on. Clearing it or closing the job also ends it, and nothing
   else does. Only `set_fit_to_run` marks a job. It works on any open job with nobody on its turbine,
@@ -174,9 +183,11 @@ the margin* if its stops at turbines all end `margin_minutes` or more before the
   keeps the margin.
 - That a mark changes no stop and no notice, so a marked job keeps its place ahead of new ones. The
   orders on generated days are compared with those for the opposite marks, and random days are
-  played out with and without marks.
-- That the planner finds work to do, lets teams work as long as they can, and fetches parts. It's a
-  local search, so its plan may not be the best one.
+  played out with and without marks. Those days' turbines halt when they're told to. NOTES.md has a
+  question about one that doesn't.
+- That the planner finds work to do, lets teams work as long as they can, and fetches parts, and
+  that an overdue halt holds up none of that elsewhere. It's a local search, so its plan may not be
+  the best one.
 - Counting the work that's done, keeping track of parts, and that a planned drop-off's team will be
   back aboard for it. It's only proved that time doesn't count against a job with none of its team
   up, or just after the clock was set back.

@@ -6,18 +6,18 @@ import ./rules/day {
   Day, awaits_visit, counts_no_work_twice, differs_only_in_marks, hastens_no_packing, is_consistent,
   is_half_done, is_halted, is_halted_by_others, is_landing_short, is_manned, is_marked, is_started,
   is_taking_anyone_off, is_team_at_hand, is_unaccounted_for, is_yet_to_land, last_command,
-  may_restart, needs_head_count, skips_no_stop_time, team_of, told_to_pack_at,
+  may_restart, needs_head_count, skips_no_stop_time, team_of, told_to_halt_at, told_to_pack_at,
 }
 import ./rules/farm { Farm, Point }
 import ./rules/orders {
   Orders, accounts_for_everyone, accounts_for_shifts, gives_time_to_pack, halts_just_as_needed,
-  is_window_end, lists_head_counts, note_orders, remembers_notices, remembers_commands,
-  only_trusts_held_turbines, packs_up_when_late, protects_everyone, reports_lost_drop_offs,
-  stops_unsafe_landing, write_orders,
+  is_window_end, lists_head_counts, lists_overdue_halts, note_orders, remembers_notices,
+  remembers_commands, only_trusts_held_turbines, packs_up_when_late, protects_everyone,
+  reports_lost_drop_offs, stops_unsafe_landing, times_halts, write_orders,
 }
 import ./rules/problem { Problem }
 import ./rules/roster { Place, Roster, find_repeat, has_repeat }
-import ./rules/safety { fetches_everyone, is_safe }
+import ./rules/safety { avoids_overdue_halts, fetches_everyone, is_safe }
 import ./rules/shifts { brings_everyone_home, is_home_when_due }
 import ./rules/stop { Stop, Task, is_in_place, is_same_stop }
 import ./rules/turbine { Job, Stock, frees_to_start }
@@ -117,6 +117,12 @@ pub type Director { day: Day, planned: List<Task> = [] }
         and last_command(@day, name) == last_command(old @day, name)
     }
   }
+  // Only the orders begin the wait for a halt, and only they or a report of it end that.
+  claim every method except [orders, begin_stop, report_halted] {
+    every name: Text {
+      told_to_halt_at(@day, name) == told_to_halt_at(old @day, name)
+    }
+  }
   // A turbine that the control room was last told it may start never counts as halted.
   claim every name: Text {
     if frees_to_start(last_command(@day, name)) { may_restart(@day, name) }
@@ -166,6 +172,7 @@ export fn Director.new(farm: Farm, technicians: [Text]) -> Director fails Proble
     every name: Text {
       not is_halted(result.day, name)
         and last_command(result.day, name) is none
+        and told_to_halt_at(result.day, name) is none
         and not is_halted_by_others(result.day, name)
         and not needs_head_count(result.day, name)
         and not is_marked(result.day, name)
@@ -398,9 +405,15 @@ export fn Director.report_halted(edit self, turbine: Str) fails Problem {
     }
   }
 
+  claim every name: Text {
+    told_to_halt_at(@day, name)
+      == if name == turbine { none } else { told_to_halt_at(old @day, name) }
+  }
+
   @day.check_turbine(turbine)
   is_manned = @day.roster.is_anyone_on(turbine)
   edit state = @day.turbines[turbine]
+  state.told_to_halt_at = none
   if state.rotor != :released { state.rotor = :halted }
   if state.last_command is not some(:halt | :stay_halted) and not state.is_halted_by_others {
     (state.is_halted_by_others, state.awaits_visit) = (true, not is_manned)
@@ -472,6 +485,8 @@ export fn Director.orders(edit self, now: Minute, boat: Point) -> Orders {
   claim halts_just_as_needed(result.turbines, result.stops, known)
   claim only_trusts_held_turbines(@day, result.turbines)
   claim remembers_commands(@day, old @day, result.turbines)
+  claim times_halts(@day, old @day, result.turbines)
+  claim lists_overdue_halts(result, known) and avoids_overdue_halts(result.stops, known)
   claim gives_time_to_pack(result.notices, result.stops, known)
   claim packs_up_when_late(result, known)
   claim remembers_notices(@day, old @day, result.notices)
@@ -516,6 +531,9 @@ export fn Director.begin_stop(edit self, now: Minute, task: Task) -> Orders fail
   claim if succeeds { halts_just_as_needed(result.turbines, result.stops, during) }
   claim if succeeds { only_trusts_held_turbines(@day, result.turbines) }
   claim if succeeds { remembers_commands(@day, old @day, result.turbines) }
+  claim if succeeds { times_halts(@day, old @day, result.turbines) }
+  claim if succeeds { lists_overdue_halts(result, during) }
+  claim if succeeds { avoids_overdue_halts(result.stops, during) }
   claim if succeeds { gives_time_to_pack(result.notices, result.stops, during) }
   claim if succeeds { packs_up_when_late(result, during) }
   claim if succeeds { remembers_notices(@day, old @day, result.notices) }

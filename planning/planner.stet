@@ -3,7 +3,9 @@
 import /rules/collections { collect_in_order, loses_no_time }
 import /rules/day { Day, is_consistent }
 import /rules/farm { Point }
-import /rules/safety { brings_everyone_back, fetches_everyone, is_safe }
+import /rules/safety {
+  avoids_overdue_halts, awaits_overdue_halt, brings_everyone_back, fetches_everyone, is_safe,
+}
 import /rules/shifts { brings_everyone_home, is_home_when_due }
 import /rules/stop { Plan, Stop, Task }
 import ./puzzle { Puzzle }
@@ -27,13 +29,15 @@ pub fn choose_plan(day: Day, boat: Point, previous: [Task]) -> Plan {
   claim fetches_everyone(result.stops, day, boat)
   claim brings_everyone_home(result.stops, day, boat) or loses_no_time(result.stops, day, boat)
   claim puts_weather_first(result.stops, day, boat, previous)
+  claim avoids_overdue_halts(result.stops, day)
 
   puzzle = Puzzle.new(day, boat)
   route = carry_over(puzzle, previous)
   collections = recall(puzzle, route)
   if best_with_work(puzzle, route, collections) is some(timetable) {
     plan = plan_of(puzzle, timetable)
-    if is_safe(plan.stops, day, boat) and is_home_when_due(plan.stops, day, boat) { return plan }
+    has_way_home = is_safe(plan.stops, day, boat) and is_home_when_due(plan.stops, day, boat)
+    if has_way_home and not awaits_overdue_halt(plan.stops, day) { return plan }
   }
 
   // An order that a shift has had a say in is only used if it passes the safety check.

@@ -92,7 +92,7 @@ fn site_for(day: Day, turbine: Text, position: Point) -> Site? {
     if not day.roster.has_any_on(turbine, team) { site.minutes_left = 0 }
   } else {
     is_team_ashore = team.any(name => day.roster.places[name] == :ashore)
-    if site.minutes_left == 0 or is_team_ashore { return none }
+    if site.minutes_left == 0 or is_team_ashore or day.is_halt_overdue(turbine) { return none }
     site.people = team
   }
 

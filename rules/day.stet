@@ -8,6 +8,9 @@ import ./turbine { Command, Job, Turbine }
 import ./units { Minute }
 import ./weather { SeaState, window_end }
 
+// How much longer than usual a turbine may take to halt, before the boat stops counting on it.
+const halt_grace_minutes = 20
+
 pub data Day {
   farm: Farm,
   roster: Roster,
@@ -69,6 +72,16 @@ pub spec fn awaits_visit(day: Day, turbine: Text) -> Bool {
 pub spec fn last_command(day: Day, turbine: Text) -> Command? {
   state = try day.turbines.get(turbine)
   state.last_command
+}
+
+pub spec fn told_to_halt_at(day: Day, turbine: Text) -> Minute? {
+  state = try day.turbines.get(turbine)
+  state.told_to_halt_at
+}
+
+pub spec fn is_slow_to_halt(day: Day, turbine: Text) -> Bool {
+  told_to_halt_at(day, turbine) is some(minute)
+    and day.now - minute >= day.farm.boat.halt_minutes + 20
 }
 
 pub spec fn is_manned(day: Day, turbine: Text) -> Bool {
@@ -254,6 +267,7 @@ spec fn only_time_has_passed(after: Day, before: Day) -> Bool {
       after.turbines.get(name)?.rotor == before.turbines.get(name)?.rotor
         and last_command(after, name) == last_command(before, name)
         and is_halted_by_others(after, name) == is_halted_by_others(before, name)
+        and told_to_halt_at(after, name) == told_to_halt_at(before, name)
         and awaits_visit(after, name) == awaits_visit(before, name)
         and told_to_pack_at(after, name) == told_to_pack_at(before, name)
         and is_started(after, name) == is_started(before, name)
@@ -379,6 +393,12 @@ pub fn Day.being_collected(self) -> Text? {
 // Someone is on the turbine, or could be on its ladder without that having been reported yet.
 pub fn Day.may_be_manned(self, turbine: Str) -> Bool {
   @roster.is_anyone_on(turbine) or (@under_way is some(stop) and stop.task.is_at(turbine))
+}
+
+pub fn Day.is_halt_overdue(self, turbine: Str) -> Bool {
+  @turbines.get(turbine) is some(state)
+    and state.told_to_halt_at is some(minute)
+    and @now >= minute + @farm.boat.halt_minutes + halt_grace_minutes
 }
 
 pub fn Day.window_end(self) -> Minute { window_end(@forecast, @farm.boat.wave_limit, @now) }

@@ -2,8 +2,8 @@
 
 import ./day {
   Day, awaits_visit, can_pack_from, is_consistent, is_half_done, is_halted, is_halted_by_others,
-  is_marked, is_occupied, is_started, last_command, may_hold_anyone, may_restart, needs_head_count,
-  team_of, told_to_pack_at, work_left,
+  is_marked, is_occupied, is_slow_to_halt, is_started, last_command, may_hold_anyone, may_restart,
+  needs_head_count, team_of, told_to_halt_at, told_to_pack_at, work_left,
 }
 import ./farm { Point }
 import ./safety { brings_everyone_back, fetches_those_out, is_safe, stays_calm }
@@ -27,6 +27,9 @@ pub data Orders {
   // The turbines that may have someone on them who isn't recorded there. Each is held halted until
   // `report_head_count` succeeds for it.
   head_counts: List<Text>,
+  // The turbines that were told to halt at least 20 minutes more than `halt_minutes` ago, and
+  // haven't been reported halted. No drop-off is planned at one until it is.
+  overdue_halts: List<Text>,
   // A notice for each turbine that has a team waiting to be collected, or still packing up.
   notices: Map<Text, Notice>,
   // The turbines whose drop-offs were in the last orders, and are now called off. If one is
@@ -64,8 +67,17 @@ pub spec fn lists_head_counts(listed: [Text], day: Day) -> Bool {
   every turbine: Text { listed.has(turbine) == needs_head_count(day, turbine) }
 }
 
+// Any other command in these orders has ended the wait for a halt.
+pub spec fn lists_overdue_halts(orders: Orders, day: Day) -> Bool {
+  every turbine: Text {
+    orders.overdue_halts.has(turbine)
+      == (is_slow_to_halt(day, turbine) and orders.turbines.get(turbine) == :halt)
+  }
+}
+
 // A turbine that may be half taken apart is held still too, unless its job is marked as fit to run.
-// One that nothing needs is left to run, or to the control room if someone else halted it.
+// So is one that has a job and an overdue halt. One that nothing needs is left to run, or to the
+// control room if someone else halted it.
 pub spec fn halts_just_as_needed(commands: Map<Text, Command>, stops: [Stop], day: Day) -> Bool {
   (every turbine: Text { commands.has(turbine) == day.farm.turbines.has(turbine) })
     and every turbine, command in commands { is_called_for(command, turbine, stops, day) }
@@ -73,7 +85,8 @@ pub spec fn halts_just_as_needed(commands: Map<Text, Command>, stops: [Stop], da
 
 spec fn is_called_for(command: Command, turbine: Text, stops: [Stop], day: Day) -> Bool {
   may_be_apart = is_half_done(day, turbine) and not is_marked(day, turbine)
-  if is_occupied(day, turbine) or needs_head_count(day, turbine) or may_be_apart {
+  is_awaited = is_slow_to_halt(day, turbine) and team_of(day, turbine) is not none
+  if is_occupied(day, turbine) or needs_head_count(day, turbine) or may_be_apart or is_awaited {
     holds_still(command, day, turbine)
   } else if stops.first_where(stop => stop.task == :drop_off(turbine)) is some(stop) {
     halt_by = stop.start - day.farm.boat.halt_minutes
@@ -109,6 +122,24 @@ pub spec fn remembers_commands(after: Day, before: Day, commands: Map<Text, Comm
       last_command(after, turbine) == command
         and may_restart(after, turbine)
           == (frees_to_start(command) or (may_restart(before, turbine) and command != :halt))
+    }
+  }
+}
+
+// A halt is timed from the first in a run of commands to halt. If that's still to come by a time
+// that can be trusted, its time was wrong, and the halt is timed from now.
+pub spec fn times_halts(after: Day, before: Day, commands: Map<Text, Command>) -> Bool {
+  every turbine: Text {
+    if before.turbines.has(turbine) {
+      first = told_to_halt_at(before, turbine) else after.now
+      told_to_halt_at(after, turbine)
+        == if commands.get(turbine) != :halt {
+          none
+        } else if first > after.now and not after.is_set_back {
+          after.now
+        } else {
+          first
+        }
     }
   }
 }
@@ -251,6 +282,7 @@ pub fn write_orders(day: Day, boat: Point, plan: Plan, previous: [Task]) -> Orde
   claim is_window_end(result.window_end, day)
   claim protects_everyone(result.turbines, day)
   claim lists_head_counts(result.head_counts, day)
+  claim lists_overdue_halts(result, day)
   claim halts_just_as_needed(result.turbines, result.stops, day)
   claim every name: Text { holds_or_restarts(result.turbines.get(name), day, name) }
   claim stops_unsafe_landing(result.canceled_drop_offs, result.stops, day)
@@ -261,19 +293,22 @@ pub fn write_orders(day: Day, boat: Point, plan: Plan, previous: [Task]) -> Orde
   claim packs_up_when_late(result, day)
 
   in_danger = at_risk(day, plan.stops)
-  overdue = over_hours(plan.stops, day, boat)
+  kept_late = over_hours(plan.stops, day, boat)
+  turbines = commands(day, plan.stops)
   Orders {
     under_way: day.under_way,
     stops: plan.stops,
-    turbines: commands(day, plan.stops),
+    turbines,
     head_counts: head_counts(day),
-    notices: notices(day, plan, is_late: not in_danger.is_empty() or not overdue.is_empty()),
+    overdue_halts: turbines.keys()
+      .filter(name => turbines[name] == :halt and day.is_halt_overdue(name)),
+    notices: notices(day, plan, is_late: not in_danger.is_empty() or not kept_late.is_empty()),
     canceled_drop_offs: canceled_drop_offs(day, plan.stops, previous),
     window_end: day.window_end(),
     at_risk: in_danger,
     due_home: due_home(day),
     home_at: home_at(plan.stops, day, boat),
-    over_hours: overdue,
+    over_hours: kept_late,
   }
 }
 
@@ -296,7 +331,8 @@ fn commands(day: Day, stops: [Stop]) -> Map<Text, Command> {
 
     drop_off = stops.first_where(stop => stop.task == :drop_off(name))
     halt_by = drop_off.map(stop => stop.start - day.farm.boat.halt_minutes)
-    by_turbine[name] = turbine.command(day.now, day.may_be_manned(name), halt_by)
+    by_turbine[name] =
+      turbine.command(day.now, day.may_be_manned(name), halt_by, day.is_halt_overdue(name))
   }
 
   by_turbine
@@ -428,6 +464,7 @@ pub fn note_orders(edit day: Day, orders: Orders) {
   }
 
   claim remembers_commands(day, old day, orders.turbines)
+  claim times_halts(day, old day, orders.turbines)
   claim remembers_notices(day, old day, orders.notices)
 
   for name, edit turbine in day.turbines {
@@ -437,20 +474,32 @@ pub fn note_orders(edit day: Day, orders: Orders) {
         (old day).turbines.get(other).map(was => if _rest.has(other) {
           was
         } else {
-          noted(was, other, orders, day.is_set_back)
+          noted(was, other, orders, day.now, day.is_set_back)
         }),
       )
     }
 
-    turbine = noted(turbine, name, orders, day.is_set_back)
+    turbine = noted(turbine, name, orders, day.now, day.is_set_back)
   }
 }
 
-fn noted(take turbine: Turbine, name: Text, orders: Orders, is_set_back: Bool) -> Turbine {
+fn noted(
+  take turbine: Turbine,
+  name: Text,
+  orders: Orders,
+  now: Minute,
+  is_set_back: Bool,
+) -> Turbine {
   command = orders.turbines.get(name)
   turbine.last_command = command
   if command == :restart or command == :not_needed { turbine.rotor = :released }
   if command == :halt and turbine.rotor == :released { turbine.rotor = :recalled }
+
+  // One wrong time far in the future mustn't keep a halt from ever being overdue.
+  first_told_at = turbine.told_to_halt_at else now
+  since = if is_set_back { first_told_at } else { min(first_told_at, now) }
+  turbine.told_to_halt_at = if command == :halt { since } else { none }
+
   if orders.notices.get(name) is some(notice) {
     puts_off = turbine.pack_up_at is some(minute) and minute < notice.pack_up_at
     if puts_off or not is_set_back { turbine.pack_up_at = notice.pack_up_at }

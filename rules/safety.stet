@@ -4,7 +4,7 @@
 // The spec functions look things up for themselves. If they called the same helpers as the check,
 // a slip in one would change both, and the proof would still pass.
 
-import ./day { Day, can_pack_from }
+import ./day { Day, can_pack_from, is_slow_to_halt }
 import ./farm { Point }
 import ./stop { Stop, is_in_place }
 import ./units { Minute }
@@ -156,4 +156,17 @@ fn has_collection(stops: [Stop], turbine: Text, packing_from: Int, day: Day) -> 
   ready_at = packing_from + day.farm.boat.pack_up_minutes
   stops.any(stop => stop.task == :collect(turbine))
     and not stops.any(stop => stop.task == :collect(turbine) and stop.start < ready_at)
+}
+
+// The boat isn't sent to wait at a turbine whose halt is overdue.
+pub spec fn avoids_overdue_halts(plan: [Stop], day: Day) -> Bool {
+  every stop in plan {
+    if stop.task is :drop_off(turbine) { not is_slow_to_halt(day, turbine) }
+  }
+}
+
+pub fn awaits_overdue_halt(plan: [Stop], day: Day) -> Bool {
+  claim result == not avoids_overdue_halts(plan, day)
+
+  plan.any(stop => stop.task is :drop_off(turbine) and day.is_halt_overdue(turbine))
 }

@@ -34,6 +34,9 @@ pub data Turbine {
   rotor: Rotor = :running,
   // Its latest command since it was last reported running.
   last_command: Command? = none,
+  // When the orders first told it to halt, if it has had no other command and reported no halt
+  // since.
+  told_to_halt_at: Minute? = none,
   // The director didn't ask for its halt, so it may have a fault.
   is_halted_by_others: Bool = false,
   // Nobody has been recorded on it since its halt became someone else's.
@@ -85,13 +88,22 @@ pub spec fn frees_to_start(command: Command?) -> Bool {
 }
 
 // `halt_by` is when it has to halt for a drop-off, if one is planned.
-pub fn Turbine.command(self, now: Minute, is_manned: Bool, halt_by: Int?) -> Command {
+pub fn Turbine.command(
+  self,
+  now: Minute,
+  is_manned: Bool,
+  halt_by: Int?,
+  is_overdue: Bool,
+) -> Command {
   claim if is_manned or @needs_head_count { forbids_turning(result) }
   claim if @is_halted_by_others { forbids_turning(result) or result == :not_needed }
 
   is_unfit = @job is some(job) and job.is_started and not job.is_fit_to_run
   is_due = halt_by is some(minute) and (minute <= now or @rotor == :halted or @is_halted_by_others)
-  if is_manned or @needs_head_count or is_unfit or is_due {
+
+  // Any other command would end an overdue halt, and send the boat back to wait for the next one.
+  is_awaited = is_overdue and @job is not none
+  if is_manned or @needs_head_count or is_unfit or is_due or is_awaited {
     return if @rotor == :halted { :stay_halted } else { :halt }
   }
 

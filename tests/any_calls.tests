@@ -443,6 +443,7 @@ fn Trial.check_commands(edit self, orders: Orders) {
       expect not orders.stops.any(stop => stop.task == :drop_off(turbine))
     }
 
+    expect orders.overdue_halts.has(turbine) == (is_overdue and command == :halt)
     is_still_wanted = is_overdue and @teams.has(turbine)
     if is_occupied or may_be_apart or @uncounted.has(turbine) or is_still_wanted {
       expect command == if @halted.has(turbine) { :stay_halted } else { :halt }
@@ -596,9 +597,19 @@ fn Trial.attempt(edit self, call: Call) {
 }
 
 // Also asks a copy with no shift ends, and one with other marks, to see that neither does any harm.
+// Nor should a job that's waiting for an overdue halt.
 fn Trial.ask(edit self) {
-  var no_shifts = copy @director, reversed = @with_marks_reversed()
+  var no_shifts = copy @director, reversed = @with_marks_reversed(), called_off = copy @director
   orders = @director.orders(@now, miles_out(@miles))
+  stuck = orders.overdue_halts.filter(turbine => {
+    @teams.has(turbine) and @people_on(turbine).is_empty() and @task != :drop_off(turbine)
+  })
+
+  if not stuck.is_empty() {
+    for turbine in stuck { called_off.close_job(turbine) }
+    expect orders.stops == called_off.orders(@now, miles_out(@miles)).stops
+  }
+
   expect differ_only_in_commands(orders, reversed.orders(@now, miles_out(@miles)))
   if not @shift_ends.is_empty() {
     for name in everyone { no_shifts.set_shift_end(name, none) }

@@ -15,10 +15,11 @@ fn told_to_halt() -> Director {
 
 fn overdue() -> Director {
   var director = told_to_halt()
-  expect schedule(director.orders(74, at_a2))[0] == "74 drop off at A2"
+  waiting = director.orders(74, at_a2)
+  expect schedule(waiting)[0] == "74 drop off at A2" and waiting.overdue_halts.is_empty()
   orders = director.orders(75, at_a2)
   expect schedule(orders) == ["120 collect from A1"] and orders.canceled_drop_offs == ["A2"]
-  expect orders.turbines["A2"] == :halt
+  expect orders.turbines["A2"] == :halt and orders.overdue_halts == ["A2"]
   director
 }
 
@@ -32,12 +33,57 @@ test "the whole job is planned again once its turbine has halted" {
   var director = overdue()
   director.report_halted("A2")
   orders = director.orders(76, at_a2)
-  expect orders.turbines["A2"] == :stay_halted
+  expect orders.turbines["A2"] == :stay_halted and orders.overdue_halts.is_empty()
   expect schedule(orders) == ["76 drop off at A2", "120 collect from A1", "406 collect from A2"]
 }
 
 test "a turbine that won't halt is left to run once its job is closed" {
   var director = overdue()
   director.close_job("A2")
-  expect director.orders(76, at_a2).turbines["A2"] == :keep_running
+  orders = director.orders(76, at_a2)
+  expect orders.turbines["A2"] == :keep_running and orders.overdue_halts.is_empty()
+
+  // The next command to halt counts afresh.
+  director.assign_job(80, "A2", ["Ben"], 300)
+  for now in [80, 109] { expect director.orders(now, at_a2).overdue_halts.is_empty() }
+  expect director.orders(110, at_a2).overdue_halts == ["A2"]
+}
+
+test "a halt stays overdue when its turbine is reported running, or its job is marked" {
+  var director = overdue()
+  if each(true, false) {
+    director.report_running("A2")
+  } else {
+    director.set_fit_to_run("A2", true)
+  }
+
+  orders = director.orders(76, at_a2)
+  expect orders.overdue_halts == ["A2"] and schedule(orders) == ["120 collect from A1"]
+}
+
+test "a team on a turbine whose halt is overdue still gets its parts, and is collected" {
+  var director = ana_up()
+  director.report_running("A1")
+  _ = director.orders(40, at_a1)
+  director.request_parts(70, "A1", :boat)
+  orders = director.orders(70, at_a1)
+  expect orders.overdue_halts == ["A1"]
+  expect schedule(orders) == ["70 deliver parts to A1", "470 collect from A1"]
+
+  // Nobody goes back up after her.
+  collecting = director.begin_stop(70, :collect("A1"))
+  expect collecting.overdue_halts == ["A1"] and collecting.stops.is_empty()
+}
+
+test "one wrong time in the past doesn't make a halt overdue any sooner" {
+  var director = told_to_halt()
+  for now in [10, 74] { expect director.orders(now, at_a2).overdue_halts.is_empty() }
+  expect director.orders(75, at_a2).overdue_halts == ["A2"]
+}
+
+test "a halt that was first ordered at a time far in the future still becomes overdue" {
+  var director = ana_up()
+  director.report_running("A1")
+  for now in [1_000_000, 50, 51, 80] { expect director.orders(now, at_a1).overdue_halts.is_empty() }
+  expect director.orders(81, at_a1).overdue_halts == ["A1"]
 }
