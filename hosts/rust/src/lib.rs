@@ -168,6 +168,7 @@ impl<'a> Day<'a> {
     /// Gives the control room its commands, and raises any alarm.
     fn pass_on(&mut self, orders: &Orders) -> Result<()> {
         assert!(orders.head_counts.is_empty(), "every transfer was reported, so no head count is needed");
+        assert!(orders.overdue_halts.is_empty(), "every halt was reported at once, so none is overdue");
         if orders.due_home != self.due_home {
             self.due_home = orders.due_home;
             self.log(format!("due home at {}", orders.due_home.map_or("any time".into(), clock)));

@@ -63,6 +63,21 @@ fn a_stop_is_refused_for_a_shift_or_for_the_clock() {
 }
 
 #[test]
+fn a_turbine_with_someone_on_it_is_not_marked_and_its_overdue_halt_is_listed() {
+    let mut director = ana_aboard();
+    director.assign_job(0, "A", &["Ana".into()], 60).unwrap();
+    director.report_transfer(0, "Ana", &Place::Aboard, &Place::OnTurbine("A".into())).unwrap();
+    let Err(stet::Error::Failed(problem)) = director.set_fit_to_run("A", true) else {
+        panic!("a job was marked with its team still up");
+    };
+    assert_eq!(problem, Problem::StillManned("A".into()));
+    assert_eq!(problem.to_string(), "someone is still recorded on A");
+
+    assert!(director.orders(0, &AT_A).unwrap().overdue_halts.is_empty());
+    assert_eq!(director.orders(30, &AT_A).unwrap().overdue_halts, ["A"]);
+}
+
+#[test]
 fn a_number_outside_its_range_is_rejected() {
     assert!(matches!(Director::new(&farm(0), &["Ana".into()]), Err(stet::Error::Call(_))));
 }

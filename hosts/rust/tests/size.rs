@@ -111,3 +111,30 @@ fn orders_come_promptly_when_every_job_was_cut_short_and_marked() {
     assert!(!orders.stops.is_empty() && took < Duration::from_secs(30));
     assert!(orders.turbines.values().all(|command| matches!(command, Command::KeepRunning | Command::HaltAt(_))));
 }
+
+#[test]
+fn orders_come_promptly_when_no_transfer_is_reported_and_no_other_turbine_halts() {
+    let mut director = busy_farm(300, 12, 0);
+    director.set_forecast(&[SeaState { from: 0, until: 720, waves: 90 }]).unwrap();
+    for turbine in (0..12).map(|n| format!("T{n}")) {
+        director.report_halted(&turbine).unwrap();
+        director.begin_stop(0, &Task::DropOff(turbine)).unwrap();
+        director.end_stop(0).unwrap();
+    }
+    for turbine in (12..300).map(|n| format!("T{n}")) {
+        // A started job has its turbine told to halt.
+        let up = Place::OnTurbine(turbine.clone());
+        director.report_transfer(0, "0a", &Place::Aboard, &up).unwrap();
+        director.report_transfer(0, "0a", &up, &Place::Aboard).unwrap();
+    }
+
+    for (now, overdue) in [(0, 0), (30, 288)] {
+        let started = Instant::now();
+        let orders = director.orders(now, &HARBOR).unwrap();
+        let took = started.elapsed();
+        println!("12 lost teams and {overdue} overdue halts: {} stops in {took:?}", orders.stops.len());
+
+        assert_eq!((orders.notices.len(), orders.overdue_halts.len()), (12, overdue));
+        assert!(orders.at_risk.is_empty() && took < Duration::from_secs(30));
+    }
+}
