@@ -112,9 +112,9 @@
 - Plans don't wait for a turbine to halt. A drop-off may be ordered for this minute at one that's
   still turning, and slips until it's reported halted or its halt is overdue.
 - A halt is overdue once `halt_minutes` and 20 more have passed since the orders first told the
-  turbine to halt, for whatever reason. A report that it has halted, or any other command, ends that,
-  and the next command to halt counts afresh. A report that it's running doesn't. No drop-off is
-  planned there meanwhile, and it's told to halt for as long as it has an open job, even a marked
+  turbine to halt, for whatever reason. A report that it has halted, or any other command, ends
+  that, and the next command to halt counts afresh. A report that it's running doesn't. No drop-off
+  is planned there meanwhile, and it's told to halt for as long as it has an open job, even a marked
   one. Collections and deliveries of parts there go on.
 - If the first command to halt turns out to have had a time in the future, the halt is timed from
   the next orders that don't set the clock back.

@@ -110,9 +110,9 @@ the margin* if its stops at turbines all end `margin_minutes` or more before the
   since they first told it to halt, with no other command and no report of a halt since.
 - **No job is marked as fit to run while anyone is recorded on its turbine.** A mark ends with the
   next report that someone has stepped on. Clearing it or closing the job also ends it, and nothing
-  else does. Only `set_fit_to_run` marks a job. It works on any open job with nobody on its turbine,
-  and changes nothing but the mark, so the job keeps its team, its work left and its parts, and
-  stays recorded as started.
+  else does. Only `set_fit_to_run` marks a job. It works on any open job with nobody recorded on its
+  turbine, and changes nothing but the mark, so the job keeps its team, its work left and its parts,
+  and stays recorded as started.
 - **A turbine that someone else halted is never told that it may run,** until it's reported running
   or a job on it is closed. Closing one only counts if someone has been recorded on the turbine
   since the halt became someone else's. It's held halted for any planned drop-off, and when nothing
@@ -121,9 +121,9 @@ the margin* if its stops at turbines all end `margin_minutes` or more before the
   halted.
 - **A drop-off that leaves anyone unaccounted for calls for a head count.** If it ends without all
   of the team that it was cleared for recorded on the turbine, the orders list that turbine until
-  a count is reported that matches the record. Each of the rest is unaccounted for there until just
-  such a count, a transfer of theirs or the end of a collection there. Meanwhile the rules about
-  collections, notices and a way home cover them as if they were on it.
+  a count is reported that matches the record. Each of the rest is unaccounted for there, and only
+  that count, a transfer of theirs or the end of a collection there ends that. Meanwhile the rules
+  about collections, notices and a way home cover them as if they were on it.
 - **A drop-off is only cleared at a turbine that's known to be halted.** Only `report_halted` makes
   that known, and only such a turbine is told to *stay* halted. Any other command, or
   `report_running`, undoes it, and a drop-off under way is then canceled in the next orders. After
@@ -147,8 +147,8 @@ the margin* if its stops at turbines all end `margin_minutes` or more before the
   collection and leaves all of `pack_up_minutes` before it. Packing never counts from before the
   team's latest notice said, and starts afresh when someone steps on or becomes unaccounted for. If
   the boat comes early, the team is told to pack up then, and the stop's usual time only begins
-  once they've done so or are all reported off. No report brings a stop's end forward to less than
-  that usual time away.
+  once they've done so or are all reported off. No report brings a stop's expected end forward to
+  less than that usual time from then.
 - **A time before the director's clock never makes a team count as packing sooner.** No report or
   assignment sets the clock back, and no stop but a collection is cleared for such a time. When
   `orders` or a collection sets it back, no work is counted until the next call for orders or for a
@@ -175,7 +175,8 @@ the margin* if its stops at turbines all end `margin_minutes` or more before the
 - That a drop-off or a parts run is refused for weather only if no order of collection leaves a way
   back, and that no order would leave fewer people at risk. Generated days on three turbines, and
   collections from up to six, are compared with trying every order. A team that's being dropped off
-  counts as already up. Beyond 12 manned turbines the planner may miss the best one.
+  counts as already up, and someone who's unaccounted for counts at each turbine that they may be
+  on. Beyond 12 turbines to collect from, the planner may miss the best order.
 - That such a stop is refused for a shift only if the weather allows it and no order that keeps the
   margin is home when due, and that a late boat is home as soon as any such order allows. These are
   compared with trying every order too. Which reason a refusal gives is only tested.
