@@ -230,10 +230,16 @@ export fn Director.report_transfer(edit self, now: Minute, technician: Str, from
   var roster = copy @day.roster
   roster.transfer(technician, from, to)
   @day.pass_time(now)
+
+  // The proof is much quicker if it takes the passing of time and the transfer one at a time.
+  spec caught_up = @day
+  prove skips_no_stop_time(caught_up, old @day)
+
   @day.note_waiting()
   @day.roster = roster
   @day.unaccounted.retain(lost => lost.technician != technician)
   if to is :on_turbine(name) { @day.turbines[name].welcome() }
+  prove skips_no_stop_time(@day, caught_up)
 }
 
 // Reports how many people are on a turbine, which ends any need for a head count there, and leaves
