@@ -182,10 +182,9 @@ the margin* if its stops at turbines all end `margin_minutes` or more before the
   compared with trying every order too. Which reason a refusal gives is only tested.
 - That clearing every shift end would leave the same people at risk, and the same stops if no order
   keeps the margin.
-- That a mark changes no stop and no notice, so a marked job keeps its place ahead of new ones. The
+- That a mark changes no stop and no notice in the next orders. The
   orders on generated days are compared with those for the opposite marks, and random days are
-  played out with and without marks. Those days' turbines halt when they're told to. NOTES.md has a
-  question about one that doesn't.
+  played out with and without marks. Those days' turbines halt when they're told to.
 - That the planner finds work to do, lets teams work as long as they can, and fetches parts, and
   that an overdue halt holds up none of that elsewhere. It's a local search, so its plan may not be
   the best one.
