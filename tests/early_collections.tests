@@ -1,7 +1,7 @@
 // Collections that begin before their team has packed up.
 
 import /crewboat { Director }
-import /rules/orders { Orders }
+import /rules/orders { Notice, Orders }
 import ./fixtures { ana_up, at_a1, calm_until, drop_off_at_a1, job_on_a1, schedule }
 
 // Ana is on A1 and Ben is on A2. Both have hours of work left, and neither is packing.
@@ -67,4 +67,21 @@ test "a collection from an empty turbine owes nothing to the one before" {
   director.end_stop(115)
   _ = director.begin_stop(101, :collect("A1"))
   expect director.orders(110, at_a1).under_way?.end == 111
+}
+
+test "an early collection waits for the last of its team, and again for anyone who goes back up" {
+  var director = job_on_a1(["Ana", "Ben"])
+  drop_off_at_a1(edit director, ["Ana", "Ben"])
+  _ = director.orders(40, at_a1)
+  expect director.begin_stop(100, :collect("A1")).under_way?.end == 130
+  expect report_ana_aboard(edit director, 105).under_way?.end == 130
+
+  director.report_transfer(110, "Ben", :on_turbine("A1"), :aboard)
+  emptied = director.orders(110, at_a1)
+  expect emptied.under_way?.end == 120 and emptied.notices.is_empty()
+
+  director.report_transfer(112, "Ana", :aboard, :on_turbine("A1"))
+  waiting = director.orders(112, at_a1)
+  expect waiting.under_way?.end == 142
+  expect waiting.notices["A1"] == Notice { pack_up_at: 112, collect_at: 132 }
 }

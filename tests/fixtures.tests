@@ -89,8 +89,11 @@ pub fn both_on_a1() -> Director {
 pub const at_a2 = Point { east: 9260, north: 0 }
 
 // The same farm has A2 halfway to A1. It's calm until 600, and Ana and Ben are aboard.
-pub fn job_on_a1(team: [Text] = ["Ana"], minutes: Int = 400) -> Director {
-  boat = Boat { seats: 12, knots: 20, wave_limit: 150 }
+pub fn job_on_a1(
+  team: [Text] = ["Ana"],
+  minutes: Int = 400,
+  boat: Boat = Boat { seats: 12, knots: 20, wave_limit: 150 },
+) -> Director {
   farm = Farm { harbor, turbines: Map.of_pairs([("A1", at_a1), ("A2", at_a2)]), boat }
   var director = Director.new(farm, everyone[..2])
   director.set_forecast(calm_until(600))

@@ -1,8 +1,8 @@
 // Turbines that don't halt when they're told to.
 
 import /crewboat { Director }
-import /rules/farm { Point }
-import ./fixtures { ana_up, at_a1, at_a2, schedule }
+import /rules/farm { Boat, Point }
+import ./fixtures { ana_up, at_a1, at_a2, harbor, job_on_a1, schedule }
 
 // Ana is due to be fetched from A1 at 120. A2 was first told to halt at 45, for Ben's drop-off.
 fn told_to_halt() -> Director {
@@ -86,4 +86,22 @@ test "a halt that was first ordered at a time far in the future still becomes ov
   director.report_running("A1")
   for now in [1_000_000, 50, 51, 80] { expect director.orders(now, at_a1).overdue_halts.is_empty() }
   expect director.orders(81, at_a1).overdue_halts == ["A1"]
+}
+
+test "a halt is overdue 20 minutes after the boat's own time to halt, and is still the director's" {
+  boat = Boat { seats: 12, knots: 20, wave_limit: 150, halt_minutes: 25 }
+  var director = job_on_a1(boat: boat)
+  expect director.orders(0, harbor).turbines["A1"] == :halt_at(5)
+  expect director.orders(5, Point { east: 3087, north: 0 }).turbines["A1"] == :halt
+  waiting = director.orders(49, at_a1)
+  expect schedule(waiting)[0] == "49 drop off at A1" and waiting.overdue_halts.is_empty()
+
+  orders = director.orders(50, at_a1)
+  expect orders.stops.is_empty()
+  expect orders.overdue_halts == ["A1"] and orders.canceled_drop_offs == ["A1"]
+  expect director.begin_stop(50, :drop_off("A1")) fails :not_halted("A1")
+
+  director.report_halted("A1")
+  director.close_job("A1")
+  expect director.orders(51, at_a1).turbines["A1"] == :restart
 }

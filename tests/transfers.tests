@@ -1,5 +1,5 @@
 import /crewboat { Director }
-import ./fixtures { all_aboard, everyone, small_farm }
+import ./fixtures { all_aboard, ana_up, at_a1, everyone, schedule, small_farm }
 
 test "everyone needs a name of their own and a seat" {
   expect Director.new(small_farm(), ["Ana", "Ben", "Ana"]) fails :named_twice("Ana")
@@ -28,4 +28,14 @@ test "unknown names are refused" {
   var director = all_aboard()
   expect director.report_transfer(0, "Gus", :aboard, :ashore) fails :unknown_technician("Gus")
   expect director.report_transfer(0, "Ana", :aboard, :on_turbine("Z")) fails :unknown_turbine("Z")
+}
+
+test "someone who moves straight to a turbine with no job is fetched, and taken back to theirs" {
+  var director = ana_up()
+  _ = director.orders(40, at_a1)
+  director.report_transfer(100, "Ana", :on_turbine("A1"), :on_turbine("A2"))
+  orders = director.orders(100, at_a1)
+  expect orders.turbines["A1"] == :stay_halted and orders.turbines["A2"] == :halt
+  expect schedule(orders) == ["120 collect from A2", "145 drop off at A1", "515 collect from A1"]
+  expect orders.notices.keys() == ["A2"] and orders.notices["A2"].pack_up_at == 100
 }

@@ -242,3 +242,15 @@ test "someone who's on a turbine when it trips has been on it since" {
   director.close_job("A1")
   expect director.orders(0, at_a1).turbines["A1"] == :restart
 }
+
+test "someone who was only unaccounted for on a turbine that tripped hasn't been on it" {
+  var director = job_on_a1()
+  director.report_halted("A1")
+  drop_off_at_a1(edit director, [])
+  _ = director.orders(40, at_a1)
+  _ = director.begin_stop(60, :collect("A1"))
+  director.end_stop(70)
+  director.report_head_count("A1", 0)
+  director.close_job("A1")
+  expect director.orders(70, at_a1).turbines["A1"] == :not_needed
+}

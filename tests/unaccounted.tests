@@ -96,3 +96,35 @@ test "someone may be unaccounted for at two turbines, and any transfer of theirs
   after = director.orders(66, at_a2)
   expect after.stops.is_empty() and after.at_risk.is_empty() and after.head_counts == ["A1", "A2"]
 }
+
+test "someone who's unaccounted for doesn't prevent a mark, and only a late transfer ends it" {
+  var director = job_on_a1()
+  drop_off_at_a1(edit director, [])
+  director.set_fit_to_run("A1", true)
+  held = director.orders(40, at_a1)
+  expect held.turbines["A1"] == :stay_halted and schedule(held) == ["60 collect from A1"]
+
+  was_up = each(false, true)
+  if was_up {
+    director.report_transfer(45, "Ana", :aboard, :on_turbine("A1"))
+    director.report_transfer(50, "Ana", :on_turbine("A1"), :aboard)
+  }
+
+  director.report_head_count("A1", 0)
+  director.set_forecast(calm_until(100))
+  expect director.orders(50, at_a1).turbines["A1"] == if was_up { :stay_halted } else { :restart }
+}
+
+test "going back for someone who's unaccounted for can put them over hours, until a count" {
+  var director = job_on_a1()
+  drop_off_at_a1(edit director, [])
+  director.set_shift_end("Ana", 99)
+  late = director.orders(40, at_a1)
+  expect schedule(late) == ["60 collect from A1"] and late.home_at == 100
+  expect late.over_hours == ["Ana"] and late.at_risk.is_empty()
+
+  director.report_head_count("A1", 0)
+  after = director.orders(40, at_a1)
+  expect after.stops.is_empty() and after.home_at == 70 and after.turbines["A1"] == :restart
+  expect after.over_hours.is_empty() and after.at_risk.is_empty()
+}
