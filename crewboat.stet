@@ -1,7 +1,6 @@
 // Directs a boat that leaves technicians on offshore wind turbines and fetches them again.
 
-import ./planning/planner { choose_plan, puts_weather_first }
-import ./rules/collections { loses_no_time }
+import ./planning/planner { choose_plan, is_sound_plan }
 import ./rules/day {
   Day, awaits_visit, counts_no_work_twice, differs_only_in_marks, hastens_no_packing, is_consistent,
   is_half_done, is_halted, is_halted_by_others, is_landing_short, is_manned, is_marked, is_started,
@@ -9,15 +8,10 @@ import ./rules/day {
   may_restart, needs_head_count, skips_no_stop_time, team_of, told_to_halt_at, told_to_pack_at,
 }
 import ./rules/farm { Farm, Point }
-import ./rules/orders {
-  Orders, accounts_for_everyone, accounts_for_shifts, gives_time_to_pack, halts_just_as_needed,
-  is_window_end, lists_head_counts, lists_overdue_halts, note_orders, remembers_notices,
-  remembers_commands, only_trusts_held_turbines, packs_up_when_late, protects_everyone,
-  reports_lost_drop_offs, stops_unsafe_landing, times_halts, write_orders,
-}
+import ./rules/orders { Orders, are_sound_orders, note_orders, remembers_orders, write_orders }
 import ./rules/problem { Problem }
 import ./rules/roster { Place, Roster, find_repeat, has_repeat }
-import ./rules/safety { avoids_overdue_halts, fetches_everyone, is_safe }
+import ./rules/safety { is_safe }
 import ./rules/shifts { brings_everyone_home, is_home_when_due }
 import ./rules/stop { Stop, Task, is_in_place, is_same_stop }
 import ./rules/turbine { Job, Stock, frees_to_start }
@@ -476,34 +470,29 @@ export fn Director.set_shift_end(edit self, technician: Str, end: Minute?) fails
   }
 }
 
+// All that's promised of a set of orders, whichever call returns it. `known` is the day that they
+// were written for, with the boat at `boat`.
+spec fn keeps_promises(
+  orders: Orders,
+  known: Day,
+  boat: Point,
+  before: Director,
+  after: Director,
+) -> Bool {
+  is_sound_plan(orders.stops, known, boat, before.planned)
+    and are_sound_orders(orders, known, boat, before.planned)
+    and remembers_orders(after.day, before.day, orders)
+    and after.planned == orders.stops.map(stop => stop.task)
+    and after.day.now == known.now
+    and after.day.is_set_back == (known.now < before.day.now)
+}
+
 // Returns what should happen next, given where the boat is. Call it after each report, and every
 // minute or so. The director takes it that the notices and commands are passed on. If this sets
 // the clock back, no work is counted until the next call for orders or for a stop, and no team
 // counts as packing up any sooner for its notice.
 export fn Director.orders(edit self, now: Minute, boat: Point) -> Orders {
-  spec known = (old @day).at(now)
-
-  claim @day.now == now and @day.is_set_back == (now < old @day.now)
-  claim result.under_way == known.under_way
-  claim is_window_end(result.window_end, known)
-  claim protects_everyone(result.turbines, known)
-  claim lists_head_counts(result.head_counts, known)
-  claim halts_just_as_needed(result.turbines, result.stops, known)
-  claim only_trusts_held_turbines(@day, result.turbines)
-  claim remembers_commands(@day, old @day, result.turbines)
-  claim times_halts(@day, old @day, result.turbines)
-  claim lists_overdue_halts(result, known) and avoids_overdue_halts(result.stops, known)
-  claim gives_time_to_pack(result.notices, result.stops, known)
-  claim packs_up_when_late(result, known)
-  claim remembers_notices(@day, old @day, result.notices)
-  claim stops_unsafe_landing(result.canceled_drop_offs, result.stops, known)
-  claim reports_lost_drop_offs(result.canceled_drop_offs, old @planned, result.stops, known)
-  claim @planned == result.stops.map(stop => stop.task)
-  claim accounts_for_everyone(result.at_risk, result.stops, known)
-  claim accounts_for_shifts(result, known, boat)
-  claim fetches_everyone(result.stops, known, boat)
-  claim brings_everyone_home(result.stops, known, boat) or loses_no_time(result.stops, known, boat)
-  claim puts_weather_first(result.stops, known, boat, old @planned)
+  claim keeps_promises(result, (old @day).at(now), boat, old self, self)
 
   // This works on a copy, so that the record of who is where survives a call that's aborted.
   var day = @day.at(now)
@@ -524,43 +513,13 @@ export fn Director.begin_stop(edit self, now: Minute, task: Task) -> Orders fail
   spec begun = Stop { task, position: here, start: now, end: now + known.farm.boat.stop_minutes }
   spec during = known.during(begun)
 
-  claim if succeeds { @day.now == now and @day.is_set_back == (now < old @day.now) }
-  claim if succeeds and task is not :collect(_) { now >= old @day.now }
+  claim if succeeds { keeps_promises(result, during, here, old self, self) }
+
   claim if succeeds { known.under_way is none and is_in_place(begun, known.farm) }
-  claim if succeeds {
-    result.under_way == during.under_way and @day.under_way == during.under_way
+  claim if succeeds { @day.under_way == during.under_way }
+  claim if succeeds and task is not :collect(_) {
+    now >= old @day.now and brings_everyone_home(result.stops, during, here)
   }
-
-  claim if succeeds { is_window_end(result.window_end, during) }
-  claim if succeeds { protects_everyone(result.turbines, during) }
-  claim if succeeds { lists_head_counts(result.head_counts, during) }
-  claim if succeeds { halts_just_as_needed(result.turbines, result.stops, during) }
-  claim if succeeds { only_trusts_held_turbines(@day, result.turbines) }
-  claim if succeeds { remembers_commands(@day, old @day, result.turbines) }
-  claim if succeeds { times_halts(@day, old @day, result.turbines) }
-  claim if succeeds { lists_overdue_halts(result, during) }
-  claim if succeeds { avoids_overdue_halts(result.stops, during) }
-  claim if succeeds { gives_time_to_pack(result.notices, result.stops, during) }
-  claim if succeeds { packs_up_when_late(result, during) }
-  claim if succeeds { remembers_notices(@day, old @day, result.notices) }
-  claim if succeeds {
-    stops_unsafe_landing(result.canceled_drop_offs, result.stops, during)
-  }
-
-  claim if succeeds {
-    reports_lost_drop_offs(result.canceled_drop_offs, old @planned, result.stops, during)
-  }
-
-  claim if succeeds { @planned == result.stops.map(stop => stop.task) }
-  claim if succeeds { accounts_for_everyone(result.at_risk, result.stops, during) }
-  claim if succeeds { accounts_for_shifts(result, during, here) }
-  claim if succeeds { fetches_everyone(result.stops, during, here) }
-  claim if succeeds {
-    brings_everyone_home(result.stops, during, here)
-      or (task is :collect(_) and loses_no_time(result.stops, during, here))
-  }
-
-  claim if succeeds { puts_weather_first(result.stops, during, here, old @planned) }
 
   claim if succeeds and task is :drop_off(name) {
     is_halted(old @day, name) and is_team_at_hand(old @day, name)

@@ -13,8 +13,16 @@ import ./recall { recall_order }
 import ./search { add_work, without_needless_load }
 import ./timetable { Action, Step, Timetable, time_route }
 
+// All that's promised of the boat's stops. `previous` is the last plan's tasks.
+pub spec fn is_sound_plan(stops: [Stop], day: Day, boat: Point, previous: [Task]) -> Bool {
+  fetches_everyone(stops, day, boat)
+    and (brings_everyone_home(stops, day, boat) or loses_no_time(stops, day, boat))
+    and puts_weather_first(stops, day, boat, previous)
+    and avoids_overdue_halts(stops, day)
+}
+
 // The stops keep the margin, so nobody is at risk, or else shifts had no say in their order.
-pub spec fn puts_weather_first(stops: [Stop], day: Day, boat: Point, previous: [Task]) -> Bool {
+spec fn puts_weather_first(stops: [Stop], day: Day, boat: Point, previous: [Task]) -> Bool {
   brings_everyone_back(stops, day, boat)
     or day.shift_ends.is_empty()
     or (is_consistent(day) and stops == recall_for_weather(day, boat, previous).stops)
@@ -26,10 +34,7 @@ pub spec fn puts_weather_first(stops: [Stop], day: Day, boat: Point, previous: [
 pub fn choose_plan(day: Day, boat: Point, previous: [Task]) -> Plan {
   proved require is_consistent(day)
 
-  claim fetches_everyone(result.stops, day, boat)
-  claim brings_everyone_home(result.stops, day, boat) or loses_no_time(result.stops, day, boat)
-  claim puts_weather_first(result.stops, day, boat, previous)
-  claim avoids_overdue_halts(result.stops, day)
+  claim is_sound_plan(result.stops, day, boat, previous)
 
   puzzle = Puzzle.new(day, boat)
   route = carry_over(puzzle, previous)

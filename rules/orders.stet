@@ -53,9 +53,38 @@ pub data Orders {
 // Pass this on to the team whenever it changes. They work until `pack_up_at`.
 pub data Notice { pack_up_at: Int, collect_at: Int }
 
+// All that's promised of what the orders say, given their stops. `previous` is the tasks of the
+// last orders.
+pub spec fn are_sound_orders(orders: Orders, day: Day, boat: Point, previous: [Task]) -> Bool {
+  orders.under_way == day.under_way
+    // Turbines
+    and protects_everyone(orders.turbines, day)
+    and halts_just_as_needed(orders.turbines, orders.stops, day)
+    and lists_head_counts(orders.head_counts, day)
+    and lists_overdue_halts(orders, day)
+    // Drop-offs
+    and stops_unsafe_landing(orders.canceled_drop_offs, orders.stops, day)
+    and reports_lost_drop_offs(orders.canceled_drop_offs, previous, orders.stops, day)
+    // Notices
+    and gives_time_to_pack(orders.notices, orders.stops, day)
+    and packs_up_when_late(orders, day)
+    // Alarms
+    and is_window_end(orders.window_end, day)
+    and accounts_for_everyone(orders.at_risk, orders.stops, day)
+    and accounts_for_shifts(orders, day, boat)
+}
+
+// All that's promised of the record once the orders have been given.
+pub spec fn remembers_orders(after: Day, before: Day, orders: Orders) -> Bool {
+  only_trusts_held_turbines(after, orders.turbines)
+    and remembers_commands(after, before, orders.turbines)
+    and times_halts(after, before, orders.turbines)
+    and remembers_notices(after, before, orders.notices)
+}
+
 // Every turbine that has anyone on it, has the boat at its ladder or needs a head count has a
 // command that holds it still.
-pub spec fn protects_everyone(commands: Map<Text, Command>, day: Day) -> Bool {
+spec fn protects_everyone(commands: Map<Text, Command>, day: Day) -> Bool {
   every turbine: Text {
     if is_occupied(day, turbine) or needs_head_count(day, turbine) {
       commands.get(turbine) is some(command) and holds_still(command, day, turbine)
@@ -63,12 +92,12 @@ pub spec fn protects_everyone(commands: Map<Text, Command>, day: Day) -> Bool {
   }
 }
 
-pub spec fn lists_head_counts(listed: [Text], day: Day) -> Bool {
+spec fn lists_head_counts(listed: [Text], day: Day) -> Bool {
   every turbine: Text { listed.has(turbine) == needs_head_count(day, turbine) }
 }
 
 // Any other command in these orders has ended the wait for a halt.
-pub spec fn lists_overdue_halts(orders: Orders, day: Day) -> Bool {
+spec fn lists_overdue_halts(orders: Orders, day: Day) -> Bool {
   every turbine: Text {
     orders.overdue_halts.has(turbine)
       == (is_slow_to_halt(day, turbine) and orders.turbines.get(turbine) == :halt)
@@ -78,7 +107,7 @@ pub spec fn lists_overdue_halts(orders: Orders, day: Day) -> Bool {
 // A turbine that may be half taken apart is held still too, unless its job is marked as fit to run.
 // So is one that has a job and an overdue halt. One that nothing needs is left to run, or to the
 // control room if someone else halted it.
-pub spec fn halts_just_as_needed(commands: Map<Text, Command>, stops: [Stop], day: Day) -> Bool {
+spec fn halts_just_as_needed(commands: Map<Text, Command>, stops: [Stop], day: Day) -> Bool {
   (every turbine: Text { commands.has(turbine) == day.farm.turbines.has(turbine) })
     and every turbine, command in commands { is_called_for(command, turbine, stops, day) }
 }
@@ -108,14 +137,14 @@ spec fn holds_still(command: Command, day: Day, turbine: Text) -> Bool {
 }
 
 // A turbine that has been told anything but to stay halted may be turning, reported or not.
-pub spec fn only_trusts_held_turbines(day: Day, commands: Map<Text, Command>) -> Bool {
+spec fn only_trusts_held_turbines(day: Day, commands: Map<Text, Command>) -> Bool {
   every turbine: Text {
     if is_halted(day, turbine) { commands.get(turbine) == :stay_halted }
   }
 }
 
 // Each command is remembered, and leave to restart stands until an order to halt takes it back.
-pub spec fn remembers_commands(after: Day, before: Day, commands: Map<Text, Command>) -> Bool {
+spec fn remembers_commands(after: Day, before: Day, commands: Map<Text, Command>) -> Bool {
   every turbine: Text {
     if before.turbines.has(turbine) {
       command = commands.get(turbine)
@@ -128,7 +157,7 @@ pub spec fn remembers_commands(after: Day, before: Day, commands: Map<Text, Comm
 
 // A halt is timed from the first in a run of commands to halt. If that's still to come by a time
 // that can be trusted, its time was wrong, and the halt is timed from now.
-pub spec fn times_halts(after: Day, before: Day, commands: Map<Text, Command>) -> Bool {
+spec fn times_halts(after: Day, before: Day, commands: Map<Text, Command>) -> Bool {
   every turbine: Text {
     if before.turbines.has(turbine) {
       first = told_to_halt_at(before, turbine) else after.now
@@ -151,7 +180,7 @@ spec fn holds_or_restarts(command: Command?, day: Day, turbine: Text) -> Bool {
 
 // A drop-off that's under way is called off unless it has an open job, a halted turbine and a way
 // home.
-pub spec fn stops_unsafe_landing(canceled: [Text], stops: [Stop], day: Day) -> Bool {
+spec fn stops_unsafe_landing(canceled: [Text], stops: [Stop], day: Day) -> Bool {
   stop = day.under_way else return true
   :drop_off(turbine) = stop.task else return true
   may_go_on = team_of(day, turbine) is not none
@@ -162,7 +191,7 @@ pub spec fn stops_unsafe_landing(canceled: [Text], stops: [Stop], day: Day) -> B
 
 // Any other drop-off is listed as canceled just if it was in the last orders, and now is neither
 // planned nor made.
-pub spec fn reports_lost_drop_offs(
+spec fn reports_lost_drop_offs(
   canceled: [Text],
   previous: [Task],
   stops: [Stop],
@@ -186,7 +215,7 @@ spec fn has_landed(day: Day, turbine: Text) -> Bool {
 }
 
 // Each team that's waiting to be collected has a notice, and no other turbine has one.
-pub spec fn gives_time_to_pack(notices: Map<Text, Notice>, stops: [Stop], day: Day) -> Bool {
+spec fn gives_time_to_pack(notices: Map<Text, Notice>, stops: [Stop], day: Day) -> Bool {
   (every turbine: Text { notices.has(turbine) == needs_notice(day, turbine) })
     and every turbine, notice in notices { is_fair(notice, turbine, stops, day) }
 }
@@ -213,14 +242,14 @@ spec fn is_fair(notice: Notice, turbine: Text, stops: [Stop], day: Day) -> Bool 
 
 // While anyone is at risk or over hours, no notice leaves a team at work, or has it begin its
 // packing again.
-pub spec fn packs_up_when_late(orders: Orders, day: Day) -> Bool {
+spec fn packs_up_when_late(orders: Orders, day: Day) -> Bool {
   (orders.at_risk.is_empty() and orders.over_hours.is_empty())
     or every turbine, notice in orders.notices { notice.pack_up_at == can_pack_from(day, turbine) }
 }
 
 // Each team is taken to pack up when its latest notice said. Orders that set the clock back may
 // have been given later than they say, so they can only put that off.
-pub spec fn remembers_notices(after: Day, before: Day, notices: Map<Text, Notice>) -> Bool {
+spec fn remembers_notices(after: Day, before: Day, notices: Map<Text, Notice>) -> Bool {
   every turbine: Text {
     if before.turbines.has(turbine) {
       was = told_to_pack_at(before, turbine)
@@ -233,14 +262,14 @@ pub spec fn remembers_notices(after: Day, before: Day, notices: Map<Text, Notice
 }
 
 // The sea is calm from now up to this minute, and isn't known to be calm in it.
-pub spec fn is_window_end(end: Int, day: Day) -> Bool {
+spec fn is_window_end(end: Int, day: Day) -> Bool {
   (end == day.now or (end > day.now and stays_calm(day, end)))
     and not is_calm(day.forecast, day.farm.boat.wave_limit, end)
 }
 
 // Those named as at risk are just those who are on a turbine, or unaccounted for at one, that has
 // no collection that ends in calm seas.
-pub spec fn accounts_for_everyone(names: [Text], stops: [Stop], day: Day) -> Bool {
+spec fn accounts_for_everyone(names: [Text], stops: [Stop], day: Day) -> Bool {
   every technician: Text { names.has(technician) == is_at_risk(technician, stops, day) }
 }
 
@@ -262,7 +291,7 @@ spec fn collects_in_calm(stop: Stop, turbine: Text, day: Day) -> Bool {
 }
 
 // The orders say when the boat is due home, when it'll be there, and for whom that's too late.
-pub spec fn accounts_for_shifts(orders: Orders, day: Day, boat: Point) -> Bool {
+spec fn accounts_for_shifts(orders: Orders, day: Day, boat: Point) -> Bool {
   is_due_home(orders.due_home, day)
     and orders.home_at == reaches_harbor_at(orders.stops, day, boat)
     and names_those_over_hours(orders.over_hours, orders.stops, day, boat)
@@ -278,19 +307,9 @@ pub proof fn a_way_back_raises_no_alarm(names: [Text], stops: [Stop], day: Day, 
 pub fn write_orders(day: Day, boat: Point, plan: Plan, previous: [Task]) -> Orders {
   proved require is_consistent(day), fetches_those_out(plan.stops, day)
 
-  claim result.stops == plan.stops and result.under_way == day.under_way
-  claim is_window_end(result.window_end, day)
-  claim protects_everyone(result.turbines, day)
-  claim lists_head_counts(result.head_counts, day)
-  claim lists_overdue_halts(result, day)
-  claim halts_just_as_needed(result.turbines, result.stops, day)
+  claim result.stops == plan.stops
+  claim are_sound_orders(result, day, boat, previous)
   claim every name: Text { holds_or_restarts(result.turbines.get(name), day, name) }
-  claim stops_unsafe_landing(result.canceled_drop_offs, result.stops, day)
-  claim reports_lost_drop_offs(result.canceled_drop_offs, previous, result.stops, day)
-  claim accounts_for_everyone(result.at_risk, result.stops, day)
-  claim accounts_for_shifts(result, day, boat)
-  claim gives_time_to_pack(result.notices, result.stops, day)
-  claim packs_up_when_late(result, day)
 
   in_danger = at_risk(day, plan.stops)
   kept_late = over_hours(plan.stops, day, boat)
