@@ -22,51 +22,19 @@ import ./rules/weather { SeaState }
 // collection can set its clock back. Any other stop with an earlier time is refused, and a report
 // or an assignment is taken as made at the clock's time.
 pub type Director { day: Day, planned: List<Task> = [] }
-  claim is_consistent(@day)
-  // A job counts as started from when anyone is on its turbine until it's closed.
-  claim every name: Text {
-    if is_manned(@day, name) { is_started(@day, name) != false }
-  }
-  claim every method except [close_job] {
-    every name: Text {
-      if is_half_done(old @day, name) { is_half_done(@day, name) }
-    }
-  }
-  // It never counts as started otherwise, which would keep its turbine halted for nothing.
-  claim every method {
-    every name: Text {
-      if is_half_done(@day, name) { is_half_done(old @day, name) or is_manned(@day, name) }
-    }
-  }
-  // Only the operator marks a job as fit to run, and the calls that are left out say what ends
-  // that.
-  claim every method except [set_fit_to_run, close_job, report_transfer] {
-    every name: Text { is_marked(@day, name) == is_marked(old @day, name) }
-  }
-  // A mark speaks for all of the work that's been done, so nobody is up there to do more.
-  claim every name: Text { not (is_marked(@day, name) and is_manned(@day, name)) }
+  claim holds_between_calls(@day)
   // A refused call changes nothing.
   claim every method {
     if fails { identical(self, old self) }
   }
-  // Nobody's place changes, and nobody is added or lost, except by a reported transfer.
-  claim every method except [report_transfer] { identical(@day.roster, old @day.roster) }
-  // Plans are always judged by the farm, the forecast and the shift ends that the caller gave.
+
+  // What the caller gave: plans are always judged by its farm, its forecast and its shift ends.
   claim every method { identical(@day.farm, old @day.farm) }
   claim every method except [set_forecast] { @day.forecast == old @day.forecast }
   claim every method except [set_shift_end] { identical(@day.shift_ends, old @day.shift_ends) }
-  // The boat is at a stop from when that's cleared until it's reported to have ended.
-  claim every method except [begin_stop, end_stop] {
-    is_same_stop(@day.under_way, old @day.under_way) and @day.landing_team == old @day.landing_team
-  }
-  // No report or assignment cuts into the usual time of that stop.
-  claim every method except [orders, begin_stop] { skips_no_stop_time(@day, old @day) }
-  // A collection remembers when the last person was found to be off, until it ends.
-  claim every method except [end_stop] {
-    is_taking_anyone_off(@day)
-      or @day.waited_until
-        == if is_taking_anyone_off(old @day) { @day.now } else { old @day.waited_until }
-  }
+
+  // People: nobody's place changes, and nobody is added or lost, except by a reported transfer.
+  claim every method except [report_transfer] { identical(@day.roster, old @day.roster) }
   // Only the end of a drop-off calls for a head count, and only a count settles it.
   claim every method except [end_stop, report_head_count] {
     every name: Text {
@@ -83,22 +51,41 @@ pub type Director { day: Day, planned: List<Task> = [] }
       told_to_pack_at(@day, name) == told_to_pack_at(old @day, name)
     }
   }
-  // No report or assignment sets the clock back.
-  claim every method except [orders, begin_stop] {
-    @day.now >= old @day.now and @day.is_set_back == old @day.is_set_back
+
+  // Jobs: one that's started stays so until it's closed.
+  claim every method except [close_job] {
+    every name: Text {
+      if is_half_done(old @day, name) { is_half_done(@day, name) }
+    }
   }
-  // A time in the past never shortens a team's time to pack up.
+  // It's only started by someone being on its turbine, or it would keep that halted for nothing.
   claim every method {
-    if @day.now < old @day.now { hastens_no_packing(@day, old @day) }
+    every name: Text {
+      if is_half_done(@day, name) { is_half_done(old @day, name) or is_manned(@day, name) }
+    }
   }
-  // Nor does it cost a job any work. The calls that are left out give a job a new estimate, or end
-  // it.
-  claim every method except [assign_job, report_progress, request_parts, close_job] {
-    every name: Text { counts_no_work_twice(@day, old @day, name) }
+  // Only the operator marks a job as fit to run, and the calls that are left out say what ends
+  // that.
+  claim every method except [set_fit_to_run, close_job, report_transfer] {
+    every name: Text { is_marked(@day, name) == is_marked(old @day, name) }
+  }
+
+  // Stops: the boat is at one from when that's cleared until it's reported to have ended.
+  claim every method except [begin_stop, end_stop] {
+    is_same_stop(@day.under_way, old @day.under_way) and @day.landing_team == old @day.landing_team
+  }
+  // No report or assignment cuts into the usual time of that stop.
+  claim every method except [orders, begin_stop] { skips_no_stop_time(@day, old @day) }
+  // A collection remembers when the last person was found to be off, until it ends.
+  claim every method except [end_stop] {
+    is_taking_anyone_off(@day)
+      or @day.waited_until
+        == if is_taking_anyone_off(old @day) { @day.now } else { old @day.waited_until }
   }
   // What's canceled is judged against the last orders that were given.
   claim every method except [orders, begin_stop] { @planned == old @planned }
-  // Only a report makes a turbine count as halted.
+
+  // Halts: only a report makes a turbine count as halted.
   claim every method except [report_halted] {
     every name: Text {
       if is_halted(@day, name) { is_halted(old @day, name) }
@@ -117,10 +104,6 @@ pub type Director { day: Day, planned: List<Task> = [] }
       told_to_halt_at(@day, name) == told_to_halt_at(old @day, name)
     }
   }
-  // A turbine that the control room was last told it may start never counts as halted.
-  claim every name: Text {
-    if frees_to_start(last_command(@day, name)) { may_restart(@day, name) }
-  }
   // No order changes whose halt it is.
   claim every method except [report_halted, report_running, close_job] {
     every name: Text {
@@ -136,11 +119,38 @@ pub type Director { day: Day, planned: List<Task> = [] }
         == ((is_new or awaits_visit(old @day, name)) and not is_manned(@day, name))
     }
   }
-  claim every name: Text {
-    if awaits_visit(@day, name) {
-      is_halted_by_others(@day, name) and not is_manned(@day, name)
-    }
+
+  // The clock: no report or assignment sets it back.
+  claim every method except [orders, begin_stop] {
+    @day.now >= old @day.now and @day.is_set_back == old @day.is_set_back
   }
+  // A time before the clock never shortens a team's time to pack up.
+  claim every method {
+    if @day.now < old @day.now { hastens_no_packing(@day, old @day) }
+  }
+  // Nor does it cost a job any work. The calls that are left out give a job a new estimate, or end
+  // it.
+  claim every method except [assign_job, report_progress, request_parts, close_job] {
+    every name: Text { counts_no_work_twice(@day, old @day, name) }
+  }
+
+spec fn holds_between_calls(day: Day) -> Bool {
+  is_consistent(day)
+    // A job counts as started once anyone is on its turbine.
+    and (every name: Text {
+      if is_manned(day, name) { is_started(day, name) != false }
+    })
+    // A mark speaks for all of the work that's been done, so nobody is up there to do more.
+    and (every name: Text { not (is_marked(day, name) and is_manned(day, name)) })
+    // A turbine that the control room was last told it may start never counts as halted.
+    and (every name: Text {
+      if frees_to_start(last_command(day, name)) { may_restart(day, name) }
+    })
+    // Someone else's halt only awaits a visit while nobody is there.
+    and every name: Text {
+      if awaits_visit(day, name) { is_halted_by_others(day, name) and not is_manned(day, name) }
+    }
+}
 
 // Starts with the technicians ashore. Each keeps a seat all day, so there's always room to fetch
 // them all.
@@ -593,15 +603,7 @@ export fn Director.end_stop(edit self, now: Minute) fails Problem {
 }
 
 fn Director.after(take day: Day, orders: Orders) -> Director {
-  proved require is_consistent(day)
-  proved require every name: Text {
-    if is_manned(day, name) { is_started(day, name) != false }
-  }
-
-  proved require every name: Text { not (is_marked(day, name) and is_manned(day, name)) }
-  proved require every name: Text {
-    if awaits_visit(day, name) { is_halted_by_others(day, name) and not is_manned(day, name) }
-  }
+  proved require holds_between_calls(day)
 
   note_orders(edit day, orders)
   Director { day, planned: orders.stops.map(stop => stop.task) }
