@@ -8,13 +8,14 @@ import ./rules/day {
   may_restart, needs_head_count, skips_no_stop_time, team_of, told_to_halt_at, told_to_pack_at,
 }
 import ./rules/farm { Farm, Point }
+import ./rules/halt { frees_to_start }
 import ./rules/orders { Orders, are_sound_orders, note_orders, remembers_orders, write_orders }
 import ./rules/problem { Problem }
 import ./rules/roster { Place, Roster, find_repeat, has_repeat }
 import ./rules/safety { is_safe }
 import ./rules/shifts { brings_everyone_home, is_home_when_due }
 import ./rules/stop { Stop, Task, is_in_place, is_same_stop }
-import ./rules/turbine { Job, Stock, frees_to_start }
+import ./rules/turbine { Job, Stock }
 import ./rules/units { Minute, Minutes }
 import ./rules/weather { SeaState }
 
@@ -147,9 +148,7 @@ spec fn holds_between_calls(day: Day) -> Bool {
       if frees_to_start(last_command(day, name)) { may_restart(day, name) }
     })
     // Someone else's halt only awaits a visit while nobody is there.
-    and every name: Text {
-      if awaits_visit(day, name) { is_halted_by_others(day, name) and not is_manned(day, name) }
-    }
+    and every name: Text { not (awaits_visit(day, name) and is_manned(day, name)) }
 }
 
 // Starts with the technicians ashore. Each keeps a seat all day, so there's always room to fetch
@@ -242,7 +241,7 @@ export fn Director.report_transfer(edit self, now: Minute, technician: Str, from
   @day.note_waiting()
   @day.roster = roster
   @day.unaccounted.retain(lost => lost.technician != technician)
-  if to is :on_turbine(name) { @day.turbines[name].welcome() }
+  if to is :on_turbine(name) { @day.turbines[name].note_step_on() }
   prove skips_no_stop_time(@day, caught_up)
 }
 
@@ -387,9 +386,7 @@ export fn Director.close_job(edit self, turbine: Str) fails Problem {
   }
 
   @day.check_job(turbine)
-  edit state = @day.turbines[turbine]
-  state.job = none
-  if not state.awaits_visit { state.is_halted_by_others = false }
+  @day.turbines[turbine].close_job()
 }
 
 // Records that a turbine has come to a stop. One that was cleared to restart or left to the control
@@ -422,12 +419,7 @@ export fn Director.report_halted(edit self, turbine: Str) fails Problem {
 
   @day.check_turbine(turbine)
   is_manned = @day.roster.is_anyone_on(turbine)
-  edit state = @day.turbines[turbine]
-  state.told_to_halt_at = none
-  if state.rotor != :released { state.rotor = :halted }
-  if state.last_command is not some(:halt | :stay_halted) and not state.is_halted_by_others {
-    (state.is_halted_by_others, state.awaits_visit) = (true, not is_manned)
-  }
+  @day.turbines[turbine].halt.note_halted(is_manned)
 }
 
 // Records that a turbine is turning. They all are at first.
@@ -449,9 +441,7 @@ export fn Director.report_running(edit self, turbine: Str) fails Problem {
   }
 
   @day.check_turbine(turbine)
-  edit state = @day.turbines[turbine]
-  (state.rotor, state.last_command) = (:running, none)
-  (state.is_halted_by_others, state.awaits_visit) = (false, false)
+  @day.turbines[turbine].halt.note_running()
 }
 
 // Replaces the forecast. Any time that it doesn't cover counts as too rough.

@@ -1,10 +1,11 @@
 // Everything that the director knows.
 
 import ./farm { Farm, Point }
+import ./halt { Command }
 import ./problem { Problem }
 import ./roster { Roster }
 import ./stop { Stop, Task, is_in_place, is_same_stop, visits }
-import ./turbine { Command, Job, Turbine }
+import ./turbine { Job, Turbine }
 import ./units { Minute }
 import ./weather { SeaState, window_end }
 
@@ -51,32 +52,32 @@ pub spec fn is_consistent(day: Day) -> Bool {
 }
 
 pub spec fn is_halted(day: Day, turbine: Text) -> Bool {
-  day.turbines.get(turbine)?.rotor == :halted
+  day.turbines.get(turbine)?.halt.rotor == :halted
 }
 
 // The control room has leave to restart the turbine, so it may begin to turn at any moment. Such a
 // turbine never counts as halted.
 pub spec fn may_restart(day: Day, turbine: Text) -> Bool {
-  day.turbines.get(turbine)?.rotor == :released
+  day.turbines.get(turbine)?.halt.rotor == :released
 }
 
 pub spec fn is_halted_by_others(day: Day, turbine: Text) -> Bool {
-  day.turbines.get(turbine)?.is_halted_by_others == true
+  day.turbines.get(turbine)?.halt.owner is some(:others_before_visit | :others_after_visit)
 }
 
 pub spec fn awaits_visit(day: Day, turbine: Text) -> Bool {
-  day.turbines.get(turbine)?.awaits_visit == true
+  day.turbines.get(turbine)?.halt.owner == :others_before_visit
 }
 
 // This is none if the turbine has had no command since it was last reported running.
 pub spec fn last_command(day: Day, turbine: Text) -> Command? {
   state = try day.turbines.get(turbine)
-  state.last_command
+  state.halt.last_command
 }
 
 pub spec fn told_to_halt_at(day: Day, turbine: Text) -> Minute? {
   state = try day.turbines.get(turbine)
-  state.told_to_halt_at
+  state.halt.told_at
 }
 
 pub spec fn is_slow_to_halt(day: Day, turbine: Text) -> Bool {
@@ -241,7 +242,7 @@ pub fn Day.check_drop_off(self, turbine: Str) fails Problem {
   }
 
   @check_job(turbine)
-  if @turbines[turbine].rotor != :halted { fail :not_halted(turbine) }
+  if @turbines[turbine].halt.rotor != :halted { fail :not_halted(turbine) }
   for name in @job(turbine).team {
     place = @roster.places[name]
     if place != :aboard and place != :on_turbine(turbine) { fail :recorded_elsewhere(name, place) }
@@ -264,11 +265,7 @@ spec fn only_time_has_passed(after: Day, before: Day) -> Bool {
     and is_same_stop(after.under_way, before.under_way)
     and (if after.under_way is some(stop) { stop.end == due_to_end_at(stop, after) })
     and every name: Text {
-      after.turbines.get(name)?.rotor == before.turbines.get(name)?.rotor
-        and last_command(after, name) == last_command(before, name)
-        and is_halted_by_others(after, name) == is_halted_by_others(before, name)
-        and told_to_halt_at(after, name) == told_to_halt_at(before, name)
-        and awaits_visit(after, name) == awaits_visit(before, name)
+      identical(after.turbines.get(name)?.halt, before.turbines.get(name)?.halt)
         and told_to_pack_at(after, name) == told_to_pack_at(before, name)
         and is_started(after, name) == is_started(before, name)
         and is_marked(after, name) == is_marked(before, name)
@@ -397,7 +394,7 @@ pub fn Day.may_be_manned(self, turbine: Str) -> Bool {
 
 pub fn Day.is_halt_overdue(self, turbine: Str) -> Bool {
   @turbines.get(turbine) is some(state)
-    and state.told_to_halt_at is some(minute)
+    and state.halt.told_at is some(minute)
     and @now >= minute + @farm.boat.halt_minutes + halt_grace_minutes
 }
 

@@ -6,13 +6,14 @@ import ./day {
   needs_head_count, team_of, told_to_halt_at, told_to_pack_at, work_left,
 }
 import ./farm { Point }
+import ./halt { Command, frees_to_start }
 import ./safety { brings_everyone_back, fetches_those_out, is_safe, stays_calm }
 import ./shifts {
   brings_everyone_home, due_home, home_at, is_due_home, is_home_when_due, names_those_over_hours,
   over_hours, reaches_harbor_at,
 }
 import ./stop { Plan, Stop, Task }
-import ./turbine { Command, Turbine, frees_to_start }
+import ./turbine { Turbine }
 import ./units { Minute }
 import ./weather { is_calm }
 
@@ -127,7 +128,8 @@ spec fn is_called_for(command: Command, turbine: Text, stops: [Stop], day: Day) 
   } else if is_halted_by_others(day, turbine) {
     command == :not_needed
   } else {
-    command == if day.turbines.get(turbine)?.rotor == :running { :keep_running } else { :restart }
+    command
+      == if day.turbines.get(turbine)?.halt.rotor == :running { :keep_running } else { :restart }
   }
 }
 
@@ -416,7 +418,7 @@ fn canceled_drop_offs(day: Day, stops: [Stop], previous: [Task]) -> List<Text> {
 
   if day.under_way is some(stop) and stop.task is :drop_off(turbine) {
     state = day.turbines[turbine]
-    is_ready = state.job is not none and state.rotor == :halted
+    is_ready = state.job is not none and state.halt.rotor == :halted
     has_way_home =
       is_safe(stops, day, stop.position) and is_home_when_due(stops, day, stop.position)
     if not is_ready or not has_way_home { canceled.push(turbine) }
@@ -509,16 +511,7 @@ fn noted(
   now: Minute,
   is_set_back: Bool,
 ) -> Turbine {
-  command = orders.turbines.get(name)
-  turbine.last_command = command
-  if command == :restart or command == :not_needed { turbine.rotor = :released }
-  if command == :halt and turbine.rotor == :released { turbine.rotor = :recalled }
-
-  // One wrong time far in the future mustn't keep a halt from ever being overdue.
-  first_told_at = turbine.told_to_halt_at else now
-  since = if is_set_back { first_told_at } else { min(first_told_at, now) }
-  turbine.told_to_halt_at = if command == :halt { since } else { none }
-
+  turbine.halt.note_command(orders.turbines.get(name), now, is_set_back)
   if orders.notices.get(name) is some(notice) {
     puts_off = turbine.pack_up_at is some(minute) and minute < notice.pack_up_at
     if puts_off or not is_set_back { turbine.pack_up_at = notice.pack_up_at }

@@ -2,16 +2,8 @@
 
 must only panic explicitly
 
+import ./halt { Command, Halt, forbids_turning }
 import ./units { Minute, Minutes }
-
-pub type Rotor =
-  | running
-  | halted
-  // It was cleared to restart or left to the control room, so it may be turning even though that
-  // hasn't been reported.
-  | released
-  // It was released, and has since been told to halt. It's not yet known to have done so.
-  | recalled
 
 pub data Job {
   team: List<Text>,
@@ -30,17 +22,11 @@ pub type Stock = harbor | boat
 
 pub fn Job.needs_parts(self) -> Bool { @has_parts_at_harbor or @has_parts_aboard }
 
+// No earlier mark speaks for what someone who has just stepped on will do.
+fn Job.start_and_unmark(edit self) { (@is_started, @is_fit_to_run) = (true, false) }
+
 pub data Turbine {
-  rotor: Rotor = :running,
-  // Its latest command since it was last reported running.
-  last_command: Command? = none,
-  // When the orders first told it to halt, if it has had no other command and reported no halt
-  // since.
-  told_to_halt_at: Minute? = none,
-  // The director didn't ask for its halt, so it may have a fault.
-  is_halted_by_others: Bool = false,
-  // Nobody has been recorded on it since its halt became someone else's.
-  awaits_visit: Bool = false,
+  halt: Halt = Halt.new(),
   job: Job? = none,
   // When the latest notice told its team to begin packing up.
   pack_up_at: Int? = none,
@@ -48,11 +34,16 @@ pub data Turbine {
   needs_head_count: Bool = false,
 }
 
-// Notes that someone has stepped on. They haven't heard any earlier notice, and no earlier mark
-// speaks for what they'll do.
-pub fn Turbine.welcome(edit self) {
-  (@pack_up_at, @awaits_visit) = (none, false)
-  if edit @job is some(job) { (job.is_started, job.is_fit_to_run) = (true, false) }
+// Someone has stepped on, which starts the job and ends its mark. They haven't heard any notice.
+pub fn Turbine.note_step_on(edit self) {
+  @pack_up_at = none
+  @halt.note_visit()
+  if edit @job is some(job) { job.start_and_unmark() }
+}
+
+pub fn Turbine.close_job(edit self) {
+  @job = none
+  @halt.note_job_closed()
 }
 
 pub fn Turbine.is_packing(self, now: Minute) -> Bool {
@@ -67,26 +58,6 @@ pub fn Turbine.count_work(edit self, from: Minute, until: Minute) {
   }
 }
 
-// What to do with a turbine.
-pub type Command =
-  | keep_running
-  // It may run until this minute, when it'll be told to halt for a drop-off.
-  | halt_at(Int)
-  // Halt it now, and report when it has stopped.
-  | halt
-  | stay_halted
-  // It's clear to restart. Report when it's running.
-  | restart
-  // The director has no need of its halt, but can't say that it's fit to run, since someone else
-  // halted it. The control room decides. Report if it's started.
-  | not_needed
-
-pub spec fn forbids_turning(command: Command) -> Bool { command is :halt | :stay_halted }
-
-pub spec fn frees_to_start(command: Command?) -> Bool {
-  command == :restart or command == :not_needed
-}
-
 // `halt_by` is when it has to halt for a drop-off, if one is planned.
 pub fn Turbine.command(
   self,
@@ -96,18 +67,19 @@ pub fn Turbine.command(
   is_overdue: Bool,
 ) -> Command {
   claim if is_manned or @needs_head_count { forbids_turning(result) }
-  claim if @is_halted_by_others { forbids_turning(result) or result == :not_needed }
+  claim if @halt.owner != :director { forbids_turning(result) or result == :not_needed }
 
   is_unfit = @job is some(job) and job.is_started and not job.is_fit_to_run
-  is_due = halt_by is some(minute) and (minute <= now or @rotor == :halted or @is_halted_by_others)
+  is_due =
+    halt_by is some(minute) and (minute <= now or @halt.rotor == :halted or @halt.is_by_others())
 
   // Any other command would end an overdue halt, and send the boat back to wait for the next one.
   is_awaited = is_overdue and @job is not none
   if is_manned or @needs_head_count or is_unfit or is_due or is_awaited {
-    return if @rotor == :halted { :stay_halted } else { :halt }
+    return if @halt.rotor == :halted { :stay_halted } else { :halt }
   }
 
   if halt_by is some(minute) { return :halt_at(minute) }
-  if @is_halted_by_others { return :not_needed }
-  if @rotor == :running { :keep_running } else { :restart }
+  if @halt.is_by_others() { return :not_needed }
+  if @halt.rotor == :running { :keep_running } else { :restart }
 }

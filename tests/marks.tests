@@ -2,7 +2,7 @@
 
 import /crewboat { Director }
 import /rules/farm { Boat, Farm, Point }
-import /rules/turbine { Command }
+import /rules/halt { Command }
 import /rules/weather { SeaState }
 import ./fixtures { ana_up, at_a1, calm_until, collect_ana, harbor, schedule }
 

@@ -1,5 +1,5 @@
 import /crewboat { Director }
-import /rules/turbine { Command }
+import /rules/halt { Command }
 import ./fixtures {
   all_aboard, ana_up, at_a1, bound_for_a1, calm_until, collect_ana, drop_off_at_a1, harbor,
   job_on_a1, miles_out, schedule,
