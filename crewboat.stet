@@ -4,8 +4,9 @@ import ./planning/planner { choose_plan, is_sound_plan }
 import ./rules/day {
   Day, awaits_visit, counts_no_work_twice, differs_only_in_marks, hastens_no_packing, is_consistent,
   is_half_done, is_halted, is_halted_by_others, is_landing_short, is_manned, is_marked, is_started,
-  is_taking_anyone_off, is_team_at_hand, is_unaccounted_for, is_yet_to_land, last_command,
-  may_restart, needs_head_count, skips_no_stop_time, team_of, told_to_halt_at, told_to_pack_at,
+  empty_since, is_collection_empty, landing_team, is_team_at_hand, is_unaccounted_for,
+  is_yet_to_land, last_command, may_restart, needs_head_count, skips_no_stop_time, team_of,
+  told_to_halt_at, told_to_pack_at,
 }
 import ./rules/farm { Farm, Point }
 import ./rules/halt { frees_to_start }
@@ -73,15 +74,14 @@ pub type Director { day: Day, planned: List<Task> = [] }
 
   // Stops: the boat is at one from when that's cleared until it's reported to have ended.
   claim every method except [begin_stop, end_stop] {
-    is_same_stop(@day.under_way, old @day.under_way) and @day.landing_team == old @day.landing_team
+    is_same_stop(@day.under_way?.stop, (old @day).under_way?.stop)
+      and landing_team(@day) == landing_team(old @day)
   }
   // No report or assignment cuts into the usual time of that stop.
   claim every method except [orders, begin_stop] { skips_no_stop_time(@day, old @day) }
-  // A collection remembers when the last person was found to be off, until it ends.
-  claim every method except [end_stop] {
-    is_taking_anyone_off(@day)
-      or @day.waited_until
-        == if is_taking_anyone_off(old @day) { @day.now } else { old @day.waited_until }
+  // A collection remembers when its turbine was found to be empty, for as long as it stays so.
+  claim every method {
+    if empty_since(@day) is some(minute) { minute == (empty_since(old @day) else @day.now) }
   }
   // What's canceled is judged against the last orders that were given.
   claim every method except [orders, begin_stop] { @planned == old @planned }
@@ -143,6 +143,8 @@ spec fn holds_between_calls(day: Day) -> Bool {
     })
     // A mark speaks for all of the work that's been done, so nobody is up there to do more.
     and (every name: Text { not (is_marked(day, name) and is_manned(day, name)) })
+    // A collection has a time since when it has been empty just if it is.
+    and (empty_since(day) is not none) == is_collection_empty(day)
     // A turbine that the control room was last told it may start never counts as halted.
     and (every name: Text {
       if frees_to_start(last_command(day, name)) { may_restart(day, name) }
@@ -238,10 +240,10 @@ export fn Director.report_transfer(edit self, now: Minute, technician: Str, from
   spec caught_up = @day
   prove skips_no_stop_time(caught_up, old @day)
 
-  @day.note_waiting()
   @day.roster = roster
   @day.unaccounted.retain(lost => lost.technician != technician)
   if to is :on_turbine(name) { @day.turbines[name].note_step_on() }
+  @day.note_who_is_left()
   prove skips_no_stop_time(@day, caught_up)
 }
 
@@ -268,9 +270,9 @@ export fn Director.report_head_count(edit self, turbine: Str, people: Size) fail
   @day.check_turbine(turbine)
   on_record = @day.roster.people_on(turbine).size
   if people != on_record { fail :wrong_head_count(turbine, on_record) }
-  @day.note_waiting()
   @day.turbines[turbine].needs_head_count = false
   @day.unaccounted.retain(lost => lost.turbine != turbine)
+  @day.note_who_is_left()
 }
 
 // Gives a turbine a job, which is `minutes` of work for `team`. If it already has one, this changes
@@ -511,7 +513,8 @@ export fn Director.begin_stop(edit self, now: Minute, task: Task) -> Orders fail
   spec known = (old @day).at(now)
   spec here = task.position(known.farm) else known.farm.harbor
   spec begun = Stop { task, position: here, start: now, end: now + known.farm.boat.stop_minutes }
-  spec during = known.during(begun)
+  spec cleared = if task is :drop_off(name) { team_of(old @day, name) else [] } else { [] }
+  spec during = known.during(begun, cleared)
 
   claim if succeeds { keeps_promises(result, during, here, old self, self) }
 
@@ -525,13 +528,13 @@ export fn Director.begin_stop(edit self, now: Minute, task: Task) -> Orders fail
     is_halted(old @day, name) and is_team_at_hand(old @day, name)
   }
 
-  claim if succeeds and task is :drop_off(name) { team_of(old @day, name) == @day.landing_team }
+  claim if succeeds and task is :drop_off(name) { team_of(old @day, name) == landing_team(@day) }
 
   claim if task is :collect(name) and @day.farm.turbines.has(name) and old @day.under_way is none {
     succeeds
   }
 
-  if @day.under_way is some(stop) { fail :stop_under_way(stop.task) }
+  if @day.under_way?.stop is some(stop) { fail :stop_under_way(stop.task) }
   match task {
     :drop_off(name) => @day.check_drop_off(name)
     :collect(name) => @day.check_turbine(name)
@@ -543,7 +546,8 @@ export fn Director.begin_stop(edit self, now: Minute, task: Task) -> Orders fail
 
   position = task.position(@day.farm) else panic("the turbine has been checked")
   stop = Stop { task, position, start: now, end: now + @day.farm.boat.stop_minutes }
-  var day = @day.at(now).during(stop)
+  team = if task is :drop_off(name) { @day.job(name).team } else { [] }
+  var day = @day.at(now).during(stop, team)
   plan = choose_plan(day, position, @planned)
   if task is not :collect(_) {
     if not is_safe(plan.stops, day, position) { fail :no_time_to_collect }
@@ -551,7 +555,6 @@ export fn Director.begin_stop(edit self, now: Minute, task: Task) -> Orders fail
   }
 
   orders = write_orders(day, position, plan, @planned)
-  day.landing_team = if task is :drop_off(name) { @day.job(name).team } else { [] }
   self = Director.after(day, orders)
   orders
 }
@@ -570,7 +573,7 @@ export fn Director.end_stop(edit self, now: Minute) fails Problem {
 
   claim every who: Text, name: Text {
     is_still_lost =
-      is_unaccounted_for(old @day, who, name) and (old @day).under_way?.task != :collect(name)
+      is_unaccounted_for(old @day, who, name) and (old @day).under_way?.stop.task != :collect(name)
     is_unaccounted_for(@day, who, name) == (is_still_lost or is_yet_to_land(old @day, who, name))
   }
 
@@ -580,16 +583,19 @@ export fn Director.end_stop(edit self, now: Minute) fails Problem {
       == if is_landing_short(old @day, name) { none } else { told_to_pack_at(old @day, name) }
   }
 
-  task = @day.under_way?.task else fail :no_stop_under_way
+  ended = copy @day.under_way else fail :no_stop_under_way
   @day.pass_time(now)
-  if task is :collect(name) { @day.unaccounted.retain(lost => lost.turbine != name) }
-  if task is :drop_off(name) and not @day.roster.has_all_on(name, @day.landing_team) {
+  @day.under_way = none
+  if ended.stop.task is :collect(name) { @day.unaccounted.retain(lost => lost.turbine != name) }
+  if ended.stop.task is :drop_off(name) and not @day.roster.has_all_on(name, ended.landing_team) {
     edit state = @day.turbines[name]
     (state.needs_head_count, state.pack_up_at) = (true, none)
-    @day.unaccounted = @day.unaccounted_after_landing(name)
-  }
+    @day.unaccounted = @day.unaccounted_after_landing(name, ended.landing_team)
 
-  (@day.under_way, @day.landing_team, @day.waited_until) = (none, [], none)
+    // These two steps save the prover a long search.
+    prove every lost in @day.unaccounted { @day.roster.places.has(lost.technician) }
+    prove every lost in @day.unaccounted { needs_head_count(@day, lost.turbine) }
+  }
 }
 
 fn Director.after(take day: Day, orders: Orders) -> Director {

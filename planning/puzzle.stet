@@ -81,7 +81,7 @@ fn site_for(day: Day, turbine: Text, position: Point) -> Site? {
 
   works_from = resumes_at(day, turbine)
   pack_up = day.farm.boat.pack_up_minutes
-  if day.under_way is some(stop) and stop.task == :drop_off(turbine) {
+  if day.under_way?.stop is some(stop) and stop.task == :drop_off(turbine) {
     for name in team { site.people.push_unique(name) }
     site.stay = Stay { ready_at: stop.end + pack_up, works_from }
   } else if day.has_anyone_to_fetch(turbine) and not day.is_doing(:collect(turbine)) {
@@ -105,7 +105,7 @@ fn site_for(day: Day, turbine: Text, position: Point) -> Site? {
 fn resumes_at(day: Day, turbine: Text) -> Int? {
   job = try day.turbines[turbine].job
   if job.has_parts_at_harbor { return none }
-  if day.under_way is some(stop) and stop.task.is_at(turbine) { return stop.end }
+  if day.under_way?.stop is some(stop) and stop.task.is_at(turbine) { return stop.end }
   if job.has_parts_aboard { none } else { day.now }
 }
 

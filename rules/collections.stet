@@ -22,12 +22,12 @@ spec fn is_prompt(stop: Stop, before: Stop?, day: Day, boat: Point) -> Bool {
 
 // Someone may be on the turbine once the stop that's under way has ended.
 spec fn is_waiting(day: Day, turbine: Text) -> Bool {
-  day.under_way?.task == :drop_off(turbine)
-    or (may_hold_anyone(day, turbine) and day.under_way?.task != :collect(turbine))
+  day.under_way?.stop.task == :drop_off(turbine)
+    or (may_hold_anyone(day, turbine) and day.under_way?.stop.task != :collect(turbine))
 }
 
 spec fn packed_at(day: Day, turbine: Text) -> Int {
-  if day.under_way is some(stop) and stop.task == :drop_off(turbine) {
+  if day.under_way?.stop is some(stop) and stop.task == :drop_off(turbine) {
     max(stop.end, day.now) + day.farm.boat.pack_up_minutes
   } else {
     can_pack_from(day, turbine) + day.farm.boat.pack_up_minutes

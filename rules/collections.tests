@@ -1,4 +1,5 @@
 import /tests/fixtures { miles_out, small_farm }
+import ./day { UnderWay }
 import ./roster { Roster }
 
 // At minute 30, Ana is on A and Ben is on C.
@@ -27,6 +28,6 @@ test "an order that's wrong still has each team collected once" {
 
 test "a team that's being dropped off is collected too" {
   landing = Stop { task: :drop_off("B"), position: miles_out(7), start: 25, end: 35 }
-  expect schedule(["B"], Day { ..two_teams_out(), under_way: landing })
+  expect schedule(["B"], Day { ..two_teams_out(), under_way: UnderWay { stop: landing } })
     == ["55 collect from B", "75 collect from A", "105 collect from C"]
 }

@@ -23,13 +23,18 @@ pub data Day {
   forecast: List<SeaState> = [],
   // When each technician's shift ends, for those who have one.
   shift_ends: Map<Text, Minute> = Map(),
-  // The stop that the boat has begun and not yet ended.
-  under_way: Stop? = none,
+  under_way: UnderWay? = none,
+  unaccounted: List<Unaccounted> = [],
+}
+
+// The stop that the boat has begun and not yet ended.
+pub data UnderWay {
+  stop: Stop,
   // The team that it was cleared for, if it's a drop-off. The job's team may have changed since.
   landing_team: List<Text> = [],
-  // If it's a collection that has taken everyone off, this is when the last of them was reported.
-  waited_until: Minute? = none,
-  unaccounted: List<Unaccounted> = [],
+  // If it's a collection with nobody left to fetch, this is when the last person was found to be
+  // off, or when it began if nobody has been there.
+  empty_since: Minute? = none,
 }
 
 // Someone who was cleared for a drop-off, and wasn't recorded on the turbine when it ended. They
@@ -43,9 +48,10 @@ pub spec fn is_consistent(day: Day) -> Bool {
     and every name: Text {
       if is_occupied(day, name) { day.turbines.has(name) }
     }
-    and (if day.under_way is some(stop) { is_in_place(stop, day.farm) })
-    and (day.under_way is not none or day.waited_until is none)
-    and (every name in day.landing_team { day.roster.places.has(name) })
+    and (if day.under_way is some(under_way) {
+      is_in_place(under_way.stop, day.farm)
+        and every name in under_way.landing_team { day.roster.places.has(name) }
+    })
     and every lost in day.unaccounted {
       day.roster.places.has(lost.technician) and needs_head_count(day, lost.turbine)
     }
@@ -102,26 +108,37 @@ pub spec fn needs_head_count(day: Day, turbine: Text) -> Bool {
   day.turbines.get(turbine)?.needs_head_count == true
 }
 
+pub spec fn landing_team(day: Day) -> [Text] {
+  under_way = day.under_way else return []
+  under_way.landing_team
+}
+
 // The technician was cleared for a drop-off that's under way at the turbine, and isn't recorded
 // there.
 pub spec fn is_yet_to_land(day: Day, technician: Text, turbine: Text) -> Bool {
-  day.under_way?.task == :drop_off(turbine)
-    and day.landing_team.has(technician)
+  day.under_way?.stop.task == :drop_off(turbine)
+    and landing_team(day).has(technician)
     and day.roster.places.get(technician) != :on_turbine(turbine)
 }
 
 pub spec fn is_landing_short(day: Day, turbine: Text) -> Bool {
-  any name in day.landing_team { is_yet_to_land(day, name, turbine) }
+  any name in landing_team(day) { is_yet_to_land(day, name, turbine) }
 }
 
-// A collection is under way, and someone may still be on its turbine.
-pub spec fn is_taking_anyone_off(day: Day) -> Bool {
-  day.under_way?.task is some(:collect(turbine)) and may_hold_anyone(day, turbine)
+// A collection is under way, and there's nobody left on its turbine.
+pub spec fn is_collection_empty(day: Day) -> Bool {
+  day.under_way?.stop.task is some(:collect(turbine)) and not may_hold_anyone(day, turbine)
+}
+
+// This is none unless a collection is under way with nobody left to fetch.
+pub spec fn empty_since(day: Day) -> Minute? {
+  under_way = try day.under_way
+  under_way.empty_since
 }
 
 // Someone is on the turbine, or the boat is at its ladder.
 pub spec fn is_occupied(day: Day, turbine: Text) -> Bool {
-  is_manned(day, turbine) or (day.under_way is some(stop) and visits(stop.task, turbine))
+  is_manned(day, turbine) or (day.under_way?.stop is some(stop) and visits(stop.task, turbine))
 }
 
 // The turbine has an open job that someone has been up for.
@@ -204,7 +221,7 @@ spec fn due_to_end_at(stop: Stop, day: Day) -> Int {
   began_at = min(stop.start, day.now)
   ready_at = if stop.task is :collect(turbine) {
     packed_at = can_pack_from(day, turbine) + day.farm.boat.pack_up_minutes
-    off_at = min(day.waited_until else began_at, day.now)
+    off_at = min(empty_since(day) else began_at, day.now)
     max(began_at, if may_hold_anyone(day, turbine) { packed_at } else { min(packed_at, off_at) })
   } else {
     began_at
@@ -216,8 +233,8 @@ spec fn due_to_end_at(stop: Stop, day: Day) -> Int {
 // The stop under way isn't expected to end any sooner than it was, unless all of its usual time is
 // still to come. Otherwise an alarm could stop while nothing has got better.
 pub spec fn skips_no_stop_time(after: Day, before: Day) -> Bool {
-  was = before.under_way else return true
-  stop = after.under_way else return true
+  was = before.under_way?.stop else return true
+  stop = after.under_way?.stop else return true
   due_to_end_at(stop, after)
     >= min(due_to_end_at(was, before), after.now + after.farm.boat.stop_minutes)
 }
@@ -262,8 +279,10 @@ spec fn only_time_has_passed(after: Day, before: Day) -> Bool {
     turbines: after.turbines,
     under_way: after.under_way,
   })
-    and is_same_stop(after.under_way, before.under_way)
-    and (if after.under_way is some(stop) { stop.end == due_to_end_at(stop, after) })
+    and is_same_stop(after.under_way?.stop, before.under_way?.stop)
+    and landing_team(after) == landing_team(before)
+    and empty_since(after) == empty_since(before)
+    and (if after.under_way?.stop is some(stop) { stop.end == due_to_end_at(stop, after) })
     and every name: Text {
       identical(after.turbines.get(name)?.halt, before.turbines.get(name)?.halt)
         and told_to_pack_at(after, name) == told_to_pack_at(before, name)
@@ -295,7 +314,7 @@ pub fn Day.pass_time(edit self, time: Minute) {
   }
 
   // No earlier time, right or wrong, holds the boat for longer than a whole stop could take.
-  claim if @under_way is some(stop) {
+  claim if @under_way?.stop is some(stop) {
     stop.end <= @now + @farm.boat.pack_up_minutes + @farm.boat.stop_minutes
   }
 
@@ -303,14 +322,15 @@ pub fn Day.pass_time(edit self, time: Minute) {
   for name, edit turbine in @turbines {
     invariant every other: Text { is_started(self, other) == is_started(old self, other) }
 
-    is_interrupted = @under_way is some(stop) and stop.task.is_at(name)
+    is_interrupted = @under_way?.stop is some(stop) and stop.task.is_at(name)
     has_team = @roster.has_any_on(name, turbine.job?.team else [])
     if has_team and not is_interrupted and not @is_set_back { turbine.count_work(@now, now) }
   }
 
   @now = now
   waits_until = @collection_waits_until()
-  if edit @under_way is some(stop) {
+  if edit @under_way is some(under_way) {
+    edit stop = under_way.stop
     began_at = min(stop.start, now)
     ready_at = max(began_at, waits_until else began_at)
     stop.end = max(ready_at + @farm.boat.stop_minutes, now)
@@ -319,17 +339,21 @@ pub fn Day.pass_time(edit self, time: Minute) {
 
 // Returns when the collection under way stops waiting for its team, if it has had one to wait for.
 fn Day.collection_waits_until(self) -> Int? {
-  :collect(turbine) = try @under_way?.task else return none
+  under_way = try @under_way
+  :collect(turbine) = under_way.stop.task else return none
   packed_at = @packing_from(turbine) + @farm.boat.pack_up_minutes
   if @has_anyone_to_fetch(turbine) { return packed_at }
 
   // They're off by now, even if the clock has since been set back.
-  min(packed_at, min(try @waited_until, @now))
+  min(packed_at, min(try under_way.empty_since, @now))
 }
 
-// Call this before recording anything that could show the last person to be off a turbine.
-pub fn Day.note_waiting(edit self) {
-  if @being_collected() is not none { @waited_until = @now }
+// Brings a collection's `empty_since` up to date with who may be on its turbine.
+pub fn Day.note_who_is_left(edit self) {
+  is_empty = @under_way?.stop.task is some(:collect(turbine)) and not @has_anyone_to_fetch(turbine)
+  if edit @under_way is some(under_way) {
+    under_way.empty_since = if is_empty { under_way.empty_since else @now } else { none }
+  }
 }
 
 // Returns a copy whose clock shows `now`, to write orders from. This may set the clock back, or
@@ -345,30 +369,35 @@ pub fn Day.at(self, now: Minute) -> Day {
   day
 }
 
-// Returns a copy with `stop` under way, and its end put back for any packing up.
-pub fn Day.during(self, stop: Stop) -> Day {
-  claim only_time_has_passed(result, Day { ..self, under_way: stop })
+// Returns a copy in which `stop` has just begun, with its end put back for any packing up. `team`
+// is those who are cleared to land at it.
+pub fn Day.during(self, stop: Stop, team: [Text]) -> Day {
+  claim only_time_has_passed(result, Day { ..self, under_way: result.under_way })
+  claim is_same_stop(result.under_way?.stop, stop) and landing_team(result) == team
   claim result.now == @now and result.is_set_back == @is_set_back
   claim every name: Text { counts_no_work_twice(result, self, name) }
 
-  var day = Day { ..self, under_way: stop }
+  var day = Day { ..self, under_way: UnderWay { stop, landing_team: copy team } }
+  day.note_who_is_left()
   day.pass_time(@now)
   day
 }
 
-pub fn Day.is_doing(self, task: Task) -> Bool { @under_way is some(stop) and stop.task == task }
+pub fn Day.is_doing(self, task: Task) -> Bool {
+  @under_way?.stop is some(stop) and stop.task == task
+}
 
-// Returns who is unaccounted for if the drop-off that's under way at the turbine ends now.
-pub fn Day.unaccounted_after_landing(self, turbine: Text) -> List<Unaccounted> {
+// Returns who is unaccounted for if the team's drop-off at the turbine ends now.
+pub fn Day.unaccounted_after_landing(self, turbine: Text, team: [Text]) -> List<Unaccounted> {
   claim every lost: Unaccounted {
     is_new = lost.turbine == turbine
-      and @landing_team.has(lost.technician)
+      and team.has(lost.technician)
       and @roster.places.get(lost.technician) != :on_turbine(turbine)
     result.has(lost) == (is_new or @unaccounted.has(lost))
   }
 
   var everyone = copy @unaccounted
-  for technician in @landing_team {
+  for technician in team {
     if @roster.places.get(technician) != :on_turbine(turbine) {
       everyone.push_unique(Unaccounted { technician, turbine })
     }
@@ -383,13 +412,13 @@ pub fn Day.has_anyone_to_fetch(self, turbine: Str) -> Bool {
 
 // Returns the turbine that the boat is collecting from, if anyone may still be on it.
 pub fn Day.being_collected(self) -> Text? {
-  :collect(turbine) = try @under_way?.task else return none
+  :collect(turbine) = try @under_way?.stop.task else return none
   if @has_anyone_to_fetch(turbine) { copy turbine } else { none }
 }
 
 // Someone is on the turbine, or could be on its ladder without that having been reported yet.
 pub fn Day.may_be_manned(self, turbine: Str) -> Bool {
-  @roster.is_anyone_on(turbine) or (@under_way is some(stop) and stop.task.is_at(turbine))
+  @roster.is_anyone_on(turbine) or (@under_way?.stop is some(stop) and stop.task.is_at(turbine))
 }
 
 pub fn Day.is_halt_overdue(self, turbine: Str) -> Bool {
@@ -402,7 +431,11 @@ pub fn Day.window_end(self) -> Minute { window_end(@forecast, @farm.boat.wave_li
 
 // Returns where and when the boat is next free to sail, if it's now at `position`.
 pub fn Day.departure(self, position: Point) -> (Point, Int) {
-  if @under_way is some(stop) { (stop.position, max(stop.end, @now)) } else { (position, @now) }
+  if @under_way?.stop is some(stop) {
+    (stop.position, max(stop.end, @now))
+  } else {
+    (position, @now)
+  }
 }
 
 // Returns when the team on a turbine began to pack up, or else the soonest that it could.

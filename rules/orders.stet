@@ -57,7 +57,7 @@ pub data Notice { pack_up_at: Int, collect_at: Int }
 // All that's promised of what the orders say, given their stops. `previous` is the tasks of the
 // last orders.
 pub spec fn are_sound_orders(orders: Orders, day: Day, boat: Point, previous: [Task]) -> Bool {
-  orders.under_way == day.under_way
+  orders.under_way == day.under_way?.stop
     // Turbines
     and protects_everyone(orders.turbines, day)
     and halts_just_as_needed(orders.turbines, orders.stops, day)
@@ -183,7 +183,7 @@ spec fn holds_or_restarts(command: Command?, day: Day, turbine: Text) -> Bool {
 // A drop-off that's under way is called off unless it has an open job, a halted turbine and a way
 // home.
 spec fn stops_unsafe_landing(canceled: [Text], stops: [Stop], day: Day) -> Bool {
-  stop = day.under_way else return true
+  stop = day.under_way?.stop else return true
   :drop_off(turbine) = stop.task else return true
   may_go_on = team_of(day, turbine) is not none
     and is_halted(day, turbine)
@@ -200,7 +200,7 @@ spec fn reports_lost_drop_offs(
   day: Day,
 ) -> Bool {
   every turbine: Text {
-    if day.under_way?.task != :drop_off(turbine) {
+    if day.under_way?.stop.task != :drop_off(turbine) {
       is_planned = any stop in stops { stop.task == :drop_off(turbine) }
       canceled.has(turbine)
         == (previous.has(:drop_off(turbine)) and not is_planned and not has_landed(day, turbine))
@@ -212,7 +212,7 @@ spec fn reports_lost_drop_offs(
 spec fn has_landed(day: Day, turbine: Text) -> Bool {
   state = day.turbines.get(turbine) else return false
   job = state.job else return false
-  day.under_way?.task != :collect(turbine)
+  day.under_way?.stop.task != :collect(turbine)
     and every name in job.team { day.roster.places.get(name) == :on_turbine(turbine) }
 }
 
@@ -225,13 +225,14 @@ spec fn gives_time_to_pack(notices: Map<Text, Notice>, stops: [Stop], day: Day) 
 // A team is waiting until the boat has come for it and it has had its time to pack up.
 spec fn needs_notice(day: Day, turbine: Text) -> Bool {
   has_packed = can_pack_from(day, turbine) + day.farm.boat.pack_up_minutes <= day.now
-  may_hold_anyone(day, turbine) and not (has_packed and day.under_way?.task == :collect(turbine))
+  may_hold_anyone(day, turbine)
+    and not (has_packed and day.under_way?.stop.task == :collect(turbine))
 }
 
 // The notice gives the time of the team's next collection, and all its time to pack up before that.
 // It doesn't count on any packing that the team hasn't been told to do.
 spec fn is_fair(notice: Notice, turbine: Text, stops: [Stop], day: Day) -> Bool {
-  is_next = if day.under_way?.task == :collect(turbine) {
+  is_next = if day.under_way?.stop.task == :collect(turbine) {
     notice.collect_at == can_pack_from(day, turbine) + day.farm.boat.pack_up_minutes
   } else {
     stops.first_where(stop => stop.task == :collect(turbine))?.start == notice.collect_at
@@ -284,7 +285,7 @@ spec fn is_at_risk(technician: Text, stops: [Stop], day: Day) -> Bool {
 }
 
 spec fn is_cut_off(turbine: Text, stops: [Stop], day: Day) -> Bool {
-  not (day.under_way is some(stop) and collects_in_calm(stop, turbine, day))
+  not (day.under_way?.stop is some(stop) and collects_in_calm(stop, turbine, day))
     and not any stop in stops { collects_in_calm(stop, turbine, day) }
 }
 
@@ -317,7 +318,7 @@ pub fn write_orders(day: Day, boat: Point, plan: Plan, previous: [Task]) -> Orde
   kept_late = over_hours(plan.stops, day, boat)
   turbines = commands(day, plan.stops)
   Orders {
-    under_way: day.under_way,
+    under_way: day.under_way?.stop,
     stops: plan.stops,
     turbines,
     head_counts: head_counts(day),
@@ -382,7 +383,7 @@ fn notices(day: Day, plan: Plan, is_late: Bool) -> Map<Text, Notice> {
 
   for at, stop in plan.stops {
     invariant every name: Text {
-      is_seen = day.under_way?.task == :collect(name)
+      is_seen = day.under_way?.stop.task == :collect(name)
         or any i in 0..at { plan.stops[i].task == :collect(name) }
       by_turbine.has(name) == (needs_notice(day, name) and is_seen)
     }
@@ -416,7 +417,7 @@ fn canceled_drop_offs(day: Day, stops: [Stop], previous: [Task]) -> List<Text> {
     if is_done or stops.any(stop => stop.task == task) { none } else { copy turbine }
   })
 
-  if day.under_way is some(stop) and stop.task is :drop_off(turbine) {
+  if day.under_way?.stop is some(stop) and stop.task is :drop_off(turbine) {
     state = day.turbines[turbine]
     is_ready = state.job is not none and state.halt.rotor == :halted
     has_way_home =
@@ -454,7 +455,7 @@ fn at_risk(day: Day, stops: [Stop]) -> List<Text> {
 }
 
 fn misses_window(turbine: Text, stops: [Stop], day: Day, window_end: Minute) -> Bool {
-  is_leaving = day.under_way is some(stop) and collects_by(stop, turbine, window_end)
+  is_leaving = day.under_way?.stop is some(stop) and collects_by(stop, turbine, window_end)
   is_due = is_leaving or stops.any(stop => collects_by(stop, turbine, window_end))
   window_end == day.now or not is_due
 }

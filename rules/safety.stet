@@ -14,7 +14,7 @@ import ./weather { is_calm }
 pub spec fn brings_everyone_back(plan: [Stop], day: Day, boat: Point) -> Bool {
   fetches_everyone(plan, day, boat)
     and (every stop in plan { has_margin(stop, day) })
-    and (if day.under_way is some(stop) { has_margin(stop, day) })
+    and (if day.under_way?.stop is some(stop) { has_margin(stop, day) })
 }
 
 // A boat that's now at `boat` can make these stops, and they collect everyone who may be on a
@@ -26,7 +26,7 @@ pub spec fn fetches_everyone(plan: [Stop], day: Day, boat: Point) -> Bool {
 }
 
 spec fn undoes_drop_offs(plan: [Stop], day: Day) -> Bool {
-  (if day.under_way is some(stop) { is_undone_by(stop, plan, day) })
+  (if day.under_way?.stop is some(stop) { is_undone_by(stop, plan, day) })
     and every at in 0..plan.size { is_undone_by(plan[at], plan[at + 1..], day) }
 }
 
@@ -60,7 +60,7 @@ spec fn is_reachable(plan: [Stop], at: Int, day: Day, boat: Point) -> Bool {
 pub spec fn soonest_arrival(to: Point, before: Stop?, day: Day, boat: Point) -> Int {
   if before is some(stop) {
     stop.end + day.farm.boat.sailing_minutes(stop.position, to)
-  } else if day.under_way is some(stop) {
+  } else if day.under_way?.stop is some(stop) {
     max(stop.end, day.now) + day.farm.boat.sailing_minutes(stop.position, to)
   } else {
     day.now + day.farm.boat.sailing_minutes(boat, to)
@@ -73,7 +73,7 @@ spec fn is_undone_by(stop: Stop, later: [Stop], day: Day) -> Bool {
 }
 
 spec fn is_fetched(turbine: Text, plan: [Stop], day: Day) -> Bool {
-  (day.under_way is some(stop) and stop.task == :collect(turbine))
+  (day.under_way?.stop is some(stop) and stop.task == :collect(turbine))
     or collects(plan, turbine, can_pack_from(day, turbine), day)
 }
 
@@ -112,10 +112,10 @@ fn can_sail(plan: [Stop], day: Day, boat: Point) -> Bool {
 fn fits_window(plan: [Stop], day: Day) -> Bool {
   claim result
     == ((every stop in plan { has_margin(stop, day) })
-      and (if day.under_way is some(stop) { has_margin(stop, day) }))
+      and (if day.under_way?.stop is some(stop) { has_margin(stop, day) }))
 
   window_end = day.window_end()
-  if day.under_way is some(stop) and is_late(stop, day, window_end) { return false }
+  if day.under_way?.stop is some(stop) and is_late(stop, day, window_end) { return false }
   not plan.any(stop => is_late(stop, day, window_end))
 }
 
@@ -127,7 +127,7 @@ fn is_late(stop: Stop, day: Day, window_end: Minute) -> Bool {
 fn leaves_nobody(plan: [Stop], day: Day) -> Bool {
   claim result == (undoes_drop_offs(plan, day) and fetches_those_out(plan, day))
 
-  if day.under_way is some(stop) and strands_team(stop, plan, day) { return false }
+  if day.under_way?.stop is some(stop) and strands_team(stop, plan, day) { return false }
   for at, stop in plan {
     if strands_team(stop, plan[at + 1..], day) { return false }
   }
@@ -140,7 +140,7 @@ fn leaves_nobody(plan: [Stop], day: Day) -> Bool {
 }
 
 fn fetches_from(turbine: Text, plan: [Stop], day: Day) -> Bool {
-  day.under_way?.task == :collect(turbine)
+  day.under_way?.stop.task == :collect(turbine)
     or has_collection(plan, turbine, day.packing_from(turbine), day)
 }
 

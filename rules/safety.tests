@@ -1,5 +1,5 @@
 import /tests/fixtures { miles_out, small_farm }
-import ./day { Unaccounted }
+import ./day { Unaccounted, UnderWay }
 import ./roster { Roster }
 import ./stop { Task }
 import ./weather { SeaState }
@@ -16,6 +16,10 @@ fn ana_on_b() -> Day {
 fn stop(task: Task, start: Int) -> Stop {
   position = task.position(small_farm()) else panic("the tests use known turbines")
   Stop { task, position, start, end: start + 10 }
+}
+
+fn during_stop(task: Task, start: Int) -> Day {
+  Day { ..ana_on_b(), under_way: UnderWay { stop: stop(task, start) } }
 }
 
 test "a plan may use every minute up to the margin, and no more" {
@@ -57,21 +61,21 @@ test "a later collection doesn't make up for one that comes too soon" {
 }
 
 test "the boat sets off from the stop that's under way, once that has ended" {
-  day = Day { ..ana_on_b(), under_way: stop(:load_parts, 0) }
+  day = during_stop(:load_parts, 0)
   expect not is_safe([stop(:collect("B"), 79)], day, at_a)
   expect is_safe([stop(:collect("B"), 80)], day, at_a)
 }
 
 test "the stop that's under way counts" {
-  expect is_safe([], Day { ..ana_on_b(), under_way: stop(:collect("B"), 0) }, at_a)
+  expect is_safe([], during_stop(:collect("B"), 0), at_a)
 
-  landing = Day { ..ana_on_b(), under_way: stop(:drop_off("A"), 0) }
+  landing = during_stop(:drop_off("A"), 0)
   expect not is_safe([stop(:collect("B"), 20)], landing, at_a)
   expect is_safe([stop(:collect("B"), 20), stop(:collect("A"), 40)], landing, at_a)
 }
 
 test "a stop that has overrun into rough seas is unsafe, even with no margin" {
-  var day = Day { ..ana_on_b(), under_way: stop(:collect("B"), 110) }
+  var day = during_stop(:collect("B"), 110)
   day.turbines["B"].pack_up_at = 90
   day.farm.boat.margin_minutes = 0
   expect is_safe([], day.at(129), at_a)
