@@ -1,13 +1,7 @@
 // Directs a boat that leaves technicians on offshore wind turbines and fetches them again.
 
 import ./planning/planner { choose_plan, is_sound_plan }
-import ./rules/day {
-  Day, awaits_visit, counts_no_work_twice, differs_only_in_marks, hastens_no_packing, is_consistent,
-  is_half_done, is_halted, is_halted_by_others, is_landing_short, is_manned, is_marked, is_started,
-  empty_since, is_collection_empty, landing_team, is_team_at_hand, is_unaccounted_for,
-  is_yet_to_land, last_command, may_restart, needs_head_count, skips_no_stop_time, team_of,
-  told_to_halt_at, told_to_pack_at,
-}
+import ./rules/day { Day }
 import ./rules/farm { Farm, Point }
 import ./rules/halt { frees_to_start }
 import ./rules/orders { Orders, are_sound_orders, note_orders, remembers_orders, write_orders }
@@ -16,6 +10,13 @@ import ./rules/roster { Place, Roster, find_repeat, has_repeat }
 import ./rules/safety { is_safe }
 import ./rules/shifts { brings_everyone_home, is_home_when_due }
 import ./rules/stop { Stop, Task, is_in_place, is_same_stop }
+import ./rules/terms {
+  awaits_visit, counts_no_work_twice, differs_only_in_marks, empty_since, hastens_no_packing,
+  is_collection_empty, is_consistent, is_half_done, is_halted, is_halted_by_others,
+  is_landing_short, is_manned, is_marked, is_started, is_team_at_hand, is_unaccounted_for,
+  is_yet_to_land, landing_team, last_command, may_restart, needs_head_count, skips_no_stop_time,
+  team_of, told_to_halt_at, told_to_pack_at,
+}
 import ./rules/turbine { Job, Stock }
 import ./rules/units { Minute, Minutes }
 import ./rules/weather { SeaState }

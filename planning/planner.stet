@@ -1,13 +1,14 @@
 // Chooses the boat's stops.
 
 import /rules/collections { collect_in_order, loses_no_time }
-import /rules/day { Day, is_consistent }
+import /rules/day { Day }
 import /rules/farm { Point }
 import /rules/safety {
   avoids_overdue_halts, awaits_overdue_halt, brings_everyone_back, fetches_everyone, is_safe,
 }
 import /rules/shifts { brings_everyone_home, is_home_when_due }
 import /rules/stop { Plan, Stop, Task }
+import /rules/terms { is_consistent }
 import ./puzzle { Puzzle }
 import ./recall { recall_order }
 import ./search { add_work, without_needless_load }

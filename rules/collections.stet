@@ -1,9 +1,10 @@
 // Times the collections when there's no time to lose. The planner only chooses their order.
 
-import ./day { Day, can_pack_from, is_consistent, may_hold_anyone }
+import ./day { Day }
 import ./farm { Point }
 import ./safety { fetches_everyone, soonest_arrival }
 import ./stop { Stop, is_in_place }
+import ./terms { can_pack_from, is_consistent, may_hold_anyone }
 
 // The boat does nothing but collect those who are out, once each, and only waits for packing up.
 pub spec fn loses_no_time(plan: [Stop], day: Day, boat: Point) -> Bool {

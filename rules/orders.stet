@@ -1,10 +1,6 @@
 // What the director tells the boat, the teams and the control room.
 
-import ./day {
-  Day, awaits_visit, can_pack_from, is_consistent, is_half_done, is_halted, is_halted_by_others,
-  is_marked, is_occupied, is_slow_to_halt, is_started, last_command, may_hold_anyone, may_restart,
-  needs_head_count, team_of, told_to_halt_at, told_to_pack_at, work_left,
-}
+import ./day { Day }
 import ./farm { Point }
 import ./halt { Command, frees_to_start }
 import ./safety { brings_everyone_back, fetches_those_out, is_safe, stays_calm }
@@ -13,6 +9,11 @@ import ./shifts {
   over_hours, reaches_harbor_at,
 }
 import ./stop { Plan, Stop, Task }
+import ./terms {
+  awaits_visit, can_pack_from, is_consistent, is_half_done, is_halted, is_halted_by_others,
+  is_marked, is_occupied, is_slow_to_halt, is_started, last_command, may_hold_anyone, may_restart,
+  needs_head_count, team_of, told_to_halt_at, told_to_pack_at, work_left,
+}
 import ./turbine { Turbine }
 import ./units { Minute }
 import ./weather { is_calm }

@@ -4,9 +4,10 @@
 // The spec functions look things up for themselves. If they called the same helpers as the check,
 // a slip in one would change both, and the proof would still pass.
 
-import ./day { Day, can_pack_from, is_slow_to_halt }
+import ./day { Day }
 import ./farm { Point }
 import ./stop { Stop, is_in_place }
+import ./terms { can_pack_from, is_slow_to_halt }
 import ./units { Minute }
 import ./weather { is_calm }
 
