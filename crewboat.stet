@@ -11,8 +11,8 @@ import ./rules/safety { is_safe }
 import ./rules/shifts { brings_everyone_home, is_home_when_due }
 import ./rules/stop { Stop, Task, is_in_place, is_same_stop }
 import ./rules/terms {
-  awaits_visit, counts_no_work_twice, differs_only_in_marks, empty_since, hastens_no_packing,
-  is_collection_empty, is_consistent, is_half_done, is_halted, is_halted_by_others,
+  awaits_visit, counts_no_work_twice, differs_only_in_marks, empty_since, has_started_job,
+  hastens_no_packing, is_collection_empty, is_consistent, is_halted, is_halted_by_others,
   is_landing_short, is_manned, is_marked, is_started, is_team_at_hand, is_unaccounted_for,
   is_yet_to_land, landing_team, last_command, may_restart, needs_head_count, skips_no_stop_time,
   team_of, told_to_halt_at, told_to_pack_at,
@@ -58,13 +58,13 @@ pub type Director { day: Day, planned: List<Task> = [] }
   // Jobs: one that's started stays so until it's closed.
   claim every method except [close_job] {
     every name: Text {
-      if is_half_done(old @day, name) { is_half_done(@day, name) }
+      if has_started_job(old @day, name) { has_started_job(@day, name) }
     }
   }
   // It's only started by someone being on its turbine, or it would keep that halted for nothing.
   claim every method {
     every name: Text {
-      if is_half_done(@day, name) { is_half_done(old @day, name) or is_manned(@day, name) }
+      if has_started_job(@day, name) { has_started_job(old @day, name) or is_manned(@day, name) }
     }
   }
   // Only the operator marks a job as fit to run, and the calls that are left out say what ends
@@ -292,7 +292,7 @@ export fn Director.assign_job(edit self, now: Minute, turbine: Str, team: [Text]
   }
 
   @day.pass_time(now)
-  is_manned = @day.roster.is_anyone_on(turbine)
+  is_manned = @day.is_manned(turbine)
   edit state = @day.turbines[turbine]
   var job = state.job else Job { team: [], minutes_left: 0, is_started: is_manned }
   (job.team, job.minutes_left) = (copy team, minutes)
@@ -367,7 +367,7 @@ export fn Director.set_fit_to_run(edit self, turbine: Str, is_fit: Bool) fails P
   claim differs_only_in_marks(@day, old @day)
 
   @day.check_job(turbine)
-  if is_fit and @day.roster.is_anyone_on(turbine) { fail :still_manned(turbine) }
+  if is_fit and @day.is_manned(turbine) { fail :still_manned(turbine) }
   @day.job(turbine).is_fit_to_run = is_fit
 }
 
@@ -421,7 +421,7 @@ export fn Director.report_halted(edit self, turbine: Str) fails Problem {
   }
 
   @day.check_turbine(turbine)
-  is_manned = @day.roster.is_anyone_on(turbine)
+  is_manned = @day.is_manned(turbine)
   @day.turbines[turbine].halt.note_halted(is_manned)
 }
 

@@ -86,11 +86,11 @@ fn best_with_work(puzzle: Puzzle, previous: [Step], collections: Timetable) -> T
 
 // Times the best order in which to collect those who are out, with no other stops.
 fn recall(puzzle: Puzzle, previous: [Step]) -> Timetable {
-  manned = previous
-    .filter(step => step.action == :collect and puzzle.sites[step.place].is_manned())
+  to_collect = previous
+    .filter(step => step.action == :collect and puzzle.sites[step.place].awaits_collection())
     .map(step => step.place)
 
-  route = recall_order(puzzle, manned).map(place => Step { action: :collect, place })
+  route = recall_order(puzzle, to_collect).map(place => Step { action: :collect, place })
   time_route(puzzle, route) else panic("those who are out can be collected in any order")
 }
 
@@ -101,10 +101,11 @@ fn carry_over(puzzle: Puzzle, previous: [Task]) -> List<Step> {
     step = step_for(puzzle, task) else continue
     applies = match step.action {
       :load => true
-      :drop_off => not puzzle.sites[step.place].is_manned()
+      :drop_off => not puzzle.sites[step.place].awaits_collection()
       :deliver => puzzle.sites[step.place].needs_delivery()
       :collect => {
-        puzzle.sites[step.place].is_manned() or route.has(Step { ..step, action: :drop_off })
+        puzzle.sites[step.place].awaits_collection()
+          or route.has(Step { ..step, action: :drop_off })
       }
     }
 
@@ -112,7 +113,7 @@ fn carry_over(puzzle: Puzzle, previous: [Task]) -> List<Step> {
   }
 
   for place, site in puzzle.sites {
-    if site.is_manned() { route.push_unique(Step { action: :collect, place }) }
+    if site.awaits_collection() { route.push_unique(Step { action: :collect, place }) }
   }
 
   without_needless_load(puzzle, route)

@@ -89,7 +89,7 @@ test "a plan never needs anyone in two places, or parts that aren't aboard" (
         day.roster.transfer(day.job(turbine).team[0], :aboard, :on_turbine(turbine))
       :collect(turbine) =>
         day.roster.transfer(day.job(turbine).team[0], :on_turbine(turbine), :aboard)
-      :deliver_parts(turbine) => { expect day.roster.is_anyone_on(turbine) }
+      :deliver_parts(turbine) => { expect day.is_manned(turbine) }
     }
   }
 

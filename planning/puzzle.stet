@@ -105,7 +105,7 @@ fn site_for(day: Day, turbine: Text, position: Point) -> Site? {
 fn resumes_at(day: Day, turbine: Text) -> Int? {
   job = try day.turbines[turbine].job
   if job.has_parts_at_harbor { return none }
-  if day.under_way?.stop is some(stop) and stop.task.is_at(turbine) { return stop.end }
+  if day.under_way?.stop is some(stop) and stop.task.visits(turbine) { return stop.end }
   if job.has_parts_aboard { none } else { day.now }
 }
 
@@ -132,7 +132,7 @@ pub fn Puzzle.deadline(self, place: Size) -> Int {
   min(@weather_deadline(), due - @sailing[place][@harbor()])
 }
 
-pub fn Site.is_manned(self) -> Bool { @stay is not none }
+pub fn Site.awaits_collection(self) -> Bool { @stay is not none }
 
 pub fn Site.people_to_fetch(self) -> Int { @people.size + @unaccounted }
 

@@ -11,15 +11,15 @@ data Cost {
   people_at_risk: Int,
   misses_margin: Bool,
   // This is 0 if the margin is missed, so that a shift has no say among such orders.
-  minutes_overdue: Int,
+  minutes_late_home: Int,
   ends_at: Int,
 }
 
 Cost is Ordered
 
-// Returns the manned sites in the order that collects the most people inside the window, and as
-// soon as possible. If some orders keep the margin, it takes one of those that's least late home.
-// It keeps to `previous`, which has the same sites, unless it finds a better one.
+// `previous` has the sites that await collection. Returns them in the order that collects the most
+// people inside the window, and as soon as possible. If some orders keep the margin, it takes one
+// of those that's least late home. It keeps to `previous` unless it finds a better one.
 pub fn recall_order(puzzle: Puzzle, previous: [Size]) -> List<Size> {
   var fresh = if previous.size <= exact_limit { most_in_window(puzzle, previous) } else { [] }
   add_soonest_first(edit fresh, puzzle, previous)
@@ -29,7 +29,7 @@ pub fn recall_order(puzzle: Puzzle, previous: [Size]) -> List<Size> {
 // Returns when a collection ends, if the boat leaves the place `from` at `leaves_at`.
 fn collected_at(puzzle: Puzzle, from: Size, leaves_at: Int, site: Size) -> Int {
   arrival = leaves_at + puzzle.sailing[from][site]
-  stay = puzzle.sites[site].stay else panic("only manned sites are collected")
+  stay = puzzle.sites[site].stay else panic("the site awaits collection")
   max(arrival, stay.ready_at) + puzzle.boat.stop_minutes
 }
 
@@ -41,12 +41,12 @@ fn cost(puzzle: Puzzle, order: [Size]) -> Cost {
   }
 
   misses_margin = clock > puzzle.weather_deadline()
-  minutes_overdue = if misses_margin { 0 } else { overdue_by(puzzle, here, clock) }
-  Cost { people_at_risk, misses_margin, minutes_overdue, ends_at: clock }
+  minutes_late_home = if misses_margin { 0 } else { late_home_by(puzzle, here, clock) }
+  Cost { people_at_risk, misses_margin, minutes_late_home, ends_at: clock }
 }
 
 // Returns how late the boat gets home, if it leaves the place `from` at `leaves_at`.
-fn overdue_by(puzzle: Puzzle, from: Size, leaves_at: Int) -> Int {
+fn late_home_by(puzzle: Puzzle, from: Size, leaves_at: Int) -> Int {
   due = puzzle.due_home else return 0
   max(leaves_at + puzzle.sailing[from][puzzle.harbor()] - due, 0)
 }
@@ -77,7 +77,7 @@ fn best_for_home(puzzle: Puzzle, complete: [Path?]) -> Path? {
   complete
     .filter_map(path => path)
     .filter(path => path.ends_at <= puzzle.weather_deadline())
-    .min_by(path => (overdue_by(puzzle, path.last, path.ends_at), path.ends_at))
+    .min_by(path => (late_home_by(puzzle, path.last, path.ends_at), path.ends_at))
 }
 
 // This is the Held-Karp algorithm, cut off at the end of the window.

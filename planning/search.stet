@@ -25,10 +25,10 @@ pub fn add_work(puzzle: Puzzle, take first: Timetable) -> Timetable {
 
 fn replan_site(puzzle: Puzzle, place: Size, edit best: Timetable) {
   site = puzzle.sites[place]
-  if not site.is_manned() and can_wait(site, place, best.route) { return }
+  if not site.awaits_collection() and can_wait(site, place, best.route) { return }
 
   others = without_needless_load(puzzle, best.route.filter(step => step.place != place))
-  if site.is_manned() {
+  if site.awaits_collection() {
     for at in 0..=others.size {
       consider(puzzle, others[..at] + [Step { action: :collect, place }] + others[at..], edit best)
     }
@@ -38,7 +38,7 @@ fn replan_site(puzzle: Puzzle, place: Size, edit best: Timetable) {
     consider(puzzle, others, edit best)
   }
 
-  opener = Step { action: if site.is_manned() { :deliver } else { :drop_off }, place }
+  opener = Step { action: if site.awaits_collection() { :deliver } else { :drop_off }, place }
   try_visit(puzzle, others, [opener], place, edit best)
   if site.needs_load {
     // One call at the harbor loads every job's parts, so this one replaces any other.

@@ -23,7 +23,7 @@ pub fn Day.pass_time(edit self, time: Minute) {
   for name, edit turbine in @turbines {
     invariant every other: Text { is_started(self, other) == is_started(old self, other) }
 
-    is_interrupted = @under_way?.stop is some(stop) and stop.task.is_at(name)
+    is_interrupted = @under_way?.stop is some(stop) and stop.task.visits(name)
     has_team = @roster.has_any_on(name, turbine.job?.team else [])
     if has_team and not is_interrupted and not @is_set_back { turbine.count_work(@now, now) }
   }

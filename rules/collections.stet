@@ -4,7 +4,7 @@ import ./day { Day }
 import ./farm { Point }
 import ./safety { fetches_everyone, soonest_arrival }
 import ./stop { Stop, is_in_place }
-import ./terms { can_pack_from, is_consistent, may_hold_anyone }
+import ./terms { awaits_collection, is_consistent, packing_from }
 
 // The boat does nothing but collect those who are out, once each, and only waits for packing up.
 pub spec fn loses_no_time(plan: [Stop], day: Day, boat: Point) -> Bool {
@@ -14,24 +14,18 @@ pub spec fn loses_no_time(plan: [Stop], day: Day, boat: Point) -> Bool {
 
 spec fn is_prompt(stop: Stop, before: Stop?, day: Day, boat: Point) -> Bool {
   :collect(turbine) = stop.task else return false
-  is_waiting(day, turbine)
+  awaits_collection(day, turbine)
     and is_in_place(stop, day.farm)
     and stop.start
       == max(soonest_arrival(stop.position, before, day, boat), packed_at(day, turbine))
     and stop.end == stop.start + day.farm.boat.stop_minutes
 }
 
-// Someone may be on the turbine once the stop that's under way has ended.
-spec fn is_waiting(day: Day, turbine: Text) -> Bool {
-  day.under_way?.stop.task == :drop_off(turbine)
-    or (may_hold_anyone(day, turbine) and day.under_way?.stop.task != :collect(turbine))
-}
-
 spec fn packed_at(day: Day, turbine: Text) -> Int {
   if day.under_way?.stop is some(stop) and stop.task == :drop_off(turbine) {
     max(stop.end, day.now) + day.farm.boat.pack_up_minutes
   } else {
-    can_pack_from(day, turbine) + day.farm.boat.pack_up_minutes
+    packing_from(day, turbine) + day.farm.boat.pack_up_minutes
   }
 }
 
@@ -48,7 +42,7 @@ pub fn collect_in_order(order: [Text], day: Day, boat: Point) -> List<Stop> {
 
   for turbine, _ in day.farm.turbines {
     invariant every done, _ in day.farm.turbines {
-      if is_waiting(day, done) and not _rest.has(done) { is_listed(stops, done) }
+      if awaits_collection(day, done) and not _rest.has(done) { is_listed(stops, done) }
     }
 
     add_collection(edit stops, turbine, day, boat)
@@ -66,21 +60,21 @@ fn add_collection(edit stops: List<Stop>, turbine: Text, day: Day, boat: Point) 
   proved require loses_no_time(stops, day, boat)
 
   claim loses_no_time(stops, day, boat)
-  claim if is_waiting(day, turbine) { is_listed(stops, turbine) }
+  claim if awaits_collection(day, turbine) { is_listed(stops, turbine) }
   claim every other: Text {
     if is_listed(old stops, other) { is_listed(stops, other) }
   }
 
-  is_landing = day.is_doing(:drop_off(turbine))
-  is_out = day.has_anyone_to_fetch(turbine) and not day.is_doing(:collect(turbine))
-  if not (is_landing or is_out) or stops.any(stop => stop.task == :collect(turbine)) { return }
+  if not day.awaits_collection(turbine) { return }
+  if stops.any(stop => stop.task == :collect(turbine)) { return }
 
   departure = day.departure(boat)
   (from, free_at) = stops.last().map(stop => (stop.position, stop.end)) else departure
   position = day.farm.turbines[turbine]
   arrival = free_at + day.farm.boat.sailing_minutes(from, position)
-  packing_from = if is_landing { departure.1 } else { day.packing_from(turbine) }
-  start = max(arrival, packing_from + day.farm.boat.pack_up_minutes)
+  is_landing = day.is_doing(:drop_off(turbine))
+  packs_from = if is_landing { departure.1 } else { day.packing_from(turbine) }
+  start = max(arrival, packs_from + day.farm.boat.pack_up_minutes)
   stops.push(Stop {
     task: :collect(turbine),
     position,

@@ -1,6 +1,6 @@
 // Everything that the director knows.
 
-part clock, refusals
+part clock, presence, refusals
 
 import ./farm { Farm, Point }
 import ./problem { Problem }
@@ -54,53 +54,13 @@ pub fn Day.job(self, turbine: Str) -> edit Job {
   @turbines[turbine].job else panic("the caller has checked that there's a job")
 }
 
-// Brings a collection's `empty_since` up to date with who may be on its turbine.
-pub fn Day.note_who_is_left(edit self) {
-  is_empty = @under_way?.stop.task is some(:collect(turbine)) and not @has_anyone_to_fetch(turbine)
-  if edit @under_way is some(under_way) {
-    under_way.empty_since = if is_empty { under_way.empty_since else @now } else { none }
-  }
-}
-
 pub fn Day.is_doing(self, task: Task) -> Bool {
   @under_way?.stop is some(stop) and stop.task == task
 }
 
-// Returns who is unaccounted for if the team's drop-off at the turbine ends now.
-pub fn Day.unaccounted_after_landing(self, turbine: Text, team: [Text]) -> List<Unaccounted> {
-  claim every lost: Unaccounted {
-    is_new = lost.turbine == turbine
-      and team.has(lost.technician)
-      and @roster.places.get(lost.technician) != :on_turbine(turbine)
-    result.has(lost) == (is_new or @unaccounted.has(lost))
-  }
-
-  var everyone = copy @unaccounted
-  for technician in team {
-    if @roster.places.get(technician) != :on_turbine(turbine) {
-      everyone.push_unique(Unaccounted { technician, turbine })
-    }
-  }
-
-  everyone
-}
-
-pub fn Day.has_anyone_to_fetch(self, turbine: Str) -> Bool {
-  @roster.is_anyone_on(turbine) or @unaccounted.any(lost => lost.turbine == turbine)
-}
-
-// Returns the turbine that the boat is collecting from, if anyone may still be on it.
-pub fn Day.being_collected(self) -> Text? {
-  :collect(turbine) = try @under_way?.stop.task else return none
-  if @has_anyone_to_fetch(turbine) { copy turbine } else { none }
-}
-
-// Someone is on the turbine, or could be on its ladder without that having been reported yet.
-pub fn Day.may_be_manned(self, turbine: Str) -> Bool {
-  @roster.is_anyone_on(turbine) or (@under_way?.stop is some(stop) and stop.task.is_at(turbine))
-}
-
 pub fn Day.is_halt_overdue(self, turbine: Str) -> Bool {
+  claim result == terms.is_halt_overdue(self, turbine)
+
   @turbines.get(turbine) is some(state)
     and state.halt.told_at is some(minute)
     and @now >= minute + @farm.boat.halt_minutes + halt_grace_minutes
@@ -119,6 +79,8 @@ pub fn Day.departure(self, position: Point) -> (Point, Int) {
 
 // Returns when the team on a turbine began to pack up, or else the soonest that it could.
 pub fn Day.packing_from(self, turbine: Str) -> Int {
+  claim result == terms.packing_from(self, turbine)
+
   if @turbines.get(turbine) is some(state) and state.pack_up_at is some(minute) {
     return min(minute, @now)
   }

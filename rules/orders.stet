@@ -10,9 +10,9 @@ import ./shifts {
 }
 import ./stop { Plan, Stop, Task }
 import ./terms {
-  awaits_visit, can_pack_from, is_consistent, is_half_done, is_halted, is_halted_by_others,
-  is_marked, is_occupied, is_slow_to_halt, is_started, last_command, may_hold_anyone, may_restart,
-  needs_head_count, team_of, told_to_halt_at, told_to_pack_at, work_left,
+  awaits_visit, has_anyone_to_fetch, has_started_job, is_consistent, is_halt_overdue, is_halted,
+  is_halted_by_others, is_marked, is_occupied, is_started, last_command, may_restart,
+  needs_head_count, packing_from, team_of, told_to_halt_at, told_to_pack_at, work_left,
 }
 import ./turbine { Turbine }
 import ./units { Minute }
@@ -102,7 +102,7 @@ spec fn lists_head_counts(listed: [Text], day: Day) -> Bool {
 spec fn lists_overdue_halts(orders: Orders, day: Day) -> Bool {
   every turbine: Text {
     orders.overdue_halts.has(turbine)
-      == (is_slow_to_halt(day, turbine) and orders.turbines.get(turbine) == :halt)
+      == (is_halt_overdue(day, turbine) and orders.turbines.get(turbine) == :halt)
   }
 }
 
@@ -115,8 +115,8 @@ spec fn halts_just_as_needed(commands: Map<Text, Command>, stops: [Stop], day: D
 }
 
 spec fn is_called_for(command: Command, turbine: Text, stops: [Stop], day: Day) -> Bool {
-  may_be_apart = is_half_done(day, turbine) and not is_marked(day, turbine)
-  is_awaited = is_slow_to_halt(day, turbine) and team_of(day, turbine) is not none
+  may_be_apart = has_started_job(day, turbine) and not is_marked(day, turbine)
+  is_awaited = is_halt_overdue(day, turbine) and team_of(day, turbine) is not none
   if is_occupied(day, turbine) or needs_head_count(day, turbine) or may_be_apart or is_awaited {
     holds_still(command, day, turbine)
   } else if stops.first_where(stop => stop.task == :drop_off(turbine)) is some(stop) {
@@ -225,8 +225,8 @@ spec fn gives_time_to_pack(notices: Map<Text, Notice>, stops: [Stop], day: Day) 
 
 // A team is waiting until the boat has come for it and it has had its time to pack up.
 spec fn needs_notice(day: Day, turbine: Text) -> Bool {
-  has_packed = can_pack_from(day, turbine) + day.farm.boat.pack_up_minutes <= day.now
-  may_hold_anyone(day, turbine)
+  has_packed = packing_from(day, turbine) + day.farm.boat.pack_up_minutes <= day.now
+  has_anyone_to_fetch(day, turbine)
     and not (has_packed and day.under_way?.stop.task == :collect(turbine))
 }
 
@@ -234,21 +234,21 @@ spec fn needs_notice(day: Day, turbine: Text) -> Bool {
 // It doesn't count on any packing that the team hasn't been told to do.
 spec fn is_fair(notice: Notice, turbine: Text, stops: [Stop], day: Day) -> Bool {
   is_next = if day.under_way?.stop.task == :collect(turbine) {
-    notice.collect_at == can_pack_from(day, turbine) + day.farm.boat.pack_up_minutes
+    notice.collect_at == packing_from(day, turbine) + day.farm.boat.pack_up_minutes
   } else {
     stops.first_where(stop => stop.task == :collect(turbine))?.start == notice.collect_at
   }
 
   is_next
     and notice.pack_up_at + day.farm.boat.pack_up_minutes <= notice.collect_at
-    and notice.pack_up_at >= can_pack_from(day, turbine)
+    and notice.pack_up_at >= packing_from(day, turbine)
 }
 
 // While anyone is at risk or over hours, no notice leaves a team at work, or has it begin its
 // packing again.
 spec fn packs_up_when_late(orders: Orders, day: Day) -> Bool {
   (orders.at_risk.is_empty() and orders.over_hours.is_empty())
-    or every turbine, notice in orders.notices { notice.pack_up_at == can_pack_from(day, turbine) }
+    or every turbine, notice in orders.notices { notice.pack_up_at == packing_from(day, turbine) }
 }
 
 // Each team is taken to pack up when its latest notice said. Orders that set the clock back may
@@ -355,7 +355,7 @@ fn commands(day: Day, stops: [Stop]) -> Map<Text, Command> {
     drop_off = stops.first_where(stop => stop.task == :drop_off(name))
     halt_by = drop_off.map(stop => stop.start - day.farm.boat.halt_minutes)
     by_turbine[name] =
-      turbine.command(day.now, day.may_be_manned(name), halt_by, day.is_halt_overdue(name))
+      turbine.command(day.now, day.is_occupied(name), halt_by, day.is_halt_overdue(name))
   }
 
   by_turbine
@@ -372,7 +372,7 @@ fn notices(day: Day, plan: Plan, is_late: Bool) -> Map<Text, Notice> {
 
   claim gives_time_to_pack(result, plan.stops, day)
   claim if is_late {
-    every name, notice in result { notice.pack_up_at == can_pack_from(day, name) }
+    every name, notice in result { notice.pack_up_at == packing_from(day, name) }
   }
 
   var by_turbine = Map<Text, Notice>()
@@ -431,6 +431,8 @@ fn canceled_drop_offs(day: Day, stops: [Stop], previous: [Task]) -> List<Text> {
 
 // The job's whole team is on the turbine to stay, so a drop-off there has nothing left to do.
 fn is_team_up(day: Day, turbine: Text) -> Bool {
+  claim result == has_landed(day, turbine)
+
   if day.is_doing(:collect(turbine)) { return false }
   job = day.turbines.get(turbine)?.job else return false
   day.roster.has_all_on(turbine, job.team)

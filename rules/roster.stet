@@ -66,10 +66,6 @@ pub fn Roster.transfer(edit self, technician: Str, from: Place, to: Place) fails
   @places[technician] = to
 }
 
-pub fn Roster.is_anyone_on(self, turbine: Str) -> Bool {
-  @places.any((_, place) => place is :on_turbine(name) and name == turbine)
-}
-
 pub fn Roster.has_any_on(self, turbine: Text, team: [Text]) -> Bool {
   team.any(name => @places.get(name) == :on_turbine(turbine))
 }

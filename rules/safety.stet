@@ -7,7 +7,7 @@
 import ./day { Day }
 import ./farm { Point }
 import ./stop { Stop, is_in_place }
-import ./terms { can_pack_from, is_slow_to_halt }
+import ./terms { is_halt_overdue, packing_from }
 import ./units { Minute }
 import ./weather { is_calm }
 
@@ -75,12 +75,12 @@ spec fn is_undone_by(stop: Stop, later: [Stop], day: Day) -> Bool {
 
 spec fn is_fetched(turbine: Text, plan: [Stop], day: Day) -> Bool {
   (day.under_way?.stop is some(stop) and stop.task == :collect(turbine))
-    or collects(plan, turbine, can_pack_from(day, turbine), day)
+    or collects(plan, turbine, packing_from(day, turbine), day)
 }
 
 // The turbine has a collection, and none that comes before its team has packed up.
-spec fn collects(stops: [Stop], turbine: Text, packing_from: Int, day: Day) -> Bool {
-  ready_at = packing_from + day.farm.boat.pack_up_minutes
+spec fn collects(stops: [Stop], turbine: Text, packs_from: Int, day: Day) -> Bool {
+  ready_at = packs_from + day.farm.boat.pack_up_minutes
   (any stop in stops { stop.task == :collect(turbine) }) and every stop in stops {
     if stop.task == :collect(turbine) { stop.start >= ready_at }
   }
@@ -151,10 +151,10 @@ fn strands_team(stop: Stop, later: [Stop], day: Day) -> Bool {
   stop.task is :drop_off(turbine) and not has_collection(later, turbine, stop.end, day)
 }
 
-fn has_collection(stops: [Stop], turbine: Text, packing_from: Int, day: Day) -> Bool {
-  claim result == collects(stops, turbine, packing_from, day)
+fn has_collection(stops: [Stop], turbine: Text, packs_from: Int, day: Day) -> Bool {
+  claim result == collects(stops, turbine, packs_from, day)
 
-  ready_at = packing_from + day.farm.boat.pack_up_minutes
+  ready_at = packs_from + day.farm.boat.pack_up_minutes
   stops.any(stop => stop.task == :collect(turbine))
     and not stops.any(stop => stop.task == :collect(turbine) and stop.start < ready_at)
 }
@@ -162,7 +162,7 @@ fn has_collection(stops: [Stop], turbine: Text, packing_from: Int, day: Day) -> 
 // The boat isn't sent to wait at a turbine whose halt is overdue.
 pub spec fn avoids_overdue_halts(plan: [Stop], day: Day) -> Bool {
   every stop in plan {
-    if stop.task is :drop_off(turbine) { not is_slow_to_halt(day, turbine) }
+    if stop.task is :drop_off(turbine) { not is_halt_overdue(day, turbine) }
   }
 }
 

@@ -29,11 +29,6 @@ pub spec fn is_same_stop(a: Stop?, b: Stop?) -> Bool {
   a?.task == b?.task and a?.position == b?.position and a?.start == b?.start
 }
 
-// The task takes the boat to this turbine's ladder.
-pub spec fn visits(task: Task, turbine: Text) -> Bool {
-  task == :drop_off(turbine) or task == :collect(turbine) or task == :deliver_parts(turbine)
-}
-
 pub spec fn is_in_place(stop: Stop, farm: Farm) -> Bool {
   match stop.task {
     :drop_off(turbine) | :collect(turbine) | :deliver_parts(turbine) =>
@@ -42,7 +37,14 @@ pub spec fn is_in_place(stop: Stop, farm: Farm) -> Bool {
   }
 }
 
-pub fn Task.is_at(self, turbine: Str) -> Bool {
+// The task takes the boat to this turbine's ladder.
+pub spec fn visits(task: Task, turbine: Text) -> Bool {
+  task == :drop_off(turbine) or task == :collect(turbine) or task == :deliver_parts(turbine)
+}
+
+pub fn Task.visits(self, turbine: Str) -> Bool {
+  claim result == visits(self, turbine)
+
   match self {
     :drop_off(name) | :collect(name) | :deliver_parts(name) => name == turbine
     :load_parts => false

@@ -1,5 +1,6 @@
 // The terms that claims use to talk about a day. Each looks things up for itself, so a slip in the
-// code can't change it too.
+// code can't change it too. Where the code needs the same fact, Day has a method of the same name,
+// which claims to agree.
 
 import ./day { Day, Unaccounted }
 import ./halt { Command }
@@ -25,18 +26,26 @@ pub spec fn is_consistent(day: Day) -> Bool {
 
 // Who is on a turbine
 
+// Someone is recorded on the turbine.
 pub spec fn is_manned(day: Day, turbine: Text) -> Bool {
   any _, place in day.roster.places { place == :on_turbine(turbine) }
 }
 
-// Someone is on the turbine, or the boat is at its ladder.
+// The turbine is manned, or the boat is at its ladder, where someone could be without that having
+// been reported yet.
 pub spec fn is_occupied(day: Day, turbine: Text) -> Bool {
   is_manned(day, turbine) or (day.under_way?.stop is some(stop) and visits(stop.task, turbine))
 }
 
-// Someone is recorded on the turbine, or is unaccounted for there.
-pub spec fn may_hold_anyone(day: Day, turbine: Text) -> Bool {
+// The turbine is manned, or someone is unaccounted for there.
+pub spec fn has_anyone_to_fetch(day: Day, turbine: Text) -> Bool {
   is_manned(day, turbine) or any lost in day.unaccounted { lost.turbine == turbine }
+}
+
+// There may be someone to fetch once the stop that's under way has ended.
+pub spec fn awaits_collection(day: Day, turbine: Text) -> Bool {
+  day.under_way?.stop.task == :drop_off(turbine)
+    or (has_anyone_to_fetch(day, turbine) and day.under_way?.stop.task != :collect(turbine))
 }
 
 pub spec fn is_unaccounted_for(day: Day, technician: Text, turbine: Text) -> Bool {
@@ -78,7 +87,7 @@ pub spec fn told_to_halt_at(day: Day, turbine: Text) -> Minute? {
   state.halt.told_at
 }
 
-pub spec fn is_slow_to_halt(day: Day, turbine: Text) -> Bool {
+pub spec fn is_halt_overdue(day: Day, turbine: Text) -> Bool {
   told_to_halt_at(day, turbine) is some(minute)
     and day.now - minute >= day.farm.boat.halt_minutes + 20
 }
@@ -92,7 +101,7 @@ pub spec fn is_started(day: Day, turbine: Text) -> Bool? {
 }
 
 // The turbine has an open job that someone has been up for.
-pub spec fn is_half_done(day: Day, turbine: Text) -> Bool { is_started(day, turbine) == true }
+pub spec fn has_started_job(day: Day, turbine: Text) -> Bool { is_started(day, turbine) == true }
 
 // This is none if the turbine has no job.
 pub spec fn work_left(day: Day, turbine: Text) -> Int? {
@@ -146,8 +155,9 @@ pub spec fn told_to_pack_at(day: Day, turbine: Text) -> Int? {
   state.pack_up_at
 }
 
-// A team can begin to pack up now, and has only begun sooner if it was told to.
-pub spec fn can_pack_from(day: Day, turbine: Text) -> Int {
+// When the turbine's team began to pack up, or else the soonest that it could. It can begin now,
+// and has only begun sooner if it was told to.
+pub spec fn packing_from(day: Day, turbine: Text) -> Int {
   if told_to_pack_at(day, turbine) is some(minute) and minute < day.now { minute } else { day.now }
 }
 
@@ -181,7 +191,7 @@ pub spec fn is_landing_short(day: Day, turbine: Text) -> Bool {
 
 // A collection is under way, and there's nobody left on its turbine.
 pub spec fn is_collection_empty(day: Day) -> Bool {
-  day.under_way?.stop.task is some(:collect(turbine)) and not may_hold_anyone(day, turbine)
+  day.under_way?.stop.task is some(:collect(turbine)) and not has_anyone_to_fetch(day, turbine)
 }
 
 // This is none unless a collection is under way with nobody left to fetch.
@@ -196,9 +206,12 @@ pub spec fn empty_since(day: Day) -> Minute? {
 spec fn due_to_end_at(stop: Stop, day: Day) -> Int {
   began_at = min(stop.start, day.now)
   ready_at = if stop.task is :collect(turbine) {
-    packed_at = can_pack_from(day, turbine) + day.farm.boat.pack_up_minutes
+    packed_at = packing_from(day, turbine) + day.farm.boat.pack_up_minutes
     off_at = min(empty_since(day) else began_at, day.now)
-    max(began_at, if may_hold_anyone(day, turbine) { packed_at } else { min(packed_at, off_at) })
+    max(
+      began_at,
+      if has_anyone_to_fetch(day, turbine) { packed_at } else { min(packed_at, off_at) },
+    )
   } else {
     began_at
   }

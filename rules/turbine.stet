@@ -62,11 +62,11 @@ pub fn Turbine.count_work(edit self, from: Minute, until: Minute) {
 pub fn Turbine.command(
   self,
   now: Minute,
-  is_manned: Bool,
+  is_occupied: Bool,
   halt_by: Int?,
-  is_overdue: Bool,
+  is_halt_overdue: Bool,
 ) -> Command {
-  claim if is_manned or @needs_head_count { forbids_turning(result) }
+  claim if is_occupied or @needs_head_count { forbids_turning(result) }
   claim if @halt.owner != :director { forbids_turning(result) or result == :not_needed }
 
   is_unfit = @job is some(job) and job.is_started and not job.is_fit_to_run
@@ -74,8 +74,8 @@ pub fn Turbine.command(
     halt_by is some(minute) and (minute <= now or @halt.rotor == :halted or @halt.is_by_others())
 
   // Any other command would end an overdue halt, and send the boat back to wait for the next one.
-  is_awaited = is_overdue and @job is not none
-  if is_manned or @needs_head_count or is_unfit or is_due or is_awaited {
+  is_awaited = is_halt_overdue and @job is not none
+  if is_occupied or @needs_head_count or is_unfit or is_due or is_awaited {
     return if @halt.rotor == :halted { :stay_halted } else { :halt }
   }
 
