@@ -621,30 +621,30 @@ fn Trial.ask(edit self) {
   @check(orders)
 }
 
+// Attempts each call, and asks for orders after it.
+fn Trial.play(edit self, calls: [Call]) {
+  for call in calls { @play_batch([call]) }
+}
+
+// Attempts all of the calls, and then asks for orders unless told not to.
+fn Trial.play_batch(edit self, calls: [Call], asks: Bool = true) {
+  for call in calls { @attempt(call) }
+  if asks { @ask() }
+}
+
 test "the rules hold whatever is reported" (calls: List<Call>, starts_busy: Bool) {
   var trial = Trial.new(starts_busy)
-  for call in calls {
-    trial.attempt(call)
-    trial.ask()
-  }
+  trial.play(calls)
 }
 
 test "the rules hold when several reports come between orders" (batches: List<[Call; 4]>) {
   var trial = Trial.new(true)
-  for batch in batches {
-    for call in batch { trial.attempt(call) }
-    trial.ask()
-  }
+  for batch in batches { trial.play_batch(batch) }
 }
 
 test "the rules hold when a working day is upset" (upsets: List<(Call, Call)>) {
   var trial = Trial.new(true)
-  for (first, second) in upsets {
-    for call in [Call.obey, :obey, first, :obey, second] {
-      trial.attempt(call)
-      trial.ask()
-    }
-  }
+  for (first, second) in upsets { trial.play([Call.obey, :obey, first, :obey, second]) }
 }
 
 test "the rules hold when the window closes in on teams that are out" (
@@ -655,10 +655,7 @@ test "the rules hold when the window closes in on teams that are out" (
   var trial = Trial.new(true)
   for person, tower in towers { trial.make(:step_on(person, tower)) }
   trial.ask()
-  for call in [Call.forecast(window / 2)] + upsets {
-    trial.attempt(call)
-    trial.ask()
-  }
+  trial.play([Call.forecast(window / 2)] + upsets)
 }
 
 test "the rules hold when a shift and the window both close in" (
@@ -674,10 +671,7 @@ test "the rules hold when a shift and the window both close in" (
   trial.make(:sail(miles))
   trial.ask()
   squeeze = [Call.forecast(window / 2 + 60), :set_shift(0, shift / 2 + 100), :begin_drop_off(next)]
-  for call in squeeze + upsets {
-    trial.attempt(call)
-    trial.ask()
-  }
+  trial.play(squeeze + upsets)
 }
 
 test "the rules hold when a drop-off's transfers go astray" (
@@ -691,10 +685,7 @@ test "the rules hold when a drop-off's transfers go astray" (
   trial.make(:assign(tower, team[0], team[1], 100))
   trial.make(:begin_drop_off(tower))
   transfers = reported.first_items(2).map(person => Call.step_on(person, tower))
-  for call in transfers + during[..] + [Call.end, :close(tower)] + after {
-    trial.attempt(call)
-    trial.ask()
-  }
+  trial.play(transfers + during[..] + [Call.end, :close(tower)] + after)
 }
 
 // Nobody's transfer is reported at either drop-off, so one person may be on either of two turbines.
@@ -708,23 +699,18 @@ test "the rules hold when the window closes in on those who are unaccounted for"
     [Call.assign(tower, first, second, 100), :begin_drop_off(tower), :wait(10), :end]
   })
 
-  for call in lost + [Call.forecast(window / 3)] + upsets {
-    trial.attempt(call)
-    trial.ask()
-  }
+  trial.play(lost + [Call.forecast(window / 3)] + upsets)
 }
 
 // What can happen during a collection from A.
-const collection_events: List<Call> = [
-  :step_aboard(0, :a),
-  :step_aboard(1, :a),
-  :step_on(0, :a),
-  :step_ashore(0),
-  :count(:a, 0),
-  :set_clock_back(10),
-]
-
-type CollectionEvent = Int where 0 <= it <= 5
+table CollectionEvent | call: Call {
+  ana_steps_aboard    | :step_aboard(0, :a)
+  ben_steps_aboard    | :step_aboard(1, :a)
+  ana_steps_on        | :step_on(0, :a)
+  ana_steps_ashore    | :step_ashore(0)
+  nobody_is_counted   | :count(:a, 0)
+  clock_goes_back     | :set_clock_back(10)
+}
 
 test "the rules hold however an early collection's team comes off" (
   recorded: [Bool; 2],
@@ -741,44 +727,35 @@ test "the rules hold however an early collection's team comes off" (
   }
 
   for call in [Call.end, :forecast(window / 3), :begin_collection(:a)] { trial.make(call) }
-  for (pause, event, asks) in events {
-    trial.make(:wait(pause))
-    trial.attempt(collection_events[event])
-    if asks { trial.ask() }
-  }
+  for (pause, event, asks) in events { trial.play_batch([Call.wait(pause), event.call], asks) }
 }
 
-// What can befall one turbine, so that a short list of them goes through its commands in any order.
-const turbine_events: List<Call> = [
-  :halted(:a),
-  :running(:a),
-  :assign(:a, 0, 0, 60),
-  :close(:a),
-  :forecast(0),
-  :forecast(300),
-  :sail(0),
-  :sail(6),
-  :begin_drop_off(:a),
-  :end,
-  :count(:a, 0),
-  :mark(:a, true),
-  :mark(:a, false),
-  :step_on(0, :a),
-  :step_aboard(0, :a),
-  :wait(15),
-]
+// What can befall A, so that a short list of them goes through its commands in any order.
+table TurbineEvent  | call: Call {
+  halts             | :halted(:a)
+  runs              | :running(:a)
+  job_is_assigned   | :assign(:a, 0, 0, 60)
+  job_is_closed     | :close(:a)
+  window_closes     | :forecast(0)
+  window_opens      | :forecast(300)
+  boat_goes_home    | :sail(0)
+  boat_arrives      | :sail(6)
+  drop_off_begins   | :begin_drop_off(:a)
+  stop_ends         | :end
+  nobody_is_counted | :count(:a, 0)
+  job_is_marked     | :mark(:a, true)
+  mark_is_cleared   | :mark(:a, false)
+  ana_steps_on      | :step_on(0, :a)
+  ana_steps_aboard  | :step_aboard(0, :a)
+  time_passes       | :wait(15)
+}
 
-type Event = Int where 0 <= it <= 15
-
-test "the rules hold whoever halts and starts a turbine" (events: List<(Event, Bool)>) {
+test "the rules hold whoever halts and starts a turbine" (events: List<(TurbineEvent, Bool)>) {
   var trial = Trial.new(false)
-  for (event, asks) in events {
-    trial.attempt(turbine_events[event])
-    if asks { trial.ask() }
-  }
+  for (event, asks) in events { trial.play_batch([event.call], asks) }
 }
 
-test "the rules hold for a job that was cut short and marked" (events: List<(Event, Bool)>) {
+test "the rules hold for a job that was cut short and marked" (events: List<(TurbineEvent, Bool)>) {
   var trial = Trial.new(false)
   for call in [Call.assign(:a, 0, 0, 60), :step_on(0, :a), :halted(:a), :step_aboard(0, :a)] {
     trial.make(call)
@@ -786,24 +763,18 @@ test "the rules hold for a job that was cut short and marked" (events: List<(Eve
   }
 
   trial.make(:mark(:a, true))
-  for (event, asks) in events {
-    trial.attempt(turbine_events[event])
-    if asks { trial.ask() }
-  }
+  for (event, asks) in events { trial.play_batch([event.call], asks) }
 }
 
 test "the rules hold while the boat waits for a turbine to halt" (
   is_team_out: Bool,
-  upsets: List<(Pause, Event, Call)>,
+  upsets: List<(Pause, TurbineEvent, Call)>,
 ) {
   var trial = Trial.new(true)
   if is_team_out { trial.make(:step_on(2, :c)) }
   trial.make(:running(:a))
   trial.ask()
   for (pause, event, upset) in upsets {
-    for call in [Call.wait(pause), :wait(10), turbine_events[event], upset] {
-      trial.attempt(call)
-      trial.ask()
-    }
+    trial.play([Call.wait(pause), :wait(10), event.call, upset])
   }
 }
