@@ -1,7 +1,8 @@
 import /crewboat { Director }
 import /rules/orders { Notice }
 import /rules/stop { Task }
-import ./fixtures { at_a1, both_on_a1, bound_for_a1, calm_until }
+import ./fixtures { calm_until }
+import ./readme_farm { at_a1, both_on_a1, ready_at_a1 }
 
 test "a report that's keyed in late is recorded, and no work is counted twice" {
   var director = both_on_a1()
@@ -122,10 +123,7 @@ test "a report with a time far in the future blocks nothing" {
 
 // Ana has a job on A1, which is halted, and orders were last asked for at `clock`.
 fn waiting_at_a1(clock: Int) -> Director {
-  var director = bound_for_a1()
-  director.assign_job(0, "A1", ["Ana"], 600)
-  expect director.orders(0, at_a1).turbines["A1"] == :halt
-  director.report_halted("A1")
+  var director = ready_at_a1(minutes: 600)
   _ = director.orders(clock, at_a1)
   director
 }

@@ -1,8 +1,7 @@
 import /crewboat { Director }
 import /rules/orders { Notice }
-import ./fixtures {
-  all_aboard, at_a1, both_on_a1, calm_until, harbor, miles_out, put_to_work, schedule,
-}
+import ./fixtures { all_aboard, calm_until, miles_out, put_to_work, schedule }
+import ./readme_farm { at_a1, both_on_a1, harbor }
 
 fn two_teams_out() -> Director {
   var director = all_aboard()

@@ -2,7 +2,8 @@
 
 import /crewboat { Director }
 import /rules/orders { Notice, Orders }
-import ./fixtures { ana_up, at_a1, calm_until, drop_off_at_a1, job_on_a1, schedule }
+import ./fixtures { calm_until, schedule }
+import ./readme_farm { ana_up, at_a1, drop_off_at_a1, ready_at_a1 }
 
 // Ana is on A1 and Ben is on A2. Both have hours of work left, and neither is packing.
 fn both_at_work() -> Director {
@@ -28,7 +29,7 @@ test "an alarm doesn't stop when an early collection's team is reported aboard" 
   }
 }
 
-test "nor does the warning that someone is over hours" {
+test "someone is still named as over hours when an early collection's team is reported aboard" {
   var director = both_at_work()
   director.set_shift_end("Ben", 165)
   for orders in [director.begin_stop(100, :collect("A1")), report_ana_aboard(edit director, 121)] {
@@ -36,7 +37,7 @@ test "nor does the warning that someone is over hours" {
   }
 }
 
-test "the usual time begins when the team is off, if that's before it was due to have packed up" {
+test "a collection's usual time begins when its team is off, if that's before it has packed up" {
   var director = both_at_work()
   director.set_forecast(calm_until(150))
   _ = director.begin_stop(100, :collect("A1"))
@@ -46,8 +47,8 @@ test "the usual time begins when the team is off, if that's before it was due to
   }
 }
 
-test "a count or a transfer that accounts for the last person starts the usual time too" {
-  var director = job_on_a1()
+test "a count or a transfer that accounts for the last person starts a collection's usual time" {
+  var director = ready_at_a1()
   drop_off_at_a1(edit director, [])
   expect director.begin_stop(40, :collect("A1")).under_way?.end == 70
   _ = director.orders(47, at_a1)
@@ -70,7 +71,7 @@ test "a collection from an empty turbine owes nothing to the one before" {
 }
 
 test "an early collection waits for the last of its team, and again for anyone who goes back up" {
-  var director = job_on_a1(["Ana", "Ben"])
+  var director = ready_at_a1(["Ana", "Ben"])
   drop_off_at_a1(edit director, ["Ana", "Ben"])
   _ = director.orders(40, at_a1)
   expect director.begin_stop(100, :collect("A1")).under_way?.end == 130

@@ -1,5 +1,8 @@
 import /crewboat { Director }
-import ./fixtures { at_a1, calm_until, landing_at_a1 }
+import ./fixtures { calm_until }
+import ./readme_farm { at_a1, drop_off_at_a1, ready_at_a1 }
+
+fn ready_for_two() -> Director { ready_at_a1(["Ana", "Ben"], 200) }
 
 fn expect_head_count(edit director: Director, now: Int) {
   orders = director.orders(now, at_a1)
@@ -12,7 +15,8 @@ fn expect_restart(edit director: Director, now: Int) {
 }
 
 test "a turbine stays halted after a drop-off with no transfer recorded" {
-  var director = landing_at_a1()
+  var director = ready_for_two()
+  _ = director.begin_stop(30, :drop_off("A1"))
   expect director.report_transfer(35, "Anna", :aboard, :on_turbine("A1")) fails _
   director.end_stop(40)
   director.set_forecast(calm_until(100))
@@ -26,9 +30,8 @@ test "a turbine stays halted after a drop-off with no transfer recorded" {
 }
 
 test "collecting the rest of the team and closing the job doesn't show that a turbine is empty" {
-  var director = landing_at_a1()
-  director.report_transfer(35, "Ana", :aboard, :on_turbine("A1"))
-  director.end_stop(40)
+  var director = ready_for_two()
+  drop_off_at_a1(edit director, ["Ana"])
   _ = director.begin_stop(240, :collect("A1"))
   director.report_transfer(265, "Ana", :on_turbine("A1"), :aboard)
   director.end_stop(270)
@@ -39,21 +42,17 @@ test "collecting the rest of the team and closing the job doesn't show that a tu
 }
 
 test "a late transfer or another drop-off doesn't stand in for a head count" {
-  var director = landing_at_a1()
-  director.end_stop(40)
-  _ = director.begin_stop(41, :drop_off("A1"))
-  for name in ["Ana", "Ben"] {
-    director.report_transfer(45, name, :aboard, :on_turbine("A1"))
-  }
-
-  director.end_stop(51)
+  var director = ready_for_two()
+  drop_off_at_a1(edit director, [])
+  drop_off_at_a1(edit director, ["Ana", "Ben"], start: 41)
   expect_head_count(edit director, 51)
   director.report_head_count("A1", 2)
   expect director.orders(51, at_a1).head_counts.is_empty()
 }
 
 test "a drop-off is judged by the team that it was cleared for, whatever becomes of the job" {
-  var director = landing_at_a1()
+  var director = ready_for_two()
+  _ = director.begin_stop(30, :drop_off("A1"))
   people = each(["Ana", "Ben"][..], ["Ana", "Cai"][..], ["Cai"][..])
   match each(0..3) {
     0 => director.assign_job(31, "A1", ["Cai"], 200)
@@ -71,7 +70,8 @@ test "a drop-off is judged by the team that it was cleared for, whatever becomes
 }
 
 test "a count that's made before the drop-off ends doesn't settle it" {
-  var director = landing_at_a1()
+  var director = ready_for_two()
+  _ = director.begin_stop(30, :drop_off("A1"))
   director.report_head_count("A1", 0)
   director.end_stop(40)
   expect_head_count(edit director, 40)

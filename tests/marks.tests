@@ -1,48 +1,30 @@
 // Jobs that are marked as fit to run, so that their turbines needn't stay halted overnight.
 
 import /crewboat { Director }
-import /rules/farm { Boat, Farm, Point }
 import /rules/halt { Command }
 import /rules/weather { SeaState }
-import ./fixtures { ana_up, at_a1, calm_until, collect_ana, harbor, schedule }
-
-// A1 is 30 minutes from the harbor, and A2 is halfway there. Ana is aboard, and has a long job on
-// A1. It's calm until 400.
-fn first_morning() -> Director {
-  turbines: Map<Text, Point> = Map.of_pairs([("A1", at_a1), ("A2", Point { east: 9260, north: 0 })])
-  boat = Boat { seats: 12, knots: 20, wave_limit: 150 }
-  var director = Director.new(Farm { harbor, turbines, boat }, ["Ana"])
-  director.set_forecast(calm_until(400))
-  director.report_transfer(0, "Ana", :ashore, :aboard)
-  director.assign_job(0, "A1", ["Ana"], 600)
-  director
+import ./fixtures { calm_until, schedule }
+import ./readme_farm {
+  ana_up, at_a1, collect_ana, drop_off_at_a1, halt_a1, harbor, job_on_a1, nearing_a1,
 }
+
+// Ana's job on A1 is too long for the calm.
+fn too_long_a_job() -> Director { job_on_a1(minutes: 600, calm: 400) }
 
 // The boat is at A1.
 fn command_at(edit director: Director, now: Int) -> Command {
   director.orders(now, at_a1).turbines["A1"]
 }
 
-fn halt_a1(edit director: Director) {
-  expect command_at(edit director, 20) == :halt
-  director.report_halted("A1")
-}
-
-fn drop_off_ana(edit director: Director, start: Int) {
-  _ = director.begin_stop(start, :drop_off("A1"))
-  director.report_transfer(start + 5, "Ana", :aboard, :on_turbine("A1"))
-  director.end_stop(start + 10)
-}
-
 // This ends at 370, with 300 minutes of work left.
 fn work_first_day(edit director: Director) {
-  drop_off_ana(edit director, 30)
+  drop_off_at_a1(edit director, ["Ana"])
   expect director.orders(40, at_a1).notices["A1"].pack_up_at == 340
   collect_ana(edit director, 360)
 }
 
 fn cut_short() -> Director {
-  var director = first_morning()
+  var director = too_long_a_job()
   halt_a1(edit director)
   work_first_day(edit director)
   director
@@ -75,11 +57,11 @@ test "a marked turbine runs until its next drop-off, and then needs a new mark" 
   leaving = director.orders(1440, harbor)
   expect schedule(leaving) == ["1470 drop off at A1", "1800 collect from A1"]
   expect leaving.turbines["A1"] == :halt_at(1460)
-  nearing = director.orders(1460, Point { east: 12_347, north: 0 })
+  nearing = director.orders(1460, nearing_a1)
   expect nearing.stops == leaving.stops and nearing.turbines["A1"] == :halt
 
   director.report_halted("A1")
-  drop_off_ana(edit director, 1470)
+  drop_off_at_a1(edit director, ["Ana"], start: 1470)
   director.set_forecast(calm_next_day(1600))
   expect director.orders(1480, at_a1).notices["A1"].pack_up_at == 1540
   collect_ana(edit director, 1560)
@@ -111,7 +93,7 @@ test "a marked turbine stays halted for as long as a drop-off is planned there" 
 }
 
 test "a mark doesn't speak for someone else's halt" {
-  var director = first_morning()
+  var director = too_long_a_job()
   director.report_halted("A1")
   expect director.orders(0, harbor).turbines["A1"] == :stay_halted
   work_first_day(edit director)
@@ -136,7 +118,7 @@ test "a marked job keeps its parts, and its place ahead of new jobs" {
 }
 
 test "a mark needs a known turbine with an open job, whoever is on it" {
-  var director = first_morning()
+  var director = too_long_a_job()
   if each(true, false) {
     director.report_transfer(0, "Ana", :aboard, :on_turbine("A2"))
   }
@@ -147,7 +129,7 @@ test "a mark needs a known turbine with an open job, whoever is on it" {
 }
 
 test "a mark from before the team went up doesn't count" {
-  var director = first_morning()
+  var director = too_long_a_job()
   director.set_fit_to_run("A1", true)
   halt_a1(edit director)
   work_first_day(edit director)
@@ -162,9 +144,9 @@ test "marking twice, or clearing when there's no mark, changes nothing" {
 }
 
 test "a mark that's given as soon as the team is off waits for the boat to leave" {
-  var director = first_morning()
+  var director = too_long_a_job()
   halt_a1(edit director)
-  drop_off_ana(edit director, 30)
+  drop_off_at_a1(edit director, ["Ana"])
   expect command_at(edit director, 40) == :stay_halted
   _ = director.begin_stop(360, :collect("A1"))
   director.report_transfer(365, "Ana", :on_turbine("A1"), :aboard)

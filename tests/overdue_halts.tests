@@ -2,7 +2,8 @@
 
 import /crewboat { Director }
 import /rules/farm { Boat, Point }
-import ./fixtures { ana_up, at_a1, at_a2, harbor, job_on_a1, schedule }
+import ./fixtures { schedule }
+import ./readme_farm { ana_up, at_a1, at_a2, harbor, no_jobs, usual_boat }
 
 // Ana is due to be fetched from A1 at 120. A2 was first told to halt at 45, for Ben's drop-off.
 fn told_to_halt() -> Director {
@@ -89,8 +90,8 @@ test "a halt that was first ordered at a time far in the future still becomes ov
 }
 
 test "a halt is overdue 20 minutes after the boat's own time to halt, and is still the director's" {
-  boat = Boat { seats: 12, knots: 20, wave_limit: 150, halt_minutes: 25 }
-  var director = job_on_a1(boat: boat)
+  var director = no_jobs(boat: Boat { ..usual_boat, halt_minutes: 25 })
+  director.assign_job(0, "A1", ["Ana"], 400)
   expect director.orders(0, harbor).turbines["A1"] == :halt_at(5)
   expect director.orders(5, Point { east: 3087, north: 0 }).turbines["A1"] == :halt
   waiting = director.orders(49, at_a1)

@@ -1,44 +1,18 @@
 import /crewboat { Director }
-import /rules/farm { Boat, Farm, Point }
 import /rules/orders { Notice }
 import /rules/stop { Task }
-import ./fixtures { at_a1, calm_until, everyone, harbor, schedule }
+import ./fixtures { calm_until, schedule }
+import ./readme_farm { ana_up, at_a1, harbor, job_on_a1, ready_at_a1 }
 
-// It's 30 minutes from the harbor to A1, and 30 more to A2. Ana, Ben and Cai are aboard, and Ana
-// has a long job on A1.
-fn calm_day() -> Director {
-  turbines: Map<Text, Point> =
-    Map.of_pairs([("A1", at_a1), ("A2", Point { east: 37_040, north: 0 })])
-  boat = Boat { seats: 12, knots: 20, wave_limit: 150 }
-  var director = Director.new(Farm { harbor, turbines, boat }, everyone[..3])
-  director.set_forecast(calm_until(2000))
-  for name in everyone[..3] { director.report_transfer(0, name, :ashore, :aboard) }
-  director.assign_job(0, "A1", ["Ana"], 600)
-  director
-}
+// Ana's job on A1 is longer than any shift here, and the calm is longer still.
+const long_job = 600
+const long_calm = 2000
 
-// A1 has been told to halt, and has done so.
-fn ready_at_a1() -> Director {
-  var director = calm_day()
-  expect director.orders(20, at_a1).turbines["A1"] == :halt
-  director.report_halted("A1")
-  director
-}
-
-// Her drop-off ended at 40, and the boat is still at A1.
-fn ana_up() -> Director {
-  var director = ready_at_a1()
-  _ = director.begin_stop(30, :drop_off("A1"))
-  director.report_transfer(35, "Ana", :aboard, :on_turbine("A1"))
-  director.end_stop(40)
-  director
-}
-
-// Ben is on A2 as well, with a long job.
+// Ana is on A1 and Ben is on A3, each with a long job.
 fn ana_and_ben_up() -> Director {
-  var director = ana_up()
-  director.assign_job(40, "A2", ["Ben"], 600)
-  director.report_transfer(40, "Ben", :aboard, :on_turbine("A2"))
+  var director = ana_up(long_job, long_calm)
+  director.assign_job(40, "A3", ["Ben"], long_job)
+  director.report_transfer(40, "Ben", :aboard, :on_turbine("A3"))
   director
 }
 
@@ -50,7 +24,7 @@ fn expect_day(edit director: Director, collect_at: Int, due_home: Int?, home_at:
 }
 
 test "the boat is home by the earliest shift end of anyone who isn't ashore" {
-  var director = calm_day()
+  var director = job_on_a1(["Ana"], long_job, long_calm)
   expect_day(edit director, collect_at: 660, due_home: none, home_at: 700)
   director.set_shift_end("Ana", 400)
   expect_day(edit director, collect_at: 360, due_home: 400, home_at: 400)
@@ -67,12 +41,12 @@ test "the boat is home by the earliest shift end of anyone who isn't ashore" {
 }
 
 test "only a known technician has a shift" {
-  var director = calm_day()
+  var director = job_on_a1(["Ana"], long_job, long_calm)
   expect director.set_shift_end("Dan", each(400, none)) fails :unknown_technician("Dan")
 }
 
 test "with no stops the boat sails home from where it is, and the very minute is in time" {
-  var director = calm_day()
+  var director = job_on_a1(["Ana"], long_job, long_calm)
   director.close_job("A1")
   for (name, end) in [("Ana", 130), ("Ben", 129), ("Cai", 0)] { director.set_shift_end(name, end) }
   orders = director.orders(100, at_a1)
@@ -80,14 +54,14 @@ test "with no stops the boat sails home from where it is, and the very minute is
 }
 
 test "the boat sails home from a stop that's under way, once that has ended" {
-  var director = calm_day()
+  var director = job_on_a1(["Ana"], long_job, long_calm)
   director.close_job("A1")
-  expect director.begin_stop(100, :collect("A2")).home_at == 170
+  expect director.begin_stop(100, :collect("A3")).home_at == 170
   expect director.orders(115, harbor).home_at == 175
 }
 
 test "a drop-off needs time in the shift for some useful work" {
-  var director = calm_day()
+  var director = job_on_a1(["Ana"], long_job, long_calm)
   director.set_shift_end("Ana", 130)
   expect_day(edit director, collect_at: 90, due_home: 130, home_at: 130)
 
@@ -101,7 +75,7 @@ test "a drop-off needs time in the shift for some useful work" {
 }
 
 test "a team works until it has to pack up for the trip home, or for the weather if that's sooner" {
-  var director = ana_up()
+  var director = ana_up(long_job, long_calm)
   director.set_shift_end("Ana", 400)
   expect director.orders(100, at_a1).notices["A1"] == Notice { pack_up_at: 340, collect_at: 360 }
   director.set_forecast(calm_until(399))
@@ -109,7 +83,7 @@ test "a team works until it has to pack up for the trip home, or for the weather
 }
 
 test "parts are only fetched if the shift leaves time to use them" {
-  var director = ana_up()
+  var director = ana_up(long_job, long_calm)
   director.set_shift_end("Ana", 270)
   director.request_parts(100, "A1", :harbor)
   fetched = director.orders(100, at_a1)
@@ -126,9 +100,9 @@ test "the far team is collected first if that gets the boat home sooner" {
   var director = ana_and_ben_up()
   director.set_shift_end("Ana", 210)
   orders = director.orders(100, at_a1)
-  expect schedule(orders) == ["130 collect from A2", "170 collect from A1"]
+  expect schedule(orders) == ["130 collect from A3", "170 collect from A1"]
   expect orders.home_at == 210 and orders.over_hours.is_empty()
-  expect orders.notices["A2"].pack_up_at == 110 and orders.notices["A1"].pack_up_at == 150
+  expect orders.notices["A3"].pack_up_at == 110 and orders.notices["A1"].pack_up_at == 150
 
   director.set_shift_end("Ana", 200)
   late = director.orders(100, at_a1)
@@ -141,7 +115,7 @@ test "the weather margin comes before a shift" {
   director.set_shift_end("Ana", 210)
   director.set_forecast(calm_until(205))
   orders = director.orders(100, at_a1)
-  expect schedule(orders) == ["120 collect from A1", "160 collect from A2"]
+  expect schedule(orders) == ["120 collect from A1", "160 collect from A3"]
   expect orders.home_at == 230 and orders.over_hours == ["Ana"] and orders.at_risk.is_empty()
   expect orders.notices.values().map(notice => notice.pack_up_at) == [100, 100]
 }
@@ -150,11 +124,11 @@ test "a shift changes no stop if no order keeps the margin, even when both fit t
   var director = ana_and_ben_up()
   director.set_shift_end("Ana", 210)
   director.set_forecast(calm_until(199))
-  expect schedule(director.orders(100, at_a1)) == ["120 collect from A1", "160 collect from A2"]
+  expect schedule(director.orders(100, at_a1)) == ["120 collect from A1", "160 collect from A3"]
 }
 
 test "a drop-off is refused for the shift, unless the clock or the weather would refuse it" {
-  var director = ready_at_a1()
+  var director = ready_at_a1(["Ana"], long_job, long_calm)
   director.set_shift_end("Ana", 99)
   expect director.begin_stop(30, :drop_off("A1")) fails :no_time_in_shift
   expect director.begin_stop(19, :drop_off("A1")) fails :before_clock(20)
@@ -163,7 +137,7 @@ test "a drop-off is refused for the shift, unless the clock or the weather would
 }
 
 test "a drop-off under way is canceled for as long as the boat can't be home when due" {
-  var director = ready_at_a1()
+  var director = ready_at_a1(["Ana"], long_job, long_calm)
   director.set_shift_end("Ana", 100)
   cleared = director.begin_stop(30, :drop_off("A1"))
   expect schedule(cleared) == ["60 collect from A1"] and cleared.home_at == 100
@@ -181,7 +155,7 @@ test "a drop-off under way is canceled for as long as the boat can't be home whe
 }
 
 test "a stop for parts is refused if the boat couldn't then be home when due" {
-  var director = ana_up()
+  var director = ana_up(long_job, long_calm)
   (task, home_at) = each((Task.deliver_parts("A1"), 160), (Task.load_parts, 180))
   director.set_shift_end("Cai", home_at - 1)
   expect director.begin_stop(100, task) fails :no_time_in_shift
@@ -190,7 +164,7 @@ test "a stop for parts is refused if the boat couldn't then be home when due" {
 }
 
 test "someone who can't be home in time is named, and is still collected" {
-  var director = ana_up()
+  var director = ana_up(long_job, long_calm)
   director.set_shift_end("Ana", 400)
   expect director.orders(100, at_a1).notices["A1"] == Notice { pack_up_at: 340, collect_at: 360 }
 
@@ -211,12 +185,12 @@ test "every team packs up while anyone is over hours, and one that has begun kee
   // The boat hasn't set off.
   orders = director.orders(115, at_a1)
   expect orders.over_hours == ["Cai"]
-  expect orders.notices["A2"] == Notice { pack_up_at: 110, collect_at: 145 }
+  expect orders.notices["A3"] == Notice { pack_up_at: 110, collect_at: 145 }
   expect orders.notices["A1"] == Notice { pack_up_at: 115, collect_at: 185 }
 }
 
 test "a team that's packing for a shift goes back to work only if that's worthwhile" {
-  var director = ana_up()
+  var director = ana_up(long_job, long_calm)
   director.set_shift_end("Ana", 0)
   _ = director.orders(100, at_a1)
   director.set_shift_end("Ana", 194)

@@ -1,6 +1,7 @@
 import /crewboat { Director }
 import /rules/orders { Notice }
-import ./fixtures { all_aboard, at_a1, calm_until, landing_at_a1, miles_out, put_to_work, schedule }
+import ./fixtures { all_aboard, calm_until, miles_out, put_to_work, schedule }
+import ./readme_farm { at_a1, ready_at_a1 }
 
 fn ready_at_a() -> Director {
   var director = all_aboard()
@@ -88,7 +89,8 @@ test "a drop-off under way is canceled while its turbine is reported running" {
 }
 
 test "a drop-off under way is canceled while its turbine has no job, and is still collected" {
-  var director = landing_at_a1()
+  var director = ready_at_a1(["Ana", "Ben"], 200)
+  _ = director.begin_stop(30, :drop_off("A1"))
   director.close_job("A1")
   orders = director.orders(32, at_a1)
   expect orders.canceled_drop_offs == ["A1"] and orders.turbines["A1"] == :stay_halted

@@ -1,5 +1,6 @@
 import /crewboat { Director }
-import ./fixtures { all_aboard, ana_up, at_a1, everyone, schedule, small_farm }
+import ./fixtures { all_aboard, everyone, schedule, small_farm }
+import ./readme_farm { ana_up, at_a1 }
 
 test "everyone needs a name of their own and a seat" {
   expect Director.new(small_farm(), ["Ana", "Ben", "Ana"]) fails :named_twice("Ana")

@@ -1,8 +1,8 @@
 import /crewboat { Director }
 import /rules/halt { Command }
-import ./fixtures {
-  all_aboard, ana_up, at_a1, bound_for_a1, calm_until, collect_ana, drop_off_at_a1, harbor,
-  job_on_a1, miles_out, schedule,
+import ./fixtures { all_aboard, calm_until, miles_out, schedule }
+import ./readme_farm {
+  ana_up, at_a1, collect_ana, drop_off_at_a1, harbor, job_on_a1, nearing_a1, no_jobs,
 }
 
 fn command_for_a(edit director: Director) -> Command {
@@ -121,7 +121,7 @@ test "a halt report doesn't undo a clearance to restart" {
 }
 
 test "a turbine that someone else halted isn't restarted until it's visited and a job is closed" {
-  var director = bound_for_a1()
+  var director = no_jobs()
   director.report_halted("A1")
   expect director.orders(0, harbor).turbines["A1"] == :not_needed
 
@@ -164,7 +164,7 @@ test "a command from before a turbine last ran doesn't account for a later halt"
 }
 
 test "a turbine that trips while it waits for its drop-off isn't cleared to restart" {
-  var director = bound_for_a1()
+  var director = no_jobs()
   director.assign_job(0, "A1", ["Ana"], 200)
   expect director.orders(0, harbor).turbines["A1"] == :halt_at(20)
   director.report_halted("A1")
@@ -203,6 +203,7 @@ test "calling a job off doesn't restart a turbine that tripped" {
 test "closing a job restarts a turbine that tripped once someone has been up" {
   var director = job_on_a1()
   director.report_halted("A1")
+  expect director.orders(20, nearing_a1).turbines["A1"] == :stay_halted
   drop_off_at_a1(edit director, ["Ana"])
   expect director.orders(40, at_a1).turbines["A1"] == :stay_halted
   collect_ana(edit director, 460)
@@ -245,6 +246,8 @@ test "someone who's on a turbine when it trips has been on it since" {
 
 test "someone who was only unaccounted for on a turbine that tripped hasn't been on it" {
   var director = job_on_a1()
+  director.report_halted("A1")
+  expect director.orders(20, nearing_a1).turbines["A1"] == :stay_halted
   director.report_halted("A1")
   drop_off_at_a1(edit director, [])
   _ = director.orders(40, at_a1)

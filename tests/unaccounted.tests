@@ -2,11 +2,12 @@
 
 import /crewboat { Director }
 import /rules/orders { Notice }
-import ./fixtures { at_a1, at_a2, calm_until, drop_off_at_a1, job_on_a1, schedule }
+import ./fixtures { calm_until, schedule }
+import ./readme_farm { at_a1, at_a2, drop_off_at_a1, ready_at_a1 }
 
 // Ana's drop-off on A1 ended at 40 with no transfer, and orders were then asked for.
 fn report_lost() -> Director {
-  var director = job_on_a1()
+  var director = ready_at_a1()
   drop_off_at_a1(edit director, [])
   orders = director.orders(40, at_a1)
   expect orders.head_counts == ["A1"] and schedule(orders) == ["60 collect from A1"]
@@ -26,7 +27,7 @@ test "someone whose report was lost is fetched or named as at risk, until a coun
   expect after.stops.is_empty() and after.at_risk.is_empty() and after.turbines["A1"] == :restart
 }
 
-test "a late report puts them to work, and the count is still needed" {
+test "a late report puts someone who's unaccounted for to work, and the count is still needed" {
   var director = report_lost()
   director.report_transfer(45, "Ana", :aboard, :on_turbine("A1"))
   orders = director.orders(45, at_a1)
@@ -34,7 +35,7 @@ test "a late report puts them to work, and the count is still needed" {
   expect orders.head_counts == ["A1"]
 }
 
-test "the boat only goes back once, and the count is still needed" {
+test "the boat only goes back once for someone who's unaccounted for, and still needs the count" {
   var director = report_lost()
   _ = director.begin_stop(60, :collect("A1"))
   director.end_stop(70)
@@ -44,7 +45,7 @@ test "the boat only goes back once, and the count is still needed" {
   expect orders.head_counts == ["A1"] and orders.turbines["A1"] == :stay_halted
 }
 
-test "another drop-off has to leave time to go back for them" {
+test "another drop-off has to leave time to go back for someone who's unaccounted for" {
   var director = report_lost()
   director.assign_job(40, "A2", ["Ben"], 60)
   director.report_halted("A2")
@@ -55,8 +56,8 @@ test "another drop-off has to leave time to go back for them" {
     == ["80 collect from A1", "105 collect from A2"]
 }
 
-test "the rest of their team works on, and they're named along with it" {
-  var director = job_on_a1(["Ana", "Ben"])
+test "someone who's unaccounted for doesn't stop their team's work, and is named along with it" {
+  var director = ready_at_a1(["Ana", "Ben"])
   drop_off_at_a1(edit director, ["Ana"])
   expect director.orders(40, at_a1).notices["A1"] == Notice { pack_up_at: 440, collect_at: 460 }
   director.set_forecast(calm_until(65))
@@ -64,7 +65,7 @@ test "the rest of their team works on, and they're named along with it" {
   expect schedule(alarm) == ["60 collect from A1"] and alarm.at_risk == ["Ana", "Ben"]
 }
 
-test "they do none of the job's work, and don't start it" {
+test "someone who's unaccounted for does none of the job's work, and doesn't start it" {
   var director = report_lost()
   _ = director.orders(100, at_a1)
   director.report_head_count("A1", 0)
@@ -73,7 +74,7 @@ test "they do none of the job's work, and don't start it" {
   expect director.orders(100, at_a1).turbines["A1"] == :restart
 }
 
-test "they get their own time to pack up, whatever an earlier visit's notice said" {
+test "someone who's unaccounted for gets time to pack up, whatever an earlier notice said" {
   var director = report_lost()
   director.report_head_count("A1", 0)
   _ = director.begin_stop(100, :drop_off("A1"))
@@ -98,7 +99,7 @@ test "someone may be unaccounted for at two turbines, and any transfer of theirs
 }
 
 test "someone who's unaccounted for doesn't prevent a mark, and only a late transfer ends it" {
-  var director = job_on_a1()
+  var director = ready_at_a1()
   drop_off_at_a1(edit director, [])
   director.set_fit_to_run("A1", true)
   held = director.orders(40, at_a1)
@@ -116,7 +117,7 @@ test "someone who's unaccounted for doesn't prevent a mark, and only a late tran
 }
 
 test "going back for someone who's unaccounted for can put them over hours, until a count" {
-  var director = job_on_a1()
+  var director = ready_at_a1()
   drop_off_at_a1(edit director, [])
   director.set_shift_end("Ana", 99)
   late = director.orders(40, at_a1)
