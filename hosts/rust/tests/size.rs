@@ -3,9 +3,10 @@
 use std::sync::mpsc;
 use std::thread;
 use std::time::{Duration, Instant};
-use stet_crewboat::{Boat, Command, Director, Farm, Place, Point, SeaState, Task};
+use stet_crewboat::{Boat, Command, Director, Farm, Orders, Place, Point, SeaState, Task};
 
 const HARBOR: Point = Point { east: -15_000, north: 0 };
+const YEAR: i64 = 365 * 24 * 60;
 
 /// Every turbine has a job, and the first `teams_out` teams are at theirs.
 fn busy_farm(turbines: i64, teams: i64, teams_out: i64) -> Director {
@@ -26,6 +27,24 @@ fn busy_farm(turbines: i64, teams: i64, teams_out: i64) -> Director {
     director
 }
 
+fn calm_until(until: i64) -> [SeaState; 1] {
+    [SeaState { from: 0, until, waves: 90 }]
+}
+
+/// Times a call for orders, and hands the director back with them. The call has a thread of its own, so that one that
+/// would take hours fails the test in time.
+fn prompt_orders(mut director: Director, now: i64, case: &str) -> (Director, Orders) {
+    let (sender, receiver) = mpsc::channel();
+    let started = Instant::now();
+    thread::spawn(move || {
+        let orders = director.orders(now, &HARBOR).unwrap();
+        sender.send((director, orders)).unwrap();
+    });
+    let (director, orders) = receiver.recv_timeout(Duration::from_secs(30)).expect(case);
+    println!("{case}: {} stops in {:?}", orders.stops.len(), started.elapsed());
+    (director, orders)
+}
+
 #[test]
 fn orders_come_promptly_on_a_large_farm() {
     let cases = [(300, 12, 0, 720), (300, 12, 12, 720), (300, 30, 30, 300), (300, 12, 0, 3 * 24 * 60)];
@@ -33,18 +52,13 @@ fn orders_come_promptly_on_a_large_farm() {
         let mut director = busy_farm(turbines, teams, teams_out);
         let by_the_minute: Vec<_> = (0..window).map(|from| SeaState { from, until: from + 1, waves: 90 }).collect();
         director.set_forecast(&by_the_minute).unwrap();
-
-        let started = Instant::now();
-        let orders = director.orders(0, &HARBOR).unwrap();
-        let took = started.elapsed();
-        println!("{turbines} jobs, {teams_out} of {teams} teams out: {} stops in {took:?}", orders.stops.len());
+        let (_, orders) = prompt_orders(director, 0, &format!("{turbines} jobs, {teams_out} of {teams} teams out"));
 
         let count = |is_wanted: fn(&Task) -> bool| orders.stops.iter().filter(|stop| is_wanted(&stop.task)).count();
         let drop_offs = count(|task| matches!(task, Task::DropOff(_)));
         assert_eq!(count(|task| matches!(task, Task::Collect(_))), teams_out as usize + drop_offs);
         assert_eq!(orders.at_risk.is_empty(), teams_out <= 12);
         assert_eq!(drop_offs > 0, teams_out <= 12);
-        assert!(took < Duration::from_secs(30));
     }
 }
 
@@ -53,18 +67,9 @@ fn orders_come_promptly_however_far_the_forecast_reaches() {
     for hours in [6, 24, 36, 48, 7 * 24, 30 * 24, 365 * 24] {
         for (turbines, teams, teams_out) in [(300, 1, 0), (300, 4, 4), (100, 12, 6), (300, 12, 0)] {
             let case = format!("{turbines} jobs, {teams_out} of {teams} teams out, calm for {hours} hours");
-
-            // The call has a thread of its own, so that one that would take hours fails the test in time.
-            let (sender, receiver) = mpsc::channel();
-            thread::spawn(move || {
-                let mut director = busy_farm(turbines, teams, teams_out);
-                director.set_forecast(&[SeaState { from: 0, until: hours * 60, waves: 90 }]).unwrap();
-                sender.send(director.orders(0, &HARBOR).unwrap()).unwrap();
-            });
-
-            let started = Instant::now();
-            let orders = receiver.recv_timeout(Duration::from_secs(30)).expect(&case);
-            println!("{case}: {} stops in {:?}", orders.stops.len(), started.elapsed());
+            let mut director = busy_farm(turbines, teams, teams_out);
+            director.set_forecast(&calm_until(hours * 60)).unwrap();
+            let (_, orders) = prompt_orders(director, 0, &case);
             assert!(orders.stops.iter().any(|stop| matches!(stop.task, Task::DropOff(_))), "{case}");
         }
     }
@@ -76,18 +81,14 @@ fn orders_come_promptly_whenever_a_shift_ends() {
         for (teams, teams_out) in [(12, 0), (12, 12), (30, 30)] {
             let case = format!("300 jobs, {teams_out} of {teams} teams out, due home at {end}");
             let mut director = busy_farm(300, teams, teams_out);
-            director.set_forecast(&[SeaState { from: 0, until: 365 * 24 * 60, waves: 90 }]).unwrap();
+            director.set_forecast(&calm_until(YEAR)).unwrap();
             director.set_shift_end("0a", Some(end)).unwrap();
-
-            let started = Instant::now();
-            let orders = director.orders(0, &HARBOR).unwrap();
-            let took = started.elapsed();
-            println!("{case}: {} stops in {took:?}", orders.stops.len());
+            let (_, orders) = prompt_orders(director, 0, &case);
 
             // Each collection takes ten minutes, without any sailing.
             let is_too_soon = teams_out > 0 && end <= teams_out * 10;
             assert_eq!(orders.home_at > end, is_too_soon, "{case}");
-            assert!(orders.at_risk.is_empty() && took < Duration::from_secs(30), "{case}");
+            assert!(orders.at_risk.is_empty(), "{case}");
         }
     }
 }
@@ -101,21 +102,17 @@ fn orders_come_promptly_when_every_job_was_cut_short_and_marked() {
         director.report_transfer(0, "0a", &up, &Place::Aboard).unwrap();
         director.set_fit_to_run(&turbine, true).unwrap();
     }
-    director.set_forecast(&[SeaState { from: 0, until: 365 * 24 * 60, waves: 90 }]).unwrap();
+    director.set_forecast(&calm_until(YEAR)).unwrap();
+    let (_, orders) = prompt_orders(director, 0, "300 marked jobs");
 
-    let started = Instant::now();
-    let orders = director.orders(0, &HARBOR).unwrap();
-    let took = started.elapsed();
-    println!("300 marked jobs: {} stops in {took:?}", orders.stops.len());
-
-    assert!(!orders.stops.is_empty() && took < Duration::from_secs(30));
+    assert!(!orders.stops.is_empty());
     assert!(orders.turbines.values().all(|command| matches!(command, Command::KeepRunning | Command::HaltAt(_))));
 }
 
 #[test]
 fn orders_come_promptly_when_no_transfer_is_reported_and_no_other_turbine_halts() {
     let mut director = busy_farm(300, 12, 0);
-    director.set_forecast(&[SeaState { from: 0, until: 720, waves: 90 }]).unwrap();
+    director.set_forecast(&calm_until(720)).unwrap();
     for turbine in (0..12).map(|n| format!("T{n}")) {
         director.report_halted(&turbine).unwrap();
         director.begin_stop(0, &Task::DropOff(turbine)).unwrap();
@@ -129,12 +126,9 @@ fn orders_come_promptly_when_no_transfer_is_reported_and_no_other_turbine_halts(
     }
 
     for (now, overdue) in [(0, 0), (30, 288)] {
-        let started = Instant::now();
-        let orders = director.orders(now, &HARBOR).unwrap();
-        let took = started.elapsed();
-        println!("12 lost teams and {overdue} overdue halts: {} stops in {took:?}", orders.stops.len());
-
+        let orders;
+        (director, orders) = prompt_orders(director, now, &format!("12 lost teams and {overdue} overdue halts"));
         assert_eq!((orders.notices.len(), orders.overdue_halts.len()), (12, overdue));
-        assert!(orders.at_risk.is_empty() && took < Duration::from_secs(30));
+        assert!(orders.at_risk.is_empty());
     }
 }
