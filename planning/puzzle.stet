@@ -5,23 +5,25 @@ import /rules/day { Day }
 import /rules/farm { Boat, Point }
 import /rules/shifts { due_home }
 
-// A turbine that the boat may have to visit.
+// A turbine that the boat may have to visit, to collect people or for some work, or both.
 pub data Site {
   turbine: Text,
   position: Point,
-  // Those who are recorded on it, or else the team that would be dropped off.
-  people: List<Text>,
-  // How many others may be on it. They're still free for other jobs, since their places are as
-  // recorded.
-  unaccounted: Size = 0,
   // This is none if there's nobody to collect.
   stay: Stay?,
-  minutes_left: Int = 0,
+  // How many may be on it, counting any who are being dropped off or are unaccounted for.
+  people_to_fetch: Int,
+  // This is none unless it has a job with minutes left, which can be planned now.
+  work: Work? = none,
   is_started: Bool = false,
-  // The job's parts have to be fetched from the harbor.
-  needs_load: Bool = false,
   // The other sites that need some of the same people.
   rivals: List<Size> = [],
+}
+
+pub data Work {
+  minutes_left: Int,
+  // Its parts have to be fetched from the harbor.
+  needs_load: Bool,
 }
 
 // A team's stay on a turbine.
@@ -55,8 +57,8 @@ pub fn Puzzle.new(day: Day, boat_position: Point) -> Puzzle {
     if site_for(day, turbine, position) is some(site) { sites.push(site) }
   }
 
-  rivals = sites.map(site => rivals_of(site, sites))
-  for place, edit site in sites { site.rivals = rivals[place] }
+  needs = sites.map(site => people_needed(day, site))
+  for place, edit site in sites { site.rivals = rivals_of(place, needs) }
 
   (start, free_at) = day.departure(boat_position)
   positions = sites.map(site => site.position) + [day.farm.harbor, start]
@@ -67,38 +69,30 @@ pub fn Puzzle.new(day: Day, boat_position: Point) -> Puzzle {
 }
 
 fn site_for(day: Day, turbine: Text, position: Point) -> Site? {
-  state = day.turbines[turbine]
-  team = state.job?.team else []
-  var site = Site {
+  (stay, work) = (stay_on(day, turbine), work_at(day, turbine))
+  if stay is none and work is none { return none }
+
+  Site {
     turbine,
     position,
-    people: day.roster.people_on(turbine),
-    stay: none,
-    minutes_left: state.job?.minutes_left else 0,
-    is_started: (state.job?.is_started else false) or day.is_doing(:drop_off(turbine)),
-    needs_load: (state.job?.has_parts_at_harbor else false) and not day.is_doing(:load_parts),
+    stay,
+    people_to_fetch: if stay is none { 0 } else { count_people(day, turbine) },
+    work,
+    is_started: day.turbines[turbine].job?.is_started == true or day.is_doing(:drop_off(turbine)),
   }
+}
+
+fn stay_on(day: Day, turbine: Text) -> Stay? {
+  if not day.awaits_collection(turbine) { return none }
 
   works_from = resumes_at(day, turbine)
   pack_up = day.farm.boat.pack_up_minutes
   if day.under_way?.stop is some(stop) and stop.task == :drop_off(turbine) {
-    for name in team { site.people.push_unique(name) }
-    site.stay = Stay { ready_at: stop.end + pack_up, works_from }
-  } else if day.has_anyone_to_fetch(turbine) and not day.is_doing(:collect(turbine)) {
-    ready_at = day.packing_from(turbine) + pack_up
-    site.stay = Stay { ready_at, works_from, is_idle: state.is_packing(day.now) }
-
-    // The job can't be planned until those who aren't on its team have been fetched.
-    if not day.roster.has_any_on(turbine, team) { site.minutes_left = 0 }
+    Stay { ready_at: stop.end + pack_up, works_from }
   } else {
-    is_team_ashore = team.any(name => day.roster.places[name] == :ashore)
-    if site.minutes_left == 0 or is_team_ashore or day.is_halt_overdue(turbine) { return none }
-    site.people = team
+    is_idle = day.turbines[turbine].is_packing(day.now)
+    Stay { ready_at: day.packing_from(turbine) + pack_up, works_from, is_idle }
   }
-
-  site.unaccounted =
-    day.unaccounted.count(lost => lost.turbine == turbine and not site.people.has(lost.technician))
-  site
 }
 
 // Returns when a team on the turbine can get on with its job, unless it needs another delivery.
@@ -109,11 +103,48 @@ fn resumes_at(day: Day, turbine: Text) -> Int? {
   if job.has_parts_aboard { none } else { day.now }
 }
 
-fn rivals_of(site: Site, sites: [Site]) -> List<Size> {
+fn work_at(day: Day, turbine: Text) -> Work? {
+  job = try day.turbines[turbine].job
+  if job.minutes_left == 0 or not can_get_to_work(day, turbine, job.team) { return none }
+
+  needs_load = job.has_parts_at_harbor and not day.is_doing(:load_parts)
+  Work { minutes_left: job.minutes_left, needs_load }
+}
+
+// The team is going up, has someone up already, or could be dropped off. If only other people are
+// on the turbine, it has to wait until they're fetched.
+fn can_get_to_work(day: Day, turbine: Text, team: [Text]) -> Bool {
+  if day.is_doing(:drop_off(turbine)) { return true }
+  if day.awaits_collection(turbine) { return day.roster.has_any_on(turbine, team) }
+  not day.is_halt_overdue(turbine) and team.all(name => day.roster.places[name] != :ashore)
+}
+
+// Returns those who are recorded on the turbine, and any team that's being dropped off there.
+fn people_up(day: Day, turbine: Text) -> List<Text> {
+  var people = day.roster.people_on(turbine)
+  if day.is_doing(:drop_off(turbine)) and day.turbines[turbine].job is some(job) {
+    for name in job.team { people.push_unique(name) }
+  }
+
+  people
+}
+
+fn count_people(day: Day, turbine: Text) -> Int {
+  up = people_up(day, turbine)
+  up.size + day.unaccounted.count(lost => lost.turbine == turbine and not up.has(lost.technician))
+}
+
+// Returns those who can be nowhere else during a stay at the site. Someone who's unaccounted for is
+// still free for other jobs, since their place is as recorded.
+fn people_needed(day: Day, site: Site) -> List<Text> {
+  if site.awaits_collection() { people_up(day, site.turbine) } else { day.job(site.turbine).team }
+}
+
+// `needs` has the people that each site needs.
+fn rivals_of(place: Size, needs: [List<Text>]) -> List<Size> {
   var rivals = List<Size>()
-  for place, other in sites {
-    shares_people = other.people.any(name => site.people.has(name))
-    if shares_people and other.turbine != site.turbine { rivals.push(place) }
+  for other, people in needs {
+    if other != place and people.any(name => needs[place].has(name)) { rivals.push(other) }
   }
 
   rivals
@@ -134,8 +165,8 @@ pub fn Puzzle.deadline(self, place: Size) -> Int {
 
 pub fn Site.awaits_collection(self) -> Bool { @stay is not none }
 
-pub fn Site.people_to_fetch(self) -> Int { @people.size + @unaccounted }
+pub fn Site.needs_load(self) -> Bool { @work is some(work) and work.needs_load }
 
 pub fn Site.needs_delivery(self) -> Bool {
-  @minutes_left > 0 and @stay is some(stay) and stay.works_from is none
+  @work is not none and @stay is some(stay) and stay.works_from is none
 }

@@ -37,7 +37,7 @@ fn cost(puzzle: Puzzle, order: [Size]) -> Cost {
   var here = puzzle.start(), clock = puzzle.free_at, people_at_risk = 0
   for site in order {
     (here, clock) = (site, collected_at(puzzle, here, clock, site))
-    if clock > puzzle.window_end { people_at_risk += puzzle.sites[site].people_to_fetch() }
+    if clock > puzzle.window_end { people_at_risk += puzzle.sites[site].people_to_fetch }
   }
 
   misses_margin = clock > puzzle.weather_deadline()
@@ -88,7 +88,7 @@ fn quickest_paths(puzzle: Puzzle, sites: [Size]) -> List<Path?> {
       rest = set & ~(1 << bit)
       if rest == set { continue }
 
-      people = puzzle.sites[site].people_to_fetch()
+      people = puzzle.sites[site].people_to_fetch
       var best: Path? = none
       if rest == 0 {
         ends_at = collected_at(puzzle, puzzle.start(), puzzle.free_at, site)

@@ -11,7 +11,7 @@ fn puzzle_of(teams: [Team], window_end: Int) -> Puzzle {
   sites = teams.map(team => Site {
     turbine: "",
     position: Point { east: team.east * 1852, north: team.north * 1852 },
-    people: List.filled(team.size, ""),
+    people_to_fetch: team.size,
     stay: Stay { ready_at: team.ready_at * 10 },
   })
 
@@ -40,7 +40,7 @@ fn sail(puzzle: Puzzle, order: [Size]) -> (Int, Int) {
     if site.stay is some(stay) and clock < stay.ready_at { clock = stay.ready_at }
     clock += 10
     position = site.position
-    if clock > puzzle.window_end { late += site.people.size }
+    if clock > puzzle.window_end { late += site.people_to_fetch }
   }
 
   (late, clock)

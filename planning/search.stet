@@ -11,9 +11,10 @@ const enough_drop_offs = 24
 // stops helping. A tie changes nothing, so the boat isn't diverted without a reason.
 pub fn add_work(puzzle: Puzzle, take first: Timetable) -> Timetable {
   // Started jobs go in first, and then short ones, since more of those can be finished.
-  places = List<Size>
-    .filled_by(puzzle.sites.size, place => place)
-    .sorted_by(place => (not puzzle.sites[place].is_started, puzzle.sites[place].minutes_left))
+  places = List<Size>.filled_by(puzzle.sites.size, place => place).sorted_by(place => {
+    site = puzzle.sites[place]
+    (not site.is_started, site.work?.minutes_left else 0)
+  })
 
   var best = first
   loop {
@@ -40,7 +41,7 @@ fn replan_site(puzzle: Puzzle, place: Size, edit best: Timetable) {
 
   opener = Step { action: if site.awaits_collection() { :deliver } else { :drop_off }, place }
   try_visit(puzzle, others, [opener], place, edit best)
-  if site.needs_load {
+  if site.needs_load() {
     // One call at the harbor loads every job's parts, so this one replaces any other.
     load = Step { action: :load, place: puzzle.harbor() }
     try_visit(puzzle, others.filter(step => step != load), [load, opener], place, edit best)
@@ -57,7 +58,7 @@ fn can_wait(site: Site, place: Size, route: [Step]) -> Bool {
 
 pub fn without_needless_load(puzzle: Puzzle, route: [Step]) -> List<Step> {
   is_needed = route.any(step => {
-    step.action is :drop_off | :deliver and puzzle.sites[step.place].needs_load
+    step.action is :drop_off | :deliver and puzzle.sites[step.place].needs_load()
   })
 
   route.filter(step => is_needed or step.action != :load)

@@ -43,16 +43,16 @@ pub fn time_route(puzzle: Puzzle, route: [Step]) -> Timetable? {
       :load => is_loaded = true
       :drop_off | :deliver => {
         site = puzzle.sites[step.place]
-        if site.needs_load and not is_loaded { return none }
+        if site.needs_load() and not is_loaded { return none }
         if site.rivals.any(rival => stays[rival] is not none) { return none }
         stays[step.place] = new_stay(puzzle, start + puzzle.boat.stop_minutes)
       }
       :collect => {
         site = puzzle.sites[step.place]
         stay = try stays[step.place].take()
-        (collects_at, work) = end_stay(puzzle, stay, site.minutes_left, start, latest[at])
-        if work == 0 and stay.is_planned { return none }
-        if work > 0 { timetable.count_work(step.place, site, work) }
+        (collects_at, worked) = end_stay(puzzle, stay, site, start, latest[at])
+        if worked == 0 and stay.is_planned { return none }
+        if worked > 0 { timetable.count_work(step.place, site, worked) }
         timetable.score.promptness -= collects_at
         start = collects_at
       }
@@ -67,10 +67,10 @@ pub fn time_route(puzzle: Puzzle, route: [Step]) -> Timetable? {
   timetable
 }
 
-fn Timetable.count_work(edit self, place: Size, site: Site, work: Int) {
+fn Timetable.count_work(edit self, place: Size, site: Site, worked: Int) {
   @working.push(place)
-  @score.minutes_worked += work
-  if work < site.minutes_left { return }
+  @score.minutes_worked += worked
+  if worked != site.work?.minutes_left { return }
   if site.is_started { @score.started_jobs_finished += 1 } else { @score.new_jobs_finished += 1 }
 }
 
@@ -94,25 +94,20 @@ fn latest_starts(puzzle: Puzzle, route: [Step]) -> List<Int> {
 }
 
 // Returns when a team's collection starts, and the minutes of work that it does before then.
-fn end_stay(
-  puzzle: Puzzle,
-  stay: Stay,
-  minutes_left: Int,
-  arrival: Int,
-  latest: Int,
-) -> (Int, Int) {
+fn end_stay(puzzle: Puzzle, stay: Stay, site: Site, arrival: Int, latest: Int) -> (Int, Int) {
   soonest = max(arrival, stay.ready_at)
+  minutes_left = site.work?.minutes_left else return (soonest, 0)
   works_from = stay.works_from else return (soonest, 0)
   pack_up = puzzle.boat.pack_up_minutes
   start = max(soonest, min(works_from + minutes_left + pack_up, latest))
-  work = (start - pack_up - works_from).clamp(0, minutes_left)
-  if work == 0 or (stay.is_idle and not is_worthwhile(puzzle, work, minutes_left)) {
+  worked = (start - pack_up - works_from).clamp(0, minutes_left)
+  if worked == 0 or (stay.is_idle and not is_worthwhile(puzzle, worked, minutes_left)) {
     return (soonest, 0)
   }
 
-  (start, work)
+  (start, worked)
 }
 
-fn is_worthwhile(puzzle: Puzzle, work: Int, minutes_left: Int) -> Bool {
-  work >= min(minutes_left, puzzle.boat.least_work_minutes)
+fn is_worthwhile(puzzle: Puzzle, worked: Int, minutes_left: Int) -> Bool {
+  worked >= min(minutes_left, puzzle.boat.least_work_minutes)
 }
