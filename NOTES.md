@@ -36,7 +36,8 @@ README.md explains the words that are used here.
   going ashore when it loads parts.
 
 ### Jobs and plans
-- The boat sails in straight lines at one speed, and every stop takes the same time.
+- The boat sails in straight lines at one speed, and every stop takes the same time. Sailing times
+  are rounded up to a whole minute.
 - A turbine has one job at a time. A technician may be on several jobs' teams. A job isn't planned
   while any of its team is ashore, or if it has no minutes left.
 - Plans favor finishing started jobs, then finishing new ones, then minutes worked, and then
@@ -54,7 +55,7 @@ README.md explains the words that are used here.
 
 ### Stops and transfers
 - When a stop could be refused for several reasons, the last three to be given are the clock, the
-  weather and a shift, in that order.
+  weather and a shift, in that order. A refusal for the clock says what time that shows.
 - A stop under way is expected to end after its usual time, or at once if it has overrun.
 - A collection is cleared even if it's early. Its team is told to pack up at once, and the stop's
   usual time only begins when they've done so, or a transfer or a count shows the last of them to be
@@ -73,9 +74,10 @@ README.md explains the words that are used here.
 ### Marks
 - Any open job may be marked, even one that isn't started. Someone being on the turbine is the last
   reason to be given for refusing that, and a mark may be cleared whoever is there.
-- A marked job's turbine is commanded as if nobody had begun the job, so whatever else would hold it
-  halted still does. The mark ends when it's cleared, when its job is closed, or when anyone is next
-  reported onto the turbine, whatever time that report gives. Nothing else ends it.
+- A marked job's turbine is commanded as if nobody had begun the job. So whatever else would hold it
+  halted still does, and someone else's halt stays theirs. The mark ends when it's cleared, when its
+  job is closed, or when anyone is next reported onto the turbine, whatever time that report gives.
+  Nothing else ends it.
 
 ### Halts
 - A halt is someone else's unless the turbine's latest command since it was last reported running
