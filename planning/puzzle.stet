@@ -41,6 +41,8 @@ pub data Stay {
 // A place is numbered by its position in `sites`. After those come the harbor and the boat.
 pub data Puzzle {
   sites: List<Site>,
+  // Each site's stay again, since every route that's tried starts with a copy of them all.
+  stays: List<Stay?>,
   positions: List<Point>,
   // The minutes from each place to each other.
   sailing: List<List<Int>>,
@@ -61,11 +63,12 @@ pub fn Puzzle.new(day: Day, boat_position: Point) -> Puzzle {
   for place, edit site in sites { site.rivals = rivals_of(place, needs) }
 
   (start, free_at) = day.departure(boat_position)
+  stays = sites.map(site => site.stay)
   positions = sites.map(site => site.position) + [day.farm.harbor, start]
   boat = day.farm.boat
   sailing = positions.map(from => positions.map(to => boat.sailing_minutes(from, to)))
   window_end = day.window_end()
-  Puzzle { sites, positions, sailing, free_at, window_end, due_home: due_home(day), boat }
+  Puzzle { sites, stays, positions, sailing, free_at, window_end, due_home: due_home(day), boat }
 }
 
 fn site_for(day: Day, turbine: Text, position: Point) -> Site? {

@@ -15,9 +15,10 @@ fn puzzle_of(teams: [Team], window_end: Int) -> Puzzle {
     stay: Stay { ready_at: team.ready_at * 10 },
   })
 
+  stays = sites.map(site => site.stay)
   positions = sites.map(site => site.position) + List.filled(2, Point { east: 0, north: 0 })
   sailing = positions.map(from => positions.map(to => boat.sailing_minutes(from, to)))
-  Puzzle { sites, positions, sailing, free_at: 0, window_end, due_home: none, boat }
+  Puzzle { sites, stays, positions, sailing, free_at: 0, window_end, due_home: none, boat }
 }
 
 fn team_at(east: Coordinate, north: Coordinate, size: TeamSize = 2) -> Team {

@@ -34,7 +34,7 @@ pub data Timetable {
 pub fn time_route(puzzle: Puzzle, route: [Step]) -> Timetable? {
   latest = latest_starts(puzzle, route)
   var timetable = Timetable { route: copy route }
-  var stays = puzzle.sites.map(site => site.stay)
+  var stays = copy puzzle.stays
   var here = puzzle.start(), clock = puzzle.free_at, is_loaded = false
   for at, step in route {
     sailing = puzzle.sailing[here][step.place]
