@@ -518,7 +518,6 @@ export fn Director.begin_stop(edit self, now: Minute, task: Task) -> Orders fail
   spec during = known.during(begun, cleared)
 
   claim if succeeds { keeps_promises(result, during, here, old self, self) }
-
   claim if succeeds { known.under_way is none and is_in_place(begun, known.farm) }
   claim if succeeds { @day.under_way == during.under_way }
   claim if succeeds and task is not :collect(_) {
@@ -549,6 +548,10 @@ export fn Director.begin_stop(edit self, now: Minute, task: Task) -> Orders fail
   stop = Stop { task, position, start: now, end: now + @day.farm.boat.stop_minutes }
   team = if task is :drop_off(name) { @day.job(name).team } else { [] }
   var day = @day.at(now).during(stop, team)
+
+  // This is much quicker to prove before the plan is in view.
+  prove holds_between_calls(day)
+
   plan = choose_plan(day, position, @planned)
   if task is not :collect(_) {
     if not is_safe(plan.stops, day, position) { fail :no_time_to_collect }

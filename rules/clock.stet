@@ -67,6 +67,7 @@ pub fn Day.at(self, now: Minute) -> Day {
 pub fn Day.during(self, stop: Stop, team: [Text]) -> Day {
   claim only_time_has_passed(result, Day { ..self, under_way: result.under_way })
   claim is_same_stop(result.under_way?.stop, stop) and landing_team(result) == team
+  claim empty_since(result) == if is_collection_empty(result) { @now } else { none }
   claim result.now == @now and result.is_set_back == @is_set_back
   claim every name: Text { counts_no_work_twice(result, self, name) }
 

@@ -7,8 +7,8 @@ import ./problem { Problem }
 import ./roster { Roster }
 import ./stop { Stop, Task, is_same_stop }
 import ./terms {
-  counts_no_work_twice, is_halted, is_staffed, is_started, is_team_at_hand, landing_team,
-  only_time_has_passed, work_left,
+  counts_no_work_twice, empty_since, is_collection_empty, is_halted, is_staffed, is_started,
+  is_team_at_hand, landing_team, only_time_has_passed, work_left,
 }
 import ./turbine { Job, Turbine }
 import ./units { Minute }
